@@ -1,0 +1,46 @@
+// The surface that models the Earth, and positions on it.
+import ./angle
+
+pub type Axis = F64 where 1.0 <= it <= 1e9  // In meters.
+pub type Flattening = F64 where 0.0 <= it <= 0.5
+pub type Latitude = F64 where -90.0 <= it <= 90.0     // In degrees, north positive.
+pub type Longitude = F64 where -180.0 <= it <= 180.0  // In degrees, east positive.
+
+pub data Ellipsoid { semi_major_axis: Axis, flattening: Flattening }
+pub data Position { latitude: Latitude, longitude: Longitude }
+
+// Anything with a part to the north and a part to the east, such as a small move in meters.
+pub data NorthEast { north: F64, east: F64 }
+
+pub fn NorthEast.size(self) -> F64 { @north.hypot(@east) }
+
+pub fn NorthEast.dot(self, other: NorthEast) -> F64 { @north * other.north + @east * other.east }
+
+pub fn Ellipsoid.eccentricity_squared(self) -> F64 { @flattening * (2.0 - @flattening) }
+
+// The radius of curvature from east to west, which is that of the prime vertical.
+pub fn Ellipsoid.east_radius(self, latitude: Latitude) -> F64 {
+  @semi_major_axis / (1.0 - @eccentricity_squared() * latitude.to_radians().sin().powi(2)).sqrt()
+}
+
+// The radius of curvature from north to south, which is that of the meridian.
+pub fn Ellipsoid.north_radius(self, latitude: Latitude) -> F64 {
+  @east_radius(latitude).powi(3) * (1.0 - @eccentricity_squared()) / @semi_major_axis.powi(2)
+}
+
+// Returns the position after a small move. It tilts the surface's normal, which unlike adding to
+// the latitude and longitude also works at a pole and across one.
+pub fn Ellipsoid.moved(self, from: Position, shift: NorthEast) -> Position {
+  require shift.north.is_finite(), shift.east.is_finite()
+
+  tilt_north = shift.north / @north_radius(from.latitude)
+  tilt_east = shift.east / @east_radius(from.latitude)
+  latitude = from.latitude.to_radians()
+  along_axis = latitude.sin() + tilt_north * latitude.cos()
+  from_axis = latitude.cos() - tilt_north * latitude.sin()
+  turn = tilt_east.atan2(from_axis).to_degrees()
+  Position {
+    latitude: along_axis.atan2(from_axis.hypot(tilt_east)).to_degrees(),
+    longitude: angle.within_half_turn(from.longitude + turn),
+  }
+}
