@@ -1,0 +1,73 @@
+import ./helpers { at }
+
+test "reads every kind of line, in any order" {
+  text = "\u{feff}distance A B 100.5 0.01  # by tape\r\n\n# a comment\nbearing B A 359:30:00 2\n"
+    + "point A 1.5 -2:30:00 fixed\n\tpoint  B  3 4\nellipsoid 6378137 1/256"
+
+  expect parse(text) == Network {
+    surface: Ellipsoid { semi_major_axis: 6_378_137.0, flattening: 0.003_906_25 },
+    points: [
+      Point { name: "A", position: at(1.5, -2.5), is_fixed: true },
+      Point { name: "B", position: at(3.0, 4.0), is_fixed: false },
+    ],
+    measurements: [
+      Measurement { line_number: 1, from: 0, to: 1, value: :distance(100.5), sigma: 0.01 },
+      Measurement { line_number: 4, from: 1, to: 0, value: :bearing(359.5), sigma: 2.0 },
+    ],
+  }
+}
+
+const start = "point A 0 0 fixed\npoint Pole 90 0\n"
+
+// Returns the message about a bad third line.
+fn complaint(line: Str) -> Text {
+  _ = parse("{start}{line}\nellipsoid 6378137 0\ndistance A Pole 1 1") catch mistake {
+    expect mistake.line_number == 3
+    return mistake.message
+  }
+
+  panic("it was accepted")
+}
+
+test "mistakes in an ellipsoid" {
+  expect complaint("ellipsoid 6378137") == "expected: ellipsoid SEMI_MAJOR_AXIS FLATTENING"
+  expect complaint("ellipsoid {each("0", "-1", "1e10", "big")} 0")
+    .starts_with("the semi-major axis")
+  expect complaint("ellipsoid 1 {each("298.257", "-0.1", "1/0", "1/", "1/-300")}")
+    .starts_with("the flattening")
+  expect parse("ellipsoid 1 0\nellipsoid 1 0") fails Mistake {
+    line_number: 2,
+    message: "there's already an ellipsoid",
+  }
+}
+
+test "mistakes in a point" {
+  expect complaint(each("point B 1", "point B 1 2 fix", "point B 1 2 fixed 3"))
+    == "expected: point NAME LATITUDE LONGITUDE [fixed]"
+  expect complaint("point A 1 2") == "there's already a point A"
+  expect complaint("point B 90.1 2") == "a latitude has to be from -90 to 90 degrees, not 90.1"
+  expect complaint("point B 1 nan") == "a longitude has to be from -180 to 180 degrees, not nan"
+  expect complaint("point B\u{1b}[2J 1 2") == "a point's name can't have control characters"
+}
+
+test "mistakes in a measurement" {
+  expect complaint("angle A Pole 1 1")
+    == "expected ellipsoid, point, distance or bearing, not angle"
+  expect complaint("bearing A Pole 1") == "expected: bearing FROM TO VALUE UNCERTAINTY"
+  expect complaint(each("distance A B 1 1", "bearing B A 1 1")) == "there's no point B"
+  expect complaint("distance A A 1 1") == "a distance needs two different points"
+  expect complaint("distance A Pole {each("0", "-5", "2.1e7", "1:0:0")} 1")
+    .starts_with("a distance has to be")
+  expect complaint("bearing A Pole {each("-0.1", "360.1")} 1").starts_with("a bearing has to be")
+  expect complaint("bearing A Pole 0 {each("0", "-1", "1e-300", "inf")}")
+    .starts_with("an uncertainty")
+  expect complaint("bearing Pole A 180 1").starts_with("Pole is at a pole")
+}
+
+test "a file that lacks something" {
+  expect parse("") fails Mistake { line_number: none, message: "there's no ellipsoid line" }
+  expect parse("ellipsoid 1 0\n{start}") fails Mistake {
+    line_number: none,
+    message: "there are no distances or bearings",
+  }
+}
