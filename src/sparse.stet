@@ -1,0 +1,147 @@
+// Sparse symmetric matrices that are positive semidefinite, as normal equations are: factoring them
+// as L D Lᵀ, solving them, and finding the entries of their inverse that the pattern has room for.
+import ./pattern { Pattern }
+
+pub type Matrix { pattern: Frozen<Pattern>, values: List<F64> }
+
+pub fn Matrix.zeros(take pattern: Frozen<Pattern>) -> Matrix {
+  values = List.filled(pattern.rows.size, 0.0)
+  Matrix { pattern, values }
+}
+
+pub fn Matrix.get(self, a: Size, b: Size) -> F64 { @values[@pattern.slot(a, b)] }
+
+// Adds the product of a row with itself, which is one equation's share of the normal equations.
+pub fn Matrix.add_square(edit self, row: [(Size, F64)]) {
+  for index, (a, a_value) in row {
+    for (b, b_value) in row[..index + 1] { @values[@pattern.slot(a, b)] += a_value * b_value }
+  }
+}
+
+// The diagonal's slots hold the inverse of D, and the others hold L.
+pub type Factors {
+  pattern: Frozen<Pattern>,
+  values: List<F64>,
+
+  // The unknowns that the equations don't determine. The factors treat them as if they were 0.
+  pub readonly lost: List<Size>,
+}
+
+// `is_lost` is given each unknown and its pivot, and says whether that's too small to divide by.
+pub fn Matrix.factor(take self, is_lost: fn(Size, F64) -> Bool) -> Factors {
+  Matrix { pattern, values: entries } = take self
+  var values = entries, lost = List<Size>()
+  var work = List.filled(pattern.size(), 0.0), pivots = List.filled(pattern.size(), 0.0)
+
+  // For each row, the finished columns whose next entry is in that row, and that entry's slot.
+  var waiting = List.filled(pattern.size(), List<(Size, Size)>())
+  for column, unknown in pattern.unknowns {
+    start = pattern.starts[column]
+    end = pattern.starts[column + 1]
+    for slot in start..end { work[pattern.rows[slot]] = values[slot] }
+
+    for (earlier, first) in replace(edit waiting[column], []) {
+      last = pattern.starts[earlier + 1]
+      subtract_multiple(
+        edit work,
+        values[first] * pivots[earlier],
+        pattern.rows[first..last],
+        values[first..last],
+      )
+      if first + 1 < last { waiting[pattern.rows[first + 1]].push((earlier, first + 1)) }
+    }
+
+    if is_lost(unknown, work[column]) {
+      lost.push(unknown)
+      for slot in start..end { values[slot] = 0.0 }
+      continue
+    }
+
+    pivots[column] = work[column]
+    values[start] = 1.0 / work[column]
+    for slot in start + 1..end { values[slot] = work[pattern.rows[slot]] * values[start] }
+    if start + 1 < end { waiting[pattern.rows[start + 1]].push((column, start + 1)) }
+  }
+
+  Factors { pattern, values, lost }
+}
+
+fn subtract_multiple(edit target: [F64], multiple: F64, rows: [u32], values: [F64]) {
+  require rows.size == values.size
+
+  for index, row in rows { target[row] -= multiple * values[index] }
+}
+
+// Returns the rows and values of a column of L, below the diagonal.
+fn Factors.below(self, column: Size) -> ([u32], [F64]) {
+  start = @pattern.starts[column] + 1
+  end = @pattern.starts[column + 1]
+  (@pattern.rows[start..end], @values[start..end])
+}
+
+pub fn Factors.solve(self, right_side: [F64]) -> List<F64> {
+  require right_side.size == @pattern.size()
+
+  var work = @pattern.unknowns.map(unknown => right_side[unknown])
+  for column in 0..work.size {
+    (rows, values) = @below(column)
+    subtract_multiple(edit work, work[column], rows, values)
+    work[column] *= @values[@pattern.starts[column]]
+  }
+
+  @back_substitute(work)
+}
+
+// Takes a vector in the order of the columns, and returns the solution in that of the unknowns.
+fn Factors.back_substitute(self, take work: List<F64>) -> List<F64> {
+  for column in reverse 0..work.size {
+    (rows, values) = @below(column)
+    for index, row in rows { work[column] -= values[index] * work[row] }
+  }
+
+  @pattern.columns.map(column => work[column])
+}
+
+// Returns the inverse's entries for the pattern's slots. By Takahashi's equations, these depend
+// only on each other, so the rest of the inverse, which is dense, is never formed.
+pub fn Factors.partial_inverse(self) -> Matrix {
+  var inverse = Matrix.zeros(@pattern)
+
+  // `spread` holds the current column of L, and is 0 elsewhere. Only that column's rows of
+  // `products` mean anything.
+  var spread = List.filled(@pattern.size(), 0.0), products = List.filled(@pattern.size(), 0.0)
+  for column in reverse 0..@pattern.size() {
+    (rows, values) = @below(column)
+    for index, row in rows {
+      spread[row] = values[index]
+      products[row] = 0.0
+    }
+
+    for row in rows { inverse.multiply_column(row, spread, edit products) }
+
+    start = @pattern.starts[column]
+    inverse.values[start] = @values[start]
+    for index, row in rows {
+      inverse.values[start + 1 + index] = -products[row]
+      inverse.values[start] += values[index] * products[row]
+      spread[row] = 0.0
+    }
+  }
+
+  inverse
+}
+
+// Adds one stored column's share of the matrix times `vector`. The column stands for its row too.
+fn Matrix.multiply_column(self, column: Size, vector: [F64], edit products: [F64]) {
+  start = @pattern.starts[column]
+  end = @pattern.starts[column + 1]
+  values = @values[start + 1..end]
+  own = vector[column]
+  var total = @values[start] * own
+  for index, row in @pattern.rows[start + 1..end] {
+    products[row] += values[index] * own
+    total += values[index] * vector[row]
+  }
+
+  products[column] += total
+}
