@@ -1,0 +1,47 @@
+// What one measurement says about its two points, near their current positions.
+import ./angle { arcseconds_per_degree }
+import ./ellipsoid { Ellipsoid, NorthEast, Position }
+import ./geodesic { Geodesic }
+import ./network { Value }
+
+// Its units are meters for a distance, and arcseconds for a bearing.
+pub data Equation {
+  line: Geodesic,
+  residual: F64,  // The measured value minus the computed one.
+
+  // How much the computed value grows for each meter that either point moves.
+  from_slope: NorthEast,
+  to_slope: NorthEast,
+}
+
+pub fn Equation.new(surface: Ellipsoid, value: Value, from: Position, to: Position) -> Equation
+    fails geodesic.Failure {
+  line = geodesic.between(surface, from, to)
+  match value {
+    :distance(meters) => Equation {
+      line,
+      residual: meters - line.length,
+      from_slope: toward(line.start_bearing, -1.0),
+      to_slope: toward(line.end_bearing, 1.0),
+    }
+    :bearing(degrees) => {
+      per_radian = F64(1.0).to_degrees() * arcseconds_per_degree
+      var from_slope =
+        toward(line.start_bearing + 90.0, -per_radian * line.scale / line.reduced_length)
+
+      // The meridians converge, so north itself turns as the first point moves east.
+      from_slope.east += per_radian * from.latitude.to_radians().tan()
+        / surface.east_radius(from.latitude)
+      Equation {
+        line,
+        residual: angle.bearing_gap(degrees, line.start_bearing) * arcseconds_per_degree,
+        from_slope,
+        to_slope: toward(line.end_bearing + 90.0, per_radian / line.reduced_length),
+      }
+    }
+  }
+}
+
+fn toward(degrees: F64, size: F64) -> NorthEast {
+  NorthEast { north: size * degrees.to_radians().cos(), east: size * degrees.to_radians().sin() }
+}
