@@ -1,0 +1,103 @@
+// The weighted least squares fit, repeated until the positions settle (the Gauss-Newton method).
+import ./ellipsoid { NorthEast, Position }
+import ./equation { Equation }
+import ./network { Measurement, Network }
+import ./refusal { Refusal }
+import ./sparse { Factors, Matrix }
+import ./unknowns { Unknowns }
+
+const max_rounds = 50
+const settled_move = 1e-5  // In meters: a tenth of the last digit that's reported.
+
+// A pivot that's this much smaller than its point's weight has only about four true digits left.
+const max_cancellation = 1e12
+
+// The equations and the factors are those at the final positions.
+pub data Fit { positions: List<Position>, equations: List<Equation>, factors: Factors, rounds: Int }
+
+pub fn settle(survey: Network, unknowns: Unknowns) -> Fit fails Refusal {
+  var positions = survey.points.map(point => point.position)
+  var largest = Move { point: 0, meters: F64.infinity() }
+  for rounds in 0..=max_rounds {
+    equations = linearize(survey, positions)
+    (factors, right_side) = normal_equations(survey, unknowns, equations)
+    if largest.meters <= settled_move { return Fit { positions, equations, factors, rounds } }
+    if rounds == max_rounds { break }
+
+    largest = move_points(survey, unknowns, factors.solve(right_side), edit positions)
+  }
+
+  fail Refusal.unsettled(largest.point, max_rounds)
+}
+
+fn linearize(survey: Network, positions: [Position]) -> List<Equation> fails Refusal {
+  var equations = List<Equation>()
+  for measurement in survey.measurements {
+    from = positions[measurement.from]
+    to = positions[measurement.to]
+    equations.push(Equation(survey.surface, measurement.value, from, to) catch failure {
+      fail Refusal.no_geodesic(measurement, failure)
+    })
+  }
+
+  equations
+}
+
+// Returns an equation's slopes in units of its measurement's uncertainty, which weights it.
+pub fn weighted_row(
+  unknowns: Unknowns,
+  measurement: Measurement,
+  equation: Equation,
+) -> List<(Size, F64)> {
+  sigma = measurement.sigma
+  from = (equation.from_slope.north / sigma, equation.from_slope.east / sigma)
+  to = (equation.to_slope.north / sigma, equation.to_slope.east / sigma)
+  unknowns.row(measurement, from, to)
+}
+
+fn normal_equations(
+  survey: Network,
+  unknowns: Unknowns,
+  equations: [Equation],
+) -> (Factors, List<F64>) fails Refusal {
+  var matrix = Matrix.zeros(unknowns.pattern), right_side = List.filled(unknowns.count(), 0.0)
+
+  // A point's weight covers both of its unknowns, so that it doesn't matter which way a weakness
+  // runs.
+  var weights = List.filled(survey.points.size, 0.0)
+  for index, measurement in survey.measurements {
+    row = weighted_row(unknowns, measurement, equations[index])
+    matrix.add_square(row)
+    for (unknown, slope) in row {
+      right_side[unknown] += slope * equations[index].residual / measurement.sigma
+      weights[unknowns.point_of(unknown)] += slope * slope
+    }
+  }
+
+  factors = matrix.factor(
+    (unknown, pivot) => not (pivot * max_cancellation > weights[unknowns.point_of(unknown)])
+  )
+  if not factors.lost.is_empty() { fail Refusal.weak_points(unknowns.points_of(factors.lost)) }
+  (factors, right_side)
+}
+
+data Move { point: Size, meters: F64 }
+
+// Returns the largest of the moves.
+fn move_points(
+  survey: Network,
+  unknowns: Unknowns,
+  shifts: [F64],
+  edit positions: [Position],
+) -> Move fails Refusal {
+  var largest = Move { point: 0, meters: 0.0 }
+  for point in 0..positions.size {
+    (north, east) = unknowns.of_point(point) else continue
+    shift = NorthEast { north: shifts[north], east: shifts[east] }
+    if not shift.size().is_finite() { fail Refusal.weak_points([point]) }
+    positions[point] = survey.surface.moved(positions[point], shift)
+    if shift.size() > largest.meters { largest = Move { point, meters: shift.size() } }
+  }
+
+  largest
+}

@@ -1,0 +1,91 @@
+import ./helpers { at, chord, grs80 }
+import ./surveys { Plan, simulated, survey_of }
+import ./geodesic
+
+fn fitted(survey: Network) -> Fit { settle(survey, Unknowns(survey)) }
+
+test "exact measurements give the true positions" (plan: Plan) {
+  (survey, truth) = simulated(plan, 0.0)
+  for index, position in fitted(survey).positions {
+    expect chord(grs80, position, truth[index]) < 1e-6
+  }
+}
+
+// What the fit should make as small as it can be. It uses neither the slopes nor the solver.
+fn misfit(survey: Network, positions: [Position]) -> F64 {
+  survey.measurements.sum(measurement => {
+    line = geodesic.between(survey.surface, positions[measurement.from], positions[measurement.to])
+    gap = match measurement.value {
+      :distance(meters) => meters - line.length
+      :bearing(degrees) =>
+        ((degrees - line.start_bearing + 180.0).floor_mod(360.0) - 180.0) * 3600.0
+    }
+
+    (gap / measurement.sigma).powi(2)
+  })
+}
+
+test "moving any free point by a tenth of a millimeter fits worse" (plan: Plan) {
+  (survey, _) = simulated(plan, 1.0)
+  best = fitted(survey).positions
+  least = misfit(survey, best)
+  for index, point in survey.points {
+    if point.is_fixed {
+      expect best[index] == point.position
+      continue
+    }
+
+    for (north, east) in [(1e-4, 0.0), (-1e-4, 0.0), (0.0, 1e-4), (0.0, -1e-4)] {
+      var nudged = copy best
+      nudged[index] = grs80.moved(best[index], NorthEast { north, east })
+      expect misfit(survey, nudged) > least
+    }
+  }
+}
+
+const pair = "point A 0 0 fixed; point B 0.009 0.0001"
+
+test "half the uncertainty gives four times the weight" {
+  fit = fitted(
+    survey_of("{pair}; distance A B 1000 0.01; distance A B 1000.05 0.02; bearing A B 0 1")
+  )
+  expect fit.equations[0].line.length.is_near(1000.01, 1e-7)
+}
+
+test "bearings either side of north average to north" {
+  fit = fitted(
+    survey_of("{pair}; distance A B 1000 0.01; bearing A B 359:59:58 1; bearing A B 0:00:02 1")
+  )
+  expect fit.positions[1].longitude.abs() < 1e-12
+  expect fit.equations[1].residual.is_near(-2.0, 1e-6)
+    and fit.equations[2].residual.is_near(2.0, 1e-6)
+}
+
+test "a free point can start at a pole" {
+  fit = fitted(
+    survey_of("point A 89.9 0 fixed; point B 90 0; distance A B 12000 0.01; bearing A B 0 1")
+  )
+  expect fit.positions[1].longitude.abs().is_near(180.0, 1e-6)
+}
+
+test "a pair with no geodesic stops the fit, even if it only turns up in a later round" {
+  start = each("0.5 179.7", "0 170")
+  survey =
+    survey_of("point A 0 0 fixed; point B {start}; distance A B 20000000 1; bearing A B 90 1")
+  expect fitted(survey) fails :no_geodesic(Measurement { from: 0, to: 1, .. }, :not_converged)
+}
+
+test "distances along one line don't place a point across it, whichever way the line runs" {
+  places = each(["0 0.01", "0 0.02"], ["0.01 0", "0.02 0"], ["0.0001 0.0001", "0.0002 0.0002"])
+  points = "point A 0 0 fixed; point P {places[0]}; point B {places[1]} fixed"
+  expect fitted(
+    survey_of("{points}; distance A P 15 0.01; distance B P 15 0.01")
+  ) fails :weak_points([1])
+}
+
+test "distances that can't meet never settle" {
+  points = "point A 0 0 fixed; point P 0.003 0.01; point B 0 0.02 fixed"
+  expect fitted(
+    survey_of("{points}; distance A P 1000 0.01; distance B P 1000 0.01")
+  ) fails :unsettled(1, 50)
+}
