@@ -23,3 +23,19 @@ pub fn Value.kind(self) -> Str {
     :bearing(_) => "bearing"
   }
 }
+
+// Names a measurement in a message, as in "the distance from A to B (line 7)".
+pub fn Network.describe(self, measurement: Measurement) -> Text {
+  ends = "from {@points[measurement.from].name} to {@points[measurement.to].name}"
+  "the {measurement.value.kind()} {ends} (line {measurement.line_number})"
+}
+
+// Names some points in a message, as in "A, B and C". A long list is cut short.
+pub fn Network.names(self, points: [Size]) -> Text {
+  require not points.is_empty()
+
+  var names = points.first_items(10).map(point => @points[point].name)
+  if points.size > names.size { names.push("{points.size - names.size} more") }
+  last = names.remove(names.size - 1)
+  if names.is_empty() { last } else { "{names.join(", ")} and {last}" }
+}

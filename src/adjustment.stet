@@ -1,0 +1,20 @@
+// Adjusts a network, or refuses to.
+import ./ellipsoid { Position }
+import ./equation { Equation }
+import ./fit
+import ./network { Network }
+import ./refusal { Refusal }
+import ./unknowns { Unknowns }
+
+// Only `adjust` can make one, so nothing can be reported about a network that was refused.
+pub type Adjustment {
+  pub readonly positions: List<Position>,  // One for each point.
+  pub readonly equations: List<Equation>,  // One for each measurement.
+  pub readonly rounds: Int,
+}
+
+pub fn adjust(survey: Network) -> Adjustment fails Refusal {
+  unknowns = Unknowns(survey)
+  settled = fit.settle(survey, unknowns)
+  Adjustment { positions: settled.positions, equations: settled.equations, rounds: settled.rounds }
+}

@@ -1,0 +1,97 @@
+// The text of an adjustment's report.
+import unicode
+import ./adjustment { Adjustment }
+import ./angle
+import ./ellipsoid { Ellipsoid }
+import ./network { Network }
+
+pub fn text(survey: Network, adjusted: Adjustment) -> Text {
+  [summary(survey, adjusted), coordinates(survey, adjusted), residuals(survey, adjusted)].join("\n")
+}
+
+fn summary(survey: Network, adjusted: Adjustment) -> Text {
+  fixed_count = survey.points.count(point => point.is_fixed)
+  rows: List<List<Text>> = [
+    ["Ellipsoid", describe_surface(survey.surface)],
+    ["Points", "{fixed_count} fixed, {survey.points.size - fixed_count} adjusted"],
+    ["Measurements", "{survey.measurements.size}"],
+    ["Settled after", adjusted.rounds.with_noun("round", "rounds")],
+  ]
+
+  unicode.format_table(rows, [])
+}
+
+fn describe_surface(surface: Ellipsoid) -> Text {
+  flattening: Text = if surface.flattening == 0.0 {
+    "0"
+  } else {
+    "1/{(1.0 / surface.flattening).round_to(9)}"
+  }
+
+  "semi-major axis {surface.semi_major_axis} m, flattening {flattening}"
+}
+
+fn coordinates(survey: Network, adjusted: Adjustment) -> Text {
+  var rows: List<List<Text>> = [["point", "latitude", "longitude"]]
+  for index, point in survey.points {
+    position = adjusted.positions[index]
+    var row: List<Text> = [
+      point.name,
+      decimal(position.latitude, 9),
+      decimal(position.longitude, 9),
+    ]
+    if point.is_fixed { row.push("fixed") }
+    rows.push(row)
+  }
+
+  "Coordinates, in degrees\n" + table_of(rows, 1)
+}
+
+fn residuals(survey: Network, adjusted: Adjustment) -> Text {
+  var rows: List<List<Text>> = [["line", "kind", "from", "to", "measured", "computed", "residual"]]
+  for index, measurement in survey.measurements {
+    equation = adjusted.equations[index]
+    label: List<Text> = [
+      "{measurement.line_number}",
+      measurement.value.kind(),
+      survey.points[measurement.from].name,
+      survey.points[measurement.to].name,
+    ]
+
+    values: List<Text> = match measurement.value {
+      :distance(meters) => [
+        decimal(meters, 4),
+        decimal(equation.line.length, 4),
+        "{decimal(equation.residual, 4)}m",
+      ]
+      :bearing(degrees) => [
+        angle.format_bearing(degrees),
+        angle.format_bearing(equation.line.start_bearing),
+        "{decimal(equation.residual, 2)}\"",
+      ]
+    }
+
+    rows.push(label + values)
+  }
+
+  "Residuals, measured minus computed\n" + table_of(rows, 4)
+}
+
+// The first row has the headings. The columns after the labels are numbers, which align right.
+fn table_of(rows: [List<Text>], label_count: Size) -> Text {
+  alignments: List<unicode.Align> =
+    List.filled_by(rows[0].size, column => if column < label_count { :left } else { :right })
+  unicode.format_table(rows, alignments)
+}
+
+// A number that rounds to zero has no sign.
+fn decimal(number: F64, places: u8) -> Text {
+  digits = number.to_fixed(places)
+  if digits.trim_chars(sign_or_zero).is_empty() { digits.trim_prefix("-") } else { digits }
+}
+
+const sign_or_zero = ascii_set("-0.")
+
+expect decimal(-0.000_04, 4) == "0.0000"
+expect decimal(-0.000_06, 4) == "-0.0001"
+expect decimal(-100.0, 1) == "-100.0"
