@@ -1,4 +1,5 @@
 // Adjusts a network, or refuses to.
+import ./datum
 import ./ellipsoid { Position }
 import ./equation { Equation }
 import ./fit
@@ -14,6 +15,9 @@ pub type Adjustment {
 }
 
 pub fn adjust(survey: Network) -> Adjustment fails Refusal {
+  loose = datum.loose_groups(survey)
+  if not loose.is_empty() { fail Refusal.loose_groups(loose) }
+
   unknowns = Unknowns(survey)
   settled = fit.settle(survey, unknowns)
   Adjustment { positions: settled.positions, equations: settled.equations, rounds: settled.rounds }

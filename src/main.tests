@@ -56,6 +56,22 @@ test "the whole report, from a file or from standard input" with scenarios {
   })
 }
 
+test "a datum defect is refused and explained, even where the Earth's curvature would hide it"
+    with scenarios {
+  points = "point A 10 0 fixed; point B 50 40; point C -20 60"
+  stderr = """
+    adjust: refused: the network has a datum defect, so many sets of coordinates fit equally well.
+      B and C can turn about A. Add a bearing, or measurements to two fixed points.
+
+    """
+
+  with_tool(() => {
+    expect adjust_lines(
+      "{points}; distance A B 5760000 1; distance B C 8000000 1; distance C A 7370000 1"
+    ) == CommandResult { exit_code: 1, stderr }
+  })
+}
+
 test "a geodesic that fails names its pair, and nothing is published" with scenarios {
   near = "point A 0 0 fixed; point B 0 0.01; distance A B 1113 0.01; bearing A B 90 1"
   with_tool(() => {

@@ -1,15 +1,21 @@
 // Why a network can't be solved reliably. Points are places in the network's list of them.
+import ./datum
 import ./geodesic
 import ./network { Measurement, Network }
 
 pub type Refusal =
+  | loose_groups(List<datum.Group>)
   | no_geodesic(Measurement, geodesic.Failure)
   | weak_points(List<Size>)
   | unsettled(point: Size, rounds: Int)
 
+const datum_defect: Text =
+  "the network has a datum defect, so many sets of coordinates fit equally well."
+
 // Says what's wrong, and then what to do about it.
 pub fn Refusal.explain(self, survey: Network) -> List<Text> {
   match self {
+    :loose_groups(groups) => [datum_defect] + groups.flat_map(group => group.explain(survey))
     :no_geodesic(measurement, :not_converged) => [
       "the geodesic didn't converge for {survey.describe(measurement)}.",
       "The points are nearly opposite on the globe, either as given or where the fit moved them.",

@@ -1,0 +1,87 @@
+// Finds datum defects: parts of a network that could move as a whole without changing what's
+// measured.
+//
+// This goes by what is measured and fixed, and not by the size of any number. On an ellipsoid, the
+// curvature holds such a part very faintly, which a test of the solver's pivots could mistake for a
+// real hold.
+import graph
+import ./network { Network }
+
+// Free points that measurements link to each other. A fixed point passes no movement on, so it
+// doesn't join two groups into one.
+pub data Group {
+  points: List<Size> = [],
+  anchors: Set<Size> = Set(),  // The fixed points that they're measured to or from.
+  has_distance: Bool = false,
+  has_bearing: Bool = false,
+}
+
+pub fn Group.can_slide(self) -> Bool { @anchors.is_empty() }
+pub fn Group.can_turn(self) -> Bool { @anchors.size < 2 and not @has_bearing }
+pub fn Group.can_scale(self) -> Bool { @anchors.size < 2 and not @has_distance }
+
+// Returns the groups that are free to slide, turn or change scale.
+pub fn loose_groups(survey: Network) -> List<Group> {
+  groups(survey).filter(group => group.can_slide() or group.can_turn() or group.can_scale())
+}
+
+fn groups(survey: Network) -> List<Group> {
+  var linked = graph.UnionFind()
+  for measurement in survey.measurements {
+    if survey.points[measurement.from].is_fixed or survey.points[measurement.to].is_fixed {
+      continue
+    }
+
+    _ = linked.union(measurement.from, measurement.to)
+  }
+
+  var by_root = Map<Size, Group>()
+  for index, point in survey.points {
+    if not point.is_fixed {
+      by_root.get_or_insert(linked.find(index), Group {}).points.push(index)
+    }
+  }
+
+  for measurement in survey.measurements {
+    for (end, other) in [(measurement.from, measurement.to), (measurement.to, measurement.from)] {
+      edit group = by_root.get(linked.find(end)) else continue  // A fixed end is in no group.
+      if survey.points[other].is_fixed { _ = group.anchors.add(other) }
+      match measurement.value {
+        :distance(_) => group.has_distance = true
+        :bearing(_) => group.has_bearing = true
+      }
+    }
+  }
+
+  by_root.values()
+}
+
+// Returns a sentence for each way that the group can move, with the remedy.
+pub fn Group.explain(self, survey: Network) -> List<Text> {
+  names = survey.names(@points)
+  if not @has_distance and not @has_bearing {
+    return [
+      "{names} is free to slide, since nothing is measured to it. Measure it, fix it or remove it.",
+    ]
+  }
+
+  var sentences = List<Text>()
+  if @can_slide() {
+    sentences.push(
+      "{names} can slide, since no measurement ties them to a fixed point. Fix one, or measure to one."
+    )
+  }
+
+  about: Text = if @anchors.keys() is [anchor] { " about {survey.names([anchor])}" } else { "" }
+  if @can_turn() {
+    sentences.push("{names} can turn{about}. Add a bearing, or measurements to two fixed points.")
+  }
+
+  if @can_scale() {
+    sentences.push(
+      "{names} can change scale{about}. Add a distance, or measurements to two fixed points."
+    )
+  }
+
+  sentences
+}
