@@ -5,6 +5,7 @@ import ./equation { Equation }
 import ./fit
 import ./network { Network }
 import ./refusal { Refusal }
+import ./rigidity
 import ./unknowns { Unknowns }
 
 // Only `adjust` can make one, so nothing can be reported about a network that was refused.
@@ -19,6 +20,9 @@ pub fn adjust(survey: Network) -> Adjustment fails Refusal {
   if not loose.is_empty() { fail Refusal.loose_groups(loose) }
 
   unknowns = Unknowns(survey)
+  movable = rigidity.movable_points(survey, unknowns)
+  if not movable.is_empty() { fail Refusal.movable_points(movable) }
+
   settled = fit.settle(survey, unknowns)
   Adjustment { positions: settled.positions, equations: settled.equations, rounds: settled.rounds }
 }

@@ -13,7 +13,12 @@ const settled_move = 1e-5  // In meters: a tenth of the last digit that's report
 const max_cancellation = 1e12
 
 // The equations and the factors are those at the final positions.
-pub data Fit { positions: List<Position>, equations: List<Equation>, factors: Factors, rounds: Int }
+pub data Fit {
+  positions: List<Position>,
+  equations: List<Equation>,
+  factors: Factors<F64>,
+  rounds: Int,
+}
 
 pub fn settle(survey: Network, unknowns: Unknowns) -> Fit fails Refusal {
   var positions = survey.points.map(point => point.position)
@@ -59,8 +64,8 @@ fn normal_equations(
   survey: Network,
   unknowns: Unknowns,
   equations: [Equation],
-) -> (Factors, List<F64>) fails Refusal {
-  var matrix = Matrix.zeros(unknowns.pattern), right_side = List.filled(unknowns.count(), 0.0)
+) -> (Factors<F64>, List<F64>) fails Refusal {
+  var matrix = Matrix<F64>.zeros(unknowns.pattern), right_side = List.filled(unknowns.count(), 0.0)
 
   // A point's weight covers both of its unknowns, so that it doesn't matter which way a weakness
   // runs.

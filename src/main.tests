@@ -72,6 +72,16 @@ test "a datum defect is refused and explained, even where the Earth's curvature 
   })
 }
 
+test "a point that only has a bearing there and back can slide" with scenarios {
+  held = "point A 60 0 fixed; point B 60 1; distance A B 55800 0.01; bearing A B 89.5 1"
+  with_tool(() => {
+    outcome = adjust_lines("{held}; point C 60 3; bearing B C 89.134 1; bearing C B 270.866 1")
+    expect outcome.exit_code == 1 and outcome.stdout == ""
+    expect outcome.stderr.contains("datum defect")
+      and outcome.stderr.contains("\n  C can slide or turn")
+  })
+}
+
 test "a geodesic that fails names its pair, and nothing is published" with scenarios {
   near = "point A 0 0 fixed; point B 0 0.01; distance A B 1113 0.01; bearing A B 90 1"
   with_tool(() => {

@@ -5,6 +5,7 @@ import ./network { Measurement, Network }
 
 pub type Refusal =
   | loose_groups(List<datum.Group>)
+  | movable_points(List<Size>)
   | no_geodesic(Measurement, geodesic.Failure)
   | weak_points(List<Size>)
   | unsettled(point: Size, rounds: Int)
@@ -16,6 +17,11 @@ const datum_defect: Text =
 pub fn Refusal.explain(self, survey: Network) -> List<Text> {
   match self {
     :loose_groups(groups) => [datum_defect] + groups.flat_map(group => group.explain(survey))
+    :movable_points(points) => [
+      datum_defect,
+      "{survey.names(points)} can slide or turn against the rest, for lack of independent measurements.",
+      "Add distances or bearings from other points. Repeating or reversing a measurement doesn't help.",
+    ]
     :no_geodesic(measurement, :not_converged) => [
       "the geodesic didn't converge for {survey.describe(measurement)}.",
       "The points are nearly opposite on the globe, either as given or where the fit moved them.",

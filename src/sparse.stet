@@ -1,37 +1,41 @@
 // Sparse symmetric matrices that are positive semidefinite, as normal equations are: factoring them
 // as L D Lᵀ, solving them, and finding the entries of their inverse that the pattern has room for.
+import ./scalar { Scalar }
 import ./pattern { Pattern }
 
-pub type Matrix { pattern: Frozen<Pattern>, values: List<F64> }
+pub type Matrix<T: Scalar> { pattern: Frozen<Pattern>, values: List<T> }
 
-pub fn Matrix.zeros(take pattern: Frozen<Pattern>) -> Matrix {
-  values = List.filled(pattern.rows.size, 0.0)
+pub fn Matrix.zeros(take pattern: Frozen<Pattern>) -> Matrix<T> {
+  values = List.filled(pattern.rows.size, T.zero())
   Matrix { pattern, values }
 }
 
-pub fn Matrix.get(self, a: Size, b: Size) -> F64 { @values[@pattern.slot(a, b)] }
+pub fn Matrix.get(self, a: Size, b: Size) -> T { @values[@pattern.slot(a, b)] }
 
 // Adds the product of a row with itself, which is one equation's share of the normal equations.
-pub fn Matrix.add_square(edit self, row: [(Size, F64)]) {
+pub fn Matrix.add_square(edit self, row: [(Size, T)]) {
   for index, (a, a_value) in row {
-    for (b, b_value) in row[..index + 1] { @values[@pattern.slot(a, b)] += a_value * b_value }
+    for (b, b_value) in row[..index + 1] {
+      edit entry = @values[@pattern.slot(a, b)]
+      entry = entry.plus(a_value.times(b_value))
+    }
   }
 }
 
 // The diagonal's slots hold the inverse of D, and the others hold L.
-pub type Factors {
+pub type Factors<T: Scalar> {
   pattern: Frozen<Pattern>,
-  values: List<F64>,
+  values: List<T>,
 
   // The unknowns that the equations don't determine. The factors treat them as if they were 0.
   pub readonly lost: List<Size>,
 }
 
 // `is_lost` is given each unknown and its pivot, and says whether that's too small to divide by.
-pub fn Matrix.factor(take self, is_lost: fn(Size, F64) -> Bool) -> Factors {
+pub fn Matrix.factor(take self, is_lost: fn(Size, T) -> Bool) -> Factors<T> {
   Matrix { pattern, values: entries } = take self
   var values = entries, lost = List<Size>()
-  var work = List.filled(pattern.size(), 0.0), pivots = List.filled(pattern.size(), 0.0)
+  var work = List.filled(pattern.size(), T.zero()), pivots = List.filled(pattern.size(), T.zero())
 
   // For each row, the finished columns whose next entry is in that row, and that entry's slot.
   var waiting = List.filled(pattern.size(), List<(Size, Size)>())
@@ -44,7 +48,7 @@ pub fn Matrix.factor(take self, is_lost: fn(Size, F64) -> Bool) -> Factors {
       last = pattern.starts[earlier + 1]
       subtract_multiple(
         edit work,
-        values[first] * pivots[earlier],
+        values[first].times(pivots[earlier]),
         pattern.rows[first..last],
         values[first..last],
       )
@@ -53,50 +57,64 @@ pub fn Matrix.factor(take self, is_lost: fn(Size, F64) -> Bool) -> Factors {
 
     if is_lost(unknown, work[column]) {
       lost.push(unknown)
-      for slot in start..end { values[slot] = 0.0 }
+      for slot in start..end { values[slot] = T.zero() }
       continue
     }
 
     pivots[column] = work[column]
-    values[start] = 1.0 / work[column]
-    for slot in start + 1..end { values[slot] = work[pattern.rows[slot]] * values[start] }
+    values[start] = work[column].inverse()
+    for slot in start + 1..end { values[slot] = work[pattern.rows[slot]].times(values[start]) }
     if start + 1 < end { waiting[pattern.rows[start + 1]].push((column, start + 1)) }
   }
 
   Factors { pattern, values, lost }
 }
 
-fn subtract_multiple(edit target: [F64], multiple: F64, rows: [u32], values: [F64]) {
+fn subtract_multiple<T: Scalar>(edit target: [T], multiple: T, rows: [u32], values: [T]) {
   require rows.size == values.size
 
-  for index, row in rows { target[row] -= multiple * values[index] }
+  for index, row in rows {
+    target[row] = target[row].minus(multiple.times(values[index]))
+  }
 }
 
 // Returns the rows and values of a column of L, below the diagonal.
-fn Factors.below(self, column: Size) -> ([u32], [F64]) {
+fn Factors.below(self, column: Size) -> ([u32], [T]) {
   start = @pattern.starts[column] + 1
   end = @pattern.starts[column + 1]
   (@pattern.rows[start..end], @values[start..end])
 }
 
-pub fn Factors.solve(self, right_side: [F64]) -> List<F64> {
+pub fn Factors.solve(self, right_side: [T]) -> List<T> {
   require right_side.size == @pattern.size()
 
   var work = @pattern.unknowns.map(unknown => right_side[unknown])
   for column in 0..work.size {
     (rows, values) = @below(column)
     subtract_multiple(edit work, work[column], rows, values)
-    work[column] *= @values[@pattern.starts[column]]
+    work[column] = work[column].times(@values[@pattern.starts[column]])
   }
 
   @back_substitute(work)
 }
 
+// Returns the vector that the matrix takes to zero, and that has these values for the lost
+// unknowns.
+pub fn Factors.null_vector(self, lost_values: [T]) -> List<T> {
+  require lost_values.size == @lost.size
+
+  var work = List.filled(@pattern.size(), T.zero())
+  for index, unknown in @lost { work[@pattern.columns[unknown]] = lost_values[index] }
+  @back_substitute(work)
+}
+
 // Takes a vector in the order of the columns, and returns the solution in that of the unknowns.
-fn Factors.back_substitute(self, take work: List<F64>) -> List<F64> {
+fn Factors.back_substitute(self, take work: List<T>) -> List<T> {
   for column in reverse 0..work.size {
     (rows, values) = @below(column)
-    for index, row in rows { work[column] -= values[index] * work[row] }
+    for index, row in rows {
+      work[column] = work[column].minus(values[index].times(work[row]))
+    }
   }
 
   @pattern.columns.map(column => work[column])
@@ -104,23 +122,24 @@ fn Factors.back_substitute(self, take work: List<F64>) -> List<F64> {
 
 // Returns the inverse's entries for the pattern's slots. By Takahashi's equations, these depend
 // only on each other, so the rest of the inverse, which is dense, is never formed.
-pub fn Factors.partial_inverse(self) -> Matrix {
-  var inverse = Matrix.zeros(@pattern)
+pub fn partial_inverse(factors: Factors<F64>) -> Matrix<F64> {
+  var inverse = Matrix<F64>.zeros(factors.pattern)
 
   // `spread` holds the current column of L, and is 0 elsewhere. Only that column's rows of
   // `products` mean anything.
-  var spread = List.filled(@pattern.size(), 0.0), products = List.filled(@pattern.size(), 0.0)
-  for column in reverse 0..@pattern.size() {
-    (rows, values) = @below(column)
+  var spread = List.filled(factors.pattern.size(), 0.0)
+  var products = List.filled(factors.pattern.size(), 0.0)
+  for column in reverse 0..factors.pattern.size() {
+    (rows, values) = factors.below(column)
     for index, row in rows {
       spread[row] = values[index]
       products[row] = 0.0
     }
 
-    for row in rows { inverse.multiply_column(row, spread, edit products) }
+    for row in rows { multiply_column(inverse, row, spread, edit products) }
 
-    start = @pattern.starts[column]
-    inverse.values[start] = @values[start]
+    start = factors.pattern.starts[column]
+    inverse.values[start] = factors.values[start]
     for index, row in rows {
       inverse.values[start + 1 + index] = -products[row]
       inverse.values[start] += values[index] * products[row]
@@ -132,13 +151,13 @@ pub fn Factors.partial_inverse(self) -> Matrix {
 }
 
 // Adds one stored column's share of the matrix times `vector`. The column stands for its row too.
-fn Matrix.multiply_column(self, column: Size, vector: [F64], edit products: [F64]) {
-  start = @pattern.starts[column]
-  end = @pattern.starts[column + 1]
-  values = @values[start + 1..end]
+fn multiply_column(matrix: Matrix<F64>, column: Size, vector: [F64], edit products: [F64]) {
+  start = matrix.pattern.starts[column]
+  end = matrix.pattern.starts[column + 1]
+  values = matrix.values[start + 1..end]
   own = vector[column]
-  var total = @values[start] * own
-  for index, row in @pattern.rows[start + 1..end] {
+  var total = matrix.values[start] * own
+  for index, row in matrix.pattern.rows[start + 1..end] {
     products[row] += values[index] * own
     total += values[index] * vector[row]
   }

@@ -2,9 +2,9 @@ const size = 12
 type Unknown = Size where it < size
 type Row = List<(Size, F64)>
 
-fn normal_matrix(unknown_count: Size, rows: [Row]) -> Matrix {
+fn normal_matrix(unknown_count: Size, rows: [Row]) -> Matrix<F64> {
   groups = rows.map(row => row.map(((unknown, _)) => unknown))
-  var matrix = Matrix.zeros(Frozen.of(Pattern(unknown_count, groups)))
+  var matrix = Matrix<F64>.zeros(Frozen.of(Pattern(unknown_count, groups)))
   for row in rows { matrix.add_square(row) }
   matrix
 }
@@ -41,7 +41,7 @@ test "solving undoes multiplying" (links: List<(Unknown, Unknown, i8)>, numbers:
 
 test "the partial inverse agrees with solving" (links: List<(Unknown, Unknown, i8)>) {
   factors = normal_matrix(size, invertible_rows(links)).factor(is_tiny)
-  inverse = factors.partial_inverse()
+  inverse = partial_inverse(factors)
   for unknown in 0..size {
     column = factors.solve(List.filled_by(size, other => F64(Int(other == unknown))))
     expect inverse.get(unknown, unknown).is_near(column[unknown], 1e-12)
@@ -55,6 +55,7 @@ test "an unknown that nothing determines is lost, and the others are still solve
   factors = normal_matrix(3, [[(0, 1.0), (1, -1.0)], [(2, 2.0)]]).factor(is_tiny)
   expect factors.lost == [1]
   expect factors.solve([1.0, -1.0, 8.0]) == [1.0, 0.0, 2.0]
+  expect factors.null_vector([5.0]) == [5.0, 5.0, 0.0]
 }
 
 test "a system can have no unknowns" {

@@ -1,0 +1,77 @@
+import ./surveys { survey_of }
+
+fn movable(lines: Str) -> Text {
+  survey = survey_of(lines)
+  movable_points(survey, Unknowns(survey)).map(point => survey.points[point].name).join(" ")
+}
+
+// P is held by its distances from two fixed points.
+const held = "point A 0 0 fixed; point B 0 1 fixed; point P 1 0; distance A P 1 1; distance B P 1 1"
+
+test "a point needs two independent measurements" {
+  expect movable(held) == ""
+  expect movable("{held}; point Q 2 2; distance P Q 1 1; bearing Q P 1 1") == ""
+  expect movable("{held}; point Q 2 2; bearing P Q 1 1; bearing A Q 1 1") == ""
+  expect movable("{held}; point Q 2 2; distance P Q 1 1") == "Q"
+  expect movable("{held}; point Q 2 2; distance P Q 1 1; distance Q P 1 1") == "Q"
+  expect movable("{held}; point Q 2 2; bearing P Q 1 1; bearing Q P 181 1") == "Q"
+}
+
+test "a rigid flap can turn on its hinge until a bearing holds it" {
+  flap = "point Q 2 2; point R 2 3; distance P Q 1 1; distance P R 1 1; distance Q R 1 1"
+  expect movable("{held}; {flap}") == "Q R"
+  expect movable("{held}; {flap}; bearing Q R 1 1") == ""
+}
+
+test "a chain of distances between fixed points can sway" {
+  chain = "point Q 2 2; point R 2 3; distance A Q 1 1; distance Q R 1 1; distance R B 1 1"
+  expect movable("{held}; {chain}") == "Q R"
+}
+
+test "two names for one fixed position don't stop a turn" {
+  expect movable(
+    "point A 5 5 fixed; point B 5 5 fixed; point P 1 0; distance A P 1 1; distance B P 1 1"
+  ) == "P"
+}
+
+// The model is dense Gaussian elimination in floats, on one irregular layout.
+const layout = [(0.0, 0.0), (1.37, 0.11), (0.29, 1.13), (1.71, 1.93), (-0.83, 0.61), (0.97, -1.49)]
+type Corner = Size where it < 6
+
+fn rank(take rows: List<List<F64>>) -> Int {
+  var found = 0
+  for column in 4..12 {  // The first two points are fixed.
+    best = rows.find_max_by(row => row[column].abs()) else break
+    if rows[best][column].abs() < 1e-9 { continue }
+    pivot = rows.remove(best)
+    rows = rows.map(row => List.filled_by(12, i => row[i] - pivot[i] * row[column] / pivot[column]))
+    found += 1
+  }
+
+  found
+}
+
+test "a point is movable just when pinning it would raise the rank" (
+  links: List<(Corner, Corner, Bool)>,
+) {
+  var lines = "distance P0 P1 1 1", rows = List<List<F64>>()
+  for index in 0..6 {
+    lines.add("; point P{index} 0 {index} {if index < 2 { "fixed" } else { "" }}")
+  }
+
+  for (from, to, is_distance) in links {
+    if from == to { continue }
+    lines.add("; {if is_distance { "distance" } else { "bearing" }} P{from} P{to} 1 1")
+    (x, y) = (layout[to].0 - layout[from].0, layout[to].1 - layout[from].1)
+    slope = if is_distance { [x, y] } else { [-y, x] }
+    rows.push(List.filled_by(12, i => F64(Int(i / 2 == to) - Int(i / 2 == from)) * slope[i % 2]))
+  }
+
+  var expected = List<Text>()
+  for point in 2..6 {
+    pins = List.filled_by(2, part => List.filled_by(12, i => F64(Int(i == 2 * point + part))))
+    if rank(rows + pins) > rank(rows) { expected.push("P{point}") }
+  }
+
+  expect movable(lines) == expected.join(" ")
+}
