@@ -42,6 +42,6 @@ pub fn Equation.new(surface: Ellipsoid, value: Value, from: Position, to: Positi
   }
 }
 
-fn toward(degrees: F64, size: F64) -> NorthEast {
+pub fn toward(degrees: F64, size: F64) -> NorthEast {
   NorthEast { north: size * degrees.to_radians().cos(), east: size * degrees.to_radians().sin() }
 }

@@ -9,14 +9,16 @@ import ./unknowns { Unknowns }
 const max_rounds = 50
 const settled_move = 1e-5  // In meters: a tenth of the last digit that's reported.
 
-// A pivot that's this much smaller than its point's weight has only about four true digits left.
-const max_cancellation = 1e12
+// Whether a point is held so much more weakly in some direction than its own measurements' total
+// weight that fewer than about four digits of the answer would survive rounding. NaN is too weak.
+pub fn is_too_weak(stiffness: F64, weight: F64) -> Bool { not (stiffness * 1e12 > weight) }
 
 // The equations and the factors are those at the final positions.
 pub data Fit {
   positions: List<Position>,
   equations: List<Equation>,
   factors: Factors<F64>,
+  weights: List<F64>,  // For each point, the total weight of its measurements.
   rounds: Int,
 }
 
@@ -25,8 +27,11 @@ pub fn settle(survey: Network, unknowns: Unknowns) -> Fit fails Refusal {
   var largest = Move { point: 0, meters: F64.infinity() }
   for rounds in 0..=max_rounds {
     equations = linearize(survey, positions)
-    (factors, right_side) = normal_equations(survey, unknowns, equations)
-    if largest.meters <= settled_move { return Fit { positions, equations, factors, rounds } }
+    NormalEquations { factors, right_side, weights } = normal_equations(survey, unknowns, equations)
+    if largest.meters <= settled_move {
+      return Fit { positions, equations, factors, weights, rounds }
+    }
+
     if rounds == max_rounds { break }
 
     largest = move_points(survey, unknowns, factors.solve(right_side), edit positions)
@@ -60,11 +65,10 @@ pub fn weighted_row(
   unknowns.row(measurement, from, to)
 }
 
-fn normal_equations(
-  survey: Network,
-  unknowns: Unknowns,
-  equations: [Equation],
-) -> (Factors<F64>, List<F64>) fails Refusal {
+data NormalEquations { factors: Factors<F64>, right_side: List<F64>, weights: List<F64> }
+
+fn normal_equations(survey: Network, unknowns: Unknowns, equations: [Equation]) -> NormalEquations
+    fails Refusal {
   var matrix = Matrix<F64>.zeros(unknowns.pattern), right_side = List.filled(unknowns.count(), 0.0)
 
   // A point's weight covers both of its unknowns, so that it doesn't matter which way a weakness
@@ -79,11 +83,10 @@ fn normal_equations(
     }
   }
 
-  factors = matrix.factor(
-    (unknown, pivot) => not (pivot * max_cancellation > weights[unknowns.point_of(unknown)])
-  )
+  factors =
+    matrix.factor((unknown, pivot) => is_too_weak(pivot, weights[unknowns.point_of(unknown)]))
   if not factors.lost.is_empty() { fail Refusal.weak_points(unknowns.points_of(factors.lost)) }
-  (factors, right_side)
+  NormalEquations { factors, right_side, weights }
 }
 
 data Move { point: Size, meters: F64 }

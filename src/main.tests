@@ -35,10 +35,10 @@ test "the whole report, from a file or from standard input" with scenarios {
     Measurements   4
     Settled after  4 rounds
 
-    Coordinates, in degrees
-    point     latitude     longitude
-    A      0.000000000  10.000000000  fixed
-    B      0.009043695  10.000000000
+    Coordinates in degrees, with standard deviations and error ellipses in meters
+    point     latitude     longitude   north    east   major   minor  axis
+    A      0.000000000  10.000000000   fixed
+    B      0.009043695  10.000000000  0.0071  0.0069  0.0071  0.0069     0
 
     Residuals, measured minus computed
     line  kind      from  to      measured    computed  residual
@@ -98,6 +98,16 @@ test "a fit that's weak or doesn't settle is refused" with scenarios {
     expect refusal_of("{ends}; point P 0 0.01") == "the measurements are too weak to place P."
     expect refusal_of("{ends}; point P 0.003 0.01")
       == "the positions didn't settle in 50 rounds, and P was moving most."
+  })
+}
+
+test "a point that's about as uncertain as it is far away is refused" with scenarios {
+  with_tool(() => {
+    expect refusal_of("point A 0 0 fixed; point B 0 0.0001; distance A B 10 4; bearing A B 90 1")
+      == "the points are too uncertain for the fit to be trusted, at the distance from A to B (line 3)."
+    expect adjust_lines(
+      "point A 0 0 fixed; point B 0 0.0001; distance A B 10 3; bearing A B 90 1"
+    ).exit_code == 0
   })
 }
 

@@ -8,6 +8,7 @@ pub type Refusal =
   | movable_points(List<Size>)
   | no_geodesic(Measurement, geodesic.Failure)
   | weak_points(List<Size>)
+  | vague_line(Measurement, sigma: F64, length: F64)
   | unsettled(point: Size, rounds: Int)
 
 const datum_defect: Text =
@@ -35,6 +36,11 @@ pub fn Refusal.explain(self, survey: Network) -> List<Text> {
       "the measurements are too weak to place {survey.names(points)}.",
       "Lines may meet at too narrow an angle, or the uncertainties may differ too widely.",
       "Measure from another direction, and check the rough positions and the measurements for mistakes.",
+    ]
+    :vague_line(measurement, sigma, length) => [
+      "the points are too uncertain for the fit to be trusted, at {survey.describe(measurement)}.",
+      "They're {length.to_fixed(3)} m apart, give or take {sigma.to_fixed(3)} m in some direction.",
+      "Measure them more precisely, or from another direction.",
     ]
     :unsettled(point, rounds) => [
       "the positions didn't settle in {rounds} rounds, and {survey.names([point])} was moving most.",

@@ -4,6 +4,7 @@ import ./adjustment { Adjustment }
 import ./angle
 import ./ellipsoid { Ellipsoid }
 import ./network { Network }
+import ./precision { Uncertainty }
 
 pub fn text(survey: Network, adjusted: Adjustment) -> Text {
   [summary(survey, adjusted), coordinates(survey, adjusted), residuals(survey, adjusted)].join("\n")
@@ -32,19 +33,24 @@ fn describe_surface(surface: Ellipsoid) -> Text {
 }
 
 fn coordinates(survey: Network, adjusted: Adjustment) -> Text {
-  var rows: List<List<Text>> = [["point", "latitude", "longitude"]]
+  var rows: List<List<Text>> = [
+    ["point", "latitude", "longitude", "north", "east", "major", "minor", "axis"],
+  ]
   for index, point in survey.points {
     position = adjusted.positions[index]
-    var row: List<Text> = [
-      point.name,
-      decimal(position.latitude, 9),
-      decimal(position.longitude, 9),
-    ]
-    if point.is_fixed { row.push("fixed") }
-    rows.push(row)
+    place: List<Text> = [point.name, decimal(position.latitude, 9), decimal(position.longitude, 9)]
+
+    rows.push(place + uncertainty_cells(adjusted.uncertainties[index]))
   }
 
-  "Coordinates, in degrees\n" + table_of(rows, 1)
+  "Coordinates in degrees, with standard deviations and error ellipses in meters\n"
+    + table_of(rows, 1)
+}
+
+fn uncertainty_cells(uncertainty: Uncertainty?) -> List<Text> {
+  Uncertainty { north, east, major, minor, major_bearing } = uncertainty else return ["fixed"]
+  axis = major_bearing.round().floor_mod(180.0)
+  [north, east, major, minor].map(meters => decimal(meters, 4)) + [decimal(axis, 0)]
 }
 
 fn residuals(survey: Network, adjusted: Adjustment) -> Text {

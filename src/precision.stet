@@ -1,0 +1,96 @@
+// How precisely a fit places its points, going by the measurements' stated uncertainties.
+import ./angle { Bearing }
+import ./ellipsoid { NorthEast }
+import ./equation { toward }
+import ./fit { Fit }
+import ./geodesic { Geodesic }
+import ./network { Measurement, Network }
+import ./refusal { Refusal }
+import ./sparse { Matrix }
+import ./unknowns { Unknowns }
+
+// One standard deviation, in meters.
+pub data Uncertainty {
+  north: F64,
+  east: F64,
+
+  // The error ellipse's semi-axes, and the bearing of the longer one, which is under 180.
+  major: F64,
+  minor: F64,
+  major_bearing: F64,
+}
+
+pub data Precision {
+  points: List<Uncertainty?>,  // A fixed point has none.
+}
+
+// A line has to be this many times longer than the uncertainty of one end relative to the other.
+// A shorter one could point anywhere, so the fit's straight-line approximation would mean nothing.
+const min_length_ratio = 3.0
+
+pub fn assess(survey: Network, unknowns: Unknowns, settled: Fit) -> Precision fails Refusal {
+  covariance = sparse.partial_inverse(settled.factors)
+
+  var points = List<Uncertainty?>(), weak = List<Size>()
+  for point, weight in settled.weights {
+    (north, east) = unknowns.of_point(point) else {
+      points.push(none)
+      continue
+    }
+
+    uncertainty = from_covariance(
+      covariance.get(north, north),
+      covariance.get(east, east),
+      covariance.get(north, east),
+    )
+    points.push(uncertainty)
+
+    // Weakness can build up through a network without making any one pivot small.
+    if fit.is_too_weak(1.0 / uncertainty.major.powi(2), weight) or uncertainty.minor.is_nan() {
+      weak.push(point)
+    }
+  }
+
+  if not weak.is_empty() { fail Refusal.weak_points(weak) }
+
+  for index, measurement in survey.measurements {
+    line = settled.equations[index].line
+    spread = relative_variance(covariance, unknowns, measurement, line)
+    if spread > (line.length / min_length_ratio).powi(2) {
+      fail Refusal.vague_line(measurement, spread.sqrt(), line.length)
+    }
+  }
+
+  Precision { points }
+}
+
+fn from_covariance(north: F64, east: F64, cross: F64) -> Uncertainty {
+  mean = (north + east) / 2.0
+  major = mean + ((north - east) / 2.0).hypot(cross)
+  Uncertainty {
+    north: north.sqrt(),
+    east: east.sqrt(),
+    major: major.sqrt(),
+    minor: ((north * east - cross * cross) / major).sqrt(),
+    major_bearing: angle.bearing_from_radians((2.0 * cross).atan2(north - east)) / 2.0,
+  }
+}
+
+// The variance of one end of a line relative to the other: along the line, plus across it.
+fn relative_variance(
+  covariance: Matrix<F64>,
+  unknowns: Unknowns,
+  measurement: Measurement,
+  line: Geodesic,
+) -> F64 {
+  [0.0, 90.0].sum(turn => {
+    from = toward(line.start_bearing + turn, -1.0)
+    to = toward(line.end_bearing + turn, 1.0)
+    variance(covariance, unknowns.row(measurement, (from.north, from.east), (to.north, to.east)))
+  })
+}
+
+// The variance of a weighted sum of unknowns.
+fn variance(covariance: Matrix<F64>, row: [(Size, F64)]) -> F64 {
+  row.sum(((a, a_weight)) => a_weight * row.sum(((b, b_weight)) => b_weight * covariance.get(a, b)))
+}

@@ -1,0 +1,83 @@
+import ./helpers { grs80 }
+import ./network { Value }
+import ./surveys { Plan, simulated, survey_of }
+
+fn assessed(survey: Network) -> Precision {
+  unknowns = Unknowns(survey)
+  assess(survey, unknowns, fit.settle(survey, unknowns))
+}
+
+test "one distance and one bearing give an ellipse along or across the line" {
+  // An arcsecond is 4.848 mm at a kilometer.
+  (sigma, major, minor, major_bearing) =
+    each((0.01, 0.01, 0.004_848, 30.0), (0.001, 0.004_848, 0.001, 120.0))
+  survey =
+    survey_of("point A 0 0 fixed; point B 0.008 0.004; distance A B 1000 {sigma}; bearing A B 30 1")
+  [none, some(ellipse)] = assessed(survey).points[..] else panic("only B is free")
+  expect ellipse.major.is_near(major, 1e-6) and ellipse.minor.is_near(minor, 1e-6)
+  expect ellipse.major_bearing.is_near(major_bearing, 1e-4)
+}
+
+fn one_sigma_more(measurement: Measurement) -> Value {
+  match measurement.value {
+    :distance(meters) => :distance(meters + measurement.sigma)
+    :bearing(degrees) => :bearing(Bearing((degrees + measurement.sigma / 3600.0).floor_mod(360.0)))
+  }
+}
+
+// The model needs no inverse: it spoils each measurement by its uncertainty, and fits again.
+test "the uncertainties add up how far each measurement's error moves a point" (plan: Plan) {
+  (survey, truth) = simulated(plan, 0.0)
+  unknowns = Unknowns(survey)
+  var moves = List.filled(truth.size, List<NorthEast>())
+  for index, measurement in survey.measurements {
+    var spoiled = copy survey
+    spoiled.measurements[index].value = one_sigma_more(measurement)
+    for point, position in fit.settle(spoiled, unknowns).positions {
+      moves[point].push({
+        line = geodesic.between(grs80, truth[point], position) catch _ { continue }
+        toward(line.start_bearing, line.length)
+      })
+    }
+  }
+
+  for point, reported in assessed(survey).points {
+    expect (reported is none) == survey.points[point].is_fixed
+    ellipse = reported else continue
+    directions = [0.0, 90.0, ellipse.major_bearing, ellipse.major_bearing + 90.0]
+    for index, expected in [ellipse.north, ellipse.east, ellipse.major, ellipse.minor] {
+      along = toward(directions[index], 1.0)
+      expect moves[point]
+        .sum(move => move.dot(along).powi(2))
+        .sqrt()
+        .is_near(expected, 0.001 * expected)
+    }
+  }
+}
+
+test "bearings that nearly coincide leave a line too vague" {
+  points = "point A 0 0 fixed; point B 0 0.0000009 fixed; point P 0.09 0"
+  expect assessed(
+    survey_of("{points}; bearing A P 0 1; bearing B P 359:59:58 1")
+  ) fails :vague_line(Measurement { from: 0, to: 2, .. }, _, _)
+}
+
+test "a short line is fine if its ends are only uncertain together" {
+  far = "point A 0 0 fixed; point P 1 0; distance A P 110574 5; bearing A P 0 10"
+  survey = survey_of("{far}; point Q 1.00001 0; distance P Q 1 0.001; bearing P Q 0 60")
+  expect assessed(survey).points[2] is some(ellipse) and ellipse.minor > 4.9
+}
+
+test "a point whose variance would be lost in rounding is refused, though no pivot is" {
+  // One leg's variance is within the limit, but that of all six together isn't. The far end is
+  // listed first, so it's eliminated first, and its pivot reflects only one leg.
+  var lines = "point P0 0 0 fixed; point Q 0.055 0; distance P6 Q 100 1e-6; bearing P6 Q 0 1"
+  for leg in reverse 1..7 {
+    lines.add("; point P{leg} {0.009 * F64(leg)} 0; distance P{leg - 1} P{leg} 995 0.5")
+    lines.add("; bearing P{leg - 1} P{leg} 0 1")
+  }
+
+  survey = survey_of(lines)
+  expect fit.settle(survey, Unknowns(survey)).factors.lost.is_empty()
+  expect assessed(survey) fails :weak_points(_)
+}
