@@ -1,4 +1,5 @@
 // Adjusts a network, or refuses to.
+import ./agreement { Agreement }
 import ./datum
 import ./ellipsoid { Position }
 import ./equation { Equation }
@@ -11,9 +12,11 @@ import ./unknowns { Unknowns }
 
 // Only `adjust` can make one, so nothing can be reported about a network that was refused.
 pub type Adjustment {
-  pub readonly positions: List<Position>,          // One for each point.
+  pub readonly positions: List<Position>,  // One for each point.
   pub readonly uncertainties: List<Uncertainty?>,  // One for each point, but none if it's fixed.
-  pub readonly equations: List<Equation>,          // One for each measurement.
+  pub readonly equations: List<Equation>,  // One for each measurement.
+  pub readonly scores: List<F64?>,  // Each measurement's standardized residual, if it's checked.
+  pub readonly agreement: Agreement,
   pub readonly rounds: Int,
 }
 
@@ -27,10 +30,29 @@ pub fn adjust(survey: Network) -> Adjustment fails Refusal {
 
   settled = fit.settle(survey, unknowns)
   stated = precision.assess(survey, unknowns, settled)
+
+  var chi_square = 0.0, scores = List<F64?>()
+  for index, measurement in survey.measurements {
+    residual = settled.equations[index].residual
+    chi_square += (residual / measurement.sigma).powi(2)
+    scores.push(agreement.standardized(residual, measurement.sigma, stated.redundancies[index]))
+  }
+
+  // A network that's rigid has at least as many measurements as unknowns.
+  overall = Agreement {
+    degrees_of_freedom: survey.measurements.size - unknowns.count(),
+    chi_square,
+  }
+
+  enlargement = overall.enlargement()
   Adjustment {
     positions: settled.positions,
-    uncertainties: stated.points,
+    uncertainties: stated.points.map(
+      point => point.map(uncertainty => uncertainty.times(enlargement))
+    ),
     equations: settled.equations,
+    scores,
+    agreement: overall,
     rounds: settled.rounds,
   }
 }

@@ -26,6 +26,7 @@ table Outcome | exit_code: u8 {
   refused     | 1
   bad_input   | 2
   output_lost | 3
+  poor_fit    | 4
 }
 
 // Ends a run early. The message may have several lines.
@@ -57,7 +58,9 @@ fn run(options: Options) -> Outcome {
     fail Stop { outcome: :output_lost, message: "the report is incomplete: {e}" }
   }
 
-  :adjusted
+  if adjusted.agreement.verdict() is not :failed { return :adjusted }
+  io.print_error("adjust: warning: {report.warning(survey, adjusted).join("\n  ")}")
+  :poor_fit
 }
 
 fn main() -> u8 {

@@ -30,22 +30,24 @@ fn refusal_of(lines: Str) -> Text {
 
 test "the whole report, from a file or from standard input" with scenarios {
   stdout = """
-    Ellipsoid      semi-major axis 6378137 m, flattening 1/298.257223563
-    Points         1 fixed, 1 adjusted
-    Measurements   4
-    Settled after  4 rounds
+    Ellipsoid        semi-major axis 6378137 m, flattening 1/298.257223563
+    Points           1 fixed, 1 adjusted
+    Measurements     4, with 2 to spare
+    Settled after    4 rounds
+    Chi-square test  passed: chi-square 0.82, unit error 0.64
+    Uncertainties    from those stated for the measurements
 
     Coordinates in degrees, with standard deviations and error ellipses in meters
     point     latitude     longitude   north    east   major   minor  axis
     A      0.000000000  10.000000000   fixed
     B      0.009043695  10.000000000  0.0071  0.0069  0.0071  0.0069     0
 
-    Residuals, measured minus computed
-    line  kind      from  to      measured    computed  residual
-    4     distance  A     B      1000.0040   1000.0000   0.0040m
-    5     distance  B     A       999.9960   1000.0000  -0.0040m
-    6     bearing   A     B   359:59:59.00  0:00:00.00    -1.00"
-    7     bearing   A     B     0:00:01.00  0:00:00.00     1.00"
+    Residuals, measured minus computed, and scores in standard deviations of the residual
+    line  kind      from  to      measured    computed  residual  score
+    4     distance  A     B      1000.0040   1000.0000   0.0040m   0.57
+    5     distance  B     A       999.9960   1000.0000  -0.0040m  -0.57
+    6     bearing   A     B   359:59:59.00  0:00:00.00    -1.00"  -0.71
+    7     bearing   A     B     0:00:01.00  0:00:00.00     1.00"   0.71
 
     """
 
@@ -53,6 +55,34 @@ test "the whole report, from a file or from standard input" with scenarios {
     expect run_command("north.txt") == CommandResult { stdout }
     expect run_command("", input: due_north) == CommandResult { stdout }
     expect run_command("-", input: due_north) == CommandResult { stdout }
+  })
+}
+
+test "a blunder is reported with a warning, larger uncertainties and its own exit code"
+    with scenarios {
+  with_tool(() => {
+    outcome = run_command("", input: "{due_north}\ndistance A B 1000.3 0.01")
+    expect outcome.exit_code == 4
+    expect outcome.stderr.ends_with("The worst fit is the distance from A to B (line 8).\n")
+    expect outcome.stdout.contains("FAILED: chi-square 600.82, unit error 14.15\n")
+    expect outcome.stdout.contains("10.000000000  0.0817  0.0970  0.0970  0.0817    90\n")
+    expect outcome.stdout.ends_with("0.2000m   24.49  outlier\n")
+  })
+}
+
+test "with nothing to spare, the report says that nothing is checked" with scenarios {
+  with_tool(() => {
+    outcome =
+      adjust_lines("point A 0 0 fixed; point B 0 0.01; distance A B 1000 0.01; bearing A B 90 1")
+    expect outcome.exit_code == 0 and outcome.stdout.contains("Chi-square test  not possible")
+    expect outcome.stdout.count("unchecked") == 2
+  })
+}
+
+test "measurements between fixed points are only checked" with scenarios {
+  with_tool(() => {
+    outcome = adjust_lines("point A 0 0 fixed; point B 0 1 fixed; distance A B 111319.5 0.01")
+    expect outcome.exit_code == 0 and outcome.stdout.ends_with("111319.4908   0.0092m   0.92\n")
   })
 }
 

@@ -20,8 +20,21 @@ pub data Uncertainty {
   major_bearing: F64,
 }
 
+pub fn Uncertainty.times(self, factor: F64) -> Uncertainty {
+  Uncertainty {
+    ..self,
+    north: @north * factor,
+    east: @east * factor,
+    major: @major * factor,
+    minor: @minor * factor,
+  }
+}
+
 pub data Precision {
   points: List<Uncertainty?>,  // A fixed point has none.
+
+  // For each measurement, the share of its own error that shows in its residual, from 0 to 1.
+  redundancies: List<F64>,
 }
 
 // A line has to be this many times longer than the uncertainty of one end relative to the other.
@@ -53,7 +66,11 @@ pub fn assess(survey: Network, unknowns: Unknowns, settled: Fit) -> Precision fa
 
   if not weak.is_empty() { fail Refusal.weak_points(weak) }
 
+  var redundancies = List<F64>()
   for index, measurement in survey.measurements {
+    row = fit.weighted_row(unknowns, measurement, settled.equations[index])
+    redundancies.push(1.0 - variance(covariance, row))
+
     line = settled.equations[index].line
     spread = relative_variance(covariance, unknowns, measurement, line)
     if spread > (line.length / min_length_ratio).powi(2) {
@@ -61,7 +78,7 @@ pub fn assess(survey: Network, unknowns: Unknowns, settled: Fit) -> Precision fa
     }
   }
 
-  Precision { points }
+  Precision { points, redundancies }
 }
 
 fn from_covariance(north: F64, east: F64, cross: F64) -> Uncertainty {

@@ -81,3 +81,9 @@ test "a point whose variance would be lost in rounding is refused, though no piv
   expect fit.settle(survey, Unknowns(survey)).factors.lost.is_empty()
   expect assessed(survey) fails :weak_points(_)
 }
+
+test "the redundancies add up to the number of spare measurements" (plan: Plan) {
+  (survey, _) = simulated(plan, 1.0)
+  spare = survey.measurements.size - 2 * survey.points.count(point => not point.is_fixed)
+  expect assessed(survey).redundancies.sum().is_near(F64(spare), 1e-6)
+}

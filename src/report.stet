@@ -1,6 +1,7 @@
 // The text of an adjustment's report.
 import unicode
 import ./adjustment { Adjustment }
+import ./agreement { Agreement }
 import ./angle
 import ./ellipsoid { Ellipsoid }
 import ./network { Network }
@@ -15,8 +16,13 @@ fn summary(survey: Network, adjusted: Adjustment) -> Text {
   rows: List<List<Text>> = [
     ["Ellipsoid", describe_surface(survey.surface)],
     ["Points", "{fixed_count} fixed, {survey.points.size - fixed_count} adjusted"],
-    ["Measurements", "{survey.measurements.size}"],
+    [
+      "Measurements",
+      "{survey.measurements.size}, with {adjusted.agreement.degrees_of_freedom} to spare",
+    ],
     ["Settled after", adjusted.rounds.with_noun("round", "rounds")],
+    ["Chi-square test", describe_test(adjusted.agreement)],
+    ["Uncertainties", describe_enlargement(adjusted.agreement)],
   ]
 
   unicode.format_table(rows, [])
@@ -30,6 +36,36 @@ fn describe_surface(surface: Ellipsoid) -> Text {
   }
 
   "semi-major axis {surface.semi_major_axis} m, flattening {flattening}"
+}
+
+fn describe_test(overall: Agreement) -> Text {
+  verdict = match overall.verdict() {
+    :untested => return "not possible, so a mistake in a measurement wouldn't show"
+    :passed => "passed"
+    :failed => "FAILED"
+  }
+
+  "{verdict}: chi-square {decimal(overall.chi_square, 2)}, unit error {decimal(overall.unit_error(), 2)}"
+}
+
+fn describe_enlargement(overall: Agreement) -> Text {
+  if overall.verdict() is not :failed { return "from those stated for the measurements" }
+  "{decimal(overall.enlargement(), 2)} times those stated, since the test failed"
+}
+
+// The warning for a failed test. A blunder spreads to its neighbors' residuals, but its own usually
+// scores highest.
+pub fn warning(survey: Network, adjusted: Adjustment) -> List<Text> {
+  var lines: List<Text> = [
+    "the residuals are too large for the stated uncertainties, so don't rely on the coordinates.",
+    "A measurement, a fixed point or an uncertainty may be wrong, or a rough position far out.",
+  ]
+
+  if adjusted.scores.find_max_by(score => score.map(value => value.abs()) else 0.0) is some(worst) {
+    lines.push("The worst fit is {survey.describe(survey.measurements[worst])}.")
+  }
+
+  lines
 }
 
 fn coordinates(survey: Network, adjusted: Adjustment) -> Text {
@@ -54,7 +90,9 @@ fn uncertainty_cells(uncertainty: Uncertainty?) -> List<Text> {
 }
 
 fn residuals(survey: Network, adjusted: Adjustment) -> Text {
-  var rows: List<List<Text>> = [["line", "kind", "from", "to", "measured", "computed", "residual"]]
+  var rows: List<List<Text>> = [
+    ["line", "kind", "from", "to", "measured", "computed", "residual", "score"],
+  ]
   for index, measurement in survey.measurements {
     equation = adjusted.equations[index]
     label: List<Text> = [
@@ -77,10 +115,16 @@ fn residuals(survey: Network, adjusted: Adjustment) -> Text {
       ]
     }
 
-    rows.push(label + values)
+    rows.push(label + values + score_cells(adjusted.scores[index]))
   }
 
-  "Residuals, measured minus computed\n" + table_of(rows, 4)
+  "Residuals, measured minus computed, and scores in standard deviations of the residual\n"
+    + table_of(rows, 4)
+}
+
+fn score_cells(score: F64?) -> List<Text> {
+  value = score else return ["-", "unchecked"]
+  if agreement.is_outlier(value) { [decimal(value, 2), "outlier"] } else { [decimal(value, 2)] }
 }
 
 // The first row has the headings. The columns after the labels are numbers, which align right.

@@ -12,11 +12,11 @@ pub fn survey_of(lines: Str) -> Network {
   network_file.parse(lines.replace(";", "\n") + "\nellipsoid 6378137 1/298.257222101")
 }
 
-table Site  | center: Position  | spacing: F64 {
-  town      | at(51.5, -0.1)    | 300.0
-  date_line | at(-17.0, 179.99) | 5_000.0
-  pole      | at(89.95, 30.0)   | 20_000.0
-  continent | at(-25.0, 135.0)  | 900_000.0
+pub table Site | center: Position  | spacing: F64 {
+  town         | at(51.5, -0.1)    | 300.0
+  date_line    | at(-17.0, 179.99) | 5_000.0
+  pole         | at(89.95, 30.0)   | 20_000.0
+  continent    | at(-25.0, 135.0)  | 900_000.0
 }
 
 pub data Plan { site: Site, seed: u32, has_two_fixed: Bool }

@@ -1,0 +1,58 @@
+// Whether the measurements agree with each other as well as their stated uncertainties say.
+
+// Sound measurements fail the chi-square test once in 100 networks.
+const significance = 0.01
+
+// A sound measurement's standardized residual is beyond this once in 1000.
+const outlier_score = 3.29
+
+// If less than this share of a measurement's error would show in its residual, nothing checks it.
+const min_redundancy = 0.001
+
+pub data Agreement {
+  degrees_of_freedom: Size,
+  chi_square: F64,  // The sum of the squared residuals, each in units of its uncertainty.
+}
+
+pub type Verdict = untested | passed | failed
+
+pub fn Agreement.verdict(self) -> Verdict {
+  if @degrees_of_freedom == 0 { return :untested }
+  if chi_square_tail(@chi_square, @degrees_of_freedom) >= significance { :passed } else { :failed }
+}
+
+// How large the residuals are, compared with what the stated uncertainties predict.
+pub fn Agreement.unit_error(self) -> F64 {
+  require @degrees_of_freedom > 0
+
+  (@chi_square / F64(@degrees_of_freedom)).sqrt()
+}
+
+// What to multiply the points' uncertainties by. A lucky fit never makes them smaller.
+pub fn Agreement.enlargement(self) -> F64 {
+  if @verdict() is :failed { @unit_error() } else { 1.0 }
+}
+
+// Returns the residual in units of its own standard deviation, or none if nothing checks it.
+pub fn standardized(residual: F64, sigma: F64, redundancy: F64) -> F64? {
+  if redundancy < min_redundancy { none } else { residual / (sigma * redundancy.sqrt()) }
+}
+
+pub fn is_outlier(score: F64) -> Bool { score.abs() > outlier_score }
+
+// Returns the chance of a chi-square at least this large. For whole degrees of freedom that's a
+// finite sum (Abramowitz and Stegun, 26.4.4 and 26.4.5). Logarithms keep its terms from
+// overflowing.
+fn chi_square_tail(chi_square: F64, degrees_of_freedom: Size) -> F64 {
+  if chi_square == 0.0 { return 1.0 }
+
+  half = chi_square / 2.0
+  odd = degrees_of_freedom % 2
+  var chance = if odd == 1 { half.sqrt().erfc() } else { 0.0 }
+  for term in 0..degrees_of_freedom / 2 {
+    power = F64(term) + F64(odd) / 2.0
+    chance += (power * half.ln() - half - (power + 1.0).ln_gamma()).exp()
+  }
+
+  chance
+}

@@ -1,0 +1,21 @@
+test "the tail matches the published 1% points of chi-square" {
+  (degrees, limit) = each((1, 6.635), (2, 9.210), (5, 15.086), (100, 135.807), (100_001, 101_044.3))
+  expect chi_square_tail(limit, degrees).is_near(0.01, 1e-5)
+  expect Agreement { degrees_of_freedom: degrees, chi_square: limit * 0.999 }.verdict() == :passed
+  expect Agreement { degrees_of_freedom: degrees, chi_square: limit * 1.001 }.verdict() == :failed
+}
+
+test "a perfect fit passes, a wild one fails, and one with nothing to spare isn't tested" {
+  expect Agreement { degrees_of_freedom: each(1, 2), chi_square: each(0.0, 1e-30) }.verdict()
+    == :passed
+  expect Agreement { degrees_of_freedom: each(1, 2), chi_square: 1e40 }.verdict() == :failed
+  expect Agreement { degrees_of_freedom: 0, chi_square: 1e-20 }.verdict() == :untested
+}
+
+test "uncertainties grow when the test fails, and never shrink" (degrees: u8, hundredths: u16) {
+  expect Agreement { degrees_of_freedom: 4, chi_square: 100.0 }.enlargement() == 5.0
+  expect Agreement {
+    degrees_of_freedom: degrees,
+    chi_square: F64(hundredths) / 100.0,
+  }.enlargement() >= 1.0
+}
