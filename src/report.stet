@@ -29,8 +29,8 @@ fn summary(survey: Network, adjusted: Adjustment) -> Text {
 }
 
 fn describe_surface(surface: Ellipsoid) -> Text {
-  flattening: Text = if surface.flattening == 0.0 {
-    "0"
+  flattening: Text = if surface.flattening < 1e-6 {
+    "{surface.flattening}"
   } else {
     "1/{(1.0 / surface.flattening).round_to(9)}"
   }
@@ -145,3 +145,9 @@ const sign_or_zero = ascii_set("-0.")
 expect decimal(-0.000_04, 4) == "0.0000"
 expect decimal(-0.000_06, 4) == "-0.0001"
 expect decimal(-100.0, 1) == "-100.0"
+
+test "a flattening too small to invert is written as it is" {
+  flattening = each(0.0, 1e-320)
+  expect describe_surface(Ellipsoid { semi_major_axis: 1.0, flattening })
+    .ends_with("flattening {flattening}")
+}
