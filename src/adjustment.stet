@@ -4,6 +4,7 @@ import ./datum
 import ./ellipsoid { Position }
 import ./equation { Equation }
 import ./fit
+import ./geodesic
 import ./network { Network }
 import ./precision { Uncertainty }
 import ./refusal { Refusal }
@@ -21,6 +22,23 @@ pub type Adjustment {
 }
 
 pub fn adjust(survey: Network) -> Adjustment fails Refusal {
+  claim if succeeds { fit.keeps_fixed_points(survey, result.positions) }
+  claim if succeeds { result.equations.size == survey.measurements.size }
+
+  // No failed geodesic is passed over, and no datum defect that's found.
+  claim if succeeds { geodesic.between never failed }
+  claim if succeeds {
+    any datum.loose_groups(checked) returned groups {
+      identical(checked, survey) and groups.is_empty()
+    }
+  }
+
+  claim if succeeds {
+    any rigidity.movable_points(checked, _) returned points {
+      identical(checked, survey) and points.is_empty()
+    }
+  }
+
   loose = datum.loose_groups(survey)
   if not loose.is_empty() { fail Refusal.loose_groups(loose) }
 

@@ -22,7 +22,18 @@ pub data Fit {
   rounds: Int,
 }
 
+// There's a position for each point, and those of the fixed points are exactly as they were given.
+pub spec fn keeps_fixed_points(survey: Network, positions: [Position]) -> Bool {
+  positions.size == survey.points.size and every index, point in survey.points {
+    if point.is_fixed { identical(positions[index], point.position) }
+  }
+}
+
 pub fn settle(survey: Network, unknowns: Unknowns) -> Fit fails Refusal {
+  proved require unknowns.spares_fixed_points(survey)
+  claim if succeeds { keeps_fixed_points(survey, result.positions) }
+  claim if succeeds { result.equations.size == survey.measurements.size }
+
   var positions = survey.points.map(point => point.position)
   var largest = Move { point: 0, meters: F64.infinity() }
   for rounds in 0..=max_rounds {

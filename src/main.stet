@@ -9,6 +9,10 @@ import ./network { Network }
 import ./network_file
 import ./report
 
+// Apart from --help, nothing goes to standard output unless the network was adjusted.
+claim before io.write_stdout(_) { adjustment.adjust returned _ }
+claim never uses Stdout except [io.write_stdout, cli.read, cli.report]
+
 // Finds the best-fitting coordinates for survey points, from distances and bearings on an
 // ellipsoid.
 //

@@ -9,6 +9,8 @@ pub type Unknowns {
 }
 
 pub fn Unknowns.new(survey: Network) -> Unknowns {
+  claim result.spares_fixed_points(survey)
+
   var free_points = List<Size>(), numbers = List<(Size, Size)?>(), groups = List<List<Size>>()
   for index, point in survey.points {
     if point.is_fixed {
@@ -28,6 +30,11 @@ pub fn Unknowns.new(survey: Network) -> Unknowns {
   }
 
   Unknowns { pattern: Frozen.of(Pattern(2 * free_points.size, groups)), free_points, numbers }
+}
+
+pub spec fn Unknowns.spares_fixed_points(self, survey: Network) -> Bool {
+  @numbers.size == survey.points.size
+    and every index, point in survey.points { (@numbers[index] is none) == point.is_fixed }
 }
 
 pub fn Unknowns.count(self) -> Size { @pattern.size() }
