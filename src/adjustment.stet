@@ -23,7 +23,9 @@ pub type Adjustment {
 
 pub fn adjust(survey: Network) -> Adjustment fails Refusal {
   claim if succeeds { fit.keeps_fixed_points(survey, result.positions) }
-  claim if succeeds { result.equations.size == survey.measurements.size }
+  claim if succeeds {
+    fit.has_residuals(survey, result.positions, result.equations)
+  }
 
   // No failed geodesic is passed over, and no datum defect that's found.
   claim if succeeds { geodesic.between never failed }

@@ -14,8 +14,26 @@ pub data Equation {
   to_slope: NorthEast,
 }
 
+// The line joins these positions, and the residual is the measured value minus the line's.
+pub spec fn Equation.is_for(
+  self,
+  surface: Ellipsoid,
+  value: Value,
+  from: Position,
+  to: Position,
+) -> Bool {
+  line = geodesic.between(surface, from, to) catch _ { return false }
+  identical(@line, line) and match value {
+    :distance(meters) => identical(@residual, meters - line.length)
+    :bearing(degrees) =>
+      identical(@residual, angle.bearing_gap(degrees, line.start_bearing) * 3600.0)
+  }
+}
+
 pub fn Equation.new(surface: Ellipsoid, value: Value, from: Position, to: Position) -> Equation
     fails geodesic.Failure {
+  claim if succeeds { result.is_for(surface, value, from, to) }
+
   line = geodesic.between(surface, from, to)
   match value {
     :distance(meters) => Equation {

@@ -29,10 +29,27 @@ pub spec fn keeps_fixed_points(survey: Network, positions: [Position]) -> Bool {
   }
 }
 
+// Each measurement has its own equation, worked out at these positions and not at earlier ones.
+pub spec fn has_residuals(survey: Network, positions: [Position], equations: [Equation]) -> Bool {
+  equations.size == survey.measurements.size and every index, measurement in survey.measurements {
+    measurement.from < positions.size
+      and measurement.to < positions.size
+      and equations[index].is_for(
+        survey.surface,
+        measurement.value,
+        positions[measurement.from],
+        positions[measurement.to],
+      )
+  }
+}
+
 pub fn settle(survey: Network, unknowns: Unknowns) -> Fit fails Refusal {
   proved require unknowns.spares_fixed_points(survey)
   claim if succeeds { keeps_fixed_points(survey, result.positions) }
-  claim if succeeds { result.equations.size == survey.measurements.size }
+  claim if succeeds { has_residuals(survey, result.positions, result.equations) }
+  claim if succeeds {
+    any move_points(_, _, _, _) returned largest { largest.meters <= 0.000_01 }
+  }
 
   var positions = survey.points.map(point => point.position)
   var largest = Move { point: 0, meters: F64.infinity() }
@@ -52,6 +69,8 @@ pub fn settle(survey: Network, unknowns: Unknowns) -> Fit fails Refusal {
 }
 
 fn linearize(survey: Network, positions: [Position]) -> List<Equation> fails Refusal {
+  claim if succeeds { has_residuals(survey, positions, result) }
+
   var equations = List<Equation>()
   for measurement in survey.measurements {
     from = positions[measurement.from]
