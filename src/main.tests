@@ -35,6 +35,7 @@ test "the whole report, from a file or from standard input" with scenarios {
     Measurements     4, with 2 to spare
     Settled after    4 rounds
     Chi-square test  passed: chi-square 0.82, unit error 0.64
+    Outliers         none
     Uncertainties    from those stated for the measurements
 
     Coordinates in degrees, with standard deviations and error ellipses in meters
@@ -67,6 +68,15 @@ test "a blunder is reported with a warning, larger uncertainties and its own exi
     expect outcome.stdout.contains("FAILED: chi-square 600.82, unit error 14.15\n")
     expect outcome.stdout.contains("10.000000000  0.0817  0.0970  0.0970  0.0817    90\n")
     expect outcome.stdout.ends_with("0.2000m   24.49  outlier\n")
+  })
+}
+
+test "an outlier is named even when the network as a whole passes" with scenarios {
+  sound = "\ndistance A B 1000 0.01".repeat(100)
+  with_tool(() => {
+    outcome = run_command("", input: "{due_north}\ndistance B A 999.92 0.01{sound}")
+    expect outcome.exit_code == 0
+    expect outcome.stdout.contains("  1, and the worst is the distance from B to A (line 8)\n")
   })
 }
 

@@ -22,6 +22,7 @@ fn summary(survey: Network, adjusted: Adjustment) -> Text {
     ],
     ["Settled after", adjusted.rounds.with_noun("round", "rounds")],
     ["Chi-square test", describe_test(adjusted.agreement)],
+    ["Outliers", describe_outliers(survey, adjusted)],
     ["Uncertainties", describe_enlargement(adjusted.agreement)],
   ]
 
@@ -53,19 +54,25 @@ fn describe_enlargement(overall: Agreement) -> Text {
   "{decimal(overall.enlargement(), 2)} times those stated, since the test failed"
 }
 
-// The warning for a failed test. A blunder spreads to its neighbors' residuals, but its own usually
-// scores highest.
+// In a large network, one blunder can hide in a chi-square that passes, so it's named here too.
+fn describe_outliers(survey: Network, adjusted: Adjustment) -> Text {
+  count = adjusted.scores.count(score => score is some(value) and agreement.is_outlier(value))
+  if count == 0 { "none" } else { "{count}, and the worst is {worst_fit(survey, adjusted)}" }
+}
+
+// A blunder spreads to its neighbors' residuals, but its own usually scores highest.
+fn worst_fit(survey: Network, adjusted: Adjustment) -> Text {
+  worst = adjusted.scores.find_max_by(score => score.map(value => value.abs()) else 0.0)
+  survey.describe(survey.measurements[worst else panic("a network has measurements")])
+}
+
+// The warning for a failed test.
 pub fn warning(survey: Network, adjusted: Adjustment) -> List<Text> {
-  var lines: List<Text> = [
+  [
     "the residuals are too large for the stated uncertainties, so don't rely on the coordinates.",
     "A measurement, a fixed point or an uncertainty may be wrong, or a rough position far out.",
+    "The worst fit is {worst_fit(survey, adjusted)}.",
   ]
-
-  if adjusted.scores.find_max_by(score => score.map(value => value.abs()) else 0.0) is some(worst) {
-    lines.push("The worst fit is {survey.describe(survey.measurements[worst])}.")
-  }
-
-  lines
 }
 
 fn coordinates(survey: Network, adjusted: Adjustment) -> Text {
