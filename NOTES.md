@@ -1,12 +1,29 @@
 # Notes
 
 ## Open questions about the spec
-None so far.
+- Should a network whose residuals are too large be refused? For now its report is printed, with a warning and exit code 4, since the residuals are what a surveyor needs to find the blunder.
+- Is it a datum defect if only the Earth's curvature holds a point, as with a bearing there and back and no distance? For now it is, at any size of network, because that hold is very faint.
+- The spec doesn't say where "reliably" ends. README.md lists the limits that were chosen.
 
 ## Rules that must always hold
-1. The coordinates that I'm given are the ones that fit my measurements best, and they had settled.
+1. The coordinates that I'm given have settled, and fit my measurements better than any nearby.
 2. A point that I hold fixed never moves.
 3. Bearings just either side of north count as close together.
 4. If my network is free to slide or turn, it's refused, and I'm told why.
 5. If a geodesic can't be worked out, I'm told which pair, and I get no coordinates.
 6. Every measurement gets its residual, and no point is made to look more certain than it is.
+
+## Other rules
+- The semi-major axis is from 1 to 1e9 m, the flattening from 0 to 1/2, and an uncertainty from 1e-9 to 1e9.
+- A longitude is from -180 to 180. A distance is above 0, and at most half the equator.
+- A bearing can't be taken from a point that's given as exactly at a pole.
+- A name is one word, without `#` or control characters, and its case matters.
+- A file needs one ellipsoid and at least one measurement. Only its first mistake is reported.
+- Measurements count as independent, even repeated ones, and fixed points as free of error.
+- A measurement between two fixed points moves nothing, but gets a residual and counts in the chi-square test.
+- A fixed point that nothing is measured to is listed. A free one is a datum defect.
+- Datum defects are looked for first. After that, only the first pair whose geodesic fails is named.
+- Exactly opposite points count as not converging, even on a sphere.
+- A message names at most ten points of a group, and counts the rest.
+- Scores, and the limit on a line's uncertainty, use the stated uncertainties even when the chi-square test fails.
+- An outlier alone doesn't change the exit code, and no measurement is ever dropped.
