@@ -1,6 +1,5 @@
 import ./helpers { at, chord, grs80 }
-import ./surveys { Plan, simulated, survey_of }
-import ./geodesic
+import ./surveys { Plan, misfit, simulated, survey_of }
 
 fn fitted(survey: Network) -> Fit { settle(survey, Unknowns(survey)) }
 
@@ -9,20 +8,6 @@ test "exact measurements give the true positions" (plan: Plan) {
   for index, position in fitted(survey).positions {
     expect chord(grs80, position, truth[index]) < 1e-6
   }
-}
-
-// What the fit should make as small as it can be. It uses neither the slopes nor the solver.
-fn misfit(survey: Network, positions: [Position]) -> F64 {
-  survey.measurements.sum(measurement => {
-    line = geodesic.between(survey.surface, positions[measurement.from], positions[measurement.to])
-    gap = match measurement.value {
-      :distance(meters) => meters - line.length
-      :bearing(degrees) =>
-        ((degrees - line.start_bearing + 180.0).floor_mod(360.0) - 180.0) * 3600.0
-    }
-
-    (gap / measurement.sigma).powi(2)
-  })
 }
 
 test "moving any free point by a tenth of a millimeter fits worse" (plan: Plan) {

@@ -61,3 +61,22 @@ pub fn simulated(plan: Plan, noise: F64) -> (Network, List<Position>) {
 
   (Network { surface: grs80, points, measurements }, truth)
 }
+
+// Returns each measurement's gap at these positions, in units of its uncertainty.
+pub fn gaps(survey: Network, positions: [Position]) -> List<F64> {
+  survey.measurements.map(measurement => {
+    line = geodesic.between(survey.surface, positions[measurement.from], positions[measurement.to])
+    gap = match measurement.value {
+      :distance(meters) => meters - line.length
+      :bearing(degrees) =>
+        ((degrees - line.start_bearing + 180.0).floor_mod(360.0) - 180.0) * 3600.0
+    }
+
+    gap / measurement.sigma
+  })
+}
+
+// What the fit should make as small as it can be. It uses neither the slopes nor the solver.
+pub fn misfit(survey: Network, positions: [Position]) -> F64 {
+  gaps(survey, positions).sum(gap => gap * gap)
+}

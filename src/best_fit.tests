@@ -1,0 +1,213 @@
+// Tries the fit on networks that are hard for it, against a model that uses neither its slopes nor
+// its solver.
+import random
+import ./adjustment { Adjustment, adjust }
+import ./angle { Bearing }
+import ./ellipsoid { NorthEast, Position }
+import ./geodesic
+import ./helpers { chord, grs80 }
+import ./network { Measurement, Network, Point, Value }
+import ./surveys { Site, gaps, misfit }
+
+// Five points lie along a line, and the first two are fixed. A layout's `width` is how far they
+// stray from it, as a share of their spacing.
+table Layout     | width: F64 | has_distances: Bool | has_bearings: Bool {
+  braced         | 1.0        | true                | true
+  straight       | 0.0        | true                | true
+  thin_distances | 0.05       | true                | false
+  thin_bearings  | 0.01       | false               | true
+}
+
+// Each measurement's uncertainty is from 1 to `range` times the finest.
+table Weights | range: F64 {
+  even        | 3.0
+  uneven      | 10_000.0
+}
+
+// How far out the rough positions are, as a share of the spacing.
+table Start | slip: F64 {
+  good      | 0.001
+  poor      | 0.1
+  wild      | 1.0
+}
+
+data Trial { site: Site, layout: Layout, weights: Weights, start: Start, seed: u32 }
+
+// Returns a noisy survey of every pair of points, and the points' true positions.
+fn surveyed(trial: Trial) -> (Network, List<Position>) {
+  var rng = random.new(trial.seed)
+  spacing = trial.site.spacing
+  heading = 6.3 * rng.float()
+  var truth = List<Position>(), points = List<Point>()
+  for index, place in [-2.0, 2.0, -1.0, 0.0, 1.0] {
+    along = spacing * (place + 0.2 * rng.float())
+    side = if index < 2 { 0.0 } else if index == 3 { -1.0 } else { 1.0 }
+    across = spacing * trial.layout.width * side * (1.0 + 0.2 * rng.float())
+    exact = grs80.moved(trial.site.center, NorthEast {
+      north: along * heading.cos() - across * heading.sin(),
+      east: along * heading.sin() + across * heading.cos(),
+    })
+
+    reach = spacing * trial.start.slip
+    rough =
+      grs80.moved(exact, NorthEast { north: reach * rng.normal(), east: reach * rng.normal() })
+    is_fixed = index < 2
+    truth.push(exact)
+    points.push(Point {
+      name: "P{index}",
+      position: if is_fixed { exact } else { rough },
+      is_fixed,
+    })
+  }
+
+  var measurements = List<Measurement>()
+  for from in 2..5 {
+    for to in 0..from {
+      line = geodesic.between(grs80, truth[from], truth[to])
+      if trial.layout.has_distances {
+        sigma = 1e-4 * trial.weights.range.pow(rng.float())
+        value = Value.distance(line.length + sigma * rng.normal())
+        measurements.push(Measurement { line_number: 1, from, to, value, sigma })
+      }
+
+      if trial.layout.has_bearings {
+        sigma = 20.0 / spacing * trial.weights.range.pow(rng.float())  // At least 0.1 mm, too.
+        degrees = line.start_bearing + sigma * rng.normal() / 3600.0
+        value = Value.bearing(Bearing(degrees.floor_mod(360.0)))
+        measurements.push(Measurement { line_number: 1, from, to, value, sigma })
+      }
+    }
+  }
+
+  (Network { surface: grs80, points, measurements }, truth)
+}
+
+// A motion has two numbers for each point, which are the meters that it goes north and east.
+fn after(survey: Network, positions: [Position], motion: [F64], amount: F64) -> List<Position> {
+  List.filled_by(positions.size, point => survey.surface.moved(positions[point], NorthEast {
+    north: amount * motion[2 * point],
+    east: amount * motion[2 * point + 1],
+  }))
+}
+
+fn less(vector: [F64], multiple: F64, other: [F64]) -> List<F64> {
+  List.filled_by(vector.size, i => vector[i] - multiple * other[i])
+}
+
+fn dot(a: [F64], b: [F64]) -> F64 { List.filled_by(a.size, i => a[i] * b[i]).sum() }
+
+// Returns independent motions of the free points, each of one standard deviation. Nudging one point
+// at a time wouldn't do, since a precise measurement hides a way for two of them to move together.
+// This is the Gram-Schmidt method, on the changes in the gaps that small moves make.
+fn standard_motions(survey: Network, positions: [Position]) -> List<List<F64>> {
+  shortest = survey.measurements
+      .map(each_one => chord(survey.surface, positions[each_one.from], positions[each_one.to]))
+      .min()
+    else panic("a network has measurements")
+  step = 1e-5 * shortest
+
+  var motions = List<List<F64>>(), effects = List<List<F64>>()
+  for unknown in 0..2 * positions.size {
+    if survey.points[unknown / 2].is_fixed { continue }
+    var motion =
+      List.filled_by(2 * positions.size, i => if i == unknown { 2.0 * step } else { 0.0 })
+    var effect = less(
+      gaps(survey, after(survey, positions, motion, 0.5)),
+      1.0,
+      gaps(survey, after(survey, positions, motion, -0.5)),
+    )
+
+    for index, earlier in effects {
+      shared_part = dot(effect, earlier)
+      effect = less(effect, shared_part, earlier)
+      motion = less(motion, shared_part, motions[index])
+    }
+
+    size = dot(effect, effect).sqrt()
+    effects.push(effect.map(part => part / size))
+    motions.push(motion.map(part => part / size))
+  }
+
+  motions
+}
+
+// Expects that nothing nearby fits better, and that the uncertainties are the model's.
+fn expect_best(survey: Network, adjusted: Adjustment) {
+  least = misfit(survey, adjusted.positions)
+  motions = standard_motions(survey, adjusted.positions)
+
+  // The nudge is a twentieth of a standard deviation, or more if a huge misfit's rounding needs it.
+  nudge = 0.05 * max(least, 1.0).pow(0.25)
+  for motion in motions {
+    expect misfit(survey, after(survey, adjusted.positions, motion, nudge)) > least
+    expect misfit(survey, after(survey, adjusted.positions, motion, -nudge)) > least
+  }
+
+  spare = survey.measurements.size - motions.size
+  enlargement = if adjusted.agreement.verdict() is :failed {
+    (least / F64(spare)).sqrt()
+  } else {
+    1.0
+  }
+
+  for point, uncertainty in adjusted.uncertainties {
+    expect (uncertainty is none) == survey.points[point].is_fixed
+    ellipse = uncertainty else continue
+    for part, reported in [ellipse.north, ellipse.east] {
+      expected = enlargement * motions.sum(motion => motion[2 * point + part].powi(2)).sqrt()
+      expect reported.is_near(expected, 0.001 * expected)
+    }
+  }
+}
+
+test "however hard the network, coordinates that are given fit better than any nearby" (seed: u32) {
+  (survey, _) = surveyed(Trial {
+    site: Site.all[Int(seed) % Site.all.size],
+    layout: each(Layout.all),
+    weights: each(Weights.all),
+    start: each(Start.all),
+    seed,
+  })
+
+  expect_best(survey, adjust(survey) catch _ { return })
+}
+
+// The best fit can't be worse than the truth, so one that is has found some other hollow.
+fn is_solved(survey: Network, adjusted: Adjustment, truth: [Position]) -> Bool {
+  misfit(survey, adjusted.positions) <= misfit(survey, truth)
+}
+
+test "a braced network is solved, even from poor rough positions" (site: Site, seed: u32) {
+  start = each(Start.good, Start.poor)
+  (survey, truth) =
+    surveyed(Trial { site, layout: :braced, weights: each(Weights.all), start, seed })
+  expect is_solved(survey, adjust(survey), truth)
+}
+
+// The fit is local and undamped, so the worse the start, the more often it's refused or misled.
+table least_solved_of_100(start: Start, layout: Layout) -> Int {
+  :good | _                    => 100
+  :poor | :braced or :straight => 100
+  :poor | :thin_bearings       => 95
+  :poor | :thin_distances      => 70
+  :wild | :braced or :straight => 65
+  :wild | :thin_distances      => 50
+  :wild | :thin_bearings       => 25
+}
+
+test "most hard networks are solved, and the rest are refused or fail the chi-square test" {
+  (layout, weights, start) = (each(Layout.all), each(Weights.all), each(Start.all))
+  var solved = 0
+  for seed in 0..100 {
+    site = Site.all[seed % Site.all.size]
+    (survey, truth) = surveyed(Trial { site, layout, weights, start, seed: u32(seed) })
+    adjusted = adjust(survey) catch _ { continue }
+    if is_solved(survey, adjusted, truth) {
+      solved += 1
+    } else if layout.has_bearings {  // With distances alone, a mirror image can pass the test.
+      expect adjusted.agreement.verdict() == :failed
+    }
+  }
+
+  expect solved >= least_solved_of_100(start, layout)
+}
