@@ -7,7 +7,7 @@ import ./ellipsoid { NorthEast, Position }
 import ./geodesic
 import ./helpers { chord, grs80 }
 import ./network { Measurement, Network, Point, Value }
-import ./surveys { Site, gaps, misfit }
+import ./surveys { Site, gaps, misfit, survey_of }
 
 // Five points lie along a line, and the first two are fixed. A layout's `width` is how far they
 // stray from it, as a share of their spacing.
@@ -170,6 +170,23 @@ test "however hard the network, coordinates that are given fit better than any n
   })
 
   expect_best(survey, adjust(survey) catch _ { return })
+}
+
+// The distances are a centimeter too long to meet on the line, so P fits better on either side of
+// it. On the line, the two sides pull equally.
+test "a rough position that's balanced between two better fits doesn't stay there" {
+  (end, middle, meters, bearing) = each(
+    ("0 0.02", "0 0.01", 1113.205, 90),
+    ("0 0.02", "0 0.013", 1113.205, 90),
+    ("0.02 0", "0.01 0", 1105.753, 0),
+  )
+
+  survey = survey_of(
+    "point A 0 0 fixed; point B {end} fixed; point P {middle}; bearing A P {bearing} 1000"
+      + "; distance A P {meters} 0.01; distance B P {meters} 0.01"
+  )
+
+  expect_best(survey, adjust(survey))
 }
 
 // The best fit can't be worse than the truth, so one that is has found some other hollow.

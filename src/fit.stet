@@ -1,4 +1,5 @@
 // The weighted least squares fit, repeated until the positions settle (the Gauss-Newton method).
+import random
 import ./ellipsoid { NorthEast, Position }
 import ./equation { Equation }
 import ./network { Measurement, Network }
@@ -8,6 +9,7 @@ import ./unknowns { Unknowns }
 
 const max_rounds = 50
 const settled_move = 1e-5  // In meters: a tenth of the last digit that's reported.
+const shake = 0.01         // As a share of each measurement's uncertainty.
 
 // Whether a point is held so much more weakly in some direction than its own measurements' total
 // weight that fewer than about four digits of the answer would survive rounding. NaN is too weak.
@@ -51,9 +53,9 @@ pub fn settle(survey: Network, unknowns: Unknowns) -> Fit fails Refusal {
     any move_points(_, _, _, _) returned largest { largest.meters <= 0.000_01 }
   }
 
-  var positions = survey.points.map(point => point.position)
+  var positions = first_round(survey, unknowns)
   var largest = Move { point: 0, meters: F64.infinity() }
-  for rounds in 0..=max_rounds {
+  for rounds in 1..=max_rounds {
     equations = linearize(survey, positions)
     NormalEquations { factors, right_side, weights } = normal_equations(survey, unknowns, equations)
     if largest.meters <= settled_move {
@@ -66,6 +68,21 @@ pub fn settle(survey: Network, unknowns: Unknowns) -> Fit fails Refusal {
   }
 
   fail Refusal.unsettled(largest.point, max_rounds)
+}
+
+// Rough positions can be balanced between two better fits, as a point on the line between two
+// others is if its distances are too long. No round would move them, so the first one shakes the
+// measurements a little, and the rest then lead away from the ridge. It never counts as settled.
+fn first_round(survey: Network, unknowns: Unknowns) -> List<Position> fails Refusal {
+  var positions = survey.points.map(point => point.position)
+  var equations = linearize(survey, positions), rng = random.new(1)
+  for index, measurement in survey.measurements {
+    equations[index].residual += shake * measurement.sigma * rng.normal()
+  }
+
+  normal = normal_equations(survey, unknowns, equations)
+  _ = move_points(survey, unknowns, normal.factors.solve(normal.right_side), edit positions)
+  positions
 }
 
 fn linearize(survey: Network, positions: [Position]) -> List<Equation> fails Refusal {
