@@ -68,7 +68,7 @@ A network is refused if:
 - it has a datum defect, so that all or part of it can slide, turn or change scale
 - a geodesic doesn't converge, which on the Earth happens within about 80 km of the opposite point, or a measurement's two points are in the same place
 - its geometry is so weak that rounding would spoil the answer, or the ends of a measured line are uncertain, relative to each other, by more than a third of its length
-- the positions are still moving by more than 0.01 mm after 50 rounds
+- the positions are still moving by more than 0.01 mm after 50 rounds. On an ellipsoid whose axis is under 5,000 km, that limit shrinks in proportion
 
 For example, without its bearings the sample can turn:
 

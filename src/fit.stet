@@ -1,6 +1,6 @@
 // The weighted least squares fit, repeated until the positions settle (the Gauss-Newton method).
 import random
-import ./ellipsoid { NorthEast, Position }
+import ./ellipsoid { Ellipsoid, NorthEast, Position }
 import ./equation { Equation }
 import ./network { Measurement, Network }
 import ./refusal { Refusal }
@@ -8,8 +8,11 @@ import ./sparse { Factors, Matrix }
 import ./unknowns { Unknowns }
 
 const max_rounds = 50
-const settled_move = 1e-5  // In meters: a tenth of the last digit that's reported.
-const shake = 0.01         // As a share of each measurement's uncertainty.
+const shake = 0.01  // As a share of each measurement's uncertainty.
+
+// The largest move that counts as settled, in meters. It's about a tenth of the last digit that's
+// reported, both of a length and of a latitude, which is the finer on a small ellipsoid.
+fn settled_move(surface: Ellipsoid) -> F64 { min(1e-5, 2e-12 * surface.semi_major_axis) }
 
 // Whether a point is held so much more weakly in some direction than its own measurements' total
 // weight that fewer than about four digits of the answer would survive rounding. NaN is too weak.
@@ -58,7 +61,7 @@ pub fn settle(survey: Network, unknowns: Unknowns) -> Fit fails Refusal {
   for rounds in 1..=max_rounds {
     equations = linearize(survey, positions)
     NormalEquations { factors, right_side, weights } = normal_equations(survey, unknowns, equations)
-    if largest.meters <= settled_move {
+    if largest.meters <= settled_move(survey.surface) {
       return Fit { positions, equations, factors, weights, rounds }
     }
 

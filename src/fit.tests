@@ -1,3 +1,5 @@
+import ./ellipsoid { Ellipsoid }
+import ./network { Value }
 import ./helpers { at, chord, grs80 }
 import ./surveys { Plan, misfit, simulated, survey_of }
 
@@ -26,6 +28,23 @@ test "moving any free point by a tenth of a millimeter fits worse" (plan: Plan) 
       expect misfit(survey, nudged) > least
     }
   }
+}
+
+test "the coordinates settle to their last digit on an ellipsoid of any size" {
+  size = each(1.0, 1e3, 6_378_137.0, 1e9)
+  var survey = survey_of("point A 0 0 fixed; point B 0.001 0.0004; bearing A B 0 1")
+  survey.surface = Ellipsoid { semi_major_axis: size, flattening: 0.0 }
+  value = Value.distance(size * F64(0.0012).to_radians())
+  survey.measurements.push(Measurement {
+    line_number: 1,
+    from: 0,
+    to: 1,
+    value,
+    sigma: size * 1e-9,
+  })
+
+  position = fitted(survey).positions[1]
+  expect position.latitude.is_near(0.0012, 1e-10) and position.longitude.is_near(0.0, 1e-10)
 }
 
 const pair = "point A 0 0 fixed; point B 0.009 0.0001"
