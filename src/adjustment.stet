@@ -19,12 +19,17 @@ pub type Adjustment {
   pub readonly scores: List<F64?>,  // Each measurement's standardized residual, if it's checked.
   pub readonly agreement: Agreement,
   pub readonly rounds: Int,
+  pub readonly previous: ProofOnly<List<Position>>,  // The positions before the last round.
 }
 
 pub fn adjust(survey: Network) -> Adjustment fails Refusal {
   claim if succeeds { fit.keeps_fixed_points(survey, result.positions) }
   claim if succeeds {
     fit.has_residuals(survey, result.positions, result.equations)
+  }
+
+  claim if succeeds {
+    fit.has_settled(survey, Unknowns(survey), result.previous, result.positions)
   }
 
   // No failed geodesic is passed over, and no datum defect that's found.
@@ -74,5 +79,6 @@ pub fn adjust(survey: Network) -> Adjustment fails Refusal {
     scores,
     agreement: overall,
     rounds: settled.rounds,
+    previous: settled.previous,
   }
 }

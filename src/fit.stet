@@ -25,6 +25,7 @@ pub data Fit {
   factors: Factors<F64>,
   weights: List<F64>,  // For each point, the total weight of its measurements.
   rounds: Int,
+  previous: ProofOnly<List<Position>>,  // The positions before the last round.
 }
 
 // There's a position for each point, and those of the fixed points are exactly as they were given.
@@ -48,25 +49,87 @@ pub spec fn has_residuals(survey: Network, positions: [Position], equations: [Eq
   }
 }
 
+// Each free point has moved by its own two shifts, and none by more than `limit` meters.
+spec fn has_moved_within(
+  survey: Network,
+  unknowns: Unknowns,
+  previous: [Position],
+  shifts: [F64],
+  positions: [Position],
+  limit: F64,
+) -> Bool {
+  positions.size == previous.size and every point in 0..positions.size {
+    has_point_moved_within(
+      survey,
+      unknowns.of_point(point),
+      previous[point],
+      shifts,
+      positions[point],
+      limit,
+    )
+  }
+}
+
+spec fn has_point_moved_within(
+  survey: Network,
+  numbers: (Size, Size)?,
+  from: Position,
+  shifts: [F64],
+  to: Position,
+  limit: F64,
+) -> Bool {
+  (north, east) = numbers else return identical(to, from)
+  if north >= shifts.size or east >= shifts.size { return false }
+  shift = NorthEast { north: shifts[north], east: shifts[east] }
+  shift.size() <= limit
+    and shift.north.is_finite()
+    and shift.east.is_finite()
+    and identical(to, survey.surface.moved(from, shift))
+}
+
+// The positions are what one whole round makes of `previous`, with no shaking or shortening, and
+// that round moved no point by more than 0.01 mm, or by more than 2e-12 of the semi-major axis.
+pub spec fn has_settled(
+  survey: Network,
+  unknowns: Unknowns,
+  previous: [Position],
+  positions: [Position],
+) -> Bool {
+  opaque
+
+  equations = linearize(survey, previous) catch _ { return false }
+  normal = normal_equations(survey, unknowns, equations) catch _ { return false }
+  shifts = normal.factors.solve(normal.right_side)
+  limit = min(0.000_01, 2e-12 * survey.surface.semi_major_axis)
+  has_moved_within(survey, unknowns, previous, shifts, positions, limit)
+}
+
 pub fn settle(survey: Network, unknowns: Unknowns) -> Fit fails Refusal {
   proved require unknowns.spares_fixed_points(survey)
   claim if succeeds { keeps_fixed_points(survey, result.positions) }
   claim if succeeds { has_residuals(survey, result.positions, result.equations) }
   claim if succeeds {
-    any move_points(_, _, _, _) returned largest { largest.meters <= 0.000_01 }
+    has_settled(survey, unknowns, result.previous, result.positions)
   }
 
   var positions = first_round(survey, unknowns)
   var largest = Move { point: 0, meters: F64.infinity() }
+  spec var previous = positions
   for rounds in 1..=max_rounds {
+    invariant keeps_fixed_points(survey, positions)
+    invariant if largest.meters <= settled_move(survey.surface) {
+      has_settled(survey, unknowns, previous, positions)
+    }
+
     equations = linearize(survey, positions)
     NormalEquations { factors, right_side, weights } = normal_equations(survey, unknowns, equations)
     if largest.meters <= settled_move(survey.surface) {
-      return Fit { positions, equations, factors, weights, rounds }
+      return Fit { positions, equations, factors, weights, rounds, previous: proof_only(previous) }
     }
 
     if rounds == max_rounds { break }
 
+    spec previous = positions
     largest = move_points(survey, unknowns, factors.solve(right_side), edit positions)
   }
 
@@ -148,8 +211,28 @@ fn move_points(
   shifts: [F64],
   edit positions: [Position],
 ) -> Move fails Refusal {
+  claim if succeeds {
+    has_moved_within(survey, unknowns, old positions, shifts, positions, result.meters)
+  }
+
   var largest = Move { point: 0, meters: 0.0 }
   for point in 0..positions.size {
+    invariant not largest.meters.is_nan()
+    invariant every later in point..positions.size {
+      identical(positions[later], (old positions)[later])
+    }
+
+    invariant every done in 0..point {
+      has_point_moved_within(
+        survey,
+        unknowns.of_point(done),
+        (old positions)[done],
+        shifts,
+        positions[done],
+        largest.meters,
+      )
+    }
+
     (north, east) = unknowns.of_point(point) else continue
     shift = NorthEast { north: shifts[north], east: shifts[east] }
     if not shift.size().is_finite() { fail Refusal.weak_points([point]) }
