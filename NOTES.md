@@ -22,6 +22,7 @@
 - Measurements count as independent, even repeated ones, and fixed points as free of error.
 - A measurement between two fixed points moves nothing, but gets a residual and counts in the chi-square test.
 - A fixed point that nothing is measured to is listed. A free one is a datum defect.
+- Fixed points at one position, to 1e-11 degrees, hold no more than one of them does.
 - Datum defects are looked for first. After that, only the first pair whose geodesic fails is named.
 - Exactly opposite points count as not converging, even on a sphere.
 - A message names at most ten points of a group, and counts the rest.

@@ -9,6 +9,19 @@ pub type Longitude = F64 where -180.0 <= it <= 180.0  // In degrees, east positi
 pub data Ellipsoid { semi_major_axis: Axis, flattening: Flattening }
 pub data Position { latitude: Latitude, longitude: Longitude }
 
+pub fn Position.is_pole(self) -> Bool { @latitude.abs() == 90.0 }
+
+// Returns a key that's the same however a position is written: at a pole, on the date line, or in
+// minutes and seconds, which round differently. Its unit is about a micrometer on the Earth.
+pub fn Position.spot(self) -> (Int, Int) {
+  per_degree = 1e11
+  longitude = if @is_pole() { 0.0 } else { @longitude }
+  (
+    Int((@latitude * per_degree).round()),
+    Int((longitude * per_degree).round()).floor_mod(Int(360.0 * per_degree)),
+  )
+}
+
 // Anything with a part to the north and a part to the east, such as a small move in meters.
 pub data NorthEast { north: F64, east: F64 }
 

@@ -113,7 +113,7 @@ fn distance_value(line: Line, text: Str, surface: Ellipsoid) -> Value {
 }
 
 fn bearing_value(line: Line, text: Str, from: Point) -> Value {
-  if from.position.latitude.abs() == 90.0 {
+  if from.position.is_pole() {
     fail line.mistake("{from.name} is at a pole, where there's no north to take a bearing from")
   }
 

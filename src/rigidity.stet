@@ -46,11 +46,11 @@ data Place { north: Residue, east: Residue }
 
 // Fixed points that share a position share a place, since together they hold no more than one does.
 fn random_layout(survey: Network, edit rng: random.Rng) -> List<Place> {
-  var fixed_places = Map<Text, Place>(), places = List<Place>()
+  var fixed_places = Map<(Int, Int), Place>(), places = List<Place>()
   for point in survey.points {
     place = Place { north: Residue.drawn(edit rng), east: Residue.drawn(edit rng) }
     places.push(
-      if point.is_fixed { fixed_places.get_or_insert("{point.position}", place) } else { place }
+      if point.is_fixed { fixed_places.get_or_insert(point.position.spot(), place) } else { place }
     )
   }
 

@@ -28,10 +28,25 @@ test "a chain of distances between fixed points can sway" {
   expect movable("{held}; {chain}") == "Q R"
 }
 
-test "two names for one fixed position don't stop a turn" {
+test "two names for one fixed position don't stop a turn, however it's written" {
+  (a, b) = each(
+    ("5 5", "5 5"),
+    ("5 180", "5 -180"),
+    ("90 0", "90 45"),
+    ("0 5", "-0:00:00 5"),
+    ("5 10:07:12", "5 10.12"),
+  )
+
   expect movable(
-    "point A 5 5 fixed; point B 5 5 fixed; point P 1 0; distance A P 1 1; distance B P 1 1"
+    "point A {a} fixed; point B {b} fixed; point P 1 0; distance A P 1 1; distance B P 1 1"
   ) == "P"
+}
+
+test "two fixed points a millimeter apart are two places" {
+  (a, b) = each(("5 5", "5 5.00000001"), ("5 5", "5.00000001 5"), ("5 180", "5 -179.99999999"))
+  expect movable(
+    "point A {a} fixed; point B {b} fixed; point P 1 0; distance A P 1 1; distance B P 1 1"
+  ) == ""
 }
 
 // The model is dense Gaussian elimination in floats, on one irregular layout.
