@@ -11,14 +11,19 @@ import ./network { Network }
 // doesn't join two groups into one.
 pub data Group {
   points: List<Size> = [],
-  anchors: Set<Size> = Set(),  // The fixed points that they're measured to or from.
+  anchors: Set<Size> = Set(),         // The fixed points that they're measured to or from.
+  has_anchor_off_axis: Bool = false,  // Whether any of those isn't at a pole.
   has_distance: Bool = false,
   has_bearing: Bool = false,
 }
 
 pub fn Group.can_slide(self) -> Bool { @anchors.is_empty() }
-pub fn Group.can_turn(self) -> Bool { @anchors.size < 2 and not @has_bearing }
 pub fn Group.can_scale(self) -> Bool { @anchors.size < 2 and not @has_distance }
+
+pub fn Group.can_turn(self) -> Bool { (@anchors.size < 2 and not @has_bearing) or @can_spin() }
+
+// A turn about the polar axis carries north round with it, so not even a bearing stops that.
+fn Group.can_spin(self) -> Bool { not @anchors.is_empty() and not @has_anchor_off_axis }
 
 // Returns the groups that are free to slide, turn or change scale.
 pub fn loose_groups(survey: Network) -> List<Group> {
@@ -45,7 +50,11 @@ fn groups(survey: Network) -> List<Group> {
   for measurement in survey.measurements {
     for (end, other) in [(measurement.from, measurement.to), (measurement.to, measurement.from)] {
       edit group = by_root.get(linked.find(end)) else continue  // A fixed end is in no group.
-      if survey.points[other].is_fixed { _ = group.anchors.add(other) }
+      if survey.points[other].is_fixed {
+        _ = group.anchors.add(other)
+        if not survey.points[other].position.is_pole() { group.has_anchor_off_axis = true }
+      }
+
       match measurement.value {
         :distance(_) => group.has_distance = true
         :bearing(_) => group.has_bearing = true
@@ -73,7 +82,11 @@ pub fn Group.explain(self, survey: Network) -> List<Text> {
   }
 
   about: Text = if @anchors.keys() is [anchor] { " about {survey.names([anchor])}" } else { "" }
-  if @can_turn() {
+  if @can_spin() {
+    sentences.push(
+      "{names} can turn about the polar axis. Measure to a fixed point that isn't at a pole."
+    )
+  } else if @can_turn() {
     sentences.push("{names} can turn{about}. Add a bearing, or measurements to two fixed points.")
   }
 

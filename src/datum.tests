@@ -40,6 +40,14 @@ test "a fixed point or a bearing elsewhere doesn't hold a group" {
     == ["B and C can turn about A"]
 }
 
+test "a group that's only held at the poles can turn, whatever its bearings" {
+  at_pole = "point A {each(90, -90)} 0 fixed; point B 0 1; point C 1 0; {sides}"
+  more = each("", "bearing B C 1 1", "point N 90 5 fixed; distance N B 1 1")
+  expect explanation("{at_pole}; {more}")
+    == ["B and C can turn about the polar axis. Measure to a fixed point that isn't at a pole."]
+  expect freedoms("{at_pole}; {more}; point D 2 2 fixed; distance D B 1 1").is_empty()
+}
+
 test "each loose group is named" {
   island = "point D 2 2; point E 2 3; bearing D E 1 1; distance D E 1 1"
   expect freedoms("{two_fixed}; {sides}; {island}; point F 3 3")
