@@ -32,6 +32,20 @@ pub fn adjust(survey: Network) -> Adjustment fails Refusal {
     fit.has_settled(survey, Unknowns(survey), result.previous, result.positions)
   }
 
+  // A network that lacks a fixed point, or has only one and no bearing or no distance, is refused
+  // for that reason.
+  claim if datum.can_slide(survey) {
+    fails :loose_groups(groups) and groups.size > 0 and groups[0].can_slide()
+  }
+
+  claim if datum.can_turn(survey) {
+    fails :loose_groups(groups) and groups.size > 0 and groups[0].can_turn()
+  }
+
+  claim if datum.can_scale(survey) {
+    fails :loose_groups(groups) and groups.size > 0 and groups[0].can_scale()
+  }
+
   // No failed geodesic is passed over, and no datum defect that's found.
   claim if succeeds { geodesic.between never failed }
   claim if succeeds {

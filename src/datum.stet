@@ -25,12 +25,41 @@ pub fn Group.can_turn(self) -> Bool { (@anchors.size < 2 and not @has_bearing) o
 // A turn about the polar axis carries north round with it, so not even a bearing stops that.
 fn Group.can_spin(self) -> Bool { not @anchors.is_empty() and not @has_anchor_off_axis }
 
+// The group is credited with nothing that the network lacks.
+spec fn Group.is_part_of(self, survey: Network) -> Bool {
+  (every anchor in @anchors {
+    anchor < survey.points.size and survey.points[anchor].is_fixed
+  })
+    and (survey.has_bearing() or not @has_bearing)
+    and (survey.has_distance() or not @has_distance)
+}
+
+// What a network lacks as a whole, to be held in place, in direction and in size.
+pub spec fn can_slide(survey: Network) -> Bool {
+  survey.has_free_point() and not survey.has_fixed_point()
+}
+
+pub spec fn can_turn(survey: Network) -> Bool {
+  survey.has_free_point() and not survey.has_two_fixed_points() and not survey.has_bearing()
+}
+
+pub spec fn can_scale(survey: Network) -> Bool {
+  survey.has_free_point() and not survey.has_two_fixed_points() and not survey.has_distance()
+}
+
 // Returns the groups that are free to slide, turn or change scale.
 pub fn loose_groups(survey: Network) -> List<Group> {
+  claim if can_slide(survey) { result.size > 0 and result[0].can_slide() }
+  claim if can_turn(survey) { result.size > 0 and result[0].can_turn() }
+  claim if can_scale(survey) { result.size > 0 and result[0].can_scale() }
+
   groups(survey).filter(group => group.can_slide() or group.can_turn() or group.can_scale())
 }
 
 fn groups(survey: Network) -> List<Group> {
+  claim if survey.has_free_point() { result.size > 0 }
+  claim every group in result { group.is_part_of(survey) }
+
   var linked = graph.UnionFind()
   for measurement in survey.measurements {
     if survey.points[measurement.from].is_fixed or survey.points[measurement.to].is_fixed {
@@ -42,13 +71,19 @@ fn groups(survey: Network) -> List<Group> {
 
   var by_root = Map<Size, Group>()
   for index, point in survey.points {
+    invariant every _, found in by_root { found.is_part_of(survey) }
+
     if not point.is_fixed {
       by_root.get_or_insert(linked.find(index), Group {}).points.push(index)
     }
   }
 
   for measurement in survey.measurements {
+    invariant every _, found in by_root { found.is_part_of(survey) }
+
     for (end, other) in [(measurement.from, measurement.to), (measurement.to, measurement.from)] {
+      invariant every _, found in by_root { found.is_part_of(survey) }
+
       edit group = by_root.get(linked.find(end)) else continue  // A fixed end is in no group.
       if survey.points[other].is_fixed {
         _ = group.anchors.add(other)

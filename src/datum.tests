@@ -58,3 +58,59 @@ test "a long list of names is cut short" {
   chain = List.filled_by(12, i => "point P{i} 0 {i}; bearing P{i} P{(i + 1) % 12} 1 1").join(";")
   expect freedoms(chain)[0] == "P0, P1, P2, P3, P4, P5, P6, P7, P8, P9 and 2 more can slide"
 }
+
+type Corner = Size where it < 7
+
+// The model spreads out from one free point at a time, and stops at the fixed ones.
+fn plain_group(survey: Network, first: Size) -> Group {
+  var group = Group { points: [first] }
+  for _ in survey.points {
+    for measurement in survey.measurements {
+      ends = [measurement.from, measurement.to]
+      if not ends.any(end => group.points.has(end)) { continue }
+      group.has_distance = group.has_distance or measurement.value is :distance(_)
+      group.has_bearing = group.has_bearing or measurement.value is :bearing(_)
+      for end in ends {
+        if survey.points[end].is_fixed {
+          _ = group.anchors.add(end)
+        } else {
+          _ = group.points.push_unique(end)
+        }
+      }
+    }
+  }
+
+  Group {
+    ..group,
+    points: group.points.sorted(),
+    has_anchor_off_axis: not group.anchors.is_empty(),
+  }
+}
+
+test "the loose groups are those that a plain search finds" (
+  is_fixed: [Bool; 7],
+  links: List<(Corner, Corner, Bool)>,
+) {
+  var lines = "distance P0 P1 1 1"
+  for index in 0..7 {
+    lines.add("; point P{index} 0 {index} {if is_fixed[index] { "fixed" } else { "" }}")
+  }
+
+  for (from, to, is_distance) in links {
+    if from != to {
+      lines.add("; {if is_distance { "distance" } else { "bearing" }} P{from} P{to} 1 1")
+    }
+  }
+
+  survey = survey_of(lines)
+  var expected = List<Group>()
+  for point in 0..7 {
+    if is_fixed[point] { continue }
+    group = plain_group(survey, point)
+    is_held = group.anchors.size >= 2
+      or (group.anchors.size == 1 and group.has_distance and group.has_bearing)
+    if group.points[0] == point and not is_held { expected.push(group) }
+  }
+
+  expect loose_groups(survey) == expected
+}

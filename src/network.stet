@@ -24,6 +24,28 @@ pub fn Value.kind(self) -> Str {
   }
 }
 
+pub spec fn Network.has_free_point(self) -> Bool {
+  any point in @points { not point.is_fixed }
+}
+
+pub spec fn Network.has_fixed_point(self) -> Bool {
+  any point in @points { point.is_fixed }
+}
+
+pub spec fn Network.has_two_fixed_points(self) -> Bool {
+  any later in 0..@points.size {
+    @points[later].is_fixed and any earlier in 0..later { @points[earlier].is_fixed }
+  }
+}
+
+pub spec fn Network.has_bearing(self) -> Bool {
+  any measurement in @measurements { measurement.value is :bearing(_) }
+}
+
+pub spec fn Network.has_distance(self) -> Bool {
+  any measurement in @measurements { measurement.value is :distance(_) }
+}
+
 // Names a measurement in a message, as in "the distance from A to B (line 7)".
 pub fn Network.describe(self, measurement: Measurement) -> Text {
   ends = "from {@points[measurement.from].name} to {@points[measurement.to].name}"
