@@ -46,6 +46,10 @@ pub fn adjust(survey: Network) -> Adjustment fails Refusal {
     fails :loose_groups(groups) and groups.size > 0 and groups[0].can_scale()
   }
 
+  // If a geodesic fails, that's the refusal, and the pair that it names is one that failed.
+  claim if geodesic.between failed _ { fails :no_geodesic(_, _) }
+  claim if fails :no_geodesic(named, failure) { fit.met_no_geodesic(survey, named, failure) }
+
   // No failed geodesic is passed over, and no datum defect that's found.
   claim if succeeds { geodesic.between never failed }
   claim if succeeds {
@@ -68,6 +72,8 @@ pub fn adjust(survey: Network) -> Adjustment fails Refusal {
   if not movable.is_empty() { fail Refusal.movable_points(movable) }
 
   settled = fit.settle(survey, unknowns)
+  prove identical(unknowns, Unknowns(survey))
+  prove fit.has_settled(survey, Unknowns(survey), settled.previous, settled.positions)
   stated = precision.assess(survey, unknowns, settled)
 
   var chi_square = 0.0, scores = List<F64?>()

@@ -2,6 +2,7 @@
 import random
 import ./ellipsoid { Ellipsoid, NorthEast, Position }
 import ./equation { Equation }
+import ./geodesic
 import ./network { Measurement, Network }
 import ./refusal { Refusal }
 import ./sparse { Factors, Matrix }
@@ -46,6 +47,33 @@ pub spec fn has_residuals(survey: Network, positions: [Position], equations: [Eq
         positions[measurement.from],
         positions[measurement.to],
       )
+  }
+}
+
+// This is one of the network's measurements, and at these positions its geodesic fails in this way.
+pub spec fn has_no_geodesic(
+  survey: Network,
+  positions: [Position],
+  named: Measurement,
+  failure: geodesic.Failure,
+) -> Bool {
+  if named.from >= positions.size or named.to >= positions.size { return false }
+  _ = geodesic.between(survey.surface, positions[named.from], positions[named.to]) catch actual {
+    return actual == failure
+      and any measurement in survey.measurements { identical(measurement, named) }
+  }
+
+  false
+}
+
+// The same, at the positions that some round of the fit had reached.
+pub spec fn met_no_geodesic(
+  survey: Network,
+  named: Measurement,
+  failure: geodesic.Failure,
+) -> Bool {
+  any linearize(_, positions) failed _ {
+    keeps_fixed_points(survey, positions) and has_no_geodesic(survey, positions, named, failure)
   }
 }
 
@@ -153,6 +181,9 @@ fn first_round(survey: Network, unknowns: Unknowns) -> List<Position> fails Refu
 
 fn linearize(survey: Network, positions: [Position]) -> List<Equation> fails Refusal {
   claim if succeeds { has_residuals(survey, positions, result) }
+  claim if fails refusal {
+    refusal is :no_geodesic(named, failure) and has_no_geodesic(survey, positions, named, failure)
+  }
 
   var equations = List<Equation>()
   for measurement in survey.measurements {

@@ -132,6 +132,18 @@ test "a geodesic that fails names its pair, and nothing is published" with scena
   })
 }
 
+test "the pair is named wherever its line is, even if it only fails once the fit has moved it"
+    with scenarios {
+  var lines: List<Text> = ["distance A B 1113 0.01", "bearing A B 90 1", "bearing A Far 90 1"]
+  place = each(0..3)
+  lines.insert(place, "distance Far A 20000000 1")
+  points = "point A 0 0 fixed; point B 0 0.01; point Far {each("0.5 179.7", "0 170")}"
+  with_tool(() => {
+    expect refusal_of("{lines.join(";")}; {points}")
+      == "the geodesic didn't converge for the distance from Far to A (line {place + 1})."
+  })
+}
+
 test "a fit that's weak or doesn't settle is refused" with scenarios {
   ends = "point A 0 0 fixed; point B 0 0.02 fixed; distance A P 1000 0.01; distance B P 1000 0.01"
   with_tool(() => {

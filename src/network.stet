@@ -48,6 +48,8 @@ pub spec fn Network.has_distance(self) -> Bool {
 
 // Names a measurement in a message, as in "the distance from A to B (line 7)".
 pub fn Network.describe(self, measurement: Measurement) -> Text {
+  claim result.contains(" from {@points[measurement.from].name} to {@points[measurement.to].name} ")
+
   ends = "from {@points[measurement.from].name} to {@points[measurement.to].name}"
   "the {measurement.value.kind()} {ends} (line {measurement.line_number})"
 }

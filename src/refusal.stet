@@ -16,6 +16,14 @@ const datum_defect: Text =
 
 // Says what's wrong, and then what to do about it.
 pub fn Refusal.explain(self, survey: Network) -> List<Text> {
+  claim if self is :no_geodesic(pair, :not_converged) {
+    result.first() == "the geodesic didn't converge for {survey.describe(pair)}."
+  }
+
+  claim if self is :no_geodesic(pair, :same_place) {
+    result.first() == "both points are in the same place, for {survey.describe(pair)}."
+  }
+
   match self {
     :loose_groups(groups) => [datum_defect] + groups.flat_map(group => group.explain(survey))
     :movable_points(points) => [
