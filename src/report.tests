@@ -1,0 +1,96 @@
+import random
+import ./adjustment { adjust }
+import ./geodesic
+import ./helpers { at, grs80 }
+import ./network { Measurement }
+import ./surveys { Plan, simulated, survey_of }
+
+fn number_in(cell: Str) -> F64 { angle.parse(cell) else panic("it should be a number") }
+
+// Returns the cells of the report's second or third part, without the title and the headings.
+fn rows_in(printed: Str, part: Size) -> List<List<Text>> {
+  lines = printed.split_text("\n\n").list()[part].lines()
+  lines[2..].map(line => line.words().map(word => copy word))
+}
+
+fn line_for(survey: Network, measurement: Measurement) -> Text {
+  ends = "{survey.points[measurement.from].name} {survey.points[measurement.to].name}"
+  match measurement.value {
+    :distance(meters) => "distance {ends} {meters} {measurement.sigma}"
+    :bearing(degrees) => "bearing {ends} {degrees} {measurement.sigma}"
+  }
+}
+
+fn shuffled_lines(survey: Network, seed: u32) -> List<Text> {
+  var lines = survey.measurements.map(measurement => line_for(survey, measurement))
+  for point in survey.points {
+    place = "{point.position.latitude} {point.position.longitude}"
+    lines.push("point {point.name} {place} {if point.is_fixed { "fixed" } else { "" }}")
+  }
+
+  var rng = random.new(seed)
+  rng.shuffle(edit lines)
+  lines
+}
+
+// The report is of a file in another order, so only names and line numbers tie its rows to the
+// survey. Each tolerance is half of the last digit, and a little more for the fit's own rounding.
+test "each row has its own point's or measurement's numbers" (plan: Plan, has_blunders: Bool) {
+  (survey, _) = simulated(plan, if has_blunders { 5.0 } else { 1.0 })
+  expected = adjust(survey)
+  lines = shuffled_lines(survey, plan.seed)
+  shuffled = survey_of(lines.join(";"))
+  printed = text(shuffled, adjust(shuffled))
+
+  point_rows = rows_in(printed, 1)
+  expect point_rows.size == survey.points.size
+  var positions = List<ellipsoid.Position>()
+  for index, point in survey.points {
+    row = point_rows.first_where(cells => cells[0] == point.name) else panic("it has a row")
+    position = if point.is_fixed { point.position } else { expected.positions[index] }
+    expect number_in(row[1]).is_near(position.latitude, 0.51e-9)
+    expect number_in(row[2]).is_near(position.longitude, 0.51e-9)
+    positions.push(at(number_in(row[1]), number_in(row[2])))
+
+    expect (row[3..] == ["fixed"]) == point.is_fixed
+    ellipse = expected.uncertainties[index] else continue
+    for column, meters in [ellipse.north, ellipse.east, ellipse.major, ellipse.minor] {
+      expect number_in(row[3 + column]).is_near(meters, 0.51e-4)
+    }
+
+    expect (number_in(row[7]) - ellipse.major_bearing + 90.0).floor_mod(180.0).is_near(90.0, 0.51)
+  }
+
+  measurement_rows = rows_in(printed, 2)
+  expect measurement_rows.size == survey.measurements.size
+  for index, measurement in survey.measurements {
+    place = lines.find(line_for(survey, measurement)) else panic("it has a line")
+    row = measurement_rows.first_where(cells => cells[0] == "{place + 1}")
+      else panic("it has a row")
+    expect lines[place].starts_with("{row[1]} {row[2]} {row[3]} ")
+
+    // Rounding the printed coordinates can move the two ends 0.16 mm apart.
+    line = geodesic.between(grs80, positions[measurement.from], positions[measurement.to])
+    residual = number_in(row[6].trim_suffix(if row[1] == "distance" { "m" } else { "\"" }))
+    match measurement.value {
+      :distance(meters) => {
+        expect number_in(row[4]).is_near(meters, 0.51e-4)
+        expect number_in(row[5]).is_near(line.length, 0.51e-4 + 1.6e-4)
+        expect residual.is_near(meters - line.length, 0.51e-4 + 1.6e-4)
+      }
+      :bearing(degrees) => {
+        slack = 0.0051 + (1.6e-4 / line.length).to_degrees() * 3600.0
+        expect seconds_between(number_in(row[4]), degrees).abs() <= 0.0051
+        expect seconds_between(number_in(row[5]), line.start_bearing).abs() <= slack
+        expect residual.is_near(seconds_between(degrees, line.start_bearing), slack)
+      }
+    }
+
+    expect (row[7..] == ["-", "unchecked"]) == (expected.scores[index] is none)
+    score = expected.scores[index] else continue
+    expect number_in(row[7]).is_near(score, 0.0051)
+    expect (row[8..] == ["outlier"]) == (score.abs() > 3.29)
+  }
+}
+
+fn seconds_between(a: F64, b: F64) -> F64 { ((a - b + 180.0).floor_mod(360.0) - 180.0) * 3600.0 }
