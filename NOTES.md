@@ -28,4 +28,6 @@
 - Exactly opposite points count as not converging, even on a sphere.
 - A message names at most ten points of a group, and counts the rest.
 - Scores, and the limit on a line's uncertainty, use the stated uncertainties even when the chi-square test fails.
+- A point's uncertainties are rounded to the nearest 0.1 mm, but never to 0.
+- Coordinates have 9 decimals, or 10 if the semi-major axis is over 1e7 m, and 11 if it's over 1e8 m.
 - An outlier alone doesn't change the exit code, and no measurement is ever dropped.

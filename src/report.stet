@@ -79,9 +79,14 @@ fn coordinates(survey: Network, adjusted: Adjustment) -> Text {
   var rows: List<List<Text>> = [
     ["point", "latitude", "longitude", "north", "east", "major", "minor", "axis"],
   ]
+  places = degree_places(survey.surface)
   for index, point in survey.points {
     position = adjusted.positions[index]
-    place: List<Text> = [point.name, decimal(position.latitude, 9), decimal(position.longitude, 9)]
+    place: List<Text> = [
+      point.name,
+      decimal(position.latitude, places),
+      decimal(position.longitude, places),
+    ]
 
     rows.push(place + uncertainty_cells(adjusted.uncertainties[index]))
   }
@@ -90,10 +95,21 @@ fn coordinates(survey: Network, adjusted: Adjustment) -> Text {
     + table_of(rows, 1)
 }
 
+// Enough decimals that the last is under 0.2 mm on the ground, so that rounding a coordinate adds
+// next to nothing to its uncertainty.
+fn degree_places(surface: Ellipsoid) -> u8 {
+  if surface.semi_major_axis <= 1e7 { 9 } else if surface.semi_major_axis <= 1e8 { 10 } else { 11 }
+}
+
+// An uncertainty never rounds to 0, which would say that the point is exact.
+fn deviation(meters: F64) -> Text {
+  decimal(if meters < 0.0001 { 0.0001 } else { meters }, 4)
+}
+
 fn uncertainty_cells(uncertainty: Uncertainty?) -> List<Text> {
   Uncertainty { north, east, major, minor, major_bearing } = uncertainty else return ["fixed"]
   axis = major_bearing.round().floor_mod(180.0)
-  [north, east, major, minor].map(meters => decimal(meters, 4)) + [decimal(axis, 0)]
+  [north, east, major, minor].map(deviation) + [decimal(axis, 0)]
 }
 
 fn residuals(survey: Network, adjusted: Adjustment) -> Text {
