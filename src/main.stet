@@ -13,6 +13,13 @@ import ./report
 claim before io.write_stdout(_) { adjustment.adjust returned _ }
 claim never uses Stdout except [io.write_stdout, cli.read, cli.report]
 
+// What goes there is the report of the network that was read, and of that network's adjustment.
+claim before io.write_stdout(printed) {
+  last read_network returned survey and any adjustment.adjust(given) returned adjusted {
+    identical(given, survey) and printed == report.text(survey, adjusted).bytes
+  }
+}
+
 // Finds the best-fitting coordinates for survey points, from distances and bearings on an
 // ellipsoid.
 //
@@ -68,6 +75,13 @@ fn run(options: Options) -> Outcome {
 }
 
 fn main() -> u8 {
+  // A refusal always ends with exit code 1, and its explanation on standard error.
+  claim after adjustment.adjust(survey) failed refusal {
+    result == 1 and any io.print_error(message) returned _ {
+      message == "adjust: refused: {refusal.explain(survey).join("\n  ")}"
+    }
+  }
+
   options = cli.read<Options>("adjust") catch e { return cli.report(e) }
   outcome = run(options) catch stop {
     io.print_error("adjust: {stop.message}")

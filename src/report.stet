@@ -3,11 +3,15 @@ import unicode
 import ./adjustment { Adjustment }
 import ./agreement { Agreement }
 import ./angle
-import ./ellipsoid { Ellipsoid }
-import ./network { Network }
+import ./ellipsoid { Ellipsoid, Position }
+import ./equation { Equation }
+import ./network { Measurement, Network }
 import ./precision { Uncertainty }
 
 pub fn text(survey: Network, adjusted: Adjustment) -> Text {
+  claim result.contains(table_of(coordinate_rows(survey, adjusted), 1))
+  claim result.ends_with(table_of(residual_rows(survey, adjusted), 4))
+
   [summary(survey, adjusted), coordinates(survey, adjusted), residuals(survey, adjusted)].join("\n")
 }
 
@@ -76,6 +80,23 @@ pub fn warning(survey: Network, adjusted: Adjustment) -> List<Text> {
 }
 
 fn coordinates(survey: Network, adjusted: Adjustment) -> Text {
+  "Coordinates in degrees, with standard deviations and error ellipses in meters\n"
+    + table_of(coordinate_rows(survey, adjusted), 1)
+}
+
+fn coordinate_rows(survey: Network, adjusted: Adjustment) -> List<List<Text>> {
+  // Below the headings, each point has one row, with its own name and numbers.
+  claim result.size == 1 + survey.points.size
+  claim every index, point in survey.points {
+    shows_point(
+      result[1 + index],
+      survey.surface,
+      point.name,
+      adjusted.positions[index],
+      adjusted.uncertainties[index],
+    )
+  }
+
   var rows: List<List<Text>> = [
     ["point", "latitude", "longitude", "north", "east", "major", "minor", "axis"],
   ]
@@ -91,8 +112,29 @@ fn coordinates(survey: Network, adjusted: Adjustment) -> Text {
     rows.push(place + uncertainty_cells(adjusted.uncertainties[index]))
   }
 
-  "Coordinates in degrees, with standard deviations and error ellipses in meters\n"
-    + table_of(rows, 1)
+  rows
+}
+
+spec fn shows_point(
+  row: [Text],
+  surface: Ellipsoid,
+  name: Str,
+  position: Position,
+  uncertainty: Uncertainty?,
+) -> Bool {
+  row.size >= 4
+    and row[0] == name
+    and row[1] == decimal(position.latitude, degree_places(surface))
+    and row[2] == decimal(position.longitude, degree_places(surface))
+    and match uncertainty {
+      none => row.size == 4 and row[3] == "fixed"
+      some(ellipse) => row.size == 8
+        and row[3] == deviation(ellipse.north)
+        and row[4] == deviation(ellipse.east)
+        and row[5] == deviation(ellipse.major)
+        and row[6] == deviation(ellipse.minor)
+        and row[7] == decimal(ellipse.major_bearing.round().floor_mod(180.0), 0)
+    }
 }
 
 // Enough decimals that the last is under 0.2 mm on the ground, so that rounding a coordinate adds
@@ -113,6 +155,23 @@ fn uncertainty_cells(uncertainty: Uncertainty?) -> List<Text> {
 }
 
 fn residuals(survey: Network, adjusted: Adjustment) -> Text {
+  "Residuals, measured minus computed, and scores in standard deviations of the residual\n"
+    + table_of(residual_rows(survey, adjusted), 4)
+}
+
+fn residual_rows(survey: Network, adjusted: Adjustment) -> List<List<Text>> {
+  // Below the headings, each measurement has one row, with its own ends and numbers.
+  claim result.size == 1 + survey.measurements.size
+  claim every index, measurement in survey.measurements {
+    shows_measurement(
+      result[1 + index],
+      survey,
+      measurement,
+      adjusted.equations[index],
+      adjusted.scores[index],
+    )
+  }
+
   var rows: List<List<Text>> = [
     ["line", "kind", "from", "to", "measured", "computed", "residual", "score"],
   ]
@@ -141,8 +200,34 @@ fn residuals(survey: Network, adjusted: Adjustment) -> Text {
     rows.push(label + values + score_cells(adjusted.scores[index]))
   }
 
-  "Residuals, measured minus computed, and scores in standard deviations of the residual\n"
-    + table_of(rows, 4)
+  rows
+}
+
+spec fn shows_measurement(
+  row: [Text],
+  survey: Network,
+  measurement: Measurement,
+  equation: Equation,
+  score: F64?,
+) -> Bool {
+  row.size >= 8
+    and row[0] == "{measurement.line_number}"
+    and row[2] == survey.points[measurement.from].name
+    and row[3] == survey.points[measurement.to].name
+    and match measurement.value {
+      :distance(meters) => row[1] == "distance"
+        and row[4] == decimal(meters, 4)
+        and row[5] == decimal(equation.line.length, 4)
+        and row[6] == "{decimal(equation.residual, 4)}m"
+      :bearing(degrees) => row[1] == "bearing"
+        and row[4] == angle.format_bearing(degrees)
+        and row[5] == angle.format_bearing(equation.line.start_bearing)
+        and row[6] == "{decimal(equation.residual, 2)}\""
+    }
+    and match score {
+      none => row[7] == "-"
+      some(value) => row[7] == decimal(value, 2)
+    }
 }
 
 fn score_cells(score: F64?) -> List<Text> {
