@@ -32,6 +32,13 @@ pub fn adjust(survey: Network) -> Adjustment fails Refusal {
     fit.has_settled(survey, Unknowns(survey), result.previous, result.positions)
   }
 
+  // Only a point that's held fixed goes without an uncertainty, and so is printed as fixed.
+  claim if succeeds {
+    result.uncertainties.size == survey.points.size and every index, point in survey.points {
+      (result.uncertainties[index] is none) == point.is_fixed
+    }
+  }
+
   // A network that lacks a fixed point, or has only one and no bearing or no distance, is refused
   // for that reason.
   claim if datum.can_slide(survey) {

@@ -140,6 +140,14 @@ pub fn settle(survey: Network, unknowns: Unknowns) -> Fit fails Refusal {
     has_settled(survey, unknowns, result.previous, result.positions)
   }
 
+  claim if fails :no_geodesic(named, failure) { met_no_geodesic(survey, named, failure) }
+  claim if succeeds { result.weights.size == survey.points.size }
+
+  // The uncertainties come from these factors, so they mustn't be those of an earlier round.
+  claim if succeeds {
+    identical(result.factors, normal_equations(survey, unknowns, result.equations).factors)
+  }
+
   var positions = first_round(survey, unknowns)
   var largest = Move { point: 0, meters: F64.infinity() }
   spec var previous = positions

@@ -42,6 +42,13 @@ pub data Precision {
 const min_length_ratio = 3.0
 
 pub fn assess(survey: Network, unknowns: Unknowns, settled: Fit) -> Precision fails Refusal {
+  claim if fails refusal { refusal is :weak_points(_) | :vague_line(_, _, _) }
+  claim if succeeds {
+    result.points.size == settled.weights.size and every point, uncertainty in result.points {
+      (uncertainty is none) == (unknowns.of_point(point) is none)
+    }
+  }
+
   covariance = sparse.partial_inverse(settled.factors)
 
   var points = List<Uncertainty?>(), weak = List<Size>()
