@@ -3,6 +3,7 @@
 ## Open questions about the spec
 - Should a network whose residuals are too large be refused? For now its report is printed, with a warning and exit code 4, since the residuals are what a surveyor needs to find the blunder.
 - Is it a datum defect if only the Earth's curvature holds a point, as with a bearing there and back and no distance? For now it is, at any size of network, because that hold is very faint.
+- Should a network be refused if its mirror image fits about as well? For now the side of the rough positions is reported, with that side's uncertainties and no warning, which rule 6 could be read to forbid.
 - The spec doesn't say where "reliably" ends. README.md lists the limits that were chosen.
 
 ## Rules that must always hold
@@ -30,4 +31,6 @@
 - Scores, and the limit on a line's uncertainty, use the stated uncertainties even when the chi-square test fails.
 - A point's uncertainties are rounded to the nearest 0.1 mm, but never to 0.
 - Coordinates have 9 decimals, or 10 if the semi-major axis is over 1e7 m, and 11 if it's over 1e8 m.
+- A rough position that's balanced exactly between two equally good fits goes to one of them, the same in every run.
+- A fit takes at least two rounds. On very thin geometry it can swing about its best answer, and is then refused as unsettled, however good the rough positions are.
 - An outlier alone doesn't change the exit code, and no measurement is ever dropped.

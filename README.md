@@ -20,7 +20,7 @@ Lines come in any order, words are separated by spaces, and `#` starts a comment
 
 An angle is in decimal degrees, as in `-0.5`, or in degrees, minutes and seconds, as in `-0:30:00.0`. An uncertainty is one standard deviation. Measurements have to be reduced to the ellipsoid already, since there are no heights.
 
-The fit starts from the rough positions and finds the best answer near them. Where distances alone allow a mirror image, they choose the side.
+The fit starts from the rough positions and finds the best answer near them. Where the measurements allow a mirror image, as distances alone often do, the rough positions choose the side. Nothing warns of the other side, and the uncertainties don't cover it.
 
 ## The report
 ```text
@@ -80,16 +80,25 @@ For example, without its bearings the sample can turn:
 Geodesics come from Vincenty's iteration, with quadrature in place of his series (src/geodesic.stet). Datum defects are found from what is measured and fixed, with no tolerance (src/datum.stet, src/rigidity.stet). The fit is Gauss-Newton on sparse normal equations (src/fit.stet, src/sparse.stet). src/adjustment.stet puts these together.
 
 ## What's proved, and what's tested
-Proved, for every network that's adjusted:
-- A fixed point comes out of the fit exactly as it went in.
-- Every measurement gets a residual, which is its value minus that of the geodesic computed between the final positions.
-- A bearing's residual goes the short way round, so bearings either side of north are close together.
-- No coordinates are printed if any geodesic failed, or if either search for a datum defect found one. That the searches find every defect, and that the message names the right points, is only tested.
+The proofs start from the network as it was read, and are about runs that don't crash.
 
-Checked on every run: that the positions settled, and that the geometry is strong enough.
+| Proved | Where the proof stops |
+|-|-|
+| The coordinates are the result of a whole round of the fit that moved no point by more than 0.01 mm. A fit that doesn't get there is refused, so this is checked on every run | That a round leads toward the best fit, and that a move of so many meters goes that far, are only tested |
+| A fixed point comes out of the fit exactly as it went in | Printing rounds it like any other |
+| A bearing's residual goes the short way round, so bearings either side of north are close together | |
+| A network with a free point is refused as a datum defect if it has no fixed point, or if it has only one and no bearing or no distance. The refusal records that it can slide, turn or change scale. Nothing is printed if either search finds any other defect | That the searches find loose parts, hinges and turns about the polar axis is only tested. So are the message's words and names |
+| If a geodesic fails, the network is refused for that reason. The message names the ends of a measurement whose geodesic failed, at positions that the fit had reached | Which geodesics fail, and that the others are right, is only tested |
+| Every measurement gets a residual, which is its value minus that of the geodesic computed between the final positions | |
+| Every free point gets an uncertainty, and no fixed point does. The fit hands on its normal equations at the final positions, for working these out | The sizes of the uncertainties and scores are only tested |
+| What's printed is the report of the network that was read. Its tables have a row for each point and each measurement, with that one's own names and numbers | Turning numbers into digits, lining up the columns, the headings, the `outlier` and `unchecked` marks and the summary are only tested |
+| A refused network prints nothing to standard output, sends its explanation to standard error, and exits with 1 | That sound networks aren't refused is only tested |
 
-Only tested:
+Checked on every run, and not proved: that the geometry is strong enough.
+
+How the rest is tested:
 - The geodesics, against published examples and a simulated bead that slides on the surface.
-- That the coordinates fit best, by nudging them, and against the true positions of simulated surveys. One has 10,000 points, measured with independent formulas.
-- The uncertainties and scores, by spoiling each measurement in turn, and over 400 noisy surveys.
-- Reading the file, and writing the report.
+- That the coordinates fit best, by nudging them, and against the true positions of simulated surveys. These include thin layouts, rough positions as far out as the points are apart, uncertainties that differ 10,000-fold, and starts that are balanced between two fits. One has 10,000 points, measured with independent formulas.
+- The uncertainties and scores, by spoiling each measurement in turn, and over 400 noisy surveys. On the hard networks, the uncertainties are compared with a dense model's.
+- The searches for datum defects, against a plain search and the rank of a dense matrix.
+- Reading the file and writing the report, by examples, and by shuffling generated files and checking each cell of their reports' tables.
