@@ -153,6 +153,17 @@ test "a fit that's weak or doesn't settle is refused" with scenarios {
   })
 }
 
+// P is 3 km from A, where its rough position says. Its two bearings also meet 9,000 km away.
+test "a point that runs far from its rough position is refused" with scenarios {
+  points = "point A 28.6751093 -55.3850533 fixed; point B 28.6735724 -55.3874585 fixed"
+    + "; point P 28.6573596 -55.4126087"
+
+  with_tool(() => {
+    expect refusal_of("{points}; bearing A P 233.8644275 8; bearing P B 53.8348432 14")
+      == "the fit carried P far from the rough positions, so it may have found a false answer."
+  })
+}
+
 test "a point that's about as uncertain as it is far away is refused" with scenarios {
   with_tool(() => {
     expect refusal_of("point A 0 0 fixed; point B 0 0.0001; distance A B 10 4; bearing A B 90 1")
