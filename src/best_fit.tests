@@ -4,8 +4,9 @@ import random
 import ./adjustment { Adjustment, adjust }
 import ./angle { Bearing }
 import ./ellipsoid { NorthEast, Position }
+import ./equation { toward }
 import ./geodesic
-import ./helpers { chord, grs80 }
+import ./helpers { at, chord, grs80 }
 import ./network { Measurement, Network, Point, Value }
 import ./surveys { Site, gaps, misfit, survey_of }
 
@@ -227,4 +228,46 @@ test "most hard networks are solved, and the rest are refused or fail the chi-sq
   }
 
   expect solved >= least_solved_of_100(start, layout)
+}
+
+// P is a few kilometers beyond B, so that the lines to it from A and B meet at about `degrees`. It
+// has one bearing on each, taken from either end, and a rough position that's about 100 m out.
+fn intersection(degrees: F64, edit rng: random.Rng) -> Network {
+  a = at(140.0 * rng.float() - 70.0, 0.0)
+  heading = 360.0 * rng.float()
+  b = grs80.moved(a, toward(heading, 1000.0))
+  exact = grs80.moved(a, toward(heading + 2.0 * degrees, 2000.0 + 2000.0 * rng.float()))
+  truth = [a, b, exact]
+
+  var measurements = List<Measurement>()
+  for station in [Size(0), Size(1)] {
+    (from, to) = if rng.chance(0.5) { (station, Size(2)) } else { (Size(2), station) }
+    line = geodesic.between(grs80, truth[from], truth[to])
+    measured = line.start_bearing + 10.0 * rng.normal() / 3600.0
+    value = Value.bearing(Bearing(measured.floor_mod(360.0)))
+    measurements.push(Measurement { line_number: 1, from, to, value, sigma: 10.0 })
+  }
+
+  rough = grs80.moved(exact, toward(360.0 * rng.float(), 100.0))
+  points: List<Point> = [
+    Point { name: "A", position: a, is_fixed: true },
+    Point { name: "B", position: b, is_fixed: true },
+    Point { name: "P", position: rough, is_fixed: false },
+  ]
+
+  Network { surface: grs80, points, measurements }
+}
+
+test "a survey of a few kilometers never puts a point in another district" (seed: u32) {
+  var rng = random.new(seed)
+  degrees = each(0.003, 0.03, 0.3, 3.0, 20.0)
+  for _ in 0..20 {
+    survey = intersection(degrees, edit rng)
+    adjusted = adjust(survey) catch _ {
+      expect degrees < 3.0
+      continue
+    }
+
+    expect chord(grs80, adjusted.positions[2], survey.points[2].position) < 50_000.0
+  }
 }
