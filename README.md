@@ -68,6 +68,7 @@ A network is refused if:
 - it has a datum defect, so that all or part of it can slide, turn or change scale
 - a geodesic doesn't converge, which on the Earth happens within about 80 km of the opposite point, or a measurement's two points are in the same place
 - its geometry is so weak that rounding would spoil the answer, or the ends of a measured line are uncertain, relative to each other, by more than a third of its length
+- the fit has carried a point so far that its longest line is over ten times as long as any of its lines was, either as measured or between the rough positions. Bearings that nearly coincide meet again far round the globe
 - the positions are still moving by more than 0.01 mm after 50 rounds. On an ellipsoid whose axis is under 5,000 km, that limit shrinks in proportion
 
 For example, without its bearings the sample can turn:
@@ -94,7 +95,7 @@ The proofs start from the network as it was read, and are about runs that don't 
 | What's printed is the report of the network that was read. Its tables have a row for each point and each measurement, with that one's own names and numbers | Turning numbers into digits, lining up the columns, the headings, the `outlier` and `unchecked` marks and the summary are only tested |
 | A refused network prints nothing to standard output, sends its explanation to standard error, and exits with 1 | That sound networks aren't refused is only tested |
 
-Checked on every run, and not proved: that the geometry is strong enough.
+Checked on every run, and not proved: that the geometry is strong enough, and that no point has been carried far from its rough position.
 
 How the rest is tested:
 - The geodesics, against published examples and a simulated bead that slides on the surface.

@@ -11,6 +11,9 @@ import ./unknowns { Unknowns }
 const max_rounds = 50
 const shake = 0.01  // As a share of each measurement's uncertainty.
 
+// How many times longer the fit may make a point's longest line than was given or measured.
+const max_stretch = 10.0
+
 // The largest move that counts as settled, in meters. It's about a tenth of the last digit that's
 // reported, both of a length and of a latitude, which is the finer on a small ellipsoid.
 fn settled_move(surface: Ellipsoid) -> F64 { min(1e-5, 2e-12 * surface.semi_major_axis) }
@@ -148,7 +151,8 @@ pub fn settle(survey: Network, unknowns: Unknowns) -> Fit fails Refusal {
     identical(result.factors, normal_equations(survey, unknowns, result.equations).factors)
   }
 
-  var positions = first_round(survey, unknowns)
+  rough = linearize(survey, survey.points.map(point => point.position))
+  var positions = first_round(survey, unknowns, rough)
   var largest = Move { point: 0, meters: F64.infinity() }
   spec var previous = positions
   for rounds in 1..=max_rounds {
@@ -160,6 +164,8 @@ pub fn settle(survey: Network, unknowns: Unknowns) -> Fit fails Refusal {
     equations = linearize(survey, positions)
     NormalEquations { factors, right_side, weights } = normal_equations(survey, unknowns, equations)
     if largest.meters <= settled_move(survey.surface) {
+      strays = stray_points(survey, rough, equations)
+      if not strays.is_empty() { fail Refusal.stray_points(strays) }
       return Fit { positions, equations, factors, weights, rounds, previous: proof_only(previous) }
     }
 
@@ -175,9 +181,10 @@ pub fn settle(survey: Network, unknowns: Unknowns) -> Fit fails Refusal {
 // Rough positions can be balanced between two better fits, as a point on the line between two
 // others is if its distances are too long. No round would move them, so the first one shakes the
 // measurements a little, and the rest then lead away from the ridge. It never counts as settled.
-fn first_round(survey: Network, unknowns: Unknowns) -> List<Position> fails Refusal {
+fn first_round(survey: Network, unknowns: Unknowns, rough: [Equation]) -> List<Position>
+    fails Refusal {
   var positions = survey.points.map(point => point.position)
-  var equations = linearize(survey, positions), rng = random.new(1)
+  var equations = copy rough, rng = random.new(1)
   for index, measurement in survey.measurements {
     equations[index].residual += shake * measurement.sigma * rng.normal()
   }
@@ -185,6 +192,27 @@ fn first_round(survey: Network, unknowns: Unknowns) -> List<Position> fails Refu
   normal = normal_equations(survey, unknowns, equations)
   _ = move_points(survey, unknowns, normal.factors.solve(normal.right_side), edit positions)
   positions
+}
+
+// Bearings that nearly coincide meet again far round the globe, where they fit just as well. Only
+// the rough positions tell the two answers apart, so this finds the points that have left theirs
+// far behind, with no measured distance to account for it.
+fn stray_points(survey: Network, rough: [Equation], settled: [Equation]) -> List<Size> {
+  var expected = List.filled(survey.points.size, 0.0), found = List.filled(survey.points.size, 0.0)
+  for index, measurement in survey.measurements {
+    measured = if measurement.value is :distance(meters) { meters } else { 0.0 }
+    for end in [measurement.from, measurement.to] {
+      expected[end] = max(expected[end], max(rough[index].line.length, measured))
+      found[end] = max(found[end], settled[index].line.length)
+    }
+  }
+
+  var strays = List<Size>()
+  for index, point in survey.points {
+    if not point.is_fixed and found[index] > max_stretch * expected[index] { strays.push(index) }
+  }
+
+  strays
 }
 
 fn linearize(survey: Network, positions: [Position]) -> List<Equation> fails Refusal {

@@ -87,6 +87,18 @@ test "distances along one line don't place a point across it, whichever way the 
   ) fails :weak_points([1])
 }
 
+test "a measured distance may carry a point any way from its rough position" {
+  legs = "distance A P 5000 0.01; bearing A P 0 1; distance P Q 5000 0.01; bearing P Q 0 1"
+  fit = fitted(survey_of("point A 0 0 fixed; point P 0.0001 0; point Q 0.0002 0; {legs}"))
+  expect chord(grs80, fit.positions[0], fit.positions[2]).is_near(10_000.0, 0.01)
+}
+
+test "bearings alone may carry a point up to ten times as far out as its rough position" {
+  ends = "point A 0 -0.001 fixed; point B 0 0.001 fixed; bearing A P 0.5 1; bearing B P 359.5 1"
+  expect fitted(survey_of("{ends}; point P 0.012 0")).positions[2].latitude.is_near(0.1154, 1e-4)
+  expect fitted(survey_of("{ends}; point P 0.011 0")) fails :stray_points([2])
+}
+
 test "distances that can't meet never settle" {
   points = "point A 0 0 fixed; point P 0.003 0.01; point B 0 0.02 fixed"
   expect fitted(

@@ -8,6 +8,7 @@ pub type Refusal =
   | movable_points(List<Size>)
   | no_geodesic(Measurement, geodesic.Failure)
   | weak_points(List<Size>)
+  | stray_points(List<Size>)
   | vague_line(Measurement, sigma: F64, length: F64)
   | unsettled(point: Size, rounds: Int)
 
@@ -44,6 +45,11 @@ pub fn Refusal.explain(self, survey: Network) -> List<Text> {
       "the measurements are too weak to place {survey.names(points)}.",
       "Lines may meet at too narrow an angle, or the uncertainties may differ too widely.",
       "Measure from another direction, and check the rough positions and the measurements for mistakes.",
+    ]
+    :stray_points(points) => [
+      "the fit carried {survey.names(points)} far from the rough positions, so it may have found a false answer.",
+      "Bearings that meet at a narrow angle can meet again far round the globe.",
+      "Check the rough positions, and add a distance, or a bearing from another direction.",
     ]
     :vague_line(measurement, sigma, length) => [
       "the points are too uncertain for the fit to be trusted, at {survey.describe(measurement)}.",
