@@ -18,6 +18,17 @@ test "one distance and one bearing give an ellipse along or across the line" {
   expect ellipse.major_bearing.is_near(major_bearing, 1e-4)
 }
 
+// B is somewhere on an arc round A. If it's 17 m to the side, it's also 0.15 m further south.
+test "a point on a long arc isn't as certain across the ellipse as its distance is" {
+  survey =
+    survey_of("point A 0 0 fixed; point B 0.009 0; distance A B 1000 0.002; bearing A B 0 3600")
+  [none, some(ellipse)] = assessed(survey).points[..] else panic("only B is free")
+
+  // The fall to the south goes by the square of a normal error, whose own mean square is 3.
+  expect ellipse.east.is_near(17.453, 0.001)
+  expect ellipse.north.is_near(F64(3.0).sqrt() * 17.453 * 17.453 / 2000.0, 0.001)
+}
+
 fn one_sigma_more(measurement: Measurement) -> Value {
   match measurement.value {
     :distance(meters) => :distance(meters + measurement.sigma)
