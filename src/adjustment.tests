@@ -1,5 +1,7 @@
+import random
+import ./equation { toward }
 import ./helpers { chord, grs80 }
-import ./surveys { Plan, simulated }
+import ./surveys { Plan, Site, simulated, survey_of }
 
 test "over many noisy surveys, the errors are as large as the report says" {
   var chi_square = 0.0, degrees = 0, errors = 0.0, scores = List<F64>(), failures = 0
@@ -38,4 +40,60 @@ test "a blunder fails the test, and no measurement scores higher" (plan: Plan, p
 
   expect adjusted.agreement.verdict() == :failed
   expect adjusted.scores.filter_map(score => score).all(score => score.abs() <= own * 1.01)
+}
+
+// A triangle of precise distances that's only loosely held against turning about A.
+table Hold        | line: Str {
+  rough_bearing   | "bearing A P"
+  bearing_at_edge | "bearing P Q"
+  short_baseline  | "distance B P"
+}
+
+// `degrees` is how loosely. The rough positions are the true ones.
+fn noisy_triangle(site: Site, hold: Hold, degrees: F64, edit rng: random.Rng) -> Network {
+  baseline = 0.003 / degrees.to_radians()
+  points = [("A", 0.0, 0.0), ("B", 120.0, baseline), ("P", 30.0, 1000.0), ("Q", 100.0, 700.0)].map(
+    ((name, bearing, meters)) => {
+      place = grs80.moved(site.center, toward(bearing, meters))
+      "point {name} {place.latitude} {place.longitude} {if name < "P" { "fixed" } else { "" }}"
+    }
+  )
+
+  var survey = survey_of(
+    "{points.join(";")}; distance A P 1 1; distance A Q 1 1; distance P Q 1 1; {hold.line} 1 1"
+  )
+
+  for edit measurement in survey.measurements {
+    from = survey.points[measurement.from].position
+    line = geodesic.between(grs80, from, survey.points[measurement.to].position)
+    if measurement.value is :distance(_) {
+      measurement.sigma = 0.002
+      measurement.value = :distance(line.length + 0.002 * rng.normal())
+    } else {
+      measurement.sigma = degrees * 3600.0
+      measurement.value = :bearing((line.start_bearing + degrees * rng.normal()).floor_mod(360.0))
+    }
+  }
+
+  survey
+}
+
+test "however loosely a network is oriented, the errors along each axis of an ellipse match it" {
+  (site, hold, degrees) = (each(Site.all), each(Hold.all), each(0.001, 0.1, 1.0, 3.0))
+  var rng = random.new(1), squares = [0.0; 4]
+  for _ in 0..400 {
+    survey = noisy_triangle(site, hold, degrees, edit rng)
+    adjusted = adjust(survey)
+    for point in 0..2 {
+      ellipse = adjusted.uncertainties[2 + point] else panic("P and Q are free")
+      truth = survey.points[2 + point].position
+      miss = geodesic.between(grs80, adjusted.positions[2 + point], truth)
+      parts = toward(miss.start_bearing - ellipse.major_bearing, miss.length)
+      squares[2 * point] += (parts.north / ellipse.major).powi(2)
+      squares[2 * point + 1] += (parts.east / ellipse.minor).powi(2)
+    }
+  }
+
+  // The tolerance is about three standard errors, for errors that go by the square of a normal one.
+  for sum in squares { expect (sum / 400.0).sqrt().is_near(1.0, 0.25) }
 }
