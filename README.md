@@ -52,6 +52,7 @@ line  kind      from    to          measured      computed  residual  score
 17    bearing   Mill    Quarry  350:17:37.50  350:17:40.26    -2.76"  -1.14
 ```
 - `north` and `east` are a point's standard deviations. `major` and `minor` are the semi-axes of its standard error ellipse, and `axis` is the bearing of the longer one.
+- A distance holds a point on an arc, which curves out of a long, thin ellipse. The uncertainties allow for that, to second order, so where a network is loosely oriented or very thin they're larger than a textbook adjustment's.
 - The unit error is about 1 when the stated uncertainties are right. If the chi-square test fails, at the 1% level, the points' uncertainties are multiplied by it.
 - A score beyond 3.29 is marked `outlier`, which happens to one sound measurement in 1,000. A measurement is marked `unchecked` if the others couldn't reveal a mistake in it.
 
@@ -100,6 +101,6 @@ Checked on every run, and not proved: that the geometry is strong enough, and th
 How the rest is tested:
 - The geodesics, against published examples and a simulated bead that slides on the surface.
 - That the coordinates fit best, by nudging them, and against the true positions of simulated surveys. These include thin layouts, rough positions as far out as the points are apart, uncertainties that differ 10,000-fold, and starts that are balanced between two fits. One has 10,000 points, measured with independent formulas.
-- The uncertainties and scores, by spoiling each measurement in turn, and over 400 noisy surveys. On the hard networks, the uncertainties are compared with a dense model's.
+- The uncertainties and scores, by spoiling each measurement in turn, and over 400 noisy surveys. Each axis of an ellipse is compared with the real errors of surveys that are oriented from tightly to loosely. On the hard networks, the uncertainties are compared with a dense model's.
 - The searches for datum defects, against a plain search and the rank of a dense matrix.
 - Reading the file and writing the report, by examples, and by shuffling generated files and checking each cell of their reports' tables.

@@ -80,10 +80,16 @@ fn noisy_triangle(site: Site, hold: Hold, degrees: F64, edit rng: random.Rng) ->
 
 test "however loosely a network is oriented, the errors along each axis of an ellipse match it" {
   (site, hold, degrees) = (each(Site.all), each(Hold.all), each(0.001, 0.1, 1.0, 3.0))
-  var rng = random.new(1), squares = [0.0; 4]
+  var rng = random.new(1), squares = [0.0; 4], solved = 0.0
   for _ in 0..400 {
     survey = noisy_triangle(site, hold, degrees, edit rng)
-    adjusted = adjust(survey)
+    adjusted = adjust(survey) catch :unsettled(_, _) {
+      // A baseline of 6 cm magnifies a nanometer of rounding into a move of over 0.01 mm.
+      expect hold == :short_baseline and degrees == 3.0
+      continue
+    }
+
+    solved += 1.0
     for point in 0..2 {
       ellipse = adjusted.uncertainties[2 + point] else panic("P and Q are free")
       truth = survey.points[2 + point].position
@@ -94,6 +100,8 @@ test "however loosely a network is oriented, the errors along each axis of an el
     }
   }
 
+  expect solved >= 390.0
+
   // The tolerance is about three standard errors, for errors that go by the square of a normal one.
-  for sum in squares { expect (sum / 400.0).sqrt().is_near(1.0, 0.25) }
+  for sum in squares { expect (sum / solved).sqrt().is_near(1.0, 0.25) }
 }

@@ -97,10 +97,13 @@ fn less(vector: [F64], multiple: F64, other: [F64]) -> List<F64> {
 
 fn dot(a: [F64], b: [F64]) -> F64 { List.filled_by(a.size, i => a[i] * b[i]).sum() }
 
+// `effects` has the change in the gaps that each motion makes.
+data Standard { motions: List<List<F64>>, effects: List<List<F64>> }
+
 // Returns independent motions of the free points, each of one standard deviation. Nudging one point
 // at a time wouldn't do, since a precise measurement hides a way for two of them to move together.
 // This is the Gram-Schmidt method, on the changes in the gaps that small moves make.
-fn standard_motions(survey: Network, positions: [Position]) -> List<List<F64>> {
+fn standard_motions(survey: Network, positions: [Position]) -> Standard {
   shortest = survey.measurements
       .map(each_one => chord(survey.surface, positions[each_one.from], positions[each_one.to]))
       .min()
@@ -129,13 +132,33 @@ fn standard_motions(survey: Network, positions: [Position]) -> List<List<F64>> {
     motions.push(motion.map(part => part / size))
   }
 
-  motions
+  Standard { motions, effects }
+}
+
+// Returns the motion that would undo how the gaps curve, added up over all the standard motions.
+fn bend(survey: Network, positions: [Position], standard: Standard) -> List<F64> {
+  step = 0.2
+  here = gaps(survey, positions)
+  var curve = List.filled(here.size, 0.0)
+  for motion in standard.motions {
+    ahead = less(gaps(survey, after(survey, positions, motion, step)), 1.0, here)
+    behind = less(gaps(survey, after(survey, positions, motion, -step)), 1.0, here)
+    for i in 0..here.size { curve[i] += (ahead[i] + behind[i]) / (2.0 * step * step) }
+  }
+
+  var total = List.filled(2 * positions.size, 0.0)
+  for index, motion in standard.motions {
+    total = less(total, dot(standard.effects[index], curve), motion)
+  }
+
+  total
 }
 
 // Expects that nothing nearby fits better, and that the uncertainties are the model's.
 fn expect_best(survey: Network, adjusted: Adjustment) {
   least = misfit(survey, adjusted.positions)
-  motions = standard_motions(survey, adjusted.positions)
+  standard = standard_motions(survey, adjusted.positions)
+  motions = standard.motions
 
   // The nudge is a twentieth of a standard deviation, or more if a huge misfit's rounding needs it.
   nudge = 0.05 * max(least, 1.0).pow(0.25)
@@ -151,11 +174,13 @@ fn expect_best(survey: Network, adjusted: Adjustment) {
     1.0
   }
 
+  bent = bend(survey, adjusted.positions, standard)
   for point, uncertainty in adjusted.uncertainties {
     expect (uncertainty is none) == survey.points[point].is_fixed
     ellipse = uncertainty else continue
     for part, reported in [ellipse.north, ellipse.east] {
-      expected = enlargement * motions.sum(motion => motion[2 * point + part].powi(2)).sqrt()
+      straight = motions.sum(motion => motion[2 * point + part].powi(2))
+      expected = enlargement * (straight + 3.0 * bent[2 * point + part].powi(2)).sqrt()
       expect reported.is_near(expected, 0.001 * expected)
     }
   }

@@ -1,5 +1,5 @@
 // How precisely a fit places its points, going by the measurements' stated uncertainties.
-import ./angle { Bearing }
+import ./angle { Bearing, arcseconds_per_degree }
 import ./ellipsoid { NorthEast }
 import ./equation { toward }
 import ./fit { Fit }
@@ -50,6 +50,7 @@ pub fn assess(survey: Network, unknowns: Unknowns, settled: Fit) -> Precision fa
   }
 
   covariance = sparse.partial_inverse(settled.factors)
+  bends = bends_of(survey, unknowns, settled, covariance)
 
   var points = List<Uncertainty?>(), weak = List<Size>()
   for point, weight in settled.weights {
@@ -58,10 +59,11 @@ pub fn assess(survey: Network, unknowns: Unknowns, settled: Fit) -> Precision fa
       continue
     }
 
+    // A bend goes by the square of a normal error, and the mean square of that is 3.
     uncertainty = from_covariance(
-      covariance.get(north, north),
-      covariance.get(east, east),
-      covariance.get(north, east),
+      covariance.get(north, north) + 3.0 * bends[north] * bends[north],
+      covariance.get(east, east) + 3.0 * bends[east] * bends[east],
+      covariance.get(north, east) + 3.0 * bends[north] * bends[east],
     )
     points.push(uncertainty)
 
@@ -79,7 +81,8 @@ pub fn assess(survey: Network, unknowns: Unknowns, settled: Fit) -> Precision fa
     redundancies.push(1.0 - variance(covariance, row))
 
     line = settled.equations[index].line
-    spread = relative_variance(covariance, unknowns, measurement, line)
+    spread =
+      [0.0, 90.0].sum(turn => relative_variance(covariance, unknowns, measurement, line, turn))
     if spread > (line.length / min_length_ratio).powi(2) {
       fail Refusal.vague_line(measurement, spread.sqrt(), line.length)
     }
@@ -100,18 +103,58 @@ fn from_covariance(north: F64, east: F64, cross: F64) -> Uncertainty {
   }
 }
 
-// The variance of one end of a line relative to the other: along the line, plus across it.
-fn relative_variance(
+// The covariance treats each measurement as a straight line, but a distance holds a point on an
+// arc, which curves out of a long, thin ellipse. This returns how far that takes each unknown, on
+// average. It's the second-order term in Box, "Bias in nonlinear estimation" (1971).
+fn bends_of(
+  survey: Network,
+  unknowns: Unknowns,
+  settled: Fit,
+  covariance: Matrix<F64>,
+) -> List<F64> {
+  var right_side = List.filled(unknowns.count(), 0.0)
+  for index, measurement in survey.measurements {
+    equation = settled.equations[index]
+    excess = mean_excess(covariance, unknowns, measurement, equation.line)
+    for (unknown, slope) in fit.weighted_row(unknowns, measurement, equation) {
+      right_side[unknown] += slope * excess / measurement.sigma
+    }
+  }
+
+  settled.factors.solve(right_side)
+}
+
+// How much more the computed value grows than its slopes say, on average, as the line's ends wander
+// within their uncertainties. It's in meters or arcseconds, and takes the ground to be flat.
+fn mean_excess(
   covariance: Matrix<F64>,
   unknowns: Unknowns,
   measurement: Measurement,
   line: Geodesic,
 ) -> F64 {
-  [0.0, 90.0].sum(turn => {
-    from = toward(line.start_bearing + turn, -1.0)
-    to = toward(line.end_bearing + turn, 1.0)
-    variance(covariance, unknowns.row(measurement, (from.north, from.east), (to.north, to.east)))
-  })
+  match measurement.value {
+    :distance(_) =>
+      relative_variance(covariance, unknowns, measurement, line, 90.0) / (2.0 * line.length)
+    :bearing(_) => {
+      // The two diagonals' variances differ by twice the covariance of along and across.
+      left = relative_variance(covariance, unknowns, measurement, line, -45.0)
+      right = relative_variance(covariance, unknowns, measurement, line, 45.0)
+      ((left - right) / (2.0 * line.length.powi(2))).to_degrees() * arcseconds_per_degree
+    }
+  }
+}
+
+// The variance of one end of a line relative to the other, at `turn` degrees clockwise of the line.
+fn relative_variance(
+  covariance: Matrix<F64>,
+  unknowns: Unknowns,
+  measurement: Measurement,
+  line: Geodesic,
+  turn: F64,
+) -> F64 {
+  from = toward(line.start_bearing + turn, -1.0)
+  to = toward(line.end_bearing + turn, 1.0)
+  variance(covariance, unknowns.row(measurement, (from.north, from.east), (to.north, to.east)))
 }
 
 // The variance of a weighted sum of unknowns.
