@@ -154,6 +154,16 @@ fn bend(survey: Network, positions: [Position], standard: Standard) -> List<F64>
   total
 }
 
+// Whether a bearing that was nearly half a turn out is now out the other way round. The misfit has
+// a crest there, so what's beyond belongs to another hollow.
+fn has_flipped(survey: Network, from: [Position], to: [Position]) -> Bool {
+  changes = less(gaps(survey, to), 1.0, gaps(survey, from))
+  List.filled_by(changes.size, index => index).any(index => {
+    measurement = survey.measurements[index]
+    measurement.value is :bearing(_) and changes[index].abs() * measurement.sigma > 359.0 * 3600.0
+  })
+}
+
 // Expects that nothing nearby fits better, and that the uncertainties are the model's.
 fn expect_best(survey: Network, adjusted: Adjustment) {
   least = misfit(survey, adjusted.positions)
@@ -163,8 +173,10 @@ fn expect_best(survey: Network, adjusted: Adjustment) {
   // The nudge is a twentieth of a standard deviation, or more if a huge misfit's rounding needs it.
   nudge = 0.05 * max(least, 1.0).pow(0.25)
   for motion in motions {
-    expect misfit(survey, after(survey, adjusted.positions, motion, nudge)) > least
-    expect misfit(survey, after(survey, adjusted.positions, motion, -nudge)) > least
+    for amount in [nudge, -nudge] {
+      nudged = after(survey, adjusted.positions, motion, amount)
+      expect misfit(survey, nudged) > least or has_flipped(survey, adjusted.positions, nudged)
+    }
   }
 
   spare = survey.measurements.size - motions.size
@@ -196,6 +208,21 @@ test "however hard the network, coordinates that are given fit better than any n
   })
 
   expect_best(survey, adjust(survey) catch _ { return })
+}
+
+// This ends with a bearing 3 arcseconds short of half a turn out, which a nudge takes past that.
+test "a hollow can lie right beside the crest where a bearing is reversed" {
+  (survey, _) = surveyed(Trial {
+    site: :town,
+    layout: :straight,
+    weights: :uneven,
+    start: :wild,
+    seed: 625_231_616,
+  })
+
+  adjusted = adjust(survey)
+  expect adjusted.agreement.verdict() == :failed
+  expect_best(survey, adjusted)
 }
 
 // The distances are a centimeter too long to meet on the line, so P fits better on either side of
