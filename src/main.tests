@@ -122,6 +122,14 @@ test "a point that only has a bearing there and back can slide" with scenarios {
   })
 }
 
+test "a bearing to a pole doesn't stop a point from turning" with scenarios {
+  points = "point N 90 0 fixed; point A 89 0 fixed; point P 89 10"
+  with_tool(() => {
+    expect refusal_of("{points}; distance A P 19000 0.01; bearing P N 0 1")
+      == "the network has a datum defect, so many sets of coordinates fit equally well."
+  })
+}
+
 test "a geodesic that fails names its pair, and nothing is published" with scenarios {
   near = "point A 0 0 fixed; point B 0 0.01; distance A B 1113 0.01; bearing A B 90 1"
   with_tool(() => {
