@@ -1,6 +1,8 @@
 import random
+import ./ellipsoid { Ellipsoid }
 import ./equation { toward }
-import ./helpers { chord, grs80 }
+import ./helpers { at, chord, grs80 }
+import ./network { Measurement, Point, Value }
 import ./surveys { Plan, Site, simulated, survey_of }
 
 test "over many noisy surveys, the errors are as large as the report says" {
@@ -104,4 +106,53 @@ test "however loosely a network is oriented, the errors along each axis of an el
 
   // The tolerance is about three standard errors, for errors that go by the square of a normal one.
   for sum in squares { expect (sum / solved).sqrt().is_near(1.0, 0.25) }
+}
+
+// Four fixed points, in two opposite pairs, and three free ones that lie in no special way.
+const globe = [
+  (90.0, 0.0),
+  (-90.0, 0.0),
+  (20.0, 10.0),
+  (-20.0, -170.0),
+  (41.3, 33.7),
+  (-7.9, 58.1),
+  (28.6, 81.2),
+]
+
+// Nothing here is weak by accident, so equations that can't be solved mean that something can move.
+test "whatever is free to move on the globe is called a datum defect" (seed: u32) {
+  var rng = random.new(seed)
+  for _ in 0..50 {
+    // Only on a sphere is every line through the center an axis, so only there is P3 measured to.
+    (surface, targets) = if rng.chance(0.5) {
+      (grs80, [0, 1, 2, 2, 4, 5, 6])
+    } else {
+      (Ellipsoid { ..grs80, flattening: 0.0 }, [0, 1, 2, 3, 4, 5, 6])
+    }
+
+    points = List.filled_by(7, index => Point {
+      name: "P{index}",
+      position: at(globe[index].0, globe[index].1),
+      is_fixed: index < 4,
+    })
+
+    var measurements = List<Measurement>()
+    while measurements.size < 7 {
+      (from, to) = (4 + rng.below(3), targets[rng.below(7)])
+      if from == to { continue }
+      line = geodesic.between(surface, points[from].position, points[to].position)
+      value = if rng.chance(0.6) {
+        Value.distance(line.length)
+      } else {
+        Value.bearing(line.start_bearing)
+      }
+
+      measurements.push(Measurement { line_number: 1, from, to, value, sigma: 0.1 })
+    }
+
+    _ = adjust(Network { surface, points, measurements }) catch refusal {
+      expect refusal is :loose_groups(_) | :movable_points(_)
+      continue
+    }
+  }
 }
