@@ -23,7 +23,8 @@
 - Measurements count as independent, even repeated ones, and fixed points as free of error.
 - A measurement between two fixed points moves nothing, but gets a residual and counts in the chi-square test.
 - A fixed point that nothing is measured to is listed. A free one is a datum defect.
-- Fixed points at one position, to 1e-11 degrees, hold no more than one of them does.
+- Fixed points at one position, to 1e-11 degrees, hold no more than one of them does. Nor do the two poles, or on a sphere any two opposite points.
+- A bearing to a fixed pole holds nothing.
 - A network, or a part of one, whose fixed points are all at the poles can turn about the polar axis, even with bearings. That's a datum defect.
 - Datum defects are looked for first. After that, only the first pair whose geodesic fails is named.
 - Exactly opposite points count as not converging, even on a sphere.

@@ -102,5 +102,5 @@ How the rest is tested:
 - The geodesics, against published examples and a simulated bead that slides on the surface.
 - That the coordinates fit best, by nudging them, and against the true positions of simulated surveys. These include thin layouts, rough positions as far out as the points are apart, uncertainties that differ 10,000-fold, and starts that are balanced between two fits. One has 10,000 points, measured with independent formulas.
 - The uncertainties and scores, by spoiling each measurement in turn, and over 400 noisy surveys. Each axis of an ellipse is compared with the real errors of surveys that are oriented from tightly to loosely. On the hard networks, the uncertainties are compared with a dense model's.
-- The searches for datum defects, against a plain search and the rank of a dense matrix.
+- The searches for datum defects, against a plain search and the rank of a dense matrix, and on networks that are tied to the poles.
 - Reading the file and writing the report, by examples, and by shuffling generated files and checking each cell of their reports' tables.

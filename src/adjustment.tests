@@ -108,18 +108,42 @@ test "however loosely a network is oriented, the errors along each axis of an el
   for sum in squares { expect (sum / solved).sqrt().is_near(1.0, 0.25) }
 }
 
-// Four fixed points, in two opposite pairs, and three free ones that lie in no special way.
-const globe = [
-  (90.0, 0.0),
-  (-90.0, 0.0),
-  (20.0, 10.0),
-  (-20.0, -170.0),
-  (41.3, 33.7),
-  (-7.9, 58.1),
-  (28.6, 81.2),
+// Two opposite pairs of fixed points, and then two ways to lay out three free ones.
+const fixed_places = [(90.0, 0.0), (-90.0, 0.0), (20.0, 10.0), (-20.0, -170.0)]
+
+const free_layouts = [
+  [(41.3, 33.7), (-7.9, 58.1), (28.6, 81.2)],
+  [(43.1, 31.9), (-7.9, 58.1), (26.3, 84.7)],
 ]
 
-// Nothing here is weak by accident, so equations that can't be solved mean that something can move.
+data Link { from: Size, to: Size, is_distance: Bool }
+
+// The measurements are exact, and the rough positions are the true ones.
+fn is_solved_or_defect(surface: Ellipsoid, free_places: [(F64, F64)], links: [Link]) -> Bool {
+  points = List.filled_by(7, index => {
+    (latitude, longitude) = if index < 4 { fixed_places[index] } else { free_places[index - 4] }
+    Point { name: "P{index}", position: at(latitude, longitude), is_fixed: index < 4 }
+  })
+
+  measurements = links.map(link => {
+    line = geodesic.between(surface, points[link.from].position, points[link.to].position)
+    value: Value = if link.is_distance {
+      :distance(line.length)
+    } else {
+      :bearing(line.start_bearing)
+    }
+
+    Measurement { line_number: 1, from: link.from, to: link.to, value, sigma: 0.1 }
+  })
+
+  _ = adjust(Network { surface, points, measurements }) catch refusal {
+    return refusal is :loose_groups(_) | :movable_points(_)
+  }
+
+  true
+}
+
+// One layout can be weak by accident, but a network that's weak in both is free to move.
 test "whatever is free to move on the globe is called a datum defect" (seed: u32) {
   var rng = random.new(seed)
   for _ in 0..50 {
@@ -130,29 +154,12 @@ test "whatever is free to move on the globe is called a datum defect" (seed: u32
       (Ellipsoid { ..grs80, flattening: 0.0 }, [0, 1, 2, 3, 4, 5, 6])
     }
 
-    points = List.filled_by(7, index => Point {
-      name: "P{index}",
-      position: at(globe[index].0, globe[index].1),
-      is_fixed: index < 4,
-    })
-
-    var measurements = List<Measurement>()
-    while measurements.size < 7 {
+    var links = List<Link>()
+    while links.size < 7 {
       (from, to) = (4 + rng.below(3), targets[rng.below(7)])
-      if from == to { continue }
-      line = geodesic.between(surface, points[from].position, points[to].position)
-      value = if rng.chance(0.6) {
-        Value.distance(line.length)
-      } else {
-        Value.bearing(line.start_bearing)
-      }
-
-      measurements.push(Measurement { line_number: 1, from, to, value, sigma: 0.1 })
+      if from != to { links.push(Link { from, to, is_distance: rng.chance(0.6) }) }
     }
 
-    _ = adjust(Network { surface, points, measurements }) catch refusal {
-      expect refusal is :loose_groups(_) | :movable_points(_)
-      continue
-    }
+    expect free_layouts.any(free_places => is_solved_or_defect(surface, free_places, links))
   }
 }

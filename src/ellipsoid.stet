@@ -11,6 +11,10 @@ pub data Position { latitude: Latitude, longitude: Longitude }
 
 pub fn Position.is_pole(self) -> Bool { @latitude.abs() == 90.0 }
 
+pub fn Position.opposite(self) -> Position {
+  Position { latitude: -@latitude, longitude: angle.within_half_turn(@longitude + 180.0) }
+}
+
 // Returns a key that's the same however a position is written: at a pole, on the date line, or in
 // minutes and seconds, which round differently. Its unit is about a micrometer on the Earth.
 pub fn Position.spot(self) -> (Int, Int) {

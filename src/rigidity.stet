@@ -6,7 +6,7 @@
 // layout misleads is about the number of points in 2^59. The seed is fixed, so that every run
 // agrees.
 import random
-import ./network { Network }
+import ./network { Network, Value }
 import ./scalar { Scalar, Residue }
 import ./sparse { Matrix }
 import ./unknowns { Unknowns }
@@ -14,21 +14,33 @@ import ./unknowns { Unknowns }
 pub fn movable_points(survey: Network, unknowns: Unknowns) -> List<Size> {
   var rng = random.new(1)
   places = random_layout(survey, edit rng)
-  zero = Residue.zero()
+  var moving = moving_unknowns(survey, unknowns, places, none, edit rng)
 
+  // North is the same way everywhere in that plane, which hides what bearings have to do with a
+  // fixed pole. One to the pole says nothing, and nor does one between two points whose distances
+  // from it and each other are known. So the network also has to hold with north toward the pole.
+  if survey.points.find_where(point => point.is_fixed and point.position.is_pole()) is some(pole) {
+    moving.append(moving_unknowns(survey, unknowns, places, places[pole], edit rng))
+  }
+
+  unknowns.points_of(moving)
+}
+
+fn moving_unknowns(
+  survey: Network,
+  unknowns: Unknowns,
+  places: [Place],
+  pole: Place?,
+  edit rng: random.Rng,
+) -> List<Size> {
+  zero = Residue.zero()
   var matrix = Matrix<Residue>.zeros(unknowns.pattern)
   for measurement in survey.measurements {
+    (from, to) = slopes(measurement.value, places[measurement.from], places[measurement.to], pole)
     weight = Residue.drawn(edit rng)
-    north = places[measurement.to].north.minus(places[measurement.from].north).times(weight)
-    east = places[measurement.to].east.minus(places[measurement.from].east).times(weight)
-
-    // A distance resists a move along its line, and a bearing resists one across it.
-    slope = match measurement.value {
-      :distance(_) => (north, east)
-      :bearing(_) => (zero.minus(east), north)
-    }
-
-    matrix.add_square(unknowns.row(measurement, (zero.minus(slope.0), zero.minus(slope.1)), slope))
+    matrix.add_square(
+      unknowns.row(measurement, from.times(weight).parts(), to.times(weight).parts())
+    )
   }
 
   // A random mix of all the unresisted motions moves every point that any of them moves.
@@ -39,19 +51,52 @@ pub fn movable_points(survey: Network, unknowns: Unknowns) -> List<Size> {
     if amount != zero { moving.push(unknown) }
   }
 
-  unknowns.points_of(moving)
+  moving
 }
 
+// Returns the moves of its two ends that a measurement resists, apart from a common factor.
+fn slopes(value: Value, from: Place, to: Place, pole: Place?) -> (Place, Place) {
+  (ahead, back) = (to.minus(from), from.minus(to))
+
+  // A distance resists a move along its line, and a bearing resists one across it.
+  if value is :distance(_) { return (back, ahead) }
+  north = (pole else return (back.across(), ahead.across())).minus(from)
+
+  // The bearing is then the angle between two lines. Each turns by a move across it over its length
+  // squared, and both squares are multiplied out.
+  (
+    north.across().times(ahead.square()).minus(ahead.across().times(north.square())),
+    ahead.across().times(north.square()),
+  )
+}
+
+// A place in the plane, or the way from one to another.
 data Place { north: Residue, east: Residue }
 
+fn Place.minus(self, other: Place) -> Place {
+  Place { north: @north.minus(other.north), east: @east.minus(other.east) }
+}
+
+fn Place.times(self, factor: Residue) -> Place {
+  Place { north: @north.times(factor), east: @east.times(factor) }
+}
+
+fn Place.across(self) -> Place { Place { north: Residue.zero().minus(@east), east: @north } }
+fn Place.square(self) -> Residue { @north.times(@north).plus(@east.times(@east)) }
+fn Place.parts(self) -> (Residue, Residue) { (@north, @east) }
+
 // Fixed points that share a position share a place, since together they hold no more than one does.
+// So do the two ends of an axis that the surface can turn about.
 fn random_layout(survey: Network, edit rng: random.Rng) -> List<Place> {
   var fixed_places = Map<(Int, Int), Place>(), places = List<Place>()
   for point in survey.points {
     place = Place { north: Residue.drawn(edit rng), east: Residue.drawn(edit rng) }
-    places.push(
-      if point.is_fixed { fixed_places.get_or_insert(point.position.spot(), place) } else { place }
-    )
+    var spot = point.position.spot()
+    if point.position.is_pole() or survey.surface.flattening == 0.0 {
+      spot = max(spot, point.position.opposite().spot())
+    }
+
+    places.push(if point.is_fixed { fixed_places.get_or_insert(spot, place) } else { place })
   }
 
   places

@@ -49,6 +49,18 @@ test "two fixed points a millimeter apart are two places" {
   ) == ""
 }
 
+test "what a pole already tells isn't counted twice" {
+  points = "point N 90 0 fixed; point S -90 0 fixed; point A 5 5 fixed; point P 1 0; point Q 2 2"
+  to_pole = "{points}; distance N P 1 1; distance P Q 1 1"
+  expect movable("{to_pole}; distance A P 1 1; bearing A Q 1 1") == ""
+  expect movable("{to_pole}; distance S P 1 1; bearing A Q 1 1") == "P Q"
+  expect movable("{to_pole}; bearing P S 1 1; bearing A Q 1 1") == "P Q"
+
+  // The triangle's sides settle the bearing from P to Q, so it can still turn about the pole.
+  strut = "point R 3 3; distance A R 1 1; distance R Q 1 1"
+  expect movable("{to_pole}; distance N Q 1 1; bearing P Q 1 1; {strut}") == "P Q R"
+}
+
 // The model is dense Gaussian elimination in floats, on one irregular layout.
 const layout = [(0.0, 0.0), (1.37, 0.11), (0.29, 1.13), (1.71, 1.93), (-0.83, 0.61), (0.97, -1.49)]
 type Corner = Size where it < 6
