@@ -242,6 +242,15 @@ test "a rough position that's balanced between two better fits doesn't stay ther
   expect_best(survey, adjust(survey))
 }
 
+test "a small network doesn't stay on a ridge either" {
+  survey = survey_of(
+    "point A 0 0 fixed; point B 0 0.0000538989 fixed; point P 0 0.00002694945; bearing A B 90 1"
+      + "; bearing A P 90 1375; distance A P 3.0003 0.0002; distance B P 3.0003 0.0002"
+  )
+
+  expect_best(survey, adjust(survey))
+}
+
 // The best fit can't be worse than the truth, so one that is has found some other hollow.
 fn is_solved(survey: Network, adjusted: Adjustment, truth: [Position]) -> Bool {
   misfit(survey, adjusted.positions) <= misfit(survey, truth)
