@@ -251,6 +251,21 @@ test "a small network doesn't stay on a ridge either" {
   expect_best(survey, adjust(survey))
 }
 
+// The bearing holds P half as firmly as the long distances push it off the line.
+test "no ridge is settled on, whatever its size and its place in the file" (lines_before: u8) {
+  (meters, sigma) = each((3.0, 0.0002), (10.0, 0.001), (100.0, 0.001), (1000.0, 0.01))
+  degrees = (meters / grs80.semi_major_axis).to_degrees()
+  seconds = (sigma / meters).sqrt().to_degrees() * 3600.0
+  survey = survey_of(
+    "point A 0 0 fixed; point B 0 {2.0 * degrees} fixed; point P 0 {degrees}"
+      + "; bearing A B 90 1".repeat(lines_before)
+      + "; bearing A P 90 {seconds}"
+      + "; distance A P {meters + sigma} {sigma}; distance B P {meters + sigma} {sigma}"
+  )
+
+  expect_best(survey, adjust(survey))
+}
+
 // The best fit can't be worse than the truth, so one that is has found some other hollow.
 fn is_solved(survey: Network, adjusted: Adjustment, truth: [Position]) -> Bool {
   misfit(survey, adjusted.positions) <= misfit(survey, truth)
