@@ -9,7 +9,7 @@ import ./sparse { Factors, Matrix }
 import ./unknowns { Unknowns }
 
 const max_rounds = 50
-const shake = 0.01  // As a share of each measurement's uncertainty.
+const shake = 0.01  // The least, as a share of each measurement's uncertainty.
 
 // How many times longer the fit may make a point's longest line than was given or measured.
 const max_stretch = 10.0
@@ -186,7 +186,9 @@ fn first_round(survey: Network, unknowns: Unknowns, rough: [Equation]) -> List<P
   var positions = survey.points.map(point => point.position)
   var equations = copy rough, rng = random.new(1)
   for index, measurement in survey.measurements {
-    equations[index].residual += shake * measurement.sigma * rng.normal()
+    // A shake near 0 would start so slow a slide off the ridge that it would pass for settling.
+    size = shake * measurement.sigma * (1.0 + rng.float())
+    equations[index].residual += if rng.chance(0.5) { size } else { -size }
   }
 
   normal = normal_equations(survey, unknowns, equations)
