@@ -96,6 +96,13 @@ test "measurements between fixed points are only checked" with scenarios {
   })
 }
 
+test "a residual too small to matter doesn't fail the chi-square test" with scenarios {
+  points = "point A 0 0 fixed; point B 1 0 fixed"
+  with_tool(() => {
+    expect adjust_lines("{points}; bearing A B 6e-166 1; bearing A B 0 1").exit_code == 0
+  })
+}
+
 test "a datum defect is refused and explained, even where the Earth's curvature would hide it"
     with scenarios {
   points = "point A 10 0 fixed; point B 50 40; point C -20 60"
