@@ -19,3 +19,12 @@ test "uncertainties grow when the test fails, and never shrink" (degrees: u8, hu
     chi_square: F64(hundredths) / 100.0,
   }.enlargement() >= 1.0
 }
+
+test "no chi-square that's at most its average fails, however small" (degrees: u8) {
+  degrees_of_freedom = 1 + Size(degrees)
+  var chi_square = F64(degrees_of_freedom)
+  while chi_square > 0.0 {
+    expect Agreement { degrees_of_freedom, chi_square }.verdict() == :passed
+    chi_square /= if 1e-300 < chi_square < 1e-9 { 1e10 } else { 2.0 }
+  }
+}
