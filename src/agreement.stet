@@ -44,9 +44,9 @@ pub fn is_outlier(score: F64) -> Bool { score.abs() > outlier_score }
 // finite sum (Abramowitz and Stegun, 26.4.4 and 26.4.5). Logarithms keep its terms from
 // overflowing.
 fn chi_square_tail(chi_square: F64, degrees_of_freedom: Size) -> F64 {
-  if chi_square == 0.0 { return 1.0 }
-
   half = chi_square / 2.0
+  if half == 0.0 { return 1.0 }
+
   odd = degrees_of_freedom % 2
   var chance = if odd == 1 { half.sqrt().erfc() } else { 0.0 }
   for term in 0..degrees_of_freedom / 2 {
