@@ -168,6 +168,17 @@ test "a fit that's weak or doesn't settle is refused" with scenarios {
   })
 }
 
+// P is on the line, 11 m from its rough position, and each distance is only a millimeter out.
+test "a sound network that doesn't settle is told that its geometry may be the cause"
+    with scenarios {
+  points = "point A 0 0 fixed; point B 0 0.02 fixed; point P 0.0001 0.01"
+  with_tool(() => {
+    outcome = adjust_lines("{points}; distance A P 1113.194 0.01; distance B P 1113.194 0.01")
+    expect outcome.exit_code == 1 and outcome.stderr.contains("didn't settle")
+    expect outcome.stderr.ends_with("Measure from another direction.\n")
+  })
+}
+
 // P is 3 km from A, where its rough position says. Its two bearings also meet 9,000 km away.
 test "a point that runs far from its rough position is refused" with scenarios {
   points = "point A 28.6751093 -55.3850533 fixed; point B 28.6735724 -55.3874585 fixed"

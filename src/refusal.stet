@@ -59,6 +59,7 @@ pub fn Refusal.explain(self, survey: Network) -> List<Text> {
     :unsettled(point, rounds) => [
       "the positions didn't settle in {rounds} rounds, and {survey.names([point])} was moving most.",
       "Check the rough positions, and look for measurements that contradict each other.",
+      "If those are sound, its lines may meet at too narrow an angle. Measure from another direction.",
     ]
   }
 }
