@@ -94,6 +94,7 @@ The proofs start from the network as it was read, and are about runs that don't 
 | Every measurement gets a residual, which is its value minus that of the geodesic computed between the final positions | |
 | Every free point gets an uncertainty, and no fixed point does. The fit hands on its normal equations at the final positions, for working these out | The sizes of the uncertainties and scores are only tested |
 | What's printed is the report of the network that was read. Its tables have a row for each point and each measurement, with that one's own names and numbers | Turning numbers into digits, lining up the columns, the headings, the `outlier` and `unchecked` marks and the summary are only tested |
+| An adjusted network exits with 0 only if its report was written and the chi-square test didn't fail | The test's arithmetic, its warning, and exit codes 2, 3 and 4 are only tested |
 | A refused network prints nothing to standard output, sends its explanation to standard error, and exits with 1 | That sound networks aren't refused is only tested |
 
 Checked on every run, and not proved: that the geometry is strong enough, and that no point has been carried far from its rough position.

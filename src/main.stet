@@ -82,6 +82,11 @@ fn main() -> u8 {
     }
   }
 
+  // After an adjustment, exit code 0 means that the report was written and the test didn't fail.
+  claim after adjustment.adjust(_) returned adjusted {
+    result != 0 or (adjusted.agreement.verdict() is not :failed and io.write_stdout returned _)
+  }
+
   options = cli.read<Options>("adjust") catch e { return cli.report(e) }
   outcome = run(options) catch stop {
     io.print_error("adjust: {stop.message}")
