@@ -347,3 +347,14 @@ test "a survey of a few kilometers never puts a point in another district" (seed
     expect chord(grs80, adjusted.positions[2], survey.points[2].position) < 50_000.0
   }
 }
+
+// P's bearings bend it along its line, and the arc round P bends Q the other way.
+test "the bends of bearings and of distances add up as the model's do" {
+  survey = survey_of(
+    "point A 0 -0.00001 fixed; point B 0 0.00001 fixed; point P 0.009 0; point Q 0.0108 0"
+      + "; bearing A P 0.0638 30; bearing B P 359.9362 30"
+      + "; distance P Q 200 0.01; bearing P Q 0 36000"
+  )
+
+  expect_best(survey, adjust(survey))
+}
