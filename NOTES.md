@@ -3,7 +3,8 @@
 ## Open questions about the spec
 - Should a network whose residuals are too large be refused? For now its report is printed, with a warning and exit code 4, since the residuals are what a surveyor needs to find the blunder.
 - Is it a datum defect if only the Earth's curvature holds a point, as with a bearing there and back and no distance? For now it is, at any size of network, because that hold is very faint.
-- Should a network be refused if its mirror image fits about as well? For now the side of the rough positions is reported, with that side's uncertainties and no warning, which rule 6 could be read to forbid.
+- Should a network be refused if its mirror image fits about as well? For now the side of the rough positions is reported, with that side's uncertainties and no warning, which rule 6 could be read to forbid. In random, sparsely measured networks, about 1 in 75 came out wrong with exit code 0 when the rough positions were out by a tenth of the way to the nearest point, and 1 in 5,000 at a hundredth. The alternative is to warn or refuse whenever a point has a second solution, which every point that's held by just two distances has.
+- Should a point whose lines nearly coincide be solved for, if the fit swings about it? For now it's refused as unsettled. Damping the fit solved under a quarter of those in a trial.
 - The spec doesn't say where "reliably" ends. README.md lists the limits that were chosen.
 
 ## Rules that must always hold
@@ -19,7 +20,8 @@
 - A longitude is from -180 to 180. A distance is above 0, and at most half the equator.
 - A bearing can't be taken from a point that's given as exactly at a pole.
 - A name is one word, without `#` or control characters, and its case matters.
-- A file needs one ellipsoid and at least one measurement. Only its first mistake is reported.
+- A file needs one ellipsoid and at least one measurement. Only one mistake is reported, and those in measurements are looked for last.
+- A line ends with LF or CR LF. A CR alone counts as a space, so it doesn't end a comment.
 - Measurements count as independent, even repeated ones, and fixed points as free of error.
 - A measurement between two fixed points moves nothing, but gets a residual and counts in the chi-square test.
 - A fixed point that nothing is measured to is listed. A free one is a datum defect.
@@ -32,6 +34,6 @@
 - Scores, and the limit on a line's uncertainty, use the stated uncertainties even when the chi-square test fails.
 - A point's uncertainties are rounded to the nearest 0.1 mm, but never to 0.
 - Coordinates have 9 decimals, or 10 if the semi-major axis is over 1e7 m, and 11 if it's over 1e8 m.
-- A rough position that's balanced exactly between two equally good fits goes to one of them, the same in every run.
+- A rough position that's balanced exactly between two equally good fits goes to one of them, the same in every run. Rarely, the first round's shakes cancel and it stays between them.
 - A fit takes at least two rounds. On very thin geometry it can swing about its best answer, and is then refused as unsettled, however good the rough positions are.
 - An outlier alone doesn't change the exit code, and no measurement is ever dropped.

@@ -67,7 +67,8 @@ line  kind      from    to          measured      computed  residual  score
 
 A network is refused if:
 - it has a datum defect, so that all or part of it can slide, turn or change scale
-- a geodesic doesn't converge, which on the Earth happens within about 80 km of the opposite point, or a measurement's two points are in the same place
+- a geodesic doesn't converge, which on the Earth happens within about 80 km of the opposite point, and much further from it on a much flatter ellipsoid
+- a measurement's two points are in the same place
 - its geometry is so weak that rounding would spoil the answer, or the ends of a measured line are uncertain, relative to each other, by more than a third of its length
 - the fit has carried a point so far that its longest line is over ten times as long as any of its lines was, either as measured or between the rough positions. Bearings that nearly coincide meet again far round the globe
 - the positions are still moving by more than 0.01 mm after 50 rounds. On an ellipsoid whose axis is under 5,000 km, that limit shrinks in proportion
@@ -101,7 +102,7 @@ Checked on every run, and not proved: that the geometry is strong enough, and th
 
 How the rest is tested:
 - The geodesics, against published examples and a simulated bead that slides on the surface.
-- That the coordinates fit best, by nudging them, and against the true positions of simulated surveys. These include thin layouts, rough positions as far out as the points are apart, uncertainties that differ 10,000-fold, and starts that are balanced between two fits. One has 10,000 points, measured with independent formulas.
+- That the coordinates fit best, by nudging them, and against the true positions of simulated surveys. These include thin layouts, rough positions as far out as the points are apart, uncertainties that differ 10,000-fold, starts that are balanced between two fits, and bearings that meet again far away. One has 10,000 points, measured with independent formulas.
 - The uncertainties and scores, by spoiling each measurement in turn, and over 400 noisy surveys. Each axis of an ellipse is compared with the real errors of surveys that are oriented from tightly to loosely. On the hard networks, the uncertainties are compared with a dense model's.
 - The searches for datum defects, against a plain search and the rank of a dense matrix, and on networks that are tied to the poles.
 - Reading the file and writing the report, by examples, and by shuffling generated files and checking each cell of their reports' tables.
