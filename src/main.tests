@@ -147,6 +147,21 @@ test "a geodesic that fails names its pair, and nothing is published" with scena
   })
 }
 
+test "points that are far apart on a very flat ellipsoid aren't just called opposite"
+    with scenarios {
+  input = "ellipsoid 6378137 1/2\npoint A 0 0 fixed\npoint B 0 100 fixed\ndistance A B 11000000 1"
+  stderr = """
+    adjust: refused: the geodesic didn't converge for the distance from A to B (line 4).
+      The points are nearly opposite on the globe, or far apart on a very flat one, either as given or where the fit moved them.
+      Check their rough positions and their measurements, or link them through a point in between.
+
+    """
+
+  with_tool(() => {
+    expect run_command("", input: input) == CommandResult { exit_code: 1, stderr }
+  })
+}
+
 test "the pair is named wherever its line is, even if it only fails once the fit has moved it"
     with scenarios {
   var lines: List<Text> = ["distance A B 1113 0.01", "bearing A B 90 1", "bearing A Far 90 1"]
