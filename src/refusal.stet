@@ -34,7 +34,7 @@ pub fn Refusal.explain(self, survey: Network) -> List<Text> {
     ]
     :no_geodesic(measurement, :not_converged) => [
       "the geodesic didn't converge for {survey.describe(measurement)}.",
-      "The points are nearly opposite on the globe, either as given or where the fit moved them.",
+      "The points are nearly opposite on the globe, or far apart on a very flat one, either as given or where the fit moved them.",
       "Check their rough positions and their measurements, or link them through a point in between.",
     ]
     :no_geodesic(measurement, :same_place) => [
