@@ -266,6 +266,21 @@ test "no ridge is settled on, whatever its size and its place in the file" (line
   expect_best(survey, adjust(survey))
 }
 
+test "a point doesn't stay between two better fits, in any order of its lines" {
+  var lines: List<Text> = ["distance A P 25.002 0.002", "distance B P 25.002 0.002"]
+  if each(false, true) { lines.reverse() }
+  lines.insert(each(0..3), "bearing A P 90 2400")
+  lines.insert(each(0..4), "bearing A P 90 2400")
+  adjusted = adjust(
+    survey_of(
+      "point A 0 0 fixed; point B 0 0.000449157642 fixed; point P 0 0.000224578821; {lines.join(";")}"
+    )
+  )
+
+  expect adjusted.positions[2].latitude.abs().is_near(0.000_001_829, 0.5e-9)
+  expect adjusted.agreement.chi_square.is_near(1.67, 0.005)
+}
+
 // The best fit can't be worse than the truth, so one that is has found some other hollow.
 fn is_solved(survey: Network, adjusted: Adjustment, truth: [Position]) -> Bool {
   misfit(survey, adjusted.positions) <= misfit(survey, truth)
