@@ -281,6 +281,61 @@ test "a point doesn't stay between two better fits, in any order of its lines" {
   expect adjusted.agreement.chi_square.is_near(1.67, 0.005)
 }
 
+// `count` free points lie in a row between two fixed ones, and each leg is measured `sigma` too
+// long. That pushes them into a zigzag, `push` times as hard as their bearings hold them in line.
+data Ridge { site: Site, count: Size, meters: F64, sigma: F64, push: F64 }
+
+fn on_ridge(ridge: Ridge, edit rng: random.Rng) -> Network {
+  heading = 360.0 * rng.float()
+  points = List.filled_by(ridge.count + 2, index => Point {
+    name: "P{index}",
+    position: grs80.moved(ridge.site.center, toward(heading, F64(index) * ridge.meters)),
+    is_fixed: index == 0 or index > ridge.count,
+  })
+
+  zigzag = 1.0 + (180.0 / F64(ridge.count + 1)).to_radians().cos()
+  sideways = (ridge.push * ridge.meters * ridge.sigma / zigzag).sqrt()
+  var measurements = List<Measurement>()
+  for to in 1..points.size {
+    leg = geodesic.between(grs80, points[to - 1].position, points[to].position)
+    long = Value.distance(leg.length + ridge.sigma)
+    measurements.push(Measurement {
+      line_number: 1,
+      from: to - 1,
+      to,
+      value: long,
+      sigma: ridge.sigma,
+    })
+
+    if points[to].is_fixed { continue }
+
+    sight = geodesic.between(grs80, points[0].position, points[to].position)
+    value = Value.bearing(sight.start_bearing)
+    sigma = (sideways / sight.length).to_degrees() * 3600.0
+    measurements.grow_by(2, Measurement { line_number: 1, from: 0, to, value, sigma })
+  }
+
+  rng.shuffle(edit measurements)
+  Network { surface: grs80, points, measurements }
+}
+
+// A gentle push moves the fit so slowly that it may not settle in time, and is then refused.
+test "a fit that starts on a ridge gains all that there is to gain" (site: Site, seed: u32) {
+  var rng = random.new(seed)
+  (meters, sigma) = each((3.0, 0.0002), (25.0, 0.002), (1000.0, 0.01))
+  ridge = Ridge { site, count: each(1..=3), meters, sigma, push: each(1.01, 1.05, 1.3, 2.0) }
+  survey = on_ridge(ridge, edit rng)
+  adjusted = adjust(survey) catch :unsettled(_, _) {
+    expect ridge.push < 2.0
+    return
+  }
+
+  // This is the exact answer on flat ground.
+  start = F64(ridge.count + 1)
+  gain = start * (1.0 - 1.0 / ridge.push).powi(2)
+  expect misfit(survey, adjusted.positions).is_near(start - gain, 0.05 * gain)
+}
+
 // The best fit can't be worse than the truth, so one that is has found some other hollow.
 fn is_solved(survey: Network, adjusted: Adjustment, truth: [Position]) -> Bool {
   misfit(survey, adjusted.positions) <= misfit(survey, truth)
