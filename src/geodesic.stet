@@ -24,6 +24,7 @@ pub data Geodesic {
 
   // How far the end moves sideways for each meter that the start does, without turning.
   scale: F64,
+  back_scale: F64,  // The same for the start, as the end moves.
 }
 
 pub fn between(surface: Ellipsoid, from: Position, to: Position) -> Geodesic fails Failure {
@@ -136,7 +137,9 @@ fn on_ellipsoid(surface: Ellipsoid, arc: Arc, integrals: Integrals) -> Geodesic 
   start = arc.start
   end = arc.start + arc.length
   start_stretch = stretch(surface, arc, start)
-  end_term = stretch(surface, arc, end) * end.sin() - end.cos() * integrals.spread
+  end_stretch = stretch(surface, arc, end)
+  start_term = start_stretch * start.sin() + start.cos() * integrals.spread
+  end_term = end_stretch * end.sin() - end.cos() * integrals.spread
   Geodesic {
     length: semi_minor_axis * integrals.length,
     start_bearing: angle.bearing_from_radians(arc.start_bearing),
@@ -144,5 +147,6 @@ fn on_ellipsoid(surface: Ellipsoid, arc: Arc, integrals: Integrals) -> Geodesic 
     reduced_length: semi_minor_axis
       * (start.cos() * end_term - start_stretch * start.sin() * end.cos()),
     scale: start.cos() * end.cos() + start.sin() * end_term / start_stretch,
+    back_scale: start.cos() * end.cos() + end.sin() * start_term / end_stretch,
   }
 }

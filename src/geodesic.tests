@@ -101,3 +101,10 @@ test "a bead that sets off along the geodesic arrives" (shape: Shape, a: u16, b:
     expect arrival[3 + i].is_near(velocity(to, line.end_bearing)[i], 1e-9)
   }
 }
+
+test "the scale back is that of the line the other way" (shape: Shape, a: u16, b: u16, span: u16) {
+  surface = Ellipsoid { ..grs80, flattening: shape.flattening }
+  from = at(spread(a, -89.9, 89.9), 0.0)
+  to = at(spread(b, -89.9, 89.9), spread(span, 1.0, shape.longest_span))
+  expect between(surface, from, to).back_scale.is_near(between(surface, to, from).scale, 1e-11)
+}
