@@ -1,6 +1,7 @@
 // Adjusts a network, or refuses to.
 import ./agreement { Agreement }
 import ./datum
+import ./descent
 import ./ellipsoid { Position }
 import ./equation { Equation }
 import ./fit
@@ -83,17 +84,16 @@ pub fn adjust(survey: Network) -> Adjustment fails Refusal {
   prove fit.has_settled(survey, Unknowns(survey), settled.previous, settled.positions)
   stated = precision.assess(survey, unknowns, settled)
 
-  var chi_square = 0.0, scores = List<F64?>()
+  var scores = List<F64?>()
   for index, measurement in survey.measurements {
     residual = settled.equations[index].residual
-    chi_square += (residual / measurement.sigma).powi(2)
     scores.push(agreement.standardized(residual, measurement.sigma, stated.redundancies[index]))
   }
 
   // A network that's rigid has at least as many measurements as unknowns.
   overall = Agreement {
     degrees_of_freedom: survey.measurements.size - unknowns.count(),
-    chi_square,
+    chi_square: descent.misfit_of(survey, settled.equations),
   }
 
   enlargement = overall.enlargement()

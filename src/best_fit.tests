@@ -336,6 +336,20 @@ test "a fit that starts on a ridge gains all that there is to gain" (site: Site,
   expect misfit(survey, adjusted.positions).is_near(start - gain, 0.05 * gain)
 }
 
+// The way down follows the arc of the distance from A, which is 1,000 times as precise as the
+// other.
+test "a gentle ridge is left along a precise arc" {
+  adjusted = adjust(
+    survey_of(
+      "point A 0 0 fixed; point P 0 0.003972600824752; point B 0 -0.007945201649504 fixed"
+        + "; bearing A P 90 5989.19; distance B P 1326.437598 0.174022"
+        + "; bearing A P 90 5989.19; distance A P 442.2279011824 0.000174022"
+    )
+  )
+
+  expect adjusted.positions[1].latitude.abs().is_near(0.000_016_3, 1e-7)
+}
+
 // The best fit can't be worse than the truth, so one that is has found some other hollow.
 fn is_solved(survey: Network, adjusted: Adjustment, truth: [Position]) -> Bool {
   misfit(survey, adjusted.positions) <= misfit(survey, truth)

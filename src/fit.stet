@@ -1,5 +1,6 @@
 // The weighted least squares fit, repeated until the positions settle (the Gauss-Newton method).
 import random
+import ./descent
 import ./ellipsoid { Ellipsoid, NorthEast, Position }
 import ./equation { Equation }
 import ./geodesic
@@ -16,7 +17,7 @@ const max_stretch = 10.0
 
 // The largest move that counts as settled, in meters. It's about a tenth of the last digit that's
 // reported, both of a length and of a latitude, which is the finer on a small ellipsoid.
-fn settled_move(surface: Ellipsoid) -> F64 { min(1e-5, 2e-12 * surface.semi_major_axis) }
+pub fn settled_move(surface: Ellipsoid) -> F64 { min(1e-5, 2e-12 * surface.semi_major_axis) }
 
 // Whether a point is held so much more weakly in some direction than its own measurements' total
 // weight that fewer than about four digits of the answer would survive rounding. NaN is too weak.
@@ -164,9 +165,24 @@ pub fn settle(survey: Network, unknowns: Unknowns) -> Fit fails Refusal {
     equations = linearize(survey, positions)
     NormalEquations { factors, right_side, weights } = normal_equations(survey, unknowns, equations)
     if largest.meters <= settled_move(survey.surface) {
-      strays = stray_points(survey, rough, equations)
+      // Rounds also stop on a ridge between better fits. Going down from it counts as one more.
+      here = descent.Attempt { positions, equations, misfit: descent.misfit_of(survey, equations) }
+      if descent.better_nearby(survey, unknowns, here, factors) is some(better) {
+        positions = better
+        largest.meters = F64.infinity()
+        continue
+      }
+
+      strays = stray_points(survey, rough, here.equations)
       if not strays.is_empty() { fail Refusal.stray_points(strays) }
-      return Fit { positions, equations, factors, weights, rounds, previous: proof_only(previous) }
+      return Fit {
+        positions: here.positions,
+        equations: here.equations,
+        factors,
+        weights,
+        rounds,
+        previous: proof_only(previous),
+      }
     }
 
     if rounds == max_rounds { break }
@@ -180,7 +196,8 @@ pub fn settle(survey: Network, unknowns: Unknowns) -> Fit fails Refusal {
 
 // Rough positions can be balanced between two better fits, as a point on the line between two
 // others is if its distances are too long. No round would move them, so the first one shakes the
-// measurements a little, and the rest then lead away from the ridge. It never counts as settled.
+// measurements a little, and the rest then usually lead away from the ridge. It never counts as
+// settled.
 fn first_round(survey: Network, unknowns: Unknowns, rough: [Equation]) -> List<Position>
     fails Refusal {
   var positions = survey.points.map(point => point.position)
@@ -217,7 +234,7 @@ fn stray_points(survey: Network, rough: [Equation], settled: [Equation]) -> List
   strays
 }
 
-fn linearize(survey: Network, positions: [Position]) -> List<Equation> fails Refusal {
+pub fn linearize(survey: Network, positions: [Position]) -> List<Equation> fails Refusal {
   claim if succeeds { has_residuals(survey, positions, result) }
   claim if fails refusal {
     refusal is :no_geodesic(named, failure) and has_no_geodesic(survey, positions, named, failure)
@@ -271,10 +288,10 @@ fn normal_equations(survey: Network, unknowns: Unknowns, equations: [Equation]) 
   NormalEquations { factors, right_side, weights }
 }
 
-data Move { point: Size, meters: F64 }
+pub data Move { point: Size, meters: F64 }
 
 // Returns the largest of the moves.
-fn move_points(
+pub fn move_points(
   survey: Network,
   unknowns: Unknowns,
   shifts: [F64],

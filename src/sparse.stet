@@ -1,5 +1,5 @@
-// Sparse symmetric matrices that are positive semidefinite, as normal equations are: factoring them
-// as L D Lᵀ, solving them, and finding the entries of their inverse that the pattern has room for.
+// Sparse symmetric matrices, such as normal equations: factoring them as L D Lᵀ, solving them, and
+// finding the entries of their inverse that the pattern has room for.
 import ./scalar { Scalar }
 import ./pattern { Pattern }
 
@@ -12,13 +12,16 @@ pub fn Matrix.zeros(take pattern: Frozen<Pattern>) -> Matrix<T> {
 
 pub fn Matrix.get(self, a: Size, b: Size) -> T { @values[@pattern.slot(a, b)] }
 
+// The entry for `b` and `a` is the same one.
+pub fn Matrix.add(edit self, a: Size, b: Size, value: T) {
+  edit entry = @values[@pattern.slot(a, b)]
+  entry = entry.plus(value)
+}
+
 // Adds the product of a row with itself, which is one equation's share of the normal equations.
 pub fn Matrix.add_square(edit self, row: [(Size, T)]) {
   for index, (a, a_value) in row {
-    for (b, b_value) in row[..index + 1] {
-      edit entry = @values[@pattern.slot(a, b)]
-      entry = entry.plus(a_value.times(b_value))
-    }
+    for (b, b_value) in row[..index + 1] { @add(a, b, a_value.times(b_value)) }
   }
 }
 
@@ -99,7 +102,7 @@ pub fn Factors.solve(self, right_side: [T]) -> List<T> {
 }
 
 // Returns the vector that the matrix takes to zero, and that has these values for the lost
-// unknowns.
+// unknowns. If just one value isn't 0, and its pivot was negative, the matrix curves down along it.
 pub fn Factors.null_vector(self, lost_values: [T]) -> List<T> {
   require lost_values.size == @lost.size
 

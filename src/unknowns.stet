@@ -1,4 +1,5 @@
 // Numbers a network's unknowns, which are how far north and east each free point has to move.
+import ./ellipsoid { NorthEast }
 import ./network { Measurement, Network }
 import ./pattern { Pattern }
 
@@ -41,6 +42,12 @@ pub fn Unknowns.count(self) -> Size { @pattern.size() }
 
 // Returns a point's north and east unknowns, or none if it's fixed.
 pub fn Unknowns.of_point(self, point: Size) -> (Size, Size)? { @numbers[point] }
+
+// Picks a point's move out of the shifts of all the unknowns.
+pub fn Unknowns.shift_of(self, point: Size, shifts: [F64]) -> NorthEast {
+  (north, east) = @numbers[point] else return NorthEast { north: 0.0, east: 0.0 }
+  NorthEast { north: shifts[north], east: shifts[east] }
+}
 
 pub fn Unknowns.point_of(self, unknown: Size) -> Size { @free_points[unknown / 2] }
 

@@ -1,0 +1,244 @@
+// Goes downhill to the bottom of a hollow in the misfit, which is chi-square.
+//
+// The fit's own rounds take each measurement as straight, so a ridge looks like a hollow to them.
+// This is Newton's method, which allows for the curves, and so can tell the two apart.
+import ./curvature { Curvature }
+import ./ellipsoid { Ellipsoid, Position }
+import ./equation { Equation }
+import ./fit
+import ./network { Network }
+import ./refusal { Refusal }
+import ./sparse { Factors, Matrix }
+import ./unknowns { Unknowns }
+
+const max_steps = 100
+
+// No step changes a line by more than this share of its length, so that it stays in its own hollow.
+const max_change = 0.25
+
+// Slow rounds can settle short of the bottom. Up to this many settled moves short is near enough.
+const max_shortfall = 100.0
+
+// Positions for all the points, and how well they fit.
+pub data Attempt { positions: List<Position>, equations: List<Equation>, misfit: F64 }
+
+pub fn Attempt.new(survey: Network, take positions: List<Position>) -> Attempt fails Refusal {
+  equations = fit.linearize(survey, positions)
+  Attempt { positions, misfit: misfit_of(survey, equations), equations }
+}
+
+pub fn misfit_of(survey: Network, equations: [Equation]) -> F64 {
+  var misfit = 0.0
+  for index, measurement in survey.measurements {
+    misfit += (equations[index].residual / measurement.sigma).powi(2)
+  }
+
+  misfit
+}
+
+// Returns positions that fit better, unless `here`, where the rounds have settled, is the bottom of
+// a hollow. `normal` has the factors of its normal equations.
+pub fn better_nearby(
+  survey: Network,
+  unknowns: Unknowns,
+  here: Attempt,
+  normal: Factors<F64>,
+) -> List<Position>? fails Refusal {
+  terrain = Terrain(survey, unknowns, here, normal)
+  limit = max_shortfall * fit.settled_move(survey.surface)
+  if terrain.is_hollow() and is_within(terrain.step, limit) { return none }
+
+  lowest = descend(survey, unknowns, here).lowest
+  if lowest.misfit < here.misfit - terrain.noise { lowest.positions } else { none }
+}
+
+// It ends short of a bottom if there's none to find, as when it runs into a bearing's station.
+pub data Descent { lowest: Attempt, is_at_bottom: Bool }
+
+pub fn descend(survey: Network, unknowns: Unknowns, take start: Attempt) -> Descent fails Refusal {
+  var here = start
+  for _ in 0..max_steps {
+    normal = factored(straight_matrix(survey, unknowns, here))
+    terrain = Terrain(survey, unknowns, here, normal)
+    if terrain.is_bottom(survey.surface) {
+      return Descent { lowest: shifted(survey, unknowns, here, terrain.step), is_at_bottom: true }
+    }
+
+    here = step_down(survey, unknowns, here, normal, terrain) else break
+  }
+
+  Descent { lowest: here, is_at_bottom: false }
+}
+
+// The shape of the misfit around some positions.
+data Terrain {
+  factors: Factors<F64>,  // Of its second derivatives. Each lost unknown is a ridge.
+  downhill: List<F64>,
+  step: List<F64>,  // To the bottom, if this is a hollow.
+
+  // What rounding the computed values can do to the misfit here, and to one that would be 0.
+  noise: F64,
+  least_noise: F64,
+}
+
+fn Terrain.new(
+  survey: Network,
+  unknowns: Unknowns,
+  here: Attempt,
+  normal: Factors<F64>,
+) -> Terrain {
+  downhill = pull(survey, unknowns, here, here.equations.map(equation => equation.residual))
+  round = normal.solve(downhill)
+
+  var matrix = straight_matrix(survey, unknowns, here), variance = 0.0, least_noise = 0.0
+  for index, measurement in survey.measurements {
+    parts = unknowns.row(measurement, (0, 1), (2, 3))
+    if parts.is_empty() { continue }
+
+    // A curve counts by the gap that an ordinary round would leave. Otherwise, being a micrometer
+    // off the arc of a precise measurement could make a hollow look like a ridge.
+    equation = here.equations[index]
+    row = fit.weighted_row(unknowns, measurement, equation)
+    gap = equation.residual / measurement.sigma
+      - row.sum(((unknown, slope)) => slope * round[unknown])
+    curvature =
+      Curvature(survey.surface, measurement.value, here.positions[measurement.from], equation.line)
+    for count, (a, a_part) in parts {
+      for (b, b_part) in parts[..count + 1] {
+        matrix.add(a, b, -gap * curvature.entries[a_part][b_part] / measurement.sigma)
+      }
+    }
+
+    error = rounding(survey.surface, equation) / measurement.sigma
+    variance += (2.0 * error * equation.residual / measurement.sigma).powi(2)
+    least_noise += error * error
+  }
+
+  factors = factored(matrix)
+  step = factors.solve(downhill)
+  Terrain { factors, downhill, step, noise: variance.sqrt() + least_noise, least_noise }
+}
+
+// About the most that rounding changes a computed value: 3 nm's worth, on a short line on the
+// Earth.
+fn rounding(surface: Ellipsoid, equation: Equation) -> F64 {
+  (5e-16 * surface.semi_major_axis + 1e-15 * equation.line.length) * equation.to_slope.size()
+}
+
+fn Terrain.is_hollow(self) -> Bool { @factors.lost.is_empty() }
+
+fn Terrain.is_bottom(self, surface: Ellipsoid) -> Bool {
+  gain = List.filled_by(@step.size, unknown => @step[unknown] * @downhill[unknown]).sum()
+  @is_hollow() and (is_within(@step, fit.settled_move(surface)) or gain <= @least_noise)
+}
+
+// Returns none if nothing that's tried fits better.
+fn step_down(
+  survey: Network,
+  unknowns: Unknowns,
+  here: Attempt,
+  normal: Factors<F64>,
+  terrain: Terrain,
+) -> Attempt? fails Refusal {
+  // Near the bottom of a hollow, rounding hides the gain, but the step is still good.
+  var best: Attempt? = none
+  var target = here.misfit + if terrain.is_hollow() { terrain.noise } else { -terrain.noise }
+  for way in terrain.ways_down(survey.surface, normal) {
+    var shifts = limited(survey, unknowns, here, way)
+    loop {
+      there = stepped(survey, unknowns, normal, here, shifts)
+      if there.misfit < target {
+        target = there.misfit
+        best = there
+        break
+      }
+
+      if is_within(shifts, fit.settled_move(survey.surface)) { break }
+      shifts = shifts.map(shift => shift / 2.0)
+    }
+  }
+
+  best
+}
+
+// The shifts to try, each at its longest. A way off a ridge has no natural length.
+fn Terrain.ways_down(self, surface: Ellipsoid, normal: Factors<F64>) -> List<List<F64>> {
+  if @is_hollow() { return [@step] }
+
+  // Leaving all the ridges at once is quickest, but only one by itself is sure to lead down.
+  all = @factors.lost.map(unknown => surface.semi_major_axis.copysign(@downhill[unknown]))
+  first = List.filled_by(all.size, index => if index == 0 { all[0] } else { 0.0 })
+  var ways: List<List<F64>> = [@factors.null_vector(all)]
+  ways.push_unique(@factors.null_vector(first))
+
+  // Across a precise measurement's arc, the step of an ordinary round does better.
+  ways + [normal.solve(@downhill)]
+}
+
+// A straight step leaves the arc of a precise measurement, so this also tries pulling it back on,
+// by undoing the changes in the residuals that the slopes didn't foresee.
+fn stepped(
+  survey: Network,
+  unknowns: Unknowns,
+  normal: Factors<F64>,
+  here: Attempt,
+  shifts: [F64],
+) -> Attempt fails Refusal {
+  straight = shifted(survey, unknowns, here, shifts)
+  changes = List.filled_by(
+    here.equations.size,
+    index => straight.equations[index].residual - here.equations[index].residual,
+  )
+  undone = normal.solve(pull(survey, unknowns, here, changes))
+  back = List.filled_by(shifts.size, unknown => shifts[unknown] + undone[unknown])
+  curved = shifted(survey, unknowns, straight, limited(survey, unknowns, here, back))
+  if curved.misfit < straight.misfit { curved } else { straight }
+}
+
+// The second derivatives that the misfit would have if no measurement curved.
+fn straight_matrix(survey: Network, unknowns: Unknowns, here: Attempt) -> Matrix<F64> {
+  var matrix = Matrix<F64>.zeros(unknowns.pattern)
+  for index, measurement in survey.measurements {
+    matrix.add_square(fit.weighted_row(unknowns, measurement, here.equations[index]))
+  }
+
+  matrix
+}
+
+fn factored(take matrix: Matrix<F64>) -> Factors<F64> {
+  matrix.factor((_, pivot) => not (pivot > 0.0))
+}
+
+// How hard these residuals would pull on each unknown.
+fn pull(survey: Network, unknowns: Unknowns, here: Attempt, residuals: [F64]) -> List<F64> {
+  var total = List.filled(unknowns.count(), 0.0)
+  for index, measurement in survey.measurements {
+    for (unknown, slope) in fit.weighted_row(unknowns, measurement, here.equations[index]) {
+      total[unknown] += slope * residuals[index] / measurement.sigma
+    }
+  }
+
+  total
+}
+
+// Shortens the shifts, if they move one end of a line too far from the other.
+fn limited(survey: Network, unknowns: Unknowns, here: Attempt, shifts: [F64]) -> List<F64> {
+  var share = 1.0
+  for index, measurement in survey.measurements {
+    from = unknowns.shift_of(measurement.from, shifts)
+    to = unknowns.shift_of(measurement.to, shifts)
+    meters = (to.north - from.north).hypot(to.east - from.east)
+    share = min(share, max_change * here.equations[index].line.length / meters)
+  }
+
+  shifts.map(shift => share * shift)
+}
+
+fn shifted(survey: Network, unknowns: Unknowns, from: Attempt, shifts: [F64]) -> Attempt
+    fails Refusal {
+  var positions = copy from.positions
+  _ = fit.move_points(survey, unknowns, shifts, edit positions)
+  Attempt(survey, positions)
+}
+
+fn is_within(shifts: [F64], meters: F64) -> Bool { shifts.all(shift => shift.abs() <= meters) }
