@@ -266,19 +266,21 @@ test "no ridge is settled on, whatever its size and its place in the file" (line
   expect_best(survey, adjust(survey))
 }
 
+// The firmer bearings make a ridge so gentle that the rounds take over 50 to slide off it.
 test "a point doesn't stay between two better fits, in any order of its lines" {
+  (seconds, latitude, chi_square) = each((2400, 0.000_001_829, 1.67), (1950, 0.000_000_926, 1.98))
   var lines: List<Text> = ["distance A P 25.002 0.002", "distance B P 25.002 0.002"]
   if each(false, true) { lines.reverse() }
-  lines.insert(each(0..3), "bearing A P 90 2400")
-  lines.insert(each(0..4), "bearing A P 90 2400")
+  lines.insert(each(0..3), "bearing A P 90 {seconds}")
+  lines.insert(each(0..4), "bearing A P 90 {seconds}")
   adjusted = adjust(
     survey_of(
       "point A 0 0 fixed; point B 0 0.000449157642 fixed; point P 0 0.000224578821; {lines.join(";")}"
     )
   )
 
-  expect adjusted.positions[2].latitude.abs().is_near(0.000_001_829, 0.5e-9)
-  expect adjusted.agreement.chi_square.is_near(1.67, 0.005)
+  expect adjusted.positions[2].latitude.abs().is_near(latitude, 0.5e-9)
+  expect adjusted.agreement.chi_square.is_near(chi_square, 0.005)
 }
 
 // `count` free points lie in a row between two fixed ones, and each leg is measured `sigma` too
@@ -319,16 +321,12 @@ fn on_ridge(ridge: Ridge, edit rng: random.Rng) -> Network {
   Network { surface: grs80, points, measurements }
 }
 
-// A gentle push moves the fit so slowly that it may not settle in time, and is then refused.
 test "a fit that starts on a ridge gains all that there is to gain" (site: Site, seed: u32) {
   var rng = random.new(seed)
   (meters, sigma) = each((3.0, 0.0002), (25.0, 0.002), (1000.0, 0.01))
   ridge = Ridge { site, count: each(1..=3), meters, sigma, push: each(1.01, 1.05, 1.3, 2.0) }
   survey = on_ridge(ridge, edit rng)
-  adjusted = adjust(survey) catch :unsettled(_, _) {
-    expect ridge.push < 2.0
-    return
-  }
+  adjusted = adjust(survey)
 
   // This is the exact answer on flat ground.
   start = F64(ridge.count + 1)
