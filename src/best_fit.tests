@@ -287,11 +287,20 @@ test "a point doesn't stay between two better fits, in any order of its lines" {
 // long. That pushes them into a zigzag, `push` times as hard as their bearings hold them in line.
 data Ridge { site: Site, count: Size, meters: F64, sigma: F64, push: F64 }
 
+// A plain move strays from the geodesic by a millimeter or so, which would tilt a ridge.
+fn in_line(start: Position, heading: F64, meters: F64) -> Position {
+  if meters == 0.0 { return start }
+  near = grs80.moved(start, toward(heading, meters))
+  line = geodesic.between(grs80, start, near)
+  aside = meters * (heading - line.start_bearing).to_radians().sin()
+  grs80.moved(near, toward(line.end_bearing + 90.0, aside))
+}
+
 fn on_ridge(ridge: Ridge, edit rng: random.Rng) -> Network {
   heading = 360.0 * rng.float()
   points = List.filled_by(ridge.count + 2, index => Point {
     name: "P{index}",
-    position: grs80.moved(ridge.site.center, toward(heading, F64(index) * ridge.meters)),
+    position: in_line(ridge.site.center, heading, F64(index) * ridge.meters),
     is_fixed: index == 0 or index > ridge.count,
   })
 
@@ -332,6 +341,28 @@ test "a fit that starts on a ridge gains all that there is to gain" (site: Site,
   start = F64(ridge.count + 1)
   gain = start * (1.0 - 1.0 / ridge.push).powi(2)
   expect misfit(survey, adjusted.positions).is_near(start - gain, 0.05 * gain)
+}
+
+test "hundreds of ridges in one network are all left" {
+  var rng = random.new(1), least = 0.0
+  var survey = Network { surface: grs80, points: [], measurements: [] }
+  for _ in 0..200 {
+    push = 1.05 + 0.2 * rng.float()
+    meters = 3.0 * F64(100.0).pow(rng.float())
+    part = on_ridge(Ridge { site: :town, count: 1, meters, sigma: 0.001, push }, edit rng)
+    first = survey.points.size
+    survey.points.extend(part.points)
+    survey.measurements.extend(part.measurements.map(measurement => Measurement {
+      ..measurement,
+      from: first + measurement.from,
+      to: first + measurement.to,
+    }))
+
+    least += 2.0 - 2.0 * (1.0 - 1.0 / push).powi(2)
+  }
+
+  // The gentlest ridge would add 0.004.
+  expect misfit(survey, adjust(survey).positions).is_near(least, 0.002)
 }
 
 // The way down follows the arc of the distance from A, which is 1,000 times as precise as the

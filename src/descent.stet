@@ -52,6 +52,15 @@ pub fn better_nearby(
   if lowest.misfit < here.misfit - terrain.noise { lowest.positions } else { none }
 }
 
+// Returns positions that fit better, but only if these are on a ridge.
+pub fn below_ridge(survey: Network, unknowns: Unknowns, positions: [Position]) -> List<Position>?
+    fails Refusal {
+  here = Attempt(survey, positions)
+  normal = factored(straight_matrix(survey, unknowns, here))
+  if Terrain(survey, unknowns, here, normal).is_hollow() { return none }
+  better_nearby(survey, unknowns, here, normal)
+}
+
 // It ends short of a bottom if there's none to find, as when it runs into a bearing's station.
 pub data Descent { lowest: Attempt, is_at_bottom: Bool }
 

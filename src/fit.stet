@@ -1,6 +1,6 @@
 // The weighted least squares fit, repeated until the positions settle (the Gauss-Newton method).
 import random
-import ./descent
+import ./descent { Attempt }
 import ./ellipsoid { Ellipsoid, NorthEast, Position }
 import ./equation { Equation }
 import ./geodesic
@@ -154,10 +154,11 @@ pub fn settle(survey: Network, unknowns: Unknowns) -> Fit fails Refusal {
 
   rough = linearize(survey, survey.points.map(point => point.position))
   var positions = first_round(survey, unknowns, rough)
-  var largest = Move { point: 0, meters: F64.infinity() }
+  var largest = Move { point: 0, meters: F64.infinity() }, rounds = 1, pause: Pause? = none
   spec var previous = positions
-  for rounds in 1..=max_rounds {
+  loop {
     invariant keeps_fixed_points(survey, positions)
+    invariant if pause is some(paused) { keeps_fixed_points(survey, paused.positions) }
     invariant if largest.meters <= settled_move(survey.surface) {
       has_settled(survey, unknowns, previous, positions)
     }
@@ -165,33 +166,54 @@ pub fn settle(survey: Network, unknowns: Unknowns) -> Fit fails Refusal {
     equations = linearize(survey, positions)
     NormalEquations { factors, right_side, weights } = normal_equations(survey, unknowns, equations)
     if largest.meters <= settled_move(survey.surface) {
-      // Rounds also stop on a ridge between better fits. Going down from it counts as one more.
-      here = descent.Attempt { positions, equations, misfit: descent.misfit_of(survey, equations) }
-      if descent.better_nearby(survey, unknowns, here, factors) is some(better) {
-        positions = better
-        largest.meters = F64.infinity()
-        continue
+      // Rounds also stop on a ridge between better fits.
+      here = Attempt { positions, equations, misfit: descent.misfit_of(survey, equations) }
+      positions = descent.better_nearby(survey, unknowns, here, factors) else {
+        strays = stray_points(survey, rough, here.equations)
+        if not strays.is_empty() { fail Refusal.stray_points(strays) }
+        return Fit {
+          positions: here.positions,
+          equations: here.equations,
+          factors,
+          weights,
+          rounds,
+          previous: proof_only(previous),
+        }
       }
 
-      strays = stray_points(survey, rough, here.equations)
-      if not strays.is_empty() { fail Refusal.stray_points(strays) }
-      return Fit {
-        positions: here.positions,
-        equations: here.equations,
-        factors,
-        weights,
-        rounds,
-        previous: proof_only(previous),
+      largest.meters = F64.infinity()
+    } else if rounds < max_rounds {
+      shifts = factors.solve(right_side)
+      if pause is none and is_slight(survey, unknowns, equations, shifts) {
+        pause = Pause { positions, rounds }
       }
+
+      spec previous = positions
+      largest = move_points(survey, unknowns, shifts, edit positions)
+    } else {
+      // How long it takes to slide off a gentle ridge is down to the shake, so go back to it.
+      paused = pause.take() else break
+      positions = descent.below_ridge(survey, unknowns, paused.positions) else break
+      rounds = paused.rounds
     }
 
-    if rounds == max_rounds { break }
-
-    spec previous = positions
-    largest = move_points(survey, unknowns, factors.solve(right_side), edit positions)
+    rounds += 1
   }
 
   fail Refusal.unsettled(largest.point, max_rounds)
+}
+
+// Where the rounds first all but stopped, and how many there had been.
+data Pause { positions: List<Position>, rounds: Int }
+
+// Whether the shifts change every measurement by less than a shake does.
+fn is_slight(survey: Network, unknowns: Unknowns, equations: [Equation], shifts: [F64]) -> Bool {
+  for index, measurement in survey.measurements {
+    row = weighted_row(unknowns, measurement, equations[index])
+    if row.sum(((unknown, slope)) => slope * shifts[unknown]).abs() >= shake { return false }
+  }
+
+  true
 }
 
 // Rough positions can be balanced between two better fits, as a point on the line between two
