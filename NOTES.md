@@ -1,19 +1,17 @@
 # Notes
 
 ## Open questions about the spec
-- Should a network whose residuals are too large be refused? For now its report is printed, with a warning and exit code 4, since the residuals are what a surveyor needs to find the blunder.
-- Is it a datum defect if only the Earth's curvature holds a point, as with a bearing there and back and no distance? For now it is, at any size of network, because that hold is very faint.
-- Should a network be refused if its mirror image fits about as well? For now the side of the rough positions is reported, with that side's uncertainties and no warning, which rule 6 could be read to forbid. In random, sparsely measured networks, about 1 in 75 came out wrong with exit code 0 when the rough positions were out by a tenth of the way to the nearest point, and 1 in 5,000 at a hundredth. The alternative is to warn or refuse whenever a point has a second solution, which every point that's held by just two distances has.
-- Should a point whose lines nearly coincide be solved for, if the fit swings about it? For now it's refused as unsettled. Damping the fit solved under a quarter of those in a trial.
-- The spec doesn't say where "reliably" ends. README.md lists the limits that were chosen.
+- Does rule 5 cover a geodesic that fails at a place that's only being tried as a second place? For now it doesn't, since that search mustn't refuse a network: the place is passed over.
+- Should a fit that's sliding off a ridge be refused after 50 rounds, like any other that's still moving? For now it's solved, since otherwise the order of the lines would decide (see below).
 
 ## Rules that must always hold
-1. The coordinates that I'm given have settled, and fit my measurements better than any nearby.
+1. The coordinates that I'm given have settled, and fit my measurements better than any nearby, wherever the fit started.
 2. A point that I hold fixed never moves.
 3. Bearings just either side of north count as close together.
 4. If my network is free to slide or turn, it's refused, and I'm told why.
 5. If a geodesic can't be worked out, I'm told which pair, and I get no coordinates.
 6. Every measurement gets its residual, and no point is made to look more certain than it is.
+7. If one point alone has a second place, I'm told where, and any place that I'm told of really fits as stated.
 
 ## Other rules
 - The semi-major axis is from 1 to 1e9 m, the flattening from 0 to 1/2, and an uncertainty from 1e-9 to 1e9.
@@ -38,3 +36,7 @@
 - A fit that's still sliding off such a ridge after 50 rounds goes back and straight down it, and the rounds that it wasted aren't counted. So the order of the lines can't get it refused.
 - A fit takes at least two rounds. On very thin geometry it can swing about its best answer, and is then refused as unsettled, however good the rough positions are.
 - An outlier alone doesn't change the exit code, and no measurement is ever dropped.
+- A hold by the Earth's curvature alone, as with a bearing there and back and no distance, is a datum defect at any size of network.
+- A second place never changes the coordinates, the uncertainties or the exit code. What it adds goes by the stated uncertainties, even when the chi-square test fails.
+- Of two crossings, the second is the one further from the adjusted point. A crossing behind a bearing's station isn't one.
+- A second place within 0.1 mm of the point's own best fit is the same place.
