@@ -33,6 +33,8 @@ pub fn NorthEast.size(self) -> F64 { @north.hypot(@east) }
 
 pub fn NorthEast.dot(self, other: NorthEast) -> F64 { @north * other.north + @east * other.east }
 
+pub fn NorthEast.cross(self, other: NorthEast) -> F64 { @north * other.east - @east * other.north }
+
 pub fn Ellipsoid.eccentricity_squared(self) -> F64 { @flattening * (2.0 - @flattening) }
 
 // The radius of curvature from east to west, which is that of the prime vertical.
@@ -50,14 +52,33 @@ pub fn Ellipsoid.north_radius(self, latitude: Latitude) -> F64 {
 pub fn Ellipsoid.moved(self, from: Position, shift: NorthEast) -> Position {
   require shift.north.is_finite(), shift.east.is_finite()
 
-  tilt_north = shift.north / @north_radius(from.latitude)
-  tilt_east = shift.east / @east_radius(from.latitude)
+  tilted(from, 1.0, @tilt(from, shift))
+}
+
+// Returns the position of a place on a stereographic map around `center`, which has the whole
+// globe.
+pub fn Ellipsoid.unmapped(self, center: Position, place: NorthEast) -> Position {
+  require place.north.is_finite(), place.east.is_finite()
+
+  tilt = @tilt(center, place)
+  tilted(center, 1.0 - tilt.dot(tilt) / 4.0, tilt)
+}
+
+fn Ellipsoid.tilt(self, from: Position, shift: NorthEast) -> NorthEast {
+  NorthEast {
+    north: shift.north / @north_radius(from.latitude),
+    east: shift.east / @east_radius(from.latitude),
+  }
+}
+
+// Returns the position whose normal has these parts, as seen at `from`.
+fn tilted(from: Position, up: F64, tilt: NorthEast) -> Position {
   latitude = from.latitude.to_radians()
-  along_axis = latitude.sin() + tilt_north * latitude.cos()
-  from_axis = latitude.cos() - tilt_north * latitude.sin()
-  turn = tilt_east.atan2(from_axis).to_degrees()
+  along_axis = up * latitude.sin() + tilt.north * latitude.cos()
+  from_axis = up * latitude.cos() - tilt.north * latitude.sin()
+  turn = tilt.east.atan2(from_axis).to_degrees()
   Position {
-    latitude: along_axis.atan2(from_axis.hypot(tilt_east)).to_degrees(),
+    latitude: along_axis.atan2(from_axis.hypot(tilt.east)).to_degrees(),
     longitude: angle.within_half_turn(from.longitude + turn),
   }
 }

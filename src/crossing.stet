@@ -1,0 +1,84 @@
+// Where two of a point's measurements cross for a second time.
+//
+// This works on a stereographic map that's centered on the point, where each measurement holds it
+// to a circle or a straight line. That's exact on flat ground, and elsewhere is a place to start.
+import ./angle { arcseconds_per_degree }
+import ./curvature { Curvature }
+import ./ellipsoid { Ellipsoid, NorthEast, Position }
+import ./equation { Equation, toward }
+import ./network { Measurement }
+
+// The places x where a measurement fits exactly: normal·x + curvature |x|² / 2 = offset.
+pub data Locus {
+  normal: NorthEast,  // Its size is 1.
+  curvature: F64,     // Per meter.
+  offset: F64,
+  sigma: F64,  // The measurement's uncertainty, in meters across the locus.
+}
+
+// `point` is one end of the measurement, and the other end is held.
+pub fn Locus.new(
+  surface: Ellipsoid,
+  positions: [Position],
+  measurement: Measurement,
+  equation: Equation,
+  point: Size,
+) -> Locus {
+  is_from = measurement.from == point
+  slope = if is_from { equation.from_slope } else { equation.to_slope }
+  across = slope.east.atan2(slope.north).to_degrees()
+  (along, still) = (toward(across + 90.0, 1.0), toward(0.0, 0.0))
+  curves = Curvature(surface, measurement.value, positions[measurement.from], equation.line)
+  bend = if is_from { curves.along(along, still) } else { curves.along(still, along) }
+  curvature = bend / slope.size()
+  sigma = measurement.sigma / slope.size()
+  gap = equation.residual / slope.size()
+  match measurement.value {
+    :distance(_) => Locus {
+      normal: toward(across, 1.0),
+      curvature,
+      offset: gap + curvature * gap * gap / 2.0,
+      sigma,
+    }
+    :bearing(_) => {
+      // The line swings about its other end.
+      swing = equation.residual / arcseconds_per_degree
+      arm = F64(1.0).to_degrees() * arcseconds_per_degree / slope.size()
+      Locus {
+        normal: toward(across + swing, 1.0),
+        curvature,
+        offset: arm * swing.to_radians().sin(),
+        sigma,
+      }
+    }
+  }
+}
+
+// How tightly two loci hold a point where they cross, per meter. It's 0 if they run the same way.
+pub fn sharpness(a: Locus, b: Locus) -> F64 { a.normal.cross(b.normal).abs() / (a.sigma + b.sigma) }
+
+// Returns the crossing that's further from the center, or none if they don't cross twice.
+pub fn second_crossing(a: Locus, b: Locus) -> NorthEast? {
+  // Both crossings are on the chord where the squares cancel, `reach` meters from the center.
+  chord = NorthEast {
+    north: b.curvature * a.normal.north - a.curvature * b.normal.north,
+    east: b.curvature * a.normal.east - a.curvature * b.normal.east,
+  }
+
+  reach = (b.curvature * a.offset - a.curvature * b.offset) / chord.size()
+  out = NorthEast { north: chord.north / chord.size(), east: chord.east / chord.size() }
+  along = NorthEast { north: -out.east, east: out.north }
+
+  // The rounder locus meets the chord at the roots of a quadratic.
+  round = if a.curvature.abs() > b.curvature.abs() { a } else { b }
+  linear = round.normal.dot(along)
+  constant = reach * round.normal.dot(out) + round.curvature * reach * reach / 2.0 - round.offset
+  root = (linear * linear - 2.0 * round.curvature * constant).sqrt()
+  meters = -(linear + root.copysign(linear)) / round.curvature
+  place = NorthEast {
+    north: reach * out.north + meters * along.north,
+    east: reach * out.east + meters * along.east,
+  }
+
+  if place.size().is_finite() { place } else { none }
+}
