@@ -47,6 +47,35 @@ pub fn between(surface: Ellipsoid, from: Position, to: Position) -> Geodesic fai
   fail Failure.not_converged
 }
 
+// Returns the length of the shortest path, even between positions that `between` fails for.
+pub fn length(surface: Ellipsoid, from: Position, to: Position) -> F64 {
+  line = between(surface, from, to) catch failure {
+    return if failure is :same_place { 0.0 } else { length_by_halves(surface, from, to) }
+  }
+
+  line.length
+}
+
+// The path crosses the meridian that's halfway, on the side of the equator where its ends lie on
+// average. This searches there for the shortest two halves.
+fn length_by_halves(surface: Ellipsoid, from: Position, to: Position) -> F64 {
+  half = angle.within_half_turn(to.longitude - from.longitude) / 2.0
+  longitude = angle.within_half_turn(from.longitude + half)
+  var low = 0.0, high = F64(90.0).copysign(from.latitude + to.latitude), least = F64.infinity()
+  for _ in 0..50 {
+    thirds = [low + (high - low) / 3.0, high - (high - low) / 3.0]
+    lengths = thirds.map(latitude => {
+      middle = Position { latitude, longitude }
+      length(surface, from, middle) + length(surface, middle, to)
+    })
+
+    if lengths[0] < lengths[1] { high = thirds[1] } else { low = thirds[0] }
+    least = min(lengths[0], lengths[1])
+  }
+
+  least
+}
+
 data SineCosine { sin: F64, cos: F64 }
 
 // The latitude on the auxiliary sphere.

@@ -108,3 +108,25 @@ test "the scale back is that of the line the other way" (shape: Shape, a: u16, b
   to = at(spread(b, -89.9, 89.9), spread(span, 1.0, shape.longest_span))
   expect between(surface, from, to).back_scale.is_near(between(surface, to, from).scale, 1e-11)
 }
+
+test "a length is found where the iteration fails, as in Karney's nearly opposite example" {
+  wgs84 = Ellipsoid { semi_major_axis: 6_378_137.0, flattening: 1.0 / 298.257223563 }
+  expect length(wgs84, at(-30.0, 0.0), at(29.9, 179.8)).is_near(19_989_832.827_610, 1e-5)
+  expect length(grs80, at(1.0, 2.0), at(1.0, 2.0)) == 0.0
+  latitude = each(0.0, 30.0, 90.0)
+  expect length(grs80, at(latitude, 10.0), at(-latitude, -170.0)).is_near(20_003_931.4585, 0.0002)
+}
+
+test "a length by halves is that of the geodesic" (shape: Shape, a: u16, b: u16, span: u16) {
+  surface = Ellipsoid { ..grs80, flattening: shape.flattening }
+  from = at(spread(a, -89.9, 89.9), 170.0)
+  to = at(spread(b, -89.9, 89.9), 170.0 - spread(span, 1.0, shape.longest_span))
+  expect length_by_halves(surface, from, to).is_near(between(surface, from, to).length, 1e-4)
+}
+
+test "on a very flat ellipsoid, the way between far points of the equator is over a face" {
+  lentil = Ellipsoid { semi_major_axis: 1.0, flattening: 0.5 }
+  span = each(100.0, 140.0, 179.0)
+  expect between(lentil, at(0.0, 0.0), at(0.0, span)) fails :not_converged
+  expect 1.5 < length(lentil, at(0.0, 0.0), at(0.0, span)) < min(span.to_radians(), 2.4222)
+}
