@@ -2,10 +2,11 @@
 //
 // This works on a stereographic map that's centered on the point, where each measurement holds it
 // to a circle or a straight line. That's exact on flat ground, and elsewhere is a place to start.
-import ./angle { arcseconds_per_degree }
+import ./angle { Bearing, arcseconds_per_degree }
 import ./curvature { Curvature }
 import ./ellipsoid { Ellipsoid, NorthEast, Position }
 import ./equation { Equation, toward }
+import ./geodesic
 import ./network { Measurement }
 
 // The places x where a measurement fits exactly: normal·x + curvature |x|² / 2 = offset.
@@ -25,7 +26,7 @@ pub fn Locus.new(
   point: Size,
 ) -> Locus {
   is_from = measurement.from == point
-  slope = if is_from { equation.from_slope } else { equation.to_slope }
+  slope = equation.slope_of(measurement, point)
   across = slope.east.atan2(slope.north).to_degrees()
   (along, still) = (toward(across + 90.0, 1.0), toward(0.0, 0.0))
   curves = Curvature(surface, measurement.value, positions[measurement.from], equation.line)
@@ -54,6 +55,9 @@ pub fn Locus.new(
   }
 }
 
+// The locus of the adjusted value.
+pub fn Locus.through_center(self) -> Locus { Locus { ..self, offset: 0.0 } }
+
 // How tightly two loci hold a point where they cross, per meter. It's 0 if they run the same way.
 pub fn sharpness(a: Locus, b: Locus) -> F64 { a.normal.cross(b.normal).abs() / (a.sigma + b.sigma) }
 
@@ -81,4 +85,54 @@ pub fn second_crossing(a: Locus, b: Locus) -> NorthEast? {
   }
 
   if place.size().is_finite() { place } else { none }
+}
+
+// A bearing that's taken at the point holds it to a curve through the poles, which far off is no
+// circle, and can cross a long distance up to four times. Those are found by walking round this.
+pub data Circle { center: Position, meters: F64 }
+
+const walk_step = 15.0  // In degrees round the circle.
+const least_walk_step = 0.01
+
+// Returns about where on the circle the bearing of `target` is `degrees`. The walk leaves out a
+// step to each side of `start`, which is the point's own bearing from the center.
+pub fn Circle.crossings(
+  self,
+  surface: Ellipsoid,
+  start: F64,
+  target: Position,
+  degrees: Bearing,
+) -> List<Position> {
+  var crossings = List<Position>(), turn = walk_step, step = walk_step
+  var gap = gap_at(surface, @at(surface, start + turn), target, degrees)
+  while turn < 360.0 - walk_step {
+    next = gap_at(surface, @at(surface, start + turn + step), target, degrees)
+
+    // The bearing swings quickly near the target or a pole.
+    if angle.within_half_turn(next - gap).abs() > 2.0 * walk_step and step > least_walk_step {
+      step /= 2.0
+      continue
+    }
+
+    if (gap < 0.0) != (next < 0.0) and (next - gap).abs() < 180.0 {
+      crossings.push(@at(surface, start + turn + step * gap / (gap - next)))
+    }
+
+    turn += step
+    step = min(2.0 * step, walk_step)
+    gap = next
+  }
+
+  crossings
+}
+
+fn Circle.at(self, surface: Ellipsoid, degrees: F64) -> Position {
+  diameter = 2.0 * surface.east_radius(@center.latitude)
+  surface.unmapped(@center, toward(degrees, diameter * (@meters / diameter).tan()))
+}
+
+// Where the geodesic fails, the bearing counts as reversed.
+fn gap_at(surface: Ellipsoid, from: Position, target: Position, degrees: Bearing) -> F64 {
+  line = geodesic.between(surface, from, target) catch _ { return 180.0 }
+  angle.bearing_gap(degrees, line.start_bearing)
 }

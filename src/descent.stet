@@ -150,21 +150,12 @@ fn step_down(
   terrain: Terrain,
 ) -> Attempt? fails Refusal {
   // Near the bottom of a hollow, rounding hides the gain, but the step is still good.
+  target = here.misfit + if terrain.is_hollow() { terrain.noise } else { -terrain.noise }
   var best: Attempt? = none
-  var target = here.misfit + if terrain.is_hollow() { terrain.noise } else { -terrain.noise }
   for way in terrain.ways_down(survey.surface, normal) {
-    var shifts = limited(survey, unknowns, here, way)
-    loop {
-      there = stepped(survey, unknowns, normal, here, shifts)
-      if there.misfit < target {
-        target = there.misfit
-        best = there
-        break
-      }
-
-      if is_within(shifts, fit.settled_move(survey.surface)) { break }
-      shifts = shifts.map(shift => shift / 2.0)
-    }
+    there = first_below(survey, unknowns, here, normal, way, target) else continue
+    if best is some(other) and other.misfit < there.misfit { continue }
+    best = there
   }
 
   best
@@ -184,24 +175,34 @@ fn Terrain.ways_down(self, surface: Ellipsoid, normal: Factors<F64>) -> List<Lis
   ways + [normal.solve(@downhill)]
 }
 
-// A straight step leaves the arc of a precise measurement, so this also tries pulling it back on,
-// by undoing the changes in the residuals that the slopes didn't foresee.
-fn stepped(
+// Tries ever shorter steps along `way`, until one has a misfit below `target`.
+fn first_below(
   survey: Network,
   unknowns: Unknowns,
-  normal: Factors<F64>,
   here: Attempt,
-  shifts: [F64],
-) -> Attempt fails Refusal {
-  straight = shifted(survey, unknowns, here, shifts)
-  changes = List.filled_by(
-    here.equations.size,
-    index => straight.equations[index].residual - here.equations[index].residual,
-  )
-  undone = normal.solve(pull(survey, unknowns, here, changes))
-  back = List.filled_by(shifts.size, unknown => shifts[unknown] + undone[unknown])
-  curved = shifted(survey, unknowns, straight, limited(survey, unknowns, here, back))
-  if curved.misfit < straight.misfit { curved } else { straight }
+  normal: Factors<F64>,
+  way: [F64],
+  target: F64,
+) -> Attempt? fails Refusal {
+  var shifts = limited(survey, unknowns, here, way)
+  loop {
+    straight = shifted(survey, unknowns, here, shifts)
+    if straight.misfit < target { return straight }
+
+    // A straight step leaves the arc of a precise measurement, so try pulling it back on, by
+    // undoing the changes in the residuals that the slopes didn't foresee.
+    changes = List.filled_by(here.equations.size, index => {
+      straight.equations[index].residual - here.equations[index].residual
+    })
+
+    undone = normal.solve(pull(survey, unknowns, here, changes))
+    back = List.filled_by(shifts.size, unknown => shifts[unknown] + undone[unknown])
+    curved = shifted(survey, unknowns, straight, limited(survey, unknowns, here, back))
+    if curved.misfit < target { return curved }
+
+    if is_within(shifts, fit.settled_move(survey.surface)) { return none }
+    shifts = shifts.map(shift => shift / 2.0)
+  }
 }
 
 // The second derivatives that the misfit would have if no measurement curved.

@@ -2,7 +2,7 @@
 import ./angle { arcseconds_per_degree }
 import ./ellipsoid { Ellipsoid, NorthEast, Position }
 import ./geodesic { Geodesic }
-import ./network { Value }
+import ./network { Measurement, Value }
 
 // Its units are meters for a distance, and arcseconds for a bearing.
 pub data Equation {
@@ -58,6 +58,11 @@ pub fn Equation.new(surface: Ellipsoid, value: Value, from: Position, to: Positi
       }
     }
   }
+}
+
+// `point` is one of the measurement's ends.
+pub fn Equation.slope_of(self, measurement: Measurement, point: Size) -> NorthEast {
+  if measurement.from == point { @from_slope } else { @to_slope }
 }
 
 pub fn toward(degrees: F64, size: F64) -> NorthEast {

@@ -8,6 +8,7 @@ import ./adjustment
 import ./network { Network }
 import ./network_file
 import ./report
+import ./second_place
 
 // Apart from --help, nothing goes to standard output unless the network was adjusted.
 claim before io.write_stdout(_) { adjustment.adjust returned _ }
@@ -16,7 +17,8 @@ claim never uses Stdout except [io.write_stdout, cli.read, cli.report]
 // What goes there is the report of the network that was read, and of that network's adjustment.
 claim before io.write_stdout(printed) {
   last read_network returned survey and any adjustment.adjust(given) returned adjusted {
-    identical(given, survey) and printed == report.text(survey, adjusted).bytes
+    identical(given, survey)
+      and printed == report.text(survey, adjusted, second_place.find_all(survey, adjusted)).bytes
   }
 }
 
@@ -65,14 +67,18 @@ fn run(options: Options) -> Outcome {
     fail Stop { outcome: :refused, message: "refused: {refusal.explain(survey).join("\n  ")}" }
   }
 
-  io.write_stdout(report.text(survey, adjusted)) catch e {
+  second_places = second_place.find_all(survey, adjusted)
+  io.write_stdout(report.text(survey, adjusted, second_places)) catch e {
     fail Stop { outcome: :output_lost, message: "the report is incomplete: {e}" }
   }
 
-  if adjusted.agreement.verdict() is not :failed { return :adjusted }
-  io.print_error("adjust: warning: {report.warning(survey, adjusted).join("\n  ")}")
-  :poor_fit
+  has_failed = adjusted.agreement.verdict() is :failed
+  if has_failed { warn(report.warning(survey, adjusted)) }
+  if not second_places.is_empty() { warn(report.second_place_warning(survey, second_places)) }
+  if has_failed { :poor_fit } else { :adjusted }
 }
+
+fn warn(lines: [Text]) { io.print_error("adjust: warning: {lines.join("\n  ")}") }
 
 fn main() -> u8 {
   // A refusal always ends with exit code 1, and its explanation on standard error.

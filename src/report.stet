@@ -7,17 +7,24 @@ import ./ellipsoid { Ellipsoid, Position }
 import ./equation { Equation }
 import ./network { Measurement, Network }
 import ./precision { Uncertainty }
+import ./second_place { SecondPlace }
 
-pub fn text(survey: Network, adjusted: Adjustment) -> Text {
+pub fn text(survey: Network, adjusted: Adjustment, second_places: [SecondPlace]) -> Text {
   claim result.contains(table_of(coordinate_rows(survey, adjusted), 1))
+  claim second_places.is_empty()
+    or result.contains(table_of(second_place_rows(survey, second_places), 1))
   claim result.ends_with(table_of(residual_rows(survey, adjusted), 4))
 
-  [summary(survey, adjusted), coordinates(survey, adjusted), residuals(survey, adjusted)].join("\n")
+  [
+    summary(survey, adjusted, second_places),
+    coordinates(survey, adjusted) + second_place_table(survey, second_places),
+    residuals(survey, adjusted),
+  ].join("\n")
 }
 
-fn summary(survey: Network, adjusted: Adjustment) -> Text {
+fn summary(survey: Network, adjusted: Adjustment, second_places: [SecondPlace]) -> Text {
   fixed_count = survey.points.count(point => point.is_fixed)
-  rows: List<List<Text>> = [
+  var rows: List<List<Text>> = [
     ["Ellipsoid", describe_surface(survey.surface)],
     ["Points", "{fixed_count} fixed, {survey.points.size - fixed_count} adjusted"],
     [
@@ -29,6 +36,10 @@ fn summary(survey: Network, adjusted: Adjustment) -> Text {
     ["Outliers", describe_outliers(survey, adjusted)],
     ["Uncertainties", describe_enlargement(adjusted.agreement)],
   ]
+
+  if not second_places.is_empty() {
+    rows.push(["Second places", names_of(survey, second_places)])
+  }
 
   unicode.format_table(rows, [])
 }
@@ -77,6 +88,17 @@ pub fn warning(survey: Network, adjusted: Adjustment) -> List<Text> {
     "A measurement, a fixed point or an uncertainty may be wrong, or a rough position far out.",
     "The worst fit is {worst_fit(survey, adjusted)}.",
   ]
+}
+
+pub fn second_place_warning(survey: Network, places: [SecondPlace]) -> List<Text> {
+  [
+    "the measurements allow a second place for {names_of(survey, places)}.",
+    "Check the rough positions, or add a measurement.",
+  ]
+}
+
+fn names_of(survey: Network, places: [SecondPlace]) -> Text {
+  survey.names(places.map(place => place.point))
 }
 
 fn coordinates(survey: Network, adjusted: Adjustment) -> Text {
@@ -152,6 +174,42 @@ fn uncertainty_cells(uncertainty: Uncertainty?) -> List<Text> {
   Uncertainty { north, east, major, minor, major_bearing } = uncertainty else return ["fixed"]
   axis = major_bearing.round().floor_mod(180.0)
   [north, east, major, minor].map(deviation) + [decimal(axis, 0)]
+}
+
+// With no second places, there's no table, and no blank line before it.
+fn second_place_table(survey: Network, places: [SecondPlace]) -> Text {
+  if places.is_empty() { return "" }
+  "\nSecond places in degrees, with meters away and what each adds to chi-square\n"
+    + table_of(second_place_rows(survey, places), 1)
+}
+
+fn second_place_rows(survey: Network, places: [SecondPlace]) -> List<List<Text>> {
+  // Below the headings, each second place has one row, with its own point's name and its numbers.
+  claim result.size == 1 + places.size
+  claim every index, place in places { shows_second_place(result[1 + index], survey, place) }
+
+  var rows: List<List<Text>> = [["point", "latitude", "longitude", "away", "adds"]]
+  decimals = degree_places(survey.surface)
+  for place in places {
+    rows.push([
+      survey.points[place.point].name,
+      decimal(place.position.latitude, decimals),
+      decimal(place.position.longitude, decimals),
+      decimal(place.away, 3),
+      decimal(place.added, 2),
+    ])
+  }
+
+  rows
+}
+
+spec fn shows_second_place(row: [Text], survey: Network, place: SecondPlace) -> Bool {
+  row.size == 5
+    and row[0] == survey.points[place.point].name
+    and row[1] == decimal(place.position.latitude, degree_places(survey.surface))
+    and row[2] == decimal(place.position.longitude, degree_places(survey.surface))
+    and row[3] == decimal(place.away, 3)
+    and row[4] == decimal(place.added, 2)
 }
 
 fn residuals(survey: Network, adjusted: Adjustment) -> Text {

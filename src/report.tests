@@ -40,7 +40,7 @@ test "each row has its own point's or measurement's numbers" (plan: Plan, has_bl
   expected = adjust(survey)
   lines = shuffled_lines(survey, plan.seed)
   shuffled = survey_of(lines.join(";"))
-  printed = text(shuffled, adjust(shuffled))
+  printed = text(shuffled, adjust(shuffled), [])
 
   point_rows = rows_in(printed, 1)
   expect point_rows.size == survey.points.size
@@ -98,7 +98,7 @@ fn seconds_between(a: F64, b: F64) -> F64 { ((a - b + 180.0).floor_mod(360.0) - 
 test "an uncertainty too small for the last digit isn't printed as 0" {
   survey =
     survey_of("point A 0 0 fixed; point B 0.0001 0; distance A B 10 0.00004; bearing A B 0 0.5")
-  expect rows_in(text(survey, adjust(survey)), 1)[1][3..7].all(cell => cell == "0.0001")
+  expect rows_in(text(survey, adjust(survey), []), 1)[1][3..7].all(cell => cell == "0.0001")
 }
 
 test "on an ellipsoid of any size, printing moves a point by under an eighth of a millimeter" {
@@ -106,7 +106,7 @@ test "on an ellipsoid of any size, printing moves a point by under an eighth of 
     survey_of("point A 0 0 fixed; point B 0.0001 0; distance A B 1000 0.001; bearing A B 30 0.1")
   survey.surface.semi_major_axis = each(6e6, 1e7, 7e7, 1e8, 1e9)
   adjusted = adjust(survey)
-  row = rows_in(text(survey, adjusted), 1)[1]
+  row = rows_in(text(survey, adjusted, []), 1)[1]
   printed = at(number_in(row[1]), number_in(row[2]))
   expect chord(survey.surface, printed, adjusted.positions[1]) < 1.25e-4
 }

@@ -1,0 +1,184 @@
+import random
+import ./adjustment { adjust }
+import ./angle { Bearing }
+import ./equation { toward }
+import ./helpers { at, chord, grs80 }
+import ./network { Value }
+import ./surveys { Site, misfit, survey_of }
+
+fn places_in(survey: Network) -> List<SecondPlace> { find_all(survey, adjust(survey)) }
+
+// Expects that the place is as far away and adds as much as stated, and fits better than any
+// nearby.
+fn expect_as_stated(survey: Network, adjusted: Adjustment, place: SecondPlace) {
+  var positions = copy adjusted.positions
+  positions[place.point] = place.position
+  least = misfit(survey, positions)
+  expect place.added < 10.0
+  expect place.added.is_near(least - misfit(survey, adjusted.positions), 1e-4)
+
+  line = geodesic.between(survey.surface, adjusted.positions[place.point], place.position)
+  expect place.away == line.length and place.away > 0.001
+  ellipse = adjusted.uncertainties[place.point] else panic("only a free point has a second place")
+  for turn in 0..12 {
+    nudge = toward(30.0 * F64(turn), min(0.05 * ellipse.minor, 0.01 * place.away))
+    positions[place.point] = survey.surface.moved(place.position, nudge)
+    expect misfit(survey, positions) > least
+  }
+}
+
+// The first point is free, and has one measurement with each of the others. The first is a
+// distance. The stations stray from one line by `width`, as a share of their spacing.
+fn one_point(site: Site, count: Size, width: F64, edit rng: random.Rng) -> Network {
+  heading = 360.0 * rng.float()
+  points = List.filled_by(count + 1, index => {
+    along = toward(heading, site.spacing * rng.normal())
+    spread = if index == 0 { F64(0.01).pow(rng.float()) } else { width }
+    across = toward(heading + 90.0, site.spacing * spread * rng.normal())
+    shift = NorthEast { north: along.north + across.north, east: along.east + across.east }
+    Point { name: "P{index}", position: grs80.moved(site.center, shift), is_fixed: index > 0 }
+  })
+
+  var measurements = List<Measurement>()
+  for station in 1..=count {
+    (from, to) = if rng.chance(0.5) { (Size(0), station) } else { (station, Size(0)) }
+    line = geodesic.between(grs80, points[from].position, points[to].position)
+    share = 1e-5 * F64(300.0).pow(rng.float())
+    if station == 1 or rng.chance(0.7) {
+      sigma = share * line.length
+      value = Value.distance(line.length + sigma * rng.normal())
+      measurements.push(Measurement { line_number: 1, from, to, value, sigma })
+    } else {
+      degrees = line.start_bearing + share.to_degrees() * rng.normal()
+      value = Value.bearing(Bearing(degrees.floor_mod(360.0)))
+      measurements.push(Measurement {
+        line_number: 1,
+        from,
+        to,
+        value,
+        sigma: share.to_degrees() * 3600.0,
+      })
+    }
+  }
+
+  Network { surface: grs80, points, measurements }
+}
+
+// The model knows nothing of crossings. It runs the whole fit again, from rough positions all round
+// the first distance, and returns how far off the nearest other answer is that fits about as well.
+fn nearest_by_refitting(survey: Network, adjusted: Adjustment) -> F64? {
+  :distance(meters) = survey.measurements[0].value else panic("the first one is a distance")
+  var moved = copy survey, aways = List<F64>()
+  for turn in 0..8 {
+    moved.points[0].position =
+      grs80.moved(survey.points[1].position, toward(45.0 * F64(turn), meters))
+    positions = fit.settle(moved, Unknowns(moved)).positions catch _ { continue }
+    away = geodesic.length(grs80, adjusted.positions[0], positions[0])
+    if away > 0.01 and misfit(survey, positions) < adjusted.agreement.chi_square + 10.0 {
+      aways.push(away)
+    }
+  }
+
+  aways.min()
+}
+
+test "a point is told of any other answer that the fit can find, and of nothing false" (
+  site: Site,
+  seed: u32,
+) {
+  var rng = random.new(seed)
+  survey = one_point(site, each(2, 3, 5, 12), each(0.0, 1e-4, 1.0), edit rng)
+  adjusted = adjust(survey) catch _ { return }
+  told = find_all(survey, adjusted).first()
+  if told is some(place) { expect_as_stated(survey, adjusted, place) }
+  if nearest_by_refitting(survey, adjusted) is some(away) {
+    expect told is some(place) and place.away < away + 0.002
+  }
+}
+
+test "a place that fits far better counts" {
+  survey = survey_of(
+    "point P -0.001 0.005; point A 0 0 fixed; point B 0 0.01 fixed; point C 0.00002 0.015 fixed"
+      + "; distance A P 567.475 0.003; distance B P 567.475 0.003; distance C P 1118.456 0.003"
+  )
+
+  adjusted = adjust(survey)
+  [place] = find_all(survey, adjusted)[..] else panic("there's one")
+  expect_as_stated(survey, adjusted, place)
+  expect place.added < -1000.0 and chord(grs80, place.position, at(0.001, 0.005)) < 0.002
+}
+
+// Each distance is too long to reach the middle of the triangle, so there's a hollow beyond each
+// side.
+test "of several second places, the nearest is given" {
+  rest = "point A -0.0005 -0.00086 fixed; point B -0.0005 0.00086 fixed"
+    + "; point C 0.001 {each(0.000_01, -0.000_01)} fixed"
+    + "; distance A P 200 30; distance B P 200 30; distance C P 200 30".repeat(each(2, 40))
+
+  survey = survey_of("point P -0.0015 0; {rest}")
+  adjusted = adjust(survey)
+  [place] = find_all(survey, adjusted)[..] else panic("there's one")
+  expect_as_stated(survey, adjusted, place)
+
+  aways = [0.0013, -0.0013].map(longitude => {
+    other = adjust(survey_of("point P 0.00075 {longitude}; {rest}"))
+    expect other.agreement.chi_square < adjusted.agreement.chi_square + 10.0
+    chord(grs80, adjusted.positions[0], other.positions[0])
+  })
+
+  expect (aways[0] - aways[1]).abs() > 0.1 and place.away.is_near(min(aways[0], aways[1]), 0.001)
+}
+
+test "repeats that only cross on average still show the mirror image" {
+  points = "point P 0.0001 0.01; point A 0 0 fixed; point B 0 0.02 fixed"
+  first = "distance A P 1113.17 0.02; distance B P 1113.17 0.02"
+  rest = "; distance A P 1113.2 0.021; distance B P 1113.2 0.021".repeat(50)
+  survey = survey_of("{points}; {first}{rest}")
+  adjusted = adjust(survey)
+  [place] = find_all(survey, adjusted)[..] else panic("there's one")
+  expect place.position.latitude.is_near(-adjusted.positions[0].latitude, 1e-9)
+}
+
+test "a bearing at the point can cross a long distance again near a pole, or near its target" {
+  (points, measurements, second) = each(
+    (
+      "point P 24.38 146.47; point A 43.4 -155.45 fixed; point B 43.02 -142.52 fixed",
+      "distance P A 5644336 1; bearing P B 52.947 1",
+      at(78.75, 98.37),
+    ),
+    (
+      "point P 44.78 -179.38; point A 44.45278 159.08534 fixed; point B 44.41879 137.09877 fixed",
+      "distance P A 1706544 1; bearing P B 285.0246 1",
+      at(44.32, 137.61),
+    ),
+  )
+
+  survey = survey_of("{points}; {measurements}")
+  adjusted = adjust(survey)
+  [place] = find_all(survey, adjusted)[..] else panic("there's one")
+  expect_as_stated(survey, adjusted, place)
+  expect chord(grs80, place.position, second) < 5000.0
+}
+
+test "a second place is given even if there's no converging geodesic to it" {
+  survey = survey_of(
+    "point P 0 89.8; point A -30 0 fixed; point B 30 0 fixed; distance A P 9995272 1; distance B P 9995272 1"
+  )
+
+  adjusted = adjust(survey)
+  [place] = find_all(survey, adjusted)[..] else panic("there's one")
+  expect geodesic.between(grs80, adjusted.positions[0], place.position) fails :not_converged
+  expect place.position.longitude.is_near(-adjusted.positions[0].longitude, 1e-9)
+  expect 19_970_000.0 < place.away < 20_003_932.0
+}
+
+test "bearings alone, and points that can only flip together, get no second place" {
+  fixed = "point A 0 0 fixed; point B 0 0.01 fixed; point P 0.005 0.005"
+  expect places_in(survey_of("{fixed}; bearing A P 45.2 1; bearing B P 314.8 1")).is_empty()
+  expect places_in(
+    survey_of(
+      "{fixed}; point Q 0.01 0.005; distance A P 784.6 0.1; distance B P 784.6 0.1"
+        + "; distance A Q 1237.9 0.1; distance B Q 1237.9 0.1; distance P Q 552.9 0.1"
+    )
+  ).is_empty()
+}
