@@ -330,17 +330,28 @@ fn on_ridge(ridge: Ridge, edit rng: random.Rng) -> Network {
   Network { surface: grs80, points, measurements }
 }
 
-test "a fit that starts on a ridge gains all that there is to gain" (site: Site, seed: u32) {
+fn expect_all_gained(ridge: Ridge, seed: u32) {
   var rng = random.new(seed)
-  (meters, sigma) = each((3.0, 0.0002), (25.0, 0.002), (1000.0, 0.01))
-  ridge = Ridge { site, count: each(1..=3), meters, sigma, push: each(1.01, 1.05, 1.3, 2.0) }
   survey = on_ridge(ridge, edit rng)
-  adjusted = adjust(survey)
 
-  // This is the exact answer on flat ground.
+  // This is the exact answer on flat ground. Each length is rounded by a nanometer or two.
   start = F64(ridge.count + 1)
   gain = start * (1.0 - 1.0 / ridge.push).powi(2)
-  expect misfit(survey, adjusted.positions).is_near(start - gain, 0.05 * gain)
+  tolerance = 0.05 * gain + start * 2e-9 / ridge.sigma
+  expect misfit(survey, adjust(survey).positions).is_near(start - gain, tolerance)
+}
+
+test "a fit that starts on a ridge gains all that there is to gain" (site: Site, seed: u32) {
+  (meters, sigma) = each((3.0, 0.0002), (25.0, 0.002), (1000.0, 0.01))
+  ridge = Ridge { site, count: each(1..=3), meters, sigma, push: each(1.01, 1.05, 1.3, 2.0) }
+  expect_all_gained(ridge, seed)
+}
+
+test "a ridge is left even if the first way off it that's found is level" {
+  expect_all_gained(
+    Ridge { site: :continent, count: 3, meters: 3.0, sigma: 0.0002, push: 1.01 },
+    25_604,
+  )
 }
 
 test "hundreds of ridges in one network are all left" {
@@ -363,6 +374,19 @@ test "hundreds of ridges in one network are all left" {
 
   // The gentlest ridge would add 0.004.
   expect misfit(survey, adjust(survey).positions).is_near(least, 0.002)
+}
+
+// Pulling too long a step back onto the arcs would bring P back to where it was, which is level.
+test "a gentle ridge is left between long, precise distances" {
+  adjusted = adjust(
+    survey_of(
+      "point A 0 0 fixed; point P 0 0.007874978080314026; point B 0 0.01574995616062805 fixed"
+        + "; distance B P 876.6403320741346 0.00178216538636348; bearing A P 90 308.450299040598"
+        + "; distance A P 876.6403320741346 0.00178216538636348; bearing A P 90 308.450299040598"
+    )
+  )
+
+  expect adjusted.positions[1].latitude.abs().is_near(0.000_004_82, 1e-8)
 }
 
 // The way down follows the arc of the distance from A, which is 1,000 times as precise as the

@@ -46,7 +46,7 @@ pub fn better_nearby(
 ) -> List<Position>? fails Refusal {
   terrain = Terrain(survey, unknowns, here, normal)
   limit = max_shortfall * fit.settled_move(survey.surface)
-  if terrain.is_hollow() and is_within(terrain.step, limit) { return none }
+  if terrain.is_hollow() and largest(terrain.step) <= limit { return none }
 
   lowest = descend(survey, unknowns, here).lowest
   if lowest.misfit < here.misfit - terrain.noise { lowest.positions } else { none }
@@ -138,10 +138,10 @@ fn Terrain.is_hollow(self) -> Bool { @factors.lost.is_empty() }
 
 fn Terrain.is_bottom(self, surface: Ellipsoid) -> Bool {
   gain = List.filled_by(@step.size, unknown => @step[unknown] * @downhill[unknown]).sum()
-  @is_hollow() and (is_within(@step, fit.settled_move(surface)) or gain <= @least_noise)
+  @is_hollow() and (largest(@step) <= fit.settled_move(surface) or gain <= @least_noise)
 }
 
-// Returns none if nothing that's tried fits better.
+// Returns none if all that's tried is uphill.
 fn step_down(
   survey: Network,
   unknowns: Unknowns,
@@ -149,12 +149,13 @@ fn step_down(
   normal: Factors<F64>,
   terrain: Terrain,
 ) -> Attempt? fails Refusal {
-  // Near the bottom of a hollow, rounding hides the gain, but the step is still good.
-  target = here.misfit + if terrain.is_hollow() { terrain.noise } else { -terrain.noise }
+  // A level step counts, since rounding hides the gain near a bottom, and a way off a ridge can
+  // start out level before it falls.
+  target = here.misfit + terrain.noise
   var best: Attempt? = none
   for way in terrain.ways_down(survey.surface, normal) {
     there = first_below(survey, unknowns, here, normal, way, target) else continue
-    if best is some(other) and other.misfit < there.misfit { continue }
+    if best is some(other) and other.misfit < there.misfit + 2.0 * terrain.noise { continue }
     best = there
   }
 
@@ -197,10 +198,12 @@ fn first_below(
 
     undone = normal.solve(pull(survey, unknowns, here, changes))
     back = List.filled_by(shifts.size, unknown => shifts[unknown] + undone[unknown])
-    curved = shifted(survey, unknowns, straight, limited(survey, unknowns, here, back))
-    if curved.misfit < target { return curved }
+    if largest(back) < largest(shifts) / 2.0 {  // Any more could undo the step itself.
+      curved = shifted(survey, unknowns, straight, back)
+      if curved.misfit < target { return curved }
+    }
 
-    if is_within(shifts, fit.settled_move(survey.surface)) { return none }
+    if largest(shifts) <= fit.settled_move(survey.surface) { return none }
     shifts = shifts.map(shift => shift / 2.0)
   }
 }
@@ -251,4 +254,4 @@ fn shifted(survey: Network, unknowns: Unknowns, from: Attempt, shifts: [F64]) ->
   Attempt(survey, positions)
 }
 
-fn is_within(shifts: [F64], meters: F64) -> Bool { shifts.all(shift => shift.abs() <= meters) }
+fn largest(shifts: [F64]) -> F64 { shifts.map(shift => shift.abs()).max() else 0.0 }
