@@ -6,6 +6,7 @@ import ./curvature { Curvature }
 import ./ellipsoid { Ellipsoid, Position }
 import ./equation { Equation }
 import ./fit
+import ./geodesic
 import ./network { Network }
 import ./refusal { Refusal }
 import ./sparse { Factors, Matrix }
@@ -36,6 +37,11 @@ pub fn misfit_of(survey: Network, equations: [Equation]) -> F64 {
   misfit
 }
 
+// The unknowns are the network's own, and its fixed points are where they were given.
+spec fn is_valid(survey: Network, unknowns: Unknowns, positions: [Position]) -> Bool {
+  unknowns.spares_fixed_points(survey) and fit.keeps_fixed_points(survey, positions)
+}
+
 // Returns positions that fit better, unless `here`, where the rounds have settled, is the bottom of
 // a hollow. `normal` has the factors of its normal equations.
 pub fn better_nearby(
@@ -44,6 +50,16 @@ pub fn better_nearby(
   here: Attempt,
   normal: Factors<F64>,
 ) -> List<Position>? fails Refusal {
+  claim if succeeds and is_valid(survey, unknowns, here.positions) {
+    if result is some(better) { fit.keeps_fixed_points(survey, better) }
+  }
+
+  claim if fails :no_geodesic(named, failure) and is_valid(survey, unknowns, here.positions) {
+    fit.met_no_geodesic(survey, named, failure)
+  }
+
+  claim if geodesic.between failed _ { fails :no_geodesic(_, _) }
+
   terrain = Terrain(survey, unknowns, here, normal)
   limit = max_shortfall * fit.settled_move(survey.surface)
   if terrain.is_hollow() and largest(terrain.step) <= limit { return none }
@@ -55,6 +71,16 @@ pub fn better_nearby(
 // Returns positions that fit better, but only if these are on a ridge.
 pub fn below_ridge(survey: Network, unknowns: Unknowns, positions: [Position]) -> List<Position>?
     fails Refusal {
+  claim if succeeds and is_valid(survey, unknowns, positions) {
+    if result is some(better) { fit.keeps_fixed_points(survey, better) }
+  }
+
+  claim if fails :no_geodesic(named, failure) and is_valid(survey, unknowns, positions) {
+    fit.met_no_geodesic(survey, named, failure)
+  }
+
+  claim if geodesic.between failed _ { fails :no_geodesic(_, _) }
+
   here = Attempt(survey, positions)
   normal = factored(straight_matrix(survey, unknowns, here))
   if Terrain(survey, unknowns, here, normal).is_hollow() { return none }
@@ -65,8 +91,23 @@ pub fn below_ridge(survey: Network, unknowns: Unknowns, positions: [Position]) -
 pub data Descent { lowest: Attempt, is_at_bottom: Bool }
 
 pub fn descend(survey: Network, unknowns: Unknowns, take start: Attempt) -> Descent fails Refusal {
+  claim if succeeds and is_valid(survey, unknowns, (old start).positions) {
+    fit.keeps_fixed_points(survey, result.lowest.positions)
+  }
+
+  claim if fails :no_geodesic(named, failure)
+      and is_valid(survey, unknowns, (old start).positions) {
+    fit.met_no_geodesic(survey, named, failure)
+  }
+
+  claim if geodesic.between failed _ { fails :no_geodesic(_, _) }
+
   var here = start
   for _ in 0..max_steps {
+    invariant if is_valid(survey, unknowns, (old start).positions) {
+      fit.keeps_fixed_points(survey, here.positions)
+    }
+
     normal = factored(straight_matrix(survey, unknowns, here))
     terrain = Terrain(survey, unknowns, here, normal)
     if terrain.is_bottom(survey.surface) {
@@ -149,11 +190,25 @@ fn step_down(
   normal: Factors<F64>,
   terrain: Terrain,
 ) -> Attempt? fails Refusal {
+  claim if succeeds and is_valid(survey, unknowns, here.positions) {
+    if result is some(there) { fit.keeps_fixed_points(survey, there.positions) }
+  }
+
+  claim if fails :no_geodesic(named, failure) and is_valid(survey, unknowns, here.positions) {
+    fit.met_no_geodesic(survey, named, failure)
+  }
+
+  claim if geodesic.between failed _ { fails :no_geodesic(_, _) }
+
   // A level step counts, since rounding hides the gain near a bottom, and a way off a ridge can
   // start out level before it falls.
   target = here.misfit + terrain.noise
   var best: Attempt? = none
   for way in terrain.ways_down(survey.surface, normal) {
+    invariant if best is some(other) and is_valid(survey, unknowns, here.positions) {
+      fit.keeps_fixed_points(survey, other.positions)
+    }
+
     there = first_below(survey, unknowns, here, normal, way, target) else continue
     if best is some(other) and other.misfit < there.misfit + 2.0 * terrain.noise { continue }
     best = there
@@ -185,6 +240,16 @@ fn first_below(
   way: [F64],
   target: F64,
 ) -> Attempt? fails Refusal {
+  claim if succeeds and is_valid(survey, unknowns, here.positions) {
+    if result is some(there) { fit.keeps_fixed_points(survey, there.positions) }
+  }
+
+  claim if fails :no_geodesic(named, failure) and is_valid(survey, unknowns, here.positions) {
+    fit.met_no_geodesic(survey, named, failure)
+  }
+
+  claim if geodesic.between failed _ { fails :no_geodesic(_, _) }
+
   var shifts = limited(survey, unknowns, here, way)
   loop {
     straight = shifted(survey, unknowns, here, shifts)
@@ -249,6 +314,16 @@ fn limited(survey: Network, unknowns: Unknowns, here: Attempt, shifts: [F64]) ->
 
 fn shifted(survey: Network, unknowns: Unknowns, from: Attempt, shifts: [F64]) -> Attempt
     fails Refusal {
+  claim if succeeds and is_valid(survey, unknowns, from.positions) {
+    fit.keeps_fixed_points(survey, result.positions)
+  }
+
+  claim if fails :no_geodesic(named, failure) and is_valid(survey, unknowns, from.positions) {
+    fit.met_no_geodesic(survey, named, failure)
+  }
+
+  claim if geodesic.between failed _ { fails :no_geodesic(_, _) }
+
   var positions = copy from.positions
   _ = fit.move_points(survey, unknowns, shifts, edit positions)
   Attempt(survey, positions)

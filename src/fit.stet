@@ -145,7 +145,15 @@ pub fn settle(survey: Network, unknowns: Unknowns) -> Fit fails Refusal {
   }
 
   claim if fails :no_geodesic(named, failure) { met_no_geodesic(survey, named, failure) }
+  claim if geodesic.between failed _ { fails :no_geodesic(_, _) }
   claim if succeeds { result.weights.size == survey.points.size }
+
+  // No positions are given without a look for better ones nearby, which found none.
+  claim if succeeds {
+    any descent.better_nearby(_, _, looked_at, _) returned better {
+      better is none and identical(looked_at.positions, result.positions)
+    }
+  }
 
   // The uncertainties come from these factors, so they mustn't be those of an earlier round.
   claim if succeeds {
@@ -222,6 +230,10 @@ fn is_slight(survey: Network, unknowns: Unknowns, equations: [Equation], shifts:
 // settled.
 fn first_round(survey: Network, unknowns: Unknowns, rough: [Equation]) -> List<Position>
     fails Refusal {
+  proved require unknowns.spares_fixed_points(survey)
+  claim if succeeds { keeps_fixed_points(survey, result) }
+  claim if fails refusal { refusal is :weak_points(_) }
+
   var positions = survey.points.map(point => point.position)
   var equations = copy rough, rng = random.new(1)
   for index, measurement in survey.measurements {

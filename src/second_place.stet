@@ -21,6 +21,14 @@ pub data SecondPlace {
 
 // Returns the nearest second place of each point that has one, in the order of the points.
 pub fn find_all(survey: Network, adjusted: Adjustment) -> List<SecondPlace> {
+  claim every place in result {
+    place.added < 10.0
+      and place.point < survey.points.size
+      and not survey.points[place.point].is_fixed
+  }
+
+  claim every index in 1..result.size { result[index - 1].point < result[index].point }
+
   var measured = List.filled(survey.points.size, List<Size>())
   for index, measurement in survey.measurements {
     measured[measurement.from].push(index)
@@ -29,6 +37,8 @@ pub fn find_all(survey: Network, adjusted: Adjustment) -> List<SecondPlace> {
 
   var places = List<SecondPlace>()
   for index, point in survey.points {
+    invariant every place in places { place.point < index }
+
     if point.is_fixed { continue }
     if nearest(Lone(survey, adjusted, index, measured[index]), index) is some(place) {
       places.push(place)
@@ -75,6 +85,8 @@ fn Lone.new(whole: Network, adjusted: Adjustment, point: Size, measured: [Size])
 fn Lone.max_gap(self) -> F64 { (@adjusted.misfit + max_added).sqrt() }
 
 fn nearest(lone: Lone, point: Size) -> SecondPlace? {
+  claim if result is some(place) { place.point == point and place.added < 10.0 }
+
   starts = lone.second_crossings()
   if starts.is_empty() { return none }
 
