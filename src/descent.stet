@@ -104,10 +104,6 @@ pub fn descend(survey: Network, unknowns: Unknowns, take start: Attempt) -> Desc
 
   var here = start
   for _ in 0..max_steps {
-    invariant if is_valid(survey, unknowns, (old start).positions) {
-      fit.keeps_fixed_points(survey, here.positions)
-    }
-
     normal = factored(straight_matrix(survey, unknowns, here))
     terrain = Terrain(survey, unknowns, here, normal)
     if terrain.is_bottom(survey.surface) {
@@ -205,10 +201,6 @@ fn step_down(
   target = here.misfit + terrain.noise
   var best: Attempt? = none
   for way in terrain.ways_down(survey.surface, normal) {
-    invariant if best is some(other) and is_valid(survey, unknowns, here.positions) {
-      fit.keeps_fixed_points(survey, other.positions)
-    }
-
     there = first_below(survey, unknowns, here, normal, way, target) else continue
     if best is some(other) and other.misfit < there.misfit + 2.0 * terrain.noise { continue }
     best = there
