@@ -389,6 +389,21 @@ test "a gentle ridge is left between long, precise distances" {
   expect adjusted.positions[1].latitude.abs().is_near(0.000_004_82, 1e-8)
 }
 
+// The rounding in so large a chi-square is more than P has to gain.
+test "a blunder in another part of the network doesn't hide a ridge" {
+  blunder = each("distance B Q 3000 0.002", "distance A B 500000 0.001")
+  adjusted = adjust(
+    survey_of(
+      "point A 0 0 fixed; point B 0 0.000449157642 fixed; point P 0 0.000224578821"
+        + "; bearing A P 90 2400; distance A P 25.002 0.002"
+        + "; bearing A P 90 2400; distance B P 25.002 0.002"
+        + "; point Q 0.02 0.000449; distance B Q 1000 0.002; bearing B Q 0 1; {blunder}"
+    )
+  )
+
+  expect adjusted.positions[2].latitude.abs().is_near(0.000_001_829, 0.5e-9)
+}
+
 // The way down follows the arc of the distance from A, which is 1,000 times as precise as the
 // other.
 test "a gentle ridge is left along a precise arc" {

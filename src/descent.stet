@@ -64,8 +64,14 @@ pub fn better_nearby(
   limit = max_shortfall * fit.settled_move(survey.surface)
   if terrain.is_hollow() and largest(terrain.step) <= limit { return none }
 
-  lowest = descend(survey, unknowns, here).lowest
-  if lowest.misfit < here.misfit - terrain.noise { lowest.positions } else { none }
+  // A hollow below a ridge is better, even if rounding elsewhere in the network hides the gain.
+  Descent { lowest, is_at_bottom } = descend(survey, unknowns, here)
+  has_left_ridge = is_at_bottom and not terrain.is_hollow()
+  if has_left_ridge or lowest.misfit < here.misfit - terrain.noise {
+    lowest.positions
+  } else {
+    none
+  }
 }
 
 // Returns positions that fit better, but only if these are on a ridge.
@@ -122,7 +128,7 @@ data Terrain {
   downhill: List<F64>,
   step: List<F64>,  // To the bottom, if this is a hollow.
 
-  // What rounding the computed values can do to the misfit here, and to one that would be 0.
+  // What rounding can do to the misfit here, and to one that would be 0.
   noise: F64,
   least_noise: F64,
 }
@@ -162,11 +168,11 @@ fn Terrain.new(
 
   factors = factored(matrix)
   step = factors.solve(downhill)
-  Terrain { factors, downhill, step, noise: variance.sqrt() + least_noise, least_noise }
+  noise = variance.sqrt() + least_noise + 2.0 * F64.epsilon() * here.misfit
+  Terrain { factors, downhill, step, noise, least_noise }
 }
 
-// About the most that rounding changes a computed value: 3 nm's worth, on a short line on the
-// Earth.
+// About the most that rounding changes a computed value, which on the Earth is 3 nm's worth.
 fn rounding(surface: Ellipsoid, equation: Equation) -> F64 {
   (5e-16 * surface.semi_major_axis + 1e-15 * equation.line.length) * equation.to_slope.size()
 }
