@@ -32,11 +32,10 @@
 - Scores, and the limit on a line's uncertainty, use the stated uncertainties even when the chi-square test fails.
 - A point's uncertainties are rounded to the nearest 0.1 mm, but never to 0.
 - Coordinates have 9 decimals, or 10 if the semi-major axis is over 1e7 m, and 11 if it's over 1e8 m.
-- A rough position that's balanced exactly between two equally good fits goes to one of them, the same in every run. If the rounds stop between them, or over 1 mm short of a best fit, going down from there counts as one round. A gain that's lost in rounding isn't looked for.
+- A rough position that's balanced exactly between two equally good fits goes to one of them, the same in every run. If the rounds stop between them, or over 1 mm short of a best fit, going down from there counts as one round.
 - A fit that's still sliding off such a ridge after 50 rounds goes back and straight down it, and the rounds that it wasted aren't counted. So the order of the lines can't get it refused.
 - A fit takes at least two rounds. On very thin geometry it can swing about its best answer, and is then refused as unsettled, however good the rough positions are.
 - An outlier alone doesn't change the exit code, and no measurement is ever dropped.
 - A hold by the Earth's curvature alone, as with a bearing there and back and no distance, is a datum defect at any size of network.
-- A second place never changes the coordinates, the uncertainties or the exit code. What it adds goes by the stated uncertainties, even when the chi-square test fails.
 - Of two crossings, the second is the one further from the adjusted point. A crossing behind a bearing's station isn't one.
-- A second place within 0.1 mm of the point's own best fit is the same place.
+- A second place within 0.1 mm of the point's own best fit is the same place. That and the 1 mm above shrink with the settling limit on a small ellipsoid.

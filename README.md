@@ -20,7 +20,7 @@ Lines come in any order, words are separated by spaces, and `#` starts a comment
 
 An angle is in decimal degrees, as in `-0.5`, or in degrees, minutes and seconds, as in `-0:30:00.0`. An uncertainty is one standard deviation. Measurements have to be reduced to the ellipsoid already, since there are no heights.
 
-The fit starts from the rough positions and finds the best answer near them. Where the measurements allow a mirror image, as distances alone often do, the rough positions choose the side. Nothing warns of the other side, and the uncertainties don't cover it.
+The fit starts from the rough positions and finds the best answer near them. Where the measurements allow a mirror image, as distances alone often do, the rough positions choose the side. The uncertainties don't cover the other side, so look for a warning of [second places](#second-places).
 
 ## The report
 ```text
@@ -56,6 +56,20 @@ line  kind      from    to          measured      computed  residual  score
 - The unit error is about 1 when the stated uncertainties are right. If the chi-square test fails, at the 1% level, the points' uncertainties are multiplied by it.
 - A score beyond 3.29 is marked `outlier`, which happens to one sound measurement in 1,000. A measurement is marked `unchecked` if the others couldn't reveal a mistake in it.
 
+## Second places
+With every other point left where it was adjusted, a free point has a second place if its own measurements have another best fit that adds less than 10 to chi-square, by the stated uncertainties, or lowers it. The summary then ends with a row that names those points, standard error gets a warning, and a table before the residuals gives each one's nearest second place:
+```text
+Second places in degrees, with meters away and what each adds to chi-square
+point      latitude    longitude    away  adds
+P      52.000179648  1.005824304  39.930  0.00
+```
+The coordinates, uncertainties and exit code aren't affected. Check the rough position, or add a measurement that tells the two places apart.
+
+The search has limits, so no warning doesn't mean that there's only one answer:
+- Points that can only flip together aren't looked for.
+- It only looks around where one of a point's distances crosses another distance, or a bearing, for a second time. So a point with bearings alone gets none.
+- A second place has to suit all of a point's measurements, so not every pair is needed. A firmly held point is searched from two that cross sharply. Any other is searched from its eight most different ones, or four if it has over 64. With gross blunders among more than that, one can be missed.
+
 ## Refusals and exit codes
 | Code | Meaning |
 |-|-|
@@ -71,7 +85,7 @@ A network is refused if:
 - a measurement's two points are in the same place
 - its geometry is so weak that rounding would spoil the answer, or the ends of a measured line are uncertain, relative to each other, by more than a third of its length
 - the fit has carried a point so far that its longest line is over ten times as long as any of its lines was, either as measured or between the rough positions. Bearings that nearly coincide meet again far round the globe
-- the positions are still moving by more than 0.01 mm after 50 rounds. On an ellipsoid whose axis is under 5,000 km, that limit shrinks in proportion
+- the positions are still moving by more than 0.01 mm after 50 rounds, unless they're only sliding off a ridge between two better fits. On an ellipsoid whose axis is under 5,000 km, that limit shrinks in proportion
 
 For example, without its bearings the sample can turn:
 
@@ -80,7 +94,7 @@ For example, without its bearings the sample can turn:
       Beacon, Mill and Quarry can turn about Church. Add a bearing, or measurements to two fixed points.
 
 ## How it works
-Geodesics come from Vincenty's iteration, with quadrature in place of his series (src/geodesic.stet). Datum defects are found from what is measured and fixed, with no tolerance (src/datum.stet, src/rigidity.stet). The fit is Gauss-Newton on sparse normal equations (src/fit.stet, src/sparse.stet). src/adjustment.stet puts these together.
+Geodesics come from Vincenty's iteration, with quadrature in place of his series (src/geodesic.stet). Datum defects are found from what is measured and fixed, with no tolerance (src/datum.stet, src/rigidity.stet). The fit is Gauss-Newton on sparse normal equations (src/fit.stet, src/sparse.stet). Where it stops, Newton's method checks for a ridge between better fits, and goes down from one (src/descent.stet, src/curvature.stet). src/adjustment.stet puts these together. Second places are found afterwards, by the same descent from each point's second crossings (src/second_place.stet, src/crossing.stet).
 
 ## What's proved, and what's tested
 The proofs start from the network as it was read, and are about runs that don't crash.
@@ -88,13 +102,15 @@ The proofs start from the network as it was read, and are about runs that don't 
 | Proved | Where the proof stops |
 |-|-|
 | The coordinates are the result of a whole round of the fit that moved no point by more than 0.01 mm. A fit that doesn't get there is refused, so this is checked on every run | That a round leads toward the best fit, and that a move of so many meters goes that far, are only tested |
+| No coordinates are given until a look for a better fit nearby has found none. So this too is checked on every run | That the look finds one wherever there is one is only tested |
 | A fixed point comes out of the fit exactly as it went in | Printing rounds it like any other |
 | A bearing's residual goes the short way round, so bearings either side of north are close together | |
 | A network with a free point is refused as a datum defect if it has no fixed point, or if it has only one and no bearing or no distance. The refusal records that it can slide, turn or change scale. Nothing is printed if either search finds any other defect | That the searches find loose parts, hinges and turns about the polar axis is only tested. So are the message's words and names |
-| If a geodesic fails, the network is refused for that reason. The message names the ends of a measurement whose geodesic failed, at positions that the fit had reached | Which geodesics fail, and that the others are right, is only tested |
+| If a geodesic fails in the fit, the network is refused for that reason. The message names the ends of a measurement whose geodesic failed, at positions that the fit had reached | Which geodesics fail, and that the others are right, is only tested. One that fails in the search for second places refuses nothing |
 | Every measurement gets a residual, which is its value minus that of the geodesic computed between the final positions | |
 | Every free point gets an uncertainty, and no fixed point does. The fit hands on its normal equations at the final positions, for working these out | The sizes of the uncertainties and scores are only tested |
-| What's printed is the report of the network that was read. Its tables have a row for each point and each measurement, with that one's own names and numbers | Turning numbers into digits, lining up the columns, the headings, the `outlier` and `unchecked` marks and the summary are only tested |
+| Second places are only given for free points, at most one each and in the order of the points, and what each is said to add is under 10 | That they're found, are the nearest, and fit as stated is only tested. So is their warning |
+| What's printed is the report of the network that was read. Its tables have a row for each point, each second place that was found and each measurement, with that one's own names and numbers | Turning numbers into digits, lining up the columns, the headings, the `outlier` and `unchecked` marks and the summary are only tested |
 | An adjusted network exits with 0 only if its report was written and the chi-square test didn't fail | The test's arithmetic, its warning, and exit codes 2, 3 and 4 are only tested |
 | A refused network prints nothing to standard output, sends its explanation to standard error, and exits with 1 | That sound networks aren't refused is only tested |
 
@@ -102,7 +118,9 @@ Checked on every run, and not proved: that the geometry is strong enough, and th
 
 How the rest is tested:
 - The geodesics, against published examples and a simulated bead that slides on the surface.
-- That the coordinates fit best, by nudging them, and against the true positions of simulated surveys. These include thin layouts, rough positions as far out as the points are apart, uncertainties that differ 10,000-fold, starts that are balanced between two fits, and bearings that meet again far away. One has 10,000 points, measured with independent formulas.
+- That the coordinates fit best, by nudging them, and against the true positions of simulated surveys. These include thin layouts, rough positions as far out as the points are apart, uncertainties that differ 10,000-fold, and bearings that meet again far away. One has 10,000 points, measured with independent formulas.
+- Starts that are balanced between two fits, against the exact answer, for one point or several, in any direction and order of lines.
+- Second places, by nudging them and recomputing what they add, and against whole fits from rough positions all round a distance. One point has 20,000 measurements, and one network has 20,000 second places.
 - The uncertainties and scores, by spoiling each measurement in turn, and over 400 noisy surveys. Each axis of an ellipse is compared with the real errors of surveys that are oriented from tightly to loosely. On the hard networks, the uncertainties are compared with a dense model's.
 - The searches for datum defects, against a plain search and the rank of a dense matrix, and on networks that are tied to the poles.
 - Reading the file and writing the report, by examples, and by shuffling generated files and checking each cell of their reports' tables.
