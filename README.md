@@ -5,7 +5,7 @@ Finds the best-fitting coordinates for survey points from distances and bearings
     stet build
     tmp/main examples/quadrilateral.txt
 
-With no file, or `-`, it reads standard input. A network of 10,000 points and 80,000 measurements takes about 4 seconds, and one of 90,000 points about 80 seconds and 500 MB.
+With no file, or `-`, it reads standard input. A network of 10,000 points and 80,000 measurements takes about 4 seconds, and one of 90,000 points about 80 to 130 seconds and 650 MB.
 
 ## The network file
 Lines come in any order, words are separated by spaces, and `#` starts a comment.
