@@ -1,22 +1,22 @@
 # Notes
 
 ## Open questions about the spec
-- Does rule 5 cover a geodesic that fails at a place that's only being tried as a second place? For now it doesn't, since that search mustn't refuse a network: the place is passed over.
-- Should a fit that's sliding off a ridge be refused after 50 rounds, like any other that's still moving? For now it's solved, since otherwise the order of the lines would decide (see below).
+None.
 
 ## Rules that must always hold
 1. The coordinates that I'm given have settled, and fit my measurements better than any nearby, wherever the fit started.
 2. A point that I hold fixed never moves.
 3. Bearings just either side of north count as close together.
-4. If my network is free to slide or turn, it's refused, and I'm told why.
+4. If my network is free to slide, turn or change scale, it's refused, and I'm told why. If directions hold it, it isn't called a datum defect.
 5. If a geodesic can't be worked out, I'm told which pair, and I get no coordinates.
-6. Every measurement gets its residual, and no point is made to look more certain than it is.
+6. Every measurement gets its residual, and no point or zero is made to look more certain than it is.
 7. If one point alone has a second place, I'm told where, and any place that I'm told of really fits as stated.
+8. Turning all of a set's readings by the same angle turns its zero, and changes no coordinate, uncertainty or residual.
 
 ## Other rules
 - The semi-major axis is from 1 to 1e9 m, the flattening from 0 to 1/2, and an uncertainty from 1e-9 to 1e9.
 - A longitude is from -180 to 180. A distance is above 0, and at most half the equator.
-- A bearing can't be taken from a point that's given as exactly at a pole.
+- A bearing or a direction can't be taken from a point that's given as exactly at a pole.
 - A name is one word, without `#` or control characters, and its case matters.
 - A file needs one ellipsoid and at least one measurement. Only one mistake is reported, and those in measurements are looked for last.
 - A line ends with LF or CR LF. A CR alone counts as a space, so it doesn't end a comment.
@@ -24,9 +24,10 @@
 - A measurement between two fixed points moves nothing, but gets a residual and counts in the chi-square test.
 - A fixed point that nothing is measured to is listed. A free one is a datum defect.
 - Fixed points at one position, to 1e-11 degrees, hold no more than one of them does. Nor do the two poles, or on a sphere any two opposite points.
-- A bearing to a fixed pole holds nothing.
+- A bearing to a fixed pole holds nothing. A direction to one counts like any other.
 - A network, or a part of one, whose fixed points are all at the poles can turn about the polar axis, even with bearings. That's a datum defect.
 - Datum defects are looked for first. After that, only the first pair whose geodesic fails is named.
+- A geodesic that fails at a place that's only being tried as a second place refuses nothing. The place is passed over.
 - Exactly opposite points count as not converging, even on a sphere.
 - A message names at most ten points of a group, and counts the rest.
 - Scores, and the limit on a line's uncertainty, use the stated uncertainties even when the chi-square test fails.
@@ -37,5 +38,8 @@
 - A fit takes at least two rounds. On very thin geometry it can swing about its best answer, and is then refused as unsettled, however good the rough positions are.
 - An outlier alone doesn't change the exit code, and no measurement is ever dropped.
 - A hold by the Earth's curvature alone, as with a bearing there and back and no distance, is a datum defect at any size of network.
-- Of two crossings, the second is the one further from the adjusted point. A crossing behind a bearing's station isn't one.
+- Of two crossings, the second is the one further from the adjusted point. A crossing behind a bearing's station isn't one, and nor is one on the rest of an arc's circle.
 - A second place within 0.1 mm of the point's own best fit is the same place. That and the 1 mm above shrink with the settling limit on a small ellipsoid.
+- A set that's named `-` is the same set as one with no name.
+- A set's zero is the one that fits best of all, even if a reading is half a turn out. Of two that fit equally well, it's the one clockwise of what the set's first most precise reading gives.
+- Repeated readings of a set's only target hold nothing, but do check each other.
