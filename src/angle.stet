@@ -38,6 +38,11 @@ pub fn within_half_turn(degrees: F64) -> F64 {
   }
 }
 
+// Returns the bearing that's so many degrees clockwise of this one.
+pub fn turned(bearing: Bearing, degrees: F64) -> Bearing {
+  Bearing((bearing + degrees).floor_mod(360.0))
+}
+
 pub fn bearing_from_radians(radians: F64) -> Bearing {
   Bearing(radians.to_degrees().floor_mod(360.0))
 }
