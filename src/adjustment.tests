@@ -30,7 +30,7 @@ test "over many noisy surveys, the errors are as large as the report says" {
 
 test "a blunder fails the test, and no measurement scores higher" (plan: Plan, pick: u8) {
   var survey = simulated(plan, 0.0).0
-  index = 2 * (Int(pick) % (survey.measurements.size / 2))
+  index = 2 * (Int(pick) % survey.measurements.count(one => one.value is :distance(_)))
   :distance(meters) = survey.measurements[index].value else panic("every other one is a distance")
   survey.measurements[index].value = :distance(meters + 1000.0 * survey.measurements[index].sigma)
   adjusted = adjust(survey)

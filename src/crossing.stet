@@ -41,7 +41,7 @@ pub fn Locus.new(
       offset: gap + curvature * gap * gap / 2.0,
       sigma,
     }
-    :bearing(_) => {
+    :bearing(_) | :direction(_, _) => {
       // The line swings about its other end.
       swing = equation.residual / arcseconds_per_degree
       arm = F64(1.0).to_degrees() * arcseconds_per_degree / slope.size()

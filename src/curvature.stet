@@ -35,7 +35,7 @@ pub fn Curvature.new(
       sum.add(-2.0 * by_other_end, from_across, to_across)
       sum.add(by_end, to_across, to_across)
     }
-    :bearing(_) => {
+    :bearing(_) | :direction(_, _) => {
       per_radian = F64(1.0).to_degrees() * arcseconds_per_degree
       gaussian = 1.0 / (surface.north_radius(from.latitude) * surface.east_radius(from.latitude))
       sum.add(-per_radian * (gaussian + 2.0 * by_start * by_start), from_along, from_across)

@@ -92,7 +92,7 @@ fn groups(survey: Network) -> List<Group> {
 
       match measurement.value {
         :distance(_) => group.has_distance = true
-        :bearing(_) => group.has_bearing = true
+        :bearing(_) | :direction(_, _) => group.has_bearing = true
       }
     }
   }

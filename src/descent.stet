@@ -2,6 +2,7 @@
 //
 // The fit's own rounds take each measurement as straight, so a ridge looks like a hollow to them.
 // This is Newton's method, which allows for the curves, and so can tell the two apart.
+import ./angle { arcseconds_per_degree }
 import ./curvature { Curvature }
 import ./ellipsoid { Ellipsoid, Position }
 import ./equation { Equation }
@@ -62,7 +63,7 @@ pub fn better_nearby(
 
   terrain = Terrain(survey, unknowns, here, normal)
   limit = max_shortfall * fit.settled_move(survey.surface)
-  if terrain.is_hollow() and largest(terrain.step) <= limit { return none }
+  if terrain.is_hollow() and unknowns.largest_move(terrain.step) <= limit { return none }
 
   // A hollow below a ridge is better, even if rounding elsewhere in the network hides the gain.
   Descent { lowest, is_at_bottom } = descend(survey, unknowns, here)
@@ -112,7 +113,7 @@ pub fn descend(survey: Network, unknowns: Unknowns, take start: Attempt) -> Desc
   for _ in 0..max_steps {
     normal = factored(straight_matrix(survey, unknowns, here))
     terrain = Terrain(survey, unknowns, here, normal)
-    if terrain.is_bottom(survey.surface) {
+    if terrain.is_bottom(survey.surface, unknowns) {
       return Descent { lowest: shifted(survey, unknowns, here, terrain.step), is_at_bottom: true }
     }
 
@@ -179,9 +180,10 @@ fn rounding(surface: Ellipsoid, equation: Equation) -> F64 {
 
 fn Terrain.is_hollow(self) -> Bool { @factors.lost.is_empty() }
 
-fn Terrain.is_bottom(self, surface: Ellipsoid) -> Bool {
+fn Terrain.is_bottom(self, surface: Ellipsoid, unknowns: Unknowns) -> Bool {
   gain = List.filled_by(@step.size, unknown => @step[unknown] * @downhill[unknown]).sum()
-  @is_hollow() and (largest(@step) <= fit.settled_move(surface) or gain <= @least_noise)
+  @is_hollow()
+    and (unknowns.largest_move(@step) <= fit.settled_move(surface) or gain <= @least_noise)
 }
 
 // Returns none if all that's tried is uphill.
@@ -206,7 +208,7 @@ fn step_down(
   // start out level before it falls.
   target = here.misfit + terrain.noise
   var best: Attempt? = none
-  for way in terrain.ways_down(survey.surface, normal) {
+  for way in terrain.ways_down(survey.surface, unknowns, normal) {
     there = first_below(survey, unknowns, here, normal, way, target) else continue
     if best is some(other) and other.misfit < there.misfit + 2.0 * terrain.noise { continue }
     best = there
@@ -216,11 +218,21 @@ fn step_down(
 }
 
 // The shifts to try, each at its longest. A way off a ridge has no natural length.
-fn Terrain.ways_down(self, surface: Ellipsoid, normal: Factors<F64>) -> List<List<F64>> {
+fn Terrain.ways_down(
+  self,
+  surface: Ellipsoid,
+  unknowns: Unknowns,
+  normal: Factors<F64>,
+) -> List<List<F64>> {
   if @is_hollow() { return [@step] }
 
   // Leaving all the ridges at once is quickest, but only one by itself is sure to lead down.
-  all = @factors.lost.map(unknown => surface.semi_major_axis.copysign(@downhill[unknown]))
+  all = @factors.lost.map(unknown => {
+    is_zero = unknowns.owner(unknown) is :set(_)
+    longest = if is_zero { 360.0 * arcseconds_per_degree } else { surface.semi_major_axis }
+    longest.copysign(@downhill[unknown])
+  })
+
   first = List.filled_by(all.size, index => if index == 0 { all[0] } else { 0.0 })
   var ways: List<List<F64>> = [@factors.null_vector(all)]
   ways.push_unique(@factors.null_vector(first))
@@ -261,12 +273,14 @@ fn first_below(
 
     undone = normal.solve(pull(survey, unknowns, here, changes))
     back = List.filled_by(shifts.size, unknown => shifts[unknown] + undone[unknown])
-    if largest(back) < largest(shifts) / 2.0 {  // Any more could undo the step itself.
+
+    // Any more could undo the step itself.
+    if unknowns.largest_move(back) < unknowns.largest_move(shifts) / 2.0 {
       curved = shifted(survey, unknowns, straight, back)
       if curved.misfit < target { return curved }
     }
 
-    if largest(shifts) <= fit.settled_move(survey.surface) { return none }
+    if unknowns.largest_move(shifts) <= fit.settled_move(survey.surface) { return none }
     shifts = shifts.map(shift => shift / 2.0)
   }
 }
@@ -326,5 +340,3 @@ fn shifted(survey: Network, unknowns: Unknowns, from: Attempt, shifts: [F64]) ->
   _ = fit.move_points(survey, unknowns, shifts, edit positions)
   Attempt(survey, positions)
 }
-
-fn largest(shifts: [F64]) -> F64 { shifts.map(shift => shift.abs()).max() else 0.0 }

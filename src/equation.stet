@@ -1,13 +1,14 @@
 // What one measurement says about its two points, near their current positions.
-import ./angle { arcseconds_per_degree }
+import ./angle { Bearing, arcseconds_per_degree }
 import ./ellipsoid { Ellipsoid, NorthEast, Position }
 import ./geodesic { Geodesic }
 import ./network { Measurement, Value }
 
-// Its units are meters for a distance, and arcseconds for a bearing.
+// Its units are meters for a distance, and arcseconds for a bearing or a direction.
 pub data Equation {
   line: Geodesic,
-  residual: F64,  // The measured value minus the computed one.
+  residual: F64,        // The measured value minus the computed one.
+  zero: Bearing = 0.0,  // The true bearing that a direction is taken to be read from.
 
   // How much the computed value grows for each meter that either point moves.
   from_slope: NorthEast,
@@ -27,9 +28,14 @@ pub spec fn Equation.is_for(
     :distance(meters) => identical(@residual, meters - line.length)
     :bearing(degrees) =>
       identical(@residual, angle.bearing_gap(degrees, line.start_bearing) * 3600.0)
+    :direction(degrees, _) => identical(
+      @residual,
+      angle.bearing_gap(degrees, angle.turned(line.start_bearing, -@zero)) * 3600.0,
+    )
   }
 }
 
+// A direction's zero starts out as north.
 pub fn Equation.new(surface: Ellipsoid, value: Value, from: Position, to: Position) -> Equation
     fails geodesic.Failure {
   claim if succeeds { result.is_for(surface, value, from, to) }
@@ -42,23 +48,35 @@ pub fn Equation.new(surface: Ellipsoid, value: Value, from: Position, to: Positi
       from_slope: toward(line.start_bearing, -1.0),
       to_slope: toward(line.end_bearing, 1.0),
     }
-    :bearing(degrees) => {
-      per_radian = F64(1.0).to_degrees() * arcseconds_per_degree
-      var from_slope =
-        toward(line.start_bearing + 90.0, -per_radian * line.scale / line.reduced_length)
-
-      // The meridians converge, so north itself turns as the first point moves east.
-      from_slope.east += per_radian * from.latitude.to_radians().tan()
-        / surface.east_radius(from.latitude)
-      Equation {
-        line,
-        residual: angle.bearing_gap(degrees, line.start_bearing) * arcseconds_per_degree,
-        from_slope,
-        to_slope: toward(line.end_bearing + 90.0, per_radian / line.reduced_length),
-      }
-    }
+    :bearing(degrees) => for_bearing(surface, degrees, from, line)
+    :direction(degrees, _) => for_bearing(surface, degrees, from, line).read_from(0.0, degrees)
   }
 }
+
+fn for_bearing(surface: Ellipsoid, degrees: Bearing, from: Position, line: Geodesic) -> Equation {
+  per_radian = F64(1.0).to_degrees() * arcseconds_per_degree
+  var from_slope = toward(line.start_bearing + 90.0, -per_radian * line.scale / line.reduced_length)
+
+  // The meridians converge, so north itself turns as the first point moves east.
+  from_slope.east += per_radian * from.latitude.to_radians().tan()
+    / surface.east_radius(from.latitude)
+  Equation {
+    line,
+    residual: angle.bearing_gap(degrees, line.start_bearing) * arcseconds_per_degree,
+    from_slope,
+    to_slope: toward(line.end_bearing + 90.0, per_radian / line.reduced_length),
+  }
+}
+
+// Returns the equation of a direction along the same line, which reads `degrees` from this zero.
+pub fn Equation.read_from(self, zero: Bearing, degrees: Bearing) -> Equation {
+  var turned = Equation { ..self, zero }
+  turned.residual = angle.bearing_gap(degrees, turned.direction()) * arcseconds_per_degree
+  turned
+}
+
+// A direction's computed value.
+pub fn Equation.direction(self) -> Bearing { angle.turned(@line.start_bearing, -@zero) }
 
 // `point` is one of the measurement's ends.
 pub fn Equation.slope_of(self, measurement: Measurement, point: Size) -> NorthEast {

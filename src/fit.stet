@@ -1,5 +1,9 @@
 // The weighted least squares fit, repeated until the positions settle (the Gauss-Newton method).
+//
+// A round solves for the sets' zeros too, but only keeps the positions. Each zero is fitted afresh
+// wherever the points are, so it needs no rough value.
 import random
+import ./angle { Bearing }
 import ./descent { Attempt }
 import ./ellipsoid { Ellipsoid, NorthEast, Position }
 import ./equation { Equation }
@@ -8,6 +12,7 @@ import ./network { Measurement, Network }
 import ./refusal { Refusal }
 import ./sparse { Factors, Matrix }
 import ./unknowns { Unknowns }
+import ./zero { Estimate }
 
 const max_rounds = 50
 const shake = 0.01  // The least, as a share of each measurement's uncertainty.
@@ -283,7 +288,28 @@ pub fn linearize(survey: Network, positions: [Position]) -> List<Equation> fails
     })
   }
 
+  zeros = best_zeros(survey, equations)
+  for index, measurement in survey.measurements {
+    if measurement.value is :direction(degrees, set) {
+      equations[index] = equations[index].read_from(zeros[set], degrees)
+    }
+  }
+
   equations
+}
+
+// Returns the zero that fits each set best, given the lines of these equations.
+fn best_zeros(survey: Network, equations: [Equation]) -> List<Bearing> {
+  var estimates = List.filled(survey.sets.size, List<Estimate>())
+  for index, measurement in survey.measurements {
+    :direction(degrees, set) = measurement.value else continue
+    estimates[set].push(Estimate {
+      degrees: angle.turned(equations[index].line.start_bearing, -degrees),
+      weight: measurement.sigma.powi(-2),
+    })
+  }
+
+  estimates.map(of_set => zero.best(of_set))
 }
 
 // Returns an equation's slopes in units of its measurement's uncertainty, which weights it.
@@ -295,7 +321,9 @@ pub fn weighted_row(
   sigma = measurement.sigma
   from = (equation.from_slope.north / sigma, equation.from_slope.east / sigma)
   to = (equation.to_slope.north / sigma, equation.to_slope.east / sigma)
-  unknowns.row(measurement, from, to)
+  var row = unknowns.row(measurement, from, to)
+  if measurement.value.set() is some(set) { row.push((unknowns.of_set(set), -1.0 / sigma)) }
+  row
 }
 
 data NormalEquations { factors: Factors<F64>, right_side: List<F64>, weights: List<F64> }
@@ -307,19 +335,43 @@ fn normal_equations(survey: Network, unknowns: Unknowns, equations: [Equation]) 
   // A point's weight covers both of its unknowns, so that it doesn't matter which way a weakness
   // runs.
   var weights = List.filled(survey.points.size, 0.0)
+  var set_weights = List.filled(survey.sets.size, 0.0)
   for index, measurement in survey.measurements {
     row = weighted_row(unknowns, measurement, equations[index])
     matrix.add_square(row)
     for (unknown, slope) in row {
       right_side[unknown] += slope * equations[index].residual / measurement.sigma
-      weights[unknowns.point_of(unknown)] += slope * slope
+      match unknowns.owner(unknown) {
+        :point(point) => weights[point] += slope * slope
+        :set(set) => set_weights[set] += slope * slope
+      }
     }
   }
 
-  factors =
-    matrix.factor((unknown, pivot) => is_too_weak(pivot, weights[unknowns.point_of(unknown)]))
-  if not factors.lost.is_empty() { fail Refusal.weak_points(unknowns.points_of(factors.lost)) }
+  factors = matrix.factor((unknown, pivot) => match unknowns.owner(unknown) {
+    :point(point) => is_too_weak(pivot, weights[point])
+    :set(set) => is_too_weak(pivot, set_weights[set])
+  })
+
+  if not factors.lost.is_empty() {
+    fail Refusal.weak_points(weak_points(survey, unknowns, factors))
+  }
+
   NormalEquations { factors, right_side, weights }
+}
+
+// Returns the points of the lost unknowns. A zero is only lost because some of its set's points can
+// move with it, so it stands for the one that moves most.
+fn weak_points(survey: Network, unknowns: Unknowns, factors: Factors<F64>) -> List<Size> {
+  motion = factors.null_vector(factors.lost.map(lost => F64(Int(unknowns.owner(lost) is :set(_)))))
+  directions = survey.directions_by_set()
+  unknowns.points_of(factors.lost.map(lost => {
+    :set(set) = unknowns.owner(lost) else return lost
+    ends =
+      directions[set].flat_map(index => unknowns.row(survey.measurements[index], (0, 0), (0, 0)))
+    ends.map(((unknown, _)) => unknown).max_by(unknown => motion[unknown].abs())
+      else panic("fixed points hold a zero")
+  }))
 }
 
 pub data Move { point: Size, meters: F64 }

@@ -1,7 +1,7 @@
 import ./ellipsoid { Ellipsoid }
 import ./network { Value }
 import ./helpers { at, chord, grs80 }
-import ./surveys { Plan, misfit, simulated, survey_of }
+import ./surveys { Plan, misfit, seconds_between, simulated, survey_of }
 
 fn fitted(survey: Network) -> Fit { settle(survey, Unknowns(survey)) }
 
@@ -104,4 +104,22 @@ test "distances that can't meet never settle" {
   expect fitted(
     survey_of("{points}; distance A P 1000 0.01; distance B P 1000 0.01")
   ) fails :unsettled(1, 50)
+}
+
+test "directions alone resect a point from three known ones, wherever their zero is" {
+  points =
+    "point P 0.0005 -0.0003; point A 0.01 0 fixed; point B 0 0.01 fixed; point C -0.01 0 fixed"
+  first = each(0, 90, 180, 270, 359)
+  readings = "direction P A {first} 1; direction P B {(first + 90) % 360} 1; direction P C {(first + 180) % 360} 1"
+  fit = fitted(survey_of("{points}; {readings}"))
+  expect chord(grs80, fit.positions[0], at(0.0, 0.0)) < 1e-6
+  expect seconds_between(fit.equations[0].zero, F64(-first)).abs() < 1e-4
+}
+
+test "a zero that's too weakly held is blamed on the point that swings with it" {
+  points = "point A 0 0 fixed; point Q 0 0.01; point P 0.01 0"
+  held = "distance A Q 1113 0.01; bearing A Q 90 1; distance A P 1106 0.01"
+  expect fitted(
+    survey_of("{points}; {held}; direction A Q 90 1e7; direction A P 0 1")
+  ) fails :weak_points([2])
 }

@@ -22,14 +22,17 @@ claim before io.write_stdout(printed) {
   }
 }
 
-// Finds the best-fitting coordinates for survey points, from distances and bearings on an
-// ellipsoid.
+// Finds the best-fitting coordinates for survey points, from distances, bearings and sets of
+// directions on an ellipsoid.
 //
 // The network comes from FILE, or from standard input. Its lines are:
-//   ellipsoid SEMI_MAJOR_AXIS FLATTENING     as in 6378137 1/298.257223563
-//   point NAME LATITUDE LONGITUDE [fixed]    in degrees or D:M:S
-//   distance FROM TO VALUE UNCERTAINTY       both in meters
-//   bearing FROM TO VALUE UNCERTAINTY        in degrees or D:M:S, then arcseconds
+//   ellipsoid SEMI_MAJOR_AXIS FLATTENING        as in 6378137 1/298.257223563
+//   point NAME LATITUDE LONGITUDE [fixed]       in degrees or D:M:S
+//   distance FROM TO VALUE UNCERTAINTY          both in meters
+//   bearing FROM TO VALUE UNCERTAINTY           in degrees or D:M:S, then arcseconds
+//   direction FROM TO VALUE UNCERTAINTY [SET]   like a bearing, but from its set's zero
+//
+// Directions with the same FROM and SET make one set, whose zero is fitted too.
 data Options { file: cli.FileOrDash? }
 
 Options is cli.Cli { file as "FILE" }

@@ -2,11 +2,16 @@
 import ./angle { Bearing }
 import ./ellipsoid { Ellipsoid, Position }
 
-// A standard deviation, in meters for a distance and in arcseconds for a bearing. The range keeps
+// A standard deviation, in meters for a distance and in arcseconds otherwise. The range keeps
 // the weights, which are its inverse square, far from overflowing.
 pub type Sigma = F64 where 1e-9 <= it <= 1e9
 
-pub type Value = distance(F64) | bearing(Bearing)
+// A direction is read clockwise from its set's zero. `set` is a place in the network's list of
+// them.
+pub type Value = distance(F64) | bearing(Bearing) | direction(Bearing, set: Size)
+
+// The directions that were read from one zero.
+pub data DirectionSet { station: Size, name: Text }
 
 // The position of a point that isn't fixed is only rough.
 pub data Point { name: Text, position: Position, is_fixed: Bool }
@@ -15,13 +20,33 @@ pub data Point { name: Text, position: Position, is_fixed: Bool }
 pub data Measurement { line_number: Int, from: Size, to: Size, value: Value, sigma: Sigma }
   where from != to
 
-pub data Network { surface: Ellipsoid, points: List<Point>, measurements: List<Measurement> }
+pub data Network {
+  surface: Ellipsoid,
+  points: List<Point>,
+  measurements: List<Measurement>,
+  sets: List<DirectionSet> = [],
+}
 
 pub fn Value.kind(self) -> Str {
   match self {
     :distance(_) => "distance"
     :bearing(_) => "bearing"
+    :direction(_, _) => "direction"
   }
+}
+
+pub fn Value.set(self) -> Size? {
+  if self is :direction(_, set) { set } else { none }
+}
+
+// Returns where each set's directions are in the list of measurements.
+pub fn Network.directions_by_set(self) -> List<List<Size>> {
+  var by_set = List.filled(@sets.size, List<Size>())
+  for index, measurement in @measurements {
+    if measurement.value.set() is some(set) { by_set[set].push(index) }
+  }
+
+  by_set
 }
 
 pub spec fn Network.has_free_point(self) -> Bool {

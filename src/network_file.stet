@@ -2,7 +2,7 @@
 import math { pi }
 import ./angle { Bearing }
 import ./ellipsoid { Axis, Ellipsoid, Flattening, Latitude, Longitude, Position }
-import ./network { Measurement, Network, Point, Sigma, Value }
+import ./network { DirectionSet, Measurement, Network, Point, Sigma, Value }
 
 // A mistake in the file. It has no line if it's something that the file lacks.
 pub data Mistake { line_number: Int?, message: Text }
@@ -30,23 +30,27 @@ pub fn parse(text: Str) -> Network fails Mistake {
         points.push(point)
       }
       // These wait, since they may name points that come later.
-      "distance" | "bearing" => measurement_lines.push(line)
-      else => fail line.mistake("expected ellipsoid, point, distance or bearing, not {keyword}")
+      "distance" | "bearing" | "direction" => measurement_lines.push(line)
+      else => fail line.mistake(
+        "expected ellipsoid, point, distance, bearing or direction, not {keyword}"
+      )
     }
   }
 
   known_surface = surface
     else fail Mistake { line_number: none, message: "there's no ellipsoid line" }
   if measurement_lines.is_empty() {
-    fail Mistake { line_number: none, message: "there are no distances or bearings" }
+    fail Mistake { line_number: none, message: "there are no distances, bearings or directions" }
   }
 
   var survey = Network { surface: known_surface, points, measurements: [] }
+  var sets = Map<DirectionSet, Size>()
   for line in measurement_lines {
-    measurement = parse_measurement(line, survey, places)
+    measurement = parse_measurement(line, survey, places, edit sets)
     survey.measurements.push(measurement)
   }
 
+  survey.sets = sets.keys()
   survey
 }
 
@@ -69,7 +73,7 @@ fn parse_point(line: Line) -> Point {
   [_, name, latitude_text, longitude_text] = line.words[..line.words.size - Int(is_fixed)]
     else fail line.mistake("expected: point NAME LATITUDE LONGITUDE [fixed]")
 
-  if name.char_list().any(letter => letter.is_unsafe_to_print()) {
+  if not is_name(name) {
     fail line.mistake("a point's name can't have control characters")
   }
 
@@ -82,18 +86,41 @@ fn parse_point(line: Line) -> Point {
   Point { name, position: Position { latitude, longitude }, is_fixed }
 }
 
-fn parse_measurement(line: Line, survey: Network, places: Map<Text, Size>) -> Measurement {
-  [kind, from_name, to_name, value_text, sigma_text] =
-    line.words[..] else fail line.mistake("expected: {line.words[0]} FROM TO VALUE UNCERTAINTY")
+fn is_name(word: Str) -> Bool {
+  not word.char_list().any(letter => letter.is_unsafe_to_print())
+}
+
+// `sets` numbers the sets in the order of their first lines.
+fn parse_measurement(
+  line: Line,
+  survey: Network,
+  places: Map<Text, Size>,
+  edit sets: Map<DirectionSet, Size>,
+) -> Measurement {
+  kind = line.words[0]
+  has_set = kind == "direction" and line.words.size == 6
+  [_, from_name, to_name, value_text, sigma_text] = line.words[..line.words.size
+      - Int(has_set)] else {
+    optional = if kind == "direction" { " [SET]" } else { "" }
+    fail line.mistake("expected: {kind} FROM TO VALUE UNCERTAINTY{optional}")
+  }
 
   from = places.get(from_name) else fail line.mistake("there's no point {from_name}")
   to = places.get(to_name) else fail line.mistake("there's no point {to_name}")
   if from == to { fail line.mistake("a {kind} needs two different points") }
 
-  value = if kind == "distance" {
-    distance_value(line, value_text, survey.surface)
-  } else {
-    bearing_value(line, value_text, survey.points[from])
+  value: Value = match kind {
+    "distance" => distance_value(line, value_text, survey.surface)
+    "bearing" => :bearing(reading(line, value_text, survey.points[from]))
+    else => {
+      name = if has_set { line.words[5] } else { "-" }
+      if not is_name(name) {
+        fail line.mistake("a set's name can't have control characters")
+      }
+
+      set = sets.get_or_insert(DirectionSet { station: from, name }, sets.size)
+      :direction(reading(line, value_text, survey.points[from]), set)
+    }
   }
 
   sigma = parse_sigma(sigma_text)
@@ -112,15 +139,14 @@ fn distance_value(line: Line, text: Str, surface: Ellipsoid) -> Value {
   )
 }
 
-fn bearing_value(line: Line, text: Str, from: Point) -> Value {
+// Reads the value of a bearing or a direction.
+fn reading(line: Line, text: Str, from: Point) -> Bearing {
   if from.position.is_pole() {
     fail line.mistake("{from.name} is at a pole, where there's no north to take a bearing from")
   }
 
-  :bearing(
-    parse_bearing(text)
-      else fail line.mistake("a bearing has to be from 0 to 360 degrees, not {text}")
-  )
+  parse_bearing(text)
+    else fail line.mistake("a {line.words[0]} has to be from 0 to 360 degrees, not {text}")
 }
 
 fn parse_flattening(text: Str) -> Flattening? {

@@ -17,6 +17,23 @@ test "reads every kind of line, in any order" {
   }
 }
 
+test "directions with one station and one name make a set, wherever their lines are" {
+  survey = parse(
+    "direction B A 1 2 pm\ndirection A B 2 2 pm\ndirection A B 0:30:00 2\ndirection A B 4 2 PM\n"
+      + "direction A B 360 2 -\ndirection B A 6 2 pm\npoint A 0 0\npoint B 0 1\nellipsoid 1 0"
+  )
+
+  expect survey.sets.map(set => "{set.station} {set.name}") == ["1 pm", "0 pm", "0 -", "0 PM"]
+  expect survey.measurements.map(measurement => measurement.value) == [
+    :direction(1.0, 0),
+    :direction(2.0, 1),
+    :direction(0.5, 2),
+    :direction(4.0, 3),
+    :direction(360.0, 2),
+    :direction(6.0, 0),
+  ]
+}
+
 const start = "point A 0 0 fixed\npoint Pole 90 0\n"
 
 // Returns the message about a bad third line.
@@ -52,7 +69,7 @@ test "mistakes in a point" {
 
 test "mistakes in a measurement" {
   expect complaint("angle A Pole 1 1")
-    == "expected ellipsoid, point, distance or bearing, not angle"
+    == "expected ellipsoid, point, distance, bearing or direction, not angle"
   expect complaint("bearing A Pole 1") == "expected: bearing FROM TO VALUE UNCERTAINTY"
   expect complaint(each("distance A B 1 1", "bearing B A 1 1")) == "there's no point B"
   expect complaint("distance A A 1 1") == "a distance needs two different points"
@@ -64,10 +81,23 @@ test "mistakes in a measurement" {
   expect complaint("bearing Pole A 180 1").starts_with("Pole is at a pole")
 }
 
+test "mistakes in a direction" {
+  expect complaint(each("direction A Pole 1", "direction A Pole 1 1 face left"))
+    == "expected: direction FROM TO VALUE UNCERTAINTY [SET]"
+  expect complaint("bearing A Pole 1 1 pm") == "expected: bearing FROM TO VALUE UNCERTAINTY"
+  expect complaint("direction A B 1 1") == "there's no point B"
+  expect complaint("direction A A 1 1") == "a direction needs two different points"
+  expect complaint("direction A Pole {each("-0.1", "360.1")} 1")
+    .starts_with("a direction has to be")
+  expect complaint("direction A Pole 0 0 pm").starts_with("an uncertainty")
+  expect complaint("direction Pole A 180 1").starts_with("Pole is at a pole")
+  expect complaint("direction A Pole 1 1 \u{1b}[2J") == "a set's name can't have control characters"
+}
+
 test "a file that lacks something" {
   expect parse("") fails Mistake { line_number: none, message: "there's no ellipsoid line" }
   expect parse("ellipsoid 1 0\n{start}") fails Mistake {
     line_number: none,
-    message: "there are no distances or bearings",
+    message: "there are no distances, bearings or directions",
   }
 }

@@ -135,7 +135,7 @@ fn mean_excess(
   match measurement.value {
     :distance(_) =>
       relative_variance(covariance, unknowns, measurement, line, 90.0) / (2.0 * line.length)
-    :bearing(_) => {
+    :bearing(_) | :direction(_, _) => {
       // The two diagonals' variances differ by twice the covariance of along and across.
       left = relative_variance(covariance, unknowns, measurement, line, -45.0)
       right = relative_variance(covariance, unknowns, measurement, line, 45.0)

@@ -33,6 +33,7 @@ fn one_sigma_more(measurement: Measurement) -> Value {
   match measurement.value {
     :distance(meters) => :distance(meters + measurement.sigma)
     :bearing(degrees) => :bearing(Bearing((degrees + measurement.sigma / 3600.0).floor_mod(360.0)))
+    :direction(degrees, set) => :direction(angle.turned(degrees, measurement.sigma / 3600.0), set)
   }
 }
 
@@ -95,6 +96,8 @@ test "a point whose variance would be lost in rounding is refused, though no piv
 
 test "the redundancies add up to the number of spare measurements" (plan: Plan) {
   (survey, _) = simulated(plan, 1.0)
-  spare = survey.measurements.size - 2 * survey.points.count(point => not point.is_fixed)
+  spare = survey.measurements.size
+    - 2 * survey.points.count(point => not point.is_fixed)
+    - survey.sets.size
   expect assessed(survey).redundancies.sum().is_near(F64(spare), 1e-6)
 }

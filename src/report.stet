@@ -253,6 +253,11 @@ fn residual_rows(survey: Network, adjusted: Adjustment) -> List<List<Text>> {
         angle.format_bearing(equation.line.start_bearing),
         "{decimal(equation.residual, 2)}\"",
       ]
+      :direction(degrees, _) => [
+        angle.format_bearing(degrees),
+        angle.format_bearing(equation.direction()),
+        "{decimal(equation.residual, 2)}\"",
+      ]
     }
 
     rows.push(label + values + score_cells(adjusted.scores[index]))
@@ -280,6 +285,11 @@ spec fn shows_measurement(
       :bearing(degrees) => row[1] == "bearing"
         and row[4] == angle.format_bearing(degrees)
         and row[5] == angle.format_bearing(equation.line.start_bearing)
+        and row[6] == "{decimal(equation.residual, 2)}\""
+      :direction(degrees, _) => row[1] == "direction"
+        and row[4] == angle.format_bearing(degrees)
+        and row[5]
+          == angle.format_bearing(angle.turned(equation.line.start_bearing, -equation.zero))
         and row[6] == "{decimal(equation.residual, 2)}\""
     }
     and match score {

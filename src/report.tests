@@ -3,7 +3,7 @@ import ./adjustment { adjust }
 import ./geodesic
 import ./helpers { at, chord, grs80 }
 import ./network { Measurement }
-import ./surveys { Plan, simulated, survey_of }
+import ./surveys { Plan, seconds_between, simulated, survey_of }
 
 fn number_in(cell: Str) -> F64 { angle.parse(cell) else panic("it should be a number") }
 
@@ -18,6 +18,8 @@ fn line_for(survey: Network, measurement: Measurement) -> Text {
   match measurement.value {
     :distance(meters) => "distance {ends} {meters} {measurement.sigma}"
     :bearing(degrees) => "bearing {ends} {degrees} {measurement.sigma}"
+    :direction(degrees, set) =>
+      "direction {ends} {degrees} {measurement.sigma} {survey.sets[set].name}"
   }
 }
 
@@ -78,11 +80,12 @@ test "each row has its own point's or measurement's numbers" (plan: Plan, has_bl
         expect number_in(row[5]).is_near(line.length, 0.51e-4 + 1.6e-4)
         expect residual.is_near(meters - line.length, 0.51e-4 + 1.6e-4)
       }
-      :bearing(degrees) => {
+      :bearing(degrees) | :direction(degrees, _) => {
+        computed = line.start_bearing - expected.equations[index].zero
         slack = 0.0051 + (1.6e-4 / line.length).to_degrees() * 3600.0
         expect seconds_between(number_in(row[4]), degrees).abs() <= 0.0051
-        expect seconds_between(number_in(row[5]), line.start_bearing).abs() <= slack
-        expect residual.is_near(seconds_between(degrees, line.start_bearing), slack)
+        expect seconds_between(number_in(row[5]), computed).abs() <= slack
+        expect residual.is_near(seconds_between(degrees, computed), slack)
       }
     }
 
@@ -92,8 +95,6 @@ test "each row has its own point's or measurement's numbers" (plan: Plan, has_bl
     expect (row[8..] == ["outlier"]) == (score.abs() > 3.29)
   }
 }
-
-fn seconds_between(a: F64, b: F64) -> F64 { ((a - b + 180.0).floor_mod(360.0) - 180.0) * 3600.0 }
 
 test "an uncertainty too small for the last digit isn't printed as 0" {
   survey =

@@ -38,9 +38,14 @@ fn moving_unknowns(
   for measurement in survey.measurements {
     (from, to) = slopes(measurement.value, places[measurement.from], places[measurement.to], pole)
     weight = Residue.drawn(edit rng)
-    matrix.add_square(
-      unknowns.row(measurement, from.times(weight).parts(), to.times(weight).parts())
-    )
+    var row = unknowns.row(measurement, from.times(weight).parts(), to.times(weight).parts())
+
+    // A direction's common factor is its length squared, and its zero turns it the other way.
+    if measurement.value.set() is some(set) {
+      row.push((unknowns.of_set(set), zero.minus(to.square()).times(weight)))
+    }
+
+    matrix.add_square(row)
   }
 
   // A random mix of all the unresisted motions moves every point that any of them moves.
@@ -58,8 +63,9 @@ fn moving_unknowns(
 fn slopes(value: Value, from: Place, to: Place, pole: Place?) -> (Place, Place) {
   (ahead, back) = (to.minus(from), from.minus(to))
 
-  // A distance resists a move along its line, and a bearing resists one across it.
+  // A distance resists a move along its line, and a direction or a bearing resists one across it.
   if value is :distance(_) { return (back, ahead) }
+  if value is :direction(_, _) { return (back.across(), ahead.across()) }
   north = (pole else return (back.across(), ahead.across())).minus(from)
 
   // The bearing is then the angle between two lines. Each turns by a move across it over its length

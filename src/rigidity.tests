@@ -61,17 +61,40 @@ test "what a pole already tells isn't counted twice" {
   expect movable("{to_pole}; distance N Q 1 1; bearing P Q 1 1; {strut}") == "P Q R"
 }
 
+test "directions resect a point from three known points, but not from two" {
+  two = "{held}; point Q 2 2; direction Q A 1 1; direction Q B 2 1"
+  expect movable("{two}; direction Q P 3 1") == ""
+  expect movable("{two}; direction Q P 3 1 pm; direction Q A 1 1 pm") == ""
+  expect movable(two) == "Q"
+  expect movable("{two}; direction Q P 3 1 pm") == "Q"
+  expect movable("{two}; direction Q A 3 1 pm; direction Q B 4 1 pm") == "Q"
+}
+
+test "a sight to a pole counts like any other, but the other pole adds nothing" {
+  points =
+    "point N 90 0 fixed; point S -90 0 fixed; point A 5 5 fixed; point P 1 0; distance A P 1 1"
+  expect movable("{points}; direction A N 1 1; direction A P 2 1") == ""
+  expect movable("{points}; direction P N 1 1; direction P A 2 1") == ""
+  expect movable("{points}; direction P N 1 1; direction P S 181 1") == "P"
+}
+
 // The model is dense Gaussian elimination in floats, on one irregular layout.
 const layout = [(0.0, 0.0), (1.37, 0.11), (0.29, 1.13), (1.71, 1.93), (-0.83, 0.61), (0.97, -1.49)]
 type Corner = Size where it < 6
 
+// Each point has two columns for its moves, and later two for the zeros of its sets.
+const columns = 24
+
+type Kind = distance | bearing | direction(is_second_set: Bool)
+
 fn rank(take rows: List<List<F64>>) -> Int {
   var found = 0
-  for column in 4..12 {  // The first two points are fixed.
+  for column in 4..columns {  // The first two points are fixed.
     best = rows.find_max_by(row => row[column].abs()) else break
     if rows[best][column].abs() < 1e-9 { continue }
     pivot = rows.remove(best)
-    rows = rows.map(row => List.filled_by(12, i => row[i] - pivot[i] * row[column] / pivot[column]))
+    rows =
+      rows.map(row => List.filled_by(columns, i => row[i] - pivot[i] * row[column] / pivot[column]))
     found += 1
   }
 
@@ -79,24 +102,34 @@ fn rank(take rows: List<List<F64>>) -> Int {
 }
 
 test "a point is movable just when pinning it would raise the rank" (
-  links: List<(Corner, Corner, Bool)>,
+  links: List<(Corner, Corner, Kind)>,
 ) {
   var lines = "distance P0 P1 1 1", rows = List<List<F64>>()
   for index in 0..6 {
     lines.add("; point P{index} 0 {index} {if index < 2 { "fixed" } else { "" }}")
   }
 
-  for (from, to, is_distance) in links {
+  for (from, to, kind) in links {
     if from == to { continue }
-    lines.add("; {if is_distance { "distance" } else { "bearing" }} P{from} P{to} 1 1")
     (x, y) = (layout[to].0 - layout[from].0, layout[to].1 - layout[from].1)
-    slope = if is_distance { [x, y] } else { [-y, x] }
-    rows.push(List.filled_by(12, i => F64(Int(i / 2 == to) - Int(i / 2 == from)) * slope[i % 2]))
+    slope = if kind is :distance { [x, y] } else { [-y, x] }
+    var row =
+      List.filled_by(columns, i => F64(Int(i / 2 == to) - Int(i / 2 == from)) * slope[i % 2])
+    match kind {
+      :distance => lines.add("; distance P{from} P{to} 1 1")
+      :bearing => lines.add("; bearing P{from} P{to} 1 1")
+      :direction(is_second_set) => {
+        lines.add("; direction P{from} P{to} 1 1 {is_second_set}")
+        row[12 + 2 * from + Int(is_second_set)] = -(x * x + y * y)
+      }
+    }
+
+    rows.push(row)
   }
 
   var expected = List<Text>()
   for point in 2..6 {
-    pins = List.filled_by(2, part => List.filled_by(12, i => F64(Int(i == 2 * point + part))))
+    pins = List.filled_by(2, part => List.filled_by(columns, i => F64(Int(i == 2 * point + part))))
     if rank(rows + pins) > rank(rows) { expected.push("P{point}") }
   }
 

@@ -40,6 +40,9 @@ pub fn find_all(survey: Network, adjusted: Adjustment) -> List<SecondPlace> {
     invariant every place in places { place.point < index }
 
     if point.is_fixed { continue }
+
+    // Points with directions aren't searched yet.
+    if measured[index].any(own => survey.measurements[own].value is :direction(_, _)) { continue }
     if nearest(Lone(survey, adjusted, index, measured[index]), index) is some(place) {
       places.push(place)
     }

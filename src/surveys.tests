@@ -4,7 +4,7 @@ import ./angle { Bearing }
 import ./ellipsoid { NorthEast, Position }
 import ./geodesic
 import ./helpers { at, grs80 }
-import ./network { Measurement, Network, Point, Value }
+import ./network { DirectionSet, Measurement, Network, Point, Value }
 import ./network_file
 
 // Reads a network on GRS80. A semicolon separates its lines.
@@ -19,7 +19,7 @@ pub table Site | center: Position  | spacing: F64 {
   continent    | at(-25.0, 135.0)  | 900_000.0
 }
 
-pub data Plan { site: Site, seed: u32, has_two_fixed: Bool }
+pub data Plan { site: Site, seed: u32, has_two_fixed: Bool, has_sets: Bool = false }
 
 // Surveys six points in a rough ring. Returns the network and the points' true positions. The
 // errors are `noise` times the stated uncertainties.
@@ -59,17 +59,71 @@ pub fn simulated(plan: Plan, noise: F64) -> (Network, List<Position>) {
     }
   }
 
-  (Network { surface: grs80, points, measurements }, truth)
+  var survey = Network { surface: grs80, points, measurements }
+  if plan.has_sets {
+    for _ in 0..5 {
+      station = rng.below(6)
+      targets = List.filled_by(1 + rng.below(4), _ => Size((station + 1 + rng.below(5)) % 6))
+      add_set(edit survey, truth, station, targets, 0.5 + 2.0 * rng.float(), noise, edit rng)
+    }
+  }
+
+  (survey, truth)
+}
+
+// Reads the targets from a random zero. The uncertainties are from `seconds` to twice that.
+pub fn add_set(
+  edit survey: Network,
+  truth: [Position],
+  station: Size,
+  targets: [Size],
+  seconds: F64,
+  noise: F64,
+  edit rng: random.Rng,
+) {
+  (set, zero) = (survey.sets.size, 360.0 * rng.float())
+  survey.sets.push(DirectionSet { station, name: "S{set}" })
+  for to in targets {
+    sigma = seconds * (1.0 + rng.float())
+    line = geodesic.between(survey.surface, truth[station], truth[to])
+    degrees = line.start_bearing - zero + noise * sigma * rng.normal() / 3600.0
+    value = Value.direction(Bearing(degrees.floor_mod(360.0)), set)
+    survey.measurements.push(Measurement { line_number: 1, from: station, to, value, sigma })
+  }
+}
+
+pub fn seconds_between(a: F64, b: F64) -> F64 {
+  ((a - b + 180.0).floor_mod(360.0) - 180.0) * 3600.0
+}
+
+// Returns a set's best zero at these positions. It tries the mean of what the directions give,
+// going clockwise from each in turn.
+pub fn zero_of(survey: Network, positions: [Position], set: Size) -> F64 {
+  given = survey.measurements.filter_map(measurement => {
+    :direction(degrees, own_set) = measurement.value else return none
+    if own_set != set { return none }
+    line = geodesic.between(survey.surface, positions[measurement.from], positions[measurement.to])
+    some((line.start_bearing - degrees, measurement.sigma.powi(-2)))
+  })
+
+  total = given.sum(((_, weight)) => weight)
+  means = given.map(((first, _)) => {
+    first + given.sum(((zero, weight)) => weight * (zero - first).floor_mod(360.0)) / total
+  })
+
+  means.min_by(mean => given.sum(((zero, weight)) => weight * seconds_between(zero, mean).powi(2)))
+    else panic("no set is empty")
 }
 
 // Returns each measurement's gap at these positions, in units of its uncertainty.
 pub fn gaps(survey: Network, positions: [Position]) -> List<F64> {
+  zeros = List.filled_by(survey.sets.size, set => zero_of(survey, positions, set))
   survey.measurements.map(measurement => {
     line = geodesic.between(survey.surface, positions[measurement.from], positions[measurement.to])
     gap = match measurement.value {
       :distance(meters) => meters - line.length
-      :bearing(degrees) =>
-        ((degrees - line.start_bearing + 180.0).floor_mod(360.0) - 180.0) * 3600.0
+      :bearing(degrees) => seconds_between(degrees, line.start_bearing)
+      :direction(degrees, set) => seconds_between(degrees, line.start_bearing - zeros[set])
     }
 
     gap / measurement.sigma

@@ -1,4 +1,5 @@
-// Numbers a network's unknowns, which are how far north and east each free point has to move.
+// Numbers a network's unknowns, which are how far north and east each free point has to move, in
+// meters, and then how far each set's zero has to turn, in arcseconds.
 import ./ellipsoid { NorthEast }
 import ./network { Measurement, Network }
 import ./pattern { Pattern }
@@ -24,13 +25,20 @@ pub fn Unknowns.new(survey: Network) -> Unknowns {
     }
   }
 
+  first_zero = 2 * free_points.size
   for measurement in survey.measurements {
     if numbers[measurement.from] is some(from) and numbers[measurement.to] is some(to) {
       groups.push([from.0, from.1, to.0, to.1])
     }
+
+    set = measurement.value.set() else continue
+    for end in [measurement.from, measurement.to] {
+      if numbers[end] is some((north, east)) { groups.push([north, east, first_zero + set]) }
+    }
   }
 
-  Unknowns { pattern: Frozen.of(Pattern(2 * free_points.size, groups)), free_points, numbers }
+  pattern = Pattern(first_zero + survey.sets.size, groups)
+  Unknowns { pattern: Frozen.of(pattern), free_points, numbers }
 }
 
 pub spec fn Unknowns.spares_fixed_points(self, survey: Network) -> Bool {
@@ -49,11 +57,23 @@ pub fn Unknowns.shift_of(self, point: Size, shifts: [F64]) -> NorthEast {
   NorthEast { north: shifts[north], east: shifts[east] }
 }
 
-pub fn Unknowns.point_of(self, unknown: Size) -> Size { @free_points[unknown / 2] }
+pub fn Unknowns.of_set(self, set: Size) -> Size { 2 * @free_points.size + set }
+
+// Returns the most that these shifts move any point north, south, east or west.
+pub fn Unknowns.largest_move(self, shifts: [F64]) -> F64 {
+  shifts[..2 * @free_points.size].map(shift => shift.abs()).max() else 0.0
+}
+
+pub type Owner = point(Size) | set(Size)
+
+pub fn Unknowns.owner(self, unknown: Size) -> Owner {
+  point = @free_points.get(unknown / 2) else return :set(unknown - 2 * @free_points.size)
+  :point(point)
+}
 
 // Returns the points that these unknowns belong to, once each and in order.
 pub fn Unknowns.points_of(self, unknowns: [Size]) -> List<Size> {
-  var points = unknowns.map(unknown => @point_of(unknown)).sorted()
+  var points = unknowns.filter_map(unknown => @free_points.get(unknown / 2)).sorted()
   points.dedup()
   points
 }
