@@ -1,5 +1,6 @@
 // Adjusts a network, or refuses to.
 import ./agreement { Agreement }
+import ./angle { Bearing }
 import ./datum
 import ./descent
 import ./ellipsoid { Position }
@@ -12,10 +13,14 @@ import ./refusal { Refusal }
 import ./rigidity
 import ./unknowns { Unknowns }
 
+// The true bearing of a set's zero, and its standard deviation in arcseconds.
+pub data Zero { bearing: Bearing, deviation: F64 }
+
 // Only `adjust` can make one, so nothing can be reported about a network that was refused.
 pub type Adjustment {
   pub readonly positions: List<Position>,  // One for each point.
   pub readonly uncertainties: List<Uncertainty?>,  // One for each point, but none if it's fixed.
+  pub readonly zeros: List<Zero>,  // One for each set.
   pub readonly equations: List<Equation>,  // One for each measurement.
   pub readonly scores: List<F64?>,  // Each measurement's standardized residual, if it's checked.
   pub readonly agreement: Agreement,
@@ -97,11 +102,18 @@ pub fn adjust(survey: Network) -> Adjustment fails Refusal {
   }
 
   enlargement = overall.enlargement()
+  bearings = fit.best_zeros(survey, settled.equations)
+  zeros = List.filled_by(survey.sets.size, set => Zero {
+    bearing: bearings[set],
+    deviation: stated.zeros[set] * enlargement,
+  })
+
   Adjustment {
     positions: settled.positions,
     uncertainties: stated.points.map(
       point => point.map(uncertainty => uncertainty.times(enlargement))
     ),
+    zeros,
     equations: settled.equations,
     scores,
     agreement: overall,

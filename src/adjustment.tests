@@ -1,9 +1,9 @@
 import random
 import ./ellipsoid { Ellipsoid }
 import ./equation { toward }
-import ./helpers { at, chord, grs80 }
+import ./helpers { at, chord, grs80, spread }
 import ./network { Measurement, Point, Value }
-import ./surveys { Plan, Site, simulated, survey_of }
+import ./surveys { Plan, Site, seconds_between, simulated, survey_of }
 
 test "over many noisy surveys, the errors are as large as the report says" {
   var chi_square = 0.0, degrees = 0, errors = 0.0, scores = List<F64>(), failures = 0
@@ -161,5 +161,38 @@ test "whatever is free to move on the globe is called a datum defect" (seed: u32
     }
 
     expect free_layouts.any(free_places => is_solved_or_defect(surface, free_places, links))
+  }
+}
+
+test "turning a set's readings turns its zero, and changes nothing else" (plan: Plan, amount: u16) {
+  (survey, _) = simulated(Plan { ..plan, has_sets: true }, 1.0)
+  before = adjust(survey)
+
+  // The last two put the zero due north and due south, where its directions' estimates straddle.
+  north = before.zeros[0].bearing
+  degrees = each(spread(amount, 0.0, 360.0), north, north + 180.0)
+  var turned = copy survey
+  for edit measurement in turned.measurements {
+    if measurement.value is :direction(reading, 0) {
+      measurement.value = :direction(angle.turned(reading, degrees), 0)
+    }
+  }
+
+  after = adjust(turned)
+  for set, zero in after.zeros {
+    expected = before.zeros[set].bearing - (if set == 0 { degrees } else { 0.0 })
+    expect seconds_between(zero.bearing, expected).abs() < 1e-4
+    expect zero.deviation.is_near(before.zeros[set].deviation, 1e-4)
+  }
+
+  for point, position in after.positions {
+    expect chord(grs80, position, before.positions[point]) < 1e-6
+    (some(now), some(was)) = (after.uncertainties[point], before.uncertainties[point]) else continue
+    expect now.north.is_near(was.north, 1e-6 * was.north)
+      and now.east.is_near(was.east, 1e-6 * was.east)
+  }
+
+  for index, equation in after.equations {
+    expect equation.residual.is_near(before.equations[index].residual, 1e-5)
   }
 }

@@ -28,7 +28,7 @@ pub fn Agreement.unit_error(self) -> F64 {
   (@chi_square / F64(@degrees_of_freedom)).sqrt()
 }
 
-// What to multiply the points' uncertainties by. A lucky fit never makes them smaller.
+// What to multiply the points' and zeros' uncertainties by. A lucky fit never makes them smaller.
 pub fn Agreement.enlargement(self) -> F64 {
   if @verdict() is :failed { @unit_error() } else { 1.0 }
 }

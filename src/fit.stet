@@ -299,7 +299,7 @@ pub fn linearize(survey: Network, positions: [Position]) -> List<Equation> fails
 }
 
 // Returns the zero that fits each set best, given the lines of these equations.
-fn best_zeros(survey: Network, equations: [Equation]) -> List<Bearing> {
+pub fn best_zeros(survey: Network, equations: [Equation]) -> List<Bearing> {
   var estimates = List.filled(survey.sets.size, List<Estimate>())
   for index, measurement in survey.measurements {
     :direction(degrees, set) = measurement.value else continue

@@ -1,4 +1,4 @@
-// How precisely a fit places its points, going by the measurements' stated uncertainties.
+// How precisely a fit places its points and zeros, going by the measurements' stated uncertainties.
 import ./angle { Bearing, arcseconds_per_degree }
 import ./ellipsoid { NorthEast }
 import ./equation { toward }
@@ -32,6 +32,7 @@ pub fn Uncertainty.times(self, factor: F64) -> Uncertainty {
 
 pub data Precision {
   points: List<Uncertainty?>,  // A fixed point has none.
+  zeros: List<F64>,            // Each set's standard deviation, in arcseconds.
 
   // For each measurement, the share of its own error that shows in its residual, from 0 to 1.
   redundancies: List<F64>,
@@ -88,7 +89,12 @@ pub fn assess(survey: Network, unknowns: Unknowns, settled: Fit) -> Precision fa
     }
   }
 
-  Precision { points, redundancies }
+  zeros = List.filled_by(survey.sets.size, set => {
+    zero = unknowns.of_set(set)
+    (covariance.get(zero, zero) + 3.0 * bends[zero] * bends[zero]).sqrt()
+  })
+
+  Precision { points, zeros, redundancies }
 }
 
 fn from_covariance(north: F64, east: F64, cross: F64) -> Uncertainty {

@@ -1,6 +1,6 @@
 import ./helpers { grs80 }
 import ./network { Value }
-import ./surveys { Plan, simulated, survey_of }
+import ./surveys { Plan, seconds_between, simulated, survey_of, zero_of }
 
 fn assessed(survey: Network) -> Precision {
   unknowns = Unknowns(survey)
@@ -38,19 +38,31 @@ fn one_sigma_more(measurement: Measurement) -> Value {
 }
 
 // The model needs no inverse: it spoils each measurement by its uncertainty, and fits again.
-test "the uncertainties add up how far each measurement's error moves a point" (plan: Plan) {
+test "the uncertainties add up how far each measurement's error moves a point or a zero" (
+  plan: Plan,
+) {
   (survey, truth) = simulated(plan, 0.0)
   unknowns = Unknowns(survey)
   var moves = List.filled(truth.size, List<NorthEast>())
+  var squared_turns = List.filled(survey.sets.size, 0.0)
   for index, measurement in survey.measurements {
     var spoiled = copy survey
     spoiled.measurements[index].value = one_sigma_more(measurement)
-    for point, position in fit.settle(spoiled, unknowns).positions {
+    positions = fit.settle(spoiled, unknowns).positions
+    for set, edit sum in squared_turns {
+      sum += seconds_between(zero_of(spoiled, positions, set), zero_of(survey, truth, set)).powi(2)
+    }
+
+    for point, position in positions {
       moves[point].push({
         line = geodesic.between(grs80, truth[point], position) catch _ { continue }
         toward(line.start_bearing, line.length)
       })
     }
+  }
+
+  for set, reported in assessed(survey).zeros {
+    expect squared_turns[set].sqrt().is_near(reported, 0.001 * reported)
   }
 
   for point, reported in assessed(survey).points {

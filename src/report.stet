@@ -1,11 +1,11 @@
 // The text of an adjustment's report.
 import unicode
-import ./adjustment { Adjustment }
+import ./adjustment { Adjustment, Zero }
 import ./agreement { Agreement }
 import ./angle
 import ./ellipsoid { Ellipsoid, Position }
 import ./equation { Equation }
-import ./network { Measurement, Network }
+import ./network { DirectionSet, Measurement, Network }
 import ./precision { Uncertainty }
 import ./second_place { SecondPlace }
 
@@ -13,11 +13,14 @@ pub fn text(survey: Network, adjusted: Adjustment, second_places: [SecondPlace])
   claim result.contains(table_of(coordinate_rows(survey, adjusted), 1))
   claim second_places.is_empty()
     or result.contains(table_of(second_place_rows(survey, second_places), 1))
+  claim survey.sets.is_empty() or result.contains(table_of(set_rows(survey, adjusted), 2))
   claim result.ends_with(table_of(residual_rows(survey, adjusted), 4))
 
   [
     summary(survey, adjusted, second_places),
-    coordinates(survey, adjusted) + second_place_table(survey, second_places),
+    coordinates(survey, adjusted)
+      + second_place_table(survey, second_places)
+      + set_table(survey, adjusted),
     residuals(survey, adjusted),
   ].join("\n")
 }
@@ -210,6 +213,47 @@ spec fn shows_second_place(row: [Text], survey: Network, place: SecondPlace) -> 
     and row[2] == decimal(place.position.longitude, degree_places(survey.surface))
     and row[3] == decimal(place.away, 3)
     and row[4] == decimal(place.added, 2)
+}
+
+// With no sets, there's no table, and no blank line before it.
+fn set_table(survey: Network, adjusted: Adjustment) -> Text {
+  if survey.sets.is_empty() { return "" }
+  "\nSets of directions, with the true bearing of each zero and its standard deviation\n"
+    + table_of(set_rows(survey, adjusted), 2)
+}
+
+fn set_rows(survey: Network, adjusted: Adjustment) -> List<List<Text>> {
+  // Below the headings, each set has one row, with its own names and numbers.
+  claim result.size == 1 + survey.sets.size
+  claim every index, set in survey.sets {
+    shows_set(result[1 + index], survey, set, adjusted.zeros[index])
+  }
+
+  var rows: List<List<Text>> = [["station", "set", "zero", "deviation"]]
+  for index, set in survey.sets {
+    zero = adjusted.zeros[index]
+    rows.push([
+      survey.points[set.station].name,
+      set.name,
+      angle.format_bearing(zero.bearing),
+      zero_deviation(zero.deviation),
+    ])
+  }
+
+  rows
+}
+
+spec fn shows_set(row: [Text], survey: Network, set: DirectionSet, zero: Zero) -> Bool {
+  row.size == 4
+    and row[0] == survey.points[set.station].name
+    and row[1] == set.name
+    and row[2] == angle.format_bearing(zero.bearing)
+    and row[3] == zero_deviation(zero.deviation)
+}
+
+// Like a point's, it never rounds to 0.
+fn zero_deviation(seconds: F64) -> Text {
+  "{decimal(if seconds < 0.01 { 0.01 } else { seconds }, 2)}\""
 }
 
 fn residuals(survey: Network, adjusted: Adjustment) -> Text {

@@ -3,11 +3,11 @@ import ./adjustment { adjust }
 import ./geodesic
 import ./helpers { at, chord, grs80 }
 import ./network { Measurement }
-import ./surveys { Plan, seconds_between, simulated, survey_of }
+import ./surveys { Plan, seconds_between, simulated, survey_of, zero_of }
 
 fn number_in(cell: Str) -> F64 { angle.parse(cell) else panic("it should be a number") }
 
-// Returns the cells of the report's second or third part, without the title and the headings.
+// Returns the cells of one of the report's tables, without the title and the headings.
 fn rows_in(printed: Str, part: Size) -> List<List<Text>> {
   lines = printed.split_text("\n\n").list()[part].lines()
   lines[2..].map(line => line.words().map(word => copy word))
@@ -63,7 +63,17 @@ test "each row has its own point's or measurement's numbers" (plan: Plan, has_bl
     expect (number_in(row[7]) - ellipse.major_bearing + 90.0).floor_mod(180.0).is_near(90.0, 0.51)
   }
 
-  measurement_rows = rows_in(printed, 2)
+  for index, set in survey.sets {
+    set_cells = rows_in(printed, 2)
+    expect set_cells.size == survey.sets.size
+    row = set_cells.first_where(cells => cells[1] == set.name) else panic("it has a row")
+    expect row[0] == survey.points[set.station].name
+    zero = zero_of(survey, expected.positions, index)
+    expect seconds_between(number_in(row[2]), zero).abs() <= 0.0051
+    expect number_in(row[3].trim_suffix("\"")).is_near(expected.zeros[index].deviation, 0.0051)
+  }
+
+  measurement_rows = rows_in(printed, if plan.has_sets { 3 } else { 2 })
   expect measurement_rows.size == survey.measurements.size
   for index, measurement in survey.measurements {
     place = lines.find(line_for(survey, measurement)) else panic("it has a line")
@@ -100,6 +110,11 @@ test "an uncertainty too small for the last digit isn't printed as 0" {
   survey =
     survey_of("point A 0 0 fixed; point B 0.0001 0; distance A B 10 0.00004; bearing A B 0 0.5")
   expect rows_in(text(survey, adjust(survey), []), 1)[1][3..7].all(cell => cell == "0.0001")
+}
+
+test "nor is a zero's" {
+  survey = survey_of("point A 0 0 fixed; point B 1 0 fixed; direction A B 10 0.001")
+  expect rows_in(text(survey, adjust(survey), []), 2)[0].join(" ") == "A - 350:00:00.00 0.01\""
 }
 
 test "on an ellipsoid of any size, printing moves a point by under an eighth of a millimeter" {
