@@ -3,7 +3,7 @@ import ./ellipsoid { Ellipsoid }
 import ./equation { toward }
 import ./helpers { at, chord, grs80, spread }
 import ./network { Measurement, Point, Value }
-import ./surveys { Plan, Site, seconds_between, simulated, survey_of }
+import ./surveys { Plan, Site, add_set, seconds_between, simulated, survey_of }
 
 test "over many noisy surveys, the errors are as large as the report says" {
   var chi_square = 0.0, degrees = 0, errors = 0.0, scores = List<F64>(), failures = 0
@@ -119,7 +119,12 @@ const free_layouts = [
 data Link { from: Size, to: Size, is_distance: Bool }
 
 // The measurements are exact, and the rough positions are the true ones.
-fn is_solved_or_defect(surface: Ellipsoid, free_places: [(F64, F64)], links: [Link]) -> Bool {
+fn is_solved_or_defect(
+  surface: Ellipsoid,
+  free_places: [(F64, F64)],
+  links: [Link],
+  sets: [(Size, List<Size>)],
+) -> Bool {
   points = List.filled_by(7, index => {
     (latitude, longitude) = if index < 4 { fixed_places[index] } else { free_places[index - 4] }
     Point { name: "P{index}", position: at(latitude, longitude), is_fixed: index < 4 }
@@ -136,9 +141,13 @@ fn is_solved_or_defect(surface: Ellipsoid, free_places: [(F64, F64)], links: [Li
     Measurement { line_number: 1, from: link.from, to: link.to, value, sigma: 0.1 }
   })
 
-  _ = adjust(Network { surface, points, measurements }) catch refusal {
-    return refusal is :loose_groups(_) | :movable_points(_)
+  var survey = Network { surface, points, measurements }, rng = random.new(1)
+  truth = points.map(point => point.position)
+  for (station, targets) in sets {
+    add_set(edit survey, truth, station, targets, 0.1, 0.0, edit rng)
   }
+
+  _ = adjust(survey) catch refusal { return refusal is :loose_groups(_) | :movable_points(_) }
 
   true
 }
@@ -146,6 +155,7 @@ fn is_solved_or_defect(surface: Ellipsoid, free_places: [(F64, F64)], links: [Li
 // One layout can be weak by accident, but a network that's weak in both is free to move.
 test "whatever is free to move on the globe is called a datum defect" (seed: u32) {
   var rng = random.new(seed)
+  set_count = each(0, 2)
   for _ in 0..50 {
     // Only on a sphere is every line through the center an axis, so only there is P3 measured to.
     (surface, targets) = if rng.chance(0.5) {
@@ -155,12 +165,18 @@ test "whatever is free to move on the globe is called a datum defect" (seed: u32
     }
 
     var links = List<Link>()
-    while links.size < 7 {
+    while links.size < 7 - set_count {
       (from, to) = (4 + rng.below(3), targets[rng.below(7)])
       if from != to { links.push(Link { from, to, is_distance: rng.chance(0.6) }) }
     }
 
-    expect free_layouts.any(free_places => is_solved_or_defect(surface, free_places, links))
+    sets = List.filled_by(set_count, _ => {
+      station = Size(4 + rng.below(3))
+      others = targets.filter(target => target != station)
+      (station, List.filled_by(3, _ => Size(others[rng.below(others.size)])))
+    })
+
+    expect free_layouts.any(free_places => is_solved_or_defect(surface, free_places, links, sets))
   }
 }
 

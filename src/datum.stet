@@ -8,13 +8,14 @@ import graph
 import ./network { Network }
 
 // Free points that measurements link to each other. A fixed point passes no movement on, so it
-// doesn't join two groups into one.
+// doesn't join two groups into one. A set that's read there does, unless it has a fixed target too.
 pub data Group {
   points: List<Size> = [],
   anchors: Set<Size> = Set(),         // The fixed points that they're measured to or from.
   has_anchor_off_axis: Bool = false,  // Whether any of those isn't at a pole.
   has_distance: Bool = false,
-  has_bearing: Bool = false,
+  has_bearing: Bool = false,    // Or a direction whose set has a sight between two fixed points.
+  has_direction: Bool = false,  // Even one that holds nothing.
 }
 
 pub fn Group.can_slide(self) -> Bool { @anchors.is_empty() }
@@ -30,7 +31,7 @@ spec fn Group.is_part_of(self, survey: Network) -> Bool {
   (every anchor in @anchors {
     anchor < survey.points.size and survey.points[anchor].is_fixed
   })
-    and (survey.has_bearing() or not @has_bearing)
+    and (survey.has_bearing() or survey.has_two_fixed_points() or not @has_bearing)
     and (survey.has_distance() or not @has_distance)
 }
 
@@ -60,15 +61,8 @@ fn groups(survey: Network) -> List<Group> {
   claim if survey.has_free_point() { result.size > 0 }
   claim every group in result { group.is_part_of(survey) }
 
-  var linked = graph.UnionFind()
-  for measurement in survey.measurements {
-    if survey.points[measurement.from].is_fixed or survey.points[measurement.to].is_fixed {
-      continue
-    }
-
-    _ = linked.union(measurement.from, measurement.to)
-  }
-
+  (is_idle, is_oriented) = (survey.idle_sets(), oriented_sets(survey))
+  var linked = links(survey, is_idle, is_oriented)
   var by_root = Map<Size, Group>()
   for index, point in survey.points {
     invariant every _, found in by_root { found.is_part_of(survey) }
@@ -85,14 +79,19 @@ fn groups(survey: Network) -> List<Group> {
       invariant every _, found in by_root { found.is_part_of(survey) }
 
       edit group = by_root.get(linked.find(end)) else continue  // A fixed end is in no group.
+      match measurement.value {
+        :distance(_) => group.has_distance = true
+        :bearing(_) => group.has_bearing = true
+        :direction(_, set) => {
+          group.has_direction = true
+          if is_idle[set] { continue }
+          if is_oriented[set] { group.has_bearing = true }
+        }
+      }
+
       if survey.points[other].is_fixed {
         _ = group.anchors.add(other)
         if not survey.points[other].position.is_pole() { group.has_anchor_off_axis = true }
-      }
-
-      match measurement.value {
-        :distance(_) => group.has_distance = true
-        :bearing(_) | :direction(_, _) => group.has_bearing = true
       }
     }
   }
@@ -100,13 +99,42 @@ fn groups(survey: Network) -> List<Group> {
   by_root.values()
 }
 
+// Returns whether each set has a sight between two fixed points, which holds its zero.
+fn oriented_sets(survey: Network) -> List<Bool> {
+  var is_oriented = List.filled(survey.sets.size, false)
+  for measurement in survey.measurements {
+    set = measurement.value.set() else continue
+    if survey.points[measurement.from].is_fixed and survey.points[measurement.to].is_fixed {
+      is_oriented[set] = true
+    }
+  }
+
+  is_oriented
+}
+
+fn links(survey: Network, is_idle: [Bool], is_oriented: [Bool]) -> graph.UnionFind {
+  var linked = graph.UnionFind(), first_targets = Map<Size, Size>()
+  for measurement in survey.measurements {
+    if survey.points[measurement.to].is_fixed { continue }
+    if measurement.value.set() is some(set) {
+      if is_idle[set] or is_oriented[set] { continue }
+      _ = linked.union(first_targets.get_or_insert(set, measurement.to), measurement.to)
+    }
+
+    if not survey.points[measurement.from].is_fixed {
+      _ = linked.union(measurement.from, measurement.to)
+    }
+  }
+
+  linked
+}
+
 // Returns a sentence for each way that the group can move, with the remedy.
 pub fn Group.explain(self, survey: Network) -> List<Text> {
   names = survey.names(@points)
-  if not @has_distance and not @has_bearing {
-    return [
-      "{names} is free to slide, since nothing is measured to it. Measure it, fix it or remove it.",
-    ]
+  if @points.size == 1 and @can_slide() {
+    cause = if @has_direction { "its directions hold nothing" } else { "nothing is measured to it" }
+    return ["{names} is free to slide, since {cause}. Measure it, fix it or remove it."]
   }
 
   var sentences = List<Text>()

@@ -1,3 +1,7 @@
+import random
+import ./ellipsoid { NorthEast }
+import ./equation { toward }
+import ./network { Measurement }
 import ./surveys { survey_of }
 
 fn explanation(lines: Str) -> List<Text> {
@@ -59,6 +63,37 @@ test "a long list of names is cut short" {
   expect freedoms(chain)[0] == "P0, P1, P2, P3, P4, P5, P6, P7, P8, P9 and 2 more can slide"
 }
 
+const angles = "direction A B 1 1; direction A C 2 1; direction B A 1 1; direction B C 2 1"
+
+test "directions hold neither a network's turn nor its scale" {
+  expect freedoms("{none_fixed}; {angles}")
+    == ["A, B and C can slide", "A, B and C can turn", "A, B and C can change scale"]
+  expect freedoms("{one_fixed}; {angles}")
+    == ["B and C can turn about A", "B and C can change scale about A"]
+  expect freedoms("{two_fixed}; {angles}").is_empty()
+}
+
+test "a sight between fixed points orients its own set and no other, and gives no scale" {
+  start = "{one_fixed}; point D 2 2 fixed; {angles}"
+  expect freedoms("{start}; direction A D 3 1") == ["B and C can change scale about A"]
+  expect freedoms("{start}; {sides}; direction A D 3 1").is_empty()
+  expect freedoms("{start}; {sides}; {each("direction A D 3 1 pm", "direction D A 3 1")}")
+    == ["B and C can turn about A"]
+}
+
+test "a set ties its targets together, even at a fixed station" {
+  fan = "{one_fixed}; direction A B 1 1; direction A C 2 1; distance A B 1 1; distance A C 1 1"
+  expect freedoms(fan) == ["B and C can turn about A"]
+  expect freedoms("{fan}; bearing A B 1 1").is_empty()
+}
+
+test "a set with one target ties nothing, however often it's read" {
+  lone = each("; direction D B 1 1", "; direction B D 1 1").repeat(each(1, 2))
+  expect freedoms("{one_fixed}; {sides}; point D 2 2 fixed{lone}") == ["B and C can turn about A"]
+  expect explanation("{one_fixed}; {sides}; {bearings}; point D 2 2{lone}")
+    == ["D is free to slide, since its directions hold nothing. Measure it, fix it or remove it."]
+}
+
 type Corner = Size where it < 7
 
 // The model spreads out from one free point at a time, and stops at the fixed ones.
@@ -113,4 +148,73 @@ test "the loose groups are those that a plain search finds" (
   }
 
   expect loose_groups(survey) == expected
+}
+
+// Returns the most that any measurement changes in a plane, as these points slide, and turn and
+// grow about `center`. A direction's change is taken from that of its set's first.
+fn largest_change(
+  survey: Network,
+  points: [Size],
+  center: Size,
+  slide: F64,
+  turn: F64,
+  growth: F64,
+) -> F64 {
+  places = List.filled_by(7, point => toward(F64(point * point * 37), 1.0 + F64(point).sqrt()))
+  moves = List.filled_by(7, point => {
+    if not points.has(point) { return toward(0.0, 0.0) }
+    arm = less(places[point], places[center])
+    NorthEast {
+      north: slide + growth * arm.north - turn * arm.east,
+      east: growth * arm.east + turn * arm.north,
+    }
+  })
+
+  var zeros = Map<Size, F64>(), largest = 0.0
+  for Measurement { from, to, value, .. } in survey.measurements {
+    (line, move) = (less(places[to], places[from]), less(moves[to], moves[from]))
+    swing = line.cross(move) / line.dot(line)
+    change = match value {
+      :distance(_) => line.dot(move)
+      :bearing(_) => swing
+      :direction(_, set) => swing - zeros.get_or_insert(set, swing)
+    }
+
+    largest = max(largest, change.abs())
+  }
+
+  largest
+}
+
+fn less(a: NorthEast, b: NorthEast) -> NorthEast {
+  NorthEast { north: a.north - b.north, east: a.east - b.east }
+}
+
+test "each freedom that's named changes no measurement" (seed: u32) {
+  var rng = random.new(seed), lines = ""
+  for index in 0..7 {
+    lines.add("point P{index} 0 {index} {if rng.chance(0.4) { "fixed" } else { "" }};")
+  }
+
+  for _ in 0..each(3, 6, 10) {
+    from = rng.below(4)
+    kind = ["distance", "bearing"].get(rng.below(8)) else "direction"
+    lines.add("{kind} P{from} P{(from + 1 + rng.below(6)) % 7} 1 1;")
+  }
+
+  survey = survey_of(lines)
+  for group in loose_groups(survey) {
+    center = group.anchors.keys().first() else 0
+    if group.can_slide() {
+      expect largest_change(survey, group.points, center, 1.0, 0.0, 0.0) < 1e-9
+    }
+
+    if group.can_turn() {
+      expect largest_change(survey, group.points, center, 0.0, 1.0, 0.0) < 1e-9
+    }
+
+    if group.can_scale() {
+      expect largest_change(survey, group.points, center, 0.0, 0.0, 1.0) < 1e-9
+    }
+  }
 }

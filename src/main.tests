@@ -704,3 +704,68 @@ test "a resection on the circle through its targets is refused" with scenarios {
     expect outcome.stderr.starts_with("adjust: refused: the measurements are too weak to place P.")
   })
 }
+
+test "directions don't stop a triangle from turning" with scenarios {
+  input = """
+    ellipsoid 6378137 1/298.257223563
+    point A 52.0000000 1.0000000 fixed
+    point P 52.00372 1.00219
+    point Q 51.99902 1.00336
+    direction A P 359:55:28.1 2
+    direction A Q 95:29:39.8 4
+    direction P A 359:55:33.6 2
+    direction P Q 331:18:36.5 2
+    direction Q A 286:29:48.5 4
+    direction Q P 342:18:38.3 2
+    distance A P 440.116 0.003
+    distance A Q 254.820 0.003
+    distance P Q 529.537 0.003
+    """
+
+  stderr = """
+    adjust: refused: the network has a datum defect, so many sets of coordinates fit equally well.
+      P and Q can turn about A. Add a bearing, or measurements to two fixed points.
+      A set of directions with just one target holds nothing, and a sight between fixed points only orients its own set.
+
+    """
+
+  expect_run(input, CommandResult { exit_code: 1, stderr })
+}
+
+test "a sight to a fixed point doesn't orient another set" with scenarios {
+  input = """
+    ellipsoid 6378137 1/298.257223563
+    point A 52.0000000 1.0000000 fixed
+    point B 52.0062912 1.0072804 fixed
+    point P 51.99878 1.00612
+    direction A B 0:31:58.5 2 1
+    direction A P 72:58:00.1 2 2
+    distance A P 441.545 0.003
+    """
+
+  stderr = """
+    adjust: refused: the network has a datum defect, so many sets of coordinates fit equally well.
+      P can turn about A. Add a bearing, or measurements to two fixed points.
+      A set of directions with just one target holds nothing, and a sight between fixed points only orients its own set.
+
+    """
+
+  expect_run(input, CommandResult { exit_code: 1, stderr })
+}
+
+test "a resection from two points isn't told that sighting back wouldn't help" with scenarios {
+  two =
+    "point A 0 0 fixed; point B 0 0.01 fixed; point P 0.01 0; direction P A 45 2; direction P B 0 2"
+  stderr = """
+    adjust: refused: the network has a datum defect, so many sets of coordinates fit equally well.
+      P can slide or turn against the rest, or change scale, for lack of independent measurements.
+      Add distances or bearings from other points, or more targets to a set.
+      A set of directions with just one target holds nothing, and a sight between fixed points only orients its own set.
+
+    """
+
+  with_tool(() => {
+    expect adjust_lines(two) == CommandResult { exit_code: 1, stderr }
+    expect adjust_lines("{two}; direction A P 0 2; direction A B 90 2").exit_code == 0
+  })
+}

@@ -49,6 +49,12 @@ pub fn Network.directions_by_set(self) -> List<List<Size>> {
   by_set
 }
 
+// Returns whether each set has just one target. Such a set holds nothing.
+pub fn Network.idle_sets(self) -> List<Bool> {
+  @directions_by_set()
+    .map(own => own.all(index => @measurements[index].to == @measurements[own[0]].to))
+}
+
 pub spec fn Network.has_free_point(self) -> Bool {
   any point in @points { not point.is_fixed }
 }

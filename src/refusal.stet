@@ -15,6 +15,8 @@ pub type Refusal =
 const datum_defect: Text =
   "the network has a datum defect, so many sets of coordinates fit equally well."
 
+const about_sets: Text = "A set of directions with just one target holds nothing, and a sight between fixed points only orients its own set."
+
 // Says what's wrong, and then what to do about it.
 pub fn Refusal.explain(self, survey: Network) -> List<Text> {
   claim if self is :no_geodesic(pair, :not_converged) {
@@ -26,7 +28,17 @@ pub fn Refusal.explain(self, survey: Network) -> List<Text> {
   }
 
   match self {
-    :loose_groups(groups) => [datum_defect] + groups.flat_map(group => group.explain(survey))
+    :loose_groups(groups) => {
+      var lines = [datum_defect] + groups.flat_map(group => group.explain(survey))
+      if groups.any(group => group.has_direction) { lines.push(about_sets) }
+      lines
+    }
+    :movable_points(points) if not survey.sets.is_empty() => [
+      datum_defect,
+      "{survey.names(points)} can slide or turn against the rest, or change scale, for lack of independent measurements.",
+      "Add distances or bearings from other points, or more targets to a set.",
+      about_sets,
+    ]
     :movable_points(points) => [
       datum_defect,
       "{survey.names(points)} can slide or turn against the rest, for lack of independent measurements.",
