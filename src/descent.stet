@@ -146,7 +146,7 @@ fn Terrain.new(
   var matrix = straight_matrix(survey, unknowns, here), variance = 0.0, least_noise = 0.0
   for index, measurement in survey.measurements {
     parts = unknowns.row(measurement, (0, 1), (2, 3))
-    if parts.is_empty() { continue }
+    if parts.is_empty() or unknowns.is_idle(measurement) { continue }
 
     // A curve counts by the gap that an ordinary round would leave. Otherwise, being a micrometer
     // off the arc of a precise measurement could make a hollow look like a ridge.

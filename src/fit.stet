@@ -322,6 +322,7 @@ pub fn weighted_row(
   from = (equation.from_slope.north / sigma, equation.from_slope.east / sigma)
   to = (equation.to_slope.north / sigma, equation.to_slope.east / sigma)
   var row = unknowns.row(measurement, from, to)
+  if unknowns.is_idle(measurement) { row.clear() }
   if measurement.value.set() is some(set) { row.push((unknowns.of_set(set), -1.0 / sigma)) }
   row
 }

@@ -1,7 +1,7 @@
 // How precisely a fit places its points and zeros, going by the measurements' stated uncertainties.
 import ./angle { Bearing, arcseconds_per_degree }
 import ./ellipsoid { NorthEast }
-import ./equation { toward }
+import ./equation { Equation, toward }
 import ./fit { Fit }
 import ./geodesic { Geodesic }
 import ./network { Measurement, Network }
@@ -89,12 +89,28 @@ pub fn assess(survey: Network, unknowns: Unknowns, settled: Fit) -> Precision fa
     }
   }
 
-  zeros = List.filled_by(survey.sets.size, set => {
-    zero = unknowns.of_set(set)
-    (covariance.get(zero, zero) + 3.0 * bends[zero] * bends[zero]).sqrt()
-  })
+  var zeros = List<F64>()
+  for set, directions in survey.directions_by_set() {
+    first = directions[0]
+    row = zero_row(unknowns, set, survey.measurements[first], settled.equations[first])
+    bend = row.sum(((unknown, slope)) => slope * bends[unknown])
+    zeros.push((variance(covariance, row) + 3.0 * bend * bend).sqrt())
+  }
 
   Precision { points, zeros, redundancies }
+}
+
+// How far a set's zero turns with each unknown, given any one of its directions.
+fn zero_row(
+  unknowns: Unknowns,
+  set: Size,
+  direction: Measurement,
+  equation: Equation,
+) -> List<(Size, F64)> {
+  own: List<(Size, F64)> = [(unknowns.of_set(set), 1.0)]
+  if not unknowns.is_idle(direction) { return own }
+  (from, to) = (equation.from_slope, equation.to_slope)
+  own + unknowns.row(direction, (from.north, from.east), (to.north, to.east))
 }
 
 fn from_covariance(north: F64, east: F64, cross: F64) -> Uncertainty {

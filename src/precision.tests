@@ -113,3 +113,11 @@ test "the redundancies add up to the number of spare measurements" (plan: Plan) 
     - survey.sets.size
   expect assessed(survey).redundancies.sum().is_near(F64(spare), 1e-6)
 }
+
+test "a lone direction holds nothing, however precise, and its zero is as uncertain as its line" {
+  loose = "point A 0 0 fixed; point B 0.008 0.004; distance A B 1000 0.5; bearing A B 30 100"
+  lone = "direction {each("A B", "B A")} 10 {each(1e-9, 1e-5, 0.01)}"
+  stated = assessed(survey_of("{loose}; {lone}"))
+  expect stated.points == assessed(survey_of(loose)).points
+  expect stated.zeros[0].is_near(100.0, 0.001) and stated.redundancies[2].abs() < 1e-12
+}

@@ -8,6 +8,7 @@ pub type Unknowns {
   pub readonly pattern: Frozen<Pattern>,
   free_points: List<Size>,
   numbers: List<(Size, Size)?>,  // For each point that's free, its north and east unknowns.
+  idle_sets: List<Bool>,
 }
 
 pub fn Unknowns.new(survey: Network) -> Unknowns {
@@ -38,7 +39,7 @@ pub fn Unknowns.new(survey: Network) -> Unknowns {
   }
 
   pattern = Pattern(first_zero + survey.sets.size, groups)
-  Unknowns { pattern: Frozen.of(pattern), free_points, numbers }
+  Unknowns { pattern: Frozen.of(pattern), free_points, numbers, idle_sets: survey.idle_sets() }
 }
 
 pub spec fn Unknowns.spares_fixed_points(self, survey: Network) -> Bool {
@@ -58,6 +59,12 @@ pub fn Unknowns.shift_of(self, point: Size, shifts: [F64]) -> NorthEast {
 }
 
 pub fn Unknowns.of_set(self, set: Size) -> Size { 2 * @free_points.size + set }
+
+// Whether this is a direction in a set with just one target. Such a set's unknown is how far its
+// zero turns against that line, so that not even its rounding reaches the points.
+pub fn Unknowns.is_idle(self, measurement: Measurement) -> Bool {
+  measurement.value.set() is some(set) and @idle_sets[set]
+}
 
 // Returns the most that these shifts move any point north, south, east or west.
 pub fn Unknowns.largest_move(self, shifts: [F64]) -> F64 {
