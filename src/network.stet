@@ -2,8 +2,8 @@
 import ./angle { Bearing }
 import ./ellipsoid { Ellipsoid, Position }
 
-// A standard deviation, in meters for a distance and in arcseconds otherwise. The range keeps
-// the weights, which are its inverse square, far from overflowing.
+// A stated standard deviation, in meters for a distance and in arcseconds otherwise. The range
+// keeps the weights, which are its inverse square, far from overflowing.
 pub type Sigma = F64 where 1e-9 <= it <= 1e9
 
 // A direction is read clockwise from its set's zero. `set` is a place in the network's list of
@@ -16,8 +16,9 @@ pub data DirectionSet { station: Size, name: Text }
 // The position of a point that isn't fixed is only rough.
 pub data Point { name: Text, position: Position, is_fixed: Bool }
 
-// `from` and `to` are places in the network's list of points.
-pub data Measurement { line_number: Int, from: Size, to: Size, value: Value, sigma: Sigma }
+// `from` and `to` are places in the network's list of points. One that stands for several can be
+// more precise than any that's stated.
+pub data Measurement { line_number: Int, from: Size, to: Size, value: Value, sigma: F64 }
   where from != to
 
 pub data Network {

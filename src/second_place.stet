@@ -4,10 +4,11 @@ import ./angle { arcseconds_per_degree }
 import ./crossing { Locus }
 import ./descent { Attempt }
 import ./ellipsoid { NorthEast, Position }
-import ./equation { Equation }
 import ./fit
 import ./geodesic
-import ./network { Measurement, Network, Point }
+import ./hold { Hold }
+import ./network { DirectionSet, Measurement, Network, Point }
+import ./sight { Sight }
 import ./unknowns { Unknowns }
 
 const max_added = 10.0  // To chi-square.
@@ -29,21 +30,22 @@ pub fn find_all(survey: Network, adjusted: Adjustment) -> List<SecondPlace> {
 
   claim every index in 1..result.size { result[index - 1].point < result[index].point }
 
+  is_idle = survey.idle_sets()
   var measured = List.filled(survey.points.size, List<Size>())
   for index, measurement in survey.measurements {
+    if measurement.value.set() is some(set) and is_idle[set] { continue }
     measured[measurement.from].push(index)
     measured[measurement.to].push(index)
   }
 
+  rest_of_sets = sight.to_other_targets(survey, adjusted.equations)
   var places = List<SecondPlace>()
   for index, point in survey.points {
     invariant every place in places { place.point < index }
 
     if point.is_fixed { continue }
-
-    // Points with directions aren't searched yet.
-    if measured[index].any(own => survey.measurements[own].value is :direction(_, _)) { continue }
-    if nearest(Lone(survey, adjusted, index, measured[index]), index) is some(place) {
+    own = measured[index].map(at => Sight(survey, adjusted.equations, at)) + rest_of_sets[index]
+    if nearest(Lone(survey, adjusted.positions, index, own), index) is some(place) {
       places.push(place)
     }
   }
@@ -55,28 +57,33 @@ pub fn find_all(survey: Network, adjusted: Adjustment) -> List<SecondPlace> {
 // and holds their other ends where they were adjusted.
 data Lone { survey: Network, adjusted: Attempt }
 
-fn Lone.new(whole: Network, adjusted: Adjustment, point: Size, measured: [Size]) -> Lone {
-  var points: List<Point> = [
-    Point { name: "", position: adjusted.positions[point], is_fixed: false },
-  ]
-  var measurements = List<Measurement>(), numbers = Map.of_pairs([(point, Size(0))])
-  for index in measured {
-    measurement = whole.measurements[index]
-    other = if measurement.from == point { measurement.to } else { measurement.from }
-    if not numbers.has(other) {
-      numbers[other] = points.size
-      points.push(Point { name: "", position: adjusted.positions[other], is_fixed: true })
+fn Lone.new(whole: Network, positions: [Position], point: Size, own: [Sight]) -> Lone {
+  var numbers = Map.of_pairs([(point, Size(0))]), set_numbers = Map<Size, Size>()
+  measurements = own.map(each_one => {
+    measurement = each_one.measurement
+    from = numbers.get_or_insert(measurement.from, numbers.size)
+    to = numbers.get_or_insert(measurement.to, numbers.size)
+    var value = measurement.value
+    if measurement.value is :direction(degrees, set) {
+      value = :direction(degrees, set_numbers.get_or_insert(set, set_numbers.size))
     }
 
-    measurements.push(Measurement {
-      ..measurement,
-      from: numbers[measurement.from],
-      to: numbers[measurement.to],
-    })
-  }
+    Measurement { ..measurement, from, to, value }
+  })
 
-  survey = Network { surface: whole.surface, points, measurements }
-  equations = measured.map(index => adjusted.equations[index])
+  points = numbers.map((index, _) => Point {
+    name: "",
+    position: positions[index],
+    is_fixed: index != point,
+  })
+
+  sets = set_numbers.map((set, _) => DirectionSet {
+    station: numbers[whole.sets[set].station],
+    name: "",
+  })
+
+  survey = Network { surface: whole.surface, points, measurements, sets }
+  equations = own.map(each_one => each_one.equation)
   misfit = descent.misfit_of(survey, equations)
   Lone {
     adjusted: Attempt { positions: points.map(each_one => each_one.position), equations, misfit },
@@ -127,25 +134,18 @@ fn Lone.bottom_from(self, unknowns: Unknowns, start: Position) -> Attempt? {
 
 // Returns the second crossings around which all the measurements might fit.
 fn Lone.second_crossings(self) -> List<Position> {
-  loci = List.filled_by(@survey.measurements.size, index => {
-    Locus(
-      @survey.surface,
-      @adjusted.positions,
-      @survey.measurements[index],
-      @adjusted.equations[index],
-      0,
-    )
-  })
+  holds = hold.all_in(@survey, @adjusted.equations)
+  loci = holds.map(each_one => each_one.locus(@survey.surface, @adjusted.positions))
 
   // A second place suits every measurement, so it's around a crossing of any two. If the point is
   // firm, there's room for just one hollow around each crossing of the sharpest two.
-  is_firm = @is_firm(loci)
-  chosen = @most_distinct(loci, if is_firm { 2 } else if loci.size <= 64 { 8 } else { 4 })
+  is_firm = @is_firm(holds, loci)
+  chosen = most_distinct(holds, loci, if is_firm { 2 } else if loci.size <= 64 { 8 } else { 4 })
 
   var crossings = List<Position>()
   for count, a in chosen {
     for b in chosen[..count] {
-      if not @is_distance(a) and not @is_distance(b) { continue }
+      if not holds[a].is_round() and not holds[b].is_round() { continue }
       var mapped: List<NorthEast?> = [crossing.second_crossing(loci[a], loci[b])]
 
       // Many measurements may only cross on average, and the adjusted values stand for that.
@@ -154,8 +154,10 @@ fn Lone.second_crossings(self) -> List<Position> {
       }
 
       near = mapped.filter_map(place => @survey.surface.unmapped(@adjusted.positions[0], try place))
-      for position in near + @far_crossings(a, b) + @far_crossings(b, a) {
-        if @might_fit_around(position, a, b) catch _ { false } { crossings.push(position) }
+      for position in near
+          + @far_crossings(holds[a], holds[b])
+          + @far_crossings(holds[b], holds[a]) {
+        if @might_fit_around(position, holds, a, b) catch _ { false } { crossings.push(position) }
       }
     }
   }
@@ -165,13 +167,14 @@ fn Lone.second_crossings(self) -> List<Position> {
 
 // There are none unless `b` is a bearing at the point, and `a` is a distance that's so long that
 // north turns by some degrees along it.
-fn Lone.far_crossings(self, a: Size, b: Size) -> List<Position> {
-  (distance, bearing) = (@survey.measurements[a], @survey.measurements[b])
+fn Lone.far_crossings(self, a: Hold, b: Hold) -> List<Position> {
+  (:distance(radius), :bearing(ray)) = (a, b) else return []
+  (distance, bearing) = (radius.measurement, ray.measurement)
   (:distance(meters), :bearing(degrees)) = (distance.value, bearing.value) else return []
   from_axis = @survey.surface.semi_major_axis * @adjusted.positions[0].latitude.to_radians().cos()
   if bearing.from != 0 or meters < 0.05 * from_axis { return [] }
 
-  line = @adjusted.equations[a].line
+  line = radius.equation.line
   (center, start) = if distance.to == 0 {
     (distance.from, line.start_bearing)
   } else {
@@ -182,17 +185,15 @@ fn Lone.far_crossings(self, a: Size, b: Size) -> List<Position> {
   circle.crossings(@survey.surface, start, @adjusted.positions[bearing.to], degrees)
 }
 
-fn Lone.is_distance(self, index: Size) -> Bool { @survey.measurements[index].value is :distance(_) }
-
 // Whether the measurements hold the point much more firmly, in every direction, than their curves
 // could push it at any gaps that a second place may have.
-fn Lone.is_firm(self, loci: [Locus]) -> Bool {
+fn Lone.is_firm(self, holds: [Hold], loci: [Locus]) -> Bool {
   var north = 0.0, east = 0.0, both = 0.0, push = 0.0
   for index, locus in loci {
     north += (locus.normal.north / locus.sigma).powi(2)
     east += (locus.normal.east / locus.sigma).powi(2)
     both += locus.normal.north * locus.normal.east / locus.sigma.powi(2)
-    curvature = max(locus.curvature.abs(), 1.0 / @adjusted.equations[index].line.length)
+    curvature = max(locus.curvature.abs(), 1.0 / holds[index].adjusted_gap().length)
     push += (curvature / locus.sigma).powi(2)
   }
 
@@ -200,13 +201,13 @@ fn Lone.is_firm(self, loci: [Locus]) -> Bool {
   weakest_hold > 4.0 * @max_gap() * push.sqrt()
 }
 
-// Picks up to `count` measurements: the most precise distance, and then each time the one that
+// Picks up to `count` holds: the most precise round one, and then each time the one that
 // crosses all the picked ones most sharply.
-fn Lone.most_distinct(self, loci: [Locus], count: Size) -> List<Size> {
+fn most_distinct(holds: [Hold], loci: [Locus], count: Size) -> List<Size> {
   var left = List.filled_by(loci.size, index => (Size(index), F64.infinity()))
   var chosen = List<Size>()
   var next =
-    left.filter(((index, _)) => @is_distance(index)).min_by(((index, _)) => loci[index].sigma)
+    left.filter(((index, _)) => holds[index].is_round()).min_by(((index, _)) => loci[index].sigma)
   while next is some((picked, _)) and chosen.size < count {
     chosen.push(picked)
     left.retain(((index, _)) => index != picked)
@@ -221,38 +222,27 @@ fn Lone.most_distinct(self, loci: [Locus], count: Size) -> List<Size> {
 }
 
 // Most crossings are hopeless, and this rules those out from a few geodesics.
-fn Lone.might_fit_around(self, position: Position, a: Size, b: Size) -> Bool
+fn Lone.might_fit_around(self, position: Position, holds: [Hold], a: Size, b: Size) -> Bool
     fails geodesic.Failure {
   // `reach` is about how far from here both of the crossing measurements still fit, and then some.
   var slopes = List<NorthEast>(), width = 0.0
-  for index in [a, b] {
-    equation = @equation_at(position, index)
-    measurement = @survey.measurements[index]
-    is_behind = not @is_distance(index) and equation.residual.abs() > 90.0 * arcseconds_per_degree
+  for crossed in [holds[a], holds[b]] {
+    gap = crossed.gap_at(@survey.surface, @adjusted.positions, position)
+    is_behind = crossed is not :distance(_) and gap.residual.abs() > 90.0 * arcseconds_per_degree
     if is_behind { return false }
-    slope = equation.slope_of(measurement, 0)
-    width += (equation.residual.abs() + @max_gap() * measurement.sigma) / slope.size()
-    slopes.push(slope)
+    width += (gap.residual.abs() + @max_gap() * crossed.sigma()) / gap.slope.size()
+    slopes.push(gap.slope)
   }
 
   reach = 2.0 * width * slopes[0].size() * slopes[1].size() / slopes[0].cross(slopes[1]).abs()
-  for index, measurement in @survey.measurements {
-    equation = @equation_at(position, index)
+  for other in holds {
+    gap = other.gap_at(@survey.surface, @adjusted.positions, position)
 
     // It could point any way.
-    if not @is_distance(index) and equation.line.length < 2.0 * reach { continue }
-    leeway = reach * equation.slope_of(measurement, 0).size() + @max_gap() * measurement.sigma
-    if equation.residual.abs() > leeway { return false }
+    if other is not :distance(_) and gap.length < 2.0 * reach { continue }
+    leeway = reach * gap.slope.size() + @max_gap() * other.sigma()
+    if gap.residual.abs() > leeway { return false }
   }
 
   true
-}
-
-fn Lone.equation_at(self, position: Position, index: Size) -> Equation fails geodesic.Failure {
-  Measurement { from, to, value, .. } = @survey.measurements[index]
-  if from == 0 {
-    Equation(@survey.surface, value, position, @adjusted.positions[to])
-  } else {
-    Equation(@survey.surface, value, @adjusted.positions[from], position)
-  }
 }

@@ -182,3 +182,28 @@ test "bearings alone, and points that can only flip together, get no second plac
     )
   ).is_empty()
 }
+
+test "a direction to the point crosses a distance again, if its set has another target" {
+  points = "point P 52.0011 1.0047; point A 52 1 fixed; point B 51.9919114 1.0043682 fixed"
+    + "; point C 52.01 1.0043682 fixed; distance A P 343.628 0.003"
+
+  survey = survey_of("{points}; direction B P 11:14:08 3; direction B C 10 3")
+  adjusted = adjust(survey)
+  [place] = find_all(survey, adjusted)[..] else panic("there's one")
+  expect_as_stated(survey, adjusted, place)
+  expect chord(grs80, place.position, at(51.998_797_930, 1.004_608_828)) < 0.001
+}
+
+// From C, the two places are 11 arcseconds apart. A zero that stayed put would add over 100.
+test "a set's zero is fitted afresh at the second place, so only its other targets can rule it out" {
+  mirrored = "point P 0.00003 0.005; point A 0 0 fixed; point B 0 0.01 fixed; point C 0 1.1 fixed"
+    + "; distance A P 556.6073 0.00001; distance B P 556.6073 0.00001; direction C P 0:00:05.6 1"
+
+  (backsight, added) = each(("", 0.0), ("direction C A 0 5", 4.83))
+  survey = survey_of("{mirrored}; {backsight}")
+  adjusted = adjust(survey)
+  [place] = find_all(survey, adjusted)[..] else panic("there's one")
+  expect_as_stated(survey, adjusted, place)
+  expect place.added.is_near(added, 0.02)
+  expect places_in(survey_of("{mirrored}; direction C A 0 2")).is_empty()
+}
