@@ -55,6 +55,31 @@ pub fn Locus.new(
   }
 }
 
+// The circle through two targets, from one arc of which `fore` is seen at the measured angle from
+// `back`. Both are directions of one set at the point, and `sigma` is the angle's, in arcseconds.
+pub fn Locus.of_angle(back: Equation, fore: Equation, sigma: F64) -> Locus {
+  // Each target is put where its direction turns as fast on the map as it does on the ground.
+  a = toward(back.line.start_bearing, back.line.reduced_length / back.line.scale)
+  b = toward(fore.line.start_bearing, fore.line.reduced_length / fore.line.scale)
+  degrees = fore.line.start_bearing
+    - back.line.start_bearing
+    + (fore.residual - back.residual) / arcseconds_per_degree
+  (sin, cos) = (degrees.to_radians().sin(), degrees.to_radians().cos())
+
+  // This multiplies out cos (a - x) × (b - x) = sin (a - x) · (b - x).
+  slope = NorthEast {
+    north: cos * (a.east - b.east) + sin * (a.north + b.north),
+    east: cos * (b.north - a.north) + sin * (a.east + b.east),
+  }
+
+  Locus {
+    normal: NorthEast { north: slope.north / slope.size(), east: slope.east / slope.size() },
+    curvature: -2.0 * sin / slope.size(),
+    offset: (sin * a.dot(b) - cos * a.cross(b)) / slope.size(),
+    sigma: sigma / fore.from_slope.minus(back.from_slope).size(),
+  }
+}
+
 // The locus of the adjusted value.
 pub fn Locus.through_center(self) -> Locus { Locus { ..self, offset: 0.0 } }
 

@@ -163,7 +163,7 @@ fn largest_change(
   places = List.filled_by(7, point => toward(F64(point * point * 37), 1.0 + F64(point).sqrt()))
   moves = List.filled_by(7, point => {
     if not points.has(point) { return toward(0.0, 0.0) }
-    arm = less(places[point], places[center])
+    arm = places[point].minus(places[center])
     NorthEast {
       north: slide + growth * arm.north - turn * arm.east,
       east: growth * arm.east + turn * arm.north,
@@ -172,7 +172,7 @@ fn largest_change(
 
   var zeros = Map<Size, F64>(), largest = 0.0
   for Measurement { from, to, value, .. } in survey.measurements {
-    (line, move) = (less(places[to], places[from]), less(moves[to], moves[from]))
+    (line, move) = (places[to].minus(places[from]), moves[to].minus(moves[from]))
     swing = line.cross(move) / line.dot(line)
     change = match value {
       :distance(_) => line.dot(move)
@@ -184,10 +184,6 @@ fn largest_change(
   }
 
   largest
-}
-
-fn less(a: NorthEast, b: NorthEast) -> NorthEast {
-  NorthEast { north: a.north - b.north, east: a.east - b.east }
 }
 
 test "each freedom that's named changes no measurement" (seed: u32) {

@@ -31,6 +31,10 @@ pub data NorthEast { north: F64, east: F64 }
 
 pub fn NorthEast.size(self) -> F64 { @north.hypot(@east) }
 
+pub fn NorthEast.minus(self, other: NorthEast) -> NorthEast {
+  NorthEast { north: @north - other.north, east: @east - other.east }
+}
+
 pub fn NorthEast.dot(self, other: NorthEast) -> F64 { @north * other.north + @east * other.east }
 
 pub fn NorthEast.cross(self, other: NorthEast) -> F64 { @north * other.east - @east * other.north }

@@ -7,7 +7,11 @@ import ./geodesic
 import ./network { Measurement, Network }
 import ./sight { Sight }
 
-pub type Hold = distance(Sight) | bearing(Sight)
+// A large set has too many pairs to try, so each target is paired with this many more precise ones.
+const max_partners = 3
+
+// An angle is two directions of one set at the point.
+pub type Hold = distance(Sight) | bearing(Sight) | angle(back: Sight, fore: Sight)
 
 // Every set has to have two targets.
 pub fn all_in(survey: Network, equations: [Equation]) -> List<Hold> {
@@ -22,10 +26,27 @@ pub fn all_in(survey: Network, equations: [Equation]) -> List<Hold> {
 
   for set, indexes in survey.directions_by_set() {
     directions = indexes.map(index => Sight(survey, equations, index))
-    if survey.sets[set].station != 0 { holds.push(:bearing(as_bearing(directions))) }
+    if survey.sets[set].station == 0 {
+      holds.append(as_angles(directions))
+    } else {
+      holds.push(:bearing(as_bearing(directions)))
+    }
   }
 
   holds
+}
+
+fn as_angles(directions: [Sight]) -> List<Hold> {
+  targets = sight.by_target(directions).sorted_by(direction => direction.measurement.sigma)
+  var angles = List<Hold>()
+  for count, fore in targets {
+    for back in targets[..count].last_items(max_partners) {
+      // Two targets in one place make no arc.
+      if back.equation.from_slope != fore.equation.from_slope { angles.push(:angle(back, fore)) }
+    }
+  }
+
+  angles
 }
 
 // Returns the bearing to the point that a set gives, once its other targets have oriented it.
@@ -44,9 +65,21 @@ fn as_bearing(directions: [Sight]) -> Sight {
 // Two holds only cross for a second time nearby if one of them is round.
 pub fn Hold.is_round(self) -> Bool { self is not :bearing(_) }
 
+// Whether both holds end at one of the other points, which is then one of their two crossings.
+pub fn Hold.shares_end(self, other: Hold) -> Bool { @ends().any(end => other.ends().has(end)) }
+
+fn Hold.ends(self) -> List<Size> {
+  match self {
+    :distance(_) => []
+    :bearing(only) => [max(only.measurement.from, only.measurement.to)]
+    :angle(back, fore) => [back.measurement.to, fore.measurement.to]
+  }
+}
+
 pub fn Hold.sigma(self) -> F64 {
   match self {
     :distance(only) | :bearing(only) => only.measurement.sigma
+    :angle(back, fore) => back.measurement.sigma.hypot(fore.measurement.sigma)
   }
 }
 
@@ -54,6 +87,7 @@ pub fn Hold.locus(self, surface: Ellipsoid, positions: [Position]) -> Locus {
   match self {
     :distance(only) | :bearing(only) =>
       Locus(surface, positions, only.measurement, only.equation, 0)
+    :angle(back, fore) => Locus.of_angle(back.equation, fore.equation, @sigma())
   }
 }
 
@@ -67,6 +101,7 @@ pub data Gap {
 pub fn Hold.adjusted_gap(self) -> Gap {
   match self {
     :distance(only) | :bearing(only) => gap_of(only)
+    :angle(back, fore) => gap_between(back, fore)
   }
 }
 
@@ -75,6 +110,8 @@ pub fn Hold.gap_at(self, surface: Ellipsoid, positions: [Position], place: Posit
     fails geodesic.Failure {
   match self {
     :distance(only) | :bearing(only) => gap_of(moved(only, surface, positions, place))
+    :angle(back, fore) =>
+      gap_between(moved(back, surface, positions, place), moved(fore, surface, positions, place))
   }
 }
 
@@ -83,6 +120,16 @@ fn gap_of(own: Sight) -> Gap {
     residual: own.equation.residual,
     slope: own.equation.slope_of(own.measurement, 0),
     length: own.equation.line.length,
+  }
+}
+
+fn gap_between(back: Sight, fore: Sight) -> Gap {
+  (first, second) = (gap_of(back), gap_of(fore))
+  degrees = angle.within_half_turn((second.residual - first.residual) / arcseconds_per_degree)
+  Gap {
+    residual: degrees * arcseconds_per_degree,
+    slope: second.slope.minus(first.slope),
+    length: 1.0 / (1.0 / first.length + 1.0 / second.length),
   }
 }
 

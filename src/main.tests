@@ -769,3 +769,55 @@ test "a resection from two points isn't told that sighting back wouldn't help" w
     expect adjust_lines("{two}; direction A P 0 2; direction A B 90 2").exit_code == 0
   })
 }
+
+test "an angle's arc crosses a distance again" with scenarios {
+  input = """
+    ellipsoid 6378137 1/298.257223563
+    point A 52.0000000 1.0000000 fixed
+    point B 52.0000000 1.0043682 fixed
+    point P 52.00390 1.00190
+    direction P A 56:40:59.7 2
+    direction P B 18:35:56.2 2
+    distance P A 452.837 0.003
+    """
+
+  stdout = """
+    Ellipsoid        semi-major axis 6378137 m, flattening 1/298.257223563
+    Points           2 fixed, 1 adjusted
+    Measurements     3, with 0 to spare
+    Settled after    3 rounds
+    Chi-square test  not possible, so a mistake in a measurement wouldn't show
+    Outliers         none
+    Uncertainties    from those stated for the measurements
+    Second places    P
+
+    Coordinates in degrees, with standard deviations and error ellipses in meters
+    point      latitude    longitude   north    east   major   minor  axis
+    A      52.000000000  1.000000000   fixed
+    B      52.000000000  1.004368200   fixed
+    P      52.003898463  1.001893162  0.0076  0.0266  0.0275  0.0029   105
+
+    Second places in degrees, with meters away and what each adds to chi-square
+    point      latitude    longitude     away  adds
+    P      52.002066608  1.005680412  330.437  0.00
+
+    Sets of directions, with the true bearing of each zero and its standard deviation
+    station  set          zero  deviation
+    P        -    140:00:08.53     11.27"
+
+    Residuals, measured minus computed, and scores in standard deviations of the residual
+    line  kind       from  to     measured     computed  residual  score
+    5     direction  P     A   56:40:59.70  56:40:59.70     0.00"      -  unchecked
+    6     direction  P     B   18:35:56.20  18:35:56.20     0.00"      -  unchecked
+    7     distance   P     A      452.8370     452.8370   0.0000m      -  unchecked
+
+    """
+
+  stderr = """
+    adjust: warning: the measurements allow a second place for P.
+      Check the rough positions, or add a measurement.
+
+    """
+
+  expect_run(input, CommandResult { stdout, stderr })
+}

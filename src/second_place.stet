@@ -146,6 +146,7 @@ fn Lone.second_crossings(self) -> List<Position> {
   for count, a in chosen {
     for b in chosen[..count] {
       if not holds[a].is_round() and not holds[b].is_round() { continue }
+      if is_firm and holds[a].shares_end(holds[b]) { continue }
       var mapped: List<NorthEast?> = [crossing.second_crossing(loci[a], loci[b])]
 
       // Many measurements may only cross on average, and the adjusted values stand for that.

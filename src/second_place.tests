@@ -4,7 +4,7 @@ import ./angle { Bearing }
 import ./equation { toward }
 import ./helpers { at, chord, grs80 }
 import ./network { Value }
-import ./surveys { Site, misfit, survey_of }
+import ./surveys { Site, add_set, misfit, survey_of }
 
 fn places_in(survey: Network) -> List<SecondPlace> { find_all(survey, adjust(survey)) }
 
@@ -64,22 +64,21 @@ fn one_point(site: Site, count: Size, width: F64, edit rng: random.Rng) -> Netwo
   Network { surface: grs80, points, measurements }
 }
 
-// The model knows nothing of crossings. It runs the whole fit again, from rough positions all round
-// the first distance, and returns how far off the nearest other answer is that fits about as well.
-fn nearest_by_refitting(survey: Network, adjusted: Adjustment) -> F64? {
-  :distance(meters) = survey.measurements[0].value else panic("the first one is a distance")
-  var moved = copy survey, aways = List<F64>()
-  for turn in 0..8 {
-    moved.points[0].position =
-      grs80.moved(survey.points[1].position, toward(45.0 * F64(turn), meters))
+// The model knows nothing of crossings. It runs the whole fit again from each start. No other
+// answer that fits about as well may be nearer than the place that's given.
+fn expect_as_refitting_finds(survey: Network, adjusted: Adjustment, starts: [Position]) {
+  told = find_all(survey, adjusted).first()
+  if told is some(place) { expect_as_stated(survey, adjusted, place) }
+
+  var moved = copy survey
+  for start in starts {
+    moved.points[0].position = start
     positions = fit.settle(moved, Unknowns(moved)).positions catch _ { continue }
     away = geodesic.length(grs80, adjusted.positions[0], positions[0])
     if away > 0.01 and misfit(survey, positions) < adjusted.agreement.chi_square + 10.0 {
-      aways.push(away)
+      expect told is some(place) and place.away < away + 0.002
     }
   }
-
-  aways.min()
 }
 
 test "a point is told of any other answer that the fit can find, and of nothing false" (
@@ -89,11 +88,12 @@ test "a point is told of any other answer that the fit can find, and of nothing 
   var rng = random.new(seed)
   survey = one_point(site, each(2, 3, 5, 12), each(0.0, 1e-4, 1.0), edit rng)
   adjusted = adjust(survey) catch _ { return }
-  told = find_all(survey, adjusted).first()
-  if told is some(place) { expect_as_stated(survey, adjusted, place) }
-  if nearest_by_refitting(survey, adjusted) is some(away) {
-    expect told is some(place) and place.away < away + 0.002
-  }
+  :distance(meters) = survey.measurements[0].value else panic("the first one is a distance")
+  starts = List.filled_by(
+    8,
+    turn => grs80.moved(survey.points[1].position, toward(45.0 * F64(turn), meters)),
+  )
+  expect_as_refitting_finds(survey, adjusted, starts)
 }
 
 test "a place that fits far better counts" {
@@ -206,4 +206,88 @@ test "a set's zero is fitted afresh at the second place, so only its other targe
   expect_as_stated(survey, adjusted, place)
   expect place.added.is_near(added, 0.02)
   expect places_in(survey_of("{mirrored}; direction C A 0 2")).is_empty()
+}
+
+// What the first point has: how many targets each set that's read there has, how many sets sight
+// it, and how many distances and bearings.
+table Mix               | angles: [Int; 2] | sightings: Int | distances: Int | bearings: Int {
+  arc_and_distance      | [2, 0]           | 0              | 1              | 0
+  arc_and_bearing       | [2, 0]           | 0              | 0              | 1
+  arc_and_sighting      | [2, 1]           | 1              | 0              | 0
+  two_arcs              | [2, 2]           | 0              | 0              | 0
+  sighting_and_distance | [0, 0]           | 1              | 1              | 0
+  resection             | [3, 0]           | 0              | 0              | 0
+  everything            | [4, 2]           | 1              | 1              | 0
+}
+
+// The first point is free, and is measured with some of five fixed ones, to a `share` of a radian
+// or of the spacing.
+fn with_sets(site: Site, mix: Mix, share: F64, edit rng: random.Rng) -> Network {
+  truth = List.filled_by(
+    6,
+    _ => grs80.moved(site.center, toward(360.0 * rng.float(), site.spacing * rng.normal())),
+  )
+  points = List.filled_by(6, index => Point {
+    name: "P{index}",
+    position: truth[index],
+    is_fixed: index > 0,
+  })
+
+  var survey = Network { surface: grs80, points, measurements: [] }
+  seconds = share.to_degrees() * 3600.0
+  for count in mix.angles {
+    targets = List.filled_by(count, _ => Size(1 + rng.below(5)))
+    if count > 0 {
+      add_set(edit survey, truth, 0, targets, seconds, 1.0, edit rng)
+    }
+  }
+
+  for _ in 0..mix.sightings {
+    station = Size(1 + rng.below(3))
+    add_set(edit survey, truth, station, [station + 1, 0, station + 2], seconds, 1.0, edit rng)
+  }
+
+  for count in 0..mix.distances + mix.bearings {
+    station = Size(1 + rng.below(5))
+    (from, to) = if rng.chance(0.5) { (Size(0), station) } else { (station, Size(0)) }
+    line = geodesic.between(grs80, truth[from], truth[to])
+    (value, sigma) = if count < mix.distances {
+      (Value.distance(line.length * (1.0 + share * rng.normal())), share * line.length)
+    } else {
+      (Value.bearing(angle.turned(line.start_bearing, share.to_degrees() * rng.normal())), seconds)
+    }
+
+    survey.measurements.push(Measurement { line_number: 1, from, to, value, sigma })
+  }
+
+  survey
+}
+
+test "a point with directions is told of any other answer that the fit can find, and of nothing false" {
+  (mix, share) = (each(Mix.all), each(1e-5, 3e-3))
+  for seed in 0..15 {
+    // On a continent, the fit also finds answers on the far side of the globe, which aren't looked
+    // for.
+    site = [Site.town, Site.date_line, Site.pole][seed % 3]
+    var rng = random.new(seed)
+    survey = with_sets(site, mix, share, edit rng)
+    adjusted = adjust(survey) catch _ { continue }
+    starts = List.filled_by(20, count => {
+      grs80.moved(
+        survey.points[1 + count / 4].position,
+        toward(90.0 * F64(count), 0.3 * site.spacing),
+      )
+    })
+
+    expect_as_refitting_finds(survey, adjusted, starts)
+  }
+}
+
+test "a sight to another name for the same target hides no second place" {
+  points =
+    "point P 52.0039 1.0019; point A 52 1 fixed; point Twin 52 1 fixed; point B 52 1.0043682 fixed"
+  readings = "direction P A 56:40:59.7 2; direction P Twin 56:40:59.7 2; direction P B 18:35:56.2 2"
+  [place] = places_in(survey_of("{points}; {readings}; distance P A 452.837 0.003"))[..]
+    else panic("there's one")
+  expect place.away.is_near(330.437, 0.001)
 }
