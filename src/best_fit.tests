@@ -3,12 +3,14 @@
 import random
 import ./adjustment { Adjustment, adjust }
 import ./angle { Bearing }
+import ./descent
 import ./ellipsoid { NorthEast, Position }
 import ./equation { toward }
 import ./geodesic
 import ./helpers { at, chord, grs80 }
 import ./network { Measurement, Network, Point, Value }
-import ./surveys { Site, gaps, misfit, survey_of }
+import ./surveys { Site, add_set, gaps, misfit, seconds_between, survey_of, zero_of }
+import ./unknowns { Unknowns }
 
 // Five points lie along a line, and the first two are fixed. A layout's `width` is how far they
 // stray from it, as a share of their spacing.
@@ -179,7 +181,7 @@ fn expect_best(survey: Network, adjusted: Adjustment) {
     }
   }
 
-  spare = survey.measurements.size - motions.size
+  spare = survey.measurements.size - motions.size - survey.sets.size
   enlargement = if adjusted.agreement.verdict() is :failed {
     (least / F64(spare)).sqrt()
   } else {
@@ -196,6 +198,36 @@ fn expect_best(survey: Network, adjusted: Adjustment) {
       expect reported.is_near(expected, 0.001 * expected)
     }
   }
+
+  for set, zero in adjusted.zeros {
+    expect seconds_between(zero.bearing, zero_of(survey, adjusted.positions, set)).abs() < 1e-6
+    expected = enlargement * zero_deviation(survey, adjusted.positions, set, motions, bent)
+    expect zero.deviation.is_near(expected, 0.001 * expected)
+  }
+}
+
+// A zero is uncertain by its own readings, and by how it turns with each standard motion.
+fn zero_deviation(
+  survey: Network,
+  positions: [Position],
+  set: Size,
+  motions: [List<F64>],
+  bent: [F64],
+) -> F64 {
+  (step, here) = (0.2, zero_of(survey, positions, set))
+  own = survey.measurements.filter(measurement => measurement.value.set() == set)
+  var variance = 1.0 / own.sum(measurement => measurement.sigma.powi(-2))
+  var bias = seconds_between(zero_of(survey, after(survey, positions, bent, 1.0), set), here)
+  for motion in motions {
+    turns = [step, -step].map(amount => {
+      seconds_between(zero_of(survey, after(survey, positions, motion, amount), set), here)
+    })
+
+    variance += ((turns[0] - turns[1]) / (2.0 * step)).powi(2)
+    bias += turns.sum() / (2.0 * step * step)
+  }
+
+  (variance + 3.0 * bias * bias).sqrt()
 }
 
 test "however hard the network, coordinates that are given fit better than any nearby" (seed: u32) {
@@ -208,6 +240,37 @@ test "however hard the network, coordinates that are given fit better than any n
   })
 
   expect_best(survey, adjust(survey) catch _ { return })
+}
+
+// The same layouts, with a set at every point in place of the bearings.
+fn with_sets(trial: Trial) -> (Network, List<Position>) {
+  (plain, truth) = surveyed(trial)
+  var survey = plain, rng = random.new(trial.seed)
+  survey.measurements.retain(measurement => measurement.value is :distance(_))
+  for station in 0..5 {
+    targets = List.filled_by(4, count => Size((station + 1 + count) % 5))
+    seconds = 20.0 / trial.site.spacing * trial.weights.range.pow(rng.float())
+    add_set(edit survey, truth, station, targets, seconds, 1.0, edit rng)
+  }
+
+  (survey, truth)
+}
+
+test "hard networks of directions are solved, with the model's uncertainties" {
+  (layout, weights) = (each(Layout.all), each(Weights.all))
+  for seed in 0..8 {
+    (survey, truth) = with_sets(Trial {
+      site: Site.all[seed % Site.all.size],
+      layout,
+      weights,
+      start: :good,
+      seed: u32(seed),
+    })
+
+    adjusted = adjust(survey)
+    expect is_solved(survey, adjusted, truth)
+    expect_best(survey, adjusted)
+  }
 }
 
 // This ends with a bearing 3 arcseconds short of half a turn out, which a nudge takes past that.
@@ -281,6 +344,26 @@ test "a point doesn't stay between two better fits, in any order of its lines" {
 
   expect adjusted.positions[2].latitude.abs().is_near(latitude, 0.5e-9)
   expect adjusted.agreement.chi_square.is_near(chi_square, 0.005)
+}
+
+// Each set holds P as firmly as the two bearings of 2400 arcseconds above do.
+test "nor does a point that directions hold there" {
+  readings = each(
+    "direction A B 17 1200; direction A P 17 1200",
+    "direction P A 300 2400; direction P B 120 2400",
+  )
+
+  survey = survey_of(
+    "point A 0 0 fixed; point B 0 0.000449157642 fixed; point P 0 0.000224578821"
+      + "; distance A P 25.002 0.002; distance B P 25.002 0.002; {readings}"
+  )
+
+  // The rounds may slide off by themselves, so the way down is tried alone too.
+  ridge = survey.points.map(point => point.position)
+  below = descent.below_ridge(survey, Unknowns(survey), ridge) else panic("it's a ridge")
+  for positions in [below, adjust(survey).positions] {
+    expect positions[2].latitude.abs().is_near(0.000_001_829, 0.5e-9)
+  }
 }
 
 // `count` free points lie in a row between two fixed ones, and each leg is measured `sigma` too
@@ -509,4 +592,18 @@ test "the bends of bearings and of distances add up as the model's do" {
   )
 
   expect_best(survey, adjust(survey))
+}
+
+// Q is on a long arc round P, and B sights it along that arc, so B's zero mostly turns by the bend.
+test "a zero's deviation allows for the bends too" {
+  survey = survey_of(
+    "point P 0 0 fixed; point Q 0.009 0; point B 0.009043695 0.01 fixed"
+      + "; distance P Q 1000 0.002; bearing P Q 0 1000; direction B Q 0 1"
+      + each("", "; point R 0 0.01; direction B R 270 1; distance B R 1000 0.01")
+  )
+
+  // The bend gives 3.77 arcseconds, the reading 1 and the distance 0.37.
+  adjusted = adjust(survey)
+  expect adjusted.zeros[0].deviation.is_near(3.92, 0.005)
+  expect_best(survey, adjusted)
 }

@@ -3,7 +3,8 @@
 
 The measurements come from Vincenty's published series, which the program doesn't use. The network is
 a grid across the date line, with one station that also sights every other point. The grid's side
-is 100 points, or the first argument.
+is 100 points, or the first argument. It's surveyed twice: with bearings, and with a set of directions
+at each station in their place.
 """
 import math
 import os
@@ -43,8 +44,8 @@ def wrapped(longitude):
     return (longitude + 180) % 360 - 180
 
 
-def survey(side):
-    """Returns the network's lines, and each point's true position."""
+def survey(side, kind):
+    """Returns the network's lines, and each point's true position and zero."""
     rng = random.Random(1)
     truth = {
         f"{row}_{column}": (50 + row * 0.02, wrapped(179.5 + column * 0.03))
@@ -60,11 +61,14 @@ def survey(side):
             rough = latitude + rng.gauss(0, 3e-4), wrapped(longitude + rng.gauss(0, 3e-4))
             lines.append(f"point {name} {rough[0]} {rough[1]}")
 
+    zero_rng = random.Random(2)
+    zeros = {name: zero_rng.uniform(0, 360) if kind == "direction" else 0 for name in truth}
+
     def measure(start, end, meters, seconds):
         distance, bearing = vincenty(truth[start], truth[end])
-        bearing = (bearing + rng.gauss(0, seconds) / 3600) % 360
+        bearing = (bearing - zeros[start] + rng.gauss(0, seconds) / 3600) % 360
         lines.append(f"distance {start} {end} {distance + rng.gauss(0, meters)} {meters}")
-        lines.append(f"bearing {start} {end} {bearing} {seconds}")
+        lines.append(f"{kind} {start} {end} {bearing} {seconds}")
 
     for row in range(side):
         for column in range(side):
@@ -74,17 +78,17 @@ def survey(side):
                     measure(name, other, 0.005, 1)
             if name != "1_1":
                 measure("1_1", name, 0.1, 5)
-    return lines, truth
+    return lines, truth, zeros
 
 
-def main():
-    lines, truth = survey(int(sys.argv[1]) if len(sys.argv) > 1 else 100)
-    with open("grid.txt", "w") as file:
+def check(kind):
+    lines, truth, zeros = survey(int(sys.argv[1]) if len(sys.argv) > 1 else 100, kind)
+    with open(f"{kind}.txt", "w") as file:
         file.write("\n".join(lines))
-    run = subprocess.run([os.environ["PROGRAM"], "grid.txt"], capture_output=True, text=True)
+    run = subprocess.run([os.environ["PROGRAM"], f"{kind}.txt"], capture_output=True, text=True)
     assert run.returncode == 0, run.stderr
 
-    summary, coordinates, residuals = (part.splitlines() for part in run.stdout.split("\n\n"))
+    summary, coordinates, *sets, residuals = (part.splitlines() for part in run.stdout.split("\n\n"))
     unit_error = float(next(line for line in summary if "unit error" in line).split()[-1])
     assert abs(unit_error - 1) <= 0.01, unit_error
     assert len(coordinates) - 2 == len(truth)
@@ -98,5 +102,14 @@ def main():
         allowed = 1e-6 if uncertainty == ["fixed"] else 5 * float(uncertainty[2])
         assert math.hypot(north, east) <= allowed, row
 
+    assert len(sets) == (kind == "direction")
+    for table in sets:
+        assert len(table) - 2 == len(truth) - 1  # The last corner sights nothing.
+        for row in table[2:]:
+            name, _, zero, deviation = row.split()
+            degrees = sum(float(part) / 60**place for place, part in enumerate(zero.split(":")))
+            assert abs(wrapped(degrees - zeros[name])) * 3600 <= 5 * float(deviation[:-1]), row
 
-main()
+
+check("bearing")
+check("direction")

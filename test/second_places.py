@@ -45,8 +45,29 @@ def check(stations, latitudes, repeats=1):
         assert abs(float(away) - 2 * RADIUS * math.radians(float(latitude))) < 0.001, second
 
 
+def check_one_set(count):
+    """One set sights every point, up the prime meridian, and each distance crosses that twice."""
+    lines = [f"ellipsoid {RADIUS} 0", "point A -0.02 0 fixed", "point B 0.02 0 fixed"]
+    lines += ["point S 0 0.005 fixed", "direction A B 40 2"]
+    latitudes = [RNG.uniform(0.001, 0.01) for _ in range(count)]
+    for point, latitude in enumerate(latitudes):
+        lines += [f"point P{point} {latitude} 0.00001", f"direction A P{point} 40 2"]
+        lines.append(f"distance S P{point} {distance(0.005, latitude)} 0.005")
+
+    run = subprocess.run(
+        [os.environ["PROGRAM"]], input="\n".join(lines), capture_output=True, text=True, timeout=60
+    )
+    assert run.returncode == 0, run.stderr
+
+    seconds = run.stdout.split("\n\n")[2].splitlines()[2:]
+    assert len(seconds) == count
+    for latitude, second in zip(latitudes, seconds):
+        assert abs(float(second.split()[1]) + latitude) < 1e-9 and second.endswith(" 0.00"), second
+
+
 many_stations = [RNG.choice([-1, 1]) * RNG.uniform(0.002, 0.03) for _ in range(20_000)]
 check(many_stations, [0.003])
 check(many_stations, [0.00001])  # This point is so near the line that many circles don't meet.
 check([-0.005, 0.005], [0.003], repeats=10_000)
 check([-0.005, 0.005], [RNG.uniform(0.001, 0.01) for _ in range(20_000)])
+check_one_set(20_000)
