@@ -28,6 +28,17 @@ pub type Adjustment {
   pub readonly previous: ProofOnly<List<Position>>,  // The positions before the last round.
 }
 
+// Each set has one zero, and the residuals of all its directions are taken from that one.
+spec fn are_read_from(survey: Network, equations: [Equation], zeros: [Zero]) -> Bool {
+  zeros.size == survey.sets.size
+    and equations.size == survey.measurements.size
+    and every index, measurement in survey.measurements {
+      if measurement.value is :direction(_, set) {
+        set < zeros.size and identical(equations[index].zero, zeros[set].bearing)
+      }
+    }
+}
+
 pub fn adjust(survey: Network) -> Adjustment fails Refusal {
   claim if succeeds { fit.keeps_fixed_points(survey, result.positions) }
   claim if succeeds {
@@ -44,6 +55,8 @@ pub fn adjust(survey: Network) -> Adjustment fails Refusal {
       (result.uncertainties[index] is none) == point.is_fixed
     }
   }
+
+  claim if succeeds { are_read_from(survey, result.equations, result.zeros) }
 
   // A network that lacks a fixed point, or has only one and no bearing or no distance, is refused
   // for that reason.
@@ -102,22 +115,29 @@ pub fn adjust(survey: Network) -> Adjustment fails Refusal {
   }
 
   enlargement = overall.enlargement()
-  bearings = fit.best_zeros(survey, settled.equations)
-  zeros = List.filled_by(survey.sets.size, set => Zero {
-    bearing: bearings[set],
-    deviation: stated.zeros[set] * enlargement,
-  })
-
   Adjustment {
     positions: settled.positions,
     uncertainties: stated.points.map(
       point => point.map(uncertainty => uncertainty.times(enlargement))
     ),
-    zeros,
+    zeros: zeros_of(survey, settled.equations, stated.zeros.map(seconds => seconds * enlargement)),
     equations: settled.equations,
     scores,
     agreement: overall,
     rounds: settled.rounds,
     previous: settled.previous,
   }
+}
+
+// Pairs the zero that each set's equations are read from with its deviation.
+fn zeros_of(survey: Network, equations: [Equation], deviations: [F64]) -> List<Zero> {
+  claim if fit.shares_zeros(survey, equations) { are_read_from(survey, equations, result) }
+
+  var zeros =
+    List.filled_by(survey.sets.size, set => Zero { bearing: 0.0, deviation: deviations[set] })
+  for index, measurement in survey.measurements {
+    if measurement.value is :direction(_, set) { zeros[set].bearing = equations[index].zero }
+  }
+
+  zeros
 }

@@ -30,3 +30,7 @@ test "a bearing reads back as it was written" (fraction: u32) {
   read_back = parse(format_bearing(bearing)) else panic("it should be an angle")
   expect bearing_gap(bearing, Bearing(read_back)).abs() * arcseconds_per_degree <= 0.005_001
 }
+
+test "a turn goes clockwise, and comes round past north" {
+  expect turned(10.0, 20.0) == 30.0 and turned(350.0, 20.0) == 10.0 and turned(10.0, -20.0) == 350.0
+}

@@ -101,6 +101,8 @@ fn groups(survey: Network) -> List<Group> {
 
 // Returns whether each set has a sight between two fixed points, which holds its zero.
 fn oriented_sets(survey: Network) -> List<Bool> {
+  claim survey.has_two_fixed_points() or every is_held in result { not is_held }
+
   var is_oriented = List.filled(survey.sets.size, false)
   for measurement in survey.measurements {
     set = measurement.value.set() else continue

@@ -59,6 +59,19 @@ pub spec fn has_residuals(survey: Network, positions: [Position], equations: [Eq
   }
 }
 
+// The directions of one set are all read from the same zero.
+pub spec fn shares_zeros(survey: Network, equations: [Equation]) -> Bool {
+  equations.size == survey.measurements.size and every index, measurement in survey.measurements {
+    every other_index, other in survey.measurements {
+      if measurement.value is :direction(_, set)
+          and other.value is :direction(_, other_set)
+          and set == other_set {
+        identical(equations[index].zero, equations[other_index].zero)
+      }
+    }
+  }
+}
+
 // This is one of the network's measurements, and at these positions its geodesic fails in this way.
 pub spec fn has_no_geodesic(
   survey: Network,
@@ -145,6 +158,7 @@ pub fn settle(survey: Network, unknowns: Unknowns) -> Fit fails Refusal {
   proved require unknowns.spares_fixed_points(survey)
   claim if succeeds { keeps_fixed_points(survey, result.positions) }
   claim if succeeds { has_residuals(survey, result.positions, result.equations) }
+  claim if succeeds { shares_zeros(survey, result.equations) }
   claim if succeeds {
     has_settled(survey, unknowns, result.previous, result.positions)
   }
@@ -275,6 +289,7 @@ fn stray_points(survey: Network, rough: [Equation], settled: [Equation]) -> List
 
 pub fn linearize(survey: Network, positions: [Position]) -> List<Equation> fails Refusal {
   claim if succeeds { has_residuals(survey, positions, result) }
+  claim if succeeds { shares_zeros(survey, result) }
   claim if fails refusal {
     refusal is :no_geodesic(named, failure) and has_no_geodesic(survey, positions, named, failure)
   }
@@ -299,7 +314,7 @@ pub fn linearize(survey: Network, positions: [Position]) -> List<Equation> fails
 }
 
 // Returns the zero that fits each set best, given the lines of these equations.
-pub fn best_zeros(survey: Network, equations: [Equation]) -> List<Bearing> {
+fn best_zeros(survey: Network, equations: [Equation]) -> List<Bearing> {
   var estimates = List.filled(survey.sets.size, List<Estimate>())
   for index, measurement in survey.measurements {
     :direction(degrees, set) = measurement.value else continue
