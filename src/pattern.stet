@@ -11,10 +11,15 @@ pub type Pattern {
   pub readonly rows: List<u32>,
 }
 
-// Each group lists unknowns that appear in one equation together.
-pub fn Pattern.new(unknown_count: Size, groups: [List<Size>]) -> Pattern {
+// Each group lists unknowns that appear in one equation together. Each key of `riders` is
+// eliminated just before its value, wherever that comes.
+pub fn Pattern.new(
+  unknown_count: Size,
+  groups: [List<Size>],
+  riders: Map<Size, Size> = Map(),
+) -> Pattern {
   neighbors = neighbors_in(unknown_count, groups)
-  unknowns = ordering.minimum_degree(neighbors)
+  unknowns = order_of(neighbors, riders)
   var columns = List.filled(unknown_count, Size(0))
   for column, unknown in unknowns { columns[unknown] = column }
 
@@ -36,6 +41,21 @@ pub fn Pattern.new(unknown_count: Size, groups: [List<Size>]) -> Pattern {
   }
 
   Pattern { unknowns, columns, starts, rows }
+}
+
+fn order_of(neighbors: [List<Size>], riders: Map<Size, Size>) -> List<Size> {
+  if riders.is_empty() { return ordering.minimum_degree(neighbors) }
+
+  var carried = List.filled(neighbors.size, List<Size>())
+  var links = neighbors.map(all => all.filter(other => not riders.has(other)))
+  for rider, carrier in riders {
+    carried[carrier].push(rider)
+    links[rider].clear()
+  }
+
+  ordering.minimum_degree(links)
+    .filter(unknown => not riders.has(unknown))
+    .flat_map(unknown => carried[unknown] + [unknown])
 }
 
 fn neighbors_in(unknown_count: Size, groups: [List<Size>]) -> List<List<Size>> {

@@ -28,3 +28,13 @@ test "a grid needs far less fill than it would row by row" {
 
   expect Pattern(side * side, groups).rows.size < side.pow(3) / 3
 }
+
+test "a rider comes just before its carrier, and keeps its slots" (
+  pairs: List<(Unknown, Unknown)>,
+) {
+  groups = pairs.map(((a, b)) => copy [Size(a), Size(b)][..])
+  pattern = Pattern(12, groups, Map.of_pairs([(Size(11), Size(3))]))
+  expect pattern.unknowns.sorted() == List.filled_by(12, i => Size(i))
+  expect pattern.columns[11] + 1 == pattern.columns[3]
+  for (a, b) in pairs { expect pattern.slot(a, b) == pattern.slot(b, a) }
+}

@@ -38,8 +38,22 @@ pub fn Unknowns.new(survey: Network) -> Unknowns {
     }
   }
 
-  pattern = Pattern(first_zero + survey.sets.size, groups)
+  pattern =
+    Pattern(first_zero + survey.sets.size, groups, riding_zeros(survey, numbers, first_zero))
   Unknowns { pattern: Frozen.of(pattern), free_points, numbers, idle_sets: survey.idle_sets() }
+}
+
+// Eliminating a zero early links all its targets, which makes a grid's factors much denser. So this
+// pairs it with an unknown of its station, unless that has several sets, when waiting costs more.
+fn riding_zeros(survey: Network, numbers: [(Size, Size)?], first_zero: Size) -> Map<Size, Size> {
+  var set_counts = Map<Size, Int>(), riders = Map<Size, Size>()
+  for set in survey.sets { set_counts.increment(set.station) }
+  for index, set in survey.sets {
+    (north, _) = numbers[set.station] else continue
+    if set_counts[set.station] == 1 { riders[first_zero + index] = north }
+  }
+
+  riders
 }
 
 pub spec fn Unknowns.spares_fixed_points(self, survey: Network) -> Bool {
