@@ -41,5 +41,5 @@ None.
 - Of two crossings, the second is the one further from the adjusted point. A crossing behind a bearing's station isn't one, and nor is one on the rest of an arc's circle.
 - A second place within 0.1 mm of the point's own best fit is the same place. That and the 1 mm above shrink with the settling limit on a small ellipsoid.
 - A set that's named `-` is the same set as one with no name.
-- A set's zero is the one that fits best of all, even if a reading is half a turn out. Of two that fit equally well, it's the one clockwise of what the set's first most precise reading gives.
+- A set's zero is the one that fits best of all, even if a reading is half a turn out. Of two that fit equally well, the same one is chosen however the readings are turned.
 - Repeated readings of a set's only target hold nothing, but do check each other.

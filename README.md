@@ -1,11 +1,11 @@
 # adjust
 
-Finds the best-fitting coordinates for survey points from distances and bearings on an ellipsoid, by weighted least squares. It reports the coordinates, their uncertainties and every residual, and refuses a network that it can't solve reliably.
+Finds the best-fitting coordinates for survey points from distances, bearings and sets of directions on an ellipsoid, by weighted least squares. It reports the coordinates, their uncertainties and every residual, and refuses a network that it can't solve reliably.
 
     stet build
     tmp/main examples/quadrilateral.txt
 
-With no file, or `-`, it reads standard input. A network of 10,000 points and 80,000 measurements takes about 4 seconds, and one of 90,000 points about 80 to 130 seconds and 650 MB.
+With no file, or `-`, it reads standard input. A network of 10,000 points and 80,000 measurements takes about 4 seconds, and one of 90,000 points about 80 to 130 seconds and 650 MB. With a set of directions at every station, 10,000 points take 5 to 20 seconds, and 90,000 about 5 minutes. One set with 5,000 targets takes under a second.
 
 ## The network file
 Lines come in any order, words are separated by spaces, and `#` starts a comment.
@@ -17,10 +17,32 @@ Lines come in any order, words are separated by spaces, and `#` starts a comment
 | `point NAME LATITUDE LONGITUDE fixed` | A point that's held where it is |
 | `distance FROM TO VALUE UNCERTAINTY` | The length of the geodesic. Both numbers are in meters |
 | `bearing FROM TO VALUE UNCERTAINTY` | The geodesic's direction at FROM, from 0 to 360 clockwise from true north. The uncertainty is in arcseconds |
+| `direction FROM TO VALUE UNCERTAINTY [SET]` | Like a bearing, but clockwise from the zero of its [set](#sets-of-directions) |
 
 An angle is in decimal degrees, as in `-0.5`, or in degrees, minutes and seconds, as in `-0:30:00.0`. An uncertainty is one standard deviation. Measurements have to be reduced to the ellipsoid already, since there are no heights.
 
 The fit starts from the rough positions and finds the best answer near them. Where the measurements allow a mirror image, as distances alone often do, the rough positions choose the side. The uncertainties don't cover the other side, so look for a warning of [second places](#second-places).
+
+## Sets of directions
+A total station reads directions from a zero that changes with each setup. Directions with the same FROM and the same SET make one set, wherever their lines are. SET is one word, and is `-` if it's left out. The true bearing of each set's zero is fitted with the coordinates, and takes one from the measurements to spare.
+
+A measured angle is a set of two. This one is 63:12:40 at A, clockwise from B to C. Each direction gets the angle's uncertainty, here 2", divided by √2:
+
+    direction A B 0 1.414 first
+    direction A C 63:12:40 1.414 first
+
+Directions by themselves hold neither a network's turn nor its scale. A sight between two fixed points, or a bearing to one target, orients that whole set and no other. A set with just one target holds nothing. Directions alone can resect a point from three known points, unless it's on the circle through them.
+
+If there are sets, a table just before the residuals lists them, as for examples/traverse.txt:
+```text
+Sets of directions, with the true bearing of each zero and its standard deviation
+station  set          zero  deviation
+A        -    335:59:59.80      1.70"
+T1       -    249:00:01.97      2.34"
+T2       -     17:18:00.89      2.24"
+B        -    251:30:00.02      1.67"
+```
+A direction's computed value is the geodesic's bearing minus that zero. All the uncertainties and scores allow for the zeros being uncertain.
 
 ## The report
 ```text
@@ -53,11 +75,11 @@ line  kind      from    to          measured      computed  residual  score
 ```
 - `north` and `east` are a point's standard deviations. `major` and `minor` are the semi-axes of its standard error ellipse, and `axis` is the bearing of the longer one.
 - A distance holds a point on an arc, which curves out of a long, thin ellipse. The uncertainties allow for that, to second order, so where a network is loosely oriented or very thin they're larger than a textbook adjustment's.
-- The unit error is about 1 when the stated uncertainties are right. If the chi-square test fails, at the 1% level, the points' uncertainties are multiplied by it.
+- The unit error is about 1 when the stated uncertainties are right. If the chi-square test fails, at the 1% level, the points' and zeros' uncertainties are multiplied by it.
 - A score beyond 3.29 is marked `outlier`, which happens to one sound measurement in 1,000. A measurement is marked `unchecked` if the others couldn't reveal a mistake in it.
 
 ## Second places
-With every other point left where it was adjusted, a free point has a second place if its own measurements have another best fit that adds less than 10 to chi-square, by the stated uncertainties, or lowers it. The summary then ends with a row that names those points, standard error gets a warning, and a table before the residuals gives each one's nearest second place:
+With every other point left where it was adjusted, a free point has a second place if its own measurements have another best fit that adds less than 10 to chi-square, by the stated uncertainties, or lowers it. Its own measurements include the whole of each set that it's the station or a target of, and those zeros are fitted afresh there. The summary then ends with a row that names those points, standard error gets a warning, and a table before the residuals gives each one's nearest second place:
 ```text
 Second places in degrees, with meters away and what each adds to chi-square
 point      latitude    longitude    away  adds
@@ -67,8 +89,9 @@ The coordinates, uncertainties and exit code aren't affected. Check the rough po
 
 The search has limits, so no warning doesn't mean that there's only one answer:
 - Points that can only flip together aren't looked for.
-- It only looks around where one of a point's distances crosses another distance, or a bearing, for a second time. So a point with bearings alone gets none.
-- A second place has to suit all of a point's measurements, so not every pair is needed. A firmly held point is searched from two that cross sharply. Any other is searched from its eight most different ones, or four if it has over 64. With gross blunders among more than that, one can be missed.
+- A distance holds a point on an arc, and so do two directions of one set at the point. It only looks around where an arc crosses another arc, or a bearing, for a second time. A direction to the point counts as a bearing, if its set has another target. So a point with bearings alone gets none.
+- Like bearings, the arcs of directions can meet yet again thousands of kilometers round the globe. Those crossings aren't looked for.
+- A second place has to suit all of a point's measurements, so not every pair is needed. A firmly held point is searched from two that cross sharply. Any other is searched from its eight most different ones, or four if it has over 64. Each arc of a set counts as one, and each target makes arcs with up to six others. With gross blunders among more than that, or in a set, one can be missed.
 
 ## Refusals and exit codes
 | Code | Meaning |
@@ -94,7 +117,7 @@ For example, without its bearings the sample can turn:
       Beacon, Mill and Quarry can turn about Church. Add a bearing, or measurements to two fixed points.
 
 ## How it works
-Geodesics come from Vincenty's iteration, with quadrature in place of his series (src/geodesic.stet). Datum defects are found from what is measured and fixed, with no tolerance (src/datum.stet, src/rigidity.stet). The fit is Gauss-Newton on sparse normal equations (src/fit.stet, src/sparse.stet). Where it stops, Newton's method checks for a ridge between better fits, and goes down from one (src/descent.stet, src/curvature.stet). src/adjustment.stet puts these together. Second places are found afterwards, by the same descent from each point's second crossings (src/second_place.stet, src/crossing.stet).
+Geodesics come from Vincenty's iteration, with quadrature in place of his series (src/geodesic.stet). Datum defects are found from what is measured and fixed, with no tolerance (src/datum.stet, src/rigidity.stet). The fit is Gauss-Newton on sparse normal equations (src/fit.stet, src/sparse.stet). Zeros are unknowns in those, and are also fitted afresh wherever the points are, so they need no rough values (src/zero.stet). Where it stops, Newton's method checks for a ridge between better fits, and goes down from one (src/descent.stet, src/curvature.stet). src/adjustment.stet puts these together. Second places are found afterwards, by the same descent from each point's second crossings (src/second_place.stet, src/hold.stet, src/crossing.stet).
 
 ## What's proved, and what's tested
 The proofs start from the network as it was read, and are about runs that don't crash.
@@ -104,13 +127,13 @@ The proofs start from the network as it was read, and are about runs that don't 
 | The coordinates are the result of a whole round of the fit that moved no point by more than 0.01 mm. A fit that doesn't get there is refused, so this is checked on every run | That a round leads toward the best fit, and that a move of so many meters goes that far, are only tested |
 | No coordinates are given until a look for a better fit nearby has found none. So this too is checked on every run | That the look finds one wherever there is one is only tested |
 | A fixed point comes out of the fit exactly as it went in | Printing rounds it like any other |
-| A bearing's residual goes the short way round, so bearings either side of north are close together | |
-| A network with a free point is refused as a datum defect if it has no fixed point, or if it has only one and no bearing or no distance. The refusal records that it can slide, turn or change scale. Nothing is printed if either search finds any other defect | That the searches find loose parts, hinges and turns about the polar axis is only tested. So are the message's words and names |
+| A bearing's or a direction's residual goes the short way round, so readings either side of north, or of the zero, are close together | |
+| A network with a free point is refused as a datum defect if it has no fixed point, or if it has only one and no bearing or no distance. The refusal records that it can slide, turn or change scale. Nothing is printed if either search finds any other defect | That the searches find loose parts, hinges and turns about the polar axis, and what else sets of directions leave free, is only tested. So are the message's words and names |
 | If a geodesic fails in the fit, the network is refused for that reason. The message names the ends of a measurement whose geodesic failed, at positions that the fit had reached | Which geodesics fail, and that the others are right, is only tested. One that fails in the search for second places refuses nothing |
-| Every measurement gets a residual, which is its value minus that of the geodesic computed between the final positions | |
-| Every free point gets an uncertainty, and no fixed point does. The fit hands on its normal equations at the final positions, for working these out | The sizes of the uncertainties and scores are only tested |
+| Every measurement gets a residual, which is its value minus that of the geodesic computed between the final positions. For a direction, that's taken from its set's one reported zero | That the zero fits best, and that lines go into the right sets, are only tested |
+| Every free point gets an uncertainty, and no fixed point does. The fit hands on its normal equations at the final positions, for working these out | The sizes of the uncertainties and scores, and of the zeros' deviations, are only tested |
 | Second places are only given for free points, at most one each and in the order of the points, and what each is said to add is under 10 | That they're found, are the nearest, and fit as stated is only tested. So is their warning |
-| What's printed is the report of the network that was read. Its tables have a row for each point, each second place that was found and each measurement, with that one's own names and numbers | Turning numbers into digits, lining up the columns, the headings, the `outlier` and `unchecked` marks and the summary are only tested |
+| What's printed is the report of the network that was read. Its tables have a row for each point, each second place that was found, each set and each measurement, with that one's own names and numbers | Turning numbers into digits, lining up the columns, the headings, the `outlier` and `unchecked` marks and the summary are only tested |
 | An adjusted network exits with 0 only if its report was written and the chi-square test didn't fail | The test's arithmetic, its warning, and exit codes 2, 3 and 4 are only tested |
 | A refused network prints nothing to standard output, sends its explanation to standard error, and exits with 1 | That sound networks aren't refused is only tested |
 
@@ -122,5 +145,6 @@ How the rest is tested:
 - Starts that are balanced between two fits, against the exact answer, for one point or several, in any direction and order of lines.
 - Second places, by nudging them and recomputing what they add, and against whole fits from rough positions all round a distance. One point has 20,000 measurements, and one network has 20,000 second places.
 - The uncertainties and scores, by spoiling each measurement in turn, and over 400 noisy surveys. Each axis of an ellipse is compared with the real errors of surveys that are oriented from tightly to loosely. On the hard networks, the uncertainties are compared with a dense model's.
-- The searches for datum defects, against a plain search and the rank of a dense matrix, and on networks that are tied to the poles.
+- Sets of directions, by turning their readings, on the hard networks and the large one, and on ridges. A zero's deviation is compared with a dense model's, and with spoiling each measurement in turn. Second places are compared with whole fits from 20 starts, and one set has 20,000 targets.
+- The searches for datum defects, against a plain search and the rank of a dense matrix, by making each move that's named, and on networks that are tied to the poles.
 - Reading the file and writing the report, by examples, and by shuffling generated files and checking each cell of their reports' tables.
