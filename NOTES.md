@@ -1,7 +1,7 @@
 # Notes
 
 ## Open questions about the spec
-None.
+- Does rule 7 cover the far side of the globe, where the arcs of directions can meet again, as a three-point resection's often do? For now it doesn't, as with bearings that meet again there.
 
 ## Rules that must always hold
 1. The coordinates that I'm given have settled, and fit my measurements better than any nearby, wherever the fit started.

@@ -6,8 +6,7 @@ import ./ellipsoid { Ellipsoid, Position }
 // keeps the weights, which are its inverse square, far from overflowing.
 pub type Sigma = F64 where 1e-9 <= it <= 1e9
 
-// A direction is read clockwise from its set's zero. `set` is a place in the network's list of
-// them.
+// A direction is read clockwise from its set's zero. `set` is a place in the network's `sets`.
 pub type Value = distance(F64) | bearing(Bearing) | direction(Bearing, set: Size)
 
 // The directions that were read from one zero.
@@ -16,8 +15,8 @@ pub data DirectionSet { station: Size, name: Text }
 // The position of a point that isn't fixed is only rough.
 pub data Point { name: Text, position: Position, is_fixed: Bool }
 
-// `from` and `to` are places in the network's list of points. One that stands for several can be
-// more precise than any that's stated.
+// `from` and `to` are places in the network's list of points. A measurement that stands for several
+// can be more precise than a Sigma allows.
 pub data Measurement { line_number: Int, from: Size, to: Size, value: Value, sigma: F64 }
   where from != to
 
