@@ -1,7 +1,7 @@
 # Notes
 
 ## Open questions about the spec
-- Does rule 7 cover the far side of the globe, where the arcs of directions can meet again, as a three-point resection's often do? For now it doesn't, as with bearings that meet again there.
+- Should `--a-posteriori` shrink the uncertainties when the unit error is under 1? Its ticket says to multiply by the unit error, but a small job often agrees well by luck, and a perfect fit would give a factor of 0. That breaks rule 6, so for now the factor is never under 1, and the summary then says `1.00 times those stated, as asked`.
 
 ## Rules that must always hold
 1. The coordinates that I'm given have settled, and fit my measurements better than any nearby, wherever the fit started.
@@ -10,11 +10,14 @@
 4. If my network is free to slide, turn or change scale, it's refused, and I'm told why. If directions hold it, it isn't called a datum defect.
 5. If a geodesic can't be worked out, I'm told which pair, and I get no coordinates.
 6. Every measurement gets its residual, and no point or zero is made to look more certain than it is.
-7. If one point alone has a second place, I'm told where, and any place that I'm told of really fits as stated.
+7. If one point alone has a second place, I'm told where, and any place that I'm told of really fits as stated. That doesn't cover the far side of the globe.
 8. Turning all of a set's readings by the same angle turns its zero, and changes no coordinate, uncertainty or residual.
+9. `--a-posteriori` changes no coordinate, zero, residual, score, second place, warning, refusal or exit code.
+10. The factor that the summary gives is the one that was used, for every point and every zero.
+11. Every measurement of the network that was read has an uncertainty from 1e-9 to 1e9. Directions that are merged in the search for second places needn't.
 
 ## Other rules
-- The semi-major axis is from 1 to 1e9 m, the flattening from 0 to 1/2, and an uncertainty from 1e-9 to 1e9.
+- The semi-major axis is from 1 to 1e9 m, and the flattening from 0 to 1/2.
 - A longitude is from -180 to 180. A distance is above 0, and at most half the equator.
 - A bearing or a direction can't be taken from a point that's given as exactly at a pole.
 - A name is one word, without `#` or control characters, and its case matters.
@@ -30,7 +33,8 @@
 - A geodesic that fails at a place that's only being tried as a second place refuses nothing. The place is passed over.
 - Exactly opposite points count as not converging, even on a sphere.
 - A message names at most ten points of a group, and counts the rest.
-- Scores, and the limit on a line's uncertainty, use the stated uncertainties even when the chi-square test fails.
+- Scores, and the limit on a line's uncertainty, use the stated uncertainties even when the chi-square test fails or `--a-posteriori` is given.
+- The uncertainties are multiplied by the whole factor, and not by the two decimals of it that the summary gives.
 - A point's uncertainties are rounded to the nearest 0.1 mm, but never to 0.
 - Coordinates have 9 decimals, or 10 if the semi-major axis is over 1e7 m, and 11 if it's over 1e8 m.
 - A rough position that's balanced exactly between two equally good fits goes to one of them, the same in every run. If the rounds stop between them, or over 1 mm short of a best fit, going down from there counts as one round.
