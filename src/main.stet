@@ -10,6 +10,9 @@ import ./network_file
 import ./report
 import ./second_place
 
+// Every measurement of the network that's adjusted has an uncertainty from 1e-9 to 1e9.
+claim before adjustment.adjust(survey) { survey.has_sigmas_in_range() }
+
 // Apart from --help, nothing goes to standard output unless the network was adjusted.
 claim before io.write_stdout(_) { adjustment.adjust returned _ }
 claim never uses Stdout except [io.write_stdout, cli.read, cli.report]

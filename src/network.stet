@@ -15,8 +15,8 @@ pub data DirectionSet { station: Size, name: Text }
 // The position of a point that isn't fixed is only rough.
 pub data Point { name: Text, position: Position, is_fixed: Bool }
 
-// `from` and `to` are places in the network's list of points. A measurement that stands for several
-// can be more precise than a Sigma allows.
+// `from` and `to` are places in the network's list of points. Every `sigma` that's read is a Sigma,
+// as `network_file.parse` claims. One that stands for several directions needn't be.
 pub data Measurement { line_number: Int, from: Size, to: Size, value: Value, sigma: F64 }
   where from != to
 
@@ -53,6 +53,10 @@ pub fn Network.directions_by_set(self) -> List<List<Size>> {
 pub fn Network.idle_sets(self) -> List<Bool> {
   @directions_by_set()
     .map(own => own.all(index => @measurements[index].to == @measurements[own[0]].to))
+}
+
+pub spec fn Network.has_sigmas_in_range(self) -> Bool {
+  every measurement in @measurements { 1e-9 <= measurement.sigma <= 1e9 }
 }
 
 pub spec fn Network.has_free_point(self) -> Bool {

@@ -13,6 +13,8 @@ data Line { number: Int, words: List<Str> }
 fn Line.mistake(self, take message: Text) -> Mistake { Mistake { line_number: @number, message } }
 
 pub fn parse(text: Str) -> Network fails Mistake {
+  claim if succeeds { result.has_sigmas_in_range() }
+
   var surface: Ellipsoid? = none
   var points = List<Point>(), places = Map<Text, Size>(), measurement_lines = List<Line>()
   for index, content in text.trim_prefix("\u{feff}").lines() {

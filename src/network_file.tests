@@ -94,6 +94,15 @@ test "mistakes in a direction" {
   expect complaint("direction A Pole 1 1 \u{1b}[2J") == "a set's name can't have control characters"
 }
 
+test "an uncertainty of any kind is from 1e-9 to 1e9, ends included" {
+  measured = "{each("distance", "bearing", "direction")} A Pole 1"
+  survey = parse("{start}ellipsoid 1 0\n{measured} 1e-9\n{measured} 1e9")
+  expect survey.measurements.map(measurement => measurement.sigma) == [1e-9, 1e9]
+
+  sigma = each("0.999999e-9", "1.000001e9", "nan")
+  expect complaint("{measured} {sigma}") == "an uncertainty has to be from 1e-9 to 1e9, not {sigma}"
+}
+
 test "a file that lacks something" {
   expect parse("") fails Mistake { line_number: none, message: "there's no ellipsoid line" }
   expect parse("ellipsoid 1 0\n{start}") fails Mistake {
