@@ -17,6 +17,7 @@ import ./unknowns { Unknowns }
 pub data Zero { bearing: Bearing, deviation: F64 }
 
 // Only `adjust` can make one, so nothing can be reported about a network that was refused.
+// The points' and zeros' uncertainties go by those stated. It's the report that enlarges them.
 pub type Adjustment {
   pub readonly positions: List<Position>,  // One for each point.
   pub readonly uncertainties: List<Uncertainty?>,  // One for each point, but none if it's fixed.
@@ -114,13 +115,10 @@ pub fn adjust(survey: Network) -> Adjustment fails Refusal {
     chi_square: descent.misfit_of(survey, settled.equations),
   }
 
-  enlargement = overall.enlargement()
   Adjustment {
     positions: settled.positions,
-    uncertainties: stated.points.map(
-      point => point.map(uncertainty => uncertainty.times(enlargement))
-    ),
-    zeros: zeros_of(survey, settled.equations, stated.zeros.map(seconds => seconds * enlargement)),
+    uncertainties: stated.points,
+    zeros: zeros_of(survey, settled.equations, stated.zeros),
     equations: settled.equations,
     scores,
     agreement: overall,

@@ -188,11 +188,12 @@ fn expect_best(survey: Network, adjusted: Adjustment) {
     1.0
   }
 
+  factor = adjusted.agreement.enlargement()
   bent = bend(survey, adjusted.positions, standard)
   for point, uncertainty in adjusted.uncertainties {
     expect (uncertainty is none) == survey.points[point].is_fixed
     ellipse = uncertainty else continue
-    for part, reported in [ellipse.north, ellipse.east] {
+    for part, reported in [ellipse.north * factor, ellipse.east * factor] {
       straight = motions.sum(motion => motion[2 * point + part].powi(2))
       expected = enlargement * (straight + 3.0 * bent[2 * point + part].powi(2)).sqrt()
       expect reported.is_near(expected, 0.001 * expected)
@@ -202,7 +203,7 @@ fn expect_best(survey: Network, adjusted: Adjustment) {
   for set, zero in adjusted.zeros {
     expect seconds_between(zero.bearing, zero_of(survey, adjusted.positions, set)).abs() < 1e-6
     expected = enlargement * zero_deviation(survey, adjusted.positions, set, motions, bent)
-    expect zero.deviation.is_near(expected, 0.001 * expected)
+    expect (zero.deviation * factor).is_near(expected, 0.001 * expected)
   }
 }
 

@@ -10,22 +10,31 @@ import ./precision { Uncertainty }
 import ./second_place { SecondPlace }
 
 pub fn text(survey: Network, adjusted: Adjustment, second_places: [SecondPlace]) -> Text {
-  claim result.contains(table_of(coordinate_rows(survey, adjusted), 1))
+  // The summary, the points and the zeros all have the one factor.
+  spec used = adjusted.agreement.enlargement()
+  claim result.starts_with(summary(survey, adjusted, second_places, used))
+  claim result.contains(table_of(coordinate_rows(survey, adjusted, used), 1))
   claim second_places.is_empty()
     or result.contains(table_of(second_place_rows(survey, second_places), 1))
-  claim survey.sets.is_empty() or result.contains(table_of(set_rows(survey, adjusted), 2))
+  claim survey.sets.is_empty() or result.contains(table_of(set_rows(survey, adjusted, used), 2))
   claim result.ends_with(table_of(residual_rows(survey, adjusted), 4))
 
+  factor = adjusted.agreement.enlargement()
   [
-    summary(survey, adjusted, second_places),
-    coordinates(survey, adjusted)
+    summary(survey, adjusted, second_places, factor),
+    coordinates(survey, adjusted, factor)
       + second_place_table(survey, second_places)
-      + set_table(survey, adjusted),
+      + set_table(survey, adjusted, factor),
     residuals(survey, adjusted),
   ].join("\n")
 }
 
-fn summary(survey: Network, adjusted: Adjustment, second_places: [SecondPlace]) -> Text {
+fn summary(
+  survey: Network,
+  adjusted: Adjustment,
+  second_places: [SecondPlace],
+  factor: F64,
+) -> Text {
   fixed_count = survey.points.count(point => point.is_fixed)
   var rows: List<List<Text>> = [
     ["Ellipsoid", describe_surface(survey.surface)],
@@ -37,7 +46,7 @@ fn summary(survey: Network, adjusted: Adjustment, second_places: [SecondPlace]) 
     ["Settled after", adjusted.rounds.with_noun("round", "rounds")],
     ["Chi-square test", describe_test(adjusted.agreement)],
     ["Outliers", describe_outliers(survey, adjusted)],
-    ["Uncertainties", describe_enlargement(adjusted.agreement)],
+    ["Uncertainties", describe_enlargement(adjusted.agreement, factor)],
   ]
 
   if not second_places.is_empty() {
@@ -67,9 +76,9 @@ fn describe_test(overall: Agreement) -> Text {
   "{verdict}: chi-square {decimal(overall.chi_square, 2)}, unit error {decimal(overall.unit_error(), 2)}"
 }
 
-fn describe_enlargement(overall: Agreement) -> Text {
+fn describe_enlargement(overall: Agreement, factor: F64) -> Text {
   if overall.verdict() is not :failed { return "from those stated for the measurements" }
-  "{decimal(overall.enlargement(), 2)} times those stated, since the test failed"
+  "{decimal(factor, 2)} times those stated, since the test failed"
 }
 
 // In a large network, one blunder can hide in a chi-square that passes, so it's named here too.
@@ -104,12 +113,12 @@ fn names_of(survey: Network, places: [SecondPlace]) -> Text {
   survey.names(places.map(place => place.point))
 }
 
-fn coordinates(survey: Network, adjusted: Adjustment) -> Text {
+fn coordinates(survey: Network, adjusted: Adjustment, factor: F64) -> Text {
   "Coordinates in degrees, with standard deviations and error ellipses in meters\n"
-    + table_of(coordinate_rows(survey, adjusted), 1)
+    + table_of(coordinate_rows(survey, adjusted, factor), 1)
 }
 
-fn coordinate_rows(survey: Network, adjusted: Adjustment) -> List<List<Text>> {
+fn coordinate_rows(survey: Network, adjusted: Adjustment, factor: F64) -> List<List<Text>> {
   // Below the headings, each point has one row, with its own name and numbers.
   claim result.size == 1 + survey.points.size
   claim every index, point in survey.points {
@@ -119,6 +128,7 @@ fn coordinate_rows(survey: Network, adjusted: Adjustment) -> List<List<Text>> {
       point.name,
       adjusted.positions[index],
       adjusted.uncertainties[index],
+      factor,
     )
   }
 
@@ -134,7 +144,7 @@ fn coordinate_rows(survey: Network, adjusted: Adjustment) -> List<List<Text>> {
       decimal(position.longitude, places),
     ]
 
-    rows.push(place + uncertainty_cells(adjusted.uncertainties[index]))
+    rows.push(place + uncertainty_cells(adjusted.uncertainties[index], factor))
   }
 
   rows
@@ -146,6 +156,7 @@ spec fn shows_point(
   name: Str,
   position: Position,
   uncertainty: Uncertainty?,
+  factor: F64,
 ) -> Bool {
   row.size >= 4
     and row[0] == name
@@ -154,10 +165,10 @@ spec fn shows_point(
     and match uncertainty {
       none => row.size == 4 and row[3] == "fixed"
       some(ellipse) => row.size == 8
-        and row[3] == deviation(ellipse.north)
-        and row[4] == deviation(ellipse.east)
-        and row[5] == deviation(ellipse.major)
-        and row[6] == deviation(ellipse.minor)
+        and row[3] == deviation(ellipse.north * factor)
+        and row[4] == deviation(ellipse.east * factor)
+        and row[5] == deviation(ellipse.major * factor)
+        and row[6] == deviation(ellipse.minor * factor)
         and row[7] == decimal(ellipse.major_bearing.round().floor_mod(180.0), 0)
     }
 }
@@ -173,8 +184,9 @@ fn deviation(meters: F64) -> Text {
   decimal(if meters < 0.0001 { 0.0001 } else { meters }, 4)
 }
 
-fn uncertainty_cells(uncertainty: Uncertainty?) -> List<Text> {
-  Uncertainty { north, east, major, minor, major_bearing } = uncertainty else return ["fixed"]
+fn uncertainty_cells(uncertainty: Uncertainty?, factor: F64) -> List<Text> {
+  stated = uncertainty else return ["fixed"]
+  Uncertainty { north, east, major, minor, major_bearing } = stated.times(factor)
   axis = major_bearing.round().floor_mod(180.0)
   [north, east, major, minor].map(deviation) + [decimal(axis, 0)]
 }
@@ -216,17 +228,17 @@ spec fn shows_second_place(row: [Text], survey: Network, place: SecondPlace) -> 
 }
 
 // With no sets, there's no table, and no blank line before it.
-fn set_table(survey: Network, adjusted: Adjustment) -> Text {
+fn set_table(survey: Network, adjusted: Adjustment, factor: F64) -> Text {
   if survey.sets.is_empty() { return "" }
   "\nSets of directions, with the true bearing of each zero and its standard deviation\n"
-    + table_of(set_rows(survey, adjusted), 2)
+    + table_of(set_rows(survey, adjusted, factor), 2)
 }
 
-fn set_rows(survey: Network, adjusted: Adjustment) -> List<List<Text>> {
+fn set_rows(survey: Network, adjusted: Adjustment, factor: F64) -> List<List<Text>> {
   // Below the headings, each set has one row, with its own names and numbers.
   claim result.size == 1 + survey.sets.size
   claim every index, set in survey.sets {
-    shows_set(result[1 + index], survey, set, adjusted.zeros[index])
+    shows_set(result[1 + index], survey, set, adjusted.zeros[index], factor)
   }
 
   var rows: List<List<Text>> = [["station", "set", "zero", "deviation"]]
@@ -236,19 +248,25 @@ fn set_rows(survey: Network, adjusted: Adjustment) -> List<List<Text>> {
       survey.points[set.station].name,
       set.name,
       angle.format_bearing(zero.bearing),
-      zero_deviation(zero.deviation),
+      zero_deviation(zero.deviation * factor),
     ])
   }
 
   rows
 }
 
-spec fn shows_set(row: [Text], survey: Network, set: DirectionSet, zero: Zero) -> Bool {
+spec fn shows_set(
+  row: [Text],
+  survey: Network,
+  set: DirectionSet,
+  zero: Zero,
+  factor: F64,
+) -> Bool {
   row.size == 4
     and row[0] == survey.points[set.station].name
     and row[1] == set.name
     and row[2] == angle.format_bearing(zero.bearing)
-    and row[3] == zero_deviation(zero.deviation)
+    and row[3] == zero_deviation(zero.deviation * factor)
 }
 
 // Like a point's, it never rounds to 0.

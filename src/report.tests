@@ -40,6 +40,12 @@ fn shuffled_lines(survey: Network, seed: u32) -> List<Text> {
 test "each row has its own point's or measurement's numbers" (plan: Plan, has_blunders: Bool) {
   (survey, _) = simulated(plan, if has_blunders { 5.0 } else { 1.0 })
   expected = adjust(survey)
+  factor = if expected.agreement.verdict() is :failed {
+    expected.agreement.unit_error()
+  } else {
+    1.0
+  }
+
   lines = shuffled_lines(survey, plan.seed)
   shuffled = survey_of(lines.join(";"))
   printed = text(shuffled, adjust(shuffled), [])
@@ -57,7 +63,7 @@ test "each row has its own point's or measurement's numbers" (plan: Plan, has_bl
     expect (row[3..] == ["fixed"]) == point.is_fixed
     ellipse = expected.uncertainties[index] else continue
     for column, meters in [ellipse.north, ellipse.east, ellipse.major, ellipse.minor] {
-      expect number_in(row[3 + column]).is_near(meters, 0.51e-4)
+      expect number_in(row[3 + column]).is_near(meters * factor, 0.51e-4)
     }
 
     expect (number_in(row[7]) - ellipse.major_bearing + 90.0).floor_mod(180.0).is_near(90.0, 0.51)
@@ -70,7 +76,8 @@ test "each row has its own point's or measurement's numbers" (plan: Plan, has_bl
     expect row[0] == survey.points[set.station].name
     zero = zero_of(survey, expected.positions, index)
     expect seconds_between(number_in(row[2]), zero).abs() <= 0.0051
-    expect number_in(row[3].trim_suffix("\"")).is_near(expected.zeros[index].deviation, 0.0051)
+    expect number_in(row[3].trim_suffix("\""))
+      .is_near(expected.zeros[index].deviation * factor, 0.0051)
   }
 
   measurement_rows = rows_in(printed, if plan.has_sets { 3 } else { 2 })
