@@ -29,8 +29,12 @@ pub fn Agreement.unit_error(self) -> F64 {
 }
 
 // What to multiply the points' and zeros' uncertainties by. A lucky fit never makes them smaller.
-pub fn Agreement.enlargement(self) -> F64 {
-  if @verdict() is :failed { @unit_error() } else { 1.0 }
+pub fn Agreement.enlargement(self, is_a_posteriori: Bool = false) -> F64 {
+  match @verdict() {
+    :failed => @unit_error()
+    :passed if is_a_posteriori and @unit_error() > 1.0 => @unit_error()
+    :passed | :untested => 1.0
+  }
 }
 
 // Returns the residual in units of its own standard deviation, or none if nothing checks it.

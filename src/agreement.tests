@@ -13,11 +13,11 @@ test "a perfect fit passes, a wild one fails, and one with nothing to spare isn'
 }
 
 test "uncertainties grow when the test fails, and never shrink" (degrees: u8, hundredths: u16) {
-  expect Agreement { degrees_of_freedom: 4, chi_square: 100.0 }.enlargement() == 5.0
-  expect Agreement {
-    degrees_of_freedom: degrees,
-    chi_square: F64(hundredths) / 100.0,
-  }.enlargement() >= 1.0
+  is_a_posteriori = each(false, true)
+  expect Agreement { degrees_of_freedom: 4, chi_square: 100.0 }.enlargement(is_a_posteriori) == 5.0
+  expect Agreement { degrees_of_freedom: degrees, chi_square: F64(hundredths) / 100.0 }.enlargement(
+    is_a_posteriori
+  ) >= 1.0
 }
 
 test "no chi-square that's at most its average fails, however small" (degrees: u8) {

@@ -1,4 +1,4 @@
-// adjust [FILE]
+// adjust [--a-posteriori] [FILE]
 //
 // Reads a survey network, adjusts it, and prints the report. Only this module uses ports.
 import cli
@@ -17,12 +17,21 @@ claim before adjustment.adjust(survey) { survey.has_sigmas_in_range() }
 claim before io.write_stdout(_) { adjustment.adjust returned _ }
 claim never uses Stdout except [io.write_stdout, cli.read, cli.report]
 
-// What goes there is the report of the network that was read, and of that network's adjustment.
+// What goes there is the report of the network that was read, and of that network's adjustment,
+// with the uncertainties that the command line asked for.
 claim before io.write_stdout(printed) {
-  last read_network returned survey and any adjustment.adjust(given) returned adjusted {
-    identical(given, survey)
-      and printed == report.text(survey, adjusted, second_place.find_all(survey, adjusted)).bytes
-  }
+  last cli.read<Options> returned options
+    and last read_network returned survey
+    and any adjustment.adjust(given) returned adjusted {
+      identical(given, survey)
+        and printed
+          == report.text(
+            survey,
+            adjusted,
+            second_place.find_all(survey, adjusted),
+            options.is_a_posteriori,
+          ).bytes
+    }
 }
 
 // Finds the best-fitting coordinates for survey points, from distances, bearings and sets of
@@ -36,9 +45,17 @@ claim before io.write_stdout(printed) {
 //   direction FROM TO VALUE UNCERTAINTY [SET]   like a bearing, but from its set's zero
 //
 // Directions with the same FROM and SET make one set, whose zero is fitted too.
-data Options { file: cli.FileOrDash? }
+//
+// If the chi-square test fails, the points' and zeros' uncertainties are multiplied by the unit
+// error.
+data Options {
+  file: cli.FileOrDash?,
 
-Options is cli.Cli { file as "FILE" }
+  // multiply them even if the test passes, but never by less than 1
+  is_a_posteriori: Bool,
+}
+
+Options is cli.Cli { file as "FILE", is_a_posteriori as "--a-posteriori" }
 
 table Outcome | exit_code: u8 {
   adjusted    | 0
@@ -74,7 +91,7 @@ fn run(options: Options) -> Outcome {
   }
 
   second_places = second_place.find_all(survey, adjusted)
-  io.write_stdout(report.text(survey, adjusted, second_places)) catch e {
+  io.write_stdout(report.text(survey, adjusted, second_places, options.is_a_posteriori)) catch e {
     fail Stop { outcome: :output_lost, message: "the report is incomplete: {e}" }
   }
 

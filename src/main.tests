@@ -392,6 +392,7 @@ test "bad input exits with 2" with scenarios {
       == CommandResult { exit_code: 2, stderr: "adjust: line 2: there's no point B\n" }
     expect run_command("--help").stdout.contains("point NAME LATITUDE LONGITUDE [fixed]")
     expect run_command("--help").stdout.contains("direction FROM TO VALUE UNCERTAINTY [SET]")
+    expect run_command("--help").stdout.contains("--a-posteriori")
   })
 }
 
@@ -820,4 +821,136 @@ test "an angle's arc crosses a distance again" with scenarios {
     """
 
   expect_run(input, CommandResult { stdout, stderr })
+}
+
+test "a posteriori uncertainties are given only on request" with scenarios {
+  input = """
+    ellipsoid 6378137 1/298.257223563
+    point Spire 52.0080886 0.9941757 fixed
+    point A 52.0000000 1.0000000 fixed
+    point T1 52.00123 1.00496
+    point T2 51.99972 1.00816
+    point B 52.0008089 1.0138327 fixed
+    point Mast 51.9937088 1.0218411 fixed
+    direction A Spire 0:02:31.0 2
+    direction A T1 92:12:15.0 2
+    distance A T1 366.169 0.003
+    direction T1 A 359:12:30.9 2
+    direction T1 T2 238:20:48.3 4
+    distance T1 T2 276.747 0.003
+    direction T2 T1 290:03:00.3 4
+    direction T2 B 55:20:00.1 2
+    distance T2 B 408.624 0.003
+    direction B T2 1:08:16.1 2
+    direction B Mast 253:39:03.0 2
+    """
+
+  asked = """
+    Ellipsoid        semi-major axis 6378137 m, flattening 1/298.257223563
+    Points           4 fixed, 2 adjusted
+    Measurements     11, with 3 to spare
+    Settled after    3 rounds
+    Chi-square test  passed: chi-square 5.42, unit error 1.34
+    Outliers         none
+    Uncertainties    1.34 times those stated, as asked
+
+    Coordinates in degrees, with standard deviations and error ellipses in meters
+    point      latitude    longitude   north    east   major   minor  axis
+    Spire  52.008088600  0.994175700   fixed
+    A      52.000000000  1.000000000   fixed
+    T1     52.001221773  1.004950642  0.0044  0.0036  0.0045  0.0034   160
+    T2     51.999712847  1.008154026  0.0046  0.0035  0.0047  0.0034   164
+    B      52.000808900  1.013832700   fixed
+    Mast   51.993708800  1.021841100   fixed
+
+    Sets of directions, with the true bearing of each zero and its standard deviation
+    station  set          zero  deviation
+    A        -    336:00:00.16      2.29"
+    T1       -    249:00:00.69      3.15"
+    T2       -     17:17:59.15      3.02"
+    B        -    251:29:57.32      2.24"
+
+    Residuals, measured minus computed, and scores in standard deviations of the residual
+    line  kind       from  to         measured      computed  residual  score
+    8     direction  A     Spire    0:02:31.00    0:02:29.59     1.41"   1.34
+    9     direction  A     T1      92:12:15.00   92:12:16.41    -1.41"  -1.34
+    10    distance   A     T1         366.1690      366.1662   0.0028m   1.80
+    11    direction  T1    A      359:12:30.90  359:12:29.92     0.98"   1.50
+    12    direction  T1    T2     238:20:48.30  238:20:52.22    -3.92"  -1.50
+    13    distance   T1    T2         276.7470      276.7460   0.0010m   0.68
+    14    direction  T2    T1     290:03:00.30  290:03:02.85    -2.55"  -1.00
+    15    direction  T2    B       55:20:00.10   55:19:59.46     0.64"   1.00
+    16    distance   T2    B          408.6240      408.6212   0.0028m   1.73
+    17    direction  B     T2       1:08:16.10    1:08:17.41    -1.31"  -1.19
+    18    direction  B     Mast   253:39:03.00  253:39:01.69     1.31"   1.19
+
+    """
+
+  stated = """
+    Ellipsoid        semi-major axis 6378137 m, flattening 1/298.257223563
+    Points           4 fixed, 2 adjusted
+    Measurements     11, with 3 to spare
+    Settled after    3 rounds
+    Chi-square test  passed: chi-square 5.42, unit error 1.34
+    Outliers         none
+    Uncertainties    from those stated for the measurements
+
+    Coordinates in degrees, with standard deviations and error ellipses in meters
+    point      latitude    longitude   north    east   major   minor  axis
+    Spire  52.008088600  0.994175700   fixed
+    A      52.000000000  1.000000000   fixed
+    T1     52.001221773  1.004950642  0.0033  0.0027  0.0034  0.0026   160
+    T2     51.999712847  1.008154026  0.0034  0.0026  0.0035  0.0025   164
+    B      52.000808900  1.013832700   fixed
+    Mast   51.993708800  1.021841100   fixed
+
+    Sets of directions, with the true bearing of each zero and its standard deviation
+    station  set          zero  deviation
+    A        -    336:00:00.16      1.70"
+    T1       -    249:00:00.69      2.34"
+    T2       -     17:17:59.15      2.25"
+    B        -    251:29:57.32      1.67"
+
+    Residuals, measured minus computed, and scores in standard deviations of the residual
+    line  kind       from  to         measured      computed  residual  score
+    8     direction  A     Spire    0:02:31.00    0:02:29.59     1.41"   1.34
+    9     direction  A     T1      92:12:15.00   92:12:16.41    -1.41"  -1.34
+    10    distance   A     T1         366.1690      366.1662   0.0028m   1.80
+    11    direction  T1    A      359:12:30.90  359:12:29.92     0.98"   1.50
+    12    direction  T1    T2     238:20:48.30  238:20:52.22    -3.92"  -1.50
+    13    distance   T1    T2         276.7470      276.7460   0.0010m   0.68
+    14    direction  T2    T1     290:03:00.30  290:03:02.85    -2.55"  -1.00
+    15    direction  T2    B       55:20:00.10   55:19:59.46     0.64"   1.00
+    16    distance   T2    B          408.6240      408.6212   0.0028m   1.73
+    17    direction  B     T2       1:08:16.10    1:08:17.41    -1.31"  -1.19
+    18    direction  B     Mast   253:39:03.00  253:39:01.69     1.31"   1.19
+
+    """
+
+  with_tool(() => {
+    expect run_command("--a-posteriori", input: input) == CommandResult { stdout: asked }
+    expect run_command("--a-posteriori -", input: input) == CommandResult { stdout: asked }
+    expect run_command("", input: input) == CommandResult { stdout: stated }
+  })
+}
+
+test "a lucky or perfect fit doesn't shrink the uncertainties, even on request" with scenarios {
+  (reading, unit_error) = each(("0:00:01", "0.35"), ("0", "0.00"))
+  input = """
+    ellipsoid 6378137 1/298.257223563
+    point A 0 10 fixed
+    point B 0.009 10
+    distance A B 1000 0.01
+    bearing A B 0 2
+    direction A B 0 2
+    direction A B {reading} 2
+    """
+
+  with_tool(() => {
+    stated = run_command("", input: input).stdout
+    expect stated.contains("unit error {unit_error}\n")
+    stdout =
+      stated.replace("from those stated for the measurements", "1.00 times those stated, as asked")
+    expect run_command("--a-posteriori", input: input) == CommandResult { stdout }
+  })
 }

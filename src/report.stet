@@ -9,19 +9,24 @@ import ./network { DirectionSet, Measurement, Network }
 import ./precision { Uncertainty }
 import ./second_place { SecondPlace }
 
-pub fn text(survey: Network, adjusted: Adjustment, second_places: [SecondPlace]) -> Text {
+pub fn text(
+  survey: Network,
+  adjusted: Adjustment,
+  second_places: [SecondPlace],
+  is_a_posteriori: Bool = false,
+) -> Text {
   // The summary, the points and the zeros all have the one factor.
-  spec used = adjusted.agreement.enlargement()
-  claim result.starts_with(summary(survey, adjusted, second_places, used))
+  spec used = adjusted.agreement.enlargement(is_a_posteriori)
+  claim result.starts_with(summary(survey, adjusted, second_places, used, is_a_posteriori))
   claim result.contains(table_of(coordinate_rows(survey, adjusted, used), 1))
   claim second_places.is_empty()
     or result.contains(table_of(second_place_rows(survey, second_places), 1))
   claim survey.sets.is_empty() or result.contains(table_of(set_rows(survey, adjusted, used), 2))
   claim result.ends_with(table_of(residual_rows(survey, adjusted), 4))
 
-  factor = adjusted.agreement.enlargement()
+  factor = adjusted.agreement.enlargement(is_a_posteriori)
   [
-    summary(survey, adjusted, second_places, factor),
+    summary(survey, adjusted, second_places, factor, is_a_posteriori),
     coordinates(survey, adjusted, factor)
       + second_place_table(survey, second_places)
       + set_table(survey, adjusted, factor),
@@ -34,6 +39,7 @@ fn summary(
   adjusted: Adjustment,
   second_places: [SecondPlace],
   factor: F64,
+  is_a_posteriori: Bool,
 ) -> Text {
   fixed_count = survey.points.count(point => point.is_fixed)
   var rows: List<List<Text>> = [
@@ -46,7 +52,7 @@ fn summary(
     ["Settled after", adjusted.rounds.with_noun("round", "rounds")],
     ["Chi-square test", describe_test(adjusted.agreement)],
     ["Outliers", describe_outliers(survey, adjusted)],
-    ["Uncertainties", describe_enlargement(adjusted.agreement, factor)],
+    ["Uncertainties", describe_enlargement(adjusted.agreement, factor, is_a_posteriori)],
   ]
 
   if not second_places.is_empty() {
@@ -76,9 +82,12 @@ fn describe_test(overall: Agreement) -> Text {
   "{verdict}: chi-square {decimal(overall.chi_square, 2)}, unit error {decimal(overall.unit_error(), 2)}"
 }
 
-fn describe_enlargement(overall: Agreement, factor: F64) -> Text {
-  if overall.verdict() is not :failed { return "from those stated for the measurements" }
-  "{decimal(factor, 2)} times those stated, since the test failed"
+fn describe_enlargement(overall: Agreement, factor: F64, is_a_posteriori: Bool) -> Text {
+  match overall.verdict() {
+    :failed => "{decimal(factor, 2)} times those stated, since the test failed"
+    :passed if is_a_posteriori => "{decimal(factor, 2)} times those stated, as asked"
+    :passed | :untested => "from those stated for the measurements"
+  }
 }
 
 // In a large network, one blunder can hide in a chi-square that passes, so it's named here too.
