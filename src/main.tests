@@ -954,3 +954,237 @@ test "a lucky or perfect fit doesn't shrink the uncertainties, even on request" 
     expect run_command("--a-posteriori", input: input) == CommandResult { stdout }
   })
 }
+
+test "--a-posteriori goes before or after a file" with scenarios {
+  job = """
+    ellipsoid 6378137 1/298.257223563
+    point A 52.0000000 1.0000000 fixed
+    point P 52.00362 1.00219
+    point Q 51.99887 1.00336
+    bearing A P 20:27:53.5 4
+    bearing A Q 118:44:40.9 4
+    bearing P Q 171:23:03.2 4
+    distance A P 428.996 0.003
+    distance A Q 262.331 0.003
+    distance P Q 534.118 0.003
+    """
+
+  stdout = """
+    Ellipsoid        semi-major axis 6378137 m, flattening 1/298.257223563
+    Points           1 fixed, 2 adjusted
+    Measurements     6, with 2 to spare
+    Settled after    3 rounds
+    Chi-square test  passed: chi-square 4.04, unit error 1.42
+    Outliers         none
+    Uncertainties    1.42 times those stated, as asked
+
+    Coordinates in degrees, with standard deviations and error ellipses in meters
+    point      latitude    longitude   north    east   major   minor  axis
+    A      52.000000000  1.000000000   fixed
+    P      52.003612235  1.002183999  0.0042  0.0081  0.0082  0.0038   104
+    Q      51.998866098  1.003348935  0.0049  0.0047  0.0055  0.0040    41
+
+    Residuals, measured minus computed, and scores in standard deviations of the residual
+    line  kind      from  to      measured      computed  residual  score
+    5     bearing   A     P    20:27:53.50   20:27:47.86     5.64"   1.96
+    6     bearing   A     Q   118:44:40.90  118:44:43.77    -2.87"  -1.10
+    7     bearing   P     Q   171:23:03.20  171:23:05.97    -2.77"  -0.88
+    8     distance  A     P       428.9960      428.9975  -0.0015m  -1.24
+    9     distance  A     Q       262.3310      262.3327  -0.0017m  -2.01
+    10    distance  P     Q       534.1180      534.1159   0.0021m   1.62
+
+    """
+
+  scenarios.run(main, autostart: false, files: [("job.txt", job)], () => {
+    expect run_command("--a-posteriori job.txt") == CommandResult { stdout }
+    expect run_command("job.txt --a-posteriori") == CommandResult { stdout }
+  })
+}
+
+fn expect_either_way(input: Str, expected: CommandResult) {
+  with_tool(() => {
+    expect run_command("", input: input) == expected
+    expect run_command("--a-posteriori", input: input) == expected
+  })
+}
+
+test "with nothing to spare, --a-posteriori changes nothing" with scenarios {
+  input = """
+    ellipsoid 6378137 1/298.257223563
+    point A 52.0000000 1.0000000 fixed
+    point P 52.00347 1.00219
+    point Q 51.99905 1.00336
+    bearing A P 21:15:58.4 4
+    bearing A Q 114:45:44.5 4
+    distance A P 413.528 0.003
+    distance A Q 253.299 0.003
+    """
+
+  stdout = """
+    Ellipsoid        semi-major axis 6378137 m, flattening 1/298.257223563
+    Points           1 fixed, 2 adjusted
+    Measurements     4, with 0 to spare
+    Settled after    3 rounds
+    Chi-square test  not possible, so a mistake in a measurement wouldn't show
+    Outliers         none
+    Uncertainties    from those stated for the measurements
+
+    Coordinates in degrees, with standard deviations and error ellipses in meters
+    point      latitude    longitude   north    east   major   minor  axis
+    A      52.000000000  1.000000000   fixed
+    P      52.003463429  1.002184090  0.0040  0.0076  0.0080  0.0030   111
+    Q      51.999046432  1.003349019  0.0046  0.0034  0.0049  0.0030    25
+
+    Residuals, measured minus computed, and scores in standard deviations of the residual
+    line  kind      from  to      measured      computed  residual  score
+    5     bearing   A     P    21:15:58.40   21:15:58.40     0.00"      -  unchecked
+    6     bearing   A     Q   114:45:44.50  114:45:44.50     0.00"      -  unchecked
+    7     distance  A     P       413.5280      413.5280   0.0000m      -  unchecked
+    8     distance  A     Q       253.2990      253.2990   0.0000m      -  unchecked
+
+    """
+
+  expect_either_way(input, CommandResult { stdout })
+}
+
+test "--a-posteriori doesn't change a refusal" with scenarios {
+  input = """
+    ellipsoid 6378137 1/298.257223563
+    point A 52.0000000 1.0000000 fixed
+    point P 52.00372 1.00219
+    point Q 51.99902 1.00336
+    distance A P 440.118 0.003
+    distance A Q 254.820 0.003
+    distance P Q 529.531 0.003
+    distance Q P 529.533 0.003
+    """
+
+  stderr = """
+    adjust: refused: the network has a datum defect, so many sets of coordinates fit equally well.
+      P and Q can turn about A. Add a bearing, or measurements to two fixed points.
+
+    """
+
+  expect_either_way(input, CommandResult { exit_code: 1, stderr })
+}
+
+test "if the test fails, --a-posteriori doesn't multiply twice" with scenarios {
+  input = """
+    ellipsoid 6378137 1/298.257223563
+    point A 52.0000000 1.0000000 fixed
+    point B 52.0000000 1.0043682 fixed
+    point P 52.00185 1.00190
+    direction A B 65:59:57.7 4
+    direction A P 8:20:16.5 4
+    distance A P 243.058 0.003
+    distance B P 266.605 0.003
+    """
+
+  stdout = """
+    Ellipsoid        semi-major axis 6378137 m, flattening 1/298.257223563
+    Points           2 fixed, 1 adjusted
+    Measurements     4, with 1 to spare
+    Settled after    3 rounds
+    Chi-square test  FAILED: chi-square 9.09, unit error 3.01
+    Outliers         none
+    Uncertainties    3.01 times those stated, since the test failed
+
+    Coordinates in degrees, with standard deviations and error ellipses in meters
+    point      latitude    longitude   north    east   major   minor  axis
+    A      52.000000000  1.000000000   fixed
+    B      52.000000000  1.004368200   fixed
+    P      52.001845762  1.001892912  0.0078  0.0100  0.0101  0.0077    77
+
+    Sets of directions, with the true bearing of each zero and its standard deviation
+    station  set         zero  deviation
+    A        -    23:59:48.46      9.33"
+
+    Residuals, measured minus computed, and scores in standard deviations of the residual
+    line  kind       from  to     measured     computed  residual  score
+    5     direction  A     B   65:59:57.70  66:00:05.34    -7.64"  -3.01
+    6     direction  A     P    8:20:16.50   8:20:08.86     7.64"   3.01
+    7     distance   A     P      243.0580     243.0592  -0.0012m  -3.01
+    8     distance   B     P      266.6050     266.6012   0.0038m   3.01
+
+    """
+
+  stderr = """
+    adjust: warning: the residuals are too large for the stated uncertainties, so don't rely on the coordinates.
+      A measurement, a fixed point or an uncertainty may be wrong, or a rough position far out.
+      The worst fit is the distance from A to P (line 7).
+
+    """
+
+  expect_either_way(input, CommandResult { exit_code: 4, stdout, stderr })
+}
+
+test "--a-posteriori leaves a second place and its warning alone" with scenarios {
+  input = """
+    ellipsoid 6378137 1/298.257223563
+    point A 52.0000000 1.0000000 fixed
+    point B 52.0000000 1.0043682 fixed
+    point P 52.00203 1.00190
+    distance A P 259.780 0.003
+    distance P A 259.775 0.003
+    distance B P 281.935 0.003
+    distance P B 281.928 0.003
+    """
+
+  stdout = """
+    Ellipsoid        semi-major axis 6378137 m, flattening 1/298.257223563
+    Points           2 fixed, 1 adjusted
+    Measurements     4, with 2 to spare
+    Settled after    3 rounds
+    Chi-square test  passed: chi-square 4.11, unit error 1.43
+    Outliers         none
+    Uncertainties    1.43 times those stated, as asked
+    Second places    P
+
+    Coordinates in degrees, with standard deviations and error ellipses in meters
+    point      latitude    longitude   north    east   major   minor  axis
+    A      52.000000000  1.000000000   fixed
+    B      52.000000000  1.004368200   fixed
+    P      52.002021375  1.001892847  0.0026  0.0039  0.0039  0.0026    86
+
+    Second places in degrees, with meters away and what each adds to chi-square
+    point      latitude    longitude     away  adds
+    P      51.997978664  1.001892874  449.822  0.00
+
+    Residuals, measured minus computed, and scores in standard deviations of the residual
+    line  kind      from  to  measured  computed  residual  score
+    5     distance  A     P   259.7800  259.7775   0.0025m   1.18
+    6     distance  P     A   259.7750  259.7775  -0.0025m  -1.18
+    7     distance  B     P   281.9350  281.9315   0.0035m   1.65
+    8     distance  P     B   281.9280  281.9315  -0.0035m  -1.65
+
+    """
+
+  stderr = """
+    adjust: warning: the measurements allow a second place for P.
+      Check the rough positions, or add a measurement.
+
+    """
+
+  with_tool(() => {
+    expect run_command("--a-posteriori", input: input) == CommandResult { stdout, stderr }
+  })
+}
+
+// As stated, B is uncertain by 2.83 m along a line of 10 m. Enlarged, that's over a third of it.
+test "--a-posteriori doesn't move the limit on a line's uncertainty" with scenarios {
+  input = """
+    ellipsoid 6378137 1/298.257223563
+    point A 0 0 fixed
+    point B 0 0.0001
+    distance A B 5 4
+    distance A B 15 4
+    bearing A B 90 1
+    """
+
+  with_tool(() => {
+    outcome = run_command("--a-posteriori", input: input)
+    expect outcome.exit_code == 0 and outcome.stderr == ""
+    expect outcome.stdout.contains("1.77 times those stated, as asked\n")
+    expect outcome.stdout.contains("0.0001  5.0000  5.0000  0.0001    90\n")
+  })
+}

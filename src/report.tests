@@ -3,7 +3,7 @@ import ./adjustment { adjust }
 import ./geodesic
 import ./helpers { at, chord, grs80 }
 import ./network { Measurement }
-import ./surveys { Plan, seconds_between, simulated, survey_of, zero_of }
+import ./surveys { Plan, misfit, seconds_between, simulated, survey_of, zero_of }
 
 fn number_in(cell: Str) -> F64 { angle.parse(cell) else panic("it should be a number") }
 
@@ -110,6 +110,48 @@ test "each row has its own point's or measurement's numbers" (plan: Plan, has_bl
     score = expected.scores[index] else continue
     expect number_in(row[7]).is_near(score, 0.0051)
     expect (row[8..] == ["outlier"]) == (score.abs() > 3.29)
+  }
+}
+
+// Returns the report's words, without the uncertainties or the summary's row about them.
+fn apart_from_uncertainties(printed: Str) -> List<List<Text>> {
+  var parts = printed.split_text("\n\n")
+    .map(part => part.lines().map(line => line.words().map(word => copy word)))
+  parts[0].retain(row => row[0] != "Uncertainties")
+  for edit row in parts[1][2..] {
+    if row[3] != "fixed" { row.remove_range(3, 7) }
+  }
+
+  for edit row in parts[2][2..] { row.truncate(3) }
+  parts.flat_map(rows => rows)
+}
+
+// The noise makes fits that are perfect, lucky, as stated, poor but mostly passing, and failing.
+test "on request, the summary's factor is used for every uncertainty, and nothing else" (
+  plan: Plan,
+) {
+  (survey, _) = simulated(Plan { ..plan, has_sets: true }, each(0.0, 0.5, 1.0, 1.2, 5.0))
+  adjusted = adjust(survey)
+  (plain, asked) = (text(survey, adjusted, []), text(survey, adjusted, [], is_a_posteriori: true))
+  expect apart_from_uncertainties(asked) == apart_from_uncertainties(plain)
+  expect (asked == plain) == (adjusted.agreement.verdict() is :failed)
+
+  free_count = survey.points.count(point => not point.is_fixed)
+  spare = survey.measurements.size - 2 * free_count - survey.sets.size
+  factor = max((misfit(survey, adjusted.positions) / F64(spare)).sqrt(), 1.0)
+  told = rows_in(asked, 0).first_where(row => row[0] == "Uncertainties") else panic("it has a row")
+  expect number_in(told[1]).is_near(factor, 0.0051)
+
+  for point, row in rows_in(asked, 1) {
+    stated = adjusted.uncertainties[point] else continue
+    for column, meters in [stated.north, stated.east, stated.major, stated.minor] {
+      expect number_in(row[3 + column]).is_near(meters * factor, 0.51e-4)
+    }
+  }
+
+  for set, row in rows_in(asked, 2) {
+    seconds = adjusted.zeros[set].deviation
+    expect number_in(row[3].trim_suffix("\"")).is_near(seconds * factor, 0.0051)
   }
 }
 

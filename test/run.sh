@@ -29,6 +29,10 @@ END
 expect_exit 0 "$PROGRAM" north.txt
 expect_text out '0.009043695  10.000000000'
 
+echo 'distance A B 1000.03 0.01' | cat north.txt - > loose.txt
+expect_exit 0 "$PROGRAM" --a-posteriori < loose.txt
+expect_text out '1.58 times those stated, as asked'
+
 printf 'point Far 0.5 -170.3 fixed\ndistance A Far 19944127 1\n' | cat north.txt - > opposite.txt
 expect_exit 1 "$PROGRAM" opposite.txt
 expect_text err "didn't converge for the distance from A to Far"
