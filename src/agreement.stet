@@ -30,6 +30,15 @@ pub fn Agreement.unit_error(self) -> F64 {
 
 // What to multiply the points' and zeros' uncertainties by. A lucky fit never makes them smaller.
 pub fn Agreement.enlargement(self, is_a_posteriori: Bool = false) -> F64 {
+  claim if @verdict() is :failed { identical(result, @unit_error()) } else { result >= 1.0 }
+  claim if @verdict() is :passed and is_a_posteriori {
+    if @unit_error() >= 1.0 { result == @unit_error() } else { result == 1.0 }
+  }
+
+  claim if @degrees_of_freedom == 0 or (@verdict() is :passed and not is_a_posteriori) {
+    result == 1.0
+  }
+
   match @verdict() {
     :failed => @unit_error()
     :passed if is_a_posteriori and @unit_error() > 1.0 => @unit_error()

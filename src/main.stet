@@ -116,6 +116,13 @@ fn main() -> u8 {
     result != 0 or (adjusted.agreement.verdict() is not :failed and io.write_stdout returned _)
   }
 
+  // Once the report is written, the exit code goes by the test alone, whatever the options.
+  claim after adjustment.adjust(_) returned adjusted {
+    if io.write_stdout returned _ {
+      result == if adjusted.agreement.verdict() is :failed { 4 } else { 0 }
+    }
+  }
+
   options = cli.read<Options>("adjust") catch e { return cli.report(e) }
   outcome = run(options) catch stop {
     io.print_error("adjust: {stop.message}")

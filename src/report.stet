@@ -1,7 +1,7 @@
 // The text of an adjustment's report.
 import unicode
 import ./adjustment { Adjustment, Zero }
-import ./agreement { Agreement }
+import ./agreement { Agreement, Verdict }
 import ./angle
 import ./ellipsoid { Ellipsoid, Position }
 import ./equation { Equation }
@@ -17,7 +17,9 @@ pub fn text(
 ) -> Text {
   // The summary, the points and the zeros all have the one factor.
   spec used = adjusted.agreement.enlargement(is_a_posteriori)
-  claim result.starts_with(summary(survey, adjusted, second_places, used, is_a_posteriori))
+  claim result.starts_with(
+    unicode.format_table(summary_rows(survey, adjusted, second_places, used, is_a_posteriori), [])
+  )
   claim result.contains(table_of(coordinate_rows(survey, adjusted, used), 1))
   claim second_places.is_empty()
     or result.contains(table_of(second_place_rows(survey, second_places), 1))
@@ -26,7 +28,10 @@ pub fn text(
 
   factor = adjusted.agreement.enlargement(is_a_posteriori)
   [
-    summary(survey, adjusted, second_places, factor, is_a_posteriori),
+    unicode.format_table(
+      summary_rows(survey, adjusted, second_places, factor, is_a_posteriori),
+      [],
+    ),
     coordinates(survey, adjusted, factor)
       + second_place_table(survey, second_places)
       + set_table(survey, adjusted, factor),
@@ -34,13 +39,16 @@ pub fn text(
   ].join("\n")
 }
 
-fn summary(
+fn summary_rows(
   survey: Network,
   adjusted: Adjustment,
   second_places: [SecondPlace],
   factor: F64,
   is_a_posteriori: Bool,
-) -> Text {
+) -> List<List<Text>> {
+  claim result.size > 6
+    and shows_factor(result[6], adjusted.agreement.verdict(), factor, is_a_posteriori)
+
   fixed_count = survey.points.count(point => point.is_fixed)
   var rows: List<List<Text>> = [
     ["Ellipsoid", describe_surface(survey.surface)],
@@ -59,7 +67,19 @@ fn summary(
     rows.push(["Second places", names_of(survey, second_places)])
   }
 
-  unicode.format_table(rows, [])
+  rows
+}
+
+spec fn shows_factor(row: [Text], verdict: Verdict, factor: F64, is_a_posteriori: Bool) -> Bool {
+  row.size == 2
+    and row[0] == "Uncertainties"
+    and if verdict is :failed {
+      row[1] == "{decimal(factor, 2)} times those stated, since the test failed"
+    } else if verdict is :passed and is_a_posteriori {
+      row[1] == "{decimal(factor, 2)} times those stated, as asked"
+    } else {
+      row[1] == "from those stated for the measurements"
+    }
 }
 
 fn describe_surface(surface: Ellipsoid) -> Text {
