@@ -5,7 +5,7 @@ Finds the best-fitting coordinates for survey points from distances, bearings an
     stet build
     tmp/main examples/quadrilateral.txt
 
-With no file, or `-`, it reads standard input. A network of 10,000 points and 80,000 measurements takes about 4 seconds, and one of 90,000 points about 80 to 130 seconds and 650 MB. With a set of directions at every station, 10,000 points take 5 to 20 seconds, and 90,000 about 5 minutes. One set with 5,000 targets takes under a second.
+With no file, or `-`, it reads standard input. `--a-posteriori` asks for [a posteriori uncertainties](#a-posteriori-uncertainties). A network of 10,000 points and 80,000 measurements takes about 4 seconds, and one of 90,000 points about 80 to 130 seconds and 650 MB. With a set of directions at every station, 10,000 points take 5 to 20 seconds, and 90,000 about 5 minutes. One set with 5,000 targets takes under a second.
 
 ## The network file
 Lines come in any order, words are separated by spaces, and `#` starts a comment.
@@ -78,6 +78,16 @@ line  kind      from    to          measured      computed  residual  score
 - The unit error is about 1 when the stated uncertainties are right. If the chi-square test fails, at the 1% level, the points' and zeros' uncertainties are multiplied by it.
 - A score beyond 3.29 is marked `outlier`, which happens to one sound measurement in 1,000. A measurement is marked `unchecked` if the others couldn't reveal a mistake in it.
 
+## A posteriori uncertainties
+A small job can pass the chi-square test though its errors are well over those stated. With `--a-posteriori`, a network that passes has its uncertainties multiplied by the unit error too. That covers each free point's `north`, `east`, `major` and `minor`, and each zero's deviation, before they're rounded. The summary gives the factor:
+
+    $ tmp/main --a-posteriori examples/quadrilateral.txt | grep ^Uncertainties
+    Uncertainties    1.34 times those stated, as asked
+
+- The factor is never under 1, since a few measurements often agree well by luck. If the unit error is less, the uncertainties stay as they are, and the summary says `1.00 times those stated, as asked`.
+- If the test fails, or there are no measurements to spare, the option changes nothing.
+- It never changes a coordinate, zero, residual, score, second place, warning, refusal or exit code.
+
 ## Second places
 With every other point left where it was adjusted, a free point has a second place if its own measurements have another best fit that adds less than 10 to chi-square, by the stated uncertainties, or lowers it. Its own measurements include the whole of each set that it's the station or a target of, and those zeros are fitted afresh there. The summary then ends with a row that names those points, standard error gets a warning, and a table before the residuals gives each one's nearest second place:
 ```text
@@ -120,10 +130,11 @@ For example, without its bearings the sample can turn:
 Geodesics come from Vincenty's iteration, with quadrature in place of his series (src/geodesic.stet). Datum defects are found from what is measured and fixed, with no tolerance (src/datum.stet, src/rigidity.stet). The fit is Gauss-Newton on sparse normal equations (src/fit.stet, src/sparse.stet). Zeros are unknowns in those, and are also fitted afresh wherever the points are, so they need no rough values (src/zero.stet). Where it stops, Newton's method checks for a ridge between better fits, and goes down from one (src/descent.stet, src/curvature.stet). src/adjustment.stet puts these together. Second places are found afterwards, by the same descent from each point's second crossings (src/second_place.stet, src/hold.stet, src/crossing.stet).
 
 ## What's proved, and what's tested
-The proofs start from the network as it was read, and are about runs that don't crash.
+Apart from the first, the proofs start from the network as it was read. They're about runs that don't crash.
 
 | Proved | Where the proof stops |
 |-|-|
+| Every measurement of the network that's read and adjusted has an uncertainty from 1e-9 to 1e9 | That it's the number on its line, and that all of that range is accepted, are only tested. Directions that the search for second places merges needn't keep to it |
 | The coordinates are the result of a whole round of the fit that moved no point by more than 0.01 mm. A fit that doesn't get there is refused, so this is checked on every run | That a round leads toward the best fit, and that a move of so many meters goes that far, are only tested |
 | No coordinates are given until a look for a better fit nearby has found none. So this too is checked on every run | That the look finds one wherever there is one is only tested |
 | A fixed point comes out of the fit exactly as it went in | Printing rounds it like any other |
@@ -133,8 +144,10 @@ The proofs start from the network as it was read, and are about runs that don't 
 | Every measurement gets a residual, which is its value minus that of the geodesic computed between the final positions. For a direction, that's taken from its set's one reported zero | That the zero fits best, and that lines go into the right sets, are only tested |
 | Every free point gets an uncertainty, and no fixed point does. The fit hands on its normal equations at the final positions, for working these out | The sizes of the uncertainties and scores, and of the zeros' deviations, are only tested |
 | Second places are only given for free points, at most one each and in the order of the points, and what each is said to add is under 10 | That they're found, are the nearest, and fit as stated is only tested. So is their warning |
-| What's printed is the report of the network that was read. Its tables have a row for each point, each second place that was found, each set and each measurement, with that one's own names and numbers | Turning numbers into digits, lining up the columns, the headings, the `outlier` and `unchecked` marks and the summary are only tested |
-| An adjusted network exits with 0 only if its report was written and the chi-square test didn't fail | The test's arithmetic, its warning, and exit codes 2, 3 and 4 are only tested |
+| What's printed is the report of the network that was read. Its tables have a row for each point, each second place that was found, each set and each measurement, with that one's own names and numbers | Turning numbers into digits, lining up the columns, the headings, the `outlier` and `unchecked` marks and the summary, apart from its factor, are only tested |
+| Every free point's four uncertainties and every zero's deviation are multiplied once, before they're rounded, by the factor that the summary gives, or by 1 if it gives none. That's the unit error if the test failed. If it passed and `--a-posteriori` was given, it's the larger of the unit error and 1 | The unit error's arithmetic, and that a failed test's is over 1, are only tested |
+| The tables' coordinates, zeros, residuals, scores and second places come from the network alone, with or without `--a-posteriori` | That the option leaves the warnings, the marks and the rest of the summary alone is only tested |
+| An adjusted network exits with 0 only if its report was written and the chi-square test didn't fail. Once it's written, the code is 4 if the test failed and otherwise 0, with or without `--a-posteriori` | The test's arithmetic, its warning, and exit codes 2 and 3 are only tested |
 | A refused network prints nothing to standard output, sends its explanation to standard error, and exits with 1 | That sound networks aren't refused is only tested |
 
 Checked on every run, and not proved: that the geometry is strong enough, and that no point has been carried far from its rough position.
@@ -146,5 +159,6 @@ How the rest is tested:
 - Second places, by nudging them and recomputing what they add, and against whole fits from rough positions all round a distance. One point has 20,000 measurements, and one network has 20,000 second places.
 - The uncertainties and scores, by spoiling each measurement in turn, and over 400 noisy surveys. Each axis of an ellipse is compared with the real errors of surveys that are oriented from tightly to loosely. On the hard networks, the uncertainties are compared with a dense model's.
 - Sets of directions, by turning their readings, on the hard networks and the large one, and on ridges. A zero's deviation is compared with a dense model's, and with spoiling each measurement in turn. Second places are compared with whole fits from 20 starts, and one set has 20,000 targets.
+- `--a-posteriori`, by comparing reports with and without it, from perfect fits to failing ones.
 - The searches for datum defects, against a plain search and the rank of a dense matrix, by making each move that's named, and on networks that are tied to the poles.
 - Reading the file and writing the report, by examples, and by shuffling generated files and checking each cell of their reports' tables.
