@@ -145,7 +145,7 @@ Apart from the first, the proofs start from the network as it was read. They're 
 | Every free point gets an uncertainty, and no fixed point does. The fit hands on its normal equations at the final positions, for working these out | The sizes of the uncertainties and scores, and of the zeros' deviations, are only tested |
 | Second places are only given for free points, at most one each and in the order of the points, and what each is said to add is under 10 | That they're found, are the nearest, and fit as stated is only tested. So is their warning |
 | What's printed is the report of the network that was read. Its tables have a row for each point, each second place that was found, each set and each measurement, with that one's own names and numbers | Turning numbers into digits, lining up the columns, the headings, the `outlier` and `unchecked` marks and the summary, apart from its factor, are only tested |
-| Every free point's four uncertainties and every zero's deviation are multiplied once, before they're rounded, by the factor that the summary gives, or by 1 if it gives none. That's the unit error if the test failed. If it passed and `--a-posteriori` was given, it's the larger of the unit error and 1 | The unit error's arithmetic, and that a failed test's is over 1, are only tested |
+| Every free point's four uncertainties and every zero's deviation are multiplied once, before they're rounded, by the factor that the summary gives to two decimals, or by 1 if it gives none. That's the unit error if the test failed. If it passed and `--a-posteriori` was given, it's the larger of the unit error and 1 | The unit error's arithmetic, and that a failed test's is over 1, are only tested |
 | The tables' coordinates, zeros, residuals, scores and second places come from the network alone, with or without `--a-posteriori` | That the option leaves the warnings, the marks and the rest of the summary alone is only tested |
 | An adjusted network exits with 0 only if its report was written and the chi-square test didn't fail. Once it's written, the code is 4 if the test failed and otherwise 0, with or without `--a-posteriori` | The test's arithmetic, its warning, and exit codes 2 and 3 are only tested |
 | A refused network prints nothing to standard output, sends its explanation to standard error, and exits with 1 | That sound networks aren't refused is only tested |
