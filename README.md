@@ -130,22 +130,22 @@ For example, without its bearings the sample can turn:
 Geodesics come from Vincenty's iteration, with quadrature in place of his series (src/geodesic.stet). Datum defects are found from what is measured and fixed, with no tolerance (src/datum.stet, src/rigidity.stet). The fit is Gauss-Newton on sparse normal equations (src/fit.stet, src/sparse.stet). Zeros are unknowns in those, and are also fitted afresh wherever the points are, so they need no rough values (src/zero.stet). Where it stops, Newton's method checks for a ridge between better fits, and goes down from one (src/descent.stet, src/curvature.stet). src/adjustment.stet puts these together. Second places are found afterwards, by the same descent from each point's second crossings (src/second_place.stet, src/hold.stet, src/crossing.stet).
 
 ## What's proved, and what's tested
-Apart from the first, the proofs start from the network as it was read. They're about runs that don't crash.
+The proofs are about runs that don't crash. They take the network as it was read, and the geodesics as they were computed. That the file is read correctly, and that the geodesics' lengths and bearings are right, is only tested.
 
 | Proved | Where the proof stops |
 |-|-|
-| Every measurement of the network that's read and adjusted has an uncertainty from 1e-9 to 1e9 | That it's the number on its line, and that all of that range is accepted, are only tested. Directions that the search for second places merges needn't keep to it |
+| Every measurement that's read and adjusted has an uncertainty from 1e-9 to 1e9 | That all of that range is accepted is only tested. The search for second places merges some directions, and those needn't keep to it |
 | The coordinates are the result of a whole round of the fit that moved no point by more than 0.01 mm. A fit that doesn't get there is refused, so this is checked on every run | That a round leads toward the best fit, and that a move of so many meters goes that far, are only tested |
 | No coordinates are given until a look for a better fit nearby has found none. So this too is checked on every run | That the look finds one wherever there is one is only tested |
 | A fixed point comes out of the fit exactly as it went in | Printing rounds it like any other |
 | A bearing's or a direction's residual goes the short way round, so readings either side of north, or of the zero, are close together | |
-| A network with a free point is refused as a datum defect if it has no fixed point, or if it has only one and no bearing or no distance. The refusal records that it can slide, turn or change scale. Nothing is printed if either search finds any other defect | That the searches find loose parts, hinges and turns about the polar axis, and what else sets of directions leave free, is only tested. So are the message's words and names |
-| If a geodesic fails in the fit, the network is refused for that reason. The message names the ends of a measurement whose geodesic failed, at positions that the fit had reached | Which geodesics fail, and that the others are right, is only tested. One that fails in the search for second places refuses nothing |
-| Every measurement gets a residual, which is its value minus that of the geodesic computed between the final positions. For a direction, that's taken from its set's one reported zero | That the zero fits best, and that lines go into the right sets, are only tested |
-| Every free point gets an uncertainty, and no fixed point does. The fit hands on its normal equations at the final positions, for working these out | The sizes of the uncertainties and scores, and of the zeros' deviations, are only tested |
+| A network with a free point is refused as a datum defect if it has no fixed point, or if it has only one and no bearing or no distance. If any other datum defect is found, no coordinates are given | Finding the others is only tested: loose parts, hinges, turns about the polar axis, and whatever else sets of directions leave free. So is the explanation that you're given |
+| If a geodesic fails in the fit, the network is refused for that reason. The message names the ends of a measurement whose geodesic failed, at positions that the fit had reached | Which geodesics fail is only tested. One that fails in the search for second places refuses nothing |
+| Every measurement gets a residual, which is its value minus that of the geodesic computed between the final positions. For a direction, that's taken from its set's one reported zero | That the zero fits best is only tested |
+| Every free point gets an uncertainty, and no fixed point does | The sizes of the uncertainties and scores, and of the zeros' deviations, are only tested |
 | Second places are only given for free points, at most one each and in the order of the points, and what each is said to add is under 10 | That they're found, are the nearest, and fit as stated is only tested. So is their warning |
-| What's printed is the report of the network that was read. Its tables have a row for each point, each second place that was found, each set and each measurement, with that one's own names and numbers | Turning numbers into digits, lining up the columns, the headings, the `outlier` and `unchecked` marks and the summary, apart from its factor, are only tested |
-| Every free point's four uncertainties and every zero's deviation are multiplied once, before they're rounded, by the factor that the summary gives to two decimals, or by 1 if it gives none. That's the unit error if the test failed. If it passed and `--a-posteriori` was given, it's the larger of the unit error and 1 | The unit error's arithmetic, and that a failed test's is over 1, are only tested |
+| What's printed is the report of the network that was read. Its tables have a row for each point, each second place that was found, each set and each measurement, with that one's own names and numbers | Turning numbers into digits, lining up the columns, the headings and the summary, apart from its factor, are only tested. So are the `outlier` and `unchecked` marks, and which measurement is named as the worst fit |
+| The report multiplies every free point's four uncertainties and every zero's deviation by one factor, before rounding them. If the chi-square test failed, that's the unit error. If it passed and `--a-posteriori` was given, it's the larger of the unit error and 1. In both cases the summary shows it, rounded to two decimals. Otherwise it's 1 | That they haven't been multiplied already, before they reach the report, is only tested. So are the unit error's arithmetic, and that it's over 1 when the test fails |
 | The tables' coordinates, zeros, residuals, scores and second places come from the network alone, with or without `--a-posteriori` | That the option leaves the warnings, the marks and the rest of the summary alone is only tested |
 | An adjusted network exits with 0 only if its report was written and the chi-square test didn't fail. Once it's written, the code is 4 if the test failed and otherwise 0, with or without `--a-posteriori` | The test's arithmetic, its warning, and exit codes 2 and 3 are only tested |
 | A refused network prints nothing to standard output, sends its explanation to standard error, and exits with 1 | That sound networks aren't refused is only tested |
