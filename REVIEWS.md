@@ -1,5 +1,74 @@
 # Reviews
 
+## 2027-01-07, at b15825a
+A second review of the same code, which looked where the one below didn't. That one's bug and questions still stand. None of these three bugs gives wrong coordinates. All are on WGS84.
+
+### Bugs
+**1. A sound network is refused as too weak if a rough position is exactly in line with its targets.**
+
+    ellipsoid 6378137 1/298.257223563
+    point A 52 1 fixed
+    point B 52.002 1 fixed
+    point P 52.001 1
+    distance A P 115 0.003
+    distance B P 115 0.003
+
+Rough positions that are rounded to a few decimals can easily share a longitude.
+
+- Right: P is at 52.000999999, and 1.000423165 or 0.999576835, with the other as its second place. NOTES.md says that "a rough position that's balanced exactly between two equally good fits goes to one of them". The lines cross at 29 degrees, and with a rough longitude of 1.0000001 the program places P to 0.0084 m.
+- Seen: exit code 1, and "the measurements are too weak to place P". It's the same with `bearing A P 14 3` and `bearing B P 166 3` in place of the distances, though those have just one answer.
+
+**2. A bearing that's held by a tiny uncertainty can make a sound network fail the chi-square test.**
+
+    ellipsoid 6378137 1/298.257223563
+    point A 52 1 fixed
+    point B 52.00013 1.00021
+    point C 51.99995 1.00028
+    distance A B 20 0.0001
+    distance B A 20.0001 0.0001
+    distance A C 20 0.0001
+    distance B C 20 0.0001
+    bearing A B 45 0.000001
+
+A tiny uncertainty is the only way to hold a bearing, and this one is 1,000 times the least that's allowed.
+
+- Right: the test passes, with chi-square 0.50 and exit code 0. Only the two distances between A and B check each other, and each is half its uncertainty from their mean. The only bearing can be met exactly, so its uncertainty can't matter. With 0.001 in its place, that's what the program gives. A refusal would do too, since README.md promises one where "rounding would spoil the answer".
+- Seen: "FAILED: chi-square 18.61", exit code 4, and uncertainties 4.31 times too large. The warning blames line 6, though no score is over 0.71.
+
+It takes a small, precise site. Of 60 sound 20 m quadrilaterals with these uncertainties, 29 failed. With distances good to 0.3 mm and sides of 100 m, 2 did. None did with a bearing held to 0.0001".
+
+**3. The order of the lines can get a network refused.**
+
+    ellipsoid 6378137 1/298.257223563
+    point A 52 1 fixed
+    point B 52 1.0017466852 fixed
+    point P 52 1.00104
+    bearing P B 90.45 1650
+    bearing A P 89.31 1650
+    distance A P 71.6451 0.002
+    distance P B 48.3113 0.002
+
+- Right: the same outcome in any order. README.md says that "lines come in any order", and NOTES.md, of a fit that starts on a ridge, that "the order of the lines can't get it refused".
+- Seen: exit code 1, and "the positions didn't settle in 50 rounds". With the two bearings swapped, it's adjusted and passes, with exit code 0. Of the 24 orders of the measurements, 6 are refused.
+
+This is rare. It showed in 3 of 12,000 nearly straight traverses, each of which took close to 50 rounds.
+
+### For the owner to decide
+Each of these is as README.md or NOTES.md has it, but could hurt a user.
+
+- **A gross blunder often gets a refusal that doesn't name its line.** Add 180 degrees to any one direction in examples/traverse.txt, as with a face-right reading that wasn't reduced. Or make any one distance in either sample ten times too long. Each is refused as unsettled, with no residuals to find the mistake by. Of 4,284 simulated jobs with one reversed direction, 2,236 were refused. Of those, 851 were called "too weak", and 40 were told that their points are nearly opposite on the globe.
+- **In a large network, a plain blunder exits with 0 and no warning.** In a grid of 10,000 points, a 3 mm distance that was 0.1 m out scored 28.74, and the test passed. The summary does name it, but as the worst of 109 outliers, and a script that goes by the exit code won't know.
+- **Measurements that are pasted twice look like a check.** Take `point A 52 1 fixed`, `point P 52.009 1`, `distance A P 1000 0.002` and `bearing A P 0 2`. With the last two lines repeated, `unchecked` goes, the test "passed", and `major` falls from 0.0097 to 0.0069.
+
+### What was tried, with nothing else found
+- 8,000 nearly opposite pairs, on six flattenings up to 1/2, against an independent search for the shortest path. Every length and bearing that was given agreed. On the Earth, every refusal was within 79 km of the opposite point.
+- 9,000 simulated jobs with traverses, side shots, free and eccentric stations, repeated sets and held bearings. Their scores, `unchecked` marks and zeros' deviations were compared with a dense model's, and their coordinates and zeros with the truth.
+- 6,000 such jobs, run again from their own answers, with the lines shuffled, the distances reversed and the sets turned. Also from poor rough positions, and with four kinds of blunder.
+- Second places of 5,000 points, against fits from 16 starts, with lines from 1 m to thousands of kilometers. None was missed. In 20,000 chains of distances, only very thin triangles flipped from the side that their rough positions chose.
+- Open traverses of up to 2,000 legs, and backsights as short as 2 m.
+- 26 large jobs of up to 266,000 measurements, with several sets at a station, angles as sets of two, shared targets, and gross blunders. Run four at a time, the slowest took 50 seconds, to refuse a grid with a blunder.
+- Names in Persian, Hindi and Thai, a file that isn't UTF-8, a folder, a closed standard output, and misspelled and repeated options.
+
 ## 2027-01-07, at c826dd1
 
 ### Bugs
