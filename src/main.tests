@@ -1,5 +1,8 @@
 // These tests run the real main on a simulated machine.
 import server/scenarios { CommandResult, run_command, start_command }
+import ./equation { toward }
+import ./geodesic
+import ./helpers { at, grs80 }
 
 // B is 1000 m north of A. Its two distances and its two bearings each average to that.
 const due_north = """
@@ -1186,5 +1189,178 @@ test "--a-posteriori doesn't move the limit on a line's uncertainty" with scenar
     expect outcome.exit_code == 0 and outcome.stderr == ""
     expect outcome.stdout.contains("1.77 times those stated, as asked\n")
     expect outcome.stdout.contains("0.0001  5.0000  5.0000  0.0001    90\n")
+  })
+}
+
+test "a blunder in a precise measurement is named, though the others check it only faintly"
+    with scenarios {
+  input = """
+    ellipsoid 6378137 1/298.257223563
+    point A 52 1 fixed
+    point B 52.04 1.09 fixed
+    point C 52.08 0.99 fixed
+    point P 52.04 1.01
+    bearing A P 8:45:51 5
+    bearing B P 270:01:54 5
+    bearing C P 162:51:46 5
+    distance A P 4513.339 0.002
+    """
+
+  stdout = """
+    Ellipsoid        semi-major axis 6378137 m, flattening 1/298.257223563
+    Points           3 fixed, 1 adjusted
+    Measurements     4, with 2 to spare
+    Settled after    4 rounds
+    Chi-square test  FAILED: chi-square 6663.95, unit error 57.72
+    Outliers         4, and the worst is the distance from A to P (line 9)
+    Uncertainties    57.72 times those stated, since the test failed
+
+    Coordinates in degrees, with standard deviations and error ellipses in meters
+    point      latitude    longitude   north    east   major   minor  axis
+    A      52.000000000  1.000000000   fixed
+    B      52.040000000  1.090000000   fixed
+    C      52.080000000  0.990000000   fixed
+    P      52.040090880  1.010000334  0.7301  4.6806  4.7357  0.1155    99
+
+    Residuals, measured minus computed, and scores in standard deviations of the residual
+    line  kind      from  to      measured      computed  residual   score
+    6     bearing   A     P     8:45:51.00    8:44:41.76    69.24"   20.93  outlier
+    7     bearing   B     P   270:01:54.00  270:08:13.50  -379.50"  -76.24  outlier
+    8     bearing   C     P   162:51:46.00  162:49:32.82   133.18"   35.25  outlier
+    9     distance  A     P      4513.3390     4513.3363   0.0027m   81.63  outlier
+
+    """
+
+  stderr = """
+    adjust: warning: the residuals are too large for the stated uncertainties, so don't rely on the coordinates.
+      A measurement, a fixed point or an uncertainty may be wrong, or a rough position far out.
+      The worst fit is the distance from A to P (line 9).
+
+    """
+
+  expect_run(input, CommandResult { exit_code: 4, stdout, stderr })
+}
+
+test "a sound measurement that's only faintly checked stays unchecked" with scenarios {
+  input = """
+    ellipsoid 6378137 1/298.257223563
+    point A 52 1 fixed
+    point B 52.04 1.09 fixed
+    point C 52.08 0.99 fixed
+    point P 52.04004 1.01005
+    bearing A P 8:45:51 5
+    bearing B P 270:01:54 5
+    bearing C P 162:51:50.1 5
+    distance A P 4503.339 0.002
+    """
+
+  stdout = """
+    Ellipsoid        semi-major axis 6378137 m, flattening 1/298.257223563
+    Points           3 fixed, 1 adjusted
+    Measurements     4, with 2 to spare
+    Settled after    3 rounds
+    Chi-square test  passed: chi-square 0.37, unit error 0.43
+    Outliers         none
+    Uncertainties    from those stated for the measurements
+
+    Coordinates in degrees, with standard deviations and error ellipses in meters
+    point      latitude    longitude   north    east   major   minor  axis
+    A      52.000000000  1.000000000   fixed
+    B      52.040000000  1.090000000   fixed
+    C      52.080000000  0.990000000   fixed
+    P      52.040000068  1.009999308  0.0127  0.0810  0.0820  0.0020    99
+
+    Residuals, measured minus computed, and scores in standard deviations of the residual
+    line  kind      from  to      measured      computed  residual  score
+    6     bearing   A     P     8:45:51.00    8:45:49.00     2.00"   0.61
+    7     bearing   B     P   270:01:54.00  270:01:53.82     0.18"   0.04
+    8     bearing   C     P   162:51:50.10  162:51:47.82     2.28"   0.60
+    9     distance  A     P      4503.3390     4503.3390   0.0000m      -  unchecked
+
+    """
+
+  expect_run(input, CommandResult { stdout })
+}
+
+test "the worst fit of a failed test shows its score, though it's faint and no outlier"
+    with scenarios {
+  input = """
+    ellipsoid 6378137 1/298.257223563
+    point A 52 1 fixed
+    point B 52.04 1.09 fixed
+    point C 52.08 0.99 fixed
+    point P 52.04004 1.01005
+    point S 52.001 1.001
+    distance A S 130.512 0.002
+    bearing A S 31:40:10 5
+    bearing A P 8:45:51 5
+    bearing B P 270:01:54 5
+    bearing C P 162:51:46 5
+    distance A P 4503.750 0.002
+    """
+
+  stdout = """
+    Ellipsoid        semi-major axis 6378137 m, flattening 1/298.257223563
+    Points           3 fixed, 2 adjusted
+    Measurements     6, with 2 to spare
+    Settled after    3 rounds
+    Chi-square test  FAILED: chi-square 10.71, unit error 2.31
+    Outliers         none
+    Uncertainties    2.31 times those stated, since the test failed
+
+    Coordinates in degrees, with standard deviations and error ellipses in meters
+    point      latitude    longitude   north    east   major   minor  axis
+    A      52.000000000  1.000000000   fixed
+    B      52.040000000  1.090000000   fixed
+    C      52.080000000  0.990000000   fixed
+    P      52.040003742  1.009999967  0.0293  0.1875  0.1898  0.0046    99
+    S      52.000998290  1.000997738  0.0055  0.0067  0.0073  0.0046   122
+
+    Residuals, measured minus computed, and scores in standard deviations of the residual
+    line  kind      from  to      measured      computed  residual  score
+    7     distance  A     S       130.5120      130.5120   0.0000m      -  unchecked
+    8     bearing   A     S    31:40:10.00   31:40:10.00     0.00"      -  unchecked
+    9     bearing   A     P     8:45:51.00    8:45:48.19     2.81"   0.85
+    10    bearing   B     P   270:01:54.00  270:02:09.18   -15.18"  -3.05
+    11    bearing   C     P   162:51:46.00  162:51:40.58     5.42"   1.43
+    12    distance  A     P      4503.7500     4503.7499   0.0001m   3.27
+
+    """
+
+  stderr = """
+    adjust: warning: the residuals are too large for the stated uncertainties, so don't rely on the coordinates.
+      A measurement, a fixed point or an uncertainty may be wrong, or a rough position far out.
+      The worst fit is the distance from A to P (line 12).
+
+    """
+
+  expect_run(input, CommandResult { exit_code: 4, stdout, stderr })
+}
+
+// Every leg's share of the check is under a thousandth, and the side shot has none.
+test "a blunder in a long loop isn't blamed on a side shot" with scenarios {
+  legs = 3000
+  places = List.filled_by(legs, leg => {
+    grs80.moved(at(52.0, 1.0), toward(360.0 * F64(leg) / F64(legs), 5000.0))
+  })
+
+  var lines = "point S 52.046 1; distance P0 S 120 0.01; bearing P0 S 0 100"
+  for leg, place in places {
+    next = (leg + 1) % legs
+    line = geodesic.between(grs80, place, places[next])
+    lines.add(
+      "; point P{leg} {place.latitude} {place.longitude} {if leg == 0 { "fixed" } else { "" }}"
+    )
+    lines.add("; distance P{leg} P{next} {line.length + (if leg == 700 { 5.0 } else { 0.0 })} 0.01")
+    lines.add("; bearing P{leg} P{next} {line.start_bearing} 100")
+  }
+
+  with_tool(() => {
+    outcome = adjust_lines(lines)
+    expect outcome.exit_code == 4 and not outcome.stderr.contains(" to S ")
+    rows = outcome.stdout.lines()
+    expect rows.filter(row => row.contains(" P0     S ")).map(row => row.ends_with("unchecked"))
+      == [true, true]
+    expect rows.any(row => row.starts_with("2105 ") and row.ends_with("outlier"))
   })
 }
