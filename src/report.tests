@@ -1,5 +1,6 @@
 import random
 import ./adjustment { adjust }
+import ./equation { toward }
 import ./geodesic
 import ./helpers { at, chord, grs80 }
 import ./network { Measurement }
@@ -174,4 +175,87 @@ test "on an ellipsoid of any size, printing moves a point by under an eighth of 
   row = rows_in(text(survey, adjusted, []), 1)[1]
   printed = at(number_in(row[1]), number_in(row[2]))
   expect chord(survey.surface, printed, adjusted.positions[1]) < 1.25e-4
+}
+
+// Returns the uncertainty that's this share of a measurement's line.
+fn share_of(survey: Network, measurement: Measurement, share: F64) -> F64 {
+  (from, to) = (survey.points[measurement.from].position, survey.points[measurement.to].position)
+  if measurement.value is :distance(_) {
+    share * chord(grs80, from, to)
+  } else {
+    share.to_degrees() * 3600.0
+  }
+}
+
+// If all the others are exact, a blunder's score is the root of chi-square, and none is higher.
+// S hangs on a side shot, and T on a bearing and a distance there and back.
+test "a blunder scores highest however precise it is, and what nothing checks has no score" (
+  plan: Plan,
+  pick: u8,
+) {
+  (exact, truth) = simulated(plan, 0.0)
+  var survey = exact
+  blunder = 2 * (Int(pick) / 2 % survey.measurements.count(one => one.value is :distance(_)))
+    + Int(pick) % 2
+  sound = survey.measurements[blunder]
+  survey.measurements[blunder].sigma = share_of(survey, sound, each(1e-5, 1e-7, 1e-9))
+  survey.measurements[blunder].value = match sound.value {
+    :distance(meters) => :distance(1.001 * meters)
+    :bearing(degrees) => :bearing(angle.turned(degrees, 0.06))
+    :direction(_, _) => panic("the directions come last")
+  }
+
+  (meters, far) =
+    (plan.site.spacing / 3.0, grs80.moved(truth[2], toward(40.0, plan.site.spacing / 3.0)))
+  (fine, loose) = each((1e-5 * meters, 5.0), (1e-9 * meters, 5.0), (1e-6 * meters, 10_000.0))
+  place = "{far.latitude} {far.longitude}"
+  hanging: List<Text> = [
+    "distance P2 S {meters} {fine}",
+    "bearing P2 S 40 {loose}",
+    "bearing P2 T 40 {loose}",
+  ]
+  lines = hanging
+    + ["distance P2 T {meters} {fine}", "distance T P2 {meters + fine} {fine}"]
+    + ["point S {place}", "point T {place}"]
+    + shuffled_lines(survey, plan.seed)
+  whole = survey_of(lines.join(";"))
+  adjusted = adjust(whole)
+  printed = text(whole, adjusted, [])
+  rows = rows_in(printed, if plan.has_sets { 3 } else { 2 })
+  expect rows[..hanging.size].all(row => row[7..] == ["-", "unchecked"])
+
+  spoiled = line_for(survey, survey.measurements[blunder])
+  own = rows.first_where(row => lines[Int(number_in(row[0])) - 1] == spoiled)
+    else panic("it has a row")
+  root = (adjusted.agreement.chi_square - 0.5).sqrt()
+  expect own[8..] == ["outlier"] and number_in(own[7]).abs().is_near(root, 0.005 * root)
+
+  scored = rows.filter(row => row[7] != "-")
+  highest = scored.map(row => number_in(row[7]).abs()).max() else panic("one has a score")
+  worst = scored.first_where(row => number_in(row[7]).abs() == highest) else panic("one is highest")
+  named = "the {worst[1]} from {worst[2]} to {worst[3]} (line {worst[0]})"
+  expect highest <= 1.005 * root
+  expect printed.contains(
+    " {scored.count(row => row[8..] == ["outlier"])}, and the worst is {named}\n"
+  )
+  expect warning(whole, adjusted).last() == "The worst fit is {named}."
+}
+
+// With one measurement to spare, all that have a part in the check have the same score.
+test "of scores that print alike, the earliest line is named" (seed: u32) {
+  var rng = random.new(seed)
+  var lines: List<Text> = [
+    "bearing A P 8:45:51 5",
+    "bearing B P 270:01:54 5",
+    "distance A P {4505.0 + 20.0 * rng.float()} {each(0.1, 0.002, 1e-5, 3e-7)}",
+  ]
+
+  rng.shuffle(edit lines)
+  survey =
+    survey_of("{lines.join(";")}; point A 52 1 fixed; point B 52.04 1.09 fixed; point P 52.04 1.01")
+  adjusted = adjust(survey)
+  printed = text(survey, adjusted, [])
+  root = adjusted.agreement.chi_square.sqrt()
+  expect rows_in(printed, 2).all(row => row[7].trim_prefix("-") == root.to_fixed(2))
+  expect printed.contains(" 3, and the worst is {survey.describe(survey.measurements[0])}\n")
 }
