@@ -15,6 +15,7 @@
 9. `--a-posteriori` changes no coordinate, zero, residual, score, second place, warning, refusal or exit code.
 10. The factor that the summary gives is the one that was used, for every point and every zero.
 11. Every measurement of the network that was read has an uncertainty from 1e-9 to 1e9. Directions that are merged in the search for second places needn't.
+12. The measurement that's named as the worst has the highest score, and no outlier is marked `unchecked`.
 
 ## Other rules
 - The semi-major axis is from 1 to 1e9 m, and the flattening from 0 to 1/2.
@@ -40,6 +41,7 @@
 - A rough position that's balanced exactly between two equally good fits goes to one of them, the same in every run. If the rounds stop between them, or over 1 mm short of a best fit, going down from there counts as one round.
 - A fit that's still sliding off such a ridge after 50 rounds goes back and straight down it, and the rounds that it wasted aren't counted. So the order of the lines can't get it refused.
 - A fit takes at least two rounds. On very thin geometry it can swing about its best answer, and is then refused as unsettled, however good the rough positions are.
+- The Earth's curvature counts as a check, though not as a hold. Bearings there and back faintly check their line's distance, unless it runs north, so if they disagree, that can tie with them.
 - An outlier alone doesn't change the exit code, and no measurement is ever dropped.
 - A hold by the Earth's curvature alone, as with a bearing there and back and no distance, is a datum defect at any size of network.
 - Of two crossings, the second is the one further from the adjusted point. A crossing behind a bearing's station isn't one, and nor is one on the rest of an arc's circle.

@@ -76,7 +76,10 @@ line  kind      from    to          measured      computed  residual  score
 - `north` and `east` are a point's standard deviations. `major` and `minor` are the semi-axes of its standard error ellipse, and `axis` is the bearing of the longer one.
 - A distance holds a point on an arc, which curves out of a long, thin ellipse. The uncertainties allow for that, to second order, so where a network is loosely oriented or very thin they're larger than a textbook adjustment's.
 - The unit error is about 1 when the stated uncertainties are right. If the chi-square test fails, at the 1% level, the points' and zeros' uncertainties are multiplied by it.
-- A score beyond 3.29 is marked `outlier`, which happens to one sound measurement in 1,000. A measurement is marked `unchecked` if the others couldn't reveal a mistake in it.
+- A score beyond 3.29 is marked `outlier`, which happens to one sound measurement in 1,000.
+- The worst fit is the highest score, sign aside, of all the measurements that others check, however faintly. Of scores that print alike, the earliest line is named. Such ties can't be told apart, so the mistake is as likely to be in any of them. With one measurement to spare, all the scores tie.
+- A measurement is marked `unchecked` if nothing checks it, or if under a thousandth of its error would show in its residual. One that's so faintly checked shows its score all the same if it's an outlier, or the worst fit of a failed test.
+- A check is lost in rounding, and counts as none, if under 1e-14 of the error would show, as in a measurement that's ten million times as precise as what checks it. The limit is higher where very precise measurements lie on a loosely held line: about 3e-13 for distances of 0.1 mm on a line that's held to 1 degree, and 100 times that if they're ten times as precise.
 
 ## A posteriori uncertainties
 A small job can pass the chi-square test though its errors are well over those stated. With `--a-posteriori`, a network that passes has its uncertainties multiplied by the unit error too. That covers each free point's `north`, `east`, `major` and `minor`, and each zero's deviation, before they're rounded. The summary gives the factor:

@@ -2,7 +2,6 @@
 import ./agreement { Agreement }
 import ./angle { Bearing }
 import ./datum
-import ./descent
 import ./ellipsoid { Position }
 import ./equation { Equation }
 import ./fit
@@ -11,6 +10,7 @@ import ./network { Network }
 import ./precision { Uncertainty }
 import ./refusal { Refusal }
 import ./rigidity
+import ./score { Scores }
 import ./unknowns { Unknowns }
 
 // The true bearing of a set's zero, and its standard deviation in arcseconds.
@@ -19,11 +19,13 @@ pub data Zero { bearing: Bearing, deviation: F64 }
 // Only `adjust` can make one, so nothing can be reported about a network that was refused.
 // The points' and zeros' uncertainties go by those stated. It's the report that enlarges them.
 pub type Adjustment {
-  pub readonly positions: List<Position>,  // One for each point.
+  pub readonly positions: List<Position>,          // One for each point.
   pub readonly uncertainties: List<Uncertainty?>,  // One for each point, but none if it's fixed.
-  pub readonly zeros: List<Zero>,  // One for each set.
-  pub readonly equations: List<Equation>,  // One for each measurement.
-  pub readonly scores: List<F64?>,  // Each measurement's standardized residual, if it's checked.
+  pub readonly zeros: List<Zero>,                  // One for each set.
+  pub readonly equations: List<Equation>,          // One for each measurement.
+  // Each measurement's standardized residual, unless it's unchecked.
+  pub readonly scores: List<F64?>,
+  pub readonly worst: Size?,  // The measurement that fits worst, if any is checked.
   pub readonly agreement: Agreement,
   pub readonly rounds: Int,
   pub readonly previous: ProofOnly<List<Position>>,  // The positions before the last round.
@@ -103,25 +105,15 @@ pub fn adjust(survey: Network) -> Adjustment fails Refusal {
   prove fit.has_settled(survey, Unknowns(survey), settled.previous, settled.positions)
   stated = precision.assess(survey, unknowns, settled)
 
-  var scores = List<F64?>()
-  for index, measurement in survey.measurements {
-    residual = settled.equations[index].residual
-    scores.push(agreement.standardized(residual, measurement.sigma, stated.redundancies[index]))
-  }
-
-  // A network that's rigid has at least as many measurements as unknowns.
-  overall = Agreement {
-    degrees_of_freedom: survey.measurements.size - unknowns.count(),
-    chi_square: descent.misfit_of(survey, settled.equations),
-  }
-
+  scored = Scores(survey, unknowns, settled, stated)
   Adjustment {
     positions: settled.positions,
     uncertainties: stated.points,
     zeros: zeros_of(survey, settled.equations, stated.zeros),
     equations: settled.equations,
-    scores,
-    agreement: overall,
+    scores: scored.shown(),
+    worst: scored.worst(),
+    agreement: scored.agreement,
     rounds: settled.rounds,
     previous: settled.previous,
   }

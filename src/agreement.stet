@@ -6,9 +6,6 @@ const significance = 0.01
 // A sound measurement's standardized residual is beyond this once in 1000.
 const outlier_score = 3.29
 
-// If less than this share of a measurement's error would show in its residual, nothing checks it.
-const min_redundancy = 0.001
-
 pub data Agreement {
   degrees_of_freedom: Size,
   chi_square: F64,  // The sum of the squared residuals, each in units of its uncertainty.
@@ -44,11 +41,6 @@ pub fn Agreement.enlargement(self, is_a_posteriori: Bool = false) -> F64 {
     :passed if is_a_posteriori and @unit_error() > 1.0 => @unit_error()
     :passed | :untested => 1.0
   }
-}
-
-// Returns the residual in units of its own standard deviation, or none if nothing checks it.
-pub fn standardized(residual: F64, sigma: F64, redundancy: F64) -> F64? {
-  if redundancy < min_redundancy { none } else { residual / (sigma * redundancy.sqrt()) }
 }
 
 pub fn is_outlier(score: F64) -> Bool { score.abs() > outlier_score }

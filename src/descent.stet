@@ -162,7 +162,7 @@ fn Terrain.new(
       }
     }
 
-    error = rounding(survey.surface, equation) / measurement.sigma
+    error = equation.rounding(survey.surface) / measurement.sigma
     variance += (2.0 * error * equation.residual / measurement.sigma).powi(2)
     least_noise += error * error
   }
@@ -171,11 +171,6 @@ fn Terrain.new(
   step = factors.solve(downhill)
   noise = variance.sqrt() + least_noise + 2.0 * F64.epsilon() * here.misfit
   Terrain { factors, downhill, step, noise, least_noise }
-}
-
-// About the most that rounding changes a computed value, which on the Earth is 3 nm's worth.
-fn rounding(surface: Ellipsoid, equation: Equation) -> F64 {
-  (5e-16 * surface.semi_major_axis + 1e-15 * equation.line.length) * equation.to_slope.size()
 }
 
 fn Terrain.is_hollow(self) -> Bool { @factors.lost.is_empty() }

@@ -78,6 +78,11 @@ pub fn Equation.read_from(self, zero: Bearing, degrees: Bearing) -> Equation {
 // A direction's computed value.
 pub fn Equation.direction(self) -> Bearing { angle.turned(@line.start_bearing, -@zero) }
 
+// About the most that rounding changes a computed value, which on the Earth is 3 nm's worth.
+pub fn Equation.rounding(self, surface: Ellipsoid) -> F64 {
+  (5e-16 * surface.semi_major_axis + 1e-15 * @line.length) * @to_slope.size()
+}
+
 // `point` is one of the measurement's ends.
 pub fn Equation.slope_of(self, measurement: Measurement, point: Size) -> NorthEast {
   if measurement.from == point { @from_slope } else { @to_slope }

@@ -342,6 +342,39 @@ pub fn weighted_row(
   row
 }
 
+// Returns each residual in units of its uncertainty, less the part that moving the unknowns would
+// take up. Positions stop a little short of the best fit, and are rounded, and that can be far more
+// than a precise measurement's own residual. `factors` are those of these equations.
+pub fn remaining_gaps(
+  survey: Network,
+  unknowns: Unknowns,
+  equations: [Equation],
+  factors: Factors<F64>,
+) -> List<F64> {
+  var gaps = List.filled_by(
+    equations.size,
+    index => equations[index].residual / survey.measurements[index].sigma,
+  )
+
+  // In the weakest network that's accepted, each pass gains about four digits.
+  for _ in 0..3 {
+    var right_side = List.filled(unknowns.count(), 0.0)
+    for index, measurement in survey.measurements {
+      for (unknown, slope) in weighted_row(unknowns, measurement, equations[index]) {
+        right_side[unknown] += slope * gaps[index]
+      }
+    }
+
+    shifts = factors.solve(right_side)
+    for index, measurement in survey.measurements {
+      row = weighted_row(unknowns, measurement, equations[index])
+      gaps[index] -= row.sum(((unknown, slope)) => slope * shifts[unknown])
+    }
+  }
+
+  gaps
+}
+
 data NormalEquations { factors: Factors<F64>, right_side: List<F64>, weights: List<F64> }
 
 fn normal_equations(survey: Network, unknowns: Unknowns, equations: [Equation]) -> NormalEquations

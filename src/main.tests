@@ -1114,7 +1114,7 @@ test "if the test fails, --a-posteriori doesn't multiply twice" with scenarios {
   stderr = """
     adjust: warning: the residuals are too large for the stated uncertainties, so don't rely on the coordinates.
       A measurement, a fixed point or an uncertainty may be wrong, or a rough position far out.
-      The worst fit is the distance from A to P (line 7).
+      The worst fit is the direction from A to B (line 5).
 
     """
 
@@ -1220,7 +1220,7 @@ test "a blunder in a precise measurement is named, though the others check it on
     A      52.000000000  1.000000000   fixed
     B      52.040000000  1.090000000   fixed
     C      52.080000000  0.990000000   fixed
-    P      52.040090880  1.010000334  0.7301  4.6806  4.7357  0.1155    99
+    P      52.040090880  1.010000334  0.7300  4.6806  4.7357  0.1154    99
 
     Residuals, measured minus computed, and scores in standard deviations of the residual
     line  kind      from  to      measured      computed  residual   score

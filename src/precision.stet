@@ -36,11 +36,16 @@ pub data Precision {
 
   // For each measurement, the share of its own error that shows in its residual, from 0 to 1.
   redundancies: List<F64>,
+  doubt: F64,             // About the most that rounding has changed any of them.
+  least_redundancy: F64,  // Any less can't be told from none, however well it's worked out.
 }
 
 // A line has to be this many times longer than the uncertainty of one end relative to the other.
 // A shorter one could point anywhere, so the fit's straight-line approximation would mean nothing.
 const min_length_ratio = 3.0
+
+// A residual that shows less than this share of its measurement's error is lost in rounding.
+const min_redundancy = 1e-14
 
 pub fn assess(survey: Network, unknowns: Unknowns, settled: Fit) -> Precision fails Refusal {
   claim if fails refusal { refusal is :weak_points(_) | :vague_line(_, _, _) }
@@ -76,10 +81,11 @@ pub fn assess(survey: Network, unknowns: Unknowns, settled: Fit) -> Precision fa
 
   if not weak.is_empty() { fail Refusal.weak_points(weak) }
 
-  var redundancies = List<F64>()
+  var redundancies = List<F64>(), strain = 0.0, wobbles = List<F64>()
   for index, measurement in survey.measurements {
     row = fit.weighted_row(unknowns, measurement, settled.equations[index])
-    redundancies.push(1.0 - variance(covariance, row))
+    redundancies.push(1.0 - covariance.square_of(row))
+    strain += row.sum(((unknown, slope)) => slope * slope * covariance.get(unknown, unknown))
 
     line = settled.equations[index].line
     spread =
@@ -87,6 +93,17 @@ pub fn assess(survey: Network, unknowns: Unknowns, settled: Fit) -> Precision fa
     if spread > (line.length / min_length_ratio).powi(2) {
       fail Refusal.vague_line(measurement, spread.sqrt(), line.length)
     }
+
+    error = settled.equations[index].rounding(survey.surface) / measurement.sigma
+    wobbles.push(spread * (error / line.length).powi(2))
+  }
+
+  // Rounding also turns each line a little. A distance there and back then seems to be two that
+  // cross, and so to check whatever holds their line from turning.
+  doubt = 16.0 * F64.epsilon() * strain
+  var least_redundancy = min_redundancy
+  for index, wobble in wobbles {
+    least_redundancy = max(least_redundancy, (redundancies[index] - doubt) * wobble)
   }
 
   var zeros = List<F64>()
@@ -94,10 +111,10 @@ pub fn assess(survey: Network, unknowns: Unknowns, settled: Fit) -> Precision fa
     first = directions[0]
     row = zero_row(unknowns, set, survey.measurements[first], settled.equations[first])
     bend = row.sum(((unknown, slope)) => slope * bends[unknown])
-    zeros.push((variance(covariance, row) + 3.0 * bend * bend).sqrt())
+    zeros.push((covariance.square_of(row) + 3.0 * bend * bend).sqrt())
   }
 
-  Precision { points, zeros, redundancies }
+  Precision { points, zeros, redundancies, doubt, least_redundancy }
 }
 
 // How far a set's zero turns with each unknown, given any one of its directions.
@@ -176,10 +193,5 @@ fn relative_variance(
 ) -> F64 {
   from = toward(line.start_bearing + turn, -1.0)
   to = toward(line.end_bearing + turn, 1.0)
-  variance(covariance, unknowns.row(measurement, (from.north, from.east), (to.north, to.east)))
-}
-
-// The variance of a weighted sum of unknowns.
-fn variance(covariance: Matrix<F64>, row: [(Size, F64)]) -> F64 {
-  row.sum(((a, a_weight)) => a_weight * row.sum(((b, b_weight)) => b_weight * covariance.get(a, b)))
+  covariance.square_of(unknowns.row(measurement, (from.north, from.east), (to.north, to.east)))
 }

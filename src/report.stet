@@ -116,10 +116,9 @@ fn describe_outliers(survey: Network, adjusted: Adjustment) -> Text {
   if count == 0 { "none" } else { "{count}, and the worst is {worst_fit(survey, adjusted)}" }
 }
 
-// A blunder spreads to its neighbors' residuals, but its own usually scores highest.
 fn worst_fit(survey: Network, adjusted: Adjustment) -> Text {
-  worst = adjusted.scores.find_max_by(score => score.map(value => value.abs()) else 0.0)
-  survey.describe(survey.measurements[worst else panic("a network has measurements")])
+  worst = adjusted.worst else panic("a network with a measurement to spare has a score")
+  survey.describe(survey.measurements[worst])
 }
 
 // The warning for a failed test.

@@ -25,6 +25,19 @@ pub fn Matrix.add_square(edit self, row: [(Size, T)]) {
   }
 }
 
+// Returns the row times the matrix times the row. For a covariance matrix, that's the variance of a
+// weighted sum of unknowns.
+pub fn Matrix.square_of(self, row: [(Size, T)]) -> T {
+  var total = T.zero()
+  for (a, a_value) in row {
+    var product = T.zero()
+    for (b, b_value) in row { product = product.plus(b_value.times(@get(a, b))) }
+    total = total.plus(a_value.times(product))
+  }
+
+  total
+}
+
 // The diagonal's slots hold the inverse of D, and the others hold L.
 pub type Factors<T: Scalar> {
   pattern: Frozen<Pattern>,
@@ -125,18 +138,18 @@ fn Factors.back_substitute(self, take work: List<T>) -> List<T> {
 
 // Returns the inverse's entries for the pattern's slots. By Takahashi's equations, these depend
 // only on each other, so the rest of the inverse, which is dense, is never formed.
-pub fn partial_inverse(factors: Factors<F64>) -> Matrix<F64> {
-  var inverse = Matrix<F64>.zeros(factors.pattern)
+pub fn partial_inverse<T: Scalar>(factors: Factors<T>) -> Matrix<T> {
+  var inverse = Matrix<T>.zeros(factors.pattern)
 
   // `spread` holds the current column of L, and is 0 elsewhere. Only that column's rows of
   // `products` mean anything.
-  var spread = List.filled(factors.pattern.size(), 0.0)
-  var products = List.filled(factors.pattern.size(), 0.0)
+  var spread = List.filled(factors.pattern.size(), T.zero())
+  var products = List.filled(factors.pattern.size(), T.zero())
   for column in reverse 0..factors.pattern.size() {
     (rows, values) = factors.below(column)
     for index, row in rows {
       spread[row] = values[index]
-      products[row] = 0.0
+      products[row] = T.zero()
     }
 
     for row in rows { multiply_column(inverse, row, spread, edit products) }
@@ -144,9 +157,9 @@ pub fn partial_inverse(factors: Factors<F64>) -> Matrix<F64> {
     start = factors.pattern.starts[column]
     inverse.values[start] = factors.values[start]
     for index, row in rows {
-      inverse.values[start + 1 + index] = -products[row]
-      inverse.values[start] += values[index] * products[row]
-      spread[row] = 0.0
+      inverse.values[start + 1 + index] = T.zero().minus(products[row])
+      inverse.values[start] = inverse.values[start].plus(values[index].times(products[row]))
+      spread[row] = T.zero()
     }
   }
 
@@ -154,16 +167,16 @@ pub fn partial_inverse(factors: Factors<F64>) -> Matrix<F64> {
 }
 
 // Adds one stored column's share of the matrix times `vector`. The column stands for its row too.
-fn multiply_column(matrix: Matrix<F64>, column: Size, vector: [F64], edit products: [F64]) {
+fn multiply_column<T: Scalar>(matrix: Matrix<T>, column: Size, vector: [T], edit products: [T]) {
   start = matrix.pattern.starts[column]
   end = matrix.pattern.starts[column + 1]
   values = matrix.values[start + 1..end]
   own = vector[column]
-  var total = matrix.values[start] * own
+  var total = matrix.values[start].times(own)
   for index, row in matrix.pattern.rows[start + 1..end] {
-    products[row] += values[index] * own
-    total += values[index] * vector[row]
+    products[row] = products[row].plus(values[index].times(own))
+    total = total.plus(values[index].times(vector[row]))
   }
 
-  products[column] += total
+  products[column] = products[column].plus(total)
 }

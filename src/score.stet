@@ -1,0 +1,132 @@
+// Scores the measurements, and finds the one that fits worst. A score is a residual in units of
+// that residual's own standard deviation.
+import ./agreement { Agreement, is_outlier }
+import ./descent
+import ./equation { Equation }
+import ./fit { Fit }
+import ./network { Network }
+import ./precision { Precision }
+import ./scalar { Scalar, Wide }
+import ./sparse { Matrix }
+import ./unknowns { Unknowns }
+
+// A measurement is only faintly checked if less than this share of its error shows in its residual.
+const firm_redundancy = 0.001
+
+// How far rounding may move a score, which is a tenth of its last printed digit.
+const max_slip = 0.001
+
+// A measurement that others check.
+pub data Check { score: F64, is_faint: Bool }
+
+pub data Scores {
+  agreement: Agreement,
+  checks: List<Check?>,  // One for each measurement, but none if nothing checks it.
+}
+
+pub fn Scores.new(survey: Network, unknowns: Unknowns, settled: Fit, stated: Precision) -> Scores {
+  gaps = fit.remaining_gaps(survey, unknowns, settled.equations, settled.factors)
+
+  // A network that's rigid has at least as many measurements as unknowns.
+  overall = Agreement {
+    degrees_of_freedom: survey.measurements.size - unknowns.count(),
+    chi_square: descent.misfit_of(survey, settled.equations),
+  }
+
+  redundancies = if are_good_enough(stated, gaps, overall) {
+    stated.redundancies
+  } else {
+    exact_redundancies(survey, unknowns, settled.equations)
+  }
+
+  checks: List<Check?> = List.filled_by(gaps.size, index => {
+    redundancy = redundancies[index]
+    is_faint = redundancy < firm_redundancy
+    if is_faint and redundancy < stated.least_redundancy { return none }
+    Check { score: gaps[index] / redundancy.sqrt(), is_faint }
+  })
+
+  Scores { agreement: overall, checks }
+}
+
+// Whether the redundancies are accurate enough for every score that the report might show.
+fn are_good_enough(stated: Precision, gaps: [F64], overall: Agreement) -> Bool {
+  if stated.doubt > firm_redundancy / 10.0 { return false }
+  has_failed = overall.verdict() is :failed
+  for index, redundancy in stated.redundancies {
+    (least, most) =
+      (max(redundancy - stated.doubt, stated.least_redundancy), redundancy + stated.doubt)
+    highest = gaps[index].abs() / least.sqrt()
+
+    // The worst fit scores at least the unit error.
+    might_show = most >= firm_redundancy
+      or is_outlier(highest)
+      or (has_failed and highest >= overall.unit_error() - 0.01)
+    if might_show and highest - gaps[index].abs() / most.sqrt() > max_slip { return false }
+  }
+
+  true
+}
+
+// A small redundancy is 1 less nearly 1, which leaves few of a float's digits. This works them all
+// out again with twice as many, which takes several times as long.
+fn exact_redundancies(survey: Network, unknowns: Unknowns, equations: [Equation]) -> List<F64> {
+  rows = List.filled_by(equations.size, index => {
+    fit.weighted_row(unknowns, survey.measurements[index], equations[index])
+      .map(((unknown, slope)) => (unknown, Wide { high: slope }))
+  })
+
+  var matrix = Matrix<Wide>.zeros(unknowns.pattern)
+  for row in rows { matrix.add_square(row) }
+
+  // The fit has found that no pivot is lost.
+  covariance = sparse.partial_inverse(matrix.factor((_, _) => false))
+  rows.map(row => Wide { high: 1.0 }.minus(covariance.square_of(row)).high)
+}
+
+// A score as the report prints it, without its sign.
+fn printed(check: Check?) -> Text? { (try check).score.abs().to_fixed(2) }
+
+// Its score prints like one that no other is above, and no earlier one's does.
+spec fn Scores.is_worst(self, named: Size) -> Bool {
+  named < @checks.size
+    and @checks[named] is not none
+    and (every earlier in 0..named { printed(@checks[earlier]) != printed(@checks[named]) })
+    and any top in @checks {
+      top is some(highest) and printed(top) == printed(@checks[named]) and every check in @checks {
+        if check is some(other) { not (other.score.abs() > highest.score.abs()) }
+      }
+    }
+}
+
+// Returns the measurement with the highest score. A blunder spreads to its neighbors' residuals,
+// but its own usually scores highest. Of scores that print alike, it's the earliest.
+pub fn Scores.worst(self) -> Size? {
+  claim (result is none) == every check in @checks { check is none }
+  claim if result is some(named) { @is_worst(named) }
+
+  highest = try @checks.filter_map(check => check).max_by(check => check.score.abs())
+  @checks.find_where(check => printed(check) == printed(highest))
+}
+
+// Returns the scores that the report shows. A faint check would miss all but a gross mistake, so it
+// only shows if it has found something.
+pub fn Scores.shown(self) -> List<F64?> {
+  claim result.size == @checks.size
+
+  // No score is made up or changed, and no outlier is hidden.
+  claim every index, score in result {
+    match score {
+      some(value) => @checks[index] is some(check) and identical(check.score, value)
+      none => if @checks[index] is some(check) { check.is_faint and not (check.score.abs() > 3.29) }
+    }
+  }
+
+  claim if @agreement.verdict() is :failed and @worst() is some(named) { result[named] is not none }
+
+  blamed = if @agreement.verdict() is :failed { @worst() } else { none }
+  List.filled_by(@checks.size, index => {
+    Check { score, is_faint } = try @checks[index]
+    if not is_faint or is_outlier(score) or blamed == index { score } else { none }
+  })
+}
