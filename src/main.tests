@@ -1220,7 +1220,7 @@ test "a blunder in a precise measurement is named, though the others check it on
     A      52.000000000  1.000000000   fixed
     B      52.040000000  1.090000000   fixed
     C      52.080000000  0.990000000   fixed
-    P      52.040090880  1.010000334  0.7300  4.6806  4.7357  0.1154    99
+    P      52.040090880  1.010000334  0.7301  4.6806  4.7357  0.1155    99
 
     Residuals, measured minus computed, and scores in standard deviations of the residual
     line  kind      from  to      measured      computed  residual   score
@@ -1363,4 +1363,84 @@ test "a blunder in a long loop isn't blamed on a side shot" with scenarios {
       == [true, true]
     expect rows.any(row => row.starts_with("2105 ") and row.ends_with("outlier"))
   })
+}
+
+test "on request, a thin ellipse widens as it would if the uncertainties were larger"
+    with scenarios {
+  input = """
+    ellipsoid 6378137 1/298.257223563
+    point A 52 1 fixed
+    point P 52.009 1.00009
+    distance A P 1000 0.002
+    bearing A P 0:20:00 700
+    bearing A P 359:40:00 700
+    """
+
+  stdout = """
+    Ellipsoid        semi-major axis 6378137 m, flattening 1/298.257223563
+    Points           1 fixed, 1 adjusted
+    Measurements     3, with 1 to spare
+    Settled after    3 rounds
+    Chi-square test  passed: chi-square 5.88, unit error 2.42
+    Outliers         none
+    Uncertainties    2.42 times those stated, as asked
+
+    Coordinates in degrees, with standard deviations and error ellipses in meters
+    point      latitude    longitude   north    east   major   minor  axis
+    A      52.000000000  1.000000000   fixed
+    P      52.008987355  1.000000000  0.0297  5.8178  5.8178  0.0297    90
+
+    Residuals, measured minus computed, and scores in standard deviations of the residual
+    line  kind      from  to      measured    computed   residual  score
+    4     distance  A     P      1000.0000   1000.0000    0.0000m      -  unchecked
+    5     bearing   A     P     0:20:00.00  0:00:00.00   1200.00"   2.42
+    6     bearing   A     P   359:40:00.00  0:00:00.00  -1200.00"  -2.42
+
+    """
+
+  with_tool(() => {
+    expect run_command("--a-posteriori", input: input) == CommandResult { stdout }
+  })
+}
+
+test "so does one whose test failed" with scenarios {
+  input = """
+    ellipsoid 6378137 1/298.257223563
+    point A 52 1 fixed
+    point P 52.00004 1.0146
+    distance A P 1000 0.002
+    bearing A P 91 360
+    bearing A P 89 360
+    """
+
+  stdout = """
+    Ellipsoid        semi-major axis 6378137 m, flattening 1/298.257223563
+    Points           1 fixed, 1 adjusted
+    Measurements     3, with 1 to spare
+    Settled after    3 rounds
+    Chi-square test  FAILED: chi-square 200.00, unit error 14.14
+    Outliers         2, and the worst is the bearing from A to P (line 5)
+    Uncertainties    14.14 times those stated, since the test failed
+
+    Coordinates in degrees, with standard deviations and error ellipses in meters
+    point      latitude    longitude    north    east    major   minor  axis
+    A      52.000000000  1.000000000    fixed
+    P      51.999999100  1.014560700  17.4533  0.2653  17.4533  0.2653     0
+
+    Residuals, measured minus computed, and scores in standard deviations of the residual
+    line  kind      from  to     measured     computed   residual   score
+    4     distance  A     P     1000.0000    1000.0000    0.0000m       -  unchecked
+    5     bearing   A     P   91:00:00.00  90:00:00.00   3600.00"   14.14  outlier
+    6     bearing   A     P   89:00:00.00  90:00:00.00  -3600.00"  -14.14  outlier
+
+    """
+
+  stderr = """
+    adjust: warning: the residuals are too large for the stated uncertainties, so don't rely on the coordinates.
+      A measurement, a fixed point or an uncertainty may be wrong, or a rough position far out.
+      The worst fit is the bearing from A to P (line 5).
+
+    """
+
+  expect_run(input, CommandResult { exit_code: 4, stdout, stderr })
 }
