@@ -259,3 +259,43 @@ test "of scores that print alike, the earliest line is named" (seed: u32) {
   expect rows_in(printed, 2).all(row => row[7].trim_prefix("-") == root.to_fixed(2))
   expect printed.contains(" 3, and the worst is {survey.describe(survey.measurements[0])}\n")
 }
+
+// Returns the cells that give the points' and the zeros' uncertainties.
+fn uncertainties_in(printed: Str) -> List<Text> {
+  rows_in(printed, 1).flat_map(row => copy row[3..]) + rows_in(printed, 2).map(row => row[3])
+}
+
+fn digits_in(cell: Str) -> F64 { number_in(cell.replace(".", "").trim_suffix("\"")) }
+
+// The angles are from ordinary to 1,000 times as loose, so the ellipses are from round to long and
+// curved.
+test "enlarged uncertainties are those that larger stated ones would give" (plan: Plan) {
+  (exact, _) = simulated(Plan { ..plan, has_sets: true, has_two_fixed: false }, 0.0)
+  (noise, looseness) = (each(1.3, 4.0), each(1.0, 100.0, 1000.0))
+  var survey = exact, rng = random.new(plan.seed)
+  for edit measurement in survey.measurements {
+    if measurement.value is not :distance(_) { measurement.sigma *= looseness }
+    error = noise * measurement.sigma * rng.normal()
+    measurement.value = match measurement.value {
+      :distance(meters) => :distance(meters + error)
+      :bearing(degrees) => :bearing(angle.turned(degrees, error / 3600.0))
+      :direction(degrees, set) => :direction(angle.turned(degrees, error / 3600.0), set)
+    }
+  }
+
+  adjusted = adjust(survey)
+  var larger = copy survey
+  for edit measurement in larger.measurements {
+    measurement.sigma *= max(adjusted.agreement.unit_error(), 1.0)
+  }
+
+  // Their unit error is at most 1, so they aren't enlarged again.
+  expected = uncertainties_in(text(larger, adjust(larger), []))
+  for index, cell in uncertainties_in(text(survey, adjusted, [], is_a_posteriori: true)) {
+    if cell == expected[index] { continue }
+
+    // The two fits stop a little apart, which can tip the last digit.
+    (given, right) = (digits_in(cell), digits_in(expected[index]))
+    expect given.is_near(right, 1.0 + 1e-6 * right)
+  }
+}
