@@ -1,7 +1,7 @@
 # Notes
 
 ## Open questions about the spec
-- Should `--a-posteriori` shrink the uncertainties when the unit error is under 1? Its ticket says to multiply by the unit error, but a small job often agrees well by luck, and a perfect fit would give a factor of 0. That breaks rule 6, so for now the factor is never under 1, and the summary then says `1.00 times those stated, as asked`.
+None.
 
 ## Rules that must always hold
 1. The coordinates that I'm given have settled, and fit my measurements better than any nearby, wherever the fit started.
@@ -13,7 +13,7 @@
 7. If one point alone has a second place, I'm told where, and any place that I'm told of really fits as stated. That doesn't cover the far side of the globe.
 8. Turning all of a set's readings by the same angle turns its zero, and changes no coordinate, uncertainty or residual.
 9. `--a-posteriori` changes no coordinate, zero, residual, score, second place, warning, refusal or exit code.
-10. The factor that the summary gives is the one that was used, for every point and every zero.
+10. Every point's and zero's uncertainties are those that my measurements would give if theirs were larger by the summary's factor.
 11. Every measurement of the network that was read has an uncertainty from 1e-9 to 1e9. Directions that are merged in the search for second places needn't.
 12. The measurement that's named as the worst has the highest score, and no outlier is marked `unchecked`.
 
@@ -35,7 +35,7 @@
 - Exactly opposite points count as not converging, even on a sphere.
 - A message names at most ten points of a group, and counts the rest.
 - Scores, and the limit on a line's uncertainty, use the stated uncertainties even when the chi-square test fails or `--a-posteriori` is given.
-- The uncertainties are multiplied by the whole factor, and not by the two decimals of it that the summary gives.
+- The uncertainties go by the whole factor, and not by the two decimals of it that the summary gives.
 - A point's uncertainties are rounded to the nearest 0.1 mm, but never to 0.
 - Coordinates have 9 decimals, or 10 if the semi-major axis is over 1e7 m, and 11 if it's over 1e8 m.
 - A rough position that's balanced exactly between two equally good fits goes to one of them, the same in every run. If the rounds stop between them, or over 1 mm short of a best fit, going down from there counts as one round.

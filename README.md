@@ -75,14 +75,14 @@ line  kind      from    to          measured      computed  residual  score
 ```
 - `north` and `east` are a point's standard deviations. `major` and `minor` are the semi-axes of its standard error ellipse, and `axis` is the bearing of the longer one.
 - A distance holds a point on an arc, which curves out of a long, thin ellipse. The uncertainties allow for that, to second order, so where a network is loosely oriented or very thin they're larger than a textbook adjustment's.
-- The unit error is about 1 when the stated uncertainties are right. If the chi-square test fails, at the 1% level, the points' and zeros' uncertainties are multiplied by it.
+- The unit error is about 1 when the stated uncertainties are right. If the chi-square test fails, at the 1% level, the points' and zeros' uncertainties are given as if every stated uncertainty had been multiplied by it. The arcs' curves grow by its square, so a long, thin ellipse widens by more than that, and its axis can turn.
 - A score beyond 3.29 is marked `outlier`, which happens to one sound measurement in 1,000.
 - The worst fit is the highest score, sign aside, of all the measurements that others check, however faintly. Of scores that print alike, the earliest line is named. Such ties can't be told apart, so the mistake is as likely to be in any of them. With one measurement to spare, all the scores tie.
 - A measurement is marked `unchecked` if nothing checks it, or if under a thousandth of its error would show in its residual. One that's so faintly checked shows its score all the same if it's an outlier, or the worst fit of a failed test.
 - A check is lost in rounding, and counts as none, if under 1e-14 of the error would show, as in a measurement that's ten million times as precise as what checks it. The limit is higher where very precise measurements lie on a loosely held line: about 3e-13 for distances of 0.1 mm on a line that's held to 1 degree, and 100 times that if they're ten times as precise.
 
 ## A posteriori uncertainties
-A small job can pass the chi-square test though its errors are well over those stated. With `--a-posteriori`, a network that passes has its uncertainties multiplied by the unit error too. That covers each free point's `north`, `east`, `major` and `minor`, and each zero's deviation, before they're rounded. The summary gives the factor:
+A small job can pass the chi-square test though its errors are well over those stated. With `--a-posteriori`, a network that passes is treated the same way: each ellipse, `north`, `east` and zero's deviation is given as if every stated uncertainty had been multiplied by the unit error. The summary gives the factor:
 
     $ tmp/main --a-posteriori examples/quadrilateral.txt | grep ^Uncertainties
     Uncertainties    1.34 times those stated, as asked
@@ -148,7 +148,7 @@ The proofs are about runs that don't crash. They take the network as it was read
 | Every free point gets an uncertainty, and no fixed point does | The sizes of the uncertainties and scores, and of the zeros' deviations, are only tested |
 | Second places are only given for free points, at most one each and in the order of the points, and what each is said to add is under 10 | That they're found, are the nearest, and fit as stated is only tested. So is their warning |
 | What's printed is the report of the network that was read. Its tables have a row for each point, each second place that was found, each set and each measurement, with that one's own names and numbers | Turning numbers into digits, lining up the columns, the headings and the summary, apart from its factor, are only tested. So are the `outlier` and `unchecked` marks, and which measurement is named as the worst fit |
-| The report multiplies every free point's four uncertainties and every zero's deviation by one factor, before rounding them. If the chi-square test failed, that's the unit error. If it passed and `--a-posteriori` was given, it's the larger of the unit error and 1. In both cases the summary shows it, rounded to two decimals. Otherwise it's 1 | That they haven't been multiplied already, before they reach the report, is only tested. So are the unit error's arithmetic, and that it's over 1 when the test fails |
+| The report works out every free point's ellipse, `north` and `east`, and every zero's deviation, with one factor. If the chi-square test failed, that's the unit error. If it passed and `--a-posteriori` was given, it's the larger of the unit error and 1. In both cases the summary shows it, rounded to two decimals. Otherwise it's 1 | That they're what uncertainties so much larger would give is only tested. So are the unit error's arithmetic, and that it's over 1 when the test fails |
 | The tables' coordinates, zeros, residuals, scores and second places come from the network alone, with or without `--a-posteriori` | That the option leaves the warnings, the marks and the rest of the summary alone is only tested |
 | An adjusted network exits with 0 only if its report was written and the chi-square test didn't fail. Once it's written, the code is 4 if the test failed and otherwise 0, with or without `--a-posteriori` | The test's arithmetic, its warning, and exit codes 2 and 3 are only tested |
 | A refused network prints nothing to standard output, sends its explanation to standard error, and exits with 1 | That sound networks aren't refused is only tested |
@@ -162,6 +162,6 @@ How the rest is tested:
 - Second places, by nudging them and recomputing what they add, and against whole fits from rough positions all round a distance. One point has 20,000 measurements, and one network has 20,000 second places.
 - The uncertainties and scores, by spoiling each measurement in turn, and over 400 noisy surveys. Each axis of an ellipse is compared with the real errors of surveys that are oriented from tightly to loosely. On the hard networks, the uncertainties are compared with a dense model's.
 - Sets of directions, by turning their readings, on the hard networks and the large one, and on ridges. A zero's deviation is compared with a dense model's, and with spoiling each measurement in turn. Second places are compared with whole fits from 20 starts, and one set has 20,000 targets.
-- `--a-posteriori`, by comparing reports with and without it, from perfect fits to failing ones.
+- `--a-posteriori`, by comparing reports with and without it, from perfect fits to failing ones. Enlarged uncertainties, against fitting again with larger stated ones.
 - The searches for datum defects, against a plain search and the rank of a dense matrix, by making each move that's named, and on networks that are tied to the poles.
 - Reading the file and writing the report, by examples, and by shuffling generated files and checking each cell of their reports' tables.

@@ -7,22 +7,22 @@ import ./equation { Equation }
 import ./fit
 import ./geodesic
 import ./network { Network }
-import ./precision { Uncertainty }
+import ./precision { Scatter, ZeroScatter }
 import ./refusal { Refusal }
 import ./rigidity
 import ./score { Scores }
 import ./unknowns { Unknowns }
 
-// The true bearing of a set's zero, and its standard deviation in arcseconds.
-pub data Zero { bearing: Bearing, deviation: F64 }
+// The true bearing of a set's zero, and how uncertain it is.
+pub data Zero { bearing: Bearing, scatter: ZeroScatter }
 
 // Only `adjust` can make one, so nothing can be reported about a network that was refused.
-// The points' and zeros' uncertainties go by those stated. It's the report that enlarges them.
+// The scatters go by the stated uncertainties. It's the report that gives them a factor.
 pub type Adjustment {
-  pub readonly positions: List<Position>,          // One for each point.
-  pub readonly uncertainties: List<Uncertainty?>,  // One for each point, but none if it's fixed.
-  pub readonly zeros: List<Zero>,                  // One for each set.
-  pub readonly equations: List<Equation>,          // One for each measurement.
+  pub readonly positions: List<Position>,  // One for each point.
+  pub readonly scatters: List<Scatter?>,   // One for each point, but none if it's fixed.
+  pub readonly zeros: List<Zero>,          // One for each set.
+  pub readonly equations: List<Equation>,  // One for each measurement.
   // Each measurement's standardized residual, unless it's unchecked.
   pub readonly scores: List<F64?>,
   pub readonly worst: Size?,  // The measurement that fits worst, if any is checked.
@@ -54,9 +54,8 @@ pub fn adjust(survey: Network) -> Adjustment fails Refusal {
 
   // Only a point that's held fixed goes without an uncertainty, and so is printed as fixed.
   claim if succeeds {
-    result.uncertainties.size == survey.points.size and every index, point in survey.points {
-      (result.uncertainties[index] is none) == point.is_fixed
-    }
+    result.scatters.size == survey.points.size
+      and every index, point in survey.points { (result.scatters[index] is none) == point.is_fixed }
   }
 
   claim if succeeds { are_read_from(survey, result.equations, result.zeros) }
@@ -108,7 +107,7 @@ pub fn adjust(survey: Network) -> Adjustment fails Refusal {
   scored = Scores(survey, unknowns, settled, stated)
   Adjustment {
     positions: settled.positions,
-    uncertainties: stated.points,
+    scatters: stated.points,
     zeros: zeros_of(survey, settled.equations, stated.zeros),
     equations: settled.equations,
     scores: scored.shown(),
@@ -119,12 +118,11 @@ pub fn adjust(survey: Network) -> Adjustment fails Refusal {
   }
 }
 
-// Pairs the zero that each set's equations are read from with its deviation.
-fn zeros_of(survey: Network, equations: [Equation], deviations: [F64]) -> List<Zero> {
+// Pairs the zero that each set's equations are read from with its scatter.
+fn zeros_of(survey: Network, equations: [Equation], scatters: [ZeroScatter]) -> List<Zero> {
   claim if fit.shares_zeros(survey, equations) { are_read_from(survey, equations, result) }
 
-  var zeros =
-    List.filled_by(survey.sets.size, set => Zero { bearing: 0.0, deviation: deviations[set] })
+  var zeros = List.filled_by(survey.sets.size, set => Zero { bearing: 0.0, scatter: scatters[set] })
   for index, measurement in survey.measurements {
     if measurement.value is :direction(_, set) { zeros[set].bearing = equations[index].zero }
   }

@@ -15,7 +15,7 @@ test "over many noisy surveys, the errors are as large as the report says" {
     degrees += adjusted.agreement.degrees_of_freedom
     failures += Int(adjusted.agreement.verdict() is :failed)
     scores.extend(adjusted.scores.filter_map(score => score))
-    reported = adjusted.uncertainties[3] else panic("the point is free")
+    reported = adjusted.scatters[3]?.ellipse(1.0) else panic("the point is free")
     errors += (
       chord(grs80, adjusted.positions[3], truth[3]) / reported.north.hypot(reported.east)
     ).powi(2)
@@ -93,7 +93,7 @@ test "however loosely a network is oriented, the errors along each axis of an el
 
     solved += 1.0
     for point in 0..2 {
-      ellipse = adjusted.uncertainties[2 + point] else panic("P and Q are free")
+      ellipse = adjusted.scatters[2 + point]?.ellipse(1.0) else panic("P and Q are free")
       truth = survey.points[2 + point].position
       miss = geodesic.between(grs80, adjusted.positions[2 + point], truth)
       parts = toward(miss.start_bearing - ellipse.major_bearing, miss.length)
@@ -198,12 +198,13 @@ test "turning a set's readings turns its zero, and changes nothing else" (plan: 
   for set, zero in after.zeros {
     expected = before.zeros[set].bearing - (if set == 0 { degrees } else { 0.0 })
     expect seconds_between(zero.bearing, expected).abs() < 1e-4
-    expect zero.deviation.is_near(before.zeros[set].deviation, 1e-4)
+    expect zero.scatter.deviation(1.0).is_near(before.zeros[set].scatter.deviation(1.0), 1e-4)
   }
 
   for point, position in after.positions {
     expect chord(grs80, position, before.positions[point]) < 1e-6
-    (some(now), some(was)) = (after.uncertainties[point], before.uncertainties[point]) else continue
+    (some(now), some(was)) =
+      (after.scatters[point]?.ellipse(1.0), before.scatters[point]?.ellipse(1.0)) else continue
     expect now.north.is_near(was.north, 1e-6 * was.north)
       and now.east.is_near(was.east, 1e-6 * was.east)
   }

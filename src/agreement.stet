@@ -25,7 +25,8 @@ pub fn Agreement.unit_error(self) -> F64 {
   (@chi_square / F64(@degrees_of_freedom)).sqrt()
 }
 
-// What to multiply the points' and zeros' uncertainties by. A lucky fit never makes them smaller.
+// How many times as large as stated to take the measurements' uncertainties, for those of the
+// points and zeros. A lucky fit never makes them smaller.
 pub fn Agreement.enlargement(self, is_a_posteriori: Bool = false) -> F64 {
   claim if @verdict() is :failed { identical(result, @unit_error()) } else { result >= 1.0 }
   claim if @verdict() is :passed and is_a_posteriori {

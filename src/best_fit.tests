@@ -99,6 +99,19 @@ fn less(vector: [F64], multiple: F64, other: [F64]) -> List<F64> {
 
 fn dot(a: [F64], b: [F64]) -> F64 { List.filled_by(a.size, i => a[i] * b[i]).sum() }
 
+fn shortest_line(survey: Network, positions: [Position]) -> F64 {
+  survey.measurements
+      .map(each_one => chord(survey.surface, positions[each_one.from], positions[each_one.to]))
+      .min()
+    else panic("a network has measurements")
+}
+
+// How much of a motion to take, to see it curve. A large factor magnifies a bend's rounding too, so
+// this goes by the lines, and not by the uncertainties.
+fn curving_step(survey: Network, positions: [Position], motion: [F64]) -> F64 {
+  0.001 * shortest_line(survey, positions) / dot(motion, motion).sqrt()
+}
+
 // `effects` has the change in the gaps that each motion makes.
 data Standard { motions: List<List<F64>>, effects: List<List<F64>> }
 
@@ -106,11 +119,7 @@ data Standard { motions: List<List<F64>>, effects: List<List<F64>> }
 // at a time wouldn't do, since a precise measurement hides a way for two of them to move together.
 // This is the Gram-Schmidt method, on the changes in the gaps that small moves make.
 fn standard_motions(survey: Network, positions: [Position]) -> Standard {
-  shortest = survey.measurements
-      .map(each_one => chord(survey.surface, positions[each_one.from], positions[each_one.to]))
-      .min()
-    else panic("a network has measurements")
-  step = 1e-5 * shortest
+  step = 1e-5 * shortest_line(survey, positions)
 
   var motions = List<List<F64>>(), effects = List<List<F64>>()
   for unknown in 0..2 * positions.size {
@@ -139,13 +148,20 @@ fn standard_motions(survey: Network, positions: [Position]) -> Standard {
 
 // Returns the motion that would undo how the gaps curve, added up over all the standard motions.
 fn bend(survey: Network, positions: [Position], standard: Standard) -> List<F64> {
-  step = 0.2
   here = gaps(survey, positions)
   var curve = List.filled(here.size, 0.0)
   for motion in standard.motions {
+    step = curving_step(survey, positions, motion)
     ahead = less(gaps(survey, after(survey, positions, motion, step)), 1.0, here)
     behind = less(gaps(survey, after(survey, positions, motion, -step)), 1.0, here)
-    for i in 0..here.size { curve[i] += (ahead[i] + behind[i]) / (2.0 * step * step) }
+    for i, measurement in survey.measurements {
+      var both = ahead[i] + behind[i]
+
+      // A step can take an angle that's nearly half a turn out round the other way.
+      turn = 360.0 * 3600.0 / measurement.sigma
+      if measurement.value is not :distance(_) { both -= turn * (both / turn).round() }
+      curve[i] += both / (2.0 * step * step)
+    }
   }
 
   var total = List.filled(2 * positions.size, 0.0)
@@ -190,20 +206,21 @@ fn expect_best(survey: Network, adjusted: Adjustment) {
 
   factor = adjusted.agreement.enlargement()
   bent = bend(survey, adjusted.positions, standard)
-  for point, uncertainty in adjusted.uncertainties {
-    expect (uncertainty is none) == survey.points[point].is_fixed
-    ellipse = uncertainty else continue
-    for part, reported in [ellipse.north * factor, ellipse.east * factor] {
+  for point, scatter in adjusted.scatters {
+    expect (scatter is none) == survey.points[point].is_fixed
+    ellipse = scatter?.ellipse(factor) else continue
+    for part, reported in [ellipse.north, ellipse.east] {
       straight = motions.sum(motion => motion[2 * point + part].powi(2))
-      expected = enlargement * (straight + 3.0 * bent[2 * point + part].powi(2)).sqrt()
+      expected =
+        enlargement * (straight + 3.0 * (enlargement * bent[2 * point + part]).powi(2)).sqrt()
       expect reported.is_near(expected, 0.001 * expected)
     }
   }
 
   for set, zero in adjusted.zeros {
     expect seconds_between(zero.bearing, zero_of(survey, adjusted.positions, set)).abs() < 1e-6
-    expected = enlargement * zero_deviation(survey, adjusted.positions, set, motions, bent)
-    expect (zero.deviation * factor).is_near(expected, 0.001 * expected)
+    expected = zero_deviation(survey, adjusted.positions, set, motions, bent, enlargement)
+    expect zero.scatter.deviation(factor).is_near(expected, 0.001 * expected)
   }
 }
 
@@ -214,12 +231,14 @@ fn zero_deviation(
   set: Size,
   motions: [List<F64>],
   bent: [F64],
+  enlargement: F64,
 ) -> F64 {
-  (step, here) = (0.2, zero_of(survey, positions, set))
+  here = zero_of(survey, positions, set)
   own = survey.measurements.filter(measurement => measurement.value.set() == set)
   var variance = 1.0 / own.sum(measurement => measurement.sigma.powi(-2))
   var bias = seconds_between(zero_of(survey, after(survey, positions, bent, 1.0), set), here)
   for motion in motions {
+    step = curving_step(survey, positions, motion)
     turns = [step, -step].map(amount => {
       seconds_between(zero_of(survey, after(survey, positions, motion, amount), set), here)
     })
@@ -228,7 +247,7 @@ fn zero_deviation(
     bias += turns.sum() / (2.0 * step * step)
   }
 
-  (variance + 3.0 * bias * bias).sqrt()
+  enlargement * (variance + 3.0 * (enlargement * bias).powi(2)).sqrt()
 }
 
 test "however hard the network, coordinates that are given fit better than any nearby" (seed: u32) {
@@ -605,6 +624,6 @@ test "a zero's deviation allows for the bends too" {
 
   // The bend gives 3.77 arcseconds, the reading 1 and the distance 0.37.
   adjusted = adjust(survey)
-  expect adjusted.zeros[0].deviation.is_near(3.92, 0.005)
+  expect adjusted.zeros[0].scatter.deviation(1.0).is_near(3.92, 0.005)
   expect_best(survey, adjusted)
 }

@@ -46,12 +46,12 @@ claim before io.write_stdout(printed) {
 //
 // Directions with the same FROM and SET make one set, whose zero is fitted too.
 //
-// If the chi-square test fails, the points' and zeros' uncertainties are multiplied by the unit
-// error.
+// If the chi-square test fails, the points' and zeros' uncertainties are given as if the stated
+// ones had been multiplied by the unit error.
 data Options {
   file: cli.FileOrDash?,
 
-  // multiply them even if the test passes, but never by less than 1
+  // do that even if the test passes, but never by less than 1
   is_a_posteriori: Bool,
 }
 

@@ -20,19 +20,49 @@ pub data Uncertainty {
   major_bearing: F64,
 }
 
-pub fn Uncertainty.times(self, factor: F64) -> Uncertainty {
+// How a point scatters, by the stated uncertainties: its covariance as if every measurement were
+// straight, and how far their curves take it on average.
+pub type Scatter { north: F64, east: F64, cross: F64, bend: NorthEast }
+
+// The same for a set's zero, in arcseconds.
+pub type ZeroScatter { variance: F64, bend: F64 }
+
+// What a bend's square counts for, beside a straight variance. A bend goes by the square of a
+// normal error, whose mean square is 3, and so it grows by the factor once more than the rest does.
+fn bend_weight(factor: F64) -> F64 { 3.0 * factor * factor }
+
+// Returns the uncertainty that the point would have if every stated one were `factor` times as
+// large.
+pub fn Scatter.ellipse(self, factor: F64) -> Uncertainty {
+  weight = bend_weight(factor)
+  north = @north + weight * @bend.north * @bend.north
+  east = @east + weight * @bend.east * @bend.east
+  cross = @cross + weight * @bend.north * @bend.east
+  major = (north + east) / 2.0 + ((north - east) / 2.0).hypot(cross)
+
+  // This is `north * east - cross * cross`, without the terms that cancel, which can swamp the
+  // rest.
+  across_bend = @north * @bend.east.powi(2)
+    + @east * @bend.north.powi(2)
+    - 2.0 * @cross * @bend.north * @bend.east
+  determinant = @north * @east - @cross * @cross + weight * across_bend
   Uncertainty {
-    ..self,
-    north: @north * factor,
-    east: @east * factor,
-    major: @major * factor,
-    minor: @minor * factor,
+    north: factor * north.sqrt(),
+    east: factor * east.sqrt(),
+    major: factor * major.sqrt(),
+    minor: factor * (determinant / major).sqrt(),
+    major_bearing: angle.bearing_from_radians((2.0 * cross).atan2(north - east)) / 2.0,
   }
 }
 
+// The same for a zero's standard deviation.
+pub fn ZeroScatter.deviation(self, factor: F64) -> F64 {
+  factor * (@variance + bend_weight(factor) * @bend * @bend).sqrt()
+}
+
 pub data Precision {
-  points: List<Uncertainty?>,  // A fixed point has none.
-  zeros: List<F64>,            // Each set's standard deviation, in arcseconds.
+  points: List<Scatter?>,  // A fixed point has none.
+  zeros: List<ZeroScatter>,
 
   // For each measurement, the share of its own error that shows in its residual, from 0 to 1.
   redundancies: List<F64>,
@@ -50,31 +80,33 @@ const min_redundancy = 1e-14
 pub fn assess(survey: Network, unknowns: Unknowns, settled: Fit) -> Precision fails Refusal {
   claim if fails refusal { refusal is :weak_points(_) | :vague_line(_, _, _) }
   claim if succeeds {
-    result.points.size == settled.weights.size and every point, uncertainty in result.points {
-      (uncertainty is none) == (unknowns.of_point(point) is none)
+    result.points.size == settled.weights.size and every point, scatter in result.points {
+      (scatter is none) == (unknowns.of_point(point) is none)
     }
   }
 
   covariance = sparse.partial_inverse(settled.factors)
   bends = bends_of(survey, unknowns, settled, covariance)
 
-  var points = List<Uncertainty?>(), weak = List<Size>()
+  var points = List<Scatter?>(), weak = List<Size>()
   for point, weight in settled.weights {
     (north, east) = unknowns.of_point(point) else {
       points.push(none)
       continue
     }
 
-    // A bend goes by the square of a normal error, and the mean square of that is 3.
-    uncertainty = from_covariance(
-      covariance.get(north, north) + 3.0 * bends[north] * bends[north],
-      covariance.get(east, east) + 3.0 * bends[east] * bends[east],
-      covariance.get(north, east) + 3.0 * bends[north] * bends[east],
-    )
-    points.push(uncertainty)
+    scatter = Scatter {
+      north: covariance.get(north, north),
+      east: covariance.get(east, east),
+      cross: covariance.get(north, east),
+      bend: unknowns.shift_of(point, bends),
+    }
+
+    points.push(scatter)
 
     // Weakness can build up through a network without making any one pivot small.
-    if fit.is_too_weak(1.0 / uncertainty.major.powi(2), weight) or uncertainty.minor.is_nan() {
+    stated = scatter.ellipse(1.0)
+    if fit.is_too_weak(1.0 / stated.major.powi(2), weight) or stated.minor.is_nan() {
       weak.push(point)
     }
   }
@@ -106,12 +138,12 @@ pub fn assess(survey: Network, unknowns: Unknowns, settled: Fit) -> Precision fa
     least_redundancy = max(least_redundancy, (redundancies[index] - doubt) * wobble)
   }
 
-  var zeros = List<F64>()
+  var zeros = List<ZeroScatter>()
   for set, directions in survey.directions_by_set() {
     first = directions[0]
     row = zero_row(unknowns, set, survey.measurements[first], settled.equations[first])
     bend = row.sum(((unknown, slope)) => slope * bends[unknown])
-    zeros.push((covariance.square_of(row) + 3.0 * bend * bend).sqrt())
+    zeros.push(ZeroScatter { variance: covariance.square_of(row), bend })
   }
 
   Precision { points, zeros, redundancies, doubt, least_redundancy }
@@ -128,18 +160,6 @@ fn zero_row(
   if not unknowns.is_idle(direction) { return own }
   (from, to) = (equation.from_slope, equation.to_slope)
   own + unknowns.row(direction, (from.north, from.east), (to.north, to.east))
-}
-
-fn from_covariance(north: F64, east: F64, cross: F64) -> Uncertainty {
-  mean = (north + east) / 2.0
-  major = mean + ((north - east) / 2.0).hypot(cross)
-  Uncertainty {
-    north: north.sqrt(),
-    east: east.sqrt(),
-    major: major.sqrt(),
-    minor: ((north * east - cross * cross) / major).sqrt(),
-    major_bearing: angle.bearing_from_radians((2.0 * cross).atan2(north - east)) / 2.0,
-  }
 }
 
 // The covariance treats each measurement as a straight line, but a distance holds a point on an

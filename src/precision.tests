@@ -7,13 +7,17 @@ fn assessed(survey: Network) -> Precision {
   assess(survey, unknowns, fit.settle(survey, unknowns))
 }
 
+fn ellipses(survey: Network) -> List<Uncertainty?> {
+  assessed(survey).points.map(scatter => scatter?.ellipse(1.0))
+}
+
 test "one distance and one bearing give an ellipse along or across the line" {
   // An arcsecond is 4.848 mm at a kilometer.
   (sigma, major, minor, major_bearing) =
     each((0.01, 0.01, 0.004_848, 30.0), (0.001, 0.004_848, 0.001, 120.0))
   survey =
     survey_of("point A 0 0 fixed; point B 0.008 0.004; distance A B 1000 {sigma}; bearing A B 30 1")
-  [none, some(ellipse)] = assessed(survey).points[..] else panic("only B is free")
+  [none, some(ellipse)] = ellipses(survey)[..] else panic("only B is free")
   expect ellipse.major.is_near(major, 1e-6) and ellipse.minor.is_near(minor, 1e-6)
   expect ellipse.major_bearing.is_near(major_bearing, 1e-4)
 }
@@ -22,7 +26,7 @@ test "one distance and one bearing give an ellipse along or across the line" {
 test "a point on a long arc isn't as certain across the ellipse as its distance is" {
   survey =
     survey_of("point A 0 0 fixed; point B 0.009 0; distance A B 1000 0.002; bearing A B 0 3600")
-  [none, some(ellipse)] = assessed(survey).points[..] else panic("only B is free")
+  [none, some(ellipse)] = ellipses(survey)[..] else panic("only B is free")
 
   // The fall to the south goes by the square of a normal error, whose own mean square is 3.
   expect ellipse.east.is_near(17.453, 0.001)
@@ -61,11 +65,11 @@ test "the uncertainties add up how far each measurement's error moves a point or
     }
   }
 
-  for set, reported in assessed(survey).zeros {
+  for set, reported in assessed(survey).zeros.map(zero => zero.deviation(1.0)) {
     expect squared_turns[set].sqrt().is_near(reported, 0.001 * reported)
   }
 
-  for point, reported in assessed(survey).points {
+  for point, reported in ellipses(survey) {
     expect (reported is none) == survey.points[point].is_fixed
     ellipse = reported else continue
     directions = [0.0, 90.0, ellipse.major_bearing, ellipse.major_bearing + 90.0]
@@ -89,7 +93,7 @@ test "bearings that nearly coincide leave a line too vague" {
 test "a short line is fine if its ends are only uncertain together" {
   far = "point A 0 0 fixed; point P 1 0; distance A P 110574 5; bearing A P 0 10"
   survey = survey_of("{far}; point Q 1.00001 0; distance P Q 1 0.001; bearing P Q 0 60")
-  expect assessed(survey).points[2] is some(ellipse) and ellipse.minor > 4.9
+  expect ellipses(survey)[2] is some(ellipse) and ellipse.minor > 4.9
 }
 
 test "a point whose variance would be lost in rounding is refused, though no pivot is" {
@@ -119,5 +123,17 @@ test "a lone direction holds nothing, however precise, and its zero is as uncert
   lone = "direction {each("A B", "B A")} 10 {each(1e-9, 1e-5, 0.01)}"
   stated = assessed(survey_of("{loose}; {lone}"))
   expect stated.points == assessed(survey_of(loose)).points
-  expect stated.zeros[0].is_near(100.0, 0.001) and stated.redundancies[2].abs() < 1e-12
+  expect stated.zeros[0].deviation(1.0).is_near(100.0, 0.001)
+    and stated.redundancies[2].abs() < 1e-12
+}
+
+// The bend then dwarfs the rest, and the ellipse's width is that of the bearing.
+test "an ellipse keeps its width at any factor" {
+  survey = survey_of(
+    "point A 0 0 fixed; point B 0.008 0.004; distance A B 1000 0.002; bearing A B 30 3600"
+  )
+  factor = each(1e3, 1e9, 1e16)
+  ellipse = assessed(survey).points[1]?.ellipse(factor) else panic("B is free")
+  expect (ellipse.minor / factor).is_near(17.453, 0.001)
+    and ellipse.major_bearing.is_near(30.0, 0.01)
 }

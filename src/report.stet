@@ -6,7 +6,7 @@ import ./angle
 import ./ellipsoid { Ellipsoid, Position }
 import ./equation { Equation }
 import ./network { DirectionSet, Measurement, Network }
-import ./precision { Uncertainty }
+import ./precision { Scatter, Uncertainty }
 import ./second_place { SecondPlace }
 
 pub fn text(
@@ -155,7 +155,7 @@ fn coordinate_rows(survey: Network, adjusted: Adjustment, factor: F64) -> List<L
       survey.surface,
       point.name,
       adjusted.positions[index],
-      adjusted.uncertainties[index],
+      adjusted.scatters[index],
       factor,
     )
   }
@@ -172,7 +172,7 @@ fn coordinate_rows(survey: Network, adjusted: Adjustment, factor: F64) -> List<L
       decimal(position.longitude, places),
     ]
 
-    rows.push(place + uncertainty_cells(adjusted.uncertainties[index], factor))
+    rows.push(place + uncertainty_cells(adjusted.scatters[index], factor))
   }
 
   rows
@@ -183,21 +183,21 @@ spec fn shows_point(
   surface: Ellipsoid,
   name: Str,
   position: Position,
-  uncertainty: Uncertainty?,
+  scatter: Scatter?,
   factor: F64,
 ) -> Bool {
   row.size >= 4
     and row[0] == name
     and row[1] == decimal(position.latitude, degree_places(surface))
     and row[2] == decimal(position.longitude, degree_places(surface))
-    and match uncertainty {
+    and match scatter {
       none => row.size == 4 and row[3] == "fixed"
-      some(ellipse) => row.size == 8
-        and row[3] == deviation(ellipse.north * factor)
-        and row[4] == deviation(ellipse.east * factor)
-        and row[5] == deviation(ellipse.major * factor)
-        and row[6] == deviation(ellipse.minor * factor)
-        and row[7] == decimal(ellipse.major_bearing.round().floor_mod(180.0), 0)
+      some(stated) => row.size == 8
+        and row[3] == deviation(stated.ellipse(factor).north)
+        and row[4] == deviation(stated.ellipse(factor).east)
+        and row[5] == deviation(stated.ellipse(factor).major)
+        and row[6] == deviation(stated.ellipse(factor).minor)
+        and row[7] == decimal(stated.ellipse(factor).major_bearing.round().floor_mod(180.0), 0)
     }
 }
 
@@ -212,9 +212,9 @@ fn deviation(meters: F64) -> Text {
   decimal(if meters < 0.0001 { 0.0001 } else { meters }, 4)
 }
 
-fn uncertainty_cells(uncertainty: Uncertainty?, factor: F64) -> List<Text> {
-  stated = uncertainty else return ["fixed"]
-  Uncertainty { north, east, major, minor, major_bearing } = stated.times(factor)
+fn uncertainty_cells(scatter: Scatter?, factor: F64) -> List<Text> {
+  stated = scatter else return ["fixed"]
+  Uncertainty { north, east, major, minor, major_bearing } = stated.ellipse(factor)
   axis = major_bearing.round().floor_mod(180.0)
   [north, east, major, minor].map(deviation) + [decimal(axis, 0)]
 }
@@ -276,7 +276,7 @@ fn set_rows(survey: Network, adjusted: Adjustment, factor: F64) -> List<List<Tex
       survey.points[set.station].name,
       set.name,
       angle.format_bearing(zero.bearing),
-      zero_deviation(zero.deviation * factor),
+      zero_deviation(zero.scatter.deviation(factor)),
     ])
   }
 
@@ -294,7 +294,7 @@ spec fn shows_set(
     and row[0] == survey.points[set.station].name
     and row[1] == set.name
     and row[2] == angle.format_bearing(zero.bearing)
-    and row[3] == zero_deviation(zero.deviation * factor)
+    and row[3] == zero_deviation(zero.scatter.deviation(factor))
 }
 
 // Like a point's, it never rounds to 0.

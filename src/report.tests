@@ -62,9 +62,9 @@ test "each row has its own point's or measurement's numbers" (plan: Plan, has_bl
     positions.push(at(number_in(row[1]), number_in(row[2])))
 
     expect (row[3..] == ["fixed"]) == point.is_fixed
-    ellipse = expected.uncertainties[index] else continue
+    ellipse = expected.scatters[index]?.ellipse(factor) else continue
     for column, meters in [ellipse.north, ellipse.east, ellipse.major, ellipse.minor] {
-      expect number_in(row[3 + column]).is_near(meters * factor, 0.51e-4)
+      expect number_in(row[3 + column]).is_near(meters, 0.51e-4)
     }
 
     expect (number_in(row[7]) - ellipse.major_bearing + 90.0).floor_mod(180.0).is_near(90.0, 0.51)
@@ -78,7 +78,7 @@ test "each row has its own point's or measurement's numbers" (plan: Plan, has_bl
     zero = zero_of(survey, expected.positions, index)
     expect seconds_between(number_in(row[2]), zero).abs() <= 0.0051
     expect number_in(row[3].trim_suffix("\""))
-      .is_near(expected.zeros[index].deviation * factor, 0.0051)
+      .is_near(expected.zeros[index].scatter.deviation(factor), 0.0051)
   }
 
   measurement_rows = rows_in(printed, if plan.has_sets { 3 } else { 2 })
@@ -114,13 +114,14 @@ test "each row has its own point's or measurement's numbers" (plan: Plan, has_bl
   }
 }
 
-// Returns the report's words, without the uncertainties or the summary's row about them.
+// Returns the report's words, without the ellipses, the zeros' deviations or the summary's row
+// about them.
 fn apart_from_uncertainties(printed: Str) -> List<List<Text>> {
   var parts = printed.split_text("\n\n")
     .map(part => part.lines().map(line => line.words().map(word => copy word)))
   parts[0].retain(row => row[0] != "Uncertainties")
   for edit row in parts[1][2..] {
-    if row[3] != "fixed" { row.remove_range(3, 7) }
+    if row[3] != "fixed" { row.truncate(3) }
   }
 
   for edit row in parts[2][2..] { row.truncate(3) }
@@ -144,15 +145,15 @@ test "on request, the summary's factor is used for every uncertainty, and nothin
   expect number_in(told[1]).is_near(factor, 0.0051)
 
   for point, row in rows_in(asked, 1) {
-    stated = adjusted.uncertainties[point] else continue
-    for column, meters in [stated.north, stated.east, stated.major, stated.minor] {
-      expect number_in(row[3 + column]).is_near(meters * factor, 0.51e-4)
+    ellipse = adjusted.scatters[point]?.ellipse(factor) else continue
+    for column, meters in [ellipse.north, ellipse.east, ellipse.major, ellipse.minor] {
+      expect number_in(row[3 + column]).is_near(meters, 0.51e-4)
     }
   }
 
   for set, row in rows_in(asked, 2) {
-    seconds = adjusted.zeros[set].deviation
-    expect number_in(row[3].trim_suffix("\"")).is_near(seconds * factor, 0.0051)
+    seconds = adjusted.zeros[set].scatter.deviation(factor)
+    expect number_in(row[3].trim_suffix("\"")).is_near(seconds, 0.0051)
   }
 }
 
@@ -271,7 +272,10 @@ fn digits_in(cell: Str) -> F64 { number_in(cell.replace(".", "").trim_suffix("\"
 // curved.
 test "enlarged uncertainties are those that larger stated ones would give" (plan: Plan) {
   (exact, _) = simulated(Plan { ..plan, has_sets: true, has_two_fixed: false }, 0.0)
-  (noise, looseness) = (each(1.3, 4.0), each(1.0, 100.0, 1000.0))
+  noise = each(1.3, 4.0)
+
+  // Any looser, and the largest sites would be refused as too weak.
+  looseness = min(each(1.0, 100.0, 1000.0), 2e7 / plan.site.spacing)
   var survey = exact, rng = random.new(plan.seed)
   for edit measurement in survey.measurements {
     if measurement.value is not :distance(_) { measurement.sigma *= looseness }
@@ -294,8 +298,8 @@ test "enlarged uncertainties are those that larger stated ones would give" (plan
   for index, cell in uncertainties_in(text(survey, adjusted, [], is_a_posteriori: true)) {
     if cell == expected[index] { continue }
 
-    // The two fits stop a little apart, which can tip the last digit.
+    // Rounding can tip the last digit, and only four are sure in the thinnest ellipses.
     (given, right) = (digits_in(cell), digits_in(expected[index]))
-    expect given.is_near(right, 1.0 + 1e-6 * right)
+    expect given.is_near(right, 1.0 + 1e-4 * right)
   }
 }

@@ -19,7 +19,8 @@ fn expect_as_stated(survey: Network, adjusted: Adjustment, place: SecondPlace) {
 
   line = geodesic.between(survey.surface, adjusted.positions[place.point], place.position)
   expect place.away == line.length and place.away > 0.001
-  ellipse = adjusted.uncertainties[place.point] else panic("only a free point has a second place")
+  ellipse =
+    adjusted.scatters[place.point]?.ellipse(1.0) else panic("only a free point has a second place")
   for turn in 0..12 {
     nudge = toward(30.0 * F64(turn), min(0.05 * ellipse.minor, 0.01 * place.away))
     positions[place.point] = survey.surface.moved(place.position, nudge)
