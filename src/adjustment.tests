@@ -213,3 +213,85 @@ test "turning a set's readings turns its zero, and changes nothing else" (plan: 
     expect equation.residual.is_near(before.equations[index].residual, 1e-5)
   }
 }
+
+// Returns a network of four points some 20 m apart, with no errors, in which each pair has a
+// distance and `angles` more measurements. It's measured at another longitude, so that its own
+// positions are rounded differently. The uncertainties are `meters` along or across the line.
+fn small_site(fixed_count: Size, angles: Size, meters: F64, edit rng: random.Rng) -> Network {
+  center = at(140.0 * rng.float() - 70.0, 0.0)
+  truth = List.filled_by(
+    4,
+    index => grs80.moved(center, toward(90.0 * F64(index) + 30.0 * rng.float(), 14.0)),
+  )
+  var survey = Network { surface: grs80, points: [], measurements: [] }
+  for to in 0..4 {
+    for from in 0..to {
+      value = Value.distance(geodesic.between(grs80, truth[from], truth[to]).length)
+      survey.measurements.push(Measurement { line_number: 1, from, to, value, sigma: meters })
+    }
+  }
+
+  seconds = (meters / 20.0).to_degrees() * 3600.0
+  for count in 0..angles {
+    (from, to) = (Size(count % 4), Size((count + 1) % 4))
+    if count % 3 == 2 {
+      add_set(edit survey, truth, from, [to, (count + 2) % 4], seconds, 0.0, edit rng)
+    } else {
+      value = Value.bearing(geodesic.between(grs80, truth[from], truth[to]).start_bearing)
+      survey.measurements.push(Measurement { line_number: 1, from, to, value, sigma: seconds })
+    }
+  }
+
+  east = 358.0 * rng.float() - 179.0
+  for index, place in truth {
+    position = at(place.latitude, place.longitude + east)
+    survey.points.push(Point { name: "P{index}", position, is_fixed: index < fixed_count })
+  }
+
+  survey
+}
+
+test "rounding never fails the test or makes an outlier" (seed: u32) {
+  var rng = random.new(seed)
+  var survey = small_site(each(1, 2, 4), each(1, 3, 6), each(1e-4, 1e-6, 1e-8), edit rng)
+  for edit measurement in survey.measurements {
+    if rng.chance(0.4) {
+      measurement.sigma = max(1e-9, measurement.sigma * F64(1e-5).pow(rng.float()))
+    }
+  }
+
+  adjusted = adjust(survey) catch refusal {
+    expect refusal.explain(survey)[0].contains("too weak")
+    return
+  }
+
+  expect adjusted.agreement.verdict() == :passed
+  expect adjusted.scores.all(score => not agreement.is_outlier(score else 0.0))
+}
+
+test "however tightly the only bearing is held, chi-square is the same, with a blunder or without" (
+  seed: u32,
+) {
+  var rng = random.new(seed)
+  var survey = small_site(1, 1, 1e-4, edit rng)
+  :distance(meters) = survey.measurements[0].value else panic("the distances come first")
+  survey.measurements[0].value = :distance(meters + each(0.0003, 0.003))
+  loose = adjust(survey)
+  survey.measurements[6].sigma = each(1e-3, 1e-5, 3e-6)
+  expect adjust(survey).agreement.chi_square.is_near(loose.agreement.chi_square, 0.005)
+}
+
+test "a real blunder is reported, even beside measurements that are finer than rounding" (
+  seed: u32,
+) {
+  var rng = random.new(seed)
+  var survey = small_site(2, 1, 1e-4, edit rng)
+  survey.measurements[0].sigma = 2e-9  // It joins the fixed points.
+  blunder = each(0, 5)
+  :distance(meters) = survey.measurements[blunder].value else panic("the distances come first")
+  survey.measurements[blunder].value = :distance(meters + 0.01)
+  adjusted = adjust(survey)
+  expect adjusted.agreement.verdict() == :failed
+    and adjusted.scores[blunder] is some(score)
+    and score > 3.29
+}

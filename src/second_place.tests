@@ -292,3 +292,15 @@ test "a sight to another name for the same target hides no second place" {
     else panic("there's one")
   expect place.away.is_near(330.437, 0.001)
 }
+
+// The bearing's line crosses the distance's arc twice, and both places fit exactly.
+test "rounding in a held bearing adds nothing to a second place" (seed: u32) {
+  var rng = random.new(seed)
+  survey = survey_of(
+    "point P 52.00008 1.0001; point A 52 1 fixed; point B 51.9998 1.0001 fixed"
+      + "; distance A P {11.0 + rng.float()} 0.00005; bearing B P {rng.float()} {each(0.001, 1e-6)}"
+  )
+
+  [place] = places_in(survey)[..] else panic("there's one")
+  expect place.added.abs() < 0.005
+}
