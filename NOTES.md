@@ -16,6 +16,7 @@ None.
 10. Every point's and zero's uncertainties are those that my measurements would give if theirs were larger by the summary's factor.
 11. Every measurement of the network that was read has an uncertainty from 1e-9 to 1e9. Directions that are merged in the search for second places needn't.
 12. The measurement that's named as the worst has the highest score, and no outlier is marked `unchecked`.
+13. Rounding never fails the test or makes an outlier.
 
 ## Other rules
 - The semi-major axis is from 1 to 1e9 m, and the flattening from 0 to 1/2.
@@ -42,10 +43,12 @@ None.
 - A fit that's still sliding off such a ridge after 50 rounds goes back and straight down it, and the rounds that it wasted aren't counted. So the order of the lines can't get it refused.
 - A fit takes at least two rounds. On very thin geometry it can swing about its best answer, and is then refused as unsettled, however good the rough positions are.
 - The Earth's curvature counts as a check, though not as a hold. Bearings there and back faintly check their line's distance, unless it runs north, so if they disagree, that can tie with them.
+- A network is only refused for rounding if its failed test, or one of its outliers, goes when each measurement's rounding is added to its uncertainty. On the Earth that's 6 nm along or across a short line.
 - An outlier alone doesn't change the exit code, and no measurement is ever dropped.
 - A hold by the Earth's curvature alone, as with a bearing there and back and no distance, is a datum defect at any size of network.
 - Of two crossings, the second is the one further from the adjusted point. A crossing behind a bearing's station isn't one, and nor is one on the rest of an arc's circle.
 - A second place within 0.1 mm of the point's own best fit is the same place. That and the 1 mm above shrink with the settling limit on a small ellipsoid.
+- In the search for second places, no uncertainty counts as less than 20 times its rounding, which on the Earth is 64 nm along or across a short line.
 - A set that's named `-` is the same set as one with no name.
 - A set's zero is the one that fits best of all, even if a reading is half a turn out. Of two that fit equally well, the same one is chosen however the readings are turned.
 - Repeated readings of a set's only target hold nothing, but do check each other.

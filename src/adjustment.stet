@@ -10,7 +10,7 @@ import ./network { Network }
 import ./precision { Scatter, ZeroScatter }
 import ./refusal { Refusal }
 import ./rigidity
-import ./score { Scores }
+import ./score
 import ./unknowns { Unknowns }
 
 // The true bearing of a set's zero, and how uncertain it is.
@@ -104,7 +104,7 @@ pub fn adjust(survey: Network) -> Adjustment fails Refusal {
   prove fit.has_settled(survey, Unknowns(survey), settled.previous, settled.positions)
   stated = precision.assess(survey, unknowns, settled)
 
-  scored = Scores(survey, unknowns, settled, stated)
+  scored = score.judge(survey, unknowns, settled, stated)
   Adjustment {
     positions: settled.positions,
     scatters: stated.points,

@@ -83,6 +83,11 @@ pub fn Equation.rounding(self, surface: Ellipsoid) -> F64 {
   (5e-16 * surface.semi_major_axis + 1e-15 * @line.length) * @to_slope.size()
 }
 
+// The same at its very worst, as by the date line, and with the geodesic's own tolerance.
+pub fn Equation.worst_rounding(self, surface: Ellipsoid) -> F64 {
+  2.0 * @rounding(surface) + geodesic.longitude_tolerance * @line.length * @to_slope.size()
+}
+
 // `point` is one of the measurement's ends.
 pub fn Equation.slope_of(self, measurement: Measurement, point: Size) -> NorthEast {
   if measurement.from == point { @from_slope } else { @to_slope }

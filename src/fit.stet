@@ -375,6 +375,12 @@ pub fn remaining_gaps(
   gaps
 }
 
+// Returns the same positions and equations, weighted by this network's uncertainties.
+pub fn reweighted(survey: Network, unknowns: Unknowns, settled: Fit) -> Fit fails Refusal {
+  NormalEquations { factors, weights, .. } = normal_equations(survey, unknowns, settled.equations)
+  Fit { ..settled, factors, weights }
+}
+
 data NormalEquations { factors: Factors<F64>, right_side: List<F64>, weights: List<F64> }
 
 fn normal_equations(survey: Network, unknowns: Unknowns, equations: [Equation]) -> NormalEquations

@@ -7,7 +7,7 @@ import ./angle { Bearing }
 import ./ellipsoid { Ellipsoid, Latitude, Position }
 
 const max_iterations = 200
-const longitude_tolerance = 1e-14  // As a fraction of the difference in longitude.
+pub const longitude_tolerance = 1e-14  // As a fraction of the difference in longitude.
 
 // Closer than this to the same place, or to opposite places, a direction is only rounding error.
 const min_arc = 1e-13  // In radians: under a micrometer on the Earth.

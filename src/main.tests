@@ -1496,3 +1496,14 @@ test "a bearing that's held by a tiny uncertainty doesn't fail a sound network" 
 
   expect_run(input, CommandResult { stdout, stderr })
 }
+
+test "a fault that rounding could have made is refused, and a larger one is reported"
+    with scenarios {
+  points = "point A 0 0 fixed; point B 0 0.001 fixed"
+  with_tool(() => {
+    expect refusal_of("{points}; distance A B 111.319490798 1e-9")
+      == "the network is too weak to tell a mistake from rounding, at the distance from A to B (line 3)."
+    expect adjust_lines("{points}; distance A B 111.319490793 1e-9").exit_code == 0
+    expect adjust_lines("{points}; distance A B 111.319491 1e-9").exit_code == 4
+  })
+}

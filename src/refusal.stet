@@ -10,6 +10,7 @@ pub type Refusal =
   | weak_points(List<Size>)
   | stray_points(List<Size>)
   | vague_line(Measurement, sigma: F64, length: F64)
+  | lost_in_rounding(Measurement)
   | unsettled(point: Size, rounds: Int)
 
 const datum_defect: Text =
@@ -67,6 +68,10 @@ pub fn Refusal.explain(self, survey: Network) -> List<Text> {
       "the points are too uncertain for the fit to be trusted, at {survey.describe(measurement)}.",
       "They're {length.to_fixed(3)} m apart, give or take {sigma.to_fixed(3)} m in some direction.",
       "Measure them more precisely, or from another direction.",
+    ]
+    :lost_in_rounding(measurement) => [
+      "the network is too weak to tell a mistake from rounding, at {survey.describe(measurement)}.",
+      "Its uncertainty is about as small as the rounding of the positions. State a larger one.",
     ]
     :unsettled(point, rounds) => [
       "the positions didn't settle in {rounds} rounds, and {survey.names([point])} was moving most.",

@@ -1,11 +1,11 @@
 // Scores the measurements, and finds the one that fits worst. A score is a residual in units of
 // that residual's own standard deviation.
 import ./agreement { Agreement, is_outlier }
-import ./descent
 import ./equation { Equation }
 import ./fit { Fit }
 import ./network { Network }
 import ./precision { Precision }
+import ./refusal { Refusal }
 import ./scalar { Scalar, Wide }
 import ./sparse { Matrix }
 import ./unknowns { Unknowns }
@@ -16,6 +16,9 @@ const firm_redundancy = 0.001
 // How far rounding may move a score, which is a tenth of its last printed digit.
 const max_slip = 0.001
 
+// Rounding that's a smaller share than this of an uncertainty can't show in a printed score.
+const min_blur = 0.005
+
 // A measurement that others check.
 pub data Check { score: F64, is_faint: Bool }
 
@@ -24,13 +27,49 @@ pub data Scores {
   checks: List<Check?>,  // One for each measurement, but none if nothing checks it.
 }
 
-pub fn Scores.new(survey: Network, unknowns: Unknowns, settled: Fit, stated: Precision) -> Scores {
+// Scores a fit, or refuses it if rounding could be what fails the test or makes an outlier.
+pub fn judge(survey: Network, unknowns: Unknowns, settled: Fit, stated: Precision) -> Scores
+    fails Refusal {
+  scored = Scores(survey, unknowns, settled, stated)
+  if not scored.has_failed() and not scored.checks.any(check => is_flagged(check)) { return scored }
+
+  // Rounding only stays in the residual of a measurement as far as others check it.
+  errors = settled.equations.map(equation => equation.worst_rounding(survey.surface))
+  blurs = List.filled_by(errors.size, index => {
+    errors[index] / survey.measurements[index].sigma * max(stated.redundancies[index], 0.0).sqrt()
+  })
+
+  finest = blurs.find_max_by(blur => blur) else panic("a network has measurements")
+  if blurs[finest] < min_blur { return scored }
+
+  // What's been found has to stand with each measurement's rounding added to its uncertainty.
+  var lenient = copy survey
+  for index, edit measurement in lenient.measurements { measurement.sigma += errors[index] }
+  refitted = fit.reweighted(lenient, unknowns, settled)
+  sure = Scores(lenient, unknowns, refitted, precision.assess(lenient, unknowns, refitted))
+  if not scored.is_borne_out_by(sure) { fail Refusal.lost_in_rounding(survey.measurements[finest]) }
+  scored
+}
+
+fn Scores.has_failed(self) -> Bool { @agreement.verdict() is :failed }
+
+fn is_flagged(check: Check?) -> Bool { check is some(own) and is_outlier(own.score) }
+
+fn Scores.is_borne_out_by(self, other: Scores) -> Bool {
+  for index, check in @checks {
+    if is_flagged(check) and not is_flagged(other.checks[index]) { return false }
+  }
+
+  other.has_failed() or not @has_failed()
+}
+
+fn Scores.new(survey: Network, unknowns: Unknowns, settled: Fit, stated: Precision) -> Scores {
   gaps = fit.remaining_gaps(survey, unknowns, settled.equations, settled.factors)
 
   // A network that's rigid has at least as many measurements as unknowns.
   overall = Agreement {
     degrees_of_freedom: survey.measurements.size - unknowns.count(),
-    chi_square: descent.misfit_of(survey, settled.equations),
+    chi_square: gaps.sum(gap => gap * gap),
   }
 
   redundancies = if are_good_enough(stated, gaps, overall) {
@@ -124,7 +163,7 @@ pub fn Scores.shown(self) -> List<F64?> {
 
   claim if @agreement.verdict() is :failed and @worst() is some(named) { result[named] is not none }
 
-  blamed = if @agreement.verdict() is :failed { @worst() } else { none }
+  blamed = if @has_failed() { @worst() } else { none }
   List.filled_by(@checks.size, index => {
     Check { score, is_faint } = try @checks[index]
     if not is_faint or is_outlier(score) or blamed == index { score } else { none }

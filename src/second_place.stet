@@ -13,6 +13,10 @@ import ./unknowns { Unknowns }
 
 const max_added = 10.0  // To chi-square.
 
+// No uncertainty counts as less than this many times its measurement's rounding, which would
+// otherwise show in what a place adds.
+const min_roundings = 20.0
+
 pub data SecondPlace {
   point: Size,
   position: Position,
@@ -68,7 +72,8 @@ fn Lone.new(whole: Network, positions: [Position], point: Size, own: [Sight]) ->
       value = :direction(degrees, set_numbers.get_or_insert(set, set_numbers.size))
     }
 
-    Measurement { ..measurement, from, to, value }
+    sigma = max(measurement.sigma, min_roundings * each_one.equation.rounding(whole.surface))
+    Measurement { ..measurement, from, to, value, sigma }
   })
 
   points = numbers.map((index, _) => Point {
