@@ -1507,3 +1507,16 @@ test "a fault that rounding could have made is refused, and a larger one is repo
     expect adjust_lines("{points}; distance A B 111.319491 1e-9").exit_code == 4
   })
 }
+
+// The rounds swing about the answer, and take about 50 to close in on it.
+test "a slow fit is adjusted in every order of its measurements" with scenarios {
+  var lines: List<Text> = ["bearing P B 90.45 1650"]
+  lines.insert(each(0..2), "bearing A P 89.31 1650")
+  lines.insert(each(0..3), "distance A P 71.6451 0.002")
+  lines.insert(each(0..4), "distance P B 48.3113 0.002")
+  points = "point A 52 1 fixed; point B 52 1.0017466852 fixed; point P 52 1.00104"
+  with_tool(() => {
+    outcome = adjust_lines("{points}; {lines.join(";")}")
+    expect outcome.exit_code == 0 and outcome.stdout.contains("52.000001941  1.001043222")
+  })
+}
