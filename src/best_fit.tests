@@ -7,9 +7,11 @@ import ./descent
 import ./ellipsoid { NorthEast, Position }
 import ./equation { toward }
 import ./geodesic
-import ./helpers { at, chord, grs80 }
+import ./helpers { at, chord, grs80, spread }
 import ./network { Measurement, Network, Point, Value }
-import ./surveys { Site, add_set, gaps, misfit, seconds_between, survey_of, zero_of }
+import ./surveys {
+  Site, add_set, gaps, misfit, seconds_between, shuffled_lines, survey_of, zero_of,
+}
 import ./unknowns { Unknowns }
 
 // Five points lie along a line, and the first two are fixed. A layout's `width` is how far they
@@ -626,4 +628,54 @@ test "a zero's deviation allows for the bends too" {
   adjusted = adjust(survey)
   expect adjusted.zeros[0].scatter.deviation(1.0).is_near(3.92, 0.005)
   expect_best(survey, adjusted)
+}
+
+// Returns exactly where each point is adjusted to, by name, or none if the network is refused.
+fn outcome_of(survey: Network) -> Map<Text, Position>? {
+  adjusted = adjust(survey) catch _ { return none }
+  Map.of_pairs(
+    List.filled_by(survey.points.size, at => (survey.points[at].name, adjusted.positions[at]))
+  )
+}
+
+// Rounds that wander can magnify a difference in the last bit until it decides whether they settle.
+// So nothing less than the very same positions shows that the order can't matter.
+test "the order of the lines changes nothing in the fit, not even its rounding" (seed: u32) {
+  trial = Trial {
+    site: Site.all[Int(seed) % Site.all.size],
+    layout: each(Layout.all),
+    weights: :uneven,
+    start: each(Start.good, Start.wild),
+    seed,
+  }
+
+  var survey = if each(false, true) { with_sets(trial).0 } else { surveyed(trial).0 }
+
+  // The last is read again, a little differently.
+  var again = survey.measurements[survey.measurements.size - 1]
+  if again.value is :direction(degrees, set) {
+    again.value = :direction(angle.turned(degrees, 1e-7), set)
+  }
+
+  survey.measurements.push(again)
+  expect outcome_of(survey_of(shuffled_lines(survey, seed).join(";"))) == outcome_of(survey)
+}
+
+// The looser the bearings, the less each swing about the answer falls short of the one before. Up
+// to about 1,835 arcseconds they'd die away in the end.
+fn swinging(seconds: F64) -> Network {
+  survey_of(
+    "point A 52 1 fixed; point B 52 1.0017466852 fixed; point P 52 1.00104"
+      + "; bearing P B 90.45 {seconds}; bearing A P 89.31 {seconds}"
+      + "; distance A P 71.6451 0.002; distance P B 48.3113 0.002"
+  )
+}
+
+test "a sound fit isn't refused for closing in slowly" (fraction: u16) {
+  survey = swinging(spread(fraction, 1500.0, 1825.0))
+  expect_best(survey, adjust(survey))
+}
+
+test "one whose swings would never die away is refused" (fraction: u16) {
+  expect adjust(swinging(spread(fraction, 1850.0, 3000.0))) fails :unsettled(2, 50)
 }

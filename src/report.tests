@@ -4,7 +4,7 @@ import ./equation { toward }
 import ./geodesic
 import ./helpers { at, chord, grs80 }
 import ./network { Measurement }
-import ./surveys { Plan, misfit, seconds_between, simulated, survey_of, zero_of }
+import ./surveys { Plan, line_for, misfit, seconds_between, shuffled_lines, simulated, survey_of, zero_of }
 
 fn number_in(cell: Str) -> F64 { angle.parse(cell) else panic("it should be a number") }
 
@@ -12,28 +12,6 @@ fn number_in(cell: Str) -> F64 { angle.parse(cell) else panic("it should be a nu
 fn rows_in(printed: Str, part: Size) -> List<List<Text>> {
   lines = printed.split_text("\n\n").list()[part].lines()
   lines[2..].map(line => line.words().map(word => copy word))
-}
-
-fn line_for(survey: Network, measurement: Measurement) -> Text {
-  ends = "{survey.points[measurement.from].name} {survey.points[measurement.to].name}"
-  match measurement.value {
-    :distance(meters) => "distance {ends} {meters} {measurement.sigma}"
-    :bearing(degrees) => "bearing {ends} {degrees} {measurement.sigma}"
-    :direction(degrees, set) =>
-      "direction {ends} {degrees} {measurement.sigma} {survey.sets[set].name}"
-  }
-}
-
-fn shuffled_lines(survey: Network, seed: u32) -> List<Text> {
-  var lines = survey.measurements.map(measurement => line_for(survey, measurement))
-  for point in survey.points {
-    place = "{point.position.latitude} {point.position.longitude}"
-    lines.push("point {point.name} {place} {if point.is_fixed { "fixed" } else { "" }}")
-  }
-
-  var rng = random.new(seed)
-  rng.shuffle(edit lines)
-  lines
 }
 
 // The report is of a file in another order, so only names and line numbers tie its rows to the

@@ -134,3 +134,25 @@ pub fn gaps(survey: Network, positions: [Position]) -> List<F64> {
 pub fn misfit(survey: Network, positions: [Position]) -> F64 {
   gaps(survey, positions).sum(gap => gap * gap)
 }
+
+pub fn line_for(survey: Network, measurement: Measurement) -> Text {
+  ends = "{survey.points[measurement.from].name} {survey.points[measurement.to].name}"
+  match measurement.value {
+    :distance(meters) => "distance {ends} {meters} {measurement.sigma}"
+    :bearing(degrees) => "bearing {ends} {degrees} {measurement.sigma}"
+    :direction(degrees, set) =>
+      "direction {ends} {degrees} {measurement.sigma} {survey.sets[set].name}"
+  }
+}
+
+pub fn shuffled_lines(survey: Network, seed: u32) -> List<Text> {
+  var lines = survey.measurements.map(measurement => line_for(survey, measurement))
+  for point in survey.points {
+    place = "{point.position.latitude} {point.position.longitude}"
+    lines.push("point {point.name} {place} {if point.is_fixed { "fixed" } else { "" }}")
+  }
+
+  var rng = random.new(seed)
+  rng.shuffle(edit lines)
+  lines
+}
