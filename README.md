@@ -8,7 +8,7 @@ Finds the best-fitting coordinates for survey points from distances, bearings an
 With no file, or `-`, it reads standard input. `--a-posteriori` asks for [a posteriori uncertainties](#a-posteriori-uncertainties). A network of 10,000 points and 80,000 measurements takes about 4 seconds, and one of 90,000 points about 80 to 130 seconds and 650 MB. With a set of directions at every station, 10,000 points take 5 to 20 seconds, and 90,000 about 5 minutes. One set with 5,000 targets takes under a second.
 
 ## The network file
-Lines come in any order, words are separated by spaces, and `#` starts a comment.
+Lines come in any order, which changes nothing in the fit. Words are separated by spaces, and `#` starts a comment.
 
 | Line | Meaning |
 |-|-|
@@ -122,7 +122,7 @@ A network is refused if:
 - its geometry is so weak that rounding would spoil the answer, or the ends of a measured line are uncertain, relative to each other, by more than a third of its length
 - the test fails, or there's an outlier, and rounding could be the cause. That takes a measurement that's stated to about a micrometer or less, along or across its line, and that's checked by others as fine or by fixed points. A bearing that's merely held by a tiny uncertainty adds no rounding to chi-square
 - the fit has carried a point so far that its longest line is over ten times as long as any of its lines was, either as measured or between the rough positions. Bearings that nearly coincide meet again far round the globe
-- the positions are still moving by more than 0.01 mm after 50 rounds, unless they're only sliding off a ridge between two better fits. On an ellipsoid whose axis is under 5,000 km, that limit shrinks in proportion
+- the positions are still moving by more than 0.01 mm after 50 rounds, unless they're only sliding off a ridge between two better fits, or closing in slowly on a fit with no gross blunder. On an ellipsoid whose axis is under 5,000 km, that limit shrinks in proportion
 
 For example, without its bearings the sample can turn:
 
@@ -163,6 +163,7 @@ How the rest is tested:
 - Second places, by nudging them and recomputing what they add, and against whole fits from rough positions all round a distance. One point has 20,000 measurements, and one network has 20,000 second places.
 - The uncertainties and scores, by spoiling each measurement in turn, and over 400 noisy surveys. Each axis of an ellipse is compared with the real errors of surveys that are oriented from tightly to loosely. On the hard networks, the uncertainties are compared with a dense model's.
 - Sets of directions, by turning their readings, on the hard networks and the large one, and on ridges. A zero's deviation is compared with a dense model's, and with spoiling each measurement in turn. Second places are compared with whole fits from 20 starts, and one set has 20,000 targets.
+- That the order of the lines doesn't matter, by shuffling the hard networks, which have to give the very same positions.
 - That rounding fails no test and makes no outlier, on perfect surveys of small sites, with uncertainties down to 1e-9.
 - `--a-posteriori`, by comparing reports with and without it, from perfect fits to failing ones. Enlarged uncertainties, against fitting again with larger stated ones.
 - The searches for datum defects, against a plain search and the rank of a dense matrix, by making each move that's named, and on networks that are tied to the poles.

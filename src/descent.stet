@@ -94,6 +94,33 @@ pub fn below_ridge(survey: Network, unknowns: Unknowns, positions: [Position]) -
   better_nearby(survey, unknowns, here, normal)
 }
 
+// Returns the bottom of the hollow that `start` is in, if rounds would close in on it in the end.
+pub fn end_of_rounds(survey: Network, unknowns: Unknowns, take start: Attempt) -> List<Position>?
+    fails Refusal {
+  claim if succeeds and is_valid(survey, unknowns, (old start).positions) {
+    if result is some(bottom) { fit.keeps_fixed_points(survey, bottom) }
+  }
+
+  claim if fails :no_geodesic(named, failure)
+      and is_valid(survey, unknowns, (old start).positions) {
+    fit.met_no_geodesic(survey, named, failure)
+  }
+
+  claim if geodesic.between failed _ { fails :no_geodesic(_, _) }
+
+  Descent { lowest, is_at_bottom } = descend(survey, unknowns, start)
+  if not is_at_bottom { return none }
+
+  // Each round overshoots by more than it had to go if the curves make the hollow over twice as
+  // steep as the slopes say. Curves that went the other way would then make it a ridge.
+  normal = factored(straight_matrix(survey, unknowns, lowest))
+  if Terrain(survey, unknowns, lowest, normal, curving: -1.0).is_hollow() {
+    lowest.positions
+  } else {
+    none
+  }
+}
+
 // It ends short of a bottom if there's none to find, as when it runs into a bearing's station.
 pub data Descent { lowest: Attempt, is_at_bottom: Bool }
 
@@ -134,17 +161,20 @@ data Terrain {
   least_noise: F64,
 }
 
+// Each measurement is taken to curve `curving` times as much as it does.
 fn Terrain.new(
   survey: Network,
   unknowns: Unknowns,
   here: Attempt,
   normal: Factors<F64>,
+  curving: F64 = 1.0,
 ) -> Terrain {
   downhill = pull(survey, unknowns, here, here.equations.map(equation => equation.residual))
   round = normal.solve(downhill)
 
   var matrix = straight_matrix(survey, unknowns, here), variance = 0.0, least_noise = 0.0
-  for index, measurement in survey.measurements {
+  for index in unknowns.order {
+    measurement = survey.measurements[index]
     parts = unknowns.row(measurement, (0, 1), (2, 3))
     if parts.is_empty() or unknowns.is_idle(measurement) { continue }
 
@@ -158,7 +188,7 @@ fn Terrain.new(
       Curvature(survey.surface, measurement.value, here.positions[measurement.from], equation.line)
     for count, (a, a_part) in parts {
       for (b, b_part) in parts[..count + 1] {
-        matrix.add(a, b, -gap * curvature.entries[a_part][b_part] / measurement.sigma)
+        matrix.add(a, b, -curving * gap * curvature.entries[a_part][b_part] / measurement.sigma)
       }
     }
 
@@ -283,8 +313,8 @@ fn first_below(
 // The second derivatives that the misfit would have if no measurement curved.
 fn straight_matrix(survey: Network, unknowns: Unknowns, here: Attempt) -> Matrix<F64> {
   var matrix = Matrix<F64>.zeros(unknowns.pattern)
-  for index, measurement in survey.measurements {
-    matrix.add_square(fit.weighted_row(unknowns, measurement, here.equations[index]))
+  for index in unknowns.order {
+    matrix.add_square(fit.weighted_row(unknowns, survey.measurements[index], here.equations[index]))
   }
 
   matrix
@@ -297,7 +327,8 @@ fn factored(take matrix: Matrix<F64>) -> Factors<F64> {
 // How hard these residuals would pull on each unknown.
 fn pull(survey: Network, unknowns: Unknowns, here: Attempt, residuals: [F64]) -> List<F64> {
   var total = List.filled(unknowns.count(), 0.0)
-  for index, measurement in survey.measurements {
+  for index in unknowns.order {
+    measurement = survey.measurements[index]
     for (unknown, slope) in fit.weighted_row(unknowns, measurement, here.equations[index]) {
       total[unknown] += slope * residuals[index] / measurement.sigma
     }

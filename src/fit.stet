@@ -15,7 +15,11 @@ import ./unknowns { Unknowns }
 import ./zero { Estimate }
 
 const max_rounds = 50
-const shake = 0.01  // The least, as a share of each measurement's uncertainty.
+const extra_rounds = 3  // To settle in, after going straight to where those were leading.
+const shake = 0.01      // The least, as a share of each measurement's uncertainty.
+
+// Slow rounds are only helped to their end if the unit error is under this. Any more is a blunder.
+const max_slow_unit_error = 3.0
 
 // How many times longer the fit may make a point's longest line than was given or measured.
 const max_stretch = 10.0
@@ -182,8 +186,10 @@ pub fn settle(survey: Network, unknowns: Unknowns) -> Fit fails Refusal {
   rough = linearize(survey, survey.points.map(point => point.position))
   var positions = first_round(survey, unknowns, rough)
   var largest = Move { point: 0, meters: F64.infinity() }, rounds = 1, pause: Pause? = none
+  var closest: Closest? = none, last_round = max_rounds
   spec var previous = positions
   loop {
+    invariant if closest is some(best) { keeps_fixed_points(survey, best.positions) }
     invariant keeps_fixed_points(survey, positions)
     invariant if pause is some(paused) { keeps_fixed_points(survey, paused.positions) }
     invariant if largest.meters <= settled_move(survey.surface) {
@@ -209,7 +215,10 @@ pub fn settle(survey: Network, unknowns: Unknowns) -> Fit fails Refusal {
       }
 
       largest.meters = F64.infinity()
-    } else if rounds < max_rounds {
+    } else if rounds < last_round {
+      misfit = descent.misfit_of(survey, equations)
+      if misfit < (closest?.misfit else F64.infinity()) { closest = Closest { positions, misfit } }
+
       shifts = factors.solve(right_side)
       if pause is none and is_slight(survey, unknowns, equations, shifts) {
         pause = Pause { positions, rounds }
@@ -217,11 +226,19 @@ pub fn settle(survey: Network, unknowns: Unknowns) -> Fit fails Refusal {
 
       spec previous = positions
       largest = move_points(survey, unknowns, shifts, edit positions)
-    } else {
+    } else if pause is some(paused)
+        and descent.below_ridge(survey, unknowns, paused.positions) is some(below) {
       // How long it takes to slide off a gentle ridge is down to the shake, so go back to it.
-      paused = pause.take() else break
-      positions = descent.below_ridge(survey, unknowns, paused.positions) else break
+      positions = below
       rounds = paused.rounds
+      pause = none
+    } else {
+      // So is whether slow rounds get there in time. If they've come near, go straight down.
+      Closest { positions: near, misfit } = closest.take() else break
+      spare = survey.measurements.size - unknowns.count()
+      if last_round > max_rounds or misfit >= max_slow_unit_error.powi(2) * F64(spare) { break }
+      positions = descent.end_of_rounds(survey, unknowns, Attempt(survey, near)) else break
+      last_round = rounds + extra_rounds
     }
 
     rounds += 1
@@ -232,6 +249,9 @@ pub fn settle(survey: Network, unknowns: Unknowns) -> Fit fails Refusal {
 
 // Where the rounds first all but stopped, and how many there had been.
 data Pause { positions: List<Position>, rounds: Int }
+
+// Where the rounds have fitted best so far.
+data Closest { positions: List<Position>, misfit: F64 }
 
 // Whether the shifts change every measurement by less than a shake does.
 fn is_slight(survey: Network, unknowns: Unknowns, equations: [Equation], shifts: [F64]) -> Bool {
@@ -255,7 +275,9 @@ fn first_round(survey: Network, unknowns: Unknowns, rough: [Equation]) -> List<P
 
   var positions = survey.points.map(point => point.position)
   var equations = copy rough, rng = random.new(1)
-  for index, measurement in survey.measurements {
+  for index in unknowns.order {
+    measurement = survey.measurements[index]
+
     // A shake near 0 would start so slow a slide off the ridge that it would pass for settling.
     size = shake * measurement.sigma * (1.0 + rng.float())
     equations[index].residual += if rng.chance(0.5) { size } else { -size }
@@ -391,7 +413,8 @@ fn normal_equations(survey: Network, unknowns: Unknowns, equations: [Equation]) 
   // runs.
   var weights = List.filled(survey.points.size, 0.0)
   var set_weights = List.filled(survey.sets.size, 0.0)
-  for index, measurement in survey.measurements {
+  for index in unknowns.order {
+    measurement = survey.measurements[index]
     row = weighted_row(unknowns, measurement, equations[index])
     matrix.add_square(row)
     for (unknown, slope) in row {

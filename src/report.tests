@@ -4,7 +4,9 @@ import ./equation { toward }
 import ./geodesic
 import ./helpers { at, chord, grs80 }
 import ./network { Measurement }
-import ./surveys { Plan, line_for, misfit, seconds_between, shuffled_lines, simulated, survey_of, zero_of }
+import ./surveys {
+  Plan, line_for, misfit, seconds_between, shuffled_lines, simulated, survey_of, zero_of,
+}
 
 fn number_in(cell: Str) -> F64 { angle.parse(cell) else panic("it should be a number") }
 

@@ -36,5 +36,19 @@ pub fn best(estimates: [Estimate]) -> Bearing {
     }
   }
 
-  angle.turned(origin, best_mean)
+  mean_around(angle.turned(origin, best_mean), estimates)
+}
+
+// Returns the mean of the estimates, each within half a turn of `middle`. It's added up in an order
+// of its own, so that not even its rounding depends on the order of the lines.
+fn mean_around(middle: Bearing, estimates: [Estimate]) -> Bearing {
+  ordered = estimates.sorted_by(estimate => (-estimate.weight, estimate.degrees))
+  origin = ordered[0].degrees
+  center = angle.bearing_gap(middle, origin)
+  moment = ordered.sum(estimate => {
+    offset = angle.bearing_gap(estimate.degrees, origin)
+    estimate.weight * (offset + 360.0 * ((center - offset) / 360.0).round())
+  })
+
+  angle.turned(origin, moment / ordered.sum(estimate => estimate.weight))
 }
