@@ -17,7 +17,7 @@ None.
 11. Every measurement of the network that was read has an uncertainty from 1e-9 to 1e9. Directions that are merged in the search for second places needn't.
 12. The measurement that's named as the worst has the highest score, and no outlier is marked `unchecked`.
 13. Rounding never fails the test or makes an outlier.
-14. The order of the lines doesn't get a sound network refused.
+14. Neither the order of the lines, nor a rough position's being exactly in line, gets a sound network refused.
 
 ## Other rules
 - The semi-major axis is from 1 to 1e9 m, and the flattening from 0 to 1/2.
@@ -41,6 +41,7 @@ None.
 - A point's uncertainties are rounded to the nearest 0.1 mm, but never to 0.
 - Coordinates have 9 decimals, or 10 if the semi-major axis is over 1e7 m, and 11 if it's over 1e8 m.
 - A rough position that's balanced exactly between two equally good fits goes to one of them, the same in every run and in any order of the lines. The points' names can change which. If the rounds stop between them, or over 1 mm short of a best fit, going down from there counts as one round.
+- Rough positions count as in line if the first round can't be made, or would move a point by more than a line's length and over ten times as far as any measurement is out. The rounds that take them off the line aren't counted. If the points are still in line where they fit, the network is judged from the rough positions.
 - A fit that's still sliding off such a ridge after 50 rounds goes back and straight down it, and the rounds that it wasted aren't counted.
 - Any other fit that hasn't settled by then goes straight down from its best round, if that had a unit error under 3. It's adjusted if the rounds would have closed in on that bottom in the end, and so can take up to 53.
 - A fit takes at least two rounds. On very thin geometry it can swing about its best answer for ever, and is then refused as unsettled, however good the rough positions are.

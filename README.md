@@ -21,7 +21,7 @@ Lines come in any order, which changes nothing in the fit. Words are separated b
 
 An angle is in decimal degrees, as in `-0.5`, or in degrees, minutes and seconds, as in `-0:30:00.0`. An uncertainty is one standard deviation. Measurements have to be reduced to the ellipsoid already, since there are no heights.
 
-The fit starts from the rough positions and finds the best answer near them. Where the measurements allow a mirror image, as distances alone often do, the rough positions choose the side. The uncertainties don't cover the other side, so look for a warning of [second places](#second-places).
+The fit starts from the rough positions and finds the best answer near them. Where the measurements allow a mirror image, as distances alone often do, the rough positions choose the side. One that's in line with its targets goes to either side, the same in every run. The uncertainties don't cover the other side, so look for a warning of [second places](#second-places).
 
 ## Sets of directions
 A total station reads directions from a zero that changes with each setup. Directions with the same FROM and the same SET make one set, wherever their lines are. SET is one word, and is `-` if it's left out. The true bearing of each set's zero is fitted with the coordinates, and takes one from the measurements to spare.
@@ -131,7 +131,7 @@ For example, without its bearings the sample can turn:
       Beacon, Mill and Quarry can turn about Church. Add a bearing, or measurements to two fixed points.
 
 ## How it works
-Geodesics come from Vincenty's iteration, with quadrature in place of his series (src/geodesic.stet). Datum defects are found from what is measured and fixed, with no tolerance (src/datum.stet, src/rigidity.stet). The fit is Gauss-Newton on sparse normal equations (src/fit.stet, src/sparse.stet). Zeros are unknowns in those, and are also fitted afresh wherever the points are, so they need no rough values (src/zero.stet). Where it stops, Newton's method checks for a ridge between better fits, and goes down from one (src/descent.stet, src/curvature.stet). src/adjustment.stet puts these together. Second places are found afterwards, by the same descent from each point's second crossings (src/second_place.stet, src/hold.stet, src/crossing.stet).
+Geodesics come from Vincenty's iteration, with quadrature in place of his series (src/geodesic.stet). Datum defects are found from what is measured and fixed, with no tolerance (src/datum.stet, src/rigidity.stet). The fit is Gauss-Newton on sparse normal equations (src/fit.stet, src/sparse.stet), in an order that goes by names and not by lines (src/unknowns.stet). Damped rounds first take it off rough positions that are in line. Zeros are unknowns in those, and are also fitted afresh wherever the points are, so they need no rough values (src/zero.stet). Where it stops, Newton's method checks for a ridge between better fits, and goes down from one (src/descent.stet, src/curvature.stet). Scores are worked out in twice a float's precision if they need it (src/score.stet). src/adjustment.stet puts these together. Second places are found afterwards, by the same descent from each point's second crossings (src/second_place.stet, src/hold.stet, src/crossing.stet).
 
 ## What's proved, and what's tested
 The proofs are about runs that don't crash. They take the network as it was read, and the geodesics as they were computed. That the file is read correctly, and that the geodesics' lengths and bearings are right, is only tested.
@@ -159,6 +159,7 @@ Checked on every run, and not proved: that the geometry is strong enough, and th
 How the rest is tested:
 - The geodesics, against published examples and a simulated bead that slides on the surface.
 - That the coordinates fit best, by nudging them, and against the true positions of simulated surveys. These include thin layouts, rough positions as far out as the points are apart, uncertainties that differ 10,000-fold, and bearings that meet again far away. One has 10,000 points, measured with independent formulas.
+- Rough positions that are in line, along a meridian, a parallel or a diagonal, for each kind of measurement.
 - Starts that are balanced between two fits, against the exact answer, for one point or several, in any direction and order of lines.
 - Second places, by nudging them and recomputing what they add, and against whole fits from rough positions all round a distance. One point has 20,000 measurements, and one network has 20,000 second places.
 - The uncertainties and scores, by spoiling each measurement in turn, and over 400 noisy surveys. Each axis of an ellipse is compared with the real errors of surveys that are oriented from tightly to loosely. On the hard networks, the uncertainties are compared with a dense model's.

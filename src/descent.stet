@@ -2,6 +2,7 @@
 //
 // The fit's own rounds take each measurement as straight, so a ridge looks like a hollow to them.
 // This is Newton's method, which allows for the curves, and so can tell the two apart.
+import random
 import ./angle { arcseconds_per_degree }
 import ./curvature { Curvature }
 import ./ellipsoid { Ellipsoid, Position }
@@ -20,6 +21,9 @@ const max_change = 0.25
 
 // Slow rounds can settle short of the bottom. Up to this many settled moves short is near enough.
 const max_shortfall = 100.0
+
+const max_tied_rounds = 30
+const loosest_tie = 1e-11  // About as weak as any hold that the fit accepts.
 
 // Positions for all the points, and how well they fit.
 pub data Attempt { positions: List<Position>, equations: List<Equation>, misfit: F64 }
@@ -119,6 +123,56 @@ pub fn end_of_rounds(survey: Network, unknowns: Unknowns, take start: Attempt) -
   } else {
     none
   }
+}
+
+// Returns positions that roughly fit, from ones where a point's lines coincide. It's none if
+// there are no such, as when distances are too short to meet.
+//
+// Nothing holds such a point one way, so a plain round would fling it. These rounds tie each point
+// to where it was, more loosely each time (Levenberg's method).
+pub fn off_line(survey: Network, unknowns: Unknowns, positions: [Position]) -> Attempt?
+    fails Refusal {
+  claim if succeeds and is_valid(survey, unknowns, positions) {
+    if result is some(aside) { fit.keeps_fixed_points(survey, aside.positions) }
+  }
+
+  claim if fails :no_geodesic(named, failure) and is_valid(survey, unknowns, positions) {
+    fit.met_no_geodesic(survey, named, failure)
+  }
+
+  claim if geodesic.between failed _ { fails :no_geodesic(_, _) }
+
+  start = Attempt(survey, positions)
+
+  // Each measurement is taken as good to a meter, so that one strength of tie suits them all.
+  var even = copy survey
+  for index, edit measurement in even.measurements {
+    measurement.sigma = start.equations[index].to_slope.size()
+  }
+
+  // Distances pull equally to both sides, until something tips the balance.
+  var rng = random.new(1)
+  nudge =
+    List.filled_by(unknowns.count(), _ => 10.0 * fit.settled_move(survey.surface) * rng.normal())
+  var here = shifted(survey, unknowns, start, nudge)
+  for round in 0..max_tied_rounds {
+    tie = max(F64(0.25).powi(round + 2), loosest_tie)
+    var matrix = straight_matrix(even, unknowns, here)
+    for point in 0..survey.points.size {
+      (north, east) = unknowns.of_point(point) else continue
+      for unknown in [north, east] { matrix.add(unknown, unknown, tie) }
+    }
+
+    residuals = here.equations.map(equation => equation.residual)
+    shifts = factored(matrix).solve(pull(even, unknowns, here, residuals))
+    here = shifted(survey, unknowns, here, limited(survey, unknowns, here, shifts))
+
+    // Under a firmer tie, a point that's balanced might just not have moved yet.
+    is_at_rest = unknowns.largest_move(shifts) <= max_shortfall * fit.settled_move(survey.surface)
+    if is_at_rest and tie == loosest_tie { return here }
+  }
+
+  none
 }
 
 // It ends short of a bottom if there's none to find, as when it runs into a bearing's station.
