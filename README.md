@@ -148,13 +148,14 @@ The proofs are about runs that don't crash. They take the network as it was read
 | Every measurement gets a residual, which is its value minus that of the geodesic computed between the final positions. For a direction, that's taken from its set's one reported zero | That the zero fits best is only tested |
 | Every free point gets an uncertainty, and no fixed point does | The sizes of the uncertainties and scores, and of the zeros' deviations, are only tested |
 | Second places are only given for free points, at most one each and in the order of the points, and what each is said to add is under 10 | That they're found, are the nearest, and fit as stated is only tested. So is their warning |
-| What's printed is the report of the network that was read. Its tables have a row for each point, each second place that was found, each set and each measurement, with that one's own names and numbers | Turning numbers into digits, lining up the columns, the headings and the summary, apart from its factor, are only tested. So are the `outlier` and `unchecked` marks, and which measurement is named as the worst fit |
+| What's printed is the report of the network that was read. Its tables have a row for each point, each second place that was found, each set and each measurement, with that one's own names and numbers | Turning numbers into digits, lining up the columns, the headings and the summary, apart from its factor, are only tested |
+| Of the scores that were worked out, the worst fit is the earliest that prints like the highest. Every one beyond 3.29 is shown and marked `outlier`, and the worst fit of a failed test is shown too. Only a faint one is left `unchecked` | Which measurements are checked or faint, and the sizes of their scores, are only tested. So is the wording that names the worst fit, and the count of outliers |
 | The report works out every free point's ellipse, `north` and `east`, and every zero's deviation, with one factor. If the chi-square test failed, that's the unit error. If it passed and `--a-posteriori` was given, it's the larger of the unit error and 1. In both cases the summary shows it, rounded to two decimals. Otherwise it's 1 | That they're what uncertainties so much larger would give is only tested. So are the unit error's arithmetic, and that it's over 1 when the test fails |
-| The tables' coordinates, zeros, residuals, scores and second places come from the network alone, with or without `--a-posteriori` | That the option leaves the warnings, the marks and the rest of the summary alone is only tested |
+| The tables' coordinates, zeros, residuals, scores, marks and second places come from the network alone, with or without `--a-posteriori` | That the option leaves the warnings and the rest of the summary alone is only tested |
 | An adjusted network exits with 0 only if its report was written and the chi-square test didn't fail. Once it's written, the code is 4 if the test failed and otherwise 0, with or without `--a-posteriori` | The test's arithmetic, its warning, and exit codes 2 and 3 are only tested |
 | A refused network prints nothing to standard output, sends its explanation to standard error, and exits with 1 | That sound networks aren't refused is only tested |
 
-Checked on every run, and not proved: that the geometry is strong enough, and that no point has been carried far from its rough position.
+Checked on every run, and not proved: that the geometry is strong enough, that a failed test or an outlier is more than rounding, and that no point has been carried far from its rough position.
 
 How the rest is tested:
 - The geodesics, against published examples and a simulated bead that slides on the surface.
@@ -163,6 +164,7 @@ How the rest is tested:
 - Starts that are balanced between two fits, against the exact answer, for one point or several, in any direction and order of lines.
 - Second places, by nudging them and recomputing what they add, and against whole fits from rough positions all round a distance. One point has 20,000 measurements, and one network has 20,000 second places.
 - The uncertainties and scores, by spoiling each measurement in turn, and over 400 noisy surveys. Each axis of an ellipse is compared with the real errors of surveys that are oriented from tightly to loosely. On the hard networks, the uncertainties are compared with a dense model's.
+- The worst fit, with blunders in measurements up to 10,000 times as precise as the rest, beside side shots, in a long loop and in ties.
 - Sets of directions, by turning their readings, on the hard networks and the large one, and on ridges. A zero's deviation is compared with a dense model's, and with spoiling each measurement in turn. Second places are compared with whole fits from 20 starts, and one set has 20,000 targets.
 - That the order of the lines doesn't matter, by shuffling the hard networks, which have to give the very same positions.
 - That rounding fails no test and makes no outlier, on perfect surveys of small sites, with uncertainties down to 1e-9.

@@ -60,6 +60,15 @@ pub fn adjust(survey: Network) -> Adjustment fails Refusal {
 
   claim if succeeds { are_read_from(survey, result.equations, result.zeros) }
 
+  // The scores and the worst fit are the ones that were judged, whose own claims say what they are.
+  claim if succeeds {
+    any score.judge(_, _, _, _) returned scored {
+      identical(result.agreement, scored.agreement)
+        and identical(result.scores, scored.shown())
+        and result.worst == scored.worst()
+    }
+  }
+
   // A network that lacks a fixed point, or has only one and no bearing or no distance, is refused
   // for that reason.
   claim if datum.can_slide(survey) {

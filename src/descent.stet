@@ -98,21 +98,21 @@ pub fn below_ridge(survey: Network, unknowns: Unknowns, positions: [Position]) -
   better_nearby(survey, unknowns, here, normal)
 }
 
-// Returns the bottom of the hollow that `start` is in, if rounds would close in on it in the end.
-pub fn end_of_rounds(survey: Network, unknowns: Unknowns, take start: Attempt) -> List<Position>?
+// Returns the bottom of the hollow that these positions are in, if rounds would close in on it in
+// the end.
+pub fn end_of_rounds(survey: Network, unknowns: Unknowns, positions: [Position]) -> List<Position>?
     fails Refusal {
-  claim if succeeds and is_valid(survey, unknowns, (old start).positions) {
+  claim if succeeds and is_valid(survey, unknowns, positions) {
     if result is some(bottom) { fit.keeps_fixed_points(survey, bottom) }
   }
 
-  claim if fails :no_geodesic(named, failure)
-      and is_valid(survey, unknowns, (old start).positions) {
+  claim if fails :no_geodesic(named, failure) and is_valid(survey, unknowns, positions) {
     fit.met_no_geodesic(survey, named, failure)
   }
 
   claim if geodesic.between failed _ { fails :no_geodesic(_, _) }
 
-  Descent { lowest, is_at_bottom } = descend(survey, unknowns, start)
+  Descent { lowest, is_at_bottom } = descend(survey, unknowns, Attempt(survey, positions))
   if not is_at_bottom { return none }
 
   // Each round overshoots by more than it had to go if the curves make the hollow over twice as
@@ -156,6 +156,10 @@ pub fn off_line(survey: Network, unknowns: Unknowns, positions: [Position]) -> A
     List.filled_by(unknowns.count(), _ => 10.0 * fit.settled_move(survey.surface) * rng.normal())
   var here = shifted(survey, unknowns, start, nudge)
   for round in 0..max_tied_rounds {
+    invariant if is_valid(survey, unknowns, positions) {
+      fit.keeps_fixed_points(survey, here.positions)
+    }
+
     tie = max(F64(0.25).powi(round + 2), loosest_tie)
     var matrix = straight_matrix(even, unknowns, here)
     for point in 0..survey.points.size {

@@ -229,18 +229,16 @@ pub fn settle(survey: Network, unknowns: Unknowns) -> Fit fails Refusal {
 
       spec previous = positions
       largest = move_points(survey, unknowns, shifts, edit positions)
-    } else if pause is some(paused)
-        and descent.below_ridge(survey, unknowns, paused.positions) is some(below) {
+    } else if pause.take() is some(paused) {
       // How long it takes to slide off a gentle ridge is down to the shake, so go back to it.
-      positions = below
+      positions = descent.below_ridge(survey, unknowns, paused.positions) else continue
       rounds = paused.rounds
-      pause = none
     } else {
       // So is whether slow rounds get there in time. If they've come near, go straight down.
       Closest { positions: near, misfit } = closest.take() else break
       spare = survey.measurements.size - unknowns.count()
       if last_round > max_rounds or misfit >= max_slow_unit_error.powi(2) * F64(spare) { break }
-      positions = descent.end_of_rounds(survey, unknowns, Attempt(survey, near)) else break
+      positions = descent.end_of_rounds(survey, unknowns, near) else break
       last_round = rounds + extra_rounds
     }
 

@@ -383,8 +383,9 @@ spec fn shows_measurement(
         and row[6] == "{decimal(equation.residual, 2)}\""
     }
     and match score {
-      none => row[7] == "-"
+      none => row.size == 9 and row[7] == "-" and row[8] == "unchecked"
       some(value) => row[7] == decimal(value, 2)
+        and if value.abs() > 3.29 { row.size == 9 and row[8] == "outlier" } else { row.size == 8 }
     }
 }
 

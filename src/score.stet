@@ -30,6 +30,10 @@ pub data Scores {
 // Scores a fit, or refuses it if rounding could be what fails the test or makes an outlier.
 pub fn judge(survey: Network, unknowns: Unknowns, settled: Fit, stated: Precision) -> Scores
     fails Refusal {
+  claim if fails refusal {
+    refusal is :lost_in_rounding(_) | :weak_points(_) | :vague_line(_, _, _)
+  }
+
   scored = Scores(survey, unknowns, settled, stated)
   if not scored.has_failed() and not scored.checks.any(check => is_flagged(check)) { return scored }
 
