@@ -99,7 +99,7 @@ test "a short line is fine if its ends are only uncertain together" {
 test "a point whose variance would be lost in rounding is refused, though no pivot is" {
   // One leg's variance is within the limit, but that of all six together isn't. The far end's names
   // come first, so it's eliminated first, and its pivot reflects only one leg.
-  var lines = "point P6 0 0 fixed; point Q 0.055 0; distance P0 Q 100 1e-6; bearing P0 Q 0 1"
+  var lines = "point P6 0 0 fixed; point E 0.055 0; distance P0 E 100 1e-6; bearing P0 E 0 1"
   for leg in 0..6 {
     lines.add("; point P{leg} {0.009 * F64(6 - leg)} 0; distance P{leg + 1} P{leg} 995 0.5")
     lines.add("; bearing P{leg + 1} P{leg} 0 1")

@@ -20,7 +20,8 @@ pub type Unknowns {
 pub fn Unknowns.new(survey: Network) -> Unknowns {
   claim result.spares_fixed_points(survey)
 
-  points = order_by(survey.points.size, point => name_key(survey.points[point].name))
+  names = survey.points.map(point => name_key(point.name))
+  points = order_by(names.size, point => names[point][..])
   point_ranks = ranks_in(points)
   sets = order_by(survey.sets.size, set => {
     (point_ranks[survey.sets[set].station], survey.sets[set].name[..])
@@ -78,8 +79,11 @@ fn ranks_in(order: [Size]) -> List<Size> {
   ranks
 }
 
-// P9 comes before P10. Neighbors are often numbered in turn, and that makes for sparser factors.
-fn name_key(name: Str) -> (Size, Str) { (name.size, name) }
+// Each run of digits sorts as a number, so P9 comes before P10. Neighbors are often numbered in
+// turn, and keeping them so makes for sparser factors.
+fn name_key(name: Str) -> List<(Size, List<u8>)> {
+  name.bytes.chunks_by(byte => byte.is_digit()).map(run => (Size(run.size), copy run))
+}
 
 fn measurement_key(
   measurement: Measurement,
