@@ -131,11 +131,12 @@ pub fn assess(survey: Network, unknowns: Unknowns, settled: Fit) -> Precision fa
   }
 
   // Rounding also turns each line a little. A distance there and back then seems to be two that
-  // cross, and so to check whatever holds their line from turning.
+  // cross, and so to check whatever holds their line from turning. That can't be more than they
+  // check each other, so a network with a measurement to spare always has a score.
   doubt = 16.0 * F64.epsilon() * strain
   var least_redundancy = min_redundancy
   for index, wobble in wobbles {
-    least_redundancy = max(least_redundancy, (redundancies[index] - doubt) * wobble)
+    least_redundancy = max(least_redundancy, (redundancies[index] - doubt) * min(wobble, 1.0))
   }
 
   var zeros = List<ZeroScatter>()
