@@ -41,9 +41,9 @@ None.
 - A point's uncertainties are rounded to the nearest 0.1 mm, but never to 0.
 - Coordinates have 9 decimals, or 10 if the semi-major axis is over 1e7 m, and 11 if it's over 1e8 m.
 - A rough position that's balanced exactly between two equally good fits goes to one of them, the same in every run and in any order of the lines. The points' names can change which. If the rounds stop between them, or over 1 mm short of a best fit, going down from there counts as one round.
-- Rough positions count as in line if the first round can't be made, or would move a point by more than a line's length and over ten times as far as any measurement is out. The rounds that take them off the line aren't counted. If the points are still in line where they fit, the network is judged from the rough positions.
 - A fit that's still sliding off such a ridge after 50 rounds goes back and straight down it, and the rounds that it wasted aren't counted.
 - Any other fit that hasn't settled by then goes straight down from its best round, if that had a unit error under 3. It's adjusted if the rounds would have closed in on that bottom in the end, and so can take up to 53.
+- Rough positions count as in line if the first round can't be made, or would move a point by more than a line's length and over ten times as far as any measurement is out. The rounds that take them off the line aren't counted. If the points are still in line where they fit, the network is judged from the rough positions.
 - A fit takes at least two rounds. On very thin geometry it can swing about its best answer for ever, and is then refused as unsettled, however good the rough positions are.
 - The Earth's curvature counts as a check, though not as a hold. Bearings there and back faintly check their line's distance, unless it runs north, so if they disagree, that can tie with them.
 - A network is only refused for rounding if its failed test, or one of its outliers, goes when each measurement's rounding is added to its uncertainty. On the Earth that's 6 nm along or across a short line.
