@@ -74,7 +74,7 @@ line  kind      from    to          measured      computed  residual  score
 17    bearing   Mill    Quarry  350:17:37.50  350:17:40.26    -2.76"  -1.14
 ```
 - `north` and `east` are a point's standard deviations. `major` and `minor` are the semi-axes of its standard error ellipse, and `axis` is the bearing of the longer one.
-- A distance holds a point on an arc, which curves out of a long, thin ellipse. The uncertainties allow for that, to second order, so where a network is loosely oriented or very thin they're larger than a textbook adjustment's.
+- A distance holds a point on an arc, which curves out of a long, thin ellipse. The uncertainties allow for that, to second order and as if on flat ground, so where a network is loosely oriented or very thin they're larger than a textbook adjustment's.
 - The unit error is about 1 when the stated uncertainties are right. If the chi-square test fails, at the 1% level, the points' and zeros' uncertainties are given as if every stated uncertainty had been multiplied by it. The arcs' curves grow by its square, so a long, thin ellipse widens by more than that, and its axis can turn.
 - A score beyond 3.29 is marked `outlier`, which happens to one sound measurement in 1,000.
 - The worst fit is the highest score, sign aside, of all the measurements that others check, however faintly. Of scores that print alike, the earliest line is named. Such ties can't be told apart, so the mistake is as likely to be in any of them. With one measurement to spare, all the scores tie.

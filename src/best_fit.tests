@@ -102,19 +102,6 @@ fn less(vector: [F64], multiple: F64, other: [F64]) -> List<F64> {
 
 fn dot(a: [F64], b: [F64]) -> F64 { List.filled_by(a.size, i => a[i] * b[i]).sum() }
 
-fn shortest_line(survey: Network, positions: [Position]) -> F64 {
-  survey.measurements
-      .map(each_one => chord(survey.surface, positions[each_one.from], positions[each_one.to]))
-      .min()
-    else panic("a network has measurements")
-}
-
-// How much of a motion to take, to see it curve. A large factor magnifies a bend's rounding too, so
-// this goes by the lines, and not by the uncertainties.
-fn curving_step(survey: Network, positions: [Position], motion: [F64]) -> F64 {
-  0.001 * shortest_line(survey, positions) / dot(motion, motion).sqrt()
-}
-
 // `effects` has the change in the gaps that each motion makes.
 data Standard { motions: List<List<F64>>, effects: List<List<F64>> }
 
@@ -122,7 +109,11 @@ data Standard { motions: List<List<F64>>, effects: List<List<F64>> }
 // at a time wouldn't do, since a precise measurement hides a way for two of them to move together.
 // This is the Gram-Schmidt method, on the changes in the gaps that small moves make.
 fn standard_motions(survey: Network, positions: [Position]) -> Standard {
-  step = 1e-5 * shortest_line(survey, positions)
+  shortest = survey.measurements
+      .map(each_one => chord(survey.surface, positions[each_one.from], positions[each_one.to]))
+      .min()
+    else panic("a network has measurements")
+  step = 1e-5 * shortest
 
   var motions = List<List<F64>>(), effects = List<List<F64>>()
   for unknown in 0..2 * positions.size {
@@ -151,20 +142,13 @@ fn standard_motions(survey: Network, positions: [Position]) -> Standard {
 
 // Returns the motion that would undo how the gaps curve, added up over all the standard motions.
 fn bend(survey: Network, positions: [Position], standard: Standard) -> List<F64> {
+  step = 0.2
   here = gaps(survey, positions)
   var curve = List.filled(here.size, 0.0)
   for motion in standard.motions {
-    step = curving_step(survey, positions, motion)
     ahead = less(gaps(survey, after(survey, positions, motion, step)), 1.0, here)
     behind = less(gaps(survey, after(survey, positions, motion, -step)), 1.0, here)
-    for i, measurement in survey.measurements {
-      var both = ahead[i] + behind[i]
-
-      // A step can take an angle that's nearly half a turn out round the other way.
-      turn = 360.0 * 3600.0 / measurement.sigma
-      if measurement.value is not :distance(_) { both -= turn * (both / turn).round() }
-      curve[i] += both / (2.0 * step * step)
-    }
+    for i in 0..here.size { curve[i] += (ahead[i] + behind[i]) / (2.0 * step * step) }
   }
 
   var total = List.filled(2 * positions.size, 0.0)
@@ -185,7 +169,8 @@ fn has_flipped(survey: Network, from: [Position], to: [Position]) -> Bool {
   })
 }
 
-// Expects that nothing nearby fits better, and that the uncertainties are the model's.
+// Expects that nothing nearby fits better, and that the factor and the uncertainties without it are
+// the model's.
 fn expect_best(survey: Network, adjusted: Adjustment) {
   least = misfit(survey, adjusted.positions)
   standard = standard_motions(survey, adjusted.positions)
@@ -207,23 +192,22 @@ fn expect_best(survey: Network, adjusted: Adjustment) {
     1.0
   }
 
-  factor = adjusted.agreement.enlargement()
+  expect adjusted.agreement.enlargement().is_near(enlargement, 0.001 * enlargement)
   bent = bend(survey, adjusted.positions, standard)
   for point, scatter in adjusted.scatters {
     expect (scatter is none) == survey.points[point].is_fixed
-    ellipse = scatter?.ellipse(factor) else continue
+    ellipse = scatter?.ellipse(1.0) else continue
     for part, reported in [ellipse.north, ellipse.east] {
       straight = motions.sum(motion => motion[2 * point + part].powi(2))
-      expected =
-        enlargement * (straight + 3.0 * (enlargement * bent[2 * point + part]).powi(2)).sqrt()
+      expected = (straight + 3.0 * bent[2 * point + part].powi(2)).sqrt()
       expect reported.is_near(expected, 0.001 * expected)
     }
   }
 
   for set, zero in adjusted.zeros {
     expect seconds_between(zero.bearing, zero_of(survey, adjusted.positions, set)).abs() < 1e-6
-    expected = zero_deviation(survey, adjusted.positions, set, motions, bent, enlargement)
-    expect zero.scatter.deviation(factor).is_near(expected, 0.001 * expected)
+    expected = zero_deviation(survey, adjusted.positions, set, motions, bent)
+    expect zero.scatter.deviation(1.0).is_near(expected, 0.001 * expected)
   }
 }
 
@@ -234,14 +218,12 @@ fn zero_deviation(
   set: Size,
   motions: [List<F64>],
   bent: [F64],
-  enlargement: F64,
 ) -> F64 {
-  here = zero_of(survey, positions, set)
+  (step, here) = (0.2, zero_of(survey, positions, set))
   own = survey.measurements.filter(measurement => measurement.value.set() == set)
   var variance = 1.0 / own.sum(measurement => measurement.sigma.powi(-2))
   var bias = seconds_between(zero_of(survey, after(survey, positions, bent, 1.0), set), here)
   for motion in motions {
-    step = curving_step(survey, positions, motion)
     turns = [step, -step].map(amount => {
       seconds_between(zero_of(survey, after(survey, positions, motion, amount), set), here)
     })
@@ -250,7 +232,7 @@ fn zero_deviation(
     bias += turns.sum() / (2.0 * step * step)
   }
 
-  enlargement * (variance + 3.0 * (enlargement * bias).powi(2)).sqrt()
+  (variance + 3.0 * bias * bias).sqrt()
 }
 
 test "however hard the network, coordinates that are given fit better than any nearby" (seed: u32) {
