@@ -96,8 +96,8 @@ pub fn adjust(survey: Network) -> Adjustment fails Refusal {
   }
 
   claim if succeeds {
-    any rigidity.movable_points(checked, _) returned points {
-      identical(checked, survey) and points.is_empty()
+    any rigidity.assess(checked, _) returned found {
+      identical(checked, survey) and found.movable.is_empty()
     }
   }
 
@@ -105,8 +105,8 @@ pub fn adjust(survey: Network) -> Adjustment fails Refusal {
   if not loose.is_empty() { fail Refusal.loose_groups(loose) }
 
   unknowns = Unknowns(survey)
-  movable = rigidity.movable_points(survey, unknowns)
-  if not movable.is_empty() { fail Refusal.movable_points(movable) }
+  frame = rigidity.assess(survey, unknowns)
+  if not frame.movable.is_empty() { fail Refusal.movable_points(frame.movable) }
 
   settled = fit.settle(survey, unknowns)
   prove identical(unknowns, Unknowns(survey))

@@ -1,4 +1,5 @@
-// Finds points that can move although the network as a whole is held, as a flap does on a hinge.
+// Finds points that can move although the network as a whole is held, as a flap does on a hinge,
+// and the measurements that it couldn't do without.
 //
 // It asks whether the same measurements would hold the points if they lay at random in a plane. If
 // they wouldn't, no flat layout is held, and a real one is only held faintly by the Earth's
@@ -8,33 +9,45 @@
 import random
 import ./network { Network, Value }
 import ./scalar { Scalar, Residue }
-import ./sparse { Matrix }
+import ./sparse { Factors, Matrix }
 import ./unknowns { Unknowns }
 
-pub fn movable_points(survey: Network, unknowns: Unknowns) -> List<Size> {
+pub data Rigidity {
+  movable: List<Size>,  // The points that can move.
+
+  // For each measurement, whether the others would leave more free to move without it.
+  is_needed: List<Bool>,
+}
+
+pub fn assess(survey: Network, unknowns: Unknowns) -> Rigidity {
   var rng = random.new(1)
   places = random_layout(survey, edit rng)
-  var moving = moving_unknowns(survey, unknowns, places, none, edit rng)
+  flat = in_plane(survey, unknowns, places, none, edit rng)
 
   // North is the same way everywhere in that plane, which hides what bearings have to do with a
   // fixed pole. One to the pole says nothing, and nor does one between two points whose distances
   // from it and each other are known. So the network also has to hold with north toward the pole.
-  if survey.points.find_where(point => point.is_fixed and point.position.is_pole()) is some(pole) {
-    moving.append(moving_unknowns(survey, unknowns, places, places[pole], edit rng))
+  pole =
+    survey.points.find_where(point => point.is_fixed and point.position.is_pole()) else return flat
+  polar = in_plane(survey, unknowns, places, places[pole], edit rng)
+  Rigidity {
+    movable: Set.of(flat.movable + polar.movable).keys().sorted(),
+    is_needed: List.filled_by(
+      survey.measurements.size,
+      index => flat.is_needed[index] or polar.is_needed[index],
+    ),
   }
-
-  unknowns.points_of(moving)
 }
 
-fn moving_unknowns(
+fn in_plane(
   survey: Network,
   unknowns: Unknowns,
   places: [Place],
   pole: Place?,
   edit rng: random.Rng,
-) -> List<Size> {
+) -> Rigidity {
   zero = Residue.zero()
-  var matrix = Matrix<Residue>.zeros(unknowns.pattern)
+  var matrix = Matrix<Residue>.zeros(unknowns.pattern), rows = List<Row>()
   for measurement in survey.measurements {
     (from, to) = slopes(measurement.value, places[measurement.from], places[measurement.to], pole)
     weight = Residue.drawn(edit rng)
@@ -46,6 +59,7 @@ fn moving_unknowns(
     }
 
     matrix.add_square(row)
+    rows.push(row)
   }
 
   // A random mix of all the unresisted motions moves every point that any of them moves.
@@ -56,7 +70,35 @@ fn moving_unknowns(
     if amount != zero { moving.push(unknown) }
   }
 
-  moving
+  // A measurement is needed if some motion changes it alone, and then any error in it fits exactly.
+  is_needed = random_residuals(unknowns, rows, factors, edit rng).map(residual => residual == zero)
+  Rigidity { movable: unknowns.points_of(moving), is_needed }
+}
+
+// How much a measurement changes with each unknown.
+type Row = List<(Size, Residue)>
+
+// Gives every measurement a random error, and returns what a least squares fit leaves of each.
+fn random_residuals(
+  unknowns: Unknowns,
+  rows: [Row],
+  factors: Factors<Residue>,
+  edit rng: random.Rng,
+) -> List<Residue> {
+  var errors = List.filled_by(rows.size, _ => Residue.drawn(edit rng))
+  var right_side = List.filled(unknowns.count(), Residue.zero())
+  for index, row in rows {
+    for (unknown, slope) in row {
+      right_side[unknown] = right_side[unknown].plus(slope.times(errors[index]))
+    }
+  }
+
+  shifts = factors.solve(right_side)
+  for index, edit error in errors {
+    for (unknown, slope) in rows[index] { error = error.minus(slope.times(shifts[unknown])) }
+  }
+
+  errors
 }
 
 // Returns the moves of its two ends that a measurement resists, apart from a common factor.

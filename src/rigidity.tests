@@ -1,8 +1,11 @@
+import random
+import ./datum
+import ./network_file
 import ./surveys { survey_of }
 
 fn movable(lines: Str) -> Text {
   survey = survey_of(lines)
-  movable_points(survey, Unknowns(survey)).map(point => survey.points[point].name).join(" ")
+  assess(survey, Unknowns(survey)).movable.map(point => survey.points[point].name).join(" ")
 }
 
 // P is held by its distances from two fixed points.
@@ -134,4 +137,59 @@ test "a point is movable just when pinning it would raise the rank" (
   }
 
   expect movable(lines) == expected.join(" ")
+}
+
+fn needed(lines: Str) -> List<Bool> {
+  survey = survey_of(lines)
+  assess(survey, Unknowns(survey)).is_needed
+}
+
+test "a measurement is needed unless others hold what it does" {
+  side_shot = "point A 0 0 fixed; point P 1 0; distance A P 1 1; bearing A P 1 1"
+  expect needed(side_shot) == [true, true]
+  expect needed("{side_shot}; bearing P A 181 1") == [true, false, false]
+  expect needed("{side_shot}; distance P A 1 1") == [false, true, false]
+  expect needed("{side_shot}; point N 90 0 fixed; bearing P N 0 1") == [true, true, false]
+}
+
+// P2 and P3 share a place, and P4 is opposite it. P0 to P4 are only measured to, since some of the
+// lines between them are impossible.
+fn drawn_points(has_poles: Bool, flattening: F64) -> Text {
+  far = if has_poles { 90 } else { 60 }
+  """
+    ellipsoid 6378137 {flattening}
+    point P0 {far} 0 fixed
+    point P1 -{far} 7 fixed
+    point P2 20 10 fixed
+    point P3 20 10 fixed
+    point P4 -20 -170 fixed
+    point P5 5 5 fixed
+    point P6 1 2
+    point P7 2 4
+    point P8 3 1
+
+    """
+}
+
+fn has_defect(points: Str, lines: [Text]) -> Bool {
+  survey = network_file.parse(points + lines.join("\n"))
+  not datum.loose_groups(survey).is_empty()
+    or not assess(survey, Unknowns(survey)).movable.is_empty()
+}
+
+test "a measurement is needed just when leaving out its line makes a datum defect" (seed: u32) {
+  var rng = random.new(seed), lines = List<Text>()
+  points = drawn_points(each(false, true), each(0.0, 0.003))
+  while lines.is_empty() or has_defect(points, lines) {
+    (from, to) = (5 + rng.below(4), rng.below(9))
+    kind = ["distance", "bearing"].get(rng.below(4)) else "direction"
+    if from != to { lines.push("{kind} P{from} P{to} 1 1") }
+  }
+
+  survey = network_file.parse(points + lines.join("\n"))
+  for index, is_needed in assess(survey, Unknowns(survey)).is_needed {
+    // A set's only direction is needed for its zero, which would go with it.
+    is_lone = survey.directions_by_set().has([index])
+    expect is_needed == (is_lone or has_defect(points, lines[..index] + lines[index + 1..]))
+  }
 }

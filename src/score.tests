@@ -9,7 +9,7 @@ fn without(lines: [Text], index: Size) -> List<Text> { lines[..index] + lines[in
 fn has_defect(lines: [Text]) -> Bool {
   survey = survey_of(lines.join(";"))
   not datum.loose_groups(survey).is_empty()
-    or not rigidity.movable_points(survey, Unknowns(survey)).is_empty()
+    or not rigidity.assess(survey, Unknowns(survey)).movable.is_empty()
 }
 
 // Returns the lines of a survey that's thinned out until it has only so many measurements to spare.
