@@ -15,7 +15,7 @@ None.
 9. `--a-posteriori` changes no coordinate, zero, residual, score, second place, warning, refusal or exit code.
 10. Every point's and zero's uncertainties are those that my measurements would give if theirs were larger by the summary's factor.
 11. Every measurement of the network that was read has an uncertainty from 1e-9 to 1e9. Directions that are merged in the search for second places needn't.
-12. The measurement that's named as the worst has the highest score, and no outlier is marked `unchecked`.
+12. A faintly checked measurement that my network can't do without is never scored or blamed. Of all the others that are checked, the one that's named as the worst has the highest score, and no outlier is marked `unchecked`.
 13. Rounding never fails the test or makes an outlier.
 14. Neither the order of the lines, nor a rough position's being exactly in line, gets a sound network refused.
 
@@ -45,7 +45,8 @@ None.
 - Any other fit that hasn't settled by then goes straight down from its best round, if that had a unit error under 3. It's adjusted if the rounds would have closed in on that bottom in the end, and so can take up to 53.
 - Rough positions count as in line if the first round can't be made, or would move a point by more than a line's length and over ten times as far as any measurement is out. The rounds that take them off the line aren't counted. If the points are still in line where they fit, the network is judged from the rough positions.
 - A fit takes at least two rounds. On very thin geometry it can swing about its best answer for ever, and is then refused as unsettled, however good the rough positions are.
-- The Earth's curvature counts as a check, though not as a hold. Bearings there and back faintly check their line's distance, unless it runs north, so if they disagree, that can tie with them.
+- Where the Earth's curvature alone shows a thousandth or more of a needed measurement's error, as it can on long lines, near a pole or for a rough distance, that measurement is scored, and can tie with the one that's wrong.
+- If the test fails and every measurement is `unchecked`, the warning names no line. That takes over a thousand of them.
 - A network is only refused for rounding if its failed test, or one of its outliers, goes when each measurement's rounding is added to its uncertainty. On the Earth that's 6 nm along or across a short line.
 - An outlier alone doesn't change the exit code, and no measurement is ever dropped.
 - A hold by the Earth's curvature alone, as with a bearing there and back and no distance, is a datum defect at any size of network.

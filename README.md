@@ -77,8 +77,10 @@ line  kind      from    to          measured      computed  residual  score
 - A distance holds a point on an arc, which curves out of a long, thin ellipse. The uncertainties allow for that, to second order and as if on flat ground, so where a network is loosely oriented or very thin they're larger than a textbook adjustment's.
 - The unit error is about 1 when the stated uncertainties are right. If the chi-square test fails, at the 1% level, the points' and zeros' uncertainties are given as if every stated uncertainty had been multiplied by it. The arcs' curves grow by its square, so a long, thin ellipse widens by more than that, and its axis can turn.
 - A score beyond 3.29 is marked `outlier`, which happens to one sound measurement in 1,000.
-- The worst fit is the highest score, sign aside, of all the measurements that others check, however faintly. Of scores that print alike, the earliest line is named. Such ties can't be told apart, so the mistake is as likely to be in any of them. With one measurement to spare, all the scores tie.
-- A measurement is marked `unchecked` if nothing checks it, or if under a thousandth of its error would show in its residual. One that's so faintly checked shows its score all the same if it's an outlier, or the worst fit of a failed test.
+- The worst fit is the highest score, sign aside, of all the measurements that count as checked. Of scores that print alike, the earliest line is named. Such ties can't be told apart, so the mistake is as likely to be in any of them. With one measurement to spare, all the scores tie.
+- A measurement is marked `unchecked` if nothing checks it, or if it's only faintly checked, so that under a thousandth of its error would show in its residual.
+- A faintly checked measurement counts as checked only if the network could do without it. It then shows its score all the same if it's an outlier, or the worst fit of a failed test.
+- If leaving out that one line would make a datum defect, it has no score, isn't an outlier, and is never named. Only the Earth's curvature checks such a line, as it does the one distance between two points that have bearings there and back.
 - A check is lost in rounding, and counts as none, if under 1e-14 of the error would show, as in a measurement that's ten million times as precise as what checks it. The limit is higher where very precise measurements lie on a loosely held line: about 3e-13 for distances of 0.1 mm on a line that's held to 1 degree, and 100 times that if they're ten times as precise.
 
 ## A posteriori uncertainties
@@ -131,7 +133,7 @@ For example, without its bearings the sample can turn:
       Beacon, Mill and Quarry can turn about Church. Add a bearing, or measurements to two fixed points.
 
 ## How it works
-Geodesics come from Vincenty's iteration, with quadrature in place of his series (src/geodesic.stet). Datum defects are found from what is measured and fixed, with no tolerance (src/datum.stet, src/rigidity.stet). The fit is Gauss-Newton on sparse normal equations (src/fit.stet, src/sparse.stet), in an order that goes by names and not by lines (src/unknowns.stet). Damped rounds first take it off rough positions that are in line. Zeros are unknowns in those, and are also fitted afresh wherever the points are, so they need no rough values (src/zero.stet). Where it stops, Newton's method checks for a ridge between better fits, and goes down from one (src/descent.stet, src/curvature.stet). Scores are worked out in twice a float's precision if they need it (src/score.stet). src/adjustment.stet puts these together. Second places are found afterwards, by the same descent from each point's second crossings (src/second_place.stet, src/hold.stet, src/crossing.stet).
+Geodesics come from Vincenty's iteration, with quadrature in place of his series (src/geodesic.stet). Datum defects are found from what is measured and fixed, with no tolerance (src/datum.stet, src/rigidity.stet). The same search finds the measurements that the network can't do without. The fit is Gauss-Newton on sparse normal equations (src/fit.stet, src/sparse.stet), in an order that goes by names and not by lines (src/unknowns.stet). Damped rounds first take it off rough positions that are in line. Zeros are unknowns in those, and are also fitted afresh wherever the points are, so they need no rough values (src/zero.stet). Where it stops, Newton's method checks for a ridge between better fits, and goes down from one (src/descent.stet, src/curvature.stet). Scores are worked out in twice a float's precision if they need it (src/score.stet). src/adjustment.stet puts these together. Second places are found afterwards, by the same descent from each point's second crossings (src/second_place.stet, src/hold.stet, src/crossing.stet).
 
 ## What's proved, and what's tested
 The proofs are about runs that don't crash. They take the network as it was read, and the geodesics as they were computed. That the file is read correctly, and that the geodesics' lengths and bearings are right, is only tested.
@@ -165,6 +167,7 @@ How the rest is tested:
 - Second places, by nudging them and recomputing what they add, and against whole fits from rough positions all round a distance. One point has 20,000 measurements, and one network has 20,000 second places.
 - The uncertainties and scores, by spoiling each measurement in turn, and over 400 noisy surveys. Each axis of an ellipse is compared with the real errors of surveys that are oriented from tightly to loosely. On the hard networks, the uncertainties are compared with a dense model's.
 - The worst fit, with blunders in measurements up to 10,000 times as precise as the rest, beside side shots, in a long loop and in ties.
+- Which faint checks count, by leaving out each line in turn, for all three kinds of measurement and with fixed points at the poles.
 - Sets of directions, by turning their readings, on the hard networks and the large one, and on ridges. A zero's deviation is compared with a dense model's, and with spoiling each measurement in turn. Second places are compared with whole fits from 20 starts, and one set has 20,000 targets.
 - That the order of the lines doesn't matter, by shuffling the hard networks, which have to give the very same positions.
 - That rounding fails no test and makes no outlier, on perfect surveys of small sites, with uncertainties down to 1e-9.

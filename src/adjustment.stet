@@ -62,7 +62,7 @@ pub fn adjust(survey: Network) -> Adjustment fails Refusal {
 
   // The scores and the worst fit are the ones that were judged, whose own claims say what they are.
   claim if succeeds {
-    any score.judge(_, _, _, _) returned scored {
+    any score.judge(_, _, _, _, _) returned scored {
       identical(result.agreement, scored.agreement)
         and identical(result.scores, scored.shown())
         and result.worst == scored.worst()
@@ -113,7 +113,7 @@ pub fn adjust(survey: Network) -> Adjustment fails Refusal {
   prove fit.has_settled(survey, Unknowns(survey), settled.previous, settled.positions)
   stated = precision.assess(survey, unknowns, settled)
 
-  scored = score.judge(survey, unknowns, settled, stated)
+  scored = score.judge(survey, unknowns, settled, stated, frame.is_needed)
   Adjustment {
     positions: settled.positions,
     scatters: stated.points,

@@ -1,5 +1,6 @@
 // These tests run the real main on a simulated machine.
 import server/scenarios { CommandResult, run_command, start_command }
+import ./ellipsoid { Position }
 import ./equation { toward }
 import ./geodesic
 import ./helpers { at, grs80 }
@@ -1886,4 +1887,54 @@ test "a distance that's measured twice is checked" with scenarios {
 
   stderr = warning_of("the bearing from A to P (line 5)")
   expect_run(input, CommandResult { exit_code: 4, stdout, stderr })
+}
+
+// The traverse's closing bearing is what stops it turning about the pole, by the flat layout, and
+// Q's two bearings are by the polar one. So every line is needed, and none has much of the check.
+test "a test that fails with nothing checked names no line" with scenarios {
+  legs = 1000
+  places = List.filled_by(legs + 1, leg => at(89.0 + 0.001 * F64(leg % 2), 0.05 * F64(leg)))
+  (pole, a, q) = (at(90.0, 0.0), at(89.0, -60.0), at(88.9, -20.0))
+  var lines = "point N 90 0 fixed; point A 89 -60 fixed; point Q 88.9 -20"
+  lines.add("; bearing A Q {geodesic.between(grs80, a, q).start_bearing} 1")
+  lines.add("; bearing Q A {geodesic.between(grs80, q, a).start_bearing} 1")
+  lines.add("; distance P0 Q {geodesic.between(grs80, places[0], q).length} 0.01")
+  for leg, place in places {
+    (name, back): (Text, Position) = if leg == 0 {
+      ("N", pole)
+    } else {
+      ("P{leg - 1}", places[leg - 1])
+    }
+
+    line = geodesic.between(grs80, place, back)
+    lines.add("; point P{leg} {place.latitude} {place.longitude}")
+    lines.add("; distance P{leg} {name} {line.length} 0.01")
+    if leg == legs {
+      lines.add("; bearing P{leg} {name} {line.start_bearing + 0.1} 1")
+    } else {
+      ahead = geodesic.between(grs80, place, places[leg + 1])
+      lines.add("; direction P{leg} {name} {line.start_bearing} 1")
+      lines.add("; direction P{leg} P{leg + 1} {ahead.start_bearing} 1")
+    }
+  }
+
+  with_tool(() => {
+    outcome = adjust_lines(lines)
+    expect outcome.exit_code == 4 and outcome.stdout.contains("Outliers         none\n")
+    expect outcome.stdout.count("unchecked") == 3 * legs + 5
+    expect outcome.stderr.contains("the residuals are too large")
+      and not outcome.stderr.contains("worst")
+  })
+}
+
+// The curvature shows just over a thousandth of the first distance's error, and just under of the
+// second's. With rounding added to the bearings' uncertainties, it's under for both.
+test "a needed distance is scored if its check is firm, however narrowly" with scenarios {
+  (sigma, ending) = each((2.2e-5, "-14.24  outlier"), (2.1e-5, "-  unchecked"))
+  lines =
+    "point A 52 0 fixed; point P 52 0.01456; bearing A P 90 2e-5; bearing P A 270.0114741 2e-5"
+  with_tool(() => {
+    outcome = adjust_lines("{lines}; distance A P 1000 {sigma}")
+    expect outcome.exit_code == 4 and outcome.stdout.ends_with("{ending}\n")
+  })
 }

@@ -117,17 +117,22 @@ fn describe_outliers(survey: Network, adjusted: Adjustment) -> Text {
 }
 
 fn worst_fit(survey: Network, adjusted: Adjustment) -> Text {
-  worst = adjusted.worst else panic("a network with a measurement to spare has a score")
+  worst = adjusted.worst else panic("it's only named if something has a score")
   survey.describe(survey.measurements[worst])
 }
 
 // The warning for a failed test.
 pub fn warning(survey: Network, adjusted: Adjustment) -> List<Text> {
-  [
+  var lines: List<Text> = [
     "the residuals are too large for the stated uncertainties, so don't rely on the coordinates.",
     "A measurement, a fixed point or an uncertainty may be wrong, or a rough position far out.",
-    "The worst fit is {worst_fit(survey, adjusted)}.",
   ]
+
+  if adjusted.worst is not none {
+    lines.push("The worst fit is {worst_fit(survey, adjusted)}.")
+  }
+
+  lines
 }
 
 pub fn second_place_warning(survey: Network, places: [SecondPlace]) -> List<Text> {

@@ -28,13 +28,19 @@ pub data Scores {
 }
 
 // Scores a fit, or refuses it if rounding could be what fails the test or makes an outlier.
-pub fn judge(survey: Network, unknowns: Unknowns, settled: Fit, stated: Precision) -> Scores
-    fails Refusal {
+// `is_needed` says which measurements the network can't do without.
+pub fn judge(
+  survey: Network,
+  unknowns: Unknowns,
+  settled: Fit,
+  stated: Precision,
+  is_needed: [Bool],
+) -> Scores fails Refusal {
   claim if fails refusal {
     refusal is :lost_in_rounding(_) | :weak_points(_) | :vague_line(_, _, _)
   }
 
-  scored = Scores(survey, unknowns, settled, stated)
+  scored = Scores(survey, unknowns, settled, stated, is_needed)
   if not scored.has_failed() and not scored.checks.any(check => is_flagged(check)) { return scored }
 
   // Rounding only stays in the residual of a measurement as far as others check it.
@@ -50,7 +56,11 @@ pub fn judge(survey: Network, unknowns: Unknowns, settled: Fit, stated: Precisio
   var lenient = copy survey
   for index, edit measurement in lenient.measurements { measurement.sigma += errors[index] }
   refitted = fit.reweighted(lenient, unknowns, settled)
-  sure = Scores(lenient, unknowns, refitted, precision.assess(lenient, unknowns, refitted))
+
+  // That can make a firm check faint, which is no reason to doubt its score.
+  none_needed = List.filled(is_needed.size, false)
+  sure =
+    Scores(lenient, unknowns, refitted, precision.assess(lenient, unknowns, refitted), none_needed)
   if not scored.is_borne_out_by(sure) { fail Refusal.lost_in_rounding(survey.measurements[finest]) }
   scored
 }
@@ -67,7 +77,13 @@ fn Scores.is_borne_out_by(self, other: Scores) -> Bool {
   other.has_failed() or not @has_failed()
 }
 
-fn Scores.new(survey: Network, unknowns: Unknowns, settled: Fit, stated: Precision) -> Scores {
+fn Scores.new(
+  survey: Network,
+  unknowns: Unknowns,
+  settled: Fit,
+  stated: Precision,
+  is_needed: [Bool],
+) -> Scores {
   gaps = fit.remaining_gaps(survey, unknowns, settled.equations, settled.factors)
 
   // A network that's rigid has at least as many measurements as unknowns.
@@ -76,35 +92,45 @@ fn Scores.new(survey: Network, unknowns: Unknowns, settled: Fit, stated: Precisi
     chi_square: gaps.sum(gap => gap * gap),
   }
 
-  redundancies = if are_good_enough(stated, gaps, overall) {
+  redundancies = if are_good_enough(stated, gaps, overall, is_needed) {
     stated.redundancies
   } else {
     exact_redundancies(survey, unknowns, settled.equations)
   }
 
   checks: List<Check?> = List.filled_by(gaps.size, index => {
-    redundancy = redundancies[index]
-    is_faint = redundancy < firm_redundancy
-    if is_faint and redundancy < stated.least_redundancy { return none }
-    Check { score: gaps[index] / redundancy.sqrt(), is_faint }
+    check_of(gaps[index], redundancies[index], stated.least_redundancy, is_needed[index])
   })
 
   Scores { agreement: overall, checks }
 }
 
+// Only the Earth's curvature can check a measurement that the network needs. If that's faint, the
+// measurement would just share the score of a mistake in another.
+fn check_of(gap: F64, redundancy: F64, least_redundancy: F64, is_needed: Bool) -> Check? {
+  is_faint = redundancy < firm_redundancy
+  if is_faint and (is_needed or redundancy < least_redundancy) { return none }
+  Check { score: gap / redundancy.sqrt(), is_faint }
+}
+
 // Whether the redundancies are accurate enough for every score that the report might show.
-fn are_good_enough(stated: Precision, gaps: [F64], overall: Agreement) -> Bool {
+fn are_good_enough(stated: Precision, gaps: [F64], overall: Agreement, is_needed: [Bool]) -> Bool {
   if stated.doubt > firm_redundancy / 10.0 { return false }
   has_failed = overall.verdict() is :failed
+
+  // The worst fit scores at least the unit error of the measurements that aren't needed.
+  var spare = Agreement { ..overall, chi_square: 0.0 }
+  for index, gap in gaps {
+    if not is_needed[index] { spare.chi_square += gap * gap }
+  }
+
   for index, redundancy in stated.redundancies {
     (least, most) =
       (max(redundancy - stated.doubt, stated.least_redundancy), redundancy + stated.doubt)
     highest = gaps[index].abs() / least.sqrt()
-
-    // The worst fit scores at least the unit error.
     might_show = most >= firm_redundancy
       or is_outlier(highest)
-      or (has_failed and highest >= overall.unit_error() - 0.01)
+      or (has_failed and highest >= spare.unit_error() - 0.01)
     if might_show and highest - gaps[index].abs() / most.sqrt() > max_slip { return false }
   }
 
