@@ -152,6 +152,7 @@ The proofs are about runs that don't crash. They take the network as it was read
 | Second places are only given for free points, at most one each and in the order of the points, and what each is said to add is under 10 | That they're found, are the nearest, and fit as stated is only tested. So is their warning |
 | What's printed is the report of the network that was read. Its tables have a row for each point, each second place that was found, each set and each measurement, with that one's own names and numbers | Turning numbers into digits, lining up the columns, the headings and the summary, apart from its factor, are only tested |
 | Of the scores that were worked out, the worst fit is the earliest that prints like the highest. Every one beyond 3.29 is shown and marked `outlier`, and the worst fit of a failed test is shown too. Only a faint one is left `unchecked` | Which measurements are checked or faint, and the sizes of their scores, are only tested. So is the wording that names the worst fit, and the count of outliers |
+| A faintly checked measurement that the network was found to need has no score, and isn't the worst fit | Finding which are needed is only tested. So are how faint each check is, and that all the others keep their scores |
 | The report works out every free point's ellipse, `north` and `east`, and every zero's deviation, with one factor. If the chi-square test failed, that's the unit error. If it passed and `--a-posteriori` was given, it's the larger of the unit error and 1. In both cases the summary shows it, rounded to two decimals. Otherwise it's 1 | That they're what uncertainties so much larger would give is only tested. So are the unit error's arithmetic, and that it's over 1 when the test fails |
 | The tables' coordinates, zeros, residuals, scores, marks and second places come from the network alone, with or without `--a-posteriori` | That the option leaves the warnings and the rest of the summary alone is only tested |
 | An adjusted network exits with 0 only if its report was written and the chi-square test didn't fail. Once it's written, the code is 4 if the test failed and otherwise 0, with or without `--a-posteriori` | The test's arithmetic, its warning, and exit codes 2 and 3 are only tested |

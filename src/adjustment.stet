@@ -69,6 +69,19 @@ pub fn adjust(survey: Network) -> Adjustment fails Refusal {
     }
   }
 
+  // A measurement that the network was found to need is only scored or named if its check is firm.
+  claim if succeeds {
+    any rigidity.assess(checked, _) returned found {
+      identical(checked, survey) and any score.judge(_, _, _, _, _) returned scored {
+        every index, shown in result.scores {
+          if found.is_needed.get(index) == true and (shown is not none or result.worst == index) {
+            scored.checks.get(index) is some(some(check)) and not check.is_faint
+          }
+        }
+      }
+    }
+  }
+
   // A network that lacks a fixed point, or has only one and no bearing or no distance, is refused
   // for that reason.
   claim if datum.can_slide(survey) {

@@ -27,6 +27,13 @@ pub data Scores {
   checks: List<Check?>,  // One for each measurement, but none if nothing checks it.
 }
 
+// Nothing that's needed has a faint check.
+pub spec fn Scores.spares(self, is_needed: [Bool]) -> Bool {
+  every index, check in @checks {
+    index < is_needed.size and not (is_needed[index] and check is some(own) and own.is_faint)
+  }
+}
+
 // Scores a fit, or refuses it if rounding could be what fails the test or makes an outlier.
 // `is_needed` says which measurements the network can't do without.
 pub fn judge(
@@ -36,6 +43,7 @@ pub fn judge(
   stated: Precision,
   is_needed: [Bool],
 ) -> Scores fails Refusal {
+  claim if succeeds { result.spares(is_needed) }
   claim if fails refusal {
     refusal is :lost_in_rounding(_) | :weak_points(_) | :vague_line(_, _, _)
   }
@@ -84,6 +92,8 @@ fn Scores.new(
   stated: Precision,
   is_needed: [Bool],
 ) -> Scores {
+  claim result.spares(is_needed)
+
   gaps = fit.remaining_gaps(survey, unknowns, settled.equations, settled.factors)
 
   // A network that's rigid has at least as many measurements as unknowns.
@@ -108,6 +118,16 @@ fn Scores.new(
 // Only the Earth's curvature can check a measurement that the network needs. If that's faint, the
 // measurement would just share the score of a mistake in another.
 fn check_of(gap: F64, redundancy: F64, least_redundancy: F64, is_needed: Bool) -> Check? {
+  // A firm check always counts. A faint one counts unless it's needed or lost in rounding.
+  claim if redundancy >= 0.001 { result is some(check) and not check.is_faint }
+  claim if redundancy < 0.001 {
+    if is_needed or redundancy < least_redundancy {
+      result is none
+    } else {
+      result is some(check) and check.is_faint
+    }
+  }
+
   is_faint = redundancy < firm_redundancy
   if is_faint and (is_needed or redundancy < least_redundancy) { return none }
   Check { score: gap / redundancy.sqrt(), is_faint }
