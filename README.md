@@ -168,7 +168,7 @@ How the rest is tested:
 - Second places, by nudging them and recomputing what they add, and against whole fits from rough positions all round a distance. One point has 20,000 measurements, and one network has 20,000 second places.
 - The uncertainties and scores, by spoiling each measurement in turn, and over 400 noisy surveys. Each axis of an ellipse is compared with the real errors of surveys that are oriented from tightly to loosely. On the hard networks, the uncertainties are compared with a dense model's.
 - The worst fit, with blunders in measurements up to 10,000 times as precise as the rest, beside side shots, in a long loop and in ties.
-- Which faint checks count, by leaving out each line in turn, for all three kinds of measurement and with fixed points at the poles.
+- Which faint checks count, by leaving out each line in turn, for all three kinds of measurement and with fixed points at the poles. One network has 20,000 distances that it needs.
 - Sets of directions, by turning their readings, on the hard networks and the large one, and on ridges. A zero's deviation is compared with a dense model's, and with spoiling each measurement in turn. Second places are compared with whole fits from 20 starts, and one set has 20,000 targets.
 - That the order of the lines doesn't matter, by shuffling the hard networks, which have to give the very same positions.
 - That rounding fails no test and makes no outlier, on perfect surveys of small sites, with uncertainties down to 1e-9.
