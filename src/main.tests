@@ -1889,8 +1889,9 @@ test "a distance that's measured twice is checked" with scenarios {
   expect_run(input, CommandResult { exit_code: 4, stdout, stderr })
 }
 
-// The traverse's closing bearing is what stops it turning about the pole, by the flat layout, and
-// Q's two bearings are by the polar one. So every line is needed, and none has much of the check.
+// A traverse starts from the pole and closes on a bearing. Its angles share that check, so each is
+// faint. All of them are needed, since the only other thing to stop it turning is its tie to Q, and
+// Q's bearings there and back count as one.
 test "a test that fails with nothing checked names no line" with scenarios {
   legs = 1000
   places = List.filled_by(legs + 1, leg => at(89.0 + 0.001 * F64(leg % 2), 0.05 * F64(leg)))
