@@ -2,27 +2,24 @@
 //
 // A round solves for the sets' zeros too, but only keeps the positions. Each zero is fitted afresh
 // wherever the points are, so it needs no rough value.
-import random
 import ./angle { Bearing }
 import ./descent { Attempt }
 import ./ellipsoid { Ellipsoid, NorthEast, Position }
 import ./equation { Equation }
+import ./first_round
 import ./geodesic
 import ./network { Measurement, Network }
+import ./normal_equations { NormalEquations }
 import ./refusal { Refusal }
-import ./sparse { Factors, Matrix }
+import ./sparse { Factors }
 import ./unknowns { Unknowns }
 import ./zero { Estimate }
 
 const max_rounds = 50
 const extra_rounds = 3  // To settle in, after going straight to where those were leading.
-const shake = 0.01      // The least, as a share of each measurement's uncertainty.
 
 // Slow rounds are only helped to their end if the unit error is under this. Any more is a blunder.
 const max_slow_unit_error = 3.0
-
-// A round that moves a point this many times further than any measurement is out has flung it.
-const max_leverage = 10.0
 
 // How many times longer the fit may make a point's longest line than was given or measured.
 const max_stretch = 10.0
@@ -30,10 +27,6 @@ const max_stretch = 10.0
 // The largest move that counts as settled, in meters. It's about a tenth of the last digit that's
 // reported, both of a length and of a latitude, which is the finer on a small ellipsoid.
 pub fn settled_move(surface: Ellipsoid) -> F64 { min(1e-5, 2e-12 * surface.semi_major_axis) }
-
-// Whether a point is held so much more weakly in some direction than its own measurements' total
-// weight that fewer than about four digits of the answer would survive rounding. NaN is too weak.
-pub fn is_too_weak(stiffness: F64, weight: F64) -> Bool { not (stiffness * 1e12 > weight) }
 
 // The equations and the factors are those at the final positions.
 pub data Fit {
@@ -155,7 +148,7 @@ pub spec fn has_settled(
   opaque
 
   equations = linearize(survey, previous) catch _ { return false }
-  normal = normal_equations(survey, unknowns, equations) catch _ { return false }
+  normal = NormalEquations(survey, unknowns, equations) catch _ { return false }
   shifts = normal.factors.solve(normal.right_side)
   limit = min(0.000_01, 2e-12 * survey.surface.semi_major_axis)
   has_moved_within(survey, unknowns, previous, shifts, positions, limit)
@@ -183,11 +176,11 @@ pub fn settle(survey: Network, unknowns: Unknowns) -> Fit fails Refusal {
 
   // The uncertainties come from these factors, so they mustn't be those of an earlier round.
   claim if succeeds {
-    identical(result.factors, normal_equations(survey, unknowns, result.equations).factors)
+    identical(result.factors, NormalEquations(survey, unknowns, result.equations).factors)
   }
 
   rough = linearize(survey, survey.points.map(point => point.position))
-  var positions = first_round(survey, unknowns, rough)
+  var positions = first_round.make(survey, unknowns, rough)
   var largest = Move { point: 0, meters: F64.infinity() }, rounds = 1, pause: Pause? = none
   var closest: Closest? = none, last_round = max_rounds
   spec var previous = positions
@@ -200,7 +193,7 @@ pub fn settle(survey: Network, unknowns: Unknowns) -> Fit fails Refusal {
     }
 
     equations = linearize(survey, positions)
-    NormalEquations { factors, right_side, weights } = normal_equations(survey, unknowns, equations)
+    NormalEquations { factors, right_side, weights } = NormalEquations(survey, unknowns, equations)
     if largest.meters <= settled_move(survey.surface) {
       // Rounds also stop on a ridge between better fits.
       here = Attempt { positions, equations, misfit: descent.misfit_of(survey, equations) }
@@ -258,75 +251,12 @@ data Closest { positions: List<Position>, misfit: F64 }
 fn is_slight(survey: Network, unknowns: Unknowns, equations: [Equation], shifts: [F64]) -> Bool {
   for index, measurement in survey.measurements {
     row = weighted_row(unknowns, measurement, equations[index])
-    if row.sum(((unknown, slope)) => slope * shifts[unknown]).abs() >= shake { return false }
-  }
-
-  true
-}
-
-// Rough positions can be balanced between two better fits, as a point on the line between two
-// others is if its distances are too long. No round would move them, so the first one shakes the
-// measurements a little, and the rest then usually lead away from the ridge. It never counts as
-// settled.
-fn first_round(survey: Network, unknowns: Unknowns, rough: [Equation]) -> List<Position>
-    fails Refusal {
-  proved require unknowns.spares_fixed_points(survey)
-  claim if succeeds { keeps_fixed_points(survey, result) }
-  claim if fails :no_geodesic(named, failure) { met_no_geodesic(survey, named, failure) }
-  claim if geodesic.between failed _ { fails :no_geodesic(_, _) }
-
-  var positions = survey.points.map(point => point.position)
-  var round = shaken_round(survey, unknowns, rough)
-
-  // Lines that only coincide at the rough positions say nothing about the network. If they still do
-  // where it fits, it really is thin, and is judged from where it was given.
-  if round.is_in_line(survey, unknowns, rough)
-      and descent.off_line(survey, unknowns, positions) is some(aside) {
-    from_there = shaken_round(survey, unknowns, aside.equations)
-    if not from_there.is_in_line(survey, unknowns, aside.equations) {
-      positions = aside.positions
-      round = from_there
+    if row.sum(((unknown, slope)) => slope * shifts[unknown]).abs() >= first_round.shake {
+      return false
     }
   }
 
-  match round {
-    :shifts(shifts) => _ = move_points(survey, unknowns, shifts, edit positions)
-    :refused(refusal) => fail refusal
-  }
-
-  positions
-}
-
-type Round = shifts(List<F64>) | refused(Refusal)
-
-fn shaken_round(survey: Network, unknowns: Unknowns, unshaken: [Equation]) -> Round {
-  var equations = copy unshaken, rng = random.new(1)
-  for index in unknowns.order {
-    // A shake near 0 would start so slow a slide off the ridge that it would pass for settling.
-    size = shake * survey.measurements[index].sigma * (1.0 + rng.float())
-    equations[index].residual += if rng.chance(0.5) { size } else { -size }
-  }
-
-  normal = normal_equations(survey, unknowns, equations) catch refusal { return :refused(refusal) }
-  :shifts(normal.factors.solve(normal.right_side))
-}
-
-// Whether the round can't be made, or would fling a point away, as it does where a point's lines
-// all but coincide.
-fn Round.is_in_line(self, survey: Network, unknowns: Unknowns, equations: [Equation]) -> Bool {
-  :shifts(shifts) = self else return true
-
-  // Both are shares of a line's length.
-  var change = 0.0, gap = 0.0
-  for index, measurement in survey.measurements {
-    Equation { line, residual, to_slope, .. } = equations[index]
-    move =
-      unknowns.shift_of(measurement.to, shifts).minus(unknowns.shift_of(measurement.from, shifts))
-    change = max(change, move.size() / line.length)
-    gap = max(gap, residual.abs() / to_slope.size() / line.length)
-  }
-
-  change > max(1.0, max_leverage * gap)
+  true
 }
 
 // Bearings that nearly coincide meet again far round the globe, where they fit just as well. Only
@@ -403,94 +333,6 @@ pub fn weighted_row(
   if unknowns.is_idle(measurement) { row.clear() }
   if measurement.value.set() is some(set) { row.push((unknowns.of_set(set), -1.0 / sigma)) }
   row
-}
-
-// Returns each residual in units of its uncertainty, less the part that moving the unknowns would
-// take up. Positions stop a little short of the best fit, and are rounded, and that can be far more
-// than a precise measurement's own residual. `factors` are those of these equations.
-pub fn remaining_gaps(
-  survey: Network,
-  unknowns: Unknowns,
-  equations: [Equation],
-  factors: Factors<F64>,
-) -> List<F64> {
-  var gaps = List.filled_by(
-    equations.size,
-    index => equations[index].residual / survey.measurements[index].sigma,
-  )
-
-  // In the weakest network that's accepted, each pass gains about four digits.
-  for _ in 0..3 {
-    var right_side = List.filled(unknowns.count(), 0.0)
-    for index, measurement in survey.measurements {
-      for (unknown, slope) in weighted_row(unknowns, measurement, equations[index]) {
-        right_side[unknown] += slope * gaps[index]
-      }
-    }
-
-    shifts = factors.solve(right_side)
-    for index, measurement in survey.measurements {
-      row = weighted_row(unknowns, measurement, equations[index])
-      gaps[index] -= row.sum(((unknown, slope)) => slope * shifts[unknown])
-    }
-  }
-
-  gaps
-}
-
-// Returns the same positions and equations, weighted by this network's uncertainties.
-pub fn reweighted(survey: Network, unknowns: Unknowns, settled: Fit) -> Fit fails Refusal {
-  NormalEquations { factors, weights, .. } = normal_equations(survey, unknowns, settled.equations)
-  Fit { ..settled, factors, weights }
-}
-
-data NormalEquations { factors: Factors<F64>, right_side: List<F64>, weights: List<F64> }
-
-fn normal_equations(survey: Network, unknowns: Unknowns, equations: [Equation]) -> NormalEquations
-    fails Refusal {
-  var matrix = Matrix<F64>.zeros(unknowns.pattern), right_side = List.filled(unknowns.count(), 0.0)
-
-  // A point's weight covers both of its unknowns, so that it doesn't matter which way a weakness
-  // runs.
-  var weights = List.filled(survey.points.size, 0.0)
-  var set_weights = List.filled(survey.sets.size, 0.0)
-  for index in unknowns.order {
-    measurement = survey.measurements[index]
-    row = weighted_row(unknowns, measurement, equations[index])
-    matrix.add_square(row)
-    for (unknown, slope) in row {
-      right_side[unknown] += slope * equations[index].residual / measurement.sigma
-      match unknowns.owner(unknown) {
-        :point(point) => weights[point] += slope * slope
-        :set(set) => set_weights[set] += slope * slope
-      }
-    }
-  }
-
-  factors = matrix.factor((unknown, pivot) => match unknowns.owner(unknown) {
-    :point(point) => is_too_weak(pivot, weights[point])
-    :set(set) => is_too_weak(pivot, set_weights[set])
-  })
-
-  if not factors.lost.is_empty() {
-    fail Refusal.weak_points(weak_points(survey, unknowns, factors))
-  }
-
-  NormalEquations { factors, right_side, weights }
-}
-
-// Returns the points of the lost unknowns. A zero is only lost because some of its set's points can
-// move with it, so it stands for the one that moves most.
-fn weak_points(survey: Network, unknowns: Unknowns, factors: Factors<F64>) -> List<Size> {
-  motion = factors.null_vector(factors.lost.map(lost => F64(Int(unknowns.owner(lost) is :set(_)))))
-  directions = survey.directions_by_set()
-  unknowns.points_of(factors.lost.map(lost => {
-    :set(set) = unknowns.owner(lost) else return lost
-    ends =
-      directions[set].flat_map(index => unknowns.row(survey.measurements[index], (0, 0), (0, 0)))
-    ends.map(((unknown, _)) => unknown).max_by(unknown => motion[unknown].abs())
-      else panic("fixed points hold a zero")
-  }))
 }
 
 pub data Move { point: Size, meters: F64 }

@@ -5,6 +5,7 @@ import ./equation { Equation, toward }
 import ./fit { Fit }
 import ./geodesic { Geodesic }
 import ./network { Measurement, Network }
+import ./normal_equations { is_too_weak }
 import ./refusal { Refusal }
 import ./sparse { Matrix }
 import ./unknowns { Unknowns }
@@ -106,9 +107,7 @@ pub fn assess(survey: Network, unknowns: Unknowns, settled: Fit) -> Precision fa
 
     // Weakness can build up through a network without making any one pivot small.
     stated = scatter.ellipse(1.0)
-    if fit.is_too_weak(1.0 / stated.major.powi(2), weight) or stated.minor.is_nan() {
-      weak.push(point)
-    }
+    if is_too_weak(1.0 / stated.major.powi(2), weight) or stated.minor.is_nan() { weak.push(point) }
   }
 
   if not weak.is_empty() { fail Refusal.weak_points(weak) }

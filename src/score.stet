@@ -4,10 +4,11 @@ import ./agreement { Agreement, is_outlier }
 import ./equation { Equation }
 import ./fit { Fit }
 import ./network { Network }
+import ./normal_equations { NormalEquations }
 import ./precision { Precision }
 import ./refusal { Refusal }
 import ./scalar { Scalar, Wide }
-import ./sparse { Matrix }
+import ./sparse { Factors, Matrix }
 import ./unknowns { Unknowns }
 
 // A measurement is only faintly checked if less than this share of its error shows in its residual.
@@ -63,7 +64,7 @@ pub fn judge(
   // What's been found has to stand with each measurement's rounding added to its uncertainty.
   var lenient = copy survey
   for index, edit measurement in lenient.measurements { measurement.sigma += errors[index] }
-  refitted = fit.reweighted(lenient, unknowns, settled)
+  refitted = reweighted(lenient, unknowns, settled)
 
   // That can make a firm check faint, which is no reason to doubt its score.
   none_needed = List.filled(is_needed.size, false)
@@ -71,6 +72,12 @@ pub fn judge(
     Scores(lenient, unknowns, refitted, precision.assess(lenient, unknowns, refitted), none_needed)
   if not scored.is_borne_out_by(sure) { fail Refusal.lost_in_rounding(survey.measurements[finest]) }
   scored
+}
+
+// Returns the same positions and equations, weighted by this network's uncertainties.
+fn reweighted(survey: Network, unknowns: Unknowns, settled: Fit) -> Fit fails Refusal {
+  NormalEquations { factors, weights, .. } = NormalEquations(survey, unknowns, settled.equations)
+  Fit { ..settled, factors, weights }
 }
 
 fn Scores.has_failed(self) -> Bool { @agreement.verdict() is :failed }
@@ -94,7 +101,7 @@ fn Scores.new(
 ) -> Scores {
   claim result.spares(is_needed)
 
-  gaps = fit.remaining_gaps(survey, unknowns, settled.equations, settled.factors)
+  gaps = remaining_gaps(survey, unknowns, settled.equations, settled.factors)
 
   // A network that's rigid has at least as many measurements as unknowns.
   overall = Agreement {
@@ -113,6 +120,39 @@ fn Scores.new(
   })
 
   Scores { agreement: overall, checks }
+}
+
+// Returns each residual in units of its uncertainty, less the part that moving the unknowns would
+// take up. Positions stop a little short of the best fit, and are rounded, and that can be far more
+// than a precise measurement's own residual. `factors` are those of these equations.
+fn remaining_gaps(
+  survey: Network,
+  unknowns: Unknowns,
+  equations: [Equation],
+  factors: Factors<F64>,
+) -> List<F64> {
+  var gaps = List.filled_by(
+    equations.size,
+    index => equations[index].residual / survey.measurements[index].sigma,
+  )
+
+  // In the weakest network that's accepted, each pass gains about four digits.
+  for _ in 0..3 {
+    var right_side = List.filled(unknowns.count(), 0.0)
+    for index, measurement in survey.measurements {
+      for (unknown, slope) in fit.weighted_row(unknowns, measurement, equations[index]) {
+        right_side[unknown] += slope * gaps[index]
+      }
+    }
+
+    shifts = factors.solve(right_side)
+    for index, measurement in survey.measurements {
+      row = fit.weighted_row(unknowns, measurement, equations[index])
+      gaps[index] -= row.sum(((unknown, slope)) => slope * shifts[unknown])
+    }
+  }
+
+  gaps
 }
 
 // Only the Earth's curvature can check a measurement that the network needs. If that's faint, the
