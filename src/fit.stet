@@ -154,6 +154,7 @@ pub spec fn has_settled(
   has_moved_within(survey, unknowns, previous, shifts, positions, limit)
 }
 
+// Fits the network from its rough positions, or refuses to.
 pub fn settle(survey: Network, unknowns: Unknowns) -> Fit fails Refusal {
   proved require unknowns.spares_fixed_points(survey)
   claim if succeeds { keeps_fixed_points(survey, result.positions) }
@@ -180,65 +181,42 @@ pub fn settle(survey: Network, unknowns: Unknowns) -> Fit fails Refusal {
   }
 
   rough = linearize(survey, survey.points.map(point => point.position))
-  var positions = first_round.make(survey, unknowns, rough)
-  var largest = Move { point: 0, meters: F64.infinity() }, rounds = 1, pause: Pause? = none
-  var closest: Closest? = none, last_round = max_rounds
-  spec var previous = positions
+  var progress = Progress(first_round.make(survey, unknowns, rough))
   loop {
-    invariant if closest is some(best) { keeps_fixed_points(survey, best.positions) }
-    invariant keeps_fixed_points(survey, positions)
-    invariant if pause is some(paused) { keeps_fixed_points(survey, paused.positions) }
-    invariant if largest.meters <= settled_move(survey.surface) {
-      has_settled(survey, unknowns, previous, positions)
+    invariant progress.keeps_fixed_points(survey)
+
+    progress.go_until_still(survey, unknowns)
+    here = Attempt(survey, copy progress.positions)
+    NormalEquations { factors, weights, .. } = NormalEquations(survey, unknowns, here.equations)
+
+    // Rounds also stop on a ridge between better fits.
+    if descent.better_nearby(survey, unknowns, here, factors) is some(better) {
+      progress.jump_to(better)
+      continue
     }
 
-    equations = linearize(survey, positions)
-    NormalEquations { factors, right_side, weights } = NormalEquations(survey, unknowns, equations)
-    if largest.meters <= settled_move(survey.surface) {
-      // Rounds also stop on a ridge between better fits.
-      here = Attempt { positions, equations, misfit: descent.misfit_of(survey, equations) }
-      positions = descent.better_nearby(survey, unknowns, here, factors) else {
-        strays = stray_points(survey, rough, here.equations)
-        if not strays.is_empty() { fail Refusal.stray_points(strays) }
-        return Fit {
-          positions: here.positions,
-          equations: here.equations,
-          factors,
-          weights,
-          rounds,
-          previous: proof_only(previous),
-        }
-      }
-
-      largest.meters = F64.infinity()
-    } else if rounds < last_round {
-      misfit = descent.misfit_of(survey, equations)
-      if misfit < (closest?.misfit else F64.infinity()) { closest = Closest { positions, misfit } }
-
-      shifts = factors.solve(right_side)
-      if pause is none and is_slight(survey, unknowns, equations, shifts) {
-        pause = Pause { positions, rounds }
-      }
-
-      spec previous = positions
-      largest = move_points(survey, unknowns, shifts, edit positions)
-    } else if pause.take() is some(paused) {
-      // How long it takes to slide off a gentle ridge is down to the shake, so go back to it.
-      positions = descent.below_ridge(survey, unknowns, paused.positions) else continue
-      rounds = paused.rounds
-    } else {
-      // So is whether slow rounds get there in time. If they've come near, go straight down.
-      Closest { positions: near, misfit } = closest.take() else break
-      spare = survey.measurements.size - unknowns.count()
-      if last_round > max_rounds or misfit >= max_slow_unit_error.powi(2) * F64(spare) { break }
-      positions = descent.end_of_rounds(survey, unknowns, near) else break
-      last_round = rounds + extra_rounds
+    strays = stray_points(survey, rough, here.equations)
+    if not strays.is_empty() { fail Refusal.stray_points(strays) }
+    return Fit {
+      positions: here.positions,
+      equations: here.equations,
+      factors,
+      weights,
+      rounds: progress.rounds,
+      previous: progress.previous,
     }
-
-    rounds += 1
   }
+}
 
-  fail Refusal.unsettled(largest.point, max_rounds)
+// Where the rounds have got to, and what they've passed that's worth going back to if they run out.
+data Progress {
+  positions: List<Position>,
+  previous: ProofOnly<List<Position>>,  // The positions before the latest ordinary round.
+  moved_most: Size = 0,                 // The point that moved most in that round.
+  rounds: Int = 1,
+  extended_limit: Int? = none,  // Replaces `max_rounds` once a slow fit has been helped.
+  pause: Pause? = none,
+  closest: Closest? = none,
 }
 
 // Where the rounds first all but stopped, and how many there had been.
@@ -246,6 +224,93 @@ data Pause { positions: List<Position>, rounds: Int }
 
 // Where the rounds have fitted best so far.
 data Closest { positions: List<Position>, misfit: F64 }
+
+// The first round has been made, and led to these positions.
+fn Progress.new(take positions: List<Position>) -> Progress {
+  Progress { previous: proof_only(positions), positions }
+}
+
+spec fn Progress.keeps_fixed_points(self, survey: Network) -> Bool {
+  keeps_fixed_points(survey, @positions)
+    and (if @pause is some(paused) { keeps_fixed_points(survey, paused.positions) })
+    and (if @closest is some(best) { keeps_fixed_points(survey, best.positions) })
+}
+
+// Makes rounds until one moves no point by more than counts as settled.
+fn Progress.go_until_still(edit self, survey: Network, unknowns: Unknowns) fails Refusal {
+  proved require unknowns.spares_fixed_points(survey), @keeps_fixed_points(survey)
+  claim if succeeds { @keeps_fixed_points(survey) }
+  claim if succeeds { has_settled(survey, unknowns, @previous, @positions) }
+  claim if fails :no_geodesic(named, failure) { met_no_geodesic(survey, named, failure) }
+  claim if geodesic.between failed _ { fails :no_geodesic(_, _) }
+
+  loop {
+    invariant @keeps_fixed_points(survey)
+
+    // A failed geodesic or weak geometry is the refusal, even if the rounds have run out too.
+    equations = linearize(survey, @positions)
+    normal = NormalEquations(survey, unknowns, equations)
+    if @rounds < (@extended_limit else max_rounds) {
+      shifts = normal.factors.solve(normal.right_side)
+      @remember(survey, unknowns, equations, shifts)
+      @previous = proof_only(@positions)
+      largest = move_points(survey, unknowns, shifts, edit @positions)
+      @moved_most = largest.point
+      @rounds += 1
+      if largest.meters <= settled_move(survey.surface) { return }
+    } else if not @go_back_to_ridge(survey, unknowns) and not @help_slow_fit(survey, unknowns) {
+      fail Refusal.unsettled(@moved_most, max_rounds)
+    }
+  }
+}
+
+// Keeps the positions if they fit best so far, or are the first where the shifts are slight.
+fn Progress.remember(
+  edit self,
+  survey: Network,
+  unknowns: Unknowns,
+  equations: [Equation],
+  shifts: [F64],
+) {
+  misfit = descent.misfit_of(survey, equations)
+  if misfit < (@closest?.misfit else F64.infinity()) {
+    @closest = Closest { positions: @positions, misfit }
+  }
+
+  if @pause is none and is_slight(survey, unknowns, equations, shifts) {
+    @pause = Pause { positions: @positions, rounds: @rounds }
+  }
+}
+
+// Going straight downhill counts as one round.
+fn Progress.jump_to(edit self, take positions: List<Position>) {
+  @positions = positions
+  @rounds += 1
+}
+
+// How long it takes to slide off a gentle ridge is down to the shake. So if the rounds paused on
+// one, this goes straight down from there, and doesn't count those since. Returns whether it did.
+fn Progress.go_back_to_ridge(edit self, survey: Network, unknowns: Unknowns) -> Bool fails Refusal {
+  paused = @pause.take() else return false
+  below = descent.below_ridge(survey, unknowns, paused.positions) else return false
+  @rounds = paused.rounds
+  @jump_to(below)
+  true
+}
+
+// Whether slow rounds get there in time is down to the shake too. So if they've come near, this
+// goes straight to where they were leading, but only once. Returns whether it did.
+fn Progress.help_slow_fit(edit self, survey: Network, unknowns: Unknowns) -> Bool fails Refusal {
+  if @extended_limit is not none { return false }
+  near = @closest.take() else return false
+  spare = survey.measurements.size - unknowns.count()
+  if near.misfit >= max_slow_unit_error.powi(2) * F64(spare) { return false }
+
+  bottom = descent.end_of_rounds(survey, unknowns, near.positions) else return false
+  @extended_limit = @rounds + extra_rounds
+  @jump_to(bottom)
+  true
+}
 
 // Whether the shifts change every measurement by less than a shake does.
 fn is_slight(survey: Network, unknowns: Unknowns, equations: [Equation], shifts: [F64]) -> Bool {
