@@ -1,6 +1,7 @@
 // Angles in degrees: comparing them, reading them and writing them.
 
 pub const arcseconds_per_degree = 3600.0
+pub const arcseconds_per_radian = F64(1.0).to_degrees() * arcseconds_per_degree
 
 // A direction, clockwise from true north. Both 0 and 360 are north.
 pub type Bearing = F64 where 0.0 <= it <= 360.0

@@ -2,7 +2,7 @@
 //
 // This works on a stereographic map that's centered on the point, where each measurement holds it
 // to a circle or a straight line. That's exact on flat ground, and elsewhere is a place to start.
-import ./angle { Bearing, arcseconds_per_degree }
+import ./angle { Bearing, arcseconds_per_degree, arcseconds_per_radian }
 import ./curvature { Curvature }
 import ./ellipsoid { Ellipsoid, NorthEast, Position }
 import ./equation { Equation, toward }
@@ -44,7 +44,7 @@ pub fn Locus.new(
     :bearing(_) | :direction(_, _) => {
       // The line swings about its other end.
       swing = equation.residual / arcseconds_per_degree
-      arm = F64(1.0).to_degrees() * arcseconds_per_degree / slope.size()
+      arm = arcseconds_per_radian / slope.size()
       Locus {
         normal: toward(across + swing, 1.0),
         curvature,

@@ -2,7 +2,7 @@
 //
 // A distance's are exact. A bearing's leave out how the surface's own curvature varies across the
 // line, which only shows on a long line on a very flat ellipsoid.
-import ./angle { arcseconds_per_degree }
+import ./angle
 import ./ellipsoid { Ellipsoid, NorthEast, Position }
 import ./equation { toward }
 import ./geodesic { Geodesic }
@@ -36,7 +36,7 @@ pub fn Curvature.new(
       sum.add(by_end, to_across, to_across)
     }
     :bearing(_) | :direction(_, _) => {
-      per_radian = F64(1.0).to_degrees() * arcseconds_per_degree
+      per_radian = angle.arcseconds_per_radian
       gaussian = 1.0 / (surface.north_radius(from.latitude) * surface.east_radius(from.latitude))
       sum.add(-per_radian * (gaussian + 2.0 * by_start * by_start), from_along, from_across)
       sum.add(2.0 * per_radian * by_start * by_other_end, from_along, to_across)

@@ -13,6 +13,7 @@ import ./network { Network }
 import ./refusal { Refusal }
 import ./sparse { Factors, Matrix }
 import ./unknowns { Unknowns }
+import ./weighted { Rows }
 
 const max_steps = 100
 
@@ -32,6 +33,8 @@ pub fn Attempt.new(survey: Network, take positions: List<Position>) -> Attempt f
   equations = fit.linearize(survey, positions)
   Attempt { positions, misfit: misfit_of(survey, equations), equations }
 }
+
+fn Attempt.residuals(self) -> List<F64> { @equations.map(equation => equation.residual) }
 
 pub fn misfit_of(survey: Network, equations: [Equation]) -> F64 {
   var misfit = 0.0
@@ -93,7 +96,7 @@ pub fn below_ridge(survey: Network, unknowns: Unknowns, positions: [Position]) -
   claim if geodesic.between failed _ { fails :no_geodesic(_, _) }
 
   here = Attempt(survey, positions)
-  normal = factored(straight_matrix(survey, unknowns, here))
+  normal = normal_factors(survey, unknowns, here)
   if Terrain(survey, unknowns, here, normal).is_hollow() { return none }
   better_nearby(survey, unknowns, here, normal)
 }
@@ -117,7 +120,7 @@ pub fn end_of_rounds(survey: Network, unknowns: Unknowns, positions: [Position])
 
   // Each round overshoots by more than it had to go if the curves make the hollow over twice as
   // steep as the slopes say. Curves that went the other way would then make it a ridge.
-  normal = factored(straight_matrix(survey, unknowns, lowest))
+  normal = normal_factors(survey, unknowns, lowest)
   if Terrain(survey, unknowns, lowest, normal, curving: -1.0).is_hollow() {
     lowest.positions
   } else {
@@ -161,14 +164,14 @@ pub fn off_line(survey: Network, unknowns: Unknowns, positions: [Position]) -> A
     }
 
     tie = max(F64(0.25).powi(round + 2), loosest_tie)
-    var matrix = straight_matrix(even, unknowns, here)
+    rows = Rows(even, unknowns, here.equations, :by_name)
+    var matrix = rows.matrix()
     for point in 0..survey.points.size {
       (north, east) = unknowns.of_point(point) else continue
       for unknown in [north, east] { matrix.add(unknown, unknown, tie) }
     }
 
-    residuals = here.equations.map(equation => equation.residual)
-    shifts = factored(matrix).solve(pull(even, unknowns, here, residuals))
+    shifts = factored(matrix).solve(rows.pull(here.residuals()))
     here = shifted(survey, unknowns, here, limited(survey, unknowns, here, shifts))
 
     // Under a firmer tie, a point that's balanced might just not have moved yet.
@@ -196,7 +199,7 @@ pub fn descend(survey: Network, unknowns: Unknowns, take start: Attempt) -> Desc
 
   var here = start
   for _ in 0..max_steps {
-    normal = factored(straight_matrix(survey, unknowns, here))
+    normal = normal_factors(survey, unknowns, here)
     terrain = Terrain(survey, unknowns, here, normal)
     if terrain.is_bottom(survey.surface, unknowns) {
       return Descent { lowest: shifted(survey, unknowns, here, terrain.step), is_at_bottom: true }
@@ -227,10 +230,11 @@ fn Terrain.new(
   normal: Factors<F64>,
   curving: F64 = 1.0,
 ) -> Terrain {
-  downhill = pull(survey, unknowns, here, here.equations.map(equation => equation.residual))
+  rows = Rows(survey, unknowns, here.equations, :by_name)
+  downhill = rows.pull(here.residuals())
   round = normal.solve(downhill)
 
-  var matrix = straight_matrix(survey, unknowns, here), variance = 0.0, least_noise = 0.0
+  var matrix = rows.matrix(), variance = 0.0, least_noise = 0.0
   for index in unknowns.order {
     measurement = survey.measurements[index]
     parts = unknowns.row(measurement, (0, 1), (2, 3))
@@ -239,9 +243,7 @@ fn Terrain.new(
     // A curve counts by the gap that an ordinary round would leave. Otherwise, being a micrometer
     // off the arc of a precise measurement could make a hollow look like a ridge.
     equation = here.equations[index]
-    row = fit.weighted_row(unknowns, measurement, equation)
-    gap = equation.residual / measurement.sigma
-      - row.sum(((unknown, slope)) => slope * round[unknown])
+    gap = equation.residual / measurement.sigma - sparse.dot(rows.slopes[index], round)
     curvature =
       Curvature(survey.surface, measurement.value, here.positions[measurement.from], equation.line)
     for count, (a, a_part) in parts {
@@ -354,7 +356,7 @@ fn first_below(
       straight.equations[index].residual - here.equations[index].residual
     })
 
-    undone = normal.solve(pull(survey, unknowns, here, changes))
+    undone = normal.solve(Rows(survey, unknowns, here.equations, :by_name).pull(changes))
     back = List.filled_by(shifts.size, unknown => shifts[unknown] + undone[unknown])
 
     // Any more could undo the step itself.
@@ -368,31 +370,13 @@ fn first_below(
   }
 }
 
-// The second derivatives that the misfit would have if no measurement curved.
-fn straight_matrix(survey: Network, unknowns: Unknowns, here: Attempt) -> Matrix<F64> {
-  var matrix = Matrix<F64>.zeros(unknowns.pattern)
-  for index in unknowns.order {
-    matrix.add_square(fit.weighted_row(unknowns, survey.measurements[index], here.equations[index]))
-  }
-
-  matrix
+// The factors of the normal matrix, however weak it is.
+fn normal_factors(survey: Network, unknowns: Unknowns, here: Attempt) -> Factors<F64> {
+  factored(Rows(survey, unknowns, here.equations, :by_name).matrix())
 }
 
 fn factored(take matrix: Matrix<F64>) -> Factors<F64> {
   matrix.factor((_, pivot) => not (pivot > 0.0))
-}
-
-// How hard these residuals would pull on each unknown.
-fn pull(survey: Network, unknowns: Unknowns, here: Attempt, residuals: [F64]) -> List<F64> {
-  var total = List.filled(unknowns.count(), 0.0)
-  for index in unknowns.order {
-    measurement = survey.measurements[index]
-    for (unknown, slope) in fit.weighted_row(unknowns, measurement, here.equations[index]) {
-      total[unknown] += slope * residuals[index] / measurement.sigma
-    }
-  }
-
-  total
 }
 
 // Shortens the shifts, if they move one end of a line too far from the other.

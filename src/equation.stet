@@ -1,5 +1,5 @@
 // What one measurement says about its two points, near their current positions.
-import ./angle { Bearing, arcseconds_per_degree }
+import ./angle { Bearing, arcseconds_per_degree, arcseconds_per_radian }
 import ./ellipsoid { Ellipsoid, NorthEast, Position }
 import ./geodesic { Geodesic }
 import ./network { Measurement, Value }
@@ -54,17 +54,17 @@ pub fn Equation.new(surface: Ellipsoid, value: Value, from: Position, to: Positi
 }
 
 fn for_bearing(surface: Ellipsoid, degrees: Bearing, from: Position, line: Geodesic) -> Equation {
-  per_radian = F64(1.0).to_degrees() * arcseconds_per_degree
-  var from_slope = toward(line.start_bearing + 90.0, -per_radian * line.scale / line.reduced_length)
+  var from_slope =
+    toward(line.start_bearing + 90.0, -arcseconds_per_radian * line.scale / line.reduced_length)
 
   // The meridians converge, so north itself turns as the first point moves east.
-  from_slope.east += per_radian * from.latitude.to_radians().tan()
+  from_slope.east += arcseconds_per_radian * from.latitude.to_radians().tan()
     / surface.east_radius(from.latitude)
   Equation {
     line,
     residual: angle.bearing_gap(degrees, line.start_bearing) * arcseconds_per_degree,
     from_slope,
-    to_slope: toward(line.end_bearing + 90.0, per_radian / line.reduced_length),
+    to_slope: toward(line.end_bearing + 90.0, arcseconds_per_radian / line.reduced_length),
   }
 }
 

@@ -13,6 +13,7 @@ import ./normal_equations { NormalEquations }
 import ./refusal { Refusal }
 import ./sparse { Factors }
 import ./unknowns { Unknowns }
+import ./weighted
 import ./zero { Estimate }
 
 const max_rounds = 50
@@ -315,10 +316,8 @@ fn Progress.help_slow_fit(edit self, survey: Network, unknowns: Unknowns) -> Boo
 // Whether the shifts change every measurement by less than a shake does.
 fn is_slight(survey: Network, unknowns: Unknowns, equations: [Equation], shifts: [F64]) -> Bool {
   for index, measurement in survey.measurements {
-    row = weighted_row(unknowns, measurement, equations[index])
-    if row.sum(((unknown, slope)) => slope * shifts[unknown]).abs() >= first_round.shake {
-      return false
-    }
+    row = weighted.row(unknowns, measurement, equations[index])
+    if sparse.dot(row, shifts).abs() >= first_round.shake { return false }
   }
 
   true
@@ -383,21 +382,6 @@ fn best_zeros(survey: Network, equations: [Equation]) -> List<Bearing> {
   }
 
   estimates.map(of_set => zero.best(of_set))
-}
-
-// Returns an equation's slopes in units of its measurement's uncertainty, which weights it.
-pub fn weighted_row(
-  unknowns: Unknowns,
-  measurement: Measurement,
-  equation: Equation,
-) -> List<(Size, F64)> {
-  sigma = measurement.sigma
-  from = (equation.from_slope.north / sigma, equation.from_slope.east / sigma)
-  to = (equation.to_slope.north / sigma, equation.to_slope.east / sigma)
-  var row = unknowns.row(measurement, from, to)
-  if unknowns.is_idle(measurement) { row.clear() }
-  if measurement.value.set() is some(set) { row.push((unknowns.of_set(set), -1.0 / sigma)) }
-  row
 }
 
 pub data Move { point: Size, meters: F64 }

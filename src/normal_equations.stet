@@ -1,10 +1,10 @@
 // The normal equations of one round, factored, or a refusal if they're too weak to solve.
 import ./equation { Equation }
-import ./fit
 import ./network { Network }
 import ./refusal { Refusal }
-import ./sparse { Factors, Matrix }
+import ./sparse { Factors }
 import ./unknowns { Unknowns }
+import ./weighted { Rows }
 
 // Whether a point is held so much more weakly in some direction than its own measurements' total
 // weight that fewer than about four digits of the answer would survive rounding. NaN is too weak.
@@ -21,26 +21,23 @@ pub fn NormalEquations.new(
   unknowns: Unknowns,
   equations: [Equation],
 ) -> NormalEquations fails Refusal {
-  var matrix = Matrix<F64>.zeros(unknowns.pattern), right_side = List.filled(unknowns.count(), 0.0)
+  rows = Rows(survey, unknowns, equations, :by_name)
+  right_side = rows.pull(equations.map(equation => equation.residual))
 
   // A point's weight covers both of its unknowns, so that it doesn't matter which way a weakness
   // runs.
   var weights = List.filled(survey.points.size, 0.0)
   var set_weights = List.filled(survey.sets.size, 0.0)
-  for index in unknowns.order {
-    measurement = survey.measurements[index]
-    row = fit.weighted_row(unknowns, measurement, equations[index])
-    matrix.add_square(row)
-    for (unknown, slope) in row {
-      right_side[unknown] += slope * equations[index].residual / measurement.sigma
+  rows.each_row((_, slopes) => {
+    for (unknown, slope) in slopes {
       match unknowns.owner(unknown) {
         :point(point) => weights[point] += slope * slope
         :set(set) => set_weights[set] += slope * slope
       }
     }
-  }
+  })
 
-  factors = matrix.factor((unknown, pivot) => match unknowns.owner(unknown) {
+  factors = rows.matrix().factor((unknown, pivot) => match unknowns.owner(unknown) {
     :point(point) => is_too_weak(pivot, weights[point])
     :set(set) => is_too_weak(pivot, set_weights[set])
   })

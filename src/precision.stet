@@ -9,6 +9,7 @@ import ./normal_equations { is_too_weak }
 import ./refusal { Refusal }
 import ./sparse { Matrix }
 import ./unknowns { Unknowns }
+import ./weighted { Rows }
 
 // One standard deviation, in meters.
 pub data Uncertainty {
@@ -114,7 +115,7 @@ pub fn assess(survey: Network, unknowns: Unknowns, settled: Fit) -> Precision fa
 
   var redundancies = List<F64>(), strain = 0.0, wobbles = List<F64>()
   for index, measurement in survey.measurements {
-    row = fit.weighted_row(unknowns, measurement, settled.equations[index])
+    row = weighted.row(unknowns, measurement, settled.equations[index])
     redundancies.push(1.0 - covariance.square_of(row))
     strain += row.sum(((unknown, slope)) => slope * slope * covariance.get(unknown, unknown))
 
@@ -142,7 +143,7 @@ pub fn assess(survey: Network, unknowns: Unknowns, settled: Fit) -> Precision fa
   for set, directions in survey.directions_by_set() {
     first = directions[0]
     row = zero_row(unknowns, set, survey.measurements[first], settled.equations[first])
-    bend = row.sum(((unknown, slope)) => slope * bends[unknown])
+    bend = sparse.dot(row, bends)
     zeros.push(ZeroScatter { variance: covariance.square_of(row), bend })
   }
 
@@ -171,16 +172,11 @@ fn bends_of(
   settled: Fit,
   covariance: Matrix<F64>,
 ) -> List<F64> {
-  var right_side = List.filled(unknowns.count(), 0.0)
-  for index, measurement in survey.measurements {
-    equation = settled.equations[index]
-    excess = mean_excess(covariance, unknowns, measurement, equation.line)
-    for (unknown, slope) in fit.weighted_row(unknowns, measurement, equation) {
-      right_side[unknown] += slope * excess / measurement.sigma
-    }
-  }
+  excesses = List.filled_by(survey.measurements.size, index => {
+    mean_excess(covariance, unknowns, survey.measurements[index], settled.equations[index].line)
+  })
 
-  settled.factors.solve(right_side)
+  settled.factors.solve(Rows(survey, unknowns, settled.equations, :by_line).pull(excesses))
 }
 
 // How much more the computed value grows than its slopes say, on average, as the line's ends wander

@@ -10,6 +10,7 @@ import ./refusal { Refusal }
 import ./scalar { Scalar, Wide }
 import ./sparse { Factors, Matrix }
 import ./unknowns { Unknowns }
+import ./weighted { Rows }
 
 // A measurement is only faintly checked if less than this share of its error shows in its residual.
 const firm_redundancy = 0.001
@@ -137,19 +138,10 @@ fn remaining_gaps(
   )
 
   // In the weakest network that's accepted, each pass gains about four digits.
+  rows = Rows(survey, unknowns, equations, :by_line)
   for _ in 0..3 {
-    var right_side = List.filled(unknowns.count(), 0.0)
-    for index, measurement in survey.measurements {
-      for (unknown, slope) in fit.weighted_row(unknowns, measurement, equations[index]) {
-        right_side[unknown] += slope * gaps[index]
-      }
-    }
-
-    shifts = factors.solve(right_side)
-    for index, measurement in survey.measurements {
-      row = fit.weighted_row(unknowns, measurement, equations[index])
-      gaps[index] -= row.sum(((unknown, slope)) => slope * shifts[unknown])
-    }
+    shifts = factors.solve(rows.pull_of_gaps(gaps))
+    for index, edit gap in gaps { gap -= sparse.dot(rows.slopes[index], shifts) }
   }
 
   gaps
@@ -201,7 +193,7 @@ fn are_good_enough(stated: Precision, gaps: [F64], overall: Agreement, is_needed
 // out again with twice as many, which takes several times as long.
 fn exact_redundancies(survey: Network, unknowns: Unknowns, equations: [Equation]) -> List<F64> {
   rows = List.filled_by(equations.size, index => {
-    fit.weighted_row(unknowns, survey.measurements[index], equations[index])
+    weighted.row(unknowns, survey.measurements[index], equations[index])
       .map(((unknown, slope)) => (unknown, Wide { high: slope }))
   })
 

@@ -3,6 +3,11 @@
 import ./scalar { Scalar }
 import ./pattern { Pattern }
 
+// Returns a row times a vector. A row lists only the unknowns that it has values for.
+pub fn dot(row: [(Size, F64)], vector: [F64]) -> F64 {
+  row.sum(((unknown, value)) => value * vector[unknown])
+}
+
 pub type Matrix<T: Scalar> { pattern: Frozen<Pattern>, values: List<T> }
 
 pub fn Matrix.zeros(take pattern: Frozen<Pattern>) -> Matrix<T> {
