@@ -129,7 +129,7 @@ pub fn adjust(survey: Network) -> Adjustment fails Refusal {
   scored = score.judge(survey, unknowns, settled, stated, frame.is_needed)
   Adjustment {
     positions: settled.positions,
-    scatters: stated.points,
+    scatters: stated.scatters,
     zeros: zeros_of(survey, settled.equations, stated.zeros),
     equations: settled.equations,
     scores: scored.shown(),

@@ -6,6 +6,7 @@ import ./fit { Fit }
 import ./geodesic { Geodesic }
 import ./network { Measurement, Network }
 import ./normal_equations { is_too_weak }
+import ./redundancy { Redundancies }
 import ./refusal { Refusal }
 import ./sparse { Matrix }
 import ./unknowns { Unknowns }
@@ -63,91 +64,101 @@ pub fn ZeroScatter.deviation(self, factor: F64) -> F64 {
 }
 
 pub data Precision {
-  points: List<Scatter?>,  // A fixed point has none.
+  scatters: List<Scatter?>,  // One for each point, but none if it's fixed.
   zeros: List<ZeroScatter>,
-
-  // For each measurement, the share of its own error that shows in its residual, from 0 to 1.
-  redundancies: List<F64>,
-  doubt: F64,             // About the most that rounding has changed any of them.
-  least_redundancy: F64,  // Any less can't be told from none, however well it's worked out.
+  redundancies: Redundancies,
 }
 
 // A line has to be this many times longer than the uncertainty of one end relative to the other.
 // A shorter one could point anywhere, so the fit's straight-line approximation would mean nothing.
 const min_length_ratio = 3.0
 
-// A residual that shows less than this share of its measurement's error is lost in rounding.
-const min_redundancy = 1e-14
-
+// Refuses a fit whose points are too weakly held, or whose lines are too vague, to be trusted.
 pub fn assess(survey: Network, unknowns: Unknowns, settled: Fit) -> Precision fails Refusal {
   claim if fails refusal { refusal is :weak_points(_) | :vague_line(_, _, _) }
   claim if succeeds {
-    result.points.size == settled.weights.size and every point, scatter in result.points {
+    result.scatters.size == settled.weights.size and every point, scatter in result.scatters {
       (scatter is none) == (unknowns.of_point(point) is none)
     }
   }
 
   covariance = sparse.partial_inverse(settled.factors)
-  bends = bends_of(survey, unknowns, settled, covariance)
+  rows = Rows(survey, unknowns, settled.equations, :by_line)
+  bends = bends_of(survey, unknowns, settled, rows, covariance)
+  scatters =
+    List.filled_by(settled.weights.size, point => scatter_of(unknowns, point, covariance, bends))
+  refuse_weak_points(scatters, settled.weights)
 
-  var points = List<Scatter?>(), weak = List<Size>()
-  for point, weight in settled.weights {
-    (north, east) = unknowns.of_point(point) else {
-      points.push(none)
-      continue
+  spreads = spreads_of(survey, unknowns, settled, covariance)
+  refuse_vague_lines(survey, settled.equations, spreads)
+
+  Precision {
+    scatters,
+    zeros: zero_scatters(survey, unknowns, settled.equations, covariance, bends),
+    redundancies: Redundancies(survey, settled.equations, rows, covariance, spreads),
+  }
+}
+
+fn scatter_of(unknowns: Unknowns, point: Size, covariance: Matrix<F64>, bends: [F64]) -> Scatter? {
+  (north, east) = try unknowns.of_point(point)
+  Scatter {
+    north: covariance.get(north, north),
+    east: covariance.get(east, east),
+    cross: covariance.get(north, east),
+    bend: unknowns.shift_of(point, bends),
+  }
+}
+
+// Weakness can build up through a network without making any one pivot small.
+fn refuse_weak_points(scatters: [Scatter?], weights: [F64]) fails Refusal {
+  var weak = List<Size>()
+  for point, scatter in scatters {
+    stated = scatter?.ellipse(1.0) else continue
+    if is_too_weak(1.0 / stated.major.powi(2), weights[point]) or stated.minor.is_nan() {
+      weak.push(point)
     }
-
-    scatter = Scatter {
-      north: covariance.get(north, north),
-      east: covariance.get(east, east),
-      cross: covariance.get(north, east),
-      bend: unknowns.shift_of(point, bends),
-    }
-
-    points.push(scatter)
-
-    // Weakness can build up through a network without making any one pivot small.
-    stated = scatter.ellipse(1.0)
-    if is_too_weak(1.0 / stated.major.powi(2), weight) or stated.minor.is_nan() { weak.push(point) }
   }
 
   if not weak.is_empty() { fail Refusal.weak_points(weak) }
+}
 
-  var redundancies = List<F64>(), strain = 0.0, wobbles = List<F64>()
-  for index, measurement in survey.measurements {
-    row = weighted.row(unknowns, measurement, settled.equations[index])
-    redundancies.push(1.0 - covariance.square_of(row))
-    strain += row.sum(((unknown, slope)) => slope * slope * covariance.get(unknown, unknown))
+// A line's spread is the variance of one end relative to the other, along it plus across it.
+fn spreads_of(
+  survey: Network,
+  unknowns: Unknowns,
+  settled: Fit,
+  covariance: Matrix<F64>,
+) -> List<F64> {
+  List.filled_by(survey.measurements.size, index => {
+    (measurement, line) = (survey.measurements[index], settled.equations[index].line)
+    [0.0, 90.0].sum(turn => relative_variance(covariance, unknowns, measurement, line, turn))
+  })
+}
 
-    line = settled.equations[index].line
-    spread =
-      [0.0, 90.0].sum(turn => relative_variance(covariance, unknowns, measurement, line, turn))
-    if spread > (line.length / min_length_ratio).powi(2) {
-      fail Refusal.vague_line(measurement, spread.sqrt(), line.length)
+fn refuse_vague_lines(survey: Network, equations: [Equation], spreads: [F64]) fails Refusal {
+  for index, spread in spreads {
+    length = equations[index].line.length
+    if spread > (length / min_length_ratio).powi(2) {
+      fail Refusal.vague_line(survey.measurements[index], spread.sqrt(), length)
     }
-
-    error = settled.equations[index].rounding(survey.surface) / measurement.sigma
-    wobbles.push(spread * (error / line.length).powi(2))
   }
+}
 
-  // Rounding also turns each line a little. A distance there and back then seems to be two that
-  // cross, and so to check whatever holds their line from turning. That can't be more than they
-  // check each other, so a network with a measurement to spare always has a score.
-  doubt = 16.0 * F64.epsilon() * strain
-  var least_redundancy = min_redundancy
-  for index, wobble in wobbles {
-    least_redundancy = max(least_redundancy, (redundancies[index] - doubt) * min(wobble, 1.0))
-  }
-
+fn zero_scatters(
+  survey: Network,
+  unknowns: Unknowns,
+  equations: [Equation],
+  covariance: Matrix<F64>,
+  bends: [F64],
+) -> List<ZeroScatter> {
   var zeros = List<ZeroScatter>()
   for set, directions in survey.directions_by_set() {
     first = directions[0]
-    row = zero_row(unknowns, set, survey.measurements[first], settled.equations[first])
-    bend = sparse.dot(row, bends)
-    zeros.push(ZeroScatter { variance: covariance.square_of(row), bend })
+    row = zero_row(unknowns, set, survey.measurements[first], equations[first])
+    zeros.push(ZeroScatter { variance: covariance.square_of(row), bend: sparse.dot(row, bends) })
   }
 
-  Precision { points, zeros, redundancies, doubt, least_redundancy }
+  zeros
 }
 
 // How far a set's zero turns with each unknown, given any one of its directions.
@@ -170,13 +181,14 @@ fn bends_of(
   survey: Network,
   unknowns: Unknowns,
   settled: Fit,
+  rows: Rows,
   covariance: Matrix<F64>,
 ) -> List<F64> {
   excesses = List.filled_by(survey.measurements.size, index => {
     mean_excess(covariance, unknowns, survey.measurements[index], settled.equations[index].line)
   })
 
-  settled.factors.solve(Rows(survey, unknowns, settled.equations, :by_line).pull(excesses))
+  settled.factors.solve(rows.pull(excesses))
 }
 
 // How much more the computed value grows than its slopes say, on average, as the line's ends wander

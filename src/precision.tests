@@ -8,7 +8,7 @@ fn assessed(survey: Network) -> Precision {
 }
 
 fn ellipses(survey: Network) -> List<Uncertainty?> {
-  assessed(survey).points.map(scatter => scatter?.ellipse(1.0))
+  assessed(survey).scatters.map(scatter => scatter?.ellipse(1.0))
 }
 
 test "one distance and one bearing give an ellipse along or across the line" {
@@ -115,16 +115,26 @@ test "the redundancies add up to the number of spare measurements" (plan: Plan) 
   spare = survey.measurements.size
     - 2 * survey.points.count(point => not point.is_fixed)
     - survey.sets.size
-  expect assessed(survey).redundancies.sum().is_near(F64(spare), 1e-6)
+  expect assessed(survey).redundancies.shares.sum().is_near(F64(spare), 1e-6)
+}
+
+test "rounding changes no redundancy by more than its doubt" (plan: Plan) {
+  (survey, _) = simulated(plan, 1.0)
+  unknowns = Unknowns(survey)
+  settled = fit.settle(survey, unknowns)
+  rough = assess(survey, unknowns, settled).redundancies
+  for index, share in redundancy.exact_shares(survey, unknowns, settled.equations) {
+    expect rough.shares[index].is_near(share, rough.doubt)
+  }
 }
 
 test "a lone direction holds nothing, however precise, and its zero is as uncertain as its line" {
   loose = "point A 0 0 fixed; point B 0.008 0.004; distance A B 1000 0.5; bearing A B 30 100"
   lone = "direction {each("A B", "B A")} 10 {each(1e-9, 1e-5, 0.01)}"
   stated = assessed(survey_of("{loose}; {lone}"))
-  expect stated.points == assessed(survey_of(loose)).points
+  expect stated.scatters == assessed(survey_of(loose)).scatters
   expect stated.zeros[0].deviation(1.0).is_near(100.0, 0.001)
-    and stated.redundancies[2].abs() < 1e-12
+    and stated.redundancies.shares[2].abs() < 1e-12
 }
 
 // The bend then dwarfs the rest, and the ellipse's width is that of the bearing.
@@ -133,7 +143,7 @@ test "an ellipse keeps its width at any factor" {
     "point A 0 0 fixed; point B 0.008 0.004; distance A B 1000 0.002; bearing A B 30 3600"
   )
   factor = each(1e3, 1e9, 1e16)
-  ellipse = assessed(survey).points[1]?.ellipse(factor) else panic("B is free")
+  ellipse = assessed(survey).scatters[1]?.ellipse(factor) else panic("B is free")
   expect (ellipse.minor / factor).is_near(17.453, 0.001)
     and ellipse.major_bearing.is_near(30.0, 0.01)
 }

@@ -6,9 +6,9 @@ import ./fit { Fit }
 import ./network { Network }
 import ./normal_equations { NormalEquations }
 import ./precision { Precision }
+import ./redundancy { Redundancies }
 import ./refusal { Refusal }
-import ./scalar { Scalar, Wide }
-import ./sparse { Factors, Matrix }
+import ./sparse { Factors }
 import ./unknowns { Unknowns }
 import ./weighted { Rows }
 
@@ -56,7 +56,8 @@ pub fn judge(
   // Rounding only stays in the residual of a measurement as far as others check it.
   errors = settled.equations.map(equation => equation.worst_rounding(survey.surface))
   blurs = List.filled_by(errors.size, index => {
-    errors[index] / survey.measurements[index].sigma * max(stated.redundancies[index], 0.0).sqrt()
+    errors[index] / survey.measurements[index].sigma
+      * max(stated.redundancies.shares[index], 0.0).sqrt()
   })
 
   finest = blurs.find_max_by(blur => blur) else panic("a network has measurements")
@@ -110,14 +111,14 @@ fn Scores.new(
     chi_square: gaps.sum(gap => gap * gap),
   }
 
-  redundancies = if are_good_enough(stated, gaps, overall, is_needed) {
-    stated.redundancies
+  redundancies = if are_good_enough(stated.redundancies, gaps, overall, is_needed) {
+    stated.redundancies.shares
   } else {
-    exact_redundancies(survey, unknowns, settled.equations)
+    redundancy.exact_shares(survey, unknowns, settled.equations)
   }
 
   checks: List<Check?> = List.filled_by(gaps.size, index => {
-    check_of(gaps[index], redundancies[index], stated.least_redundancy, is_needed[index])
+    check_of(gaps[index], redundancies[index], stated.redundancies.least, is_needed[index])
   })
 
   Scores { agreement: overall, checks }
@@ -149,25 +150,30 @@ fn remaining_gaps(
 
 // Only the Earth's curvature can check a measurement that the network needs. If that's faint, the
 // measurement would just share the score of a mistake in another.
-fn check_of(gap: F64, redundancy: F64, least_redundancy: F64, is_needed: Bool) -> Check? {
+fn check_of(gap: F64, share: F64, least: F64, is_needed: Bool) -> Check? {
   // A firm check always counts. A faint one counts unless it's needed or lost in rounding.
-  claim if redundancy >= 0.001 { result is some(check) and not check.is_faint }
-  claim if redundancy < 0.001 {
-    if is_needed or redundancy < least_redundancy {
+  claim if share >= 0.001 { result is some(check) and not check.is_faint }
+  claim if share < 0.001 {
+    if is_needed or share < least {
       result is none
     } else {
       result is some(check) and check.is_faint
     }
   }
 
-  is_faint = redundancy < firm_redundancy
-  if is_faint and (is_needed or redundancy < least_redundancy) { return none }
-  Check { score: gap / redundancy.sqrt(), is_faint }
+  is_faint = share < firm_redundancy
+  if is_faint and (is_needed or share < least) { return none }
+  Check { score: gap / share.sqrt(), is_faint }
 }
 
 // Whether the redundancies are accurate enough for every score that the report might show.
-fn are_good_enough(stated: Precision, gaps: [F64], overall: Agreement, is_needed: [Bool]) -> Bool {
-  if stated.doubt > firm_redundancy / 10.0 { return false }
+fn are_good_enough(
+  rough: Redundancies,
+  gaps: [F64],
+  overall: Agreement,
+  is_needed: [Bool],
+) -> Bool {
+  if rough.doubt > firm_redundancy / 10.0 { return false }
   has_failed = overall.verdict() is :failed
 
   // The worst fit scores at least the unit error of the measurements that aren't needed.
@@ -176,9 +182,8 @@ fn are_good_enough(stated: Precision, gaps: [F64], overall: Agreement, is_needed
     if not is_needed[index] { spare.chi_square += gap * gap }
   }
 
-  for index, redundancy in stated.redundancies {
-    (least, most) =
-      (max(redundancy - stated.doubt, stated.least_redundancy), redundancy + stated.doubt)
+  for index, share in rough.shares {
+    (least, most) = (max(share - rough.doubt, rough.least), share + rough.doubt)
     highest = gaps[index].abs() / least.sqrt()
     might_show = most >= firm_redundancy
       or is_outlier(highest)
@@ -187,22 +192,6 @@ fn are_good_enough(stated: Precision, gaps: [F64], overall: Agreement, is_needed
   }
 
   true
-}
-
-// A small redundancy is 1 less nearly 1, which leaves few of a float's digits. This works them all
-// out again with twice as many, which takes several times as long.
-fn exact_redundancies(survey: Network, unknowns: Unknowns, equations: [Equation]) -> List<F64> {
-  rows = List.filled_by(equations.size, index => {
-    weighted.row(unknowns, survey.measurements[index], equations[index])
-      .map(((unknown, slope)) => (unknown, Wide { high: slope }))
-  })
-
-  var matrix = Matrix<Wide>.zeros(unknowns.pattern)
-  for row in rows { matrix.add_square(row) }
-
-  // The fit has found that no pivot is lost.
-  covariance = sparse.partial_inverse(matrix.factor((_, _) => false))
-  rows.map(row => Wide { high: 1.0 }.minus(covariance.square_of(row)).high)
 }
 
 // A score as the report prints it, without its sign.

@@ -41,11 +41,11 @@ fn expect_judged_by_rule(lines: [Text]) -> List<(Text, Standing)> {
   adjusted = adjust(survey) catch _ { return [] }
   unknowns = Unknowns(survey)
   settled = fit.settle(survey, unknowns)
-  least = precision.assess(survey, unknowns, settled).least_redundancy
+  least = precision.assess(survey, unknowns, settled).redundancies.least
   gaps = remaining_gaps(survey, unknowns, settled.equations, settled.factors)
 
   var counted = List<F64>(), suspects = List<(Text, Standing)>()
-  for index, share in exact_redundancies(survey, unknowns, settled.equations) {
+  for index, share in redundancy.exact_shares(survey, unknowns, settled.equations) {
     measurement = survey.measurements[index]
     standing: Standing = if share >= 0.001 {
       :firm
