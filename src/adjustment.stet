@@ -10,6 +10,7 @@ import ./network { Network }
 import ./precision { Scatter, ZeroScatter }
 import ./refusal { Refusal }
 import ./rigidity
+import ./rounding
 import ./score
 import ./unknowns { Unknowns }
 
@@ -124,9 +125,10 @@ pub fn adjust(survey: Network) -> Adjustment fails Refusal {
   settled = fit.settle(survey, unknowns)
   prove identical(unknowns, Unknowns(survey))
   prove fit.has_settled(survey, Unknowns(survey), settled.previous, settled.positions)
-  stated = precision.assess(survey, unknowns, settled)
 
+  stated = precision.assess(survey, unknowns, settled)
   scored = score.judge(survey, unknowns, settled, stated, frame.is_needed)
+  rounding.rule_out(survey, unknowns, settled, stated, scored)
   Adjustment {
     positions: settled.positions,
     scatters: stated.scatters,

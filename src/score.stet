@@ -1,14 +1,11 @@
 // Scores the measurements, and finds the one that fits worst. A score is a residual in units of
 // that residual's own standard deviation.
 import ./agreement { Agreement, is_outlier }
-import ./equation { Equation }
 import ./fit { Fit }
 import ./network { Network }
-import ./normal_equations { NormalEquations }
 import ./precision { Precision }
 import ./redundancy { Redundancies }
-import ./refusal { Refusal }
-import ./sparse { Factors }
+import ./sparse
 import ./unknowns { Unknowns }
 import ./weighted { Rows }
 
@@ -18,121 +15,105 @@ const firm_redundancy = 0.001
 // How far rounding may move a score, which is a tenth of its last printed digit.
 const max_slip = 0.001
 
-// Rounding that's a smaller share than this of an uncertainty can't show in a printed score.
-const min_blur = 0.005
-
 // A measurement that others check.
 pub data Check { score: F64, is_faint: Bool }
 
 pub data Scores {
   agreement: Agreement,
-  checks: List<Check?>,  // One for each measurement, but none if nothing checks it.
+
+  // One for each measurement. It's none if nothing checks it, or if its check is lost in rounding.
+  // `judge` also leaves out the faint check of a measurement that the network needs.
+  checks: List<Check?>,
 }
 
-// Nothing that's needed has a faint check.
-pub spec fn Scores.spares(self, is_needed: [Bool]) -> Bool {
+pub fn Scores.has_failed(self) -> Bool { @agreement.verdict() is :failed }
+
+pub spec fn Scores.has_no_faint_check_of(self, is_needed: [Bool]) -> Bool {
   every index, check in @checks {
     index < is_needed.size and not (is_needed[index] and check is some(own) and own.is_faint)
   }
 }
 
-// Scores a fit, or refuses it if rounding could be what fails the test or makes an outlier.
-// `is_needed` says which measurements the network can't do without.
+// Scores a fit for the report. `is_needed` says which measurements the network can't do without.
 pub fn judge(
   survey: Network,
   unknowns: Unknowns,
   settled: Fit,
   stated: Precision,
   is_needed: [Bool],
-) -> Scores fails Refusal {
-  claim if succeeds { result.spares(is_needed) }
-  claim if fails refusal {
-    refusal is :lost_in_rounding(_) | :weak_points(_) | :vague_line(_, _, _)
+) -> Scores {
+  claim result.has_no_faint_check_of(is_needed)
+
+  gaps = remaining_gaps(survey, unknowns, settled)
+  var unneeded_gaps = List<F64>()
+  for index, gap in gaps {
+    if not is_needed[index] { unneeded_gaps.push(gap) }
   }
 
-  scored = Scores(survey, unknowns, settled, stated, is_needed)
-  if not scored.has_failed() and not scored.checks.any(check => is_flagged(check)) { return scored }
-
-  // Rounding only stays in the residual of a measurement as far as others check it.
-  errors = settled.equations.map(equation => equation.worst_rounding(survey.surface))
-  blurs = List.filled_by(errors.size, index => {
-    errors[index] / survey.measurements[index].sigma
-      * max(stated.redundancies.shares[index], 0.0).sqrt()
-  })
-
-  finest = blurs.find_max_by(blur => blur) else panic("a network has measurements")
-  if blurs[finest] < min_blur { return scored }
-
-  // What's been found has to stand with each measurement's rounding added to its uncertainty.
-  var lenient = copy survey
-  for index, edit measurement in lenient.measurements { measurement.sigma += errors[index] }
-  refitted = reweighted(lenient, unknowns, settled)
-
-  // That can make a firm check faint, which is no reason to doubt its score.
-  none_needed = List.filled(is_needed.size, false)
-  sure =
-    Scores(lenient, unknowns, refitted, precision.assess(lenient, unknowns, refitted), none_needed)
-  if not scored.is_borne_out_by(sure) { fail Refusal.lost_in_rounding(survey.measurements[finest]) }
-  scored
+  all = Scores(survey, unknowns, settled, stated, gaps, suspects: unneeded_gaps)
+  checks: List<Check?> =
+    List.filled_by(all.checks.size, index => counted(all.checks[index], is_needed[index]))
+  Scores { ..all, checks }
 }
 
-// Returns the same positions and equations, weighted by this network's uncertainties.
-fn reweighted(survey: Network, unknowns: Unknowns, settled: Fit) -> Fit fails Refusal {
-  NormalEquations { factors, weights, .. } = NormalEquations(survey, unknowns, settled.equations)
-  Fit { ..settled, factors, weights }
-}
-
-fn Scores.has_failed(self) -> Bool { @agreement.verdict() is :failed }
-
-fn is_flagged(check: Check?) -> Bool { check is some(own) and is_outlier(own.score) }
-
-fn Scores.is_borne_out_by(self, other: Scores) -> Bool {
-  for index, check in @checks {
-    if is_flagged(check) and not is_flagged(other.checks[index]) { return false }
+// Only the Earth's curvature can check a measurement that the network needs. If that's faint, the
+// measurement would just share the score of a mistake in another.
+fn counted(check: Check?, is_needed: Bool) -> Check? {
+  // A firm check always counts, and so does a faint one unless it's needed.
+  claim if is_needed and check is some(own) and own.is_faint {
+    result is none
+  } else {
+    identical(result, check)
   }
 
-  other.has_failed() or not @has_failed()
+  own = try check
+  if is_needed and own.is_faint { none } else { own }
 }
 
+// Scores every measurement that has a check, whether or not the network needs it.
+pub fn with_every_check(
+  survey: Network,
+  unknowns: Unknowns,
+  settled: Fit,
+  stated: Precision,
+) -> Scores {
+  gaps = remaining_gaps(survey, unknowns, settled)
+  Scores(survey, unknowns, settled, stated, gaps, suspects: gaps)
+}
+
+// `suspects` has the gaps of the measurements that could be named as the worst fit however faintly
+// they're checked. It only decides how accurately the scores have to be worked out.
 fn Scores.new(
   survey: Network,
   unknowns: Unknowns,
   settled: Fit,
   stated: Precision,
-  is_needed: [Bool],
+  gaps: [F64],
+  suspects: [F64],
 ) -> Scores {
-  claim result.spares(is_needed)
-
-  gaps = remaining_gaps(survey, unknowns, settled.equations, settled.factors)
-
   // A network that's rigid has at least as many measurements as unknowns.
   overall = Agreement {
     degrees_of_freedom: survey.measurements.size - unknowns.count(),
     chi_square: gaps.sum(gap => gap * gap),
   }
 
-  redundancies = if are_good_enough(stated.redundancies, gaps, overall, is_needed) {
-    stated.redundancies.shares
+  rough = stated.redundancies
+  shares = if are_good_enough(rough, gaps, least_blamed_score(overall, suspects)) {
+    rough.shares
   } else {
     redundancy.exact_shares(survey, unknowns, settled.equations)
   }
 
-  checks: List<Check?> = List.filled_by(gaps.size, index => {
-    check_of(gaps[index], redundancies[index], stated.redundancies.least, is_needed[index])
-  })
-
+  checks: List<Check?> =
+    List.filled_by(gaps.size, index => check_of(gaps[index], shares[index], rough.least))
   Scores { agreement: overall, checks }
 }
 
 // Returns each residual in units of its uncertainty, less the part that moving the unknowns would
 // take up. Positions stop a little short of the best fit, and are rounded, and that can be far more
-// than a precise measurement's own residual. `factors` are those of these equations.
-fn remaining_gaps(
-  survey: Network,
-  unknowns: Unknowns,
-  equations: [Equation],
-  factors: Factors<F64>,
-) -> List<F64> {
+// than a precise measurement's own residual.
+fn remaining_gaps(survey: Network, unknowns: Unknowns, settled: Fit) -> List<F64> {
+  Fit { equations, factors, .. } = settled
   var gaps = List.filled_by(
     equations.size,
     index => equations[index].residual / survey.measurements[index].sigma,
@@ -148,46 +129,36 @@ fn remaining_gaps(
   gaps
 }
 
-// Only the Earth's curvature can check a measurement that the network needs. If that's faint, the
-// measurement would just share the score of a mistake in another.
-fn check_of(gap: F64, share: F64, least: F64, is_needed: Bool) -> Check? {
-  // A firm check always counts. A faint one counts unless it's needed or lost in rounding.
+// `share` is the measurement's redundancy, and `least` is the least that isn't lost in rounding.
+fn check_of(gap: F64, share: F64, least: F64) -> Check? {
+  // A firm check is always kept. So is a faint one, unless it's lost in rounding.
   claim if share >= 0.001 { result is some(check) and not check.is_faint }
   claim if share < 0.001 {
-    if is_needed or share < least {
-      result is none
-    } else {
-      result is some(check) and check.is_faint
-    }
+    if share < least { result is none } else { result is some(check) and check.is_faint }
   }
 
   is_faint = share < firm_redundancy
-  if is_faint and (is_needed or share < least) { return none }
+  if is_faint and share < least { return none }
   Check { score: gap / share.sqrt(), is_faint }
 }
 
-// Whether the redundancies are accurate enough for every score that the report might show.
-fn are_good_enough(
-  rough: Redundancies,
-  gaps: [F64],
-  overall: Agreement,
-  is_needed: [Bool],
-) -> Bool {
-  if rough.doubt > firm_redundancy / 10.0 { return false }
-  has_failed = overall.verdict() is :failed
+// A failed test blames its worst fit, which scores at least the unit error of the suspects. A score
+// that's a last digit less could print alike. If the test didn't fail, nothing is blamed.
+fn least_blamed_score(overall: Agreement, suspects: [F64]) -> F64? {
+  if overall.verdict() is not :failed { return none }
+  Agreement { ..overall, chi_square: suspects.sum(gap => gap * gap) }.unit_error() - 0.01
+}
 
-  // The worst fit scores at least the unit error of the measurements that aren't needed.
-  var spare = Agreement { ..overall, chi_square: 0.0 }
-  for index, gap in gaps {
-    if not is_needed[index] { spare.chi_square += gap * gap }
-  }
+// Whether the redundancies are accurate enough for every score that the report might show.
+fn are_good_enough(rough: Redundancies, gaps: [F64], least_blamed: F64?) -> Bool {
+  if rough.doubt > firm_redundancy / 10.0 { return false }
 
   for index, share in rough.shares {
     (least, most) = (max(share - rough.doubt, rough.least), share + rough.doubt)
     highest = gaps[index].abs() / least.sqrt()
     might_show = most >= firm_redundancy
       or is_outlier(highest)
-      or (has_failed and highest >= spare.unit_error() - 0.01)
+      or (least_blamed is some(blamed) and highest >= blamed)
     if might_show and highest - gaps[index].abs() / most.sqrt() > max_slip { return false }
   }
 

@@ -42,7 +42,7 @@ fn expect_judged_by_rule(lines: [Text]) -> List<(Text, Standing)> {
   unknowns = Unknowns(survey)
   settled = fit.settle(survey, unknowns)
   least = precision.assess(survey, unknowns, settled).redundancies.least
-  gaps = remaining_gaps(survey, unknowns, settled.equations, settled.factors)
+  gaps = remaining_gaps(survey, unknowns, settled)
 
   var counted = List<F64>(), suspects = List<(Text, Standing)>()
   for index, share in redundancy.exact_shares(survey, unknowns, settled.equations) {
