@@ -7,6 +7,7 @@ import ./curvature { Curvature }
 import ./ellipsoid { Ellipsoid, NorthEast, Position }
 import ./equation { Equation, toward }
 import ./geodesic
+import ./lone_point
 import ./network { Measurement }
 
 // The places x where a measurement fits exactly: normal·x + curvature |x|² / 2 = offset.
@@ -17,16 +18,15 @@ pub data Locus {
   sigma: F64,  // The measurement's uncertainty, in meters across the locus.
 }
 
-// `point` is one end of the measurement, and the other end is held.
+// The lone point is one end of the measurement, and the other end is held.
 pub fn Locus.new(
   surface: Ellipsoid,
   positions: [Position],
   measurement: Measurement,
   equation: Equation,
-  point: Size,
 ) -> Locus {
-  is_from = measurement.from == point
-  slope = equation.slope_of(measurement, point)
+  is_from = lone_point.is_station(measurement)
+  slope = lone_point.slope(measurement, equation)
   across = slope.east.atan2(slope.north).to_degrees()
   (along, still) = (toward(across + 90.0, 1.0), toward(0.0, 0.0))
   curves = Curvature(surface, measurement.value, positions[measurement.from], equation.line)

@@ -13,7 +13,6 @@ fn crossing_in(survey: Network) -> Position? {
       positions,
       measurement,
       Equation(survey.surface, measurement.value, from, to),
-      0,
     )
   })
 

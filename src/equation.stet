@@ -2,7 +2,7 @@
 import ./angle { Bearing, arcseconds_per_degree, arcseconds_per_radian }
 import ./ellipsoid { Ellipsoid, NorthEast, Position }
 import ./geodesic { Geodesic }
-import ./network { Measurement, Value }
+import ./network { Value }
 
 // Its units are meters for a distance, and arcseconds for a bearing or a direction.
 pub data Equation {
@@ -86,11 +86,6 @@ pub fn Equation.rounding(self, surface: Ellipsoid) -> F64 {
 // The same at its very worst, as by the date line, and with the geodesic's own tolerance.
 pub fn Equation.worst_rounding(self, surface: Ellipsoid) -> F64 {
   2.0 * @rounding(surface) + geodesic.longitude_tolerance * @line.length * @to_slope.size()
-}
-
-// `point` is one of the measurement's ends.
-pub fn Equation.slope_of(self, measurement: Measurement, point: Size) -> NorthEast {
-  if measurement.from == point { @from_slope } else { @to_slope }
 }
 
 pub fn toward(degrees: F64, size: F64) -> NorthEast {

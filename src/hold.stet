@@ -1,9 +1,10 @@
-// What holds a lone point to a line or an arc. That point is the first of its network.
+// What holds a lone point to a line or an arc.
 import ./angle { arcseconds_per_degree }
 import ./crossing { Locus }
 import ./ellipsoid { Ellipsoid, NorthEast, Position }
 import ./equation { Equation }
 import ./geodesic
+import ./lone_point
 import ./network { Measurement, Network }
 import ./sight { Sight }
 
@@ -26,7 +27,7 @@ pub fn all_in(survey: Network, equations: [Equation]) -> List<Hold> {
 
   for set, indexes in survey.directions_by_set() {
     directions = indexes.map(index => Sight(survey, equations, index))
-    if survey.sets[set].station == 0 {
+    if survey.sets[set].station == lone_point.number {
       holds.append(as_angles(directions))
     } else {
       holds.push(:bearing(as_bearing(directions)))
@@ -51,8 +52,9 @@ fn as_angles(directions: [Sight]) -> List<Hold> {
 
 // Returns the bearing to the point that a set gives, once its other targets have oriented it.
 fn as_bearing(directions: [Sight]) -> Sight {
-  own = sight.mean(directions.filter(direction => direction.measurement.to == 0))
-  others = sight.mean(directions.filter(direction => direction.measurement.to != 0))
+  own = sight.mean(directions.filter(direction => lone_point.is_target(direction.measurement)))
+  others =
+    sight.mean(directions.filter(direction => not lone_point.is_target(direction.measurement)))
   residual = own.equation.residual - others.equation.residual
   degrees = angle.turned(own.equation.line.start_bearing, residual / arcseconds_per_degree)
   sigma = own.measurement.sigma.hypot(others.measurement.sigma)
@@ -71,7 +73,7 @@ pub fn Hold.shares_end(self, other: Hold) -> Bool { @ends().any(end => other.end
 fn Hold.ends(self) -> List<Size> {
   match self {
     :distance(_) => []
-    :bearing(only) => [max(only.measurement.from, only.measurement.to)]
+    :bearing(only) => [lone_point.other_end(only.measurement)]
     :angle(back, fore) => [back.measurement.to, fore.measurement.to]
   }
 }
@@ -85,8 +87,7 @@ pub fn Hold.sigma(self) -> F64 {
 
 pub fn Hold.locus(self, surface: Ellipsoid, positions: [Position]) -> Locus {
   match self {
-    :distance(only) | :bearing(only) =>
-      Locus(surface, positions, only.measurement, only.equation, 0)
+    :distance(only) | :bearing(only) => Locus(surface, positions, only.measurement, only.equation)
     :angle(back, fore) => Locus.of_angle(back.equation, fore.equation, @sigma())
   }
 }
@@ -118,7 +119,7 @@ pub fn Hold.gap_at(self, surface: Ellipsoid, positions: [Position], place: Posit
 fn gap_of(own: Sight) -> Gap {
   Gap {
     residual: own.equation.residual,
-    slope: own.equation.slope_of(own.measurement, 0),
+    slope: lone_point.slope(own.measurement, own.equation),
     length: own.equation.line.length,
   }
 }
@@ -135,7 +136,12 @@ fn gap_between(back: Sight, fore: Sight) -> Gap {
 
 fn moved(own: Sight, surface: Ellipsoid, positions: [Position], place: Position) -> Sight
     fails geodesic.Failure {
-  Measurement { from, to, value, .. } = own.measurement
-  (start, end) = if from == 0 { (place, positions[to]) } else { (positions[from], place) }
-  Sight { ..own, equation: Equation(surface, value, start, end) }
+  other = positions[lone_point.other_end(own.measurement)]
+  (start, end) = if lone_point.is_station(own.measurement) {
+    (place, other)
+  } else {
+    (other, place)
+  }
+
+  Sight { ..own, equation: Equation(surface, own.measurement.value, start, end) }
 }

@@ -7,6 +7,7 @@ import ./ellipsoid { NorthEast, Position }
 import ./fit
 import ./geodesic
 import ./hold { Hold }
+import ./lone_point
 import ./network { DirectionSet, Measurement, Network, Point }
 import ./sight { Sight }
 import ./unknowns { Unknowns }
@@ -57,12 +58,13 @@ pub fn find_all(survey: Network, adjusted: Adjustment) -> List<SecondPlace> {
   places
 }
 
-// One point by itself. It's the first point of this network, which has just its own measurements,
-// and holds their other ends where they were adjusted.
+// One point by itself, in a network that has just its own measurements, and holds their other ends
+// where they were adjusted.
 data Lone { survey: Network, adjusted: Attempt }
 
 fn Lone.new(whole: Network, positions: [Position], point: Size, own: [Sight]) -> Lone {
-  var numbers = Map.of_pairs([(point, Size(0))]), set_numbers = Map<Size, Size>()
+  // The points are numbered as they're met, so the lone point has to come first.
+  var numbers = Map.of_pairs([(point, lone_point.number)]), set_numbers = Map<Size, Size>()
   measurements = own.map(each_one => {
     measurement = each_one.measurement
     from = numbers.get_or_insert(measurement.from, numbers.size)
@@ -96,6 +98,9 @@ fn Lone.new(whole: Network, positions: [Position], point: Size, own: [Sight]) ->
   }
 }
 
+// Where the point was adjusted to.
+fn Lone.position(self) -> Position { @adjusted.positions[lone_point.number] }
+
 // No measurement can be further out than this many standard deviations at a second place.
 fn Lone.max_gap(self) -> F64 { (@adjusted.misfit + max_added).sqrt() }
 
@@ -107,13 +112,13 @@ fn nearest(lone: Lone, point: Size) -> SecondPlace? {
 
   // The fit may have settled a little short of the bottom of its own hollow.
   (surface, unknowns) = (lone.survey.surface, Unknowns(lone.survey))
-  here = lone.adjusted.positions[0]
-  own_bottom = lone.bottom_from(unknowns, here)?.positions[0] else here
+  here = lone.position()
+  own_bottom = lone.bottom_from(unknowns, here)?.positions[lone_point.number] else here
 
   var places = List<SecondPlace>()
   for start in starts {
     bottom = lone.bottom_from(unknowns, start) else continue
-    position = bottom.positions[0]
+    position = bottom.positions[lone_point.number]
     added = bottom.misfit - lone.adjusted.misfit
     if added < max_added
         and geodesic.length(surface, own_bottom, position) > 10.0 * fit.settled_move(surface) {
@@ -132,7 +137,7 @@ fn nearest(lone: Lone, point: Size) -> SecondPlace? {
 // Returns none if there's no bottom. A way that's barred by a failed geodesic has none.
 fn Lone.bottom_from(self, unknowns: Unknowns, start: Position) -> Attempt? {
   var positions = copy @adjusted.positions
-  positions[0] = start
+  positions[lone_point.number] = start
   found = descent.descend(@survey, unknowns, Attempt(@survey, positions)) catch _ { return none }
   if found.is_at_bottom { found.lowest } else { none }
 }
@@ -159,7 +164,7 @@ fn Lone.second_crossings(self) -> List<Position> {
         mapped.push(crossing.second_crossing(loci[a].through_center(), loci[b].through_center()))
       }
 
-      near = mapped.filter_map(place => @survey.surface.unmapped(@adjusted.positions[0], try place))
+      near = mapped.filter_map(place => @survey.surface.unmapped(@position(), try place))
       for position in near
           + @far_crossings(holds[a], holds[b])
           + @far_crossings(holds[b], holds[a]) {
@@ -177,17 +182,12 @@ fn Lone.far_crossings(self, a: Hold, b: Hold) -> List<Position> {
   (:distance(radius), :bearing(ray)) = (a, b) else return []
   (distance, bearing) = (radius.measurement, ray.measurement)
   (:distance(meters), :bearing(degrees)) = (distance.value, bearing.value) else return []
-  from_axis = @survey.surface.semi_major_axis * @adjusted.positions[0].latitude.to_radians().cos()
-  if bearing.from != 0 or meters < 0.05 * from_axis { return [] }
+  from_axis = @survey.surface.semi_major_axis * @position().latitude.to_radians().cos()
+  if not lone_point.is_station(bearing) or meters < 0.05 * from_axis { return [] }
 
   line = radius.equation.line
-  (center, start) = if distance.to == 0 {
-    (distance.from, line.start_bearing)
-  } else {
-    (distance.to, line.end_bearing + 180.0)
-  }
-
-  circle = crossing.Circle { center: @adjusted.positions[center], meters }
+  start = if lone_point.is_target(distance) { line.start_bearing } else { line.end_bearing + 180.0 }
+  circle = crossing.Circle { center: @adjusted.positions[lone_point.other_end(distance)], meters }
   circle.crossings(@survey.surface, start, @adjusted.positions[bearing.to], degrees)
 }
 
