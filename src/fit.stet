@@ -187,8 +187,10 @@ pub fn settle(survey: Network, unknowns: Unknowns) -> Fit fails Refusal {
     invariant progress.keeps_fixed_points(survey)
 
     progress.go_until_still(survey, unknowns)
-    here = Attempt(survey, copy progress.positions)
-    NormalEquations { factors, weights, .. } = NormalEquations(survey, unknowns, here.equations)
+    equations = linearize(survey, progress.positions)
+    NormalEquations { factors, weights, .. } = NormalEquations(survey, unknowns, equations)
+    misfit = descent.misfit_of(survey, equations)
+    here = Attempt { positions: copy progress.positions, equations, misfit }
 
     // Rounds also stop on a ridge between better fits.
     if descent.better_nearby(survey, unknowns, here, factors) is some(better) {
@@ -199,7 +201,7 @@ pub fn settle(survey: Network, unknowns: Unknowns) -> Fit fails Refusal {
     strays = stray_points(survey, rough, here.equations)
     if not strays.is_empty() { fail Refusal.stray_points(strays) }
     return Fit {
-      positions: here.positions,
+      positions: progress.positions,
       equations: here.equations,
       factors,
       weights,
