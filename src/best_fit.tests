@@ -310,7 +310,7 @@ test "a rough position that's balanced between two better fits doesn't stay ther
   expect_best(survey, adjust(survey))
 }
 
-test "a small network doesn't stay on a ridge either" {
+test "a network of a few meters doesn't stay on a ridge" {
   survey = survey_of(
     "point A 0 0 fixed; point B 0 0.0000538989 fixed; point P 0 0.00002694945; bearing A B 90 1"
       + "; bearing A P 90 1375; distance A P 3.0003 0.0002; distance B P 3.0003 0.0002"
@@ -352,7 +352,7 @@ test "a point doesn't stay between two better fits, in any order of its lines" {
 }
 
 // Each set holds P as firmly as the two bearings of 2400 arcseconds above do.
-test "nor does a point that directions hold there" {
+test "a point that directions hold between two better fits doesn't stay there" {
   readings = each(
     "direction A B 17 1200; direction A P 17 1200",
     "direction P A 300 2400; direction P B 120 2400",
@@ -600,7 +600,7 @@ test "the bends of bearings and of distances add up as the model's do" {
 }
 
 // Q is on a long arc round P, and B sights it along that arc, so B's zero mostly turns by the bend.
-test "a zero's deviation allows for the bends too" {
+test "a zero's deviation allows for the bends, as the model's does" {
   survey = survey_of(
     "point P 0 0 fixed; point Q 0.009 0; point B 0.009043695 0.01 fixed"
       + "; distance P Q 1000 0.002; bearing P Q 0 1000; direction B Q 0 1"
@@ -659,7 +659,7 @@ test "a sound fit isn't refused for closing in slowly" (fraction: u16) {
   expect_best(survey, adjust(survey))
 }
 
-test "one whose swings would never die away is refused" (fraction: u16) {
+test "a fit whose swings would never die away is refused" (fraction: u16) {
   expect adjust(swinging(spread(fraction, 1850.0, 3000.0))) fails :unsettled(2, 50)
 }
 

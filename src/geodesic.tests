@@ -2,7 +2,7 @@ import ./helpers { at, grs80, in_space, spread }
 
 fn degrees(text: Str) -> F64 { angle.parse(text) else panic("it should be an angle") }
 
-test "Flinders Peak to Buninyong, as in the GDA technical manual" {
+test "the line from Flinders Peak to Buninyong is as in the GDA technical manual" {
   flinders_peak = at(degrees("-37:57:03.72030"), degrees("144:25:29.52440"))
   buninyong = at(degrees("-37:39:10.15610"), degrees("143:55:35.38390"))
   line = between(grs80, flinders_peak, buninyong)
@@ -11,7 +11,7 @@ test "Flinders Peak to Buninyong, as in the GDA technical manual" {
   expect angle.format_bearing(line.end_bearing) == "307:10:25.07"
 }
 
-test "ten thousand kilometers, as in Karney's worked example" {
+test "a line of ten thousand kilometers is as in Karney's worked example" {
   wgs84 = Ellipsoid { semi_major_axis: 6_378_137.0, flattening: 1.0 / 298.257223563 }
   line = between(wgs84, at(40.0, 0.0), at(41.793_310_205_06, 137.844_900_043_77))
   expect line.length.is_near(10_000_000.0, 1e-5)
@@ -19,7 +19,7 @@ test "ten thousand kilometers, as in Karney's worked example" {
   expect line.end_bearing.is_near(149.090_169_318_07, 1e-10)
 }
 
-test "along a meridian to the pole, and along the equator across the date line" {
+test "lengths are right along a meridian to the pole, and along the equator across the date line" {
   expect between(grs80, at(0.0, 0.0), at(90.0, 77.0)).length.is_near(10_001_965.7293, 0.0001)
   expect between(grs80, at(0.0, 179.5), at(0.0, -179.5)).length.is_near(111_319.490_793, 1e-6)
 }

@@ -32,7 +32,30 @@ fn refusal_of(lines: Str) -> Text {
   outcome.stderr.lines()[0].trim_prefix("adjust: refused: ")
 }
 
-test "the whole report, from a file or from standard input" with scenarios {
+// Runs the tool on standard input, and checks all that it prints and its exit code.
+fn expect_run(input: Str, expected: CommandResult) {
+  with_tool(() => { expect run_command("", input: input) == expected })
+}
+
+// The warning for a failed test.
+fn warning_of(worst: Str) -> Text {
+  """
+    adjust: warning: the residuals are too large for the stated uncertainties, so don't rely on the coordinates.
+      A measurement, a fixed point or an uncertainty may be wrong, or a rough position far out.
+      The worst fit is {worst}.
+
+    """
+}
+
+fn second_place_warning_of(names: Str) -> Text {
+  """
+    adjust: warning: the measurements allow a second place for {names}.
+      Check the rough positions, or add a measurement.
+
+    """
+}
+
+test "the whole report is the same from a file and from standard input" with scenarios {
   stdout = """
     Ellipsoid        semi-major axis 6378137 m, flattening 1/298.257223563
     Points           1 fixed, 1 adjusted
@@ -112,15 +135,8 @@ test "a point that two distances hold is reported with its second place" with sc
 
     """
 
-  stderr = """
-    adjust: warning: the measurements allow a second place for P.
-      Check the rough positions, or add a measurement.
-
-    """
-
-  with_tool(() => {
-    expect run_command("", input: input) == CommandResult { stdout, stderr }
-  })
+  stderr = second_place_warning_of("P")
+  expect_run(input, CommandResult { stdout, stderr })
 }
 
 test "second places are in the order of the points, and their warning follows the test's"
@@ -178,18 +194,9 @@ test "second places are in the order of the points, and their warning follows th
 
     """
 
-  stderr = """
-    adjust: warning: the residuals are too large for the stated uncertainties, so don't rely on the coordinates.
-      A measurement, a fixed point or an uncertainty may be wrong, or a rough position far out.
-      The worst fit is the bearing from A to Gate (line 9).
-    adjust: warning: the measurements allow a second place for Well and Barn.
-      Check the rough positions, or add a measurement.
-
-    """
-
-  with_tool(() => {
-    expect run_command("", input: input) == CommandResult { exit_code: 4, stdout, stderr }
-  })
+  stderr =
+    warning_of("the bearing from A to Gate (line 9)") + second_place_warning_of("Well and Barn")
+  expect_run(input, CommandResult { exit_code: 4, stdout, stderr })
 }
 
 // Returns the rows of the table of second places, after checking that the warnings agree with it.
@@ -227,7 +234,7 @@ test "a second place has to add less than 10 to chi-square" with scenarios {
   })
 }
 
-test "the table lists every second place, though the warning names only ten" with scenarios {
+test "the report lists every second place, though the warning names only ten" with scenarios {
   points = List.filled_by(12, index => {
     "point P{index} 0.005 0.005; distance A P{index} {780 + index} 0.01; distance B P{index} 780 0.01"
   })
@@ -326,12 +333,10 @@ test "points that are far apart on a very flat ellipsoid aren't just called oppo
 
     """
 
-  with_tool(() => {
-    expect run_command("", input: input) == CommandResult { exit_code: 1, stderr }
-  })
+  expect_run(input, CommandResult { exit_code: 1, stderr })
 }
 
-test "the pair is named wherever its line is, even if it only fails once the fit has moved it"
+test "a failed geodesic's pair is named wherever its line is, even if it fails in a later round"
     with scenarios {
   var lines: List<Text> = ["distance A B 1113 0.01", "bearing A B 90 1", "bearing A Far 90 1"]
   place = each(0..3)
@@ -406,10 +411,6 @@ test "a report that can't be written exits with 3" with scenarios {
     process.close_output()
     expect process.wait_for_exit(1m) == 3
   })
-}
-
-fn expect_run(input: Str, expected: CommandResult) {
-  with_tool(() => { expect run_command("", input: input) == expected })
 }
 
 test "a traverse of directions is oriented by sights to fixed points" with scenarios {
@@ -680,13 +681,7 @@ test "a blunder in a direction is named, and enlarges the zeros' deviations" wit
 
     """
 
-  stderr = """
-    adjust: warning: the residuals are too large for the stated uncertainties, so don't rely on the coordinates.
-      A measurement, a fixed point or an uncertainty may be wrong, or a rough position far out.
-      The worst fit is the direction from B to P (line 11).
-
-    """
-
+  stderr = warning_of("the direction from B to P (line 11)")
   expect_run(input, CommandResult { exit_code: 4, stdout, stderr })
 }
 
@@ -818,12 +813,7 @@ test "an angle's arc crosses a distance again" with scenarios {
 
     """
 
-  stderr = """
-    adjust: warning: the measurements allow a second place for P.
-      Check the rough positions, or add a measurement.
-
-    """
-
+  stderr = second_place_warning_of("P")
   expect_run(input, CommandResult { stdout, stderr })
 }
 
@@ -1112,13 +1102,7 @@ test "if the test fails, --a-posteriori doesn't multiply twice" with scenarios {
 
     """
 
-  stderr = """
-    adjust: warning: the residuals are too large for the stated uncertainties, so don't rely on the coordinates.
-      A measurement, a fixed point or an uncertainty may be wrong, or a rough position far out.
-      The worst fit is the direction from A to B (line 5).
-
-    """
-
+  stderr = warning_of("the direction from A to B (line 5)")
   expect_either_way(input, CommandResult { exit_code: 4, stdout, stderr })
 }
 
@@ -1163,12 +1147,7 @@ test "--a-posteriori leaves a second place and its warning alone" with scenarios
 
     """
 
-  stderr = """
-    adjust: warning: the measurements allow a second place for P.
-      Check the rough positions, or add a measurement.
-
-    """
-
+  stderr = second_place_warning_of("P")
   with_tool(() => {
     expect run_command("--a-posteriori", input: input) == CommandResult { stdout, stderr }
   })
@@ -1232,13 +1211,7 @@ test "a blunder in a precise measurement is named, though the others check it on
 
     """
 
-  stderr = """
-    adjust: warning: the residuals are too large for the stated uncertainties, so don't rely on the coordinates.
-      A measurement, a fixed point or an uncertainty may be wrong, or a rough position far out.
-      The worst fit is the distance from A to P (line 9).
-
-    """
-
+  stderr = warning_of("the distance from A to P (line 9)")
   expect_run(input, CommandResult { exit_code: 4, stdout, stderr })
 }
 
@@ -1328,13 +1301,7 @@ test "the worst fit of a failed test shows its score, though it's faint and no o
 
     """
 
-  stderr = """
-    adjust: warning: the residuals are too large for the stated uncertainties, so don't rely on the coordinates.
-      A measurement, a fixed point or an uncertainty may be wrong, or a rough position far out.
-      The worst fit is the distance from A to P (line 12).
-
-    """
-
+  stderr = warning_of("the distance from A to P (line 12)")
   expect_run(input, CommandResult { exit_code: 4, stdout, stderr })
 }
 
@@ -1404,7 +1371,8 @@ test "on request, a thin ellipse widens as it would if the uncertainties were la
   })
 }
 
-test "so does one whose test failed" with scenarios {
+test "after a failed test, a thin ellipse widens as it would if the uncertainties were larger"
+    with scenarios {
   input = """
     ellipsoid 6378137 1/298.257223563
     point A 52 1 fixed
@@ -1436,13 +1404,7 @@ test "so does one whose test failed" with scenarios {
 
     """
 
-  stderr = """
-    adjust: warning: the residuals are too large for the stated uncertainties, so don't rely on the coordinates.
-      A measurement, a fixed point or an uncertainty may be wrong, or a rough position far out.
-      The worst fit is the bearing from A to P (line 5).
-
-    """
-
+  stderr = warning_of("the bearing from A to P (line 5)")
   expect_run(input, CommandResult { exit_code: 4, stdout, stderr })
 }
 
@@ -1489,12 +1451,7 @@ test "a bearing that's held by a tiny uncertainty doesn't fail a sound network" 
 
     """
 
-  stderr = """
-    adjust: warning: the measurements allow a second place for C.
-      Check the rough positions, or add a measurement.
-
-    """
-
+  stderr = second_place_warning_of("C")
   expect_run(input, CommandResult { stdout, stderr })
 }
 
@@ -1536,7 +1493,7 @@ test "a rough position that's in line with two distances goes to one side, and i
   })
 }
 
-test "one that's in line with two bearings goes to where they cross" with scenarios {
+test "a rough position that's in line with two bearings goes to where they cross" with scenarios {
   with_tool(() => {
     outcome = adjust_lines("{in_line}; bearing A P 14 3; bearing B P 166 3")
     expect outcome.exit_code == 0 and outcome.stdout.contains("P      52.000999999  1.000403953")
@@ -1548,16 +1505,6 @@ test "a point that really is in line with its bearings is refused" with scenario
     expect refusal_of("{in_line}; bearing A P 0 3; bearing B P 180 3")
       == "the measurements are too weak to place P."
   })
-}
-
-// The warning for a failed test.
-fn warning_of(worst: Str) -> Text {
-  """
-    adjust: warning: the residuals are too large for the stated uncertainties, so don't rely on the coordinates.
-      A measurement, a fixed point or an uncertainty may be wrong, or a rough position far out.
-      The worst fit is {worst}.
-
-    """
 }
 
 test "a distance isn't blamed for bearings there and back that disagree" with scenarios {
@@ -1596,7 +1543,7 @@ test "a distance isn't blamed for bearings there and back that disagree" with sc
   expect_run(input, CommandResult { exit_code: 4, stdout, stderr })
 }
 
-test "nor are a traverse's distances for a misread direction" with scenarios {
+test "a traverse's distances aren't blamed for a misread direction" with scenarios {
   input = """
     ellipsoid 6378137 1/298.257223563
     point Spire 52.0080886 0.9941757 fixed
@@ -1658,7 +1605,7 @@ test "nor are a traverse's distances for a misread direction" with scenarios {
   expect_run(input, CommandResult { exit_code: 4, stdout, stderr })
 }
 
-test "nor is a distance the worst fit of a failed test that has no outlier" with scenarios {
+test "a needed distance isn't the worst fit of a failed test that has no outlier" with scenarios {
   input = """
     ellipsoid 6378137 1/298.257223563
     point A 52 1 fixed
@@ -1694,7 +1641,7 @@ test "nor is a distance the worst fit of a failed test that has no outlier" with
   expect_run(input, CommandResult { exit_code: 4, stdout, stderr })
 }
 
-test "nor is it an outlier of a test that passes" with scenarios {
+test "a needed distance isn't an outlier of a test that passes" with scenarios {
   input = """
     ellipsoid 6378137 1/298.257223563
     point A 52.0000000 1.0000000 fixed
@@ -1763,7 +1710,8 @@ test "nor is it an outlier of a test that passes" with scenarios {
   })
 }
 
-test "a faintly checked distance that the network could do without is still named" with scenarios {
+test "a faintly checked distance that the network could do without is named for its blunder"
+    with scenarios {
   input = """
     ellipsoid 6378137 1/298.257223563
     point A 52 1 fixed
@@ -1813,7 +1761,8 @@ test "a faintly checked distance that the network could do without is still name
   expect_run(input, CommandResult { exit_code: 4, stdout, stderr })
 }
 
-test "such a distance still wins a tie, if its line is the earliest" with scenarios {
+test "a faintly checked distance that isn't needed wins a tie, if its line is the earliest"
+    with scenarios {
   input = """
     ellipsoid 6378137 1/298.257223563
     point A 52 1 fixed

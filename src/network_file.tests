@@ -46,7 +46,7 @@ fn complaint(line: Str) -> Text {
   panic("it was accepted")
 }
 
-test "mistakes in an ellipsoid" {
+test "each mistake in an ellipsoid's line is explained" {
   expect complaint("ellipsoid 6378137") == "expected: ellipsoid SEMI_MAJOR_AXIS FLATTENING"
   expect complaint("ellipsoid {each("0", "-1", "1e10", "big")} 0")
     .starts_with("the semi-major axis")
@@ -58,7 +58,7 @@ test "mistakes in an ellipsoid" {
   }
 }
 
-test "mistakes in a point" {
+test "each mistake in a point's line is explained" {
   expect complaint(each("point B 1", "point B 1 2 fix", "point B 1 2 fixed 3"))
     == "expected: point NAME LATITUDE LONGITUDE [fixed]"
   expect complaint("point A 1 2") == "there's already a point A"
@@ -67,7 +67,7 @@ test "mistakes in a point" {
   expect complaint("point B\u{1b}[2J 1 2") == "a point's name can't have control characters"
 }
 
-test "mistakes in a measurement" {
+test "each mistake in a measurement's line is explained" {
   expect complaint("angle A Pole 1 1")
     == "expected ellipsoid, point, distance, bearing or direction, not angle"
   expect complaint("bearing A Pole 1") == "expected: bearing FROM TO VALUE UNCERTAINTY"
@@ -81,7 +81,7 @@ test "mistakes in a measurement" {
   expect complaint("bearing Pole A 180 1").starts_with("Pole is at a pole")
 }
 
-test "mistakes in a direction" {
+test "each mistake in a direction's line is explained" {
   expect complaint(each("direction A Pole 1", "direction A Pole 1 1 face left"))
     == "expected: direction FROM TO VALUE UNCERTAINTY [SET]"
   expect complaint("bearing A Pole 1 1 pm") == "expected: bearing FROM TO VALUE UNCERTAINTY"
@@ -103,7 +103,7 @@ test "an uncertainty of any kind is from 1e-9 to 1e9, ends included" {
   expect complaint("{measured} {sigma}") == "an uncertainty has to be from 1e-9 to 1e9, not {sigma}"
 }
 
-test "a file that lacks something" {
+test "a file with no ellipsoid or no measurement is told so" {
   expect parse("") fails Mistake { line_number: none, message: "there's no ellipsoid line" }
   expect parse("ellipsoid 1 0\n{start}") fails Mistake {
     line_number: none,

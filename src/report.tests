@@ -143,7 +143,7 @@ test "an uncertainty too small for the last digit isn't printed as 0" {
   expect rows_in(text(survey, adjust(survey), []), 1)[1][3..7].all(cell => cell == "0.0001")
 }
 
-test "nor is a zero's" {
+test "a zero's deviation that's too small for the last digit isn't printed as 0" {
   survey = survey_of("point A 0 0 fixed; point B 1 0 fixed; direction A B 10 0.001")
   expect rows_in(text(survey, adjust(survey), []), 2)[0].join(" ") == "A - 350:00:00.00 0.01\""
 }

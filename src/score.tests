@@ -83,7 +83,7 @@ test "a faint check counts just where the network could do without the line" (pl
   _ = expect_judged_by_rule(thinned(plan, each(1.0, 10.0), each(1, 3)))
 }
 
-test "that goes for every kind of measurement" {
+test "for every kind of measurement, a faint check counts just where its line isn't needed" {
   var met = Set<(Text, Standing)>()
   for seed in 0..200 {
     site = Site.all[seed % Site.all.size]

@@ -97,7 +97,7 @@ test "a point is told of any other answer that the fit can find, and of nothing 
   expect_as_refitting_finds(survey, adjusted, starts)
 }
 
-test "a place that fits far better counts" {
+test "a place that fits far better counts as a second place" {
   survey = survey_of(
     "point P -0.001 0.005; point A 0 0 fixed; point B 0 0.01 fixed; point C 0.00002 0.015 fixed"
       + "; distance A P 567.475 0.003; distance B P 567.475 0.003; distance C P 1118.456 0.003"
