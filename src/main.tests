@@ -1,4 +1,5 @@
-// These tests run the real main on a simulated machine.
+// These tests run the real main on a simulated machine. Those of its input and output are here,
+// with the helpers, and src/command/ has a file for each other subject.
 import server/scenarios { CommandResult, run_command, start_command }
 import ./ellipsoid { Position }
 import ./equation { toward }
@@ -16,24 +17,24 @@ const due_north = """
   bearing A B 0:00:01 2
   """
 
-fn with_tool(scene: fn()) {
+pub fn with_tool(scene: fn()) {
   scenarios.run(main, autostart: false, files: [("north.txt", due_north)], scene)
 }
 
 // Runs the tool on a network on WGS84. A semicolon separates its lines.
-fn adjust_lines(lines: Str) -> CommandResult {
+pub fn adjust_lines(lines: Str) -> CommandResult {
   run_command("", input: lines.replace(";", "\n") + "\nellipsoid 6378137 1/298.257223563")
 }
 
 // Returns the first line of the explanation, after checking that nothing was published.
-fn refusal_of(lines: Str) -> Text {
+pub fn refusal_of(lines: Str) -> Text {
   outcome = adjust_lines(lines)
   expect outcome.exit_code == 1 and outcome.stdout == ""
   outcome.stderr.lines()[0].trim_prefix("adjust: refused: ")
 }
 
 // Runs the tool on standard input, and checks all that it prints and its exit code.
-fn expect_run(input: Str, expected: CommandResult) {
+pub fn expect_run(input: Str, expected: CommandResult) {
   with_tool(() => { expect run_command("", input: input) == expected })
 }
 
@@ -47,7 +48,7 @@ fn warning_of(worst: Str) -> Text {
     """
 }
 
-fn second_place_warning_of(names: Str) -> Text {
+pub fn second_place_warning_of(names: Str) -> Text {
   """
     adjust: warning: the measurements allow a second place for {names}.
       Check the rough positions, or add a measurement.
@@ -269,123 +270,6 @@ test "measurements between fixed points are only checked" with scenarios {
   with_tool(() => {
     outcome = adjust_lines("point A 0 0 fixed; point B 0 1 fixed; distance A B 111319.5 0.01")
     expect outcome.exit_code == 0 and outcome.stdout.ends_with("111319.4908   0.0092m   0.92\n")
-  })
-}
-
-test "a residual too small to matter doesn't fail the chi-square test" with scenarios {
-  points = "point A 0 0 fixed; point B 1 0 fixed"
-  with_tool(() => {
-    expect adjust_lines("{points}; bearing A B 6e-166 1; bearing A B 0 1").exit_code == 0
-  })
-}
-
-test "a datum defect is refused and explained, even where the Earth's curvature would hide it"
-    with scenarios {
-  points = "point A 10 0 fixed; point B 50 40; point C -20 60"
-  stderr = """
-    adjust: refused: the network has a datum defect, so many sets of coordinates fit equally well.
-      B and C can turn about A. Add a bearing, or measurements to two fixed points.
-
-    """
-
-  with_tool(() => {
-    expect adjust_lines(
-      "{points}; distance A B 5760000 1; distance B C 8000000 1; distance C A 7370000 1"
-    ) == CommandResult { exit_code: 1, stderr }
-  })
-}
-
-test "a point that only has a bearing there and back can slide" with scenarios {
-  held = "point A 60 0 fixed; point B 60 1; distance A B 55800 0.01; bearing A B 89.5 1"
-  with_tool(() => {
-    outcome = adjust_lines("{held}; point C 60 3; bearing B C 89.134 1; bearing C B 270.866 1")
-    expect outcome.exit_code == 1 and outcome.stdout == ""
-    expect outcome.stderr.contains("datum defect")
-      and outcome.stderr.contains("\n  C can slide or turn")
-  })
-}
-
-test "a bearing to a pole doesn't stop a point from turning" with scenarios {
-  points = "point N 90 0 fixed; point A 89 0 fixed; point P 89 10"
-  with_tool(() => {
-    expect refusal_of("{points}; distance A P 19000 0.01; bearing P N 0 1")
-      == "the network has a datum defect, so many sets of coordinates fit equally well."
-  })
-}
-
-test "a geodesic that fails names its pair, and nothing is published" with scenarios {
-  near = "point A 0 0 fixed; point B 0 0.01; distance A B 1113 0.01; bearing A B 90 1"
-  with_tool(() => {
-    expect refusal_of("{near}; point Far 0.5 179.7 fixed; distance Far A 19944127 1")
-      == "the geodesic didn't converge for the distance from Far to A (line 6)."
-    expect refusal_of("{near}; point C 0 0.01; distance B C 1 0.01; bearing B C 0 60")
-      == "both points are in the same place, for the distance from B to C (line 6)."
-  })
-}
-
-test "points that are far apart on a very flat ellipsoid aren't just called opposite"
-    with scenarios {
-  input = "ellipsoid 6378137 1/2\npoint A 0 0 fixed\npoint B 0 100 fixed\ndistance A B 11000000 1"
-  stderr = """
-    adjust: refused: the geodesic didn't converge for the distance from A to B (line 4).
-      The points are nearly opposite on the globe, or far apart on a very flat one, either as given or where the fit moved them.
-      Check their rough positions and their measurements, or link them through a point in between.
-
-    """
-
-  expect_run(input, CommandResult { exit_code: 1, stderr })
-}
-
-test "a failed geodesic's pair is named wherever its line is, even if it fails in a later round"
-    with scenarios {
-  var lines: List<Text> = ["distance A B 1113 0.01", "bearing A B 90 1", "bearing A Far 90 1"]
-  place = each(0..3)
-  lines.insert(place, "distance Far A 20000000 1")
-  points = "point A 0 0 fixed; point B 0 0.01; point Far {each("0.5 179.7", "0 170")}"
-  with_tool(() => {
-    expect refusal_of("{lines.join(";")}; {points}")
-      == "the geodesic didn't converge for the distance from Far to A (line {place + 1})."
-  })
-}
-
-test "a fit that's weak or doesn't settle is refused" with scenarios {
-  ends = "point A 0 0 fixed; point B 0 0.02 fixed; distance A P 1000 0.01; distance B P 1000 0.01"
-  with_tool(() => {
-    expect refusal_of("{ends}; point P 0 0.01") == "the measurements are too weak to place P."
-    expect refusal_of("{ends}; point P 0.003 0.01")
-      == "the positions didn't settle in 50 rounds, and P was moving most."
-  })
-}
-
-// P is on the line, 11 m from its rough position, and each distance is only a millimeter out.
-test "a sound network that doesn't settle is told that its geometry may be the cause"
-    with scenarios {
-  points = "point A 0 0 fixed; point B 0 0.02 fixed; point P 0.0001 0.01"
-  with_tool(() => {
-    outcome = adjust_lines("{points}; distance A P 1113.194 0.01; distance B P 1113.194 0.01")
-    expect outcome.exit_code == 1 and outcome.stderr.contains("didn't settle")
-    expect outcome.stderr.ends_with("Measure from another direction.\n")
-  })
-}
-
-// P is 3 km from A, where its rough position says. Its two bearings also meet 9,000 km away.
-test "a point that runs far from its rough position is refused" with scenarios {
-  points = "point A 28.6751093 -55.3850533 fixed; point B 28.6735724 -55.3874585 fixed"
-    + "; point P 28.6573596 -55.4126087"
-
-  with_tool(() => {
-    expect refusal_of("{points}; bearing A P 233.8644275 8; bearing P B 53.8348432 14")
-      == "the fit carried P far from the rough positions, so it may have found a false answer."
-  })
-}
-
-test "a point that's about as uncertain as it is far away is refused" with scenarios {
-  with_tool(() => {
-    expect refusal_of("point A 0 0 fixed; point B 0 0.0001; distance A B 10 4; bearing A B 90 1")
-      == "the points are too uncertain for the fit to be trusted, at the distance from A to B (line 3)."
-    expect adjust_lines(
-      "point A 0 0 fixed; point B 0 0.0001; distance A B 10 3; bearing A B 90 1"
-    ).exit_code == 0
   })
 }
 
@@ -1406,105 +1290,6 @@ test "after a failed test, a thin ellipse widens as it would if the uncertaintie
 
   stderr = warning_of("the bearing from A to P (line 5)")
   expect_run(input, CommandResult { exit_code: 4, stdout, stderr })
-}
-
-test "a bearing that's held by a tiny uncertainty doesn't fail a sound network" with scenarios {
-  input = """
-    ellipsoid 6378137 1/298.257223563
-    point A 52 1 fixed
-    point B 52.000126 1.000207
-    point C 51.999954 1.000283
-    distance A B 19.9999 0.0001
-    distance B A 20.0001 0.0001
-    distance A C 20.0002 0.0001
-    distance B C 20.0007 0.0001
-    bearing A B 45:00:00 0.000001
-    """
-
-  stdout = """
-    Ellipsoid        semi-major axis 6378137 m, flattening 1/298.257223563
-    Points           1 fixed, 2 adjusted
-    Measurements     5, with 1 to spare
-    Settled after    3 rounds
-    Chi-square test  passed: chi-square 2.00, unit error 1.41
-    Outliers         none
-    Uncertainties    from those stated for the measurements
-    Second places    C
-
-    Coordinates in degrees, with standard deviations and error ellipses in meters
-    point      latitude    longitude   north    east   major   minor  axis
-    A      52.000000000  1.000000000   fixed
-    B      52.000127100  1.000205920  0.0001  0.0001  0.0001  0.0001    45
-    C      51.999953471  1.000281291  0.0001  0.0001  0.0001  0.0001    42
-
-    Second places in degrees, with meters away and what each adds to chi-square
-    point      latitude    longitude    away  adds
-    C      52.000173623  0.999924617  34.642  0.00
-
-    Residuals, measured minus computed, and scores in standard deviations of the residual
-    line  kind      from  to     measured     computed  residual  score
-    5     distance  A     B       19.9999      20.0000  -0.0001m  -1.41
-    6     distance  B     A       20.0001      20.0000   0.0001m   1.41
-    7     distance  A     C       20.0002      20.0002   0.0000m      -  unchecked
-    8     distance  B     C       20.0007      20.0007   0.0000m      -  unchecked
-    9     bearing   A     B   45:00:00.00  45:00:00.00     0.00"      -  unchecked
-
-    """
-
-  stderr = second_place_warning_of("C")
-  expect_run(input, CommandResult { stdout, stderr })
-}
-
-test "a fault that rounding could have made is refused, and a larger one is reported"
-    with scenarios {
-  points = "point A 0 0 fixed; point B 0 0.001 fixed"
-  with_tool(() => {
-    expect refusal_of("{points}; distance A B 111.319490798 1e-9")
-      == "the network is too weak to tell a mistake from rounding, at the distance from A to B (line 3)."
-    expect adjust_lines("{points}; distance A B 111.319490793 1e-9").exit_code == 0
-    expect adjust_lines("{points}; distance A B 111.319491 1e-9").exit_code == 4
-  })
-}
-
-// The rounds swing about the answer, and take about 50 to close in on it.
-test "a slow fit is adjusted in every order of its measurements" with scenarios {
-  var lines: List<Text> = ["bearing P B 90.45 1650"]
-  lines.insert(each(0..2), "bearing A P 89.31 1650")
-  lines.insert(each(0..3), "distance A P 71.6451 0.002")
-  lines.insert(each(0..4), "distance P B 48.3113 0.002")
-  points = "point A 52 1 fixed; point B 52 1.0017466852 fixed; point P 52 1.00104"
-  with_tool(() => {
-    outcome = adjust_lines("{points}; {lines.join(";")}")
-    expect outcome.exit_code == 0 and outcome.stdout.contains("52.000001941  1.001043222")
-  })
-}
-
-const in_line = "point A 52 1 fixed; point B 52.002 1 fixed; point P 52.001 1"
-
-test "a rough position that's in line with two distances goes to one side, and is told of the other"
-    with scenarios {
-  with_tool(() => {
-    lines = "{in_line}; distance A P 115 0.003; distance B P 115 0.003"
-    outcome = adjust_lines(lines)
-    expect outcome.exit_code == 0 and outcome.stderr.contains("a second place for P.")
-    expect outcome.stdout.contains("P      52.000999999  1.000423165")
-    expect outcome.stdout.contains("P      52.000999999  0.999576835")
-    expect adjust_lines(lines) == outcome
-  })
-}
-
-test "a rough position that's in line with two bearings goes to where they cross" with scenarios {
-  with_tool(() => {
-    outcome = adjust_lines("{in_line}; bearing A P 14 3; bearing B P 166 3")
-    expect outcome.exit_code == 0 and outcome.stdout.contains("P      52.000999999  1.000403953")
-  })
-}
-
-test "a point that really is in line with its bearings is refused" with scenarios {
-  with_tool(() => {
-    expect refusal_of("{in_line}; bearing A P 0 3; bearing B P 180 3")
-      == "the measurements are too weak to place P."
-  })
 }
 
 test "a distance isn't blamed for bearings there and back that disagree" with scenarios {
