@@ -83,6 +83,47 @@ test "the whole report is the same from a file and from standard input" with sce
   })
 }
 
+test "a network can cross the date line, with bearings either side of north" with scenarios {
+  input = """
+    ellipsoid 6378388 1/297
+    point Reef -16:48:00 179:59:00 fixed
+    point Cape -16:47:30 -179:58:30 fixed
+    point Peak -16.7767 179.9836
+    distance Reef Peak 2557.361 0.005
+    distance Cape Peak 4733.516 0.005
+    distance Reef Cape 4536.603 0.005
+    bearing Reef Peak 359:59:58.6 2
+    bearing Reef Peak 0:00:01.9 2
+    """
+
+  stdout = """
+    Ellipsoid        semi-major axis 6378388 m, flattening 1/297
+    Points           2 fixed, 1 adjusted
+    Measurements     5, with 3 to spare
+    Settled after    3 rounds
+    Chi-square test  passed: chi-square 3.86, unit error 1.13
+    Outliers         none
+    Uncertainties    from those stated for the measurements
+
+    Coordinates in degrees, with standard deviations and error ellipses in meters
+    point       latitude       longitude   north    east   major   minor  axis
+    Reef   -16.800000000   179.983333333   fixed
+    Cape   -16.791666667  -179.975000000   fixed
+    Peak   -16.776891713   179.983333344  0.0050  0.0054  0.0059  0.0043    52
+
+    Residuals, measured minus computed, and scores in standard deviations of the residual
+    line  kind      from  to        measured    computed  residual  score
+    5     distance  Reef  Peak     2557.3610   2557.3611  -0.0001m  -0.12
+    6     distance  Cape  Peak     4733.5160   4733.5158   0.0002m   0.12
+    7     distance  Reef  Cape     4536.6030   4536.5951   0.0079m   1.58
+    8     bearing   Reef  Peak  359:59:58.60  0:00:00.09    -1.49"  -0.76
+    9     bearing   Reef  Peak    0:00:01.90  0:00:00.09     1.81"   0.93
+
+    """
+
+  expect_run(input, CommandResult { stdout })
+}
+
 test "bad input exits with 2" with scenarios {
   with_tool(() => {
     expect run_command("x")
@@ -97,6 +138,18 @@ test "bad input exits with 2" with scenarios {
     expect run_command("--help").stdout.contains("direction FROM TO VALUE UNCERTAINTY [SET]")
     expect run_command("--help").stdout.contains("--a-posteriori")
   })
+}
+
+test "a name in the wrong case is a mistake in the file" with scenarios {
+  input = """
+    ellipsoid 6378137 1/298.257223563
+    point A 52 1 fixed
+    point P 52.001 1
+    distance A P 111.3 0.003
+    bearing A p 0 2
+    """
+
+  expect_run(input, CommandResult { exit_code: 2, stderr: "adjust: line 5: there's no point p\n" })
 }
 
 test "a report that can't be written exits with 3" with scenarios {

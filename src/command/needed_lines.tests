@@ -375,6 +375,41 @@ test "a test that fails with nothing checked names no line" with scenarios {
   })
 }
 
+test "a needed distance that the curvature checks firmly is scored" with scenarios {
+  input = """
+    ellipsoid 6378137 1/298.257223563
+    point A 70 20 fixed
+    point P 70.0004 20.5358
+    distance A P 20422.1 1
+    bearing A P 89:44:55.4 1
+    bearing P A 270:15:06.5 1
+    """
+
+  stdout = """
+    Ellipsoid        semi-major axis 6378137 m, flattening 1/298.257223563
+    Points           1 fixed, 1 adjusted
+    Measurements     3, with 1 to spare
+    Settled after    3 rounds
+    Chi-square test  passed: chi-square 1.85, unit error 1.36
+    Outliers         none
+    Uncertainties    from those stated for the measurements
+
+    Coordinates in degrees, with standard deviations and error ellipses in meters
+    point      latitude     longitude   north    east   major   minor  axis
+    A      70.000000000  20.000000000   fixed
+    P      69.999999157  20.534802299  0.0700  0.9981  0.9981  0.0700    90
+
+    Residuals, measured minus computed, and scores in standard deviations of the residual
+    line  kind      from  to      measured      computed  residual  score
+    4     distance  A     P     20422.1000    20422.1850  -0.0850m  -1.36
+    5     bearing   A     P    89:44:55.40   89:44:56.36    -0.96"  -1.36
+    6     bearing   P     A   270:15:06.50  270:15:05.54     0.96"   1.36
+
+    """
+
+  expect_run(input, CommandResult { stdout })
+}
+
 // The curvature shows just over a thousandth of the first distance's error, and just under of the
 // second's. With rounding added to the bearings' uncertainties, it's under for both.
 test "a needed distance is scored if its check is firm, however narrowly" with scenarios {

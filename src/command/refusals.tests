@@ -18,6 +18,28 @@ test "a datum defect is refused and explained, even where the Earth's curvature 
   })
 }
 
+test "a chain of distances between two fixed points is refused, since it can sway" with scenarios {
+  input = """
+    ellipsoid 6378137 1/298.257223563
+    point A 52 1 fixed
+    point B 52 1.01 fixed
+    point P 52.003 1.003
+    point Q 52.003 1.008
+    distance A P 392.2 0.003
+    distance P Q 343.4 0.003
+    distance Q B 360.9 0.003
+    """
+
+  stderr = """
+    adjust: refused: the network has a datum defect, so many sets of coordinates fit equally well.
+      P and Q can slide or turn against the rest, for lack of independent measurements.
+      Add distances or bearings from other points. Repeating or reversing a measurement doesn't help.
+
+    """
+
+  expect_run(input, CommandResult { exit_code: 1, stderr })
+}
+
 test "a point that only has a bearing there and back can slide" with scenarios {
   held = "point A 60 0 fixed; point B 60 1; distance A B 55800 0.01; bearing A B 89.5 1"
   with_tool(() => {
@@ -44,6 +66,24 @@ test "a geodesic that fails names its pair, and nothing is published" with scena
     expect refusal_of("{near}; point C 0 0.01; distance B C 1 0.01; bearing B C 0 60")
       == "both points are in the same place, for the distance from B to C (line 6)."
   })
+}
+
+test "fixed points that are nearly opposite on the Earth are refused by name" with scenarios {
+  input = """
+    ellipsoid 6378137 1/298.257223563
+    point Quito -0.2 -78.5 fixed
+    point Riau 0.4 101.3 fixed
+    distance Quito Riau 19975000 1
+    """
+
+  stderr = """
+    adjust: refused: the geodesic didn't converge for the distance from Quito to Riau (line 4).
+      The points are nearly opposite on the globe, or far apart on a very flat one, either as given or where the fit moved them.
+      Check their rough positions and their measurements, or link them through a point in between.
+
+    """
+
+  expect_run(input, CommandResult { exit_code: 1, stderr })
 }
 
 test "points that are far apart on a very flat ellipsoid aren't just called opposite"
@@ -80,6 +120,26 @@ test "a fit that's weak or doesn't settle is refused" with scenarios {
   })
 }
 
+test "distances that are too short to meet are refused, and the point is named" with scenarios {
+  input = """
+    ellipsoid 6378137 1/298.257223563
+    point A 52 1 fixed
+    point B 52 1.01 fixed
+    point P 52.002 1.005
+    distance A P 300 0.003
+    distance B P 310 0.003
+    """
+
+  stderr = """
+    adjust: refused: the positions didn't settle in 50 rounds, and P was moving most.
+      Check the rough positions, and look for measurements that contradict each other.
+      If those are sound, its lines may meet at too narrow an angle. Measure from another direction.
+
+    """
+
+  expect_run(input, CommandResult { exit_code: 1, stderr })
+}
+
 // P is on the line, 11 m from its rough position, and each distance is only a millimeter out.
 test "a sound network that doesn't settle is told that its geometry may be the cause"
     with scenarios {
@@ -110,4 +170,23 @@ test "a point that's about as uncertain as it is far away is refused" with scena
       "point A 0 0 fixed; point B 0 0.0001; distance A B 10 3; bearing A B 90 1"
     ).exit_code == 0
   })
+}
+
+test "a line that's too vague is refused with its length and its uncertainty" with scenarios {
+  input = """
+    ellipsoid 6378137 1/298.257223563
+    point A 52 1 fixed
+    point P 52.0001 1
+    distance A P 12 5
+    bearing A P 0 2
+    """
+
+  stderr = """
+    adjust: refused: the points are too uncertain for the fit to be trusted, at the distance from A to P (line 4).
+      They're 12.000 m apart, give or take 5.000 m in some direction.
+      Measure them more precisely, or from another direction.
+
+    """
+
+  expect_run(input, CommandResult { exit_code: 1, stderr })
 }

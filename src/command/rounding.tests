@@ -66,3 +66,21 @@ test "a fault that rounding could have made is refused, and a larger one is repo
     expect adjust_lines("{points}; distance A B 111.319491 1e-9").exit_code == 4
   })
 }
+
+test "a refusal for rounding names the line, and says to state a larger uncertainty"
+    with scenarios {
+  input = """
+    ellipsoid 6378137 1/298.257223563
+    point A 0 0 fixed
+    point B 0 0.002 fixed
+    distance A B 222.638981592 1e-9
+    """
+
+  stderr = """
+    adjust: refused: the network is too weak to tell a mistake from rounding, at the distance from A to B (line 4).
+      Its uncertainty is about as small as the rounding of the positions. State a larger one.
+
+    """
+
+  expect_run(input, CommandResult { exit_code: 1, stderr })
+}
