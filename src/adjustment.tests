@@ -3,7 +3,9 @@ import ./ellipsoid { Ellipsoid }
 import ./equation { toward }
 import ./helpers { at, chord, grs80, spread }
 import ./network { Measurement, Point, Value }
-import ./surveys { Plan, Site, add_set, seconds_between, simulated, survey_of }
+import ./surveys {
+  Plan, Site, add_bearing, add_distance, add_set, seconds_between, simulated, survey_of,
+}
 
 test "over many noisy surveys, the errors are as large as the report says" {
   var chi_square = 0.0, degrees = 0, errors = 0.0, scores = List<F64>(), failures = 0
@@ -46,36 +48,34 @@ test "a blunder fails the test, and no measurement scores higher" (plan: Plan, p
 }
 
 // A triangle of precise distances that's only loosely held against turning about A.
-table Hold        | line: Str {
-  rough_bearing   | "bearing A P"
-  bearing_at_edge | "bearing P Q"
-  short_baseline  | "distance B P"
+table Hold        | is_distance: Bool | from: Size | to: Size {
+  rough_bearing   | false             | 0          | 2
+  bearing_at_edge | false             | 2          | 3
+  short_baseline  | true              | 1          | 2
 }
 
-// `degrees` is how loosely. The rough positions are the true ones.
+// `degrees` is how loosely. The points are A, B, P and Q, and their rough positions are the true
+// ones.
 fn noisy_triangle(site: Site, hold: Hold, degrees: F64, edit rng: random.Rng) -> Network {
   baseline = 0.003 / degrees.to_radians()
   points = [("A", 0.0, 0.0), ("B", 120.0, baseline), ("P", 30.0, 1000.0), ("Q", 100.0, 700.0)].map(
-    ((name, bearing, meters)) => {
-      place = grs80.moved(site.center, toward(bearing, meters))
-      "point {name} {place.latitude} {place.longitude} {if name < "P" { "fixed" } else { "" }}"
+    ((name, bearing, meters)) => Point {
+      name,
+      position: grs80.moved(site.center, toward(bearing, meters)),
+      is_fixed: name < "P",
     }
   )
 
-  var survey = survey_of(
-    "{points.join(";")}; distance A P 1 1; distance A Q 1 1; distance P Q 1 1; {hold.line} 1 1"
-  )
+  truth = points.map(point => point.position)
+  var survey = Network { surface: grs80, points, measurements: [] }
+  for (from, to) in [(0, 2), (0, 3), (2, 3)] {
+    add_distance(edit survey, truth, from, to, 0.002, rng.normal())
+  }
 
-  for edit measurement in survey.measurements {
-    from = survey.points[measurement.from].position
-    line = geodesic.between(grs80, from, survey.points[measurement.to].position)
-    if measurement.value is :distance(_) {
-      measurement.sigma = 0.002
-      measurement.value = :distance(line.length + 0.002 * rng.normal())
-    } else {
-      measurement.sigma = degrees * 3600.0
-      measurement.value = :bearing((line.start_bearing + degrees * rng.normal()).floor_mod(360.0))
-    }
+  if hold.is_distance {
+    add_distance(edit survey, truth, hold.from, hold.to, 0.002, rng.normal())
+  } else {
+    add_bearing(edit survey, truth, hold.from, hold.to, degrees * 3600.0, rng.normal())
   }
 
   survey
@@ -131,19 +131,16 @@ fn is_solved_or_defect(
     Point { name: "P{index}", position: at(latitude, longitude), is_fixed: index < 4 }
   })
 
-  measurements = links.map(link => {
-    line = geodesic.between(surface, points[link.from].position, points[link.to].position)
-    value: Value = if link.is_distance {
-      :distance(line.length)
-    } else {
-      :bearing(line.start_bearing)
-    }
-
-    Measurement { line_number: 1, from: link.from, to: link.to, value, sigma: 0.1 }
-  })
-
-  var survey = Network { surface, points, measurements }, rng = random.new(1)
   truth = points.map(point => point.position)
+  var survey = Network { surface, points, measurements: [] }, rng = random.new(1)
+  for Link { from, to, is_distance } in links {
+    if is_distance {
+      add_distance(edit survey, truth, from, to, 0.1)
+    } else {
+      add_bearing(edit survey, truth, from, to, 0.1)
+    }
+  }
+
   for (station, targets) in sets {
     add_set(edit survey, truth, station, targets, 0.1, 0.0, edit rng)
   }
@@ -226,10 +223,7 @@ fn small_site(fixed_count: Size, angles: Size, meters: F64, edit rng: random.Rng
   )
   var survey = Network { surface: grs80, points: [], measurements: [] }
   for to in 0..4 {
-    for from in 0..to {
-      value = Value.distance(geodesic.between(grs80, truth[from], truth[to]).length)
-      survey.measurements.push(Measurement { line_number: 1, from, to, value, sigma: meters })
-    }
+    for from in 0..to { add_distance(edit survey, truth, from, to, meters) }
   }
 
   seconds = (meters / 20.0).to_degrees() * 3600.0
@@ -238,8 +232,7 @@ fn small_site(fixed_count: Size, angles: Size, meters: F64, edit rng: random.Rng
     if count % 3 == 2 {
       add_set(edit survey, truth, from, [to, (count + 2) % 4], seconds, 0.0, edit rng)
     } else {
-      value = Value.bearing(geodesic.between(grs80, truth[from], truth[to]).start_bearing)
-      survey.measurements.push(Measurement { line_number: 1, from, to, value, sigma: seconds })
+      add_bearing(edit survey, truth, from, to, seconds)
     }
   }
 

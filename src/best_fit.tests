@@ -11,7 +11,8 @@ import ./helpers { at, chord, grs80, spread }
 import ./network { Measurement, Network, Point, Value }
 import ./second_place
 import ./surveys {
-  Site, add_set, gaps, misfit, seconds_between, shuffled_lines, survey_of, zero_of,
+  Site, add_bearing, add_distance, add_set, gaps, misfit, seconds_between, shuffled_lines,
+  survey_of, zero_of,
 }
 import ./unknowns { Unknowns }
 
@@ -66,26 +67,22 @@ fn surveyed(trial: Trial) -> (Network, List<Position>) {
     })
   }
 
-  var measurements = List<Measurement>()
+  var survey = Network { surface: grs80, points, measurements: [] }
   for from in 2..5 {
     for to in 0..from {
-      line = geodesic.between(grs80, truth[from], truth[to])
       if trial.layout.has_distances {
-        sigma = 1e-4 * trial.weights.range.pow(rng.float())
-        value = Value.distance(line.length + sigma * rng.normal())
-        measurements.push(Measurement { line_number: 1, from, to, value, sigma })
+        meters = 1e-4 * trial.weights.range.pow(rng.float())
+        add_distance(edit survey, truth, from, to, meters, rng.normal())
       }
 
       if trial.layout.has_bearings {
-        sigma = 20.0 / spacing * trial.weights.range.pow(rng.float())  // At least 0.1 mm, too.
-        degrees = line.start_bearing + sigma * rng.normal() / 3600.0
-        value = Value.bearing(Bearing(degrees.floor_mod(360.0)))
-        measurements.push(Measurement { line_number: 1, from, to, value, sigma })
+        seconds = 20.0 / spacing * trial.weights.range.pow(rng.float())  // At least 0.1 mm, too.
+        add_bearing(edit survey, truth, from, to, seconds, rng.normal())
       }
     }
   }
 
-  (Network { surface: grs80, points, measurements }, truth)
+  (survey, truth)
 }
 
 // A motion has two numbers for each point, which are the meters that it goes north and east.
@@ -248,7 +245,7 @@ test "however hard the network, coordinates that are given fit better than any n
 }
 
 // The same layouts, with a set at every point in place of the bearings.
-fn with_sets(trial: Trial) -> (Network, List<Position>) {
+fn surveyed_by_sets(trial: Trial) -> (Network, List<Position>) {
   (plain, truth) = surveyed(trial)
   var survey = plain, rng = random.new(trial.seed)
   survey.measurements.retain(measurement => measurement.value is :distance(_))
@@ -264,7 +261,7 @@ fn with_sets(trial: Trial) -> (Network, List<Position>) {
 test "hard networks of directions are solved, with the model's uncertainties" {
   (layout, weights) = (each(Layout.all), each(Weights.all))
   for seed in 0..8 {
-    (survey, truth) = with_sets(Trial {
+    (survey, truth) = surveyed_by_sets(Trial {
       site: Site.all[seed % Site.all.size],
       layout,
       weights,
@@ -394,28 +391,18 @@ fn on_ridge(ridge: Ridge, edit rng: random.Rng) -> Network {
 
   zigzag = 1.0 + (180.0 / F64(ridge.count + 1)).to_radians().cos()
   sideways = (ridge.push * ridge.meters * ridge.sigma / zigzag).sqrt()
-  var measurements = List<Measurement>()
-  for to in 1..points.size {
-    leg = geodesic.between(grs80, points[to - 1].position, points[to].position)
-    long = Value.distance(leg.length + ridge.sigma)
-    measurements.push(Measurement {
-      line_number: 1,
-      from: to - 1,
-      to,
-      value: long,
-      sigma: ridge.sigma,
-    })
+  row = points.map(point => point.position)
+  var survey = Network { surface: grs80, points, measurements: [] }
+  for to in 1..row.size {
+    add_distance(edit survey, row, to - 1, to, ridge.sigma, error: 1.0)
+    if survey.points[to].is_fixed { continue }
 
-    if points[to].is_fixed { continue }
-
-    sight = geodesic.between(grs80, points[0].position, points[to].position)
-    value = Value.bearing(sight.start_bearing)
-    sigma = (sideways / sight.length).to_degrees() * 3600.0
-    measurements.grow_by(2, Measurement { line_number: 1, from: 0, to, value, sigma })
+    seconds = (sideways / geodesic.between(grs80, row[0], row[to]).length).to_degrees() * 3600.0
+    for _ in 0..2 { add_bearing(edit survey, row, 0, to, seconds) }
   }
 
-  rng.shuffle(edit measurements)
-  Network { surface: grs80, points, measurements }
+  rng.shuffle(edit survey.measurements)
+  survey
 }
 
 fn expect_all_gained(ridge: Ridge, seed: u32) {
@@ -555,23 +542,20 @@ fn intersection(degrees: F64, edit rng: random.Rng) -> Network {
   exact = grs80.moved(a, toward(heading + 2.0 * degrees, 2000.0 + 2000.0 * rng.float()))
   truth = [a, b, exact]
 
-  var measurements = List<Measurement>()
+  var survey = Network { surface: grs80, points: [], measurements: [] }
   for station in [Size(0), Size(1)] {
     (from, to) = if rng.chance(0.5) { (station, Size(2)) } else { (Size(2), station) }
-    line = geodesic.between(grs80, truth[from], truth[to])
-    measured = line.start_bearing + 10.0 * rng.normal() / 3600.0
-    value = Value.bearing(Bearing(measured.floor_mod(360.0)))
-    measurements.push(Measurement { line_number: 1, from, to, value, sigma: 10.0 })
+    add_bearing(edit survey, truth, from, to, 10.0, rng.normal())
   }
 
   rough = grs80.moved(exact, toward(360.0 * rng.float(), 100.0))
-  points: List<Point> = [
+  survey.points = [
     Point { name: "A", position: a, is_fixed: true },
     Point { name: "B", position: b, is_fixed: true },
     Point { name: "P", position: rough, is_fixed: false },
   ]
 
-  Network { surface: grs80, points, measurements }
+  survey
 }
 
 test "a survey of a few kilometers never puts a point in another district" (seed: u32) {
@@ -632,7 +616,7 @@ test "the order of the lines changes nothing in the fit, not even its rounding" 
     seed,
   }
 
-  var survey = if each(false, true) { with_sets(trial).0 } else { surveyed(trial).0 }
+  var survey = if each(false, true) { surveyed_by_sets(trial).0 } else { surveyed(trial).0 }
 
   // The last is read again, a little differently.
   var again = survey.measurements[survey.measurements.size - 1]

@@ -1,10 +1,9 @@
 import random
 import ./adjustment { adjust }
-import ./angle { Bearing }
 import ./equation { toward }
 import ./helpers { at, chord, grs80 }
 import ./network { Value }
-import ./surveys { Site, add_set, misfit, survey_of }
+import ./surveys { Site, add_bearing, add_distance, add_set, misfit, survey_of }
 
 fn places_in(survey: Network) -> List<SecondPlace> { find_all(survey, adjust(survey)) }
 
@@ -28,6 +27,29 @@ fn expect_as_stated(survey: Network, adjusted: Adjustment, place: SecondPlace) {
   }
 }
 
+// Returns the ends of a line between the first point and a station.
+fn either_way(station: Size, edit rng: random.Rng) -> (Size, Size) {
+  if rng.chance(0.5) { (0, station) } else { (station, 0) }
+}
+
+// Adds a distance or a bearing whose uncertainty is a `share` of its length, or of a radian.
+fn add_tie(
+  edit survey: Network,
+  truth: [Position],
+  ends: (Size, Size),
+  is_distance: Bool,
+  share: F64,
+  error: F64,
+) {
+  (from, to) = ends
+  if is_distance {
+    meters = share * geodesic.between(grs80, truth[from], truth[to]).length
+    add_distance(edit survey, truth, from, to, meters, error)
+  } else {
+    add_bearing(edit survey, truth, from, to, share.to_degrees() * 3600.0, error)
+  }
+}
+
 // The first point is free, and has one measurement with each of the others. The first is a
 // distance. The stations stray from one line by `width`, as a share of their spacing.
 fn one_point(site: Site, count: Size, width: F64, edit rng: random.Rng) -> Network {
@@ -40,29 +62,15 @@ fn one_point(site: Site, count: Size, width: F64, edit rng: random.Rng) -> Netwo
     Point { name: "P{index}", position: grs80.moved(site.center, shift), is_fixed: index > 0 }
   })
 
-  var measurements = List<Measurement>()
+  truth = points.map(point => point.position)
+  var survey = Network { surface: grs80, points, measurements: [] }
   for station in 1..=count {
-    (from, to) = if rng.chance(0.5) { (Size(0), station) } else { (station, Size(0)) }
-    line = geodesic.between(grs80, points[from].position, points[to].position)
+    ends = either_way(station, edit rng)
     share = 1e-5 * F64(300.0).pow(rng.float())
-    if station == 1 or rng.chance(0.7) {
-      sigma = share * line.length
-      value = Value.distance(line.length + sigma * rng.normal())
-      measurements.push(Measurement { line_number: 1, from, to, value, sigma })
-    } else {
-      degrees = line.start_bearing + share.to_degrees() * rng.normal()
-      value = Value.bearing(Bearing(degrees.floor_mod(360.0)))
-      measurements.push(Measurement {
-        line_number: 1,
-        from,
-        to,
-        value,
-        sigma: share.to_degrees() * 3600.0,
-      })
-    }
+    add_tie(edit survey, truth, ends, station == 1 or rng.chance(0.7), share, rng.normal())
   }
 
-  Network { surface: grs80, points, measurements }
+  survey
 }
 
 // The model knows nothing of crossings. It runs the whole fit again from each start. No other
@@ -223,7 +231,7 @@ table Mix               | angles: [Int; 2] | sightings: Int | distances: Int | b
 
 // The first point is free, and is measured with some of five fixed ones, to a `share` of a radian
 // or of the spacing.
-fn with_sets(site: Site, mix: Mix, share: F64, edit rng: random.Rng) -> Network {
+fn one_point_with_sets(site: Site, mix: Mix, share: F64, edit rng: random.Rng) -> Network {
   truth = List.filled_by(
     6,
     _ => grs80.moved(site.center, toward(360.0 * rng.float(), site.spacing * rng.normal())),
@@ -249,16 +257,8 @@ fn with_sets(site: Site, mix: Mix, share: F64, edit rng: random.Rng) -> Network 
   }
 
   for count in 0..mix.distances + mix.bearings {
-    station = Size(1 + rng.below(5))
-    (from, to) = if rng.chance(0.5) { (Size(0), station) } else { (station, Size(0)) }
-    line = geodesic.between(grs80, truth[from], truth[to])
-    (value, sigma) = if count < mix.distances {
-      (Value.distance(line.length * (1.0 + share * rng.normal())), share * line.length)
-    } else {
-      (Value.bearing(angle.turned(line.start_bearing, share.to_degrees() * rng.normal())), seconds)
-    }
-
-    survey.measurements.push(Measurement { line_number: 1, from, to, value, sigma })
+    ends = either_way(1 + rng.below(5), edit rng)
+    add_tie(edit survey, truth, ends, count < mix.distances, share, rng.normal())
   }
 
   survey
@@ -271,7 +271,7 @@ test "a point with directions is told of any other answer that the fit can find,
     // for.
     site = [Site.town, Site.date_line, Site.pole][seed % 3]
     var rng = random.new(seed)
-    survey = with_sets(site, mix, share, edit rng)
+    survey = one_point_with_sets(site, mix, share, edit rng)
     adjusted = adjust(survey) catch _ { continue }
     starts = List.filled_by(20, count => {
       grs80.moved(

@@ -44,22 +44,17 @@ pub fn simulated(plan: Plan, noise: F64) -> (Network, List<Position>) {
     })
   }
 
-  var measurements = List<Measurement>()
+  var survey = Network { surface: grs80, points, measurements: [] }
   for from in 0..6 {
     for to in 0..6 {
       if from == to or (to != (from + 1) % 6 and rng.below(3) > 0) { continue }
-      line = geodesic.between(grs80, truth[from], truth[to])
       meters = 0.002 + 0.02 * rng.float()
       seconds = 0.5 + 5.0 * rng.float()
-      distance = Value.distance(line.length + noise * meters * rng.normal())
-      degrees = line.start_bearing + noise * seconds * rng.normal() / 3600.0
-      bearing = Value.bearing(Bearing(degrees.floor_mod(360.0)))
-      measurements.push(Measurement { line_number: 1, from, to, value: distance, sigma: meters })
-      measurements.push(Measurement { line_number: 1, from, to, value: bearing, sigma: seconds })
+      add_distance(edit survey, truth, from, to, meters, noise * rng.normal())
+      add_bearing(edit survey, truth, from, to, seconds, noise * rng.normal())
     }
   }
 
-  var survey = Network { surface: grs80, points, measurements }
   if plan.has_sets {
     for _ in 0..5 {
       station = rng.below(6)
@@ -69,6 +64,34 @@ pub fn simulated(plan: Plan, noise: F64) -> (Network, List<Position>) {
   }
 
   (survey, truth)
+}
+
+// Measures between two true positions, and is out by `error` times the uncertainty.
+pub fn add_distance(
+  edit survey: Network,
+  truth: [Position],
+  from: Size,
+  to: Size,
+  sigma: F64,
+  error: F64 = 0.0,
+) {
+  line = geodesic.between(survey.surface, truth[from], truth[to])
+  value = Value.distance(line.length + sigma * error)
+  survey.measurements.push(Measurement { line_number: 1, from, to, value, sigma })
+}
+
+// The same for a bearing, whose uncertainty is in arcseconds.
+pub fn add_bearing(
+  edit survey: Network,
+  truth: [Position],
+  from: Size,
+  to: Size,
+  sigma: F64,
+  error: F64 = 0.0,
+) {
+  line = geodesic.between(survey.surface, truth[from], truth[to])
+  value = Value.bearing(Bearing((line.start_bearing + sigma * error / 3600.0).floor_mod(360.0)))
+  survey.measurements.push(Measurement { line_number: 1, from, to, value, sigma })
 }
 
 // Reads the targets from a random zero. The uncertainties are from `seconds` to twice that.
