@@ -1,7 +1,6 @@
 import random
-import ./datum
 import ./network_file
-import ./surveys { survey_of }
+import ./surveys { has_defect, survey_of, without }
 
 fn movable(lines: Str) -> Text {
   survey = survey_of(lines)
@@ -171,25 +170,23 @@ fn drawn_points(has_poles: Bool, flattening: F64) -> Text {
     """
 }
 
-fn has_defect(points: Str, lines: [Text]) -> Bool {
-  survey = network_file.parse(points + lines.join("\n"))
-  not datum.loose_groups(survey).is_empty()
-    or not assess(survey, Unknowns(survey)).movable.is_empty()
+fn network_of(points: Str, lines: [Text]) -> Network {
+  network_file.parse(points + lines.join("\n"))
 }
 
 test "a measurement is needed just when leaving out its line makes a datum defect" (seed: u32) {
   var rng = random.new(seed), lines = List<Text>()
   points = drawn_points(each(false, true), each(0.0, 0.003))
-  while lines.is_empty() or has_defect(points, lines) {
+  while lines.is_empty() or has_defect(network_of(points, lines)) {
     (from, to) = (5 + rng.below(4), rng.below(9))
     kind = ["distance", "bearing"].get(rng.below(4)) else "direction"
     if from != to { lines.push("{kind} P{from} P{to} 1 1") }
   }
 
-  survey = network_file.parse(points + lines.join("\n"))
+  survey = network_of(points, lines)
   for index, is_needed in assess(survey, Unknowns(survey)).is_needed {
     // A set's only direction is needed for its zero, which would go with it.
     is_lone = survey.directions_by_set().has([index])
-    expect is_needed == (is_lone or has_defect(points, lines[..index] + lines[index + 1..]))
+    expect is_needed == (is_lone or has_defect(network_of(points, without(lines, index))))
   }
 }

@@ -1,15 +1,10 @@
 import random
 import ./adjustment { adjust }
-import ./datum
-import ./rigidity
-import ./surveys { Plan, Site, shuffled_lines, simulated, survey_of }
+import ./surveys { Plan, Site, has_defect, shuffled_lines, simulated, survey_of, without }
 
-fn without(lines: [Text], index: Size) -> List<Text> { lines[..index] + lines[index + 1..] }
-
-fn has_defect(lines: [Text]) -> Bool {
-  survey = survey_of(lines.join(";"))
-  not datum.loose_groups(survey).is_empty()
-    or not rigidity.assess(survey, Unknowns(survey)).movable.is_empty()
+// Whether the network would have a datum defect without one of its lines.
+fn is_defective_without(lines: [Text], index: Size) -> Bool {
+  has_defect(survey_of(without(lines, index).join(";")))
 }
 
 // Returns the lines of a survey that's thinned out until it has only so many measurements to spare.
@@ -24,7 +19,7 @@ fn thinned(plan: Plan, noise: F64, spare: Int) -> List<Text> {
   for index in reverse 0..lines.size {
     left = survey_of(lines.join(";"))
     if left.measurements.size - Unknowns(left).count() <= spare { break }
-    if lines[index].starts_with("point") or has_defect(without(lines, index)) { continue }
+    if lines[index].starts_with("point") or is_defective_without(lines, index) { continue }
     lines = without(lines, index)
   }
 
@@ -51,7 +46,7 @@ fn expect_judged_by_rule(lines: [Text]) -> List<(Text, Standing)> {
       :firm
     } else if share < least {
       :unchecked
-    } else if has_defect(without(lines, measurement.line_number - 1)) {
+    } else if is_defective_without(lines, measurement.line_number - 1) {
       :needed
     } else {
       :faint

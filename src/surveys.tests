@@ -1,16 +1,27 @@
 // Networks for the tests of several modules.
 import random
 import ./angle { Bearing }
+import ./datum
 import ./ellipsoid { NorthEast, Position }
 import ./geodesic
 import ./helpers { at, grs80 }
 import ./network { DirectionSet, Measurement, Network, Point, Value }
 import ./network_file
+import ./rigidity
+import ./unknowns { Unknowns }
 
 // Reads a network on GRS80. A semicolon separates its lines.
 pub fn survey_of(lines: Str) -> Network {
   network_file.parse(lines.replace(";", "\n") + "\nellipsoid 6378137 1/298.257222101")
 }
+
+// Whether either of the searches finds a datum defect.
+pub fn has_defect(survey: Network) -> Bool {
+  not datum.loose_groups(survey).is_empty()
+    or not rigidity.assess(survey, Unknowns(survey)).movable.is_empty()
+}
+
+pub fn without(lines: [Text], index: Size) -> List<Text> { lines[..index] + lines[index + 1..] }
 
 pub table Site | center: Position  | spacing: F64 {
   town         | at(51.5, -0.1)    | 300.0
