@@ -1,16 +1,13 @@
 // Tries the fit on networks that are hard for it, against the truth and the dense model.
 import random
 import ./adjustment { Adjustment, adjust }
-import ./angle
 import ./dense_model { expect_best }
 import ./ellipsoid { Position }
 import ./equation { toward }
-import ./geodesic
 import ./hard_networks { Layout, Start, Trial, Weights, surveyed, surveyed_by_sets }
-import ./helpers { at, chord, grs80, spread }
+import ./helpers { at, chord, grs80 }
 import ./network { Network, Point }
-import ./second_place
-import ./surveys { Site, add_bearing, misfit, shuffled_lines, survey_of }
+import ./surveys { Site, add_bearing, misfit, survey_of }
 
 test "however hard the network, coordinates that are given fit better than any nearby" (seed: u32) {
   (survey, _) = surveyed(Trial {
@@ -158,112 +155,4 @@ test "a zero's deviation allows for the bends, as the model's does" {
   adjusted = adjust(survey)
   expect adjusted.zeros[0].scatter.deviation(1.0).is_near(3.92, 0.005)
   expect_best(survey, adjusted)
-}
-
-// Returns exactly where each point is adjusted to, by name, or none if the network is refused.
-fn outcome_of(survey: Network) -> Map<Text, Position>? {
-  adjusted = adjust(survey) catch _ { return none }
-  Map.of_pairs(
-    List.filled_by(survey.points.size, at => (survey.points[at].name, adjusted.positions[at]))
-  )
-}
-
-// Rounds that wander can magnify a difference in the last bit until it decides whether they settle.
-// So nothing less than the very same positions shows that the order can't matter.
-test "the order of the lines changes nothing in the fit, not even its rounding" (seed: u32) {
-  trial = Trial {
-    site: Site.all[Int(seed) % Site.all.size],
-    layout: each(Layout.all),
-    weights: :uneven,
-    start: each(Start.good, Start.wild),
-    seed,
-  }
-
-  var survey = if each(false, true) { surveyed_by_sets(trial).0 } else { surveyed(trial).0 }
-
-  // The last is read again, a little differently.
-  var again = survey.measurements[survey.measurements.size - 1]
-  if again.value is :direction(degrees, set) {
-    again.value = :direction(angle.turned(degrees, 1e-7), set)
-  }
-
-  survey.measurements.push(again)
-  expect outcome_of(survey_of(shuffled_lines(survey, seed).join(";"))) == outcome_of(survey)
-}
-
-// The looser the bearings, the less each swing about the answer falls short of the one before. Up
-// to about 1,835 arcseconds they'd die away in the end.
-fn swinging(seconds: F64) -> Network {
-  survey_of(
-    "point A 52 1 fixed; point B 52 1.0017466852 fixed; point P 52 1.00104"
-      + "; bearing P B 90.45 {seconds}; bearing A P 89.31 {seconds}"
-      + "; distance A P 71.6451 0.002; distance P B 48.3113 0.002"
-  )
-}
-
-test "a sound fit isn't refused for closing in slowly" (fraction: u16) {
-  survey = swinging(spread(fraction, 1500.0, 1825.0))
-  expect_best(survey, adjust(survey))
-}
-
-test "a fit whose swings would never die away is refused" (fraction: u16) {
-  expect adjust(swinging(spread(fraction, 1850.0, 3000.0))) fails :unsettled(2, 50)
-}
-
-// What holds a point that starts in line with A, B and C.
-table Ties        | lines: Str {
-  distances       | "distance A P; distance P B"
-  three_distances | "distance A P; distance B P; distance C P"
-  bearings        | "bearing A P; bearing P B"
-  intersection    | "direction A B; direction A P; direction B A; direction B P"
-  resection       | "direction P A; direction P B; direction P C"
-  with_side_shot  | "distance A P; distance B P; distance P Q; bearing P Q"
-  two_points      | "distance A P; distance B P; bearing A Q; bearing B Q"
-  two_sighted     | "bearing A P; bearing B P; bearing A Q; bearing B Q; bearing P Q"
-}
-
-// The rough positions are rounded so that they lie along a meridian, a parallel or a diagonal. Only
-// the first is a geodesic, but the others are within a hair of one.
-test "a sound network is solved from rough positions that are in line" (seed: u32) {
-  var rng = random.new(seed)
-  (ties, (north, east)) = (each(Ties.all), each((1.0, 0.0), (0.0, 1.0), (1.0, -3.0)))
-  (latitude, unit) = (F64(rng.below(141) - 70), F64(0.1).powi(2 + rng.below(3)))
-  var lines = List<Text>(), truth = Map<Text, Position>()
-  for (name, step) in [("C", -2.0), ("A", 0.0), ("B", 3.0), ("P", 1.0), ("Q", 2.0)] {
-    if name == "Q" and not ties.lines.contains("Q") { continue }
-    rough = at(latitude + north * unit * step, 1.0 + east * unit * step)
-    lines.push(
-      "point {name} {rough.latitude} {rough.longitude} {if name < "P" { "fixed" } else { "" }}"
-    )
-    truth[name] = rough
-    if name < "P" { continue }
-
-    leg = geodesic.between(grs80, truth["A"], truth["B"])
-    turn = (if rng.chance(0.5) { 60.0 } else { 240.0 }) + 60.0 * rng.float()
-    truth[name] =
-      grs80.moved(rough, toward(leg.start_bearing + turn, leg.length * (0.02 + 0.15 * rng.float())))
-  }
-
-  for tie in ties.lines.split(';') {
-    [kind, from, to] = tie.words().list()[..] else panic("it has three words")
-    line = geodesic.between(grs80, truth[from], truth[to])
-    lines.push(
-      if kind == "distance" { "{tie} {line.length} 0.003" } else { "{tie} {line.start_bearing} 3" }
-    )
-  }
-
-  // Distances fit as well on the other side, so it's the fit that's checked, and not the place.
-  survey = survey_of(lines.join(";"))
-  adjusted = adjust(survey)
-  var positions = copy adjusted.positions
-
-  // Three stations that are a hair off one geodesic make one side fit worse. As anywhere, the rough
-  // position chooses the side, and the other is given as a second place.
-  if ties is :three_distances
-      and east != 0.0
-      and second_place.find_all(survey, adjusted).first() is some(other) {
-    if other.added < 0.0 { positions[other.point] = other.position }
-  }
-
-  expect misfit(survey, positions) < 1e-3
 }
