@@ -2,10 +2,8 @@ import random
 import ./ellipsoid { Ellipsoid }
 import ./equation { toward }
 import ./helpers { at, chord, grs80, spread }
-import ./network { Measurement, Point, Value }
-import ./surveys {
-  Plan, Site, add_bearing, add_distance, add_set, seconds_between, simulated, survey_of,
-}
+import ./network { Point }
+import ./surveys { Plan, Site, add_bearing, add_distance, add_set, seconds_between, simulated }
 
 test "over many noisy surveys, the errors are as large as the report says" {
   var chi_square = 0.0, degrees = 0, errors = 0.0, scores = List<F64>(), failures = 0

@@ -2,7 +2,6 @@ import random
 import ./adjustment { adjust }
 import ./equation { toward }
 import ./helpers { at, chord, grs80 }
-import ./network { Value }
 import ./surveys { Site, add_bearing, add_distance, add_set, misfit, survey_of }
 
 fn places_in(survey: Network) -> List<SecondPlace> { find_all(survey, adjust(survey)) }

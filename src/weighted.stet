@@ -19,8 +19,8 @@ pub fn row(unknowns: Unknowns, measurement: Measurement, equation: Equation) -> 
 //
 // Whatever moves the points has to go `by_name`, which is `unknowns.order`. Rounds can magnify the
 // last bit until it decides whether they settle, and the order of the lines mustn't decide that.
-// What's only worked out from the final positions needn't, and goes `by_line`. Changing that would
-// still change some reports, such as the last digits of a huge chi-square.
+// The bends and the scores move nothing, so they go `by_line`. Adding them up by name would change
+// the last digits of some reports, such as those of a huge chi-square.
 pub type Order = by_name | by_line
 
 pub type Rows {
