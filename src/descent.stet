@@ -232,7 +232,7 @@ fn Terrain.new(
 ) -> Terrain {
   rows = Rows(survey, unknowns, here.equations, :by_name)
   downhill = rows.pull(here.residuals())
-  round = normal.solve(downhill)
+  taken_up = rows.changes(normal.solve(downhill))
 
   var matrix = rows.matrix(), variance = 0.0, least_noise = 0.0
   for index in unknowns.order {
@@ -243,7 +243,7 @@ fn Terrain.new(
     // A curve counts by the gap that an ordinary round would leave. Otherwise, being a micrometer
     // off the arc of a precise measurement could make a hollow look like a ridge.
     equation = here.equations[index]
-    gap = equation.residual / measurement.sigma - sparse.dot(rows.slopes[index], round)
+    gap = equation.residual / measurement.sigma - taken_up[index]
     curvature =
       Curvature(survey.surface, measurement.value, here.positions[measurement.from], equation.line)
     for count, (a, a_part) in parts {

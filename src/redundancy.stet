@@ -28,7 +28,8 @@ pub fn Redundancies.new(
   covariance: Matrix<F64>,
   spreads: [F64],
 ) -> Redundancies {
-  shares = rows.slopes.map(row => 1.0 - covariance.square_of(row))
+  var shares = List.filled(equations.size, 0.0)
+  rows.each_row((index, row) => { shares[index] = 1.0 - covariance.square_of(row) })
   doubt = roundings * F64.epsilon() * magnification(rows, covariance)
 
   // Rounding also turns each line a little. A distance there and back then seems to be two that
@@ -48,9 +49,12 @@ pub fn Redundancies.new(
 // unknown's variance times its weight, which is 1 for an unknown that's held as well as it would be
 // if all the others were known, and more the weaker it is.
 fn magnification(rows: Rows, covariance: Matrix<F64>) -> F64 {
-  rows.slopes.sum(row => {
-    row.sum(((unknown, slope)) => slope * slope * covariance.get(unknown, unknown))
+  var total = 0.0
+  rows.each_row((_, row) => {
+    total += row.sum(((unknown, slope)) => slope * slope * covariance.get(unknown, unknown))
   })
+
+  total
 }
 
 // A small redundancy is 1 less nearly 1, which leaves few of a float's digits. This works them all

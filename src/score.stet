@@ -5,7 +5,6 @@ import ./fit { Fit }
 import ./network { Network }
 import ./precision { Precision }
 import ./redundancy { Redundancies }
-import ./sparse
 import ./unknowns { Unknowns }
 import ./weighted { Rows }
 
@@ -122,8 +121,8 @@ fn remaining_gaps(survey: Network, unknowns: Unknowns, settled: Fit) -> List<F64
   // In the weakest network that's accepted, each pass gains about four digits.
   rows = Rows(survey, unknowns, equations, :by_line)
   for _ in 0..3 {
-    shifts = factors.solve(rows.pull_of_gaps(gaps))
-    for index, edit gap in gaps { gap -= sparse.dot(rows.slopes[index], shifts) }
+    taken_up = rows.changes(factors.solve(rows.pull_of_gaps(gaps)))
+    for index, edit gap in gaps { gap -= taken_up[index] }
   }
 
   gaps

@@ -6,13 +6,29 @@ import ./unknowns { Unknowns }
 
 // Returns an equation's slopes in units of its measurement's uncertainty, which weights it.
 pub fn row(unknowns: Unknowns, measurement: Measurement, equation: Equation) -> List<(Size, F64)> {
-  sigma = measurement.sigma
-  from = (equation.from_slope.north / sigma, equation.from_slope.east / sigma)
-  to = (equation.to_slope.north / sigma, equation.to_slope.east / sigma)
-  var slopes = unknowns.row(measurement, from, to)
-  if unknowns.is_idle(measurement) { slopes.clear() }
-  if measurement.value.set() is some(set) { slopes.push((unknowns.of_set(set), -1.0 / sigma)) }
+  var slopes = List<(Size, F64)>()
+  fill(edit slopes, unknowns, measurement, equation)
   slopes
+}
+
+// Makes `slopes` that row.
+fn fill(
+  edit slopes: List<(Size, F64)>,
+  unknowns: Unknowns,
+  measurement: Measurement,
+  equation: Equation,
+) {
+  Measurement { from, to, value, sigma, .. } = measurement
+  slopes.clear()
+  if not unknowns.is_idle(measurement) {
+    for (point, slope) in [(from, equation.from_slope), (to, equation.to_slope)] {
+      (north, east) = unknowns.of_point(point) else continue
+      slopes.push((north, slope.north / sigma))
+      slopes.push((east, slope.east / sigma))
+    }
+  }
+
+  if value.set() is some(set) { slopes.push((unknowns.of_set(set), -1.0 / sigma)) }
 }
 
 // The order in which rows are added up, which only changes the rounding of their sums.
@@ -23,27 +39,28 @@ pub fn row(unknowns: Unknowns, measurement: Measurement, equation: Equation) -> 
 // the last digits of some reports, such as those of a huge chi-square.
 pub type Order = by_name | by_line
 
-pub type Rows {
-  survey: read Network,
-  unknowns: read Unknowns,
-  order: Order,
-  pub readonly slopes: List<List<(Size, F64)>>,  // One row for each measurement.
-}
+// Each row is worked out as it's needed. Keeping them would take a sixth more memory in all.
+pub type Rows { survey: read Network, unknowns: read Unknowns, equations: [Equation], order: Order }
 
 pub fn Rows.new(survey: Network, unknowns: Unknowns, equations: [Equation], order: Order) -> Rows {
-  slopes = List.filled_by(
-    equations.size,
-    index => row(unknowns, survey.measurements[index], equations[index]),
-  )
-  Rows { survey, unknowns, order, slopes }
+  Rows { survey, unknowns, equations, order }
 }
 
 // Visits each row in order, with its measurement's place in the network.
 pub fn Rows.each_row(self, visit: fn(Size, [(Size, F64)])) {
-  match @order {
-    :by_name => for index in @unknowns.order { visit(index, @slopes[index]) }
-    :by_line => for index, slopes in @slopes { visit(index, slopes) }
+  var slopes = List<(Size, F64)>()
+  for count, by_name in @unknowns.order {
+    index = if @order is :by_name { by_name } else { count }
+    fill(edit slopes, @unknowns, @survey.measurements[index], @equations[index])
+    visit(index, slopes)
   }
+}
+
+// How much these shifts would change each computed value, in units of its uncertainty.
+pub fn Rows.changes(self, shifts: [F64]) -> List<F64> {
+  var changes = List.filled(@equations.size, 0.0)
+  @each_row((index, slopes) => { changes[index] = sparse.dot(slopes, shifts) })
+  changes
 }
 
 // The normal matrix. It has the second derivatives that the misfit would have if no measurement
