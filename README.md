@@ -124,7 +124,7 @@ For example, the sample can turn if its bearings are left out:
 - Measurements count as independent, so any that are pasted twice look like a check, and make the points look more certain.
 - A line ends with LF or CR LF. A CR alone after a comment doesn't end it, so the next line is silently dropped.
 - On the Earth, a geodesic can't be worked out within about 80 km of the opposite point. That region is much larger on a much flatter ellipsoid.
-- A network of 10,000 points and 80,000 measurements takes about 4 seconds, and one of 90,000 points about 2 minutes and 600 MB. With a set of directions at every station, they take 5 to 20 seconds and about 5 minutes.
+- A network of 10,000 points and 80,000 measurements takes about 4 seconds, and one of 90,000 points about 2 minutes and 650 MB. With a set of directions at every station, they take 5 to 20 seconds and about 5 minutes.
 
 ## What's proved, and what's only tested
 The compiler proves the rules below for every run that doesn't crash. The proofs take the network as it was read and the geodesics as they were computed, so reading the file and working out the geodesics are only tested.

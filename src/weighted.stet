@@ -39,7 +39,7 @@ fn fill(
 // the last digits of some reports, such as those of a huge chi-square.
 pub type Order = by_name | by_line
 
-// Each row is worked out as it's needed. Keeping them would take a sixth more memory in all.
+// Each row is worked out as it's needed, since a large network has too many to keep cheaply.
 pub type Rows { survey: read Network, unknowns: read Unknowns, equations: [Equation], order: Order }
 
 pub fn Rows.new(survey: Network, unknowns: Unknowns, equations: [Equation], order: Order) -> Rows {
